@@ -1,10 +1,10 @@
 // Tests of the server as a whole.
 import server/scenarios { anonymous, kill, start }
-import ./scenes { log_in, with_server }
+import ./scenes { logged_in, with_server }
 
 test "a lineage outlasts a crash, and strangers can't see or change it" with scenarios {
   with_server(() => {
-    elder = log_in("elder")
+    elder = logged_in("elder")
     expect elder.put("/lineages/keita", `{"family":"Keïta","branch":"Kangaba"}`).status() == 200
     kill()
     start([])

@@ -1,5 +1,6 @@
 // Helpers for the tests that run the real server on a simulated network, disk and clock. A scene
 // begins on 2027-03-01, just after 09:00.
+import json
 import server/scenarios { TestClient, anonymous, as_user }
 import ./main
 
@@ -7,7 +8,13 @@ pub fn with_server(scene: fn()) {
   scenarios.run(main.main, settings: ["ELDER_NAME=elder", "ELDER_PASSWORD=elder password"], scene)
 }
 
-pub fn log_in(name: Str) -> TestClient {
+pub fn logged_in(name: Str) -> TestClient {
   as_user(name)
     .with_login(anonymous().post("/login", "name={name}&password={name}+password", :form))
+}
+
+pub fn new_relative(elder: TestClient, name: Str) -> TestClient {
+  account = json.object().put("name", name).put("password", "{name} password").finish()
+  expect elder.post("/relatives", account).status() == 201
+  logged_in(name)
 }
