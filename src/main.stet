@@ -7,6 +7,7 @@ import server/config
 import server/http
 import server/members
 import server/saved_state
+import ./refusals
 import ./routes/accounts
 import ./routes/registers
 import ./state { database, elder_role }
@@ -37,7 +38,7 @@ fn main() {
         port,
         http_config,
         sign_in,
-        http.coded_errors,
+        refusals.error_response,
         add_routes,
         store: database.upkeep(),
       )

@@ -8,6 +8,8 @@ pub type Id = Text
     "must be 1 to 40 lower-case letters, digits and hyphens"
 
 pub type LineageId = Id
+pub type PerformerId = Id
+pub type PatronId = Id
 
 pub type Name = Text
   where it.char_count() <= 120 and not unicode.trim(it).is_empty(), "must have 1 to 120 characters"
@@ -15,3 +17,26 @@ pub type Name = Text
 // One branch of a family's history. Knowing one branch says nothing about knowing another.
 pub data Lineage { family: Name, branch: Name? = none }
 pub Lineage is Json
+
+pub type Repertoire = Set<LineageId> where it.size <= 500, "must have at most 500 lineages"
+
+// `knows` is the elder's recognition. `learning` only earns a learner's place.
+pub data Performer {
+  name: Name,
+  sings: Bool = false,
+  plays: Bool = false,
+  knows: Repertoire = Set(),
+  learning: Repertoire = Set(),
+}
+
+pub Performer is Json
+
+// The lineages to recite at a ceremony. The first is the host's own.
+pub type Lineages = List<LineageId> where 1 <= it.size <= 12, "must have 1 to 12 lineages"
+
+// Rank 1 comes first.
+pub type Rank = Int where 1 <= it <= 1_000
+
+// A longstanding patron, whose lineages are required at each of their ceremonies.
+pub data Patron { name: Name, rank: Rank, lineages: Lineages }
+pub Patron is Json

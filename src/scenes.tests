@@ -18,3 +18,22 @@ pub fn new_relative(elder: TestClient, name: Str) -> TestClient {
   expect elder.post("/relatives", account).status() == 201
   logged_in(name)
 }
+
+// Records a small family, and returns the elder's client. Only Mamadou knows the Keïta lineage, and
+// Sira is learning it. He and Kandia both know the Traoré lineage.
+pub fn record_family() -> TestClient {
+  elder = logged_in("elder")
+  records = [
+    ("/lineages/keita", `{"family":"Keïta","branch":"Kangaba"}`),
+    ("/lineages/traore", `{"family":"Traoré"}`),
+    ("/performers/mamadou", `{"name":"Mamadou","knows":["keita","traore"]}`),
+    ("/performers/kandia", `{"name":"Kandia","sings":true,"knows":["traore"]}`),
+    ("/performers/ami", `{"name":"Ami","sings":true}`),
+    ("/performers/balla", `{"name":"Balla","plays":true}`),
+    ("/performers/sira", `{"name":"Sira","learning":["keita"]}`),
+    ("/patrons/keita", `{"name":"The Keïta of Kangaba","rank":1,"lineages":["keita"]}`),
+  ]
+
+  for (path, body) in records { expect elder.put(path, body).status() == 200 }
+  elder
+}

@@ -1,14 +1,23 @@
 // The elder's records. Any relative may read them.
 import server/http { Request, Response, SignedIn, Staff }
 import server/verbs { Verbs }
-import ../records { Lineage, LineageId }
+import ../diary
+import ../records { Lineage, LineageId, Patron, PatronId, Performer, PerformerId }
 import ../state { database }
 
 pub fn add_routes(edit router: http.Router<Text>) {
   router.read("GET /lineages", list_lineages)
+  router.read("GET /performers", list_performers)
+  router.read("GET /patrons", list_patrons)
 
   // allow(mass-assignment): the elder sets every field.
   router.write("PUT /lineages/:id", put_lineage)
+
+  // allow(mass-assignment): the elder sets every field.
+  router.write("PUT /performers/:id", put_performer)
+
+  // allow(mass-assignment): the elder sets every field.
+  router.write("PUT /patrons/:id", put_patron)
 }
 
 fn list_lineages(_: SignedIn<Text>, request: Request) -> Map<LineageId, Lineage> {
@@ -19,5 +28,32 @@ fn put_lineage(elder: Staff<Text>, request: Request, id: LineageId, lineage: Lin
   database.write(request, elder, (state, _) => {
     state.lineages.put(id, lineage)
     http.json_of(200, lineage)
+  })
+}
+
+fn list_performers(_: SignedIn<Text>, request: Request) -> Map<PerformerId, Performer> {
+  database.read(request, state => state.performers.all().to_map())
+}
+
+fn put_performer(
+  elder: Staff<Text>,
+  request: Request,
+  id: PerformerId,
+  performer: Performer,
+) -> Response {
+  database.write(request, elder, (state, _) => {
+    diary.record_performer(edit state, id, performer)
+    http.json_of(200, performer)
+  })
+}
+
+fn list_patrons(_: SignedIn<Text>, request: Request) -> Map<PatronId, Patron> {
+  database.read(request, state => state.patrons.all().to_map())
+}
+
+fn put_patron(elder: Staff<Text>, request: Request, id: PatronId, patron: Patron) -> Response {
+  database.write(request, elder, (state, _) => {
+    diary.record_patron(edit state, id, patron)
+    http.json_of(200, patron)
   })
 }
