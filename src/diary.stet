@@ -3,6 +3,7 @@
 import ./records { LineageId, Patron, PatronId, Performer, PerformerId }
 import ./refusals { refusal }
 import ./state { State }
+import ./travel { Minutes, Place, PlaceId }
 
 pub fn record_performer(edit state: State, id: PerformerId, performer: Performer) {
   check_lineages(state, performer.knows.keys() + performer.learning.keys())
@@ -12,6 +13,21 @@ pub fn record_performer(edit state: State, id: PerformerId, performer: Performer
 pub fn record_patron(edit state: State, id: PatronId, patron: Patron) {
   check_lineages(state, patron.lineages)
   state.patrons.put(id, patron)
+}
+
+pub fn record_place(edit state: State, id: PlaceId, place: Place) {
+  state.atlas.places.put(id, place)
+}
+
+pub fn record_road(edit state: State, from: PlaceId, to: PlaceId, minutes: Minutes) {
+  check_place(state, from)
+  check_place(state, to)
+  if from == to { fail refusal(:same_place, [from]) }
+  state.atlas.roads.put(travel.road_key(from, to), minutes)
+}
+
+fn check_place(state: State, place: PlaceId) {
+  if not state.atlas.places.has(place) { fail refusal(:unknown_place, [place]) }
 }
 
 fn check_lineages(state: State, lineages: [LineageId]) {

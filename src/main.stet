@@ -9,12 +9,14 @@ import server/members
 import server/saved_state
 import ./refusals
 import ./routes/accounts
+import ./routes/places
 import ./routes/registers
 import ./state { database, elder_role }
 
 fn add_routes(edit router: http.Router<Text>) {
   accounts.add_routes(edit router)
   registers.add_routes(edit router)
+  places.add_routes(edit router)
   router.health("/healthz", () => true)
 }
 

@@ -5,6 +5,8 @@ import server/http
 
 pub table Reason  | status: u16 | message: Literal {
   unknown_lineage | 400         | "The elder hasn't recorded this lineage."
+  unknown_place   | 400         | "This place isn't recorded."
+  same_place      | 400         | "A road joins two different places."
 }
 
 // `about` has the ids of the records that are at fault.

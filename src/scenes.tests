@@ -32,6 +32,8 @@ pub fn record_family() -> TestClient {
     ("/performers/balla", `{"name":"Balla","plays":true}`),
     ("/performers/sira", `{"name":"Sira","learning":["keita"]}`),
     ("/patrons/keita", `{"name":"The Keïta of Kangaba","rank":1,"lineages":["keita"]}`),
+    ("/places/bamako", `{"name":"Bamako","minutes_from_home":0}`),
+    ("/places/kita", `{"name":"Kita","minutes_from_home":180}`),
   ]
 
   for (path, body) in records { expect elder.put(path, body).status() == 200 }

@@ -2,6 +2,7 @@
 import server/saved_state { Tx }
 import server/store
 import ./records { Lineage, LineageId, Patron, PatronId, Performer, PerformerId }
+import ./travel { Atlas }
 
 pub const elder_role = 1
 
@@ -9,6 +10,7 @@ pub type State {
   pub lineages: store.Table<LineageId, Lineage> = store.Table(max_rows: 5_000),
   pub performers: store.Table<PerformerId, Performer> = store.Table(max_rows: 200),
   pub patrons: store.Table<PatronId, Patron> = store.Table(max_rows: 5_000),
+  pub atlas: Atlas = Atlas {},
 }
 
 pub State is store.Tables
@@ -20,7 +22,7 @@ pub State is saved_state.Stored {
 
   fn rules(before: State, after: State, edit tx: Tx) {
     // A new table won't compile until it's listed here.
-    State { lineages, performers, patrons } = after
+    State { lineages, performers, patrons, atlas: _ } = after
     is_elder = tx.role >= elder_role
 
     keeps_records = lineages.all_changes(before.lineages, (_, _, _) => false)
