@@ -1,9 +1,12 @@
 // Every change to the family's records and engagements. These may edit before they fail, so call
 // them inside a change to the store, which then saves nothing.
+import ./engagements { Ceremony, Engagement, EngagementId, Signature }
 import ./records { LineageId, Patron, PatronId, Performer, PerformerId }
 import ./refusals { refusal }
 import ./state { State }
 import ./travel { Minutes, Place, PlaceId }
+
+const max_upcoming = 500
 
 pub fn record_performer(edit state: State, id: PerformerId, performer: Performer) {
   check_lineages(state, performer.knows.keys() + performer.learning.keys())
@@ -24,6 +27,23 @@ pub fn record_road(edit state: State, from: PlaceId, to: PlaceId, minutes: Minut
   check_place(state, to)
   if from == to { fail refusal(:same_place, [from]) }
   state.atlas.roads.put(travel.road_key(from, to), minutes)
+}
+
+pub fn enter(edit state: State, id: EngagementId, ceremony: Ceremony, now: Moment) {
+  check_place(state, ceremony.visit.place)
+  check_lineages(state, ceremony.lineages)
+  if ceremony.visit.starts <= now { fail refusal(:has_begun) }
+  if state.count_upcoming(now) >= max_upcoming { fail refusal(:diary_full) }
+  state.engagements.insert(id, Engagement { ceremony, status: :waiting })
+}
+
+pub fn withdraw(edit state: State, id: EngagementId, signature: Signature) {
+  engagement = state.engagement(id)
+  match engagement.status {
+    :waiting =>
+      state.engagements.put(id, Engagement { ..engagement, status: :withdrawn(signature) })
+    :withdrawn(_) => fail refusal(:closed, [id])
+  }
 }
 
 fn check_place(state: State, place: PlaceId) {

@@ -9,6 +9,7 @@ import server/members
 import server/saved_state
 import ./refusals
 import ./routes/accounts
+import ./routes/invitations
 import ./routes/places
 import ./routes/registers
 import ./state { database, elder_role }
@@ -17,6 +18,7 @@ fn add_routes(edit router: http.Router<Text>) {
   accounts.add_routes(edit router)
   registers.add_routes(edit router)
   places.add_routes(edit router)
+  invitations.add_routes(edit router)
   router.health("/healthz", () => true)
 }
 

@@ -3,10 +3,17 @@ import error
 import json { Json }
 import server/http
 
-pub table Reason  | status: u16 | message: Literal {
-  unknown_lineage | 400         | "The elder hasn't recorded this lineage."
-  unknown_place   | 400         | "This place isn't recorded."
-  same_place      | 400         | "A road joins two different places."
+pub table Reason     | status: u16 | message: Literal {
+  unknown_lineage    | 400         | "The elder hasn't recorded this lineage."
+  unknown_place      | 400         | "This place isn't recorded."
+  same_place         | 400         | "A road joins two different places."
+  unknown_patron     | 400         | "The elder hasn't recorded this patron."
+  bad_lineage_count  | 400         | "A ceremony needs 1 to 12 lineages, counting the patron's."
+  bad_length         | 400         | "A ceremony ends after it starts, and within 14 days."
+  has_begun          | 400         | "The ceremony has already begun."
+  unknown_engagement | 404         | "There's no such engagement."
+  closed             | 409         | "This engagement was withdrawn or given up."
+  diary_full         | 409         | "The diary already has 500 ceremonies to come."
 }
 
 // `about` has the ids of the records that are at fault.

@@ -39,3 +39,13 @@ pub fn record_family() -> TestClient {
   for (path, body) in records { expect elder.put(path, body).status() == 200 }
   elder
 }
+
+// Begins the JSON for a wedding on that date in March 2027, between two hours of the day.
+pub fn invitation(place: Str, date: Int, from: Int, to: Int) -> json.Writer {
+  json.object()
+    .put("occasion", "wedding")
+    .put("host", "A host")
+    .put("place", place)
+    .put("starts", "2027-03-{date.zero_pad(2)}T{from.zero_pad(2)}:00:00Z")
+    .put("ends", "2027-03-{date.zero_pad(2)}T{to.zero_pad(2)}:00:00Z")
+}

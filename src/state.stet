@@ -1,33 +1,62 @@
 // The stored data, and the rules that every change to it follows.
 import server/saved_state { Tx }
 import server/store
+import ./engagements { Engagement, EngagementId }
 import ./records { Lineage, LineageId, Patron, PatronId, Performer, PerformerId }
+import ./refusals { refusal }
 import ./travel { Atlas }
 
 pub const elder_role = 1
+
+pub data EngagementIndexes { starts: store.Index<Moment>, waiting_ends: store.Index<Moment> }
+
+pub EngagementIndexes is store.Indexes<EngagementId, Engagement> {
+  fn add_keys(edit self, _id: EngagementId, engagement: Engagement) {
+    visit = engagement.ceremony.visit
+    @starts.add(visit.starts)
+    if engagement.status is :waiting { @waiting_ends.add(visit.ends) }
+  }
+}
+
+pub type Engagements = store.Table<EngagementId, Engagement, store.InMemory, EngagementIndexes>
 
 pub type State {
   pub lineages: store.Table<LineageId, Lineage> = store.Table(max_rows: 5_000),
   pub performers: store.Table<PerformerId, Performer> = store.Table(max_rows: 200),
   pub patrons: store.Table<PatronId, Patron> = store.Table(max_rows: 5_000),
   pub atlas: Atlas = Atlas {},
+  pub engagements: Engagements = store.Table(),
 }
 
 pub State is store.Tables
 
 pub const database = saved_state.Database<State>.new()
 
+pub fn State.engagement(self, id: EngagementId) -> Engagement {
+  @engagements.get(id) else fail refusal(:unknown_engagement, [id])
+}
+
+pub fn State.count_upcoming(self, now: Moment) -> Int {
+  @engagements.all_by(it => it.waiting_ends).after(now).count()
+}
+
 pub State is saved_state.Stored {
   keeps_members = true
 
   fn rules(before: State, after: State, edit tx: Tx) {
     // A new table won't compile until it's listed here.
-    State { lineages, performers, patrons, atlas: _ } = after
+    State { lineages, performers, patrons, atlas: _, engagements } = after
     is_elder = tx.role >= elder_role
 
     keeps_records = lineages.all_changes(before.lineages, (_, _, _) => false)
       and performers.all_changes(before.performers, (_, _, _) => false)
       and patrons.all_changes(before.patrons, (_, _, _) => false)
     tx.guard_rule("only the elder changes the records", is_elder or keeps_records)
+
+    keeps_ceremonies = engagements.all_changes(before.engagements, (_, was, now) => {
+      was is none or was?.ceremony == now?.ceremony
+    })
+
+    tx.guard_rule("an invitation is never removed or altered", keeps_ceremonies)
   }
 }

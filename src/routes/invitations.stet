@@ -1,0 +1,98 @@
+// Entering and withdrawing invitations, and reading what became of them.
+import json { Json }
+import time
+import server/http { Created, Reply, Request, Response, SignedIn }
+import server/verbs { Verbs }
+import ../diary
+import ../engagements { Ceremony, EngagementId, Occasion, Seats, Signature }
+import ../records { LineageId, Lineages, Name, PatronId }
+import ../refusals { refusal }
+import ../state { database, State }
+import ../travel { PlaceId, Visit }
+import ./views { EngagementView, StatusName }
+
+pub fn add_routes(edit router: http.Router<Text>) {
+  router.read("GET /engagements", list)
+  router.read("GET /engagements/:id", show)
+  router.write("POST /engagements", enter)
+  router.write("POST /engagements/:id/withdraw", withdraw)
+}
+
+data Invitation is Json {
+  occasion: Occasion,
+  host: Name,
+  patron: PatronId? = none,
+  place: PlaceId,
+  starts: Moment,
+  ends: Moment,
+  lineages: List<LineageId> = [],
+  singers: Seats = 1,
+  musicians: Seats = 1,
+}
+
+// An invitation can add to a patron's lineages, but can't leave one out.
+fn Invitation.required_lineages(self, state: State) -> Lineages {
+  var required = List<LineageId>()
+  if @patron is some(id) {
+    patron = state.patrons.get(id) else fail refusal(:unknown_patron, [id])
+    required.extend(patron.lineages)
+  }
+
+  required.extend(@lineages)
+  Lineages.of(Set.of(required).keys()) else fail refusal(:bad_lineage_count)
+}
+
+fn Invitation.ceremony(self, state: State) -> Ceremony {
+  if @ends <= @starts or @ends - @starts > travel.longest_visit { fail refusal(:bad_length) }
+  Ceremony {
+    occasion: @occasion,
+    host: @host,
+    patron: @patron,
+    visit: Visit { place: @place, starts: @starts, ends: @ends },
+    lineages: @required_lineages(state),
+    singers: @singers,
+    musicians: @musicians,
+  }
+}
+
+fn enter(caller: SignedIn<Text>, request: Request, invitation: Invitation) -> Response {
+  database.write(request, caller, (state, tx) => {
+    id = tx.new_id()
+    diary.enter(edit state, id, invitation.ceremony(state), tx.now)
+    Created(views.engagement(state, id)).respond()
+  })
+}
+
+fn withdraw(caller: SignedIn<Text>, request: Request, id: EngagementId) -> Response {
+  database.write(request, caller, (state, tx) => {
+    diary.withdraw(edit state, id, Signature { by: tx.user_id, at: tx.now })
+    http.json_of(200, views.engagement(state, id))
+  })
+}
+
+fn show(_: SignedIn<Text>, request: Request, id: EngagementId) -> EngagementView {
+  database.read(request, state => views.engagement(state, id))
+}
+
+data Filter is http.Query { from: time.Date? = none, status: StatusName? = none, cursor: Text = "" }
+
+fn Filter.admits(self, view: EngagementView) -> Bool { @status is none or @status == view.status }
+
+data Listing { engagements: List<EngagementView>, next: Text? }
+Listing is Json { writes_null = true }
+
+const page_size = 100
+
+// Lists the ceremonies that aren't over, or weren't when the day `from` began, earliest first.
+fn list(_: SignedIn<Text>, request: Request, filter: Filter) -> Listing {
+  from = filter.from?.start_of_day() else Clock.now()
+  database.read(request, state => {
+    rows = state.engagements.all_by(it => it.starts).after(from - travel.longest_visit)
+    page = rows.page(filter.cursor, page_size, (id, engagement) => {
+      view = EngagementView(id, engagement)
+      if view.ends > from and filter.admits(view) { some(view) } else { none }
+    })
+
+    Listing { engagements: page.items, next: page.next }
+  })
+}
