@@ -1,6 +1,7 @@
 // Every change to the family's records and engagements. These may edit before they fail, so call
 // them inside a change to the store, which then saves nothing.
-import ./engagements { Ceremony, Engagement, EngagementId, Signature }
+import ./checks
+import ./engagements { Ceremony, Decision, Engagement, EngagementId, Party, Signature, Status }
 import ./records { LineageId, Patron, PatronId, Performer, PerformerId }
 import ./refusals { refusal }
 import ./state { State }
@@ -8,9 +9,10 @@ import ./travel { Minutes, Place, PlaceId }
 
 const max_upcoming = 500
 
-pub fn record_performer(edit state: State, id: PerformerId, performer: Performer) {
+pub fn record_performer(edit state: State, id: PerformerId, performer: Performer, now: Moment) {
   check_lineages(state, performer.knows.keys() + performer.learning.keys())
   state.performers.put(id, performer)
+  checks.check_upcoming(state, now)
 }
 
 pub fn record_patron(edit state: State, id: PatronId, patron: Patron) {
@@ -18,15 +20,17 @@ pub fn record_patron(edit state: State, id: PatronId, patron: Patron) {
   state.patrons.put(id, patron)
 }
 
-pub fn record_place(edit state: State, id: PlaceId, place: Place) {
+pub fn record_place(edit state: State, id: PlaceId, place: Place, now: Moment) {
   state.atlas.places.put(id, place)
+  checks.check_upcoming(state, now)
 }
 
-pub fn record_road(edit state: State, from: PlaceId, to: PlaceId, minutes: Minutes) {
+pub fn record_road(edit state: State, from: PlaceId, to: PlaceId, minutes: Minutes, now: Moment) {
   check_place(state, from)
   check_place(state, to)
   if from == to { fail refusal(:same_place, [from]) }
   state.atlas.roads.put(travel.road_key(from, to), minutes)
+  checks.check_upcoming(state, now)
 }
 
 pub fn enter(edit state: State, id: EngagementId, ceremony: Ceremony, now: Moment) {
@@ -38,12 +42,40 @@ pub fn enter(edit state: State, id: EngagementId, ceremony: Ceremony, now: Momen
 }
 
 pub fn withdraw(edit state: State, id: EngagementId, signature: Signature) {
-  engagement = state.engagement(id)
-  match engagement.status {
-    :waiting =>
-      state.engagements.put(id, Engagement { ..engagement, status: :withdrawn(signature) })
-    :withdrawn(_) => fail refusal(:closed, [id])
+  match state.engagement(id).status {
+    :waiting => set_status(edit state, id, :withdrawn(signature))
+    :confirmed(_) => fail refusal(:needs_elder, [id])
+    :withdrawn(_) | :given_up(_) => fail refusal(:closed, [id])
   }
+}
+
+pub fn decide(edit state: State, decision: Decision, signature: Signature) {
+  for id in decision.give_up {
+    disband(edit state, id, signature.at)
+    set_status(edit state, id, :given_up(signature))
+  }
+
+  // Every old party goes before any new one is checked, so that two can swap people.
+  for id, _ in decision.parties { disband(edit state, id, signature.at) }
+  for id, party in decision.parties { confirm(edit state, id, party) }
+}
+
+// Leaves an open engagement waiting, with no party.
+fn disband(edit state: State, id: EngagementId, now: Moment) {
+  engagement = state.engagement(id)
+  if engagement.status is :withdrawn(_) | :given_up(_) { fail refusal(:closed, [id]) }
+  if engagement.ceremony.visit.ends <= now { fail refusal(:is_over, [id]) }
+  set_status(edit state, id, :waiting)
+}
+
+// The only way that an engagement gets a party.
+fn confirm(edit state: State, id: EngagementId, party: Party) {
+  checks.check_party(state, id, state.engagement(id).ceremony, party)
+  set_status(edit state, id, :confirmed(party))
+}
+
+fn set_status(edit state: State, id: EngagementId, take status: Status) {
+  state.engagements.put(id, Engagement { ..state.engagement(id), status })
 }
 
 fn check_place(state: State, place: PlaceId) {

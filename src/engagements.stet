@@ -1,5 +1,6 @@
 // An engagement is a ceremony that the family is invited to, and what became of the invitation.
-import ./records { Lineages, Name, PatronId }
+import json { Json }
+import ./records { LineageId, Lineages, Name, PatronId, PerformerId }
 import ./travel { Visit }
 
 pub type EngagementId = Text
@@ -18,9 +19,40 @@ pub data Ceremony {
   musicians: Seats,
 }
 
+// A reciter may also be one of the singers or musicians.
+pub data Party {
+  reciters: Map<LineageId, PerformerId> = Map(),
+  singers: List<PerformerId> = [],
+  musicians: List<PerformerId> = [],
+  learner: PerformerId? = none,
+}
+
+pub Party is Json
+
+// Everyone but the learner.
+pub fn Party.performers(self) -> Set<PerformerId> {
+  Set.of(@reciters.values() + @singers + @musicians)
+}
+
+pub fn Party.people(self) -> Set<PerformerId> {
+  var people = @performers()
+  if @learner is some(learner) { people.add(learner) }
+  people
+}
+
+// Whoever recites the host's own lineage leads.
+pub fn Party.lead(self, ceremony: Ceremony) -> PerformerId? { @reciters.get(ceremony.lineages[0]) }
+
 // `by` is an account's id.
 pub data Signature { by: Text, at: Moment }
 
-pub type Status = waiting | withdrawn(Signature)
+pub type Status = waiting | confirmed(Party) | withdrawn(Signature) | given_up(Signature)
 
 pub data Engagement { ceremony: Ceremony, status: Status }
+
+pub fn Engagement.party(self) -> Party? {
+  if @status is :confirmed(party) { party } else { none }
+}
+
+// New parties for some engagements, and others to give up. It takes effect whole or not at all.
+pub data Decision { parties: Map<EngagementId, Party>, give_up: List<EngagementId> }

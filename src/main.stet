@@ -9,6 +9,7 @@ import server/members
 import server/saved_state
 import ./refusals
 import ./routes/accounts
+import ./routes/decisions
 import ./routes/invitations
 import ./routes/places
 import ./routes/registers
@@ -19,6 +20,7 @@ fn add_routes(edit router: http.Router<Text>) {
   registers.add_routes(edit router)
   places.add_routes(edit router)
   invitations.add_routes(edit router)
+  decisions.add_routes(edit router)
   router.health("/healthz", () => true)
 }
 

@@ -3,17 +3,27 @@ import error
 import json { Json }
 import server/http
 
-pub table Reason     | status: u16 | message: Literal {
-  unknown_lineage    | 400         | "The elder hasn't recorded this lineage."
-  unknown_place      | 400         | "This place isn't recorded."
-  same_place         | 400         | "A road joins two different places."
-  unknown_patron     | 400         | "The elder hasn't recorded this patron."
-  bad_lineage_count  | 400         | "A ceremony needs 1 to 12 lineages, counting the patron's."
-  bad_length         | 400         | "A ceremony ends after it starts, and within 14 days."
-  has_begun          | 400         | "The ceremony has already begun."
-  unknown_engagement | 404         | "There's no such engagement."
-  closed             | 409         | "This engagement was withdrawn or given up."
-  diary_full         | 409         | "The diary already has 500 ceremonies to come."
+pub table Reason       | status: u16 | message: Literal {
+  unknown_lineage      | 400         | "The elder hasn't recorded this lineage."
+  unknown_place        | 400         | "This place isn't recorded."
+  same_place           | 400         | "A road joins two different places."
+  unknown_patron       | 400         | "The elder hasn't recorded this patron."
+  bad_lineage_count    | 400         | "A ceremony needs 1 to 12 lineages, counting the patron's."
+  bad_length           | 400         | "A ceremony ends after it starts, and within 14 days."
+  has_begun            | 400         | "The ceremony has already begun."
+  unknown_engagement   | 404         | "There's no such engagement."
+  closed               | 409         | "This engagement was withdrawn or given up."
+  is_over              | 409         | "The ceremony is over."
+  needs_elder          | 403         | "Only the elder can change or give up a confirmed engagement."
+  unknown_performer    | 400         | "The elder hasn't recorded this performer."
+  lineage_not_required | 400         | "The ceremony doesn't require this lineage."
+  seated_twice         | 400         | "A person has one place as a singer, a musician or the learner, and the learner doesn't recite."
+  does_not_sing        | 409         | "A party would have a singer who isn't recorded as singing."
+  does_not_play        | 409         | "A party would have a musician who isn't recorded as playing."
+  no_reciter           | 400         | "A party needs a reciter for each required lineage."
+  not_recognized       | 409         | "A party would have a reciter whom the elder doesn't recognize for that lineage."
+  double_booked        | 409         | "Someone would be expected at two ceremonies, without time to travel between them."
+  diary_full           | 409         | "The diary already has 500 ceremonies to come."
 }
 
 // `about` has the ids of the records that are at fault.

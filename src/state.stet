@@ -4,17 +4,22 @@ import server/store
 import ./engagements { Engagement, EngagementId }
 import ./records { Lineage, LineageId, Patron, PatronId, Performer, PerformerId }
 import ./refusals { refusal }
-import ./travel { Atlas }
+import ./travel { Atlas, Visit, longest_journey, longest_visit }
 
 pub const elder_role = 1
 
-pub data EngagementIndexes { starts: store.Index<Moment>, waiting_ends: store.Index<Moment> }
+pub data EngagementIndexes {
+  starts: store.Index<Moment>,
+  waiting_ends: store.Index<Moment>,
+  confirmed_ends: store.Index<Moment>,
+}
 
 pub EngagementIndexes is store.Indexes<EngagementId, Engagement> {
   fn add_keys(edit self, _id: EngagementId, engagement: Engagement) {
     visit = engagement.ceremony.visit
     @starts.add(visit.starts)
     if engagement.status is :waiting { @waiting_ends.add(visit.ends) }
+    if engagement.status is :confirmed(_) { @confirmed_ends.add(visit.ends) }
   }
 }
 
@@ -38,6 +43,20 @@ pub fn State.engagement(self, id: EngagementId) -> Engagement {
 
 pub fn State.count_upcoming(self, now: Moment) -> Int {
   @engagements.all_by(it => it.waiting_ends).after(now).count()
+    + @engagements.all_by(it => it.confirmed_ends).after(now).count()
+}
+
+pub fn State.confirmed_after(self, now: Moment) -> List<(EngagementId, Engagement)> {
+  @engagements.all_by(it => it.confirmed_ends).after(now).to_list()
+}
+
+// Returns every confirmed engagement that clashes with the visit, and some that don't.
+pub fn State.confirmed_near(self, visit: Visit) -> List<(EngagementId, Engagement)> {
+  @engagements
+    .all_by(it => it.confirmed_ends)
+    .after(visit.starts - longest_journey)
+    .before(visit.ends + longest_journey + longest_visit)
+    .to_list()
 }
 
 pub State is saved_state.Stored {
@@ -58,5 +77,9 @@ pub State is saved_state.Stored {
     })
 
     tx.guard_rule("an invitation is never removed or altered", keeps_ceremonies)
+
+    keeps_confirmed =
+      engagements.all_old_rows(before.engagements, was => was.status is not :confirmed(_))
+    tx.guard_rule("only the elder changes a confirmed engagement", is_elder or keeps_confirmed)
   }
 }

@@ -5,7 +5,7 @@ import server/http { Created, Reply, Request, Response, SignedIn }
 import server/verbs { Verbs }
 import ../diary
 import ../engagements { Ceremony, EngagementId, Occasion, Seats, Signature }
-import ../records { LineageId, Lineages, Name, PatronId }
+import ../records { LineageId, Lineages, Name, PatronId, PerformerId }
 import ../refusals { refusal }
 import ../state { database, State }
 import ../travel { PlaceId, Visit }
@@ -74,9 +74,18 @@ fn show(_: SignedIn<Text>, request: Request, id: EngagementId) -> EngagementView
   database.read(request, state => views.engagement(state, id))
 }
 
-data Filter is http.Query { from: time.Date? = none, status: StatusName? = none, cursor: Text = "" }
+data Filter is http.Query {
+  from: time.Date? = none,
+  status: StatusName? = none,
+  performer: PerformerId? = none,
+  cursor: Text = "",
+}
 
-fn Filter.admits(self, view: EngagementView) -> Bool { @status is none or @status == view.status }
+fn Filter.admits(self, view: EngagementView) -> Bool {
+  if @status is some(status) and status != view.status { return false }
+  person = @performer else return true
+  view.party is some(party) and party.people().has(person)
+}
 
 data Listing { engagements: List<EngagementView>, next: Text? }
 Listing is Json { writes_null = true }

@@ -21,8 +21,8 @@ fn list_places(_: SignedIn<Text>, request: Request) -> Map<PlaceId, Place> {
 }
 
 fn put_place(caller: SignedIn<Text>, request: Request, id: PlaceId, place: Place) -> Response {
-  database.write(request, caller, (state, _) => {
-    diary.record_place(edit state, id, place)
+  database.write(request, caller, (state, tx) => {
+    diary.record_place(edit state, id, place, tx.now)
     http.json_of(200, place)
   })
 }
@@ -44,8 +44,8 @@ fn put_road(
   to: PlaceId,
   time: RoadTime,
 ) -> Response {
-  database.write(request, caller, (state, _) => {
-    diary.record_road(edit state, from, to, time.minutes)
+  database.write(request, caller, (state, tx) => {
+    diary.record_road(edit state, from, to, time.minutes, tx.now)
     http.json_of(200, Road { from, to, minutes: time.minutes })
   })
 }

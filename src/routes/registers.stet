@@ -41,8 +41,8 @@ fn put_performer(
   id: PerformerId,
   performer: Performer,
 ) -> Response {
-  database.write(request, elder, (state, _) => {
-    diary.record_performer(edit state, id, performer)
+  database.write(request, elder, (state, tx) => {
+    diary.record_performer(edit state, id, performer, tx.now)
     http.json_of(200, performer)
   })
 }

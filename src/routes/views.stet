@@ -1,11 +1,11 @@
 // How an engagement is shown to the family.
 import json { Json }
-import ../engagements { Engagement, EngagementId, Occasion, Signature }
-import ../records { LineageId, PatronId }
+import ../engagements { Engagement, EngagementId, Occasion, Party, Signature }
+import ../records { LineageId, PatronId, PerformerId }
 import ../state { State }
 import ../travel { PlaceId }
 
-pub type StatusName = waiting | withdrawn
+pub type StatusName = waiting | confirmed | withdrawn | given_up
 
 pub data EngagementView {
   id: EngagementId,
@@ -19,6 +19,8 @@ pub data EngagementView {
   lineages: List<LineageId>,
   singers: Int,
   musicians: Int,
+  lead: PerformerId?,
+  party: Party?,
   closed: Signature?,
 }
 
@@ -28,7 +30,9 @@ pub fn EngagementView.new(id: EngagementId, engagement: Engagement) -> Engagemen
   ceremony = engagement.ceremony
   (status, closed): (StatusName, Signature?) = match engagement.status {
     :waiting => (:waiting, none)
+    :confirmed(_) => (:confirmed, none)
     :withdrawn(signature) => (:withdrawn, signature)
+    :given_up(signature) => (:given_up, signature)
   }
 
   EngagementView {
@@ -43,6 +47,8 @@ pub fn EngagementView.new(id: EngagementId, engagement: Engagement) -> Engagemen
     lineages: ceremony.lineages,
     singers: ceremony.singers,
     musicians: ceremony.musicians,
+    lead: engagement.party()?.lead(ceremony),
+    party: engagement.party(),
     closed,
   }
 }

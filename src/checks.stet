@@ -1,0 +1,77 @@
+// What a party has to satisfy, whoever formed it.
+import ./engagements { Ceremony, EngagementId, Party }
+import ./records { LineageId, PerformerId }
+import ./refusals { refusal }
+import ./state { State }
+import ./travel { Visit }
+
+// Fails unless this party may be sent to the engagement, given all the others that are confirmed.
+pub fn check_party(state: State, id: EngagementId, ceremony: Ceremony, party: Party) {
+  check_seats(state, id, ceremony, party)
+  check_reciters(state, id, ceremony, party)
+  check_travel(state, id, ceremony.visit, party)
+}
+
+fn check_seats(state: State, id: EngagementId, ceremony: Ceremony, party: Party) {
+  for person in party.people() {
+    if not state.performers.has(person) { fail refusal(:unknown_performer, [id, person]) }
+  }
+
+  for lineage, _ in party.reciters {
+    if not ceremony.lineages.has(lineage) { fail refusal(:lineage_not_required, [id, lineage]) }
+  }
+
+  for person in party.singers {
+    if state.performers.read(person, it => it.sings) != true {
+      fail refusal(:does_not_sing, [id, person])
+    }
+  }
+
+  for person in party.musicians {
+    if state.performers.read(person, it => it.plays) != true {
+      fail refusal(:does_not_play, [id, person])
+    }
+  }
+
+  var seated = Set<PerformerId>()
+  for person in party.singers + party.musicians {
+    if not seated.add(person) { fail refusal(:seated_twice, [id, person]) }
+  }
+
+  if party.learner is some(learner) and party.performers().has(learner) {
+    fail refusal(:seated_twice, [id, learner])
+  }
+}
+
+fn check_reciters(state: State, id: EngagementId, ceremony: Ceremony, party: Party) {
+  for lineage in ceremony.lineages {
+    reciter = party.reciters.get(lineage) else fail refusal(:no_reciter, [id, lineage])
+    if not is_recognized(state, reciter, lineage) {
+      fail refusal(:not_recognized, [id, reciter, lineage])
+    }
+  }
+}
+
+fn is_recognized(state: State, person: PerformerId, lineage: LineageId) -> Bool {
+  state.performers.read(person, performer => performer.knows.has(lineage)) == true
+}
+
+fn check_travel(state: State, id: EngagementId, visit: Visit, party: Party) {
+  people = party.people()
+  for (other_id, other) in state.confirmed_near(visit) {
+    :confirmed(other_party) = other.status else continue
+    if other_id == id or not state.atlas.clash(visit, other.ceremony.visit) { continue }
+    for person in other_party.people() {
+      if people.has(person) { fail refusal(:double_booked, [id, other_id, person]) }
+    }
+  }
+}
+
+// Fails if a change to the records has left a confirmed party unfit. Ceremonies that are over are
+// history, and aren't checked.
+pub fn check_upcoming(state: State, now: Moment) {
+  for (id, engagement) in state.confirmed_after(now) {
+    :confirmed(party) = engagement.status else continue
+    check_party(state, id, engagement.ceremony, party)
+  }
+}
