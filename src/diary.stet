@@ -50,6 +50,9 @@ pub fn withdraw(edit state: State, id: EngagementId, signature: Signature) {
 }
 
 pub fn decide(edit state: State, decision: Decision, signature: Signature) {
+  for id in decision.give_up { call_back(edit state, id, Party {}, signature.at) }
+  for id, party in decision.parties { call_back(edit state, id, party, signature.at) }
+
   for id in decision.give_up {
     disband(edit state, id, signature.at)
     set_status(edit state, id, :given_up(signature))
@@ -58,6 +61,19 @@ pub fn decide(edit state: State, decision: Decision, signature: Signature) {
   // Every old party goes before any new one is checked, so that two can swap people.
   for id, _ in decision.parties { disband(edit state, id, signature.at) }
   for id, party in decision.parties { confirm(edit state, id, party) }
+}
+
+// If the engagement's party has set out, notes when those who aren't in `staying` can be home.
+fn call_back(edit state: State, id: EngagementId, staying: Party, now: Moment) {
+  engagement = state.engagement(id)
+  party = engagement.party() else return
+  visit = engagement.ceremony.visit
+  if now <= state.atlas.departure(visit) { return }
+
+  home = now + state.atlas.time_from_home(visit.place)
+  for person in party.people().difference(staying.people()) {
+    state.back_home.put(person, max(home, state.back_home.get(person) else home))
+  }
 }
 
 // Leaves an open engagement waiting, with no party.
@@ -69,7 +85,7 @@ fn disband(edit state: State, id: EngagementId, now: Moment) {
 }
 
 // The only way that an engagement gets a party.
-fn confirm(edit state: State, id: EngagementId, party: Party) {
+pub fn confirm(edit state: State, id: EngagementId, party: Party) {
   checks.check_party(state, id, state.engagement(id).ceremony, party)
   set_status(edit state, id, :confirmed(party))
 }

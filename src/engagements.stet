@@ -43,6 +43,21 @@ pub fn Party.people(self) -> Set<PerformerId> {
 // Whoever recites the host's own lineage leads.
 pub fn Party.lead(self, ceremony: Ceremony) -> PerformerId? { @reciters.get(ceremony.lineages[0]) }
 
+// What a party lacks of what the invitation asked for.
+pub data Shortage { lineages: List<LineageId>, singers: Int, musicians: Int }
+
+pub fn Shortage.is_empty(self) -> Bool {
+  @lineages.is_empty() and @singers == 0 and @musicians == 0
+}
+
+pub fn Party.shortage(self, ceremony: Ceremony) -> Shortage {
+  Shortage {
+    lineages: ceremony.lineages.filter(lineage => not @reciters.has(lineage)),
+    singers: max(ceremony.singers - @singers.size, 0),
+    musicians: max(ceremony.musicians - @musicians.size, 0),
+  }
+}
+
 // `by` is an account's id.
 pub data Signature { by: Text, at: Moment }
 

@@ -31,6 +31,8 @@ pub data Performer {
 
 pub Performer is Json
 
+pub type Roster = Map<PerformerId, Performer>
+
 // The lineages to recite at a ceremony. The first is the host's own.
 pub type Lineages = List<LineageId> where 1 <= it.size <= 12, "must have 1 to 12 lineages"
 

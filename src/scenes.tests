@@ -1,7 +1,7 @@
 // Helpers for the tests that run the real server on a simulated network, disk and clock. A scene
 // begins on 2027-03-01, just after 09:00.
 import json
-import server/scenarios { TestClient, anonymous, as_user }
+import server/scenarios { Reply, TestClient, anonymous, as_user }
 import ./main
 
 pub fn with_server(scene: fn()) {
@@ -48,4 +48,12 @@ pub fn invitation(place: Str, date: Int, from: Int, to: Int) -> json.Writer {
     .put("place", place)
     .put("starts", "2027-03-{date.zero_pad(2)}T{from.zero_pad(2)}:00:00Z")
     .put("ends", "2027-03-{date.zero_pad(2)}T{to.zero_pad(2)}:00:00Z")
+}
+
+pub fn enter(client: TestClient, take body: json.Writer) -> Reply {
+  client.post("/engagements", body.finish())
+}
+
+pub fn give_up(client: TestClient, id: Str) -> Reply {
+  client.post("/decisions", json.object().put("give_up", [id]).finish())
 }

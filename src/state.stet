@@ -2,7 +2,7 @@
 import server/saved_state { Tx }
 import server/store
 import ./engagements { Engagement, EngagementId }
-import ./records { Lineage, LineageId, Patron, PatronId, Performer, PerformerId }
+import ./records { Lineage, LineageId, Patron, PatronId, Performer, PerformerId, Roster }
 import ./refusals { refusal }
 import ./travel { Atlas, Visit, longest_journey, longest_visit }
 
@@ -31,11 +31,26 @@ pub type State {
   pub patrons: store.Table<PatronId, Patron> = store.Table(max_rows: 5_000),
   pub atlas: Atlas = Atlas {},
   pub engagements: Engagements = store.Table(),
+
+  // When someone can be home, if the elder took them from a party that had already set out.
+  pub back_home: store.Table<PerformerId, Moment> = store.Table(),
 }
 
 pub State is store.Tables
 
 pub const database = saved_state.Database<State>.new()
+
+pub fn State.roster(self) -> Roster { @performers.all().to_map() }
+
+// Who is still on the way back from an engagement that they were taken from.
+pub fn State.away_at(self, time: Moment) -> Set<PerformerId> {
+  var away = Set<PerformerId>()
+  for row in @back_home.all() {
+    if row.value() > time { away.add(row.key()) }
+  }
+
+  away
+}
 
 pub fn State.engagement(self, id: EngagementId) -> Engagement {
   @engagements.get(id) else fail refusal(:unknown_engagement, [id])
@@ -44,6 +59,11 @@ pub fn State.engagement(self, id: EngagementId) -> Engagement {
 pub fn State.count_upcoming(self, now: Moment) -> Int {
   @engagements.all_by(it => it.waiting_ends).after(now).count()
     + @engagements.all_by(it => it.confirmed_ends).after(now).count()
+}
+
+// In the order that they were entered.
+pub fn State.waiting_after(self, now: Moment) -> List<(EngagementId, Engagement)> {
+  @engagements.all_by(it => it.waiting_ends).after(now).to_list().sorted_by(((id, _)) => id[..])
 }
 
 pub fn State.confirmed_after(self, now: Moment) -> List<(EngagementId, Engagement)> {
@@ -64,7 +84,7 @@ pub State is saved_state.Stored {
 
   fn rules(before: State, after: State, edit tx: Tx) {
     // A new table won't compile until it's listed here.
-    State { lineages, performers, patrons, atlas: _, engagements } = after
+    State { lineages, performers, patrons, atlas: _, engagements, back_home: _ } = after
     is_elder = tx.role >= elder_role
 
     keeps_records = lineages.all_changes(before.lineages, (_, _, _) => false)

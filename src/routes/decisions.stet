@@ -2,6 +2,7 @@
 import json { Json }
 import server/http { Request, Response, Staff }
 import server/verbs { Verbs }
+import ../booking
 import ../diary
 import ../engagements { Decision, EngagementId, Party, Signature }
 import ../state { database }
@@ -18,7 +19,8 @@ fn decide(elder: Staff<Text>, request: Request, body: DecisionBody) -> Response 
   database.write(request, elder, (state, tx) => {
     decision = Decision { parties: body.parties, give_up: body.give_up }
     diary.decide(edit state, decision, Signature { by: tx.user_id, at: tx.now })
+    booking.book_waiting(edit state, tx.now)
     changed = decision.parties.keys() + decision.give_up
-    http.json_of(200, changed.map(id => views.engagement(state, id)))
+    http.json_of(200, changed.map(id => views.engagement(state, id, tx.now)))
   })
 }

@@ -1,6 +1,6 @@
 import json
 import server/scenarios { Reply, TestClient, day, move_clock }
-import ../scenes { invitation, new_relative, record_family, with_server }
+import ../scenes { give_up, invitation, new_relative, record_family, with_server }
 
 with scenarios
 
@@ -12,10 +12,6 @@ fn enter_grand_wedding(elder: TestClient, place: Str, from: Int, to: Int) -> Tex
 
 fn send(client: TestClient, id: Str, party: Str) -> Reply {
   client.post("/decisions", "\{\"parties\":\{{json.quote(id)}:{party}}}")
-}
-
-fn give_up(client: TestClient, id: Str) -> Reply {
-  client.post("/decisions", json.object().put("give_up", [id]).finish())
 }
 
 const mamadou_alone = `{"reciters":{"keita":"mamadou"}}`

@@ -3,6 +3,7 @@ import json { Json }
 import time
 import server/http { Created, Reply, Request, Response, SignedIn }
 import server/verbs { Verbs }
+import ../booking
 import ../diary
 import ../engagements { Ceremony, EngagementId, Occasion, Seats, Signature }
 import ../records { LineageId, Lineages, Name, PatronId, PerformerId }
@@ -59,19 +60,21 @@ fn enter(caller: SignedIn<Text>, request: Request, invitation: Invitation) -> Re
   database.write(request, caller, (state, tx) => {
     id = tx.new_id()
     diary.enter(edit state, id, invitation.ceremony(state), tx.now)
-    Created(views.engagement(state, id)).respond()
+    booking.book_waiting(edit state, tx.now)
+    Created(views.engagement(state, id, tx.now)).respond()
   })
 }
 
 fn withdraw(caller: SignedIn<Text>, request: Request, id: EngagementId) -> Response {
   database.write(request, caller, (state, tx) => {
     diary.withdraw(edit state, id, Signature { by: tx.user_id, at: tx.now })
-    http.json_of(200, views.engagement(state, id))
+    http.json_of(200, views.engagement(state, id, tx.now))
   })
 }
 
 fn show(_: SignedIn<Text>, request: Request, id: EngagementId) -> EngagementView {
-  database.read(request, state => views.engagement(state, id))
+  now = Clock.now()
+  database.read(request, state => views.engagement(state, id, now))
 }
 
 data Filter is http.Query {

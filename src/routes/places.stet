@@ -3,6 +3,7 @@
 import json { Json }
 import server/http { Request, Response, SignedIn }
 import server/verbs { Verbs }
+import ../booking
 import ../diary
 import ../state { database }
 import ../travel { Minutes, Place, PlaceId }
@@ -23,6 +24,7 @@ fn list_places(_: SignedIn<Text>, request: Request) -> Map<PlaceId, Place> {
 fn put_place(caller: SignedIn<Text>, request: Request, id: PlaceId, place: Place) -> Response {
   database.write(request, caller, (state, tx) => {
     diary.record_place(edit state, id, place, tx.now)
+    booking.book_waiting(edit state, tx.now)
     http.json_of(200, place)
   })
 }
@@ -46,6 +48,7 @@ fn put_road(
 ) -> Response {
   database.write(request, caller, (state, tx) => {
     diary.record_road(edit state, from, to, time.minutes, tx.now)
+    booking.book_waiting(edit state, tx.now)
     http.json_of(200, Road { from, to, minutes: time.minutes })
   })
 }

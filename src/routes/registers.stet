@@ -1,6 +1,7 @@
 // The elder's records. Any relative may read them.
 import server/http { Request, Response, SignedIn, Staff }
 import server/verbs { Verbs }
+import ../booking
 import ../diary
 import ../records { Lineage, LineageId, Patron, PatronId, Performer, PerformerId }
 import ../state { database }
@@ -43,6 +44,7 @@ fn put_performer(
 ) -> Response {
   database.write(request, elder, (state, tx) => {
     diary.record_performer(edit state, id, performer, tx.now)
+    booking.book_waiting(edit state, tx.now)
     http.json_of(200, performer)
   })
 }

@@ -1,11 +1,17 @@
 // How an engagement is shown to the family.
 import json { Json }
-import ../engagements { Engagement, EngagementId, Occasion, Party, Signature }
+import ../booking
+import ../engagements { Engagement, EngagementId, Occasion, Party, Shortage, Signature }
 import ../records { LineageId, PatronId, PerformerId }
 import ../state { State }
 import ../travel { PlaceId }
 
 pub type StatusName = waiting | confirmed | withdrawn | given_up
+
+pub type Obstacle = too_late | short_of_people(Lack)
+pub Obstacle is Json { tag = :member("reason") }
+
+pub data Lack { short: Shortage }
 
 pub data EngagementView {
   id: EngagementId,
@@ -22,6 +28,7 @@ pub data EngagementView {
   lead: PerformerId?,
   party: Party?,
   closed: Signature?,
+  obstacle: Obstacle? = none,
 }
 
 pub EngagementView is Json
@@ -53,6 +60,17 @@ pub fn EngagementView.new(id: EngagementId, engagement: Engagement) -> Engagemen
   }
 }
 
-pub fn engagement(state: State, id: EngagementId) -> EngagementView {
-  EngagementView(id, state.engagement(id))
+// This also says why a waiting invitation has no party, which a list leaves out.
+pub fn engagement(state: State, id: EngagementId, now: Moment) -> EngagementView {
+  found = state.engagement(id)
+  var view = EngagementView(id, found)
+  if found.status is :waiting {
+    view.obstacle = match booking.prospect(state, state.roster(), found.ceremony, now) {
+      :ready(_) => none
+      :too_late => :too_late
+      :short(short) => :short_of_people(Lack { short })
+    }
+  }
+
+  view
 }

@@ -1,0 +1,62 @@
+// Forms one party from the people who are free.
+import ./engagements { Ceremony, Party }
+import ./records { LineageId, Performer, PerformerId }
+
+// What a performer can do at one ceremony. `breadth` is how many lineages they know in all.
+pub data Candidate {
+  id: PerformerId,
+  sings: Bool,
+  plays: Bool,
+  recites: List<LineageId>,
+  breadth: Int,
+}
+
+pub fn Candidate.new(id: PerformerId, performer: Performer, ceremony: Ceremony) -> Candidate {
+  Candidate {
+    id,
+    sings: performer.sings,
+    plays: performer.plays,
+    recites: ceremony.lineages.filter(lineage => performer.knows.has(lineage)),
+    breadth: performer.knows.size,
+  }
+}
+
+// Fills as many of the party's empty places as it can. It takes few people, and those who know
+// least, so that the rest can serve other hosts. `free` may include people who are in the party.
+pub fn fill(edit party: Party, ceremony: Ceremony, free: [Candidate]) {
+  fill_reciters(edit party, ceremony, free)
+  fill_music(edit party, ceremony, free)
+}
+
+fn fill_reciters(edit party: Party, ceremony: Ceremony, free: [Candidate]) {
+  for lineage in ceremony.lineages {
+    if party.reciters.has(lineage) { continue }
+    going = party.performers()
+    able = free.filter(candidate => candidate.recites.has(lineage))
+    best = able.min_by(it => (not going.has(it.id), -it.recites.size, it.breadth)) else continue
+    party.reciters[lineage] = best.id
+  }
+}
+
+fn fill_music(edit party: Party, ceremony: Ceremony, free: [Candidate]) {
+  going = party.performers()
+  unseated = free
+    .filter(it => not party.singers.has(it.id) and not party.musicians.has(it.id))
+    .sorted_by(it => (not going.has(it.id), it.breadth, it.sings and it.plays))
+
+  // Someone who can also play sings only if that leaves enough musicians.
+  var spare_players = unseated.count(it => it.plays) - party.shortage(ceremony).musicians
+  for candidate in unseated {
+    if party.singers.size >= ceremony.singers { break }
+    if not candidate.sings or (candidate.plays and spare_players <= 0) { continue }
+    if candidate.plays { spare_players -= 1 }
+    party.singers.push(candidate.id)
+  }
+
+  for candidate in unseated {
+    if party.musicians.size >= ceremony.musicians { break }
+    if candidate.plays and not party.singers.has(candidate.id) {
+      party.musicians.push(candidate.id)
+    }
+  }
+}
