@@ -26,8 +26,7 @@ pub fn prospect(state: State, roster: Roster, ceremony: Ceremony, now: Moment) -
     if busy.has(id) { none } else { some(Candidate(id, performer, ceremony)) }
   })
 
-  var party = Party {}
-  forming.fill(edit party, ceremony, free)
+  party = forming.form(ceremony, free, id => state.turns_as_learner(id))
   shortage = party.shortage(ceremony)
   if shortage.is_empty() { :ready(party) } else { :short(shortage) }
 }

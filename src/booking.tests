@@ -1,6 +1,6 @@
 import json
 import tasks
-import server/scenarios { Reply, TestClient, move_clock }
+import server/scenarios { Reply, TestClient, day, move_clock }
 import ./scenes { enter, give_up, invitation, new_relative, record_family, with_server }
 
 with scenarios
@@ -61,5 +61,27 @@ test "when relatives enter clashing invitations at once, only one gets the recit
     })
 
     expect replies.count(reply => reply.text_at("status") == "confirmed") == 1
+  })
+}
+
+test "learners take turns, and attending never qualifies one to lead" {
+  with_server(() => {
+    elder = record_family()
+    expect elder.put("/performers/tata", `{"name":"Tata","learning":["keita"]}`).status() == 200
+    for date in 2..=13 {
+      learner = enter(elder, keita_wedding("kita", date, 10, 14)).text_at("party.learner")
+      expect learner == if date % 2 == 0 { "sira" } else { "tata" }
+    }
+
+    expect elder.get("/performers/sira/attendance").body == "\{}"
+    move_clock(day * 14)
+    expect elder.get("/performers/sira/attendance").int_at("keita") == 6
+
+    expect elder.put("/performers/mamadou", `{"name":"Mamadou"}`).status() == 200
+    entered = enter(elder, keita_wedding("kita", 20, 10, 14))
+    expect entered.json_at("obstacle.short.lineages") == `["keita"]`
+
+    expect elder.put("/performers/sira", `{"name":"Sira","knows":["keita"]}`).status() == 200
+    expect elder.get("/engagements/{entered.text_at("id")}").text_at("lead") == "sira"
   })
 }

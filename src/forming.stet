@@ -9,6 +9,7 @@ pub data Candidate {
   plays: Bool,
   recites: List<LineageId>,
   breadth: Int,
+  is_learner: Bool,
 }
 
 pub fn Candidate.new(id: PerformerId, performer: Performer, ceremony: Ceremony) -> Candidate {
@@ -18,7 +19,30 @@ pub fn Candidate.new(id: PerformerId, performer: Performer, ceremony: Ceremony) 
     plays: performer.plays,
     recites: ceremony.lineages.filter(lineage => performer.knows.has(lineage)),
     breadth: performer.knows.size,
+    is_learner: ceremony.lineages.any(lineage => {
+      performer.learning.has(lineage) and not performer.knows.has(lineage)
+    }),
   }
+}
+
+// Returns the fullest party that these people can make. The learner's place goes to whoever has had
+// the fewest turns, unless the party can't do without them.
+pub fn form(ceremony: Ceremony, free: [Candidate], turns: fn(PerformerId) -> Int) -> Party {
+  var party = Party {}
+  fill(edit party, ceremony, free)
+  if not party.shortage(ceremony).is_empty() { return party }
+
+  for learner in learners(free, turns) {
+    var with_learner = Party { learner: learner.id }
+    fill(edit with_learner, ceremony, free.filter(it => it.id != learner.id))
+    if with_learner.shortage(ceremony).is_empty() { return with_learner }
+  }
+
+  party
+}
+
+fn learners(free: [Candidate], turns: fn(PerformerId) -> Int) -> List<Candidate> {
+  free.filter(it => it.is_learner).sorted_by(it => turns(it.id))
 }
 
 // Fills as many of the party's empty places as it can. It takes few people, and those who know

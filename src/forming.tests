@@ -14,13 +14,7 @@ fn wedding(singers: Seats, musicians: Seats) -> Ceremony {
 }
 
 fn party_from(ceremony: Ceremony, people: [Performer]) -> Party {
-  var party = Party {}
-  fill(
-    edit party,
-    ceremony,
-    List.filled_by(people.size, i => Candidate("p{i}", people[i], ceremony)),
-  )
-  party
+  form(ceremony, List.filled_by(people.size, i => Candidate("p{i}", people[i], ceremony)), _ => 0)
 }
 
 test "one reciter goes in place of two, and the one who knows most stays at home" {
@@ -33,7 +27,18 @@ test "one reciter goes in place of two, and the one who knows most stays at home
   expect party.people().keys() == ["p2"]
 }
 
-data Talents { sings: Bool, plays: Bool, knows_keita: Bool, knows_traore: Bool }
+test "a learner who sings gets the learner's place, unless nobody else can sing" {
+  people = [
+    Performer { name: "A", sings: true, learning: Set.of(["keita"]) },
+    Performer { name: "B", knows: Set.of(["keita", "traore"]) },
+    Performer { name: "C", sings: true },
+  ]
+
+  expect party_from(wedding(1, 0), people) is Party { learner: some("p0"), singers: ["p2"], .. }
+  expect party_from(wedding(1, 0), people[..2]) is Party { learner: none, singers: ["p0"], .. }
+}
+
+data Talents { sings: Bool, plays: Bool, knows_keita: Bool, knows_traore: Bool, learns: Bool }
 type Few = Int where 0 <= it <= 4
 
 test "a party is full exactly when there are enough people" (
@@ -45,7 +50,9 @@ test "a party is full exactly when there are enough people" (
     var knows = Set<LineageId>()
     if it.knows_keita { knows.add("keita") }
     if it.knows_traore { knows.add("traore") }
-    Performer { name: "A", sings: it.sings, plays: it.plays, knows }
+    var learning = Set<LineageId>()
+    if it.learns { learning.add("keita") }
+    Performer { name: "A", sings: it.sings, plays: it.plays, knows, learning }
   })
 
   are_enough = family.any(it => it.knows_keita)
@@ -59,4 +66,5 @@ test "a party is full exactly when there are enough people" (
   expect party.shortage(ceremony).is_empty() == are_enough
   expect party.singers.size <= singers and party.musicians.size <= musicians
   expect not party.singers.any(person => party.musicians.has(person))
+  if party.learner is some(learner) { expect not party.performers().has(learner) }
 }

@@ -12,6 +12,7 @@ pub data EngagementIndexes {
   starts: store.Index<Moment>,
   waiting_ends: store.Index<Moment>,
   confirmed_ends: store.Index<Moment>,
+  learner: store.Index<PerformerId>,
 }
 
 pub EngagementIndexes is store.Indexes<EngagementId, Engagement> {
@@ -20,6 +21,7 @@ pub EngagementIndexes is store.Indexes<EngagementId, Engagement> {
     @starts.add(visit.starts)
     if engagement.status is :waiting { @waiting_ends.add(visit.ends) }
     if engagement.status is :confirmed(_) { @confirmed_ends.add(visit.ends) }
+    if engagement.party()?.learner is some(learner) { @learner.add(learner) }
   }
 }
 
@@ -50,6 +52,11 @@ pub fn State.away_at(self, time: Moment) -> Set<PerformerId> {
   }
 
   away
+}
+
+// This counts turns that are still to come too.
+pub fn State.turns_as_learner(self, id: PerformerId) -> Int {
+  @engagements.count_by(it => it.learner, id)
 }
 
 pub fn State.engagement(self, id: EngagementId) -> Engagement {

@@ -1,4 +1,5 @@
 // The elder's records. Any relative may read them.
+import error
 import server/http { Request, Response, SignedIn, Staff }
 import server/verbs { Verbs }
 import ../booking
@@ -9,6 +10,7 @@ import ../state { database }
 pub fn add_routes(edit router: http.Router<Text>) {
   router.read("GET /lineages", list_lineages)
   router.read("GET /performers", list_performers)
+  router.read("GET /performers/:id/attendance", show_attendance)
   router.read("GET /patrons", list_patrons)
 
   // allow(mass-assignment): the elder sets every field.
@@ -34,6 +36,24 @@ fn put_lineage(elder: Staff<Text>, request: Request, id: LineageId, lineage: Lin
 
 fn list_performers(_: SignedIn<Text>, request: Request) -> Map<PerformerId, Performer> {
   database.read(request, state => state.performers.all().to_map())
+}
+
+// How often someone has heard each lineage from the learner's place. It's only for the elder to
+// weigh.
+fn show_attendance(_: SignedIn<Text>, request: Request, id: PerformerId) -> Map<LineageId, Int> {
+  now = Clock.now()
+  database.read(request, state => {
+    if not state.performers.has(id) { fail error.not_found() }
+
+    var heard = Map<LineageId, Int>()
+    for row in state.engagements.all_with_key(it => it.learner, id) {
+      ceremony = row.value().ceremony
+      if ceremony.visit.ends > now { continue }
+      for lineage in ceremony.lineages { heard.increment(lineage) }
+    }
+
+    heard
+  })
 }
 
 fn put_performer(
