@@ -1,28 +1,56 @@
 // Books the invitations that can be served without troubling the elder.
 import ./diary
-import ./engagements { Ceremony, Party, Shortage }
+import ./engagements { Ceremony, Engagement, EngagementId, Party, Shortage }
 import ./forming { Candidate }
-import ./records { PerformerId, Roster }
+import ./records { LineageId, PerformerId, Roster }
 import ./state { State }
 import ./travel { Visit }
 
-pub type Prospect = ready(Party) | too_late | short(Shortage)
+pub type Prospect = ready(Party) | too_late | behind(EngagementId) | short(Shortage)
 
-// Confirms each waiting invitation that a full party is free for. Call it after any change that
-// adds an invitation, or may have freed someone.
+// Confirms each waiting invitation that a full party is free for, in order of precedence. Call it
+// after any change that adds an invitation, changes their order, or may have freed someone.
 pub fn book_waiting(edit state: State, now: Moment) {
-  roster = state.roster()
+  var planner = Planner(state, now)
   for (id, engagement) in state.waiting_after(now) {
-    :ready(party) = prospect(state, roster, engagement.ceremony, now) else continue
+    :ready(party) = planner.prospect(state, engagement.ceremony) else continue
     diary.confirm(edit state, id, party)
+    planner.holds.retain(hold => hold.id != id)
   }
 }
 
-pub fn prospect(state: State, roster: Roster, ceremony: Ceremony, now: Moment) -> Prospect {
-  if state.atlas.departure(ceremony.visit) < now { return :too_late }
+// A patron's invitation that is waiting. Nothing that comes after it is booked against it, since
+// that could take the people whom the elder needs in order to divide the family.
+data Hold { id: EngagementId, precedence: Int, visit: Visit }
+
+pub type Planner { now: Moment, roster: Roster, holds: List<Hold> }
+
+pub fn Planner.new(state: State, now: Moment) -> Planner {
+  roster = state.roster()
+  var known = Set<LineageId>()
+  for _, performer in roster { known.add_all(performer.knows) }
+
+  // No division can serve an invitation whose lineage nobody knows, so it holds nothing up.
+  holds = state.waiting_after(now).filter_map(((id, Engagement { ceremony, .. })) => {
+    if ceremony.patron is none or not ceremony.lineages.all(it => known.has(it)) { return none }
+    Hold { id, precedence: state.precedence(ceremony), visit: ceremony.visit }
+  })
+
+  Planner { now, roster, holds }
+}
+
+pub fn Planner.prospect(self, state: State, ceremony: Ceremony) -> Prospect {
+  if state.atlas.departure(ceremony.visit) < @now { return :too_late }
+
+  precedence = state.precedence(ceremony)
+  for hold in @holds {
+    if hold.precedence < precedence and state.atlas.clash(hold.visit, ceremony.visit) {
+      return :behind(hold.id)
+    }
+  }
 
   busy = busy_during(state, ceremony.visit)
-  free = roster.filter_map((id, performer) => {
+  free = @roster.filter_map((id, performer) => {
     if busy.has(id) { none } else { some(Candidate(id, performer, ceremony)) }
   })
 

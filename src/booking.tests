@@ -85,3 +85,43 @@ test "learners take turns, and attending never qualifies one to lead" {
     expect elder.get("/engagements/{entered.text_at("id")}").text_at("lead") == "sira"
   })
 }
+
+test "freed people go to the patron of highest rank, whoever asked first" {
+  with_server(() => {
+    elder = record_family()
+    expect elder.put("/patrons/cousin", `{"name":"C","rank":2,"lineages":["keita"]}`).status()
+      == 200
+    booked = enter(elder, keita_wedding("kita", 6, 10, 14))
+    stranger = enter(elder, keita_wedding("kita", 6, 10, 14))
+    second = enter(elder, invitation("kita", 6, 10, 14).put("patron", "cousin"))
+    first = enter(elder, invitation("kita", 6, 10, 14).put("patron", "keita"))
+    expect status_of(elder, booked) == "confirmed"
+
+    expect give_up(elder, booked.text_at("id")).status() == 200
+    expect [stranger, second, first].map(it => status_of(elder, it))
+      == ["waiting", "waiting", "confirmed"]
+  })
+}
+
+test "a patron's waiting invitation holds up a clashing one, until it's settled" {
+  with_server(() => {
+    elder = record_family()
+    patron = enter(elder, invitation("kita", 6, 10, 14).put("patron", "keita").put("singers", 3))
+    stranger = enter(elder, keita_wedding("bamako", 6, 16, 18))
+    expect stranger.text_at("obstacle.engagement") == patron.text_at("id")
+    expect enter(elder, keita_wedding("bamako", 7, 16, 18)).text_at("status") == "confirmed"
+
+    expect elder.post("/engagements/{patron.text_at("id")}/withdraw", "").status() == 200
+    expect status_of(elder, stranger) == "confirmed"
+  })
+}
+
+test "a patron whose lineage nobody knows holds nothing up" {
+  with_server(() => {
+    elder = record_family()
+    expect elder.put("/lineages/sissoko", `{"family":"Sissoko"}`).status() == 200
+    body = invitation("kita", 6, 10, 14).put("patron", "keita").put("lineages", ["sissoko"])
+    expect enter(elder, body).text_at("status") == "waiting"
+    expect enter(elder, keita_wedding("kita", 6, 10, 14)).text_at("status") == "confirmed"
+  })
+}

@@ -36,8 +36,10 @@ pub type Roster = Map<PerformerId, Performer>
 // The lineages to recite at a ceremony. The first is the host's own.
 pub type Lineages = List<LineageId> where 1 <= it.size <= 12, "must have 1 to 12 lineages"
 
+pub const last_rank = 1_000
+
 // Rank 1 comes first.
-pub type Rank = Int where 1 <= it <= 1_000
+pub type Rank = Int where 1 <= it <= last_rank
 
 // A longstanding patron, whose lineages are required at each of their ceremonies.
 pub data Patron { name: Name, rank: Rank, lineages: Lineages }

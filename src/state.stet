@@ -1,8 +1,8 @@
 // The stored data, and the rules that every change to it follows.
 import server/saved_state { Tx }
 import server/store
-import ./engagements { Engagement, EngagementId }
-import ./records { Lineage, LineageId, Patron, PatronId, Performer, PerformerId, Roster }
+import ./engagements { Ceremony, Engagement, EngagementId }
+import ./records { Lineage, LineageId, Patron, PatronId, Performer, PerformerId, Roster, last_rank }
 import ./refusals { refusal }
 import ./travel { Atlas, Visit, longest_journey, longest_visit }
 
@@ -59,6 +59,13 @@ pub fn State.turns_as_learner(self, id: PerformerId) -> Int {
   @engagements.count_by(it => it.learner, id)
 }
 
+// A lower number comes first. A host who isn't a patron comes after every patron.
+pub fn State.precedence(self, ceremony: Ceremony) -> Int {
+  id = ceremony.patron else return last_rank + 1
+  @patrons.read(id, patron => patron.rank)
+    else panic("a ceremony's patron is recorded, and never removed")
+}
+
 pub fn State.engagement(self, id: EngagementId) -> Engagement {
   @engagements.get(id) else fail refusal(:unknown_engagement, [id])
 }
@@ -68,9 +75,13 @@ pub fn State.count_upcoming(self, now: Moment) -> Int {
     + @engagements.all_by(it => it.confirmed_ends).after(now).count()
 }
 
-// In the order that they were entered.
+// In order of precedence, and then in the order that they were entered.
 pub fn State.waiting_after(self, now: Moment) -> List<(EngagementId, Engagement)> {
-  @engagements.all_by(it => it.waiting_ends).after(now).to_list().sorted_by(((id, _)) => id[..])
+  @engagements
+    .all_by(it => it.waiting_ends)
+    .after(now)
+    .to_list()
+    .sorted_by(((id, engagement)) => (@precedence(engagement.ceremony), id[..]))
 }
 
 pub fn State.confirmed_after(self, now: Moment) -> List<(EngagementId, Engagement)> {

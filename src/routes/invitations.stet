@@ -68,6 +68,7 @@ fn enter(caller: SignedIn<Text>, request: Request, invitation: Invitation) -> Re
 fn withdraw(caller: SignedIn<Text>, request: Request, id: EngagementId) -> Response {
   database.write(request, caller, (state, tx) => {
     diary.withdraw(edit state, id, Signature { by: tx.user_id, at: tx.now })
+    booking.book_waiting(edit state, tx.now)
     http.json_of(200, views.engagement(state, id, tx.now))
   })
 }

@@ -74,8 +74,9 @@ fn list_patrons(_: SignedIn<Text>, request: Request) -> Map<PatronId, Patron> {
 }
 
 fn put_patron(elder: Staff<Text>, request: Request, id: PatronId, patron: Patron) -> Response {
-  database.write(request, elder, (state, _) => {
+  database.write(request, elder, (state, tx) => {
     diary.record_patron(edit state, id, patron)
+    booking.book_waiting(edit state, tx.now)
     http.json_of(200, patron)
   })
 }

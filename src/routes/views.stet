@@ -8,9 +8,10 @@ import ../travel { PlaceId }
 
 pub type StatusName = waiting | confirmed | withdrawn | given_up
 
-pub type Obstacle = too_late | short_of_people(Lack)
+pub type Obstacle = too_late | behind_patron(Ahead) | short_of_people(Lack)
 pub Obstacle is Json { tag = :member("reason") }
 
+pub data Ahead { engagement: EngagementId }
 pub data Lack { short: Shortage }
 
 pub data EngagementView {
@@ -65,9 +66,10 @@ pub fn engagement(state: State, id: EngagementId, now: Moment) -> EngagementView
   found = state.engagement(id)
   var view = EngagementView(id, found)
   if found.status is :waiting {
-    view.obstacle = match booking.prospect(state, state.roster(), found.ceremony, now) {
+    view.obstacle = match booking.Planner(state, now).prospect(state, found.ceremony) {
       :ready(_) => none
       :too_late => :too_late
+      :behind(first) => :behind_patron(Ahead { engagement: first })
       :short(short) => :short_of_people(Lack { short })
     }
   }
