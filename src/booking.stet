@@ -49,11 +49,7 @@ pub fn Planner.prospect(self, state: State, ceremony: Ceremony) -> Prospect {
     }
   }
 
-  busy = busy_during(state, ceremony.visit)
-  free = @roster.filter_map((id, performer) => {
-    if busy.has(id) { none } else { some(Candidate(id, performer, ceremony)) }
-  })
-
+  free = forming.candidates(@roster, ceremony, busy_during(state, ceremony.visit))
   party = forming.form(ceremony, free, id => state.turns_as_learner(id))
   shortage = party.shortage(ceremony)
   if shortage.is_empty() { :ready(party) } else { :short(shortage) }

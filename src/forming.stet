@@ -1,6 +1,6 @@
 // Forms one party from the people who are free.
 import ./engagements { Ceremony, Party }
-import ./records { LineageId, Performer, PerformerId }
+import ./records { LineageId, Performer, PerformerId, Roster }
 
 // What a performer can do at one ceremony. `breadth` is how many lineages they know in all.
 pub data Candidate {
@@ -25,6 +25,12 @@ pub fn Candidate.new(id: PerformerId, performer: Performer, ceremony: Ceremony) 
   }
 }
 
+pub fn candidates(roster: Roster, ceremony: Ceremony, busy: Set<PerformerId>) -> List<Candidate> {
+  roster.filter_map((id, performer) => {
+    if busy.has(id) { none } else { some(Candidate(id, performer, ceremony)) }
+  })
+}
+
 // Returns the fullest party that these people can make. The learner's place goes to whoever has had
 // the fewest turns, unless the party can't do without them.
 pub fn form(ceremony: Ceremony, free: [Candidate], turns: fn(PerformerId) -> Int) -> Party {
@@ -39,6 +45,12 @@ pub fn form(ceremony: Ceremony, free: [Candidate], turns: fn(PerformerId) -> Int
   }
 
   party
+}
+
+pub fn fill_learner(edit party: Party, free: [Candidate], turns: fn(PerformerId) -> Int) {
+  if party.learner is not none { return }
+  going = party.performers()
+  party.learner = learners(free, turns).first_where(it => not going.has(it.id))?.id
 }
 
 fn learners(free: [Candidate], turns: fn(PerformerId) -> Int) -> List<Candidate> {

@@ -13,6 +13,8 @@ pub table Reason       | status: u16 | message: Literal {
   has_begun            | 400         | "The ceremony has already begun."
   unknown_engagement   | 404         | "There's no such engagement."
   closed               | 409         | "This engagement was withdrawn or given up."
+  not_waiting          | 409         | "This invitation isn't waiting for a party."
+  too_late             | 409         | "A party can no longer get there from home in time."
   is_over              | 409         | "The ceremony is over."
   needs_elder          | 403         | "Only the elder can change or give up a confirmed engagement."
   unknown_performer    | 400         | "The elder hasn't recorded this performer."
