@@ -106,11 +106,16 @@ fn Job.holders(self, party: Party) -> List<PerformerId> {
 }
 
 // Returns the parties that differ from today's. Their empty places go to anyone who is left over.
-pub fn Board.decision(self, state: State, arrangement: Arrangement) -> Decision {
+pub fn Board.decision(
+  self,
+  state: State,
+  arrangement: Arrangement,
+  dropped: [Site] = [],
+) -> Decision {
   var parties = List.filled(@stops.size, Party {}), changed = Set<Site>()
   for post, holders in arrangement {
     site = @puzzle.posts[post].site
-    if holders != @start[post] { changed.add(site) }
+    if holders != @start[post] and not dropped.has(site) { changed.add(site) }
     for person in holders { @jobs[post].seat(edit parties[site], @people[person]) }
   }
 
@@ -125,7 +130,10 @@ pub fn Board.decision(self, state: State, arrangement: Arrangement) -> Decision 
     forming.fill_learner(edit parties[site], free, id => state.turns_as_learner(id))
   }
 
-  Decision { parties: Map.of(in_order, site => (@stops[site].id, parties[site])), give_up: [] }
+  Decision {
+    parties: Map.of(in_order, site => (@stops[site].id, parties[site])),
+    give_up: dropped.map(site => @stops[site].id),
+  }
 }
 
 fn Job.seat(self, edit party: Party, id: PerformerId) {

@@ -15,8 +15,9 @@ table Sacrifice | own: Bool | later: Bool | others: Bool {
 
 const ways_of_each_kind = 3
 
-// Each search takes some tens of milliseconds at most.
+// One hard search mustn't use up the effort that the others need.
 const effort_per_search = 1_000_000
+const total_effort = 40_000_000
 
 // `was_cut_short` is true if a search ran out of effort, so that there may be better ways.
 pub data Proposals { ways: List<Decision> = [], was_cut_short: Bool = false }
@@ -32,17 +33,22 @@ pub fn propose(state: State, id: EngagementId, now: Moment) -> Proposals {
   shrinks_later = proposer.divide(state, :later_hosts)
   shrinks_own = proposer.divide(state, :this_host)
   if not shrinks_later and not shrinks_own { _ = proposer.divide(state, :any_host) }
+
+  // If there's no other way, give up as little as will let the lineages be recited. In any case,
+  // show what it would take for every remaining party to be full.
+  if proposer.found.ways.is_empty() { proposer.give_up(state, :any_host) }
+  proposer.give_up(state, :nobody)
   proposer.found
 }
 
-type Proposer { board: Board, found: Proposals = Proposals {} }
+type Proposer { board: Board, found: Proposals = Proposals {}, effort: Int = total_effort }
 
 // Adds divisions that keep every engagement, each with a different lead. Returns false if it finds
 // none.
 fn Proposer.divide(edit self, state: State, sacrifice: Sacrifice) -> Bool {
   var barred = Set<(PostNumber, Person)>()
   while barred.size < ways_of_each_kind {
-    arrangement = @solve(Terms { ..terms(@board, sacrifice), barred }) else break
+    arrangement = @solve(Terms { ..terms_for(@board, sacrifice), barred }) else break
     @found.ways.push_unique(@board.decision(state, arrangement))
     barred.add((lead_post, arrangement[lead_post][0]))
   }
@@ -50,9 +56,56 @@ fn Proposer.divide(edit self, state: State, sacrifice: Sacrifice) -> Bool {
   not barred.is_empty()
 }
 
+// Adds ways that give up clashing engagements, but only those that come after this one.
+fn Proposer.give_up(edit self, state: State, sacrifice: Sacrifice) {
+  var expendable = expendable_sites(@board)
+  for _ in 0..ways_of_each_kind {
+    (dropped, arrangement) = @drop_fewest(expendable, sacrifice) else return
+    first = dropped.first() else return
+    @found.ways.push_unique(@board.decision(state, arrangement, dropped))
+    expendable.retain(site => site != first)
+  }
+}
+
+// In order of precedence, and then in the order that they were entered.
+fn expendable_sites(board: Board) -> List<Site> {
+  List
+    .filled_by(board.stops.size, site => site)
+    .filter(site => {
+      comes_later(board, site)
+        and board.puzzle.clashes[newcomer][site]
+        and not board.stops[site].has_set_out
+    })
+    .sorted_by(site => (board.stops[site].precedence, board.stops[site].id[..]))
+}
+
+// Drops them all, and then takes back each one that can be kept, in their order.
+fn Proposer.drop_fewest(
+  edit self,
+  expendable: [Site],
+  sacrifice: Sacrifice,
+) -> (List<Site>, Arrangement)? {
+  var dropped = copy expendable
+  var arrangement = try @solve(terms_for(@board, sacrifice, dropped))
+  for site in expendable {
+    fewer = dropped.filter(other => other != site)
+    if @solve(terms_for(@board, sacrifice, fewer)) is some(better) {
+      dropped = fewer
+      arrangement = better
+    } else if @effort <= 0 {
+      return none  // The rest haven't been tried, so this might give up far more than it has to.
+    }
+  }
+
+  (dropped, arrangement)
+}
+
 fn Proposer.solve(edit self, take terms: Terms) -> Arrangement? {
-  var effort = effort_per_search
-  match take search.solve(@board.puzzle, terms, edit effort) {
+  allowed = min(effort_per_search, @effort)
+  var left = allowed
+  outcome = search.solve(@board.puzzle, terms, edit left)
+  @effort -= allowed - left
+  match take outcome {
     :found(arrangement) => return arrangement
     :impossible => {}
     :out_of_effort => @found.was_cut_short = true
@@ -61,9 +114,16 @@ fn Proposer.solve(edit self, take terms: Terms) -> Arrangement? {
   none
 }
 
-fn terms(board: Board, sacrifice: Sacrifice) -> Terms {
-  needed = List.filled_by(board.jobs.size, post => needed_at(board, post, sacrifice))
-  Terms { start: board.start, needed, barred: Set() }
+fn terms_for(board: Board, sacrifice: Sacrifice, dropped: [Site] = []) -> Terms {
+  var terms = Terms { start: [], needed: [], barred: Set() }
+  gone = Set.of(dropped)
+  for post, holders in board.start {
+    is_dropped = gone.has(board.puzzle.posts[post].site)
+    terms.start.push(if is_dropped { [] } else { holders })
+    terms.needed.push(if is_dropped { 0 } else { needed_at(board, post, sacrifice) })
+  }
+
+  terms
 }
 
 // The newcomer needs what its invitation asks for, and a confirmed party needs what it has.

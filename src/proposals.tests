@@ -1,4 +1,7 @@
-import ./diaries { add_performer, invite, new_family, reciting, today }
+import random
+import ./diary
+import ./diaries { add_performer, by_elder, invite, new_family, reciting, today }
+import ./records { LineageId, PatronId }
 
 // Mamadou alone knows the Keïta lineage, and is booked for a stranger's Traoré ceremony.
 fn with_mamadou_booked() -> State {
@@ -49,4 +52,78 @@ test "a party that has set out is left alone" {
 
   expect propose(state, "patron", today + 10h).ways.size == 1
   expect propose(state, "patron", today + 10h + 1m) == Proposals {}
+}
+
+test "only an engagement that comes later is offered up" {
+  (booked, asking, is_offered): (PatronId?, PatronId?, Bool) = each(
+    (none, some("second"), true),
+    (some("second"), some("first"), true),
+    (some("first"), some("first"), false),
+    (some("first"), some("second"), false),
+    (none, none, false),
+  )
+
+  var state = new_family()
+  add_performer(edit state, "mamadou", ["keita"])
+  invite(edit state, "booked", "keita", booked)
+  invite(edit state, "asking", "keita", asking)
+  offered = propose(state, "asking", today).ways.flat_map(way => way.give_up)
+  expect offered == if is_offered { ["booked"] } else { [] }
+}
+
+test "it gives up no more than it has to, and the last obligation first" {
+  var state = new_family()
+  for id in ["a", "b", "c"] { add_performer(edit state, id, ["keita"]) }
+  invite(edit state, "1-stranger", "keita")
+  invite(edit state, "2-patron", "keita", "second")
+  invite(edit state, "3-stranger", "keita")
+  invite(edit state, "4-asking", "keita", "first")
+
+  offered = propose(state, "4-asking", today).ways.map(way => way.give_up)
+  expect offered == [["3-stranger"], ["1-stranger"], ["2-patron"]]
+}
+
+// Six people, and eight invitations in one crowded morning.
+fn crowded_diary(seed: u64) -> State {
+  var rng = random.new(seed), state = new_family()
+  lineages: List<LineageId> = ["keita", "traore"]
+  patrons: List<PatronId?> = [none, some("first"), some("second")]
+  for i in 0..6 {
+    add_performer(edit state, "p{i}", lineages.filter(_ => rng.below(3) == 0), rng.below(2) == 0)
+    learning = Set.of(lineages.filter(_ => rng.below(3) == 0))
+    _ = state.performers.update("p{i}", it => {
+      it.plays = rng.below(2) == 0
+      it.learning = learning
+    })
+  }
+
+  for i in 0..8 {
+    invite(
+      edit state,
+      "e{i}",
+      lineages[rng.below(2)],
+      patrons[rng.below(3)],
+      rng.below(3),
+      8 + rng.below(5),
+    )
+  }
+
+  state
+}
+
+test "the elder can approve every proposal, and it gives up only what comes later" (seed: u64) {
+  state = crowded_diary(seed)
+  for (id, asking) in state.waiting_after(today) {
+    for way in propose(state, id, today).ways {
+      var after = copy state
+      diary.decide(edit after, way, by_elder)
+      expect after.engagement(id).status is :confirmed(_)
+      for (other, was) in state.confirmed_after(today) {
+        if after.engagement(other).status is :confirmed(_) { continue }
+        expect way.give_up.has(other)
+        expect (was.ceremony.patron, asking.ceremony.patron) is (none, some(_))
+          | (some("second"), some("first"))
+      }
+    }
+  }
 }
