@@ -71,3 +71,5 @@ pub fn Engagement.party(self) -> Party? {
 
 // New parties for some engagements, and others to give up. It takes effect whole or not at all.
 pub data Decision { parties: Map<EngagementId, Party>, give_up: List<EngagementId> }
+
+pub fn Decision.engagements(self) -> List<EngagementId> { @parties.keys() + @give_up }

@@ -15,6 +15,7 @@ pub table Reason       | status: u16 | message: Literal {
   closed               | 409         | "This engagement was withdrawn or given up."
   not_waiting          | 409         | "This invitation isn't waiting for a party."
   too_late             | 409         | "A party can no longer get there from home in time."
+  out_of_date          | 409         | "Things have changed since this was proposed. Ask for the proposals again."
   is_over              | 409         | "The ceremony is over."
   needs_elder          | 403         | "Only the elder can change or give up a confirmed engagement."
   unknown_performer    | 400         | "The elder hasn't recorded this performer."

@@ -36,6 +36,9 @@ pub type State {
 
   // When someone can be home, if the elder took them from a party that had already set out.
   pub back_home: store.Table<PerformerId, Moment> = store.Table(),
+
+  // Goes up with each change that could make a proposal out of date.
+  pub revision: Int = 0,
 }
 
 pub State is store.Tables
@@ -97,17 +100,38 @@ pub fn State.confirmed_near(self, visit: Visit) -> List<(EngagementId, Engagemen
     .to_list()
 }
 
+fn State.has_same_records(self, before: State) -> Bool {
+  @lineages.all_changes(before.lineages, (_, _, _) => false)
+    and @performers.all_changes(before.performers, (_, _, _) => false)
+    and @patrons.all_changes(before.patrons, (_, _, _) => false)
+}
+
 pub State is saved_state.Stored {
   keeps_members = true
 
+  fn add_to_change(before: State, edit after: State, edit _tx: Tx) {
+    is_same = after.has_same_records(before)
+      and after.atlas.places.all_changes(before.atlas.places, (_, _, _) => false)
+      and after.atlas.roads.all_changes(before.atlas.roads, (_, _, _) => false)
+      and after.engagements.all_changes(before.engagements, (_, _, _) => false)
+    if not is_same { after.revision += 1 }
+  }
+
   fn rules(before: State, after: State, edit tx: Tx) {
     // A new table won't compile until it's listed here.
-    State { lineages, performers, patrons, atlas: _, engagements, back_home: _ } = after
+    State {
+      lineages: _,
+      performers: _,
+      patrons: _,
+      atlas: _,
+      engagements,
+      back_home: _,
+      revision: _,
+    } = after
+
     is_elder = tx.role >= elder_role
 
-    keeps_records = lineages.all_changes(before.lineages, (_, _, _) => false)
-      and performers.all_changes(before.performers, (_, _, _) => false)
-      and patrons.all_changes(before.patrons, (_, _, _) => false)
+    keeps_records = after.has_same_records(before)
     tx.guard_rule("only the elder changes the records", is_elder or keeps_records)
 
     keeps_ceremonies = engagements.all_changes(before.engagements, (_, was, now) => {

@@ -1,6 +1,7 @@
 import json
+import tasks
 import server/scenarios { Reply, TestClient, day, move_clock }
-import ../scenes { give_up, invitation, new_relative, record_family, with_server }
+import ../scenes { enter, give_up, logged_in, invitation, new_relative, record_family, with_server }
 
 with scenarios
 
@@ -79,5 +80,74 @@ test "a recognition stays while a party depends on it, and what's over can't be 
     move_clock(day * 6)
     expect elder.put("/performers/mamadou", `{"name":"Mamadou"}`).status() == 200
     expect give_up(elder, id).text_at("error") == "is_over"
+  })
+}
+
+// Books Mamadou and Balla for a stranger, and then enters a patron's wedding at the same time.
+fn enter_clash(client: TestClient) -> (Text, Text) {
+  stranger = enter(client, invitation("bamako", 6, 10, 14).put("lineages", ["keita"]))
+  patron = enter(client, invitation("kita", 6, 10, 14).put("patron", "keita"))
+  (stranger.text_at("id"), patron.text_at("id"))
+}
+
+fn first_proposal(client: TestClient, id: Str) -> Text {
+  client.get("/engagements/{id}/proposals").json_at("proposals.0.decision")
+}
+
+test "a clash changes nothing until the elder approves a proposal" {
+  with_server(() => {
+    elder = record_family()
+    awa = new_relative(elder, "awa")
+    (stranger, patron) = enter_clash(awa)
+    offered = awa.get("/engagements/{patron}/proposals")
+    expect offered.text_at("proposals.0.effects.1.outcome") == "given_up"
+    expect offered.text_at("proposals.0.decide_by") == "2027-03-06T07:00:00.000Z"
+
+    decision = offered.json_at("proposals.0.decision")
+    expect awa.post("/decisions", decision).status() == 403
+    expect awa.get("/engagements/{stranger}").text_at("status") == "confirmed"
+
+    expect logged_in("elder").post("/decisions", decision).status() == 200
+    expect awa.get("/engagements/{stranger}").text_at("status") == "given_up"
+    expect awa.get("/engagements/{patron}").text_at("party.learner") == "sira"
+    expect awa.get("/engagements/{patron}/proposals").text_at("error") == "not_waiting"
+  })
+}
+
+test "a proposal is out of date once the records change, or a party should have left" {
+  with_server(() => {
+    elder = record_family()
+    (_, patron) = enter_clash(elder)
+    stale = first_proposal(elder, patron)
+    expect elder.put("/performers/tata", `{"name":"Tata","knows":["keita"]}`).status() == 200
+    expect elder.post("/decisions", stale).text_at("error") == "out_of_date"
+
+    // With a second reciter the family can divide, though it has only one musician.
+    expect elder.get("/engagements/{patron}/proposals")
+        .int_at("proposals.0.effects.1.short.musicians")
+      == 1
+    fresh = first_proposal(elder, patron)
+    move_clock(day * 5)
+    expect elder.post("/decisions", fresh).text_at("error") == "out_of_date"
+    expect elder.get("/engagements/{patron}/proposals").text_at("error") == "too_late"
+  })
+}
+
+test "if a patron withdraws as the elder decides, nothing is given up in vain" {
+  with_server(() => {
+    elder = record_family()
+    awa = new_relative(elder, "awa")
+    (stranger, patron) = enter_clash(awa)
+    decision = first_proposal(elder, patron)
+    _ = simulate(
+      only: [],
+      () => tasks.all(
+        () => elder.post("/decisions", decision),
+        () => awa.post("/engagements/{patron}/withdraw", ""),
+      ),
+    )
+
+    statuses = [stranger, patron].map(id => awa.get("/engagements/{id}").text_at("status"))
+    expect statuses == ["confirmed", "withdrawn"] or statuses == ["given_up", "confirmed"]
   })
 }
