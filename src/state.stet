@@ -143,5 +143,16 @@ pub State is saved_state.Stored {
     keeps_confirmed =
       engagements.all_old_rows(before.engagements, was => was.status is not :confirmed(_))
     tx.guard_rule("only the elder changes a confirmed engagement", is_elder or keeps_confirmed)
+
+    is_signed_for = engagements.all_changes(before.engagements, (_, was, now) => {
+      match (was?.status, now?.status) {
+        (some(:confirmed(_)), some(:confirmed(_))) => true
+        (some(:confirmed(_)), some(:given_up(signature))) => signature.by == tx.user_id
+        (some(:confirmed(_)), _) => false
+        else => true
+      }
+    })
+
+    tx.guard_rule("a confirmed engagement ends only with the elder's signature", is_signed_for)
   }
 }

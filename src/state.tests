@@ -1,0 +1,58 @@
+// These break each rule in `State.rules` on purpose. The routes never do, so nothing else would
+// notice if a rule were weakened.
+import ./diaries { add_performer, by_elder, invite, new_family, reciting, today }
+import ./engagements { Signature, Status }
+
+const relative_role = 0
+
+// Starts from a family in which "booked" is confirmed and "asking" is waiting.
+fn is_allowed(role: Int, make_edit: fn(edit State)) -> Bool {
+  var before = new_family()
+  add_performer(edit before, "mamadou", ["keita"])
+  add_performer(edit before, "kandia", ["traore"])
+  invite(edit before, "booked", "keita")
+  invite(edit before, "asking", "keita")
+
+  user = if role == elder_role { "elder" } else { "awa" }
+  var after = copy before, tx = saved_state.fake_tx(user, today, role)
+  make_edit(edit after)
+  saved_state.run_rules(before, after, edit tx)
+  tx.broken_rule is none
+}
+
+fn set_status(edit state: State, id: Str, status: Status) {
+  expect state.engagements.update(id, it => { it.status = status })
+}
+
+test "only the elder changes the records" {
+  role = each(relative_role, elder_role)
+  is_elder = role == elder_role
+  expect is_allowed(role, state => add_performer(edit state, "kandia", ["keita"])) == is_elder
+  expect is_allowed(role, state => state.patrons.remove("second")) == is_elder
+  expect is_allowed(role, state => state.lineages.remove("traore")) == is_elder
+}
+
+test "a relative can't touch a confirmed engagement" {
+  signature = Signature { by: "awa", at: today }
+  status = each(
+    Status.waiting,
+    :withdrawn(signature),
+    :given_up(signature),
+    :confirmed(reciting("keita", "kandia")),
+  )
+  expect not is_allowed(relative_role, state => set_status(edit state, "booked", status))
+  expect is_allowed(relative_role, state => set_status(edit state, "asking", :withdrawn(signature)))
+}
+
+test "a confirmed engagement ends only with the elder's signature" {
+  expect is_allowed(elder_role, state => set_status(edit state, "booked", :given_up(by_elder)))
+  status = each(Status.waiting, :withdrawn(by_elder), :given_up(Signature { by: "awa", at: today }))
+  expect not is_allowed(elder_role, state => set_status(edit state, "booked", status))
+}
+
+test "an invitation is never removed or altered" {
+  expect not is_allowed(elder_role, state => state.engagements.remove("asking"))
+  expect not is_allowed(elder_role, state => {
+    _ = state.engagements.update("booked", it => { it.ceremony.lineages = ["traore"] })
+  })
+}
