@@ -28,17 +28,15 @@ pub fn add_performer(
   state.performers.put(id, Performer { name: "A performer", sings, knows: Set.of(knows) })
 }
 
-// Enters a two-hour ceremony, and books whatever can be.
-pub fn invite(
-  edit state: State,
-  id: Str,
+// A two-hour ceremony.
+pub fn naming(
   lineage: LineageId,
   patron: PatronId? = none,
   singers: Seats = 0,
   hour: Int = 10,
-) {
+) -> Ceremony {
   visit = Visit { place: "home", starts: today + 1h * hour, ends: today + 1h * (hour + 2) }
-  ceremony = Ceremony {
+  Ceremony {
     occasion: :naming,
     host: "A host",
     patron,
@@ -47,8 +45,18 @@ pub fn invite(
     singers,
     musicians: 0,
   }
+}
 
-  diary.enter(edit state, id, ceremony, today)
+// Enters a naming ceremony, and books whatever can be.
+pub fn invite(
+  edit state: State,
+  id: Str,
+  lineage: LineageId,
+  patron: PatronId? = none,
+  singers: Seats = 0,
+  hour: Int = 10,
+) {
+  diary.enter(edit state, id, naming(lineage, patron, singers, hour), today)
   booking.book_waiting(edit state, today)
 }
 

@@ -17,10 +17,15 @@ import ./state { database, elder_role }
 
 fn add_routes(edit router: http.Router<Text>) {
   accounts.add_routes(edit router)
-  registers.add_routes(edit router)
-  places.add_routes(edit router)
-  invitations.add_routes(edit router)
-  decisions.add_routes(edit router)
+
+  // A full diary takes longer to plan than the default allows, and a decision may name all of it.
+  router.with(http.Options { cpu: 2s, max_body: 2_000_000 }, group => {
+    registers.add_routes(edit group)
+    places.add_routes(edit group)
+    invitations.add_routes(edit group)
+    decisions.add_routes(edit group)
+  })
+
   router.health("/healthz", () => true)
 }
 

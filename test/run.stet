@@ -1,4 +1,5 @@
-// Runs the built server, for what a simulation can't show: real sockets, files and speed.
+// Runs the built server with the largest family and the fullest diary that it allows, for what a
+// simulation can't show: real sockets, files and limits on time.
 import exec
 import json { Json }
 import settings
@@ -28,17 +29,72 @@ fn put(api: web.Client, path: Url, body: Str) {
   _ = api.request(path, web.Request { method: "PUT", body: :bytes("application/json", body) })
 }
 
+fn lineages(first: Int, count: Int) -> List<Text> {
+  List.filled_by(count, i => "lineage-{(first + i) % 1_000}")
+}
+
+fn record_family(api: web.Client) {
+  for id in lineages(0, 1_000) { put(api, "/lineages/{id}", `{"family":"A family"}`) }
+  for i in 0..200 {
+    performer = json.object()
+      .put("name", "A performer")
+      .put("sings", i % 3 != 0)
+      .put("plays", i % 3 != 1)
+      .put("knows", lineages(i * 5, 500))
+      .put("learning", lineages(i * 5 + 500, 500))
+    put(api, "/performers/performer-{i}", performer.finish())
+  }
+
+  put(api, "/patrons/keita", `{"name":"A patron","rank":1,"lineages":["lineage-0"]}`)
+  put(api, "/places/kita", `{"name":"Kita","minutes_from_home":180}`)
+}
+
+fn invitation(number: Int, starts: Moment) -> json.Writer {
+  json.object()
+    .put("occasion", "wedding")
+    .put("host", "A host")
+    .put("place", "kita")
+    .put("starts", starts)
+    .put("ends", starts + 1h)
+    .put("lineages", lineages(number * 11, 11))
+    .put("singers", 20)
+    .put("musicians", 20)
+}
+
+data Engagement is Json { id: Text, status: Text }
+data Proposal is Json { decision: json.RawJson }
+data Proposals is Json { proposals: List<Proposal> }
+
 fn main() {
   url = settings.url("URL") else panic("URL isn't set")
   var api = web.Client { site: web.site(url) }, server = start()
   token = api.post_json<Session>("/login", `{"name":"elder","password":"elder password"}`).token
   api.auth = web.bearer_from_secret(copy token, url)
-  put(api, "/lineages/keita", `{"family":"Keïta"}`)
+  record_family(api)
+
+  // Five are asked for in each hour, and the family can serve four.
+  first = Clock.now() + 48h
+  for i in 0..499 {
+    _ = api.post_json<Engagement>("/engagements", invitation(i, first + 1h * (i / 5)).finish())
+  }
+
+  patron = api.post_json<Engagement>(
+    "/engagements",
+    invitation(499, first).put("patron", "keita").finish(),
+  )
+  if patron.status != "waiting" { panic("the patron's ceremony should clash") }
+
+  // This checks every party again.
+  put(api, "/places/kita", `{"name":"Kita","minutes_from_home":200}`)
+
+  offered = api.get_json<Proposals>("/engagements/{patron.id}/proposals").proposals
+  chosen = offered.last() else panic("nothing was proposed")
+  _ = api.post_json<List<Engagement>>("/decisions", json.encode(chosen.decision))
 
   _ = exec.stop(server, :kill, 0s)
   server = start()
-  if api.get_json<json.Tree>("/lineages").at("keita").at("family").text() != "Keïta" {
-    panic("the lineage is lost")
+  if api.get_json<Engagement>("/engagements/{patron.id}").status != "confirmed" {
+    panic("the elder's decision is lost")
   }
 
   if exec.stop(server, :term, 10s) is not :exited(0) { panic("the server didn't stop cleanly") }
