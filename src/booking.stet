@@ -3,6 +3,7 @@ import ./diary
 import ./engagements { Ceremony, Engagement, EngagementId, Party, Shortage }
 import ./forming { Candidate }
 import ./records { LineageId, PerformerId, Roster }
+import ./soundness { is_sound }
 import ./state { State }
 import ./travel { Visit }
 
@@ -11,6 +12,8 @@ pub type Prospect = ready(Party) | too_late | behind(EngagementId) | short(Short
 // Confirms each waiting invitation that a full party is free for, in order of precedence. Call it
 // after any change that adds an invitation, changes their order, or may have freed someone.
 pub fn book_waiting(edit state: State, now: Moment) {
+  claim if succeeds and is_sound(old state, now) { is_sound(state, now) }
+
   var planner = Planner(state, now)
   for (id, engagement) in state.waiting_after(now) {
     :ready(party) = planner.prospect(state, engagement.ceremony) else continue

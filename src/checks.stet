@@ -2,11 +2,15 @@
 import ./engagements { Ceremony, EngagementId, Party }
 import ./records { LineageId, PerformerId }
 import ./refusals { refusal }
+import ./soundness { can_both_go, can_get_there, is_sound, knows_every_lineage }
 import ./state { State }
 import ./travel { Visit }
 
 // Fails unless this party may be sent to the engagement, given all the others that are confirmed.
 pub fn check_party(state: State, id: EngagementId, ceremony: Ceremony, party: Party) {
+  claim if succeeds { knows_every_lineage(state, ceremony, party) }
+  claim if succeeds { can_get_there(state, id, ceremony.visit, party) }
+
   check_seats(state, id, ceremony, party)
   check_reciters(state, id, ceremony, party)
   check_travel(state, id, ceremony.visit, party)
@@ -44,6 +48,8 @@ fn check_seats(state: State, id: EngagementId, ceremony: Ceremony, party: Party)
 }
 
 fn check_reciters(state: State, id: EngagementId, ceremony: Ceremony, party: Party) {
+  claim succeeds == knows_every_lineage(state, ceremony, party)
+
   for lineage in ceremony.lineages {
     reciter = party.reciters.get(lineage) else fail refusal(:no_reciter, [id, lineage])
     if not is_recognized(state, reciter, lineage) {
@@ -57,8 +63,15 @@ fn is_recognized(state: State, person: PerformerId, lineage: LineageId) -> Bool 
 }
 
 fn check_travel(state: State, id: EngagementId, visit: Visit, party: Party) {
+  claim succeeds == can_get_there(state, id, visit, party)
+
   people = party.people()
-  for (other_id, other) in state.confirmed_near(visit) {
+  near = state.confirmed_near(visit)
+  for at, (other_id, other) in near {
+    invariant every (done_id, done) in near[..at] {
+      done_id == id or can_both_go(state.atlas, visit, party, done)
+    }
+
     :confirmed(other_party) = other.status else continue
     if other_id == id or not state.atlas.clash(visit, other.ceremony.visit) { continue }
     for person in other_party.people() {
@@ -70,6 +83,8 @@ fn check_travel(state: State, id: EngagementId, visit: Visit, party: Party) {
 // Fails if a change to the records has left a confirmed party unfit. Ceremonies that are over are
 // history, and aren't checked.
 pub fn check_upcoming(state: State, now: Moment) {
+  claim if succeeds { is_sound(state, now) }
+
   for (id, engagement) in state.confirmed_after(now) {
     :confirmed(party) = engagement.status else continue
     check_party(state, id, engagement.ceremony, party)

@@ -4,6 +4,7 @@ import ./checks
 import ./engagements { Ceremony, Decision, Engagement, EngagementId, Party, Signature, Status }
 import ./records { LineageId, Patron, PatronId, Performer, PerformerId }
 import ./refusals { refusal }
+import ./soundness { is_sound }
 import ./state { State }
 import ./travel { Minutes, Place, PlaceId }
 
@@ -50,6 +51,8 @@ pub fn withdraw(edit state: State, id: EngagementId, signature: Signature) {
 }
 
 pub fn decide(edit state: State, decision: Decision, signature: Signature) {
+  claim if succeeds and is_sound(old state, signature.at) { is_sound(state, signature.at) }
+
   for id in decision.give_up { call_back(edit state, id, Party {}, signature.at) }
   for id, party in decision.parties { call_back(edit state, id, party, signature.at) }
 
@@ -86,6 +89,10 @@ fn disband(edit state: State, id: EngagementId, now: Moment) {
 
 // The only way that an engagement gets a party.
 pub fn confirm(edit state: State, id: EngagementId, party: Party) {
+  claim every now: Moment {
+    if succeeds and is_sound(old state, now) { is_sound(state, now) }
+  }
+
   checks.check_party(state, id, state.engagement(id).ceremony, party)
   set_status(edit state, id, :confirmed(party))
 }

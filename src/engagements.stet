@@ -1,6 +1,7 @@
 // An engagement is a ceremony that the family is invited to, and what became of the invitation.
 import json { Json }
 import ./records { LineageId, Lineages, Name, PatronId, PerformerId }
+import ./soundness { goes }
 import ./travel { Visit }
 
 pub type EngagementId = Text
@@ -35,6 +36,8 @@ pub fn Party.performers(self) -> Set<PerformerId> {
 }
 
 pub fn Party.people(self) -> Set<PerformerId> {
+  claim every person: PerformerId { result.has(person) == goes(self, person) }
+
   var people = @performers()
   if @learner is some(learner) { people.add(learner) }
   people

@@ -72,6 +72,7 @@ fn Search.new(puzzle: Puzzle, take terms: Terms, effort: Int) -> Search {
 data Move { post: PostNumber, person: Person, vacates: List<PostNumber> }
 
 // Returns true once no post is short. If it returns false, it has put everyone back.
+// allow(may-not-terminate): each level spends effort, and more than the one above it.
 fn Search.complete(edit self, puzzle: Puzzle) -> Bool {
   moves = @moves_for_hardest_post(puzzle) else return true
   for move in moves {

@@ -4,6 +4,7 @@ import server/store
 import ./engagements { Ceremony, Engagement, EngagementId }
 import ./records { Lineage, LineageId, Patron, PatronId, Performer, PerformerId, Roster, last_rank }
 import ./refusals { refusal }
+import ./soundness { is_sound, leaves_time }
 import ./travel { Atlas, Visit, longest_journey, longest_visit }
 
 pub const elder_role = 1
@@ -93,11 +94,27 @@ pub fn State.confirmed_after(self, now: Moment) -> List<(EngagementId, Engagemen
 
 // Returns every confirmed engagement that clashes with the visit, and some that don't.
 pub fn State.confirmed_near(self, visit: Visit) -> List<(EngagementId, Engagement)> {
-  @engagements
-    .all_by(it => it.confirmed_ends)
-    .after(visit.starts - longest_journey)
-    .before(visit.ends + longest_journey + longest_visit)
-    .to_list()
+  claim every (id, engagement) in result {
+    @engagements.row(id) is some(row) and identical(row, engagement)
+  }
+
+  claim every id: EngagementId {
+    if @engagements.row(id) is some(other) and other.status is :confirmed(_) {
+      leaves_time(@atlas, visit, other.ceremony.visit)
+        or leaves_time(@atlas, other.ceremony.visit, visit)
+        or result.has((id, other))
+    }
+  }
+
+  earliest = visit.starts - longest_journey
+  latest = visit.ends + longest_journey + longest_visit
+  prove every other: Visit {
+    earliest <= other.ends <= latest
+      or leaves_time(@atlas, visit, other)
+      or leaves_time(@atlas, other, visit)
+  }
+
+  @engagements.all_by(it => it.confirmed_ends).from(earliest).through(latest).to_list()
 }
 
 fn State.has_same_records(self, before: State) -> Bool {
@@ -154,5 +171,9 @@ pub State is saved_state.Stored {
     })
 
     tx.guard_rule("a confirmed engagement ends only with the elder's signature", is_signed_for)
+
+    if not tx.skips_proof {
+      proved require if is_sound(before, tx.now) { is_sound(after, tx.now) }
+    }
   }
 }

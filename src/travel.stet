@@ -2,6 +2,7 @@
 import json { Json }
 import server/store
 import ./records { Id, Name }
+import ./soundness { leaves_time }
 
 pub type PlaceId = Id
 
@@ -46,6 +47,8 @@ pub fn Atlas.departure(self, visit: Visit) -> Moment { visit.starts - @time_from
 
 // Returns true if one person can't be at the whole of both.
 pub fn Atlas.clash(self, a: Visit, b: Visit) -> Bool {
+  claim result == not (leaves_time(self, a, b) or leaves_time(self, b, a))
+
   gap = max(b.starts - a.ends, a.starts - b.ends)
   gap < 0s or (gap < longest_journey and gap < @time_between(a.place, b.place))
 }
