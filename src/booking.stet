@@ -12,6 +12,12 @@ pub type Prospect = ready(Party) | too_late | behind(EngagementId) | short(Short
 // Confirms each waiting invitation that a full party is free for, in order of precedence. Call it
 // after any change that adds an invitation, changes their order, or may have freed someone.
 pub fn book_waiting(edit state: State, now: Moment) {
+  claim every id: EngagementId {
+    if (old state).engagements.row(id) is some(was) and was.status is not :waiting {
+      identical(state.engagements.row(id), some(was))
+    }
+  }
+
   claim if succeeds and is_sound(old state, now) { is_sound(state, now) }
 
   var planner = Planner(state, now)

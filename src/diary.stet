@@ -5,8 +5,8 @@ import ./engagements { Ceremony, Decision, Engagement, EngagementId, Party, Sign
 import ./records { LineageId, Patron, PatronId, Performer, PerformerId }
 import ./refusals { refusal }
 import ./soundness { is_sound }
-import ./state { State }
-import ./travel { Minutes, Place, PlaceId }
+import ./state { Returns, State }
+import ./travel { Atlas, Minutes, Place, PlaceId }
 
 const max_upcoming = 500
 
@@ -51,40 +51,105 @@ pub fn withdraw(edit state: State, id: EngagementId, signature: Signature) {
 }
 
 pub fn decide(edit state: State, decision: Decision, signature: Signature) {
+  // It does just what the elder said, and leaves every other engagement as it was.
+  claim every id: EngagementId {
+    if succeeds {
+      if decision.give_up.has(id) {
+        state.engagements.row(id)?.status is some(:given_up(signed)) and signed == signature
+      } else if decision.parties.get(id) is some(party) {
+        state.engagements.row(id)?.status is some(:confirmed(sent)) and identical(sent, party)
+      } else {
+        identical(state.engagements.row(id), (old state).engagements.row(id))
+      }
+    }
+  }
+
   claim if succeeds and is_sound(old state, signature.at) { is_sound(state, signature.at) }
 
-  for id in decision.give_up { call_back(edit state, id, Party {}, signature.at) }
-  for id, party in decision.parties { call_back(edit state, id, party, signature.at) }
+  give_up(edit state, decision.give_up, signature)
+  send(edit state, decision.parties, signature.at)
+}
 
-  for id in decision.give_up {
-    disband(edit state, id, signature.at)
+fn give_up(edit state: State, ids: [EngagementId], signature: Signature) {
+  claim if succeeds and is_sound(old state, signature.at) { is_sound(state, signature.at) }
+  claim every id: EngagementId {
+    if not ids.has(id) {
+      identical(state.engagements.row(id), (old state).engagements.row(id))
+    } else if succeeds {
+      state.engagements.row(id)?.status is some(:given_up(signed)) and signed == signature
+    }
+  }
+
+  for id in ids {
+    disband(edit state, id, Party {}, signature.at)
     set_status(edit state, id, :given_up(signature))
+  }
+}
+
+fn send(edit state: State, parties: Map<EngagementId, Party>, now: Moment) {
+  claim if succeeds and is_sound(old state, now) { is_sound(state, now) }
+  claim every id: EngagementId {
+    if not parties.has(id) {
+      identical(state.engagements.row(id), (old state).engagements.row(id))
+    } else if succeeds {
+      (old state).engagements.row(id)?.status is not some(:given_up(_))
+        and state.engagements.row(id)?.status is some(:confirmed(sent))
+        and identical(sent, parties[id])
+    }
   }
 
   // Every old party goes before any new one is checked, so that two can swap people.
-  for id, _ in decision.parties { disband(edit state, id, signature.at) }
-  for id, party in decision.parties { confirm(edit state, id, party) }
-}
+  for id, party in parties {
+    invariant every other: EngagementId {
+      if parties.has(other) and not _rest.has(other) {
+        (old state).engagements.row(other)?.status is not some(:given_up(_))
+      } else {
+        identical(state.engagements.row(other), (old state).engagements.row(other))
+      }
+    }
 
-// If the engagement's party has set out, notes when those who aren't in `staying` can be home.
-fn call_back(edit state: State, id: EngagementId, staying: Party, now: Moment) {
-  engagement = state.engagement(id)
-  party = engagement.party() else return
-  visit = engagement.ceremony.visit
-  if now <= state.atlas.departure(visit) { return }
+    disband(edit state, id, party, now)
+  }
 
-  home = now + state.atlas.time_from_home(visit.place)
-  for person in party.people().difference(staying.people()) {
-    state.back_home.put(person, max(home, state.back_home.get(person) else home))
+  for id, party in parties {
+    invariant every other: EngagementId {
+      if not parties.has(other) {
+        identical(state.engagements.row(other), (old state).engagements.row(other))
+      } else if not _rest.has(other) {
+        state.engagements.row(other)?.status is some(:confirmed(sent))
+          and identical(sent, parties[other])
+      }
+    }
+
+    confirm(edit state, id, party)
   }
 }
 
 // Leaves an open engagement waiting, with no party.
-fn disband(edit state: State, id: EngagementId, now: Moment) {
+fn disband(edit state: State, id: EngagementId, staying: Party, now: Moment) {
   engagement = state.engagement(id)
   if engagement.status is :withdrawn(_) | :given_up(_) { fail refusal(:closed, [id]) }
   if engagement.ceremony.visit.ends <= now { fail refusal(:is_over, [id]) }
+  call_back(edit state.back_home, state.atlas, engagement, staying, now)
   set_status(edit state, id, :waiting)
+}
+
+// If the party has set out, notes when those who aren't in `staying` can be home.
+fn call_back(
+  edit back_home: Returns,
+  atlas: Atlas,
+  engagement: Engagement,
+  staying: Party,
+  now: Moment,
+) {
+  party = engagement.party() else return
+  visit = engagement.ceremony.visit
+  if now <= atlas.departure(visit) { return }
+
+  home = now + atlas.time_from_home(visit.place)
+  for person in party.people().difference(staying.people()) {
+    back_home.put(person, max(home, back_home.get(person) else home))
+  }
 }
 
 // The only way that an engagement gets a party.

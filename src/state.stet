@@ -28,15 +28,16 @@ pub EngagementIndexes is store.Indexes<EngagementId, Engagement> {
 
 pub type Engagements = store.Table<EngagementId, Engagement, store.InMemory, EngagementIndexes>
 
+// When someone can be home, if the elder took them from a party that had already set out.
+pub type Returns = store.Table<PerformerId, Moment>
+
 pub type State {
   pub lineages: store.Table<LineageId, Lineage> = store.Table(max_rows: 5_000),
   pub performers: store.Table<PerformerId, Performer> = store.Table(max_rows: 200),
   pub patrons: store.Table<PatronId, Patron> = store.Table(max_rows: 5_000),
   pub atlas: Atlas = Atlas {},
   pub engagements: Engagements = store.Table(),
-
-  // When someone can be home, if the elder took them from a party that had already set out.
-  pub back_home: store.Table<PerformerId, Moment> = store.Table(),
+  pub back_home: Returns = store.Table(),
 
   // Goes up with each change that could make a proposal out of date.
   pub revision: Int = 0,
@@ -149,17 +150,21 @@ pub State is saved_state.Stored {
     is_elder = tx.role >= elder_role
 
     keeps_records = after.has_same_records(before)
-    tx.guard_rule("only the elder changes the records", is_elder or keeps_records)
+    kept_records = tx.keeps_rule("only the elder changes the records", is_elder or keeps_records)
+    proved require kept_records
 
     keeps_ceremonies = engagements.all_changes(before.engagements, (_, was, now) => {
       was is none or was?.ceremony == now?.ceremony
     })
 
-    tx.guard_rule("an invitation is never removed or altered", keeps_ceremonies)
+    kept_ceremonies = tx.keeps_rule("an invitation is never removed or altered", keeps_ceremonies)
+    proved require kept_ceremonies
 
     keeps_confirmed =
       engagements.all_old_rows(before.engagements, was => was.status is not :confirmed(_))
-    tx.guard_rule("only the elder changes a confirmed engagement", is_elder or keeps_confirmed)
+    kept_confirmed =
+      tx.keeps_rule("only the elder changes a confirmed engagement", is_elder or keeps_confirmed)
+    proved require kept_confirmed
 
     is_signed_for = engagements.all_changes(before.engagements, (_, was, now) => {
       match (was?.status, now?.status) {
@@ -170,7 +175,9 @@ pub State is saved_state.Stored {
       }
     })
 
-    tx.guard_rule("a confirmed engagement ends only with the elder's signature", is_signed_for)
+    kept_signature =
+      tx.keeps_rule("a confirmed engagement ends only with the elder's signature", is_signed_for)
+    proved require kept_signature
 
     if not tx.skips_proof {
       proved require if is_sound(before, tx.now) { is_sound(after, tx.now) }
