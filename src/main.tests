@@ -47,6 +47,7 @@ fn set_up_family(name: Str) -> Customer {
   elder = record_family()
   relative = new_relative(elder, name)
   _ = relative.put("/roads/bamako/kita", `{"minutes":170}`)
+  _ = elder.put("/performers/tata", `{"name":"Tata","sings":false,"plays":false}`)
   date = 6 + elder.get("/relatives").int_at("size")
   _ = enter(relative, invitation("bamako", date, 10, 14).put("lineages", ["keita"]))
   patron = enter(relative, invitation("kita", date, 10, 14).put("patron", "keita")).text_at("id")

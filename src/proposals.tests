@@ -127,3 +127,15 @@ test "the elder can approve every proposal, and it gives up only what comes late
     }
   }
 }
+
+test "a search that runs out of effort says so, and smaller parties are still proposed" {
+  var state = new_family()
+  for i in 0..7 { add_performer(edit state, "reciter-{i}", ["keita"]) }
+  for i in 0..24 { add_performer(edit state, "singer-{i}", sings: true) }
+  for i in 0..6 { invite(edit state, "stranger-{i}", "keita", singers: 4) }
+  invite(edit state, "patron", "keita", "first", singers: 4)
+
+  found = propose(state, "patron", today)
+  expect found.was_cut_short
+  expect found.ways[0].give_up.is_empty() and found.ways[0].parties["patron"].singers.size == 4
+}
