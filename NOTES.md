@@ -6,6 +6,7 @@ Each has the answer that the program gives today.
 - **Which obligations come first?** The elder ranks the patrons, and other hosts come after them all. Between equals, the invitation that was entered first comes first.
 - **Is the learner's place a requirement?** No. Each party has one, and it stays empty if no learner can come.
 - **What if the elder stops recognizing someone on whom a party depends?** The change is refused until the elder has changed that party or given the engagement up.
+- **May a divided party be smaller than the host asked for?** Yes, in singers and musicians, but only by the elder's decision. It never lacks a lineage.
 
 ## Rules that must always hold
 1. Every party has someone whom the elder recognizes as knowing each required lineage.
@@ -13,4 +14,40 @@ Each has the answer that the program gives today.
 3. Attending as a learner never qualifies anyone to lead. Only the elder's recognition does.
 4. Nobody is expected at two ceremonies without the time to travel between them.
 5. No proposal gives up an obligation for one that doesn't come before it.
-6. An invitation that was accepted for entry is never lost, or changed into another.
+6. An invitation that has been entered is never lost, or changed into another.
+
+## Other rules
+**Invitations**
+- A patron's ceremony requires all of the patron's lineages as they stood when it was entered, and any that the invitation adds. Every ceremony requires at least one, and whoever recites the first one leads.
+- An invitation asks for one singer and one musician unless it says otherwise.
+- Any relative may withdraw a waiting invitation. To move a ceremony, withdraw it or have the elder give it up, and enter it again.
+- A ceremony that has begun can't be entered, and one that's over can't be decided on.
+- Waiting invitations are tried again after each change that could help them, in order of precedence. So withdraw one that the family has turned down, or it may yet be confirmed.
+- While a patron's invitation waits, no clashing one that comes after it is booked, unless nobody knows one of the patron's required lineages. The elder can still book either.
+
+**Parties**
+- A reciter may also sing or play, but nobody counts as both a singer and a musician.
+- The service sends few people, and prefers those who know the fewest lineages, so that the rest stay free.
+- The learner's place goes to someone who is learning one of the ceremony's lineages and has had the fewest turns. The learner is booked like anyone else, and only the elder can take the place away.
+- The elder may send a party of any size by hand, with anyone as its learner.
+- Someone can't stop being recorded as singing or playing while a party depends on that. To retire a performer, record them with nothing but a name.
+
+**Travel**
+- Travel takes no time within a place, the recorded time on a road in either direction, and otherwise the time by way of home.
+- A change to a place or a road is refused if it would leave a confirmed party too little time between two ceremonies.
+- The service only books a party that could still leave home in time. The elder, who may know that people are already nearby, isn't held to that in a decision written by hand.
+- Someone whom the elder takes from a party that has set out isn't booked by the service until they could have come home.
+
+**Proposals**
+- Any waiting invitation can have proposals, though only a patron's can offer to give something up.
+- If the family can divide with no party left shorter, only such divisions are proposed. Otherwise smaller parties come first, and then giving up. There are at most three of each kind, with different leads or different engagements given up.
+- Only engagements that clash directly are offered up, and a party that has set out is left alone.
+- The search has a limited effort. `was_cut_short` says that it ran out, so that there may be a better way than those shown.
+- A proposal can't be approved after any change to the records or the diary, or after one of its parties should have left.
+
+**Accounts and limits**
+- Every relative sees the whole diary. One who forgets their password is removed and added again by the elder.
+- Starting the server with a new `ELDER_NAME` adds a successor, who can then remove the former elder's account.
+- Lineages, performers, patrons, places and roads can be changed but not deleted.
+- There may be 200 performers, 5,000 each of lineages, patrons and places, 20,000 roads, and 500 open ceremonies to come. A performer may know 500 lineages and be learning 500.
+- A ceremony lasts at most 14 days, and asks for at most 12 lineages, 20 singers and 20 musicians. A road or the way from home takes at most three days.
