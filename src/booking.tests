@@ -1,7 +1,7 @@
 import json
 import tasks
-import server/scenarios { Reply, TestClient, day, move_clock }
-import ./scenes { enter, give_up, invitation, new_relative, record_family, with_server }
+import server/scenarios { Reply, TestClient, day, kill, move_clock, start }
+import ./scenes { enter, give_up, invitation, logged_in, new_relative, record_family, with_server }
 
 with scenarios
 
@@ -123,5 +123,139 @@ test "a patron whose lineage nobody knows holds nothing up" {
     body = invitation("kita", 6, 10, 14).put("patron", "keita").put("lineages", ["sissoko"])
     expect enter(elder, body).text_at("status") == "waiting"
     expect enter(elder, keita_wedding("kita", 6, 10, 14)).text_at("status") == "confirmed"
+  })
+}
+
+// Mamadou recites for two patrons of rank 1, and Ami is the only singer. Returns the elder's
+// client.
+fn record_equal_patrons() -> TestClient {
+  elder = logged_in("elder")
+  records = [
+    ("/lineages/keita", `{"family":"Keïta"}`),
+    ("/lineages/traore", `{"family":"Traoré"}`),
+    ("/performers/mamadou", `{"name":"Mamadou","plays":true,"knows":["keita","traore"]}`),
+    ("/performers/ami", `{"name":"Ami","sings":true}`),
+    ("/patrons/keita", `{"name":"The Keïta","rank":1,"lineages":["keita"]}`),
+    ("/patrons/traore", `{"name":"The Traoré","rank":1,"lineages":["traore"]}`),
+    ("/places/bamako", `{"name":"Bamako","minutes_from_home":0}`),
+  ]
+
+  for (path, body) in records { expect elder.put(path, body).status() == 200 }
+  elder
+}
+
+fn in_bamako(from: Int = 9, to: Int = 14) -> json.Writer { invitation("bamako", 4, from, to) }
+
+// The Keïta ask first, for more singers than there are. The Traoré then ask for the same hours.
+fn enter_keita_then_traore(client: TestClient) -> (Reply, Reply) {
+  keita = enter(client, in_bamako().put("patron", "keita").put("singers", 2))
+  (keita, enter(client, in_bamako().put("patron", "traore")))
+}
+
+fn reread(client: TestClient, entered: Reply) -> Reply {
+  client.get("/engagements/{entered.text_at("id")}")
+}
+
+fn proposals_for(client: TestClient, entered: Reply) -> Reply {
+  client.get("/engagements/{entered.text_at("id")}/proposals")
+}
+
+fn is_short(shown: Reply) -> Bool {
+  shown.text_at("status") == "waiting" and shown.text_at("obstacle.reason") == "short_of_people"
+}
+
+fn is_behind(shown: Reply, first: Reply) -> Bool {
+  shown.text_at("status") == "waiting"
+    and shown.text_at("obstacle.reason") == "behind_patron"
+    and shown.text_at("obstacle.engagement") == first.text_at("id")
+}
+
+test "between patrons of equal rank, the later waits for the elder to decide on the earlier" {
+  with_server(() => {
+    elder = record_equal_patrons()
+    (keita, traore) = enter_keita_then_traore(new_relative(elder, "awa"))
+    expect is_behind(traore, keita)
+    expect is_short(reread(elder, keita))
+
+    offered = proposals_for(elder, keita)
+    expect offered.int_at("proposals.size") == 1
+    expect offered.json_at("proposals.0.decision.parties.{keita.text_at("id")}")
+      == `{"reciters":{"keita":"mamadou"},"singers":["ami"],"musicians":["mamadou"]}`
+
+    expect elder.post("/decisions", offered.json_at("proposals.0.decision")).status() == 200
+    expect status_of(elder, keita) == "confirmed"
+    expect is_short(reread(elder, traore))
+  })
+}
+
+test "the order of equals outlasts a restart, and a withdrawal frees the later" {
+  with_server(() => {
+    elder = record_equal_patrons()
+    (keita, traore) = enter_keita_then_traore(elder)
+    kill()
+    start([])
+    expect is_behind(reread(elder, traore), keita)
+
+    expect elder.post("/engagements/{keita.text_at("id")}/withdraw", "").status() == 200
+    expect status_of(elder, traore) == "confirmed"
+    expect reread(elder, traore).text_at("lead") == "mamadou"
+  })
+}
+
+test "a patron's second invitation waits behind their first" {
+  with_server(() => {
+    elder = record_equal_patrons()
+    first = enter(elder, in_bamako().put("patron", "keita").put("singers", 2))
+    expect is_behind(enter(elder, in_bamako().put("patron", "keita")), first)
+  })
+}
+
+test "a new singer goes to the earlier of two equals" {
+  with_server(() => {
+    elder = record_equal_patrons()
+    (keita, traore) = enter_keita_then_traore(elder)
+    expect elder.put("/performers/kandia", `{"name":"Kandia","sings":true}`).status() == 200
+    expect status_of(elder, keita) == "confirmed"
+    expect reread(elder, keita).json_at("party.singers") == `["ami","kandia"]`
+    expect is_short(reread(elder, traore))
+  })
+}
+
+test "an equal's invitation that doesn't clash isn't held up" {
+  with_server(() => {
+    elder = record_equal_patrons()
+    (keita, traore) = enter_keita_then_traore(elder)
+    expect enter(elder, in_bamako(14, 16).put("patron", "traore")).text_at("status") == "confirmed"
+    expect is_behind(reread(elder, traore), keita)
+  })
+}
+
+test "the elder can book the later of two equals, and no proposal then gives it up" {
+  with_server(() => {
+    elder = record_equal_patrons()
+    (keita, traore) = enter_keita_then_traore(elder)
+    party = json.object().object("reciters", json.object().put("traore", "mamadou"))
+    decision = json.object().object("parties", json.object().object(traore.text_at("id"), party))
+    expect elder.post("/decisions", decision.finish()).status() == 200
+    expect status_of(elder, traore) == "confirmed" and status_of(elder, keita) == "waiting"
+    expect proposals_for(elder, keita).int_at("proposals.size") == 0
+  })
+}
+
+test "lowering the earlier patron's rank frees the later" {
+  with_server(() => {
+    elder = record_equal_patrons()
+    (keita, traore) = enter_keita_then_traore(elder)
+    lowered = `{"name":"The Keïta","rank":2,"lineages":["keita"]}`
+    expect elder.put("/patrons/keita", lowered).status() == 200
+    expect status_of(elder, traore) == "confirmed" and status_of(elder, keita) == "waiting"
+  })
+}
+
+test "a host who isn't a patron holds nothing up" {
+  with_server(() => {
+    elder = record_equal_patrons()
+    expect is_short(enter(elder, in_bamako().put("lineages", ["keita"]).put("singers", 2)))
+    expect enter(elder, in_bamako().put("lineages", ["traore"])).text_at("status") == "confirmed"
   })
 }
