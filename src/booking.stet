@@ -1,6 +1,7 @@
 // Books the invitations that can be served without troubling the elder.
 import ./diary
 import ./engagements { Ceremony, Engagement, EngagementId, Party, Shortage }
+import ./fairness { holds_up, is_known, is_owed_a_party, rank_of }
 import ./forming { Candidate }
 import ./records { LineageId, PerformerId, Roster }
 import ./soundness { is_sound }
@@ -20,9 +21,23 @@ pub fn book_waiting(edit state: State, now: Moment) {
 
   claim if succeeds and is_sound(old state, now) { is_sound(state, now) }
 
+  // Nothing is booked ahead of a patron who is left waiting.
+  claim every first: EngagementId, later: EngagementId {
+    if holds_up(state, first, later, now) {
+      identical(state.engagements.row(later), (old state).engagements.row(later))
+    }
+  }
+
   var planner = Planner(state, now)
-  for (id, engagement) in state.waiting_after(now) {
-    :ready(party) = planner.prospect(state, engagement.ceremony) else continue
+  for (id, _) in state.waiting_after(now) {
+    invariant planner.is_current(state) and planner.now == now
+    invariant every first: EngagementId, later: EngagementId {
+      if holds_up(state, first, later, now) {
+        identical(state.engagements.row(later), (old state).engagements.row(later))
+      }
+    }
+
+    :ready(party) = planner.prospect(state, id) else continue
     diary.confirm(edit state, id, party)
     planner.holds.retain(hold => hold.id != id)
   }
@@ -34,10 +49,27 @@ data Hold { id: EngagementId, precedence: Int, visit: Visit }
 
 pub type Planner { now: Moment, roster: Roster, holds: List<Hold> }
 
+// There's a hold for each invitation that is owed a party, and for no other.
+spec fn Planner.is_current(self, state: State) -> Bool {
+  are_all_owed = every hold in @holds {
+    is_owed_a_party(state, hold.id, @now)
+      and rank_of(state, hold.id) == hold.precedence
+      and state.engagements.row(hold.id)?.ceremony.visit == hold.visit
+  }
+
+  misses_none = every id: EngagementId {
+    if is_owed_a_party(state, id, @now) { @holds.any(hold => hold.id == id) }
+  }
+
+  are_all_owed and misses_none
+}
+
 pub fn Planner.new(state: State, now: Moment) -> Planner {
+  claim result.is_current(state) and result.now == now
+
   roster = state.roster()
-  var known = Set<LineageId>()
-  for _, performer in roster { known.add_all(performer.knows) }
+  known = known_lineages(roster)
+  prove every lineage: LineageId { known.has(lineage) == is_known(state, lineage) }
 
   // No division can serve an invitation whose lineage nobody knows, so it holds nothing up.
   holds = state.waiting_after(now).filter_map(((id, Engagement { ceremony, .. })) => {
@@ -48,7 +80,28 @@ pub fn Planner.new(state: State, now: Moment) -> Planner {
   Planner { now, roster, holds }
 }
 
-pub fn Planner.prospect(self, state: State, ceremony: Ceremony) -> Prospect {
+fn known_lineages(roster: Roster) -> Set<LineageId> {
+  claim every lineage: LineageId {
+    result.has(lineage) == any _, performer in roster { performer.knows.has(lineage) }
+  }
+
+  var known = Set<LineageId>()
+  for _, performer in roster { known.add_all(performer.knows) }
+  known
+}
+
+pub fn Planner.prospect(self, state: State, id: EngagementId) -> Prospect {
+  claim if succeeds and @is_current(state) and result is :behind(first) {
+    holds_up(state, first, id, @now)
+  }
+
+  claim every first: EngagementId {
+    if succeeds and @is_current(state) and holds_up(state, first, id, @now) {
+      result is :behind(_) | :too_late
+    }
+  }
+
+  ceremony = state.engagement(id).ceremony
   if state.atlas.departure(ceremony.visit) < @now { return :too_late }
 
   precedence = state.precedence(ceremony)
@@ -59,7 +112,7 @@ pub fn Planner.prospect(self, state: State, ceremony: Ceremony) -> Prospect {
   }
 
   free = forming.candidates(@roster, ceremony, busy_during(state, ceremony.visit))
-  party = forming.form(ceremony, free, id => state.turns_as_learner(id))
+  party = forming.form(ceremony, free, person => state.turns_as_learner(person))
   shortage = party.shortage(ceremony)
   if shortage.is_empty() { :ready(party) } else { :short(shortage) }
 }

@@ -1,4 +1,5 @@
 import json
+import random
 import tasks
 import server/scenarios { Reply, TestClient, day, kill, move_clock, start }
 import ./scenes { enter, give_up, invitation, logged_in, new_relative, record_family, with_server }
@@ -257,5 +258,75 @@ test "a host who isn't a patron holds nothing up" {
     elder = record_equal_patrons()
     expect is_short(enter(elder, in_bamako().put("lineages", ["keita"]).put("singers", 2)))
     expect enter(elder, in_bamako().put("lineages", ["traore"])).text_at("status") == "confirmed"
+  })
+}
+
+// What a test remembers of a two-hour ceremony that it entered.
+data Asked { reply: Reply, patron: Text?, hour: Int, status: Text = "waiting" }
+
+// Returns the position of the first waiting patron's invitation that has to be served before the
+// one at `later`. It goes by the order of `asked`, and not by the service's ids.
+fn first_ahead_of(later: Int, asked: [Asked], ranks: Map<Text, Int>) -> Int? {
+  line = List.filled_by(asked.size, i => i).sorted_by(i => {
+    if asked[i].patron is some(patron) { ranks[patron] } else { Int.max_value() }
+  })
+
+  for i in line {
+    if i == later { break }
+    clashes = (asked[i].hour - asked[later].hour).abs() < 2
+    if clashes and asked[i].patron is not none and asked[i].status == "waiting" { return i }
+  }
+
+  none
+}
+
+test "whatever the family does, an invitation is held up by just those that come before it" (
+  seed: u64,
+) {
+  with_server(() => {
+    elder = record_equal_patrons()
+    patrons: List<Text> = ["keita", "traore"]
+    var rng = random.new(seed), asked = List<Asked>(), ranks = Map.of(patrons, id => (id, 1))
+    for step in 0..12 {
+      match if asked.is_empty() { 0 } else { rng.below(8) } {
+        0..=4 => {
+          (patron, hour) = (patrons.get(rng.below(3)), 9 + rng.below(4))
+          var body =
+            in_bamako(hour, hour + 2).put("lineages", ["keita"]).put("singers", 1 + rng.below(3))
+          if patron is some(id) { body = body.put("patron", id) }
+          asked.push(Asked { reply: enter(elder, body), patron, hour })
+        }
+        5 => {
+          chosen = asked[rng.below(asked.size)]
+          id = chosen.reply.text_at("id")
+          if chosen.status == "waiting" {
+            expect elder.post("/engagements/{id}/withdraw", "").status() == 200
+          }
+
+          if chosen.status == "confirmed" { expect give_up(elder, id).status() == 200 }
+        }
+        6 => {
+          id = patrons[rng.below(2)]
+          ranks[id] = 1 + rng.below(2)
+          patron = json.object().put("name", id).put("rank", ranks[id]).put("lineages", [id])
+          expect elder.put("/patrons/{id}", patron.finish()).status() == 200
+        }
+        else => {
+          expect elder.put("/performers/singer-{step}", `{"name":"A singer","sings":true}`).status()
+            == 200
+        }
+      }
+
+      were_waiting = asked.map(it => it.status == "waiting")
+      shown = asked.map(it => reread(elder, it.reply))
+      for i, reply in shown { asked[i].status = reply.text_at("status") }
+      for i, reply in shown {
+        if not were_waiting[i] or asked[i].status == "withdrawn" { continue }
+        match first_ahead_of(i, asked, ranks) {
+          some(first) => expect is_behind(reply, asked[first].reply)
+          none => expect asked[i].status == "confirmed" or is_short(reply)
+        }
+      }
+    }
   })
 }

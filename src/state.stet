@@ -82,6 +82,21 @@ pub fn State.count_upcoming(self, now: Moment) -> Int {
 
 // In order of precedence, and then in the order that they were entered.
 pub fn State.waiting_after(self, now: Moment) -> List<(EngagementId, Engagement)> {
+  claim every (id, engagement) in result {
+    @engagements.row(id) is some(row)
+      and identical(row, engagement)
+      and row.status is :waiting
+      and row.ceremony.visit.ends > now
+  }
+
+  claim every id: EngagementId {
+    if @engagements.row(id) is some(row)
+        and row.status is :waiting
+        and row.ceremony.visit.ends > now {
+      result.has((id, row))
+    }
+  }
+
   @engagements
     .all_by(it => it.waiting_ends)
     .after(now)

@@ -66,7 +66,7 @@ pub fn engagement(state: State, id: EngagementId, now: Moment) -> EngagementView
   found = state.engagement(id)
   var view = EngagementView(id, found)
   if found.status is :waiting {
-    view.obstacle = match booking.Planner(state, now).prospect(state, found.ceremony) {
+    view.obstacle = match booking.Planner(state, now).prospect(state, id) {
       :ready(_) => none
       :too_late => :too_late
       :behind(first) => :behind_patron(Ahead { engagement: first })
