@@ -4,6 +4,7 @@
 Each has the answer that the program gives today.
 - **When is an engagement confirmed?** As soon as a full party can be formed from people who are free. Otherwise the invitation waits.
 - **Which obligations come first?** The elder ranks the patrons, and other hosts come after them all. Between equals, the invitation that was entered first comes first.
+- **Does a patron's invitation still hold others up once it's too late to leave home for it?** Yes, since the elder may still send people who are nearby. Withdraw it to free the others. If it's left until its ceremony is over, they're tried again at the next change.
 - **Is the learner's place a requirement?** No. Each party has one, and it stays empty if no learner can come.
 - **What if the elder stops recognizing someone on whom a party depends?** The change is refused until the elder has changed that party or given the engagement up.
 - **May a divided party be smaller than the host asked for?** Yes, in singers and musicians, but only by the elder's decision. It never lacks a lineage.
@@ -13,8 +14,10 @@ Each has the answer that the program gives today.
 2. A confirmed engagement is never given up, or its party changed, without the elder's approval.
 3. Attending as a learner never qualifies anyone to lead. Only the elder's recognition does.
 4. Nobody is expected at two ceremonies without the time to travel between them.
-5. No proposal gives up an obligation for one that doesn't come before it.
+5. A proposal only gives up an engagement for a patron of higher rank. It never gives up one of equal rank, whichever was entered first.
 6. An invitation that has been entered is never lost, or changed into another.
+7. While a patron's invitation waits for people, the service by itself books no clashing invitation that comes after it, whether by rank or, at equal rank, by being entered later. That includes the same patron's.
+8. Two waiting invitations never hold each other up.
 
 ## Other rules
 **Invitations**
@@ -23,7 +26,8 @@ Each has the answer that the program gives today.
 - Any relative may withdraw a waiting invitation. To move a ceremony, withdraw it or have the elder give it up, and enter it again.
 - A ceremony that has begun can't be entered, and one that's over can't be decided on.
 - Waiting invitations are tried again after each change that could help them, in order of precedence. So withdraw one that the family has turned down, or it may yet be confirmed.
-- While a patron's invitation waits, no clashing one that comes after it is booked, unless nobody knows one of the patron's required lineages. The elder can still book either.
+- A waiting invitation holds nothing up if its host isn't a patron, or if nobody knows one of its lineages. One that is itself held up still holds up others.
+- `behind_patron` names the invitation that comes first, of those that hold this one up. The elder can still book either.
 
 **Parties**
 - A reciter may also sing or play, but nobody counts as both a singer and a musician.
@@ -41,6 +45,7 @@ Each has the answer that the program gives today.
 **Proposals**
 - Any waiting invitation can have proposals, though only a patron's can offer to give something up.
 - If the family can divide with no party left shorter, only such divisions are proposed. Otherwise smaller parties come first, and then giving up. There are at most three of each kind, with different leads or different engagements given up.
+- Whose party a proposal makes smaller, and who gets the people left over, goes by rank and not by who asked first.
 - Only engagements that clash directly are offered up, and a party that has set out is left alone.
 - The search has a limited effort. `was_cut_short` says that it ran out, so that there may be a better way than those shown.
 - A proposal can't be approved after any change to the records or the diary, or after one of its parties should have left.

@@ -82,9 +82,14 @@ These are proved of every change that any route can save. The proofs trust the l
 
 The first two hold because each party is checked before it's saved, and again when a performer, a place or a road changes. The proof shows that those checks are right and that no route gets round them. It's also proved that applying a decision does just what the decision says to the engagements, and that booking the waiting invitations afterward touches no others.
 
+These are proved of the step that books waiting invitations, which is how the service confirms one by itself:
+- It books nothing that clashes with a patron's invitation that comes before it and is left waiting, unless that one's ceremony is over or nobody knows one of its lineages. Rank decides which comes before, and then the order of entry. That ids follow the order of entry is only tested.
+- It holds an invitation behind another only for that reason, and two never hold each other up.
+
 These are only tested:
 - A full party is found whenever enough people are free, and learners take turns.
-- Patrons are served in order of rank, and a party isn't booked by the service unless it can arrive from home in time.
-- The elder can approve every proposal, and none gives up an engagement that doesn't come after the one that it serves. The search for a division is compared with trying every arrangement, on small cases.
+- An invitation that nothing holds up is booked as soon as a change frees its people. Those go to patrons in order of rank, and then of entry.
+- A party isn't booked by the service unless it can arrive from home in time.
+- The elder can approve every proposal, and none gives up an engagement of equal or higher rank. The search for a division is compared with trying every arrangement, on small cases.
 - What was acknowledged survives crashes and disk faults, and relatives can act at the same time.
 - The built server copes with 200 performers and 500 ceremonies to come (test/run.stet).

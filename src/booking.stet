@@ -106,9 +106,9 @@ pub fn Planner.prospect(self, state: State, id: EngagementId) -> Prospect {
 
   precedence = state.precedence(ceremony)
   for hold in @holds {
-    if hold.precedence < precedence and state.atlas.clash(hold.visit, ceremony.visit) {
-      return :behind(hold.id)
-    }
+    // Ids are in the order of entry, which settles a tie, as in `waiting_after`.
+    is_ahead = (hold.precedence, hold.id[..]) < (precedence, id[..])
+    if is_ahead and state.atlas.clash(hold.visit, ceremony.visit) { return :behind(hold.id) }
   }
 
   free = forming.candidates(@roster, ceremony, busy_during(state, ceremony.visit))

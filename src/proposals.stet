@@ -56,7 +56,7 @@ fn Proposer.divide(edit self, state: State, sacrifice: Sacrifice) -> Bool {
   not barred.is_empty()
 }
 
-// Adds ways that give up clashing engagements, but only those that come after this one.
+// Adds ways that give up clashing engagements, but only those of lower rank than this one.
 fn Proposer.give_up(edit self, state: State, sacrifice: Sacrifice) {
   var expendable = expendable_sites(@board)
   for _ in 0..ways_of_each_kind {
@@ -145,6 +145,7 @@ fn needed_at(board: Board, post: PostNumber, sacrifice: Sacrifice) -> Int {
   if may_shrink { 0 } else { min(asked, board.start[post].size) }
 }
 
+// Only rank counts here. An equal that was entered later keeps what has been confirmed.
 fn comes_later(board: Board, site: Site) -> Bool {
   board.stops[site].precedence > board.stops[newcomer].precedence
 }

@@ -64,7 +64,8 @@ pub fn State.turns_as_learner(self, id: PerformerId) -> Int {
   @engagements.count_by(it => it.learner, id)
 }
 
-// A lower number comes first. A host who isn't a patron comes after every patron.
+// A lower number comes first. A host who isn't a patron comes after every patron. Equals get the
+// same number, and the order of entry is left to the caller.
 pub fn State.precedence(self, ceremony: Ceremony) -> Int {
   id = ceremony.patron else return last_rank + 1
   @patrons.read(id, patron => patron.rank)
