@@ -140,6 +140,12 @@ fn State.has_same_records(self, before: State) -> Bool {
     and @patrons.all_changes(before.patrons, (_, _, _) => false)
 }
 
+fn State.has_patrons_lineages(self, ceremony: Ceremony) -> Bool {
+  id = ceremony.patron else return true
+  patron = @patrons.get(id) else return false
+  patron.lineages.all(lineage => ceremony.lineages.has(lineage))
+}
+
 pub State is saved_state.Stored {
   keeps_members = true
 
@@ -175,6 +181,14 @@ pub State is saved_state.Stored {
 
     kept_ceremonies = tx.keeps_rule("an invitation is never removed or altered", keeps_ceremonies)
     proved require kept_ceremonies
+
+    has_lineages = engagements.all_changes(before.engagements, (_, was, now) => {
+      was is not none or (now is some(entered) and after.has_patrons_lineages(entered.ceremony))
+    })
+
+    kept_lineages =
+      tx.keeps_rule("a new invitation requires all of its patron's lineages", has_lineages)
+    proved require kept_lineages
 
     keeps_confirmed =
       engagements.all_old_rows(before.engagements, was => was.status is not :confirmed(_))

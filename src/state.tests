@@ -1,6 +1,6 @@
 // These break each rule in `State.rules` on purpose. The routes never do, so nothing else would
 // notice if a rule were weakened.
-import ./diaries { add_performer, by_elder, invite, new_family, reciting, today }
+import ./diaries { add_performer, by_elder, invite, naming, new_family, reciting, today }
 import ./engagements { Signature, Status }
 
 const relative_role = 0
@@ -54,5 +54,22 @@ test "an invitation is never removed or altered" {
   expect not is_allowed(elder_role, state => state.engagements.remove("asking"))
   expect not is_allowed(elder_role, state => {
     _ = state.engagements.update("booked", it => { it.ceremony.lineages = ["traore"] })
+  })
+}
+
+test "a new invitation requires all of its patron's lineages" {
+  (patron, lineages, is_fair): (PatronId?, List<LineageId>, Bool) = each(
+    (some("first"), ["keita", "traore"], true),
+    (some("first"), ["keita"], false),
+    (some("first"), ["traore"], false),
+    (some("second"), ["keita", "traore"], true),
+    (some("nobody"), ["keita"], false),
+    (none, ["traore"], true),
+  )
+
+  ceremony = Ceremony { ..naming("keita", patron), lineages }
+  expect is_fair == is_allowed(elder_role, state => {
+    state.patrons.put("first", Patron { name: "First", rank: 1, lineages: ["keita", "traore"] })
+    state.engagements.put("new", Engagement { ceremony, status: :waiting })
   })
 }
