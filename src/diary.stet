@@ -35,6 +35,8 @@ pub fn record_road(edit state: State, from: PlaceId, to: PlaceId, minutes: Minut
 }
 
 pub fn enter(edit state: State, id: EngagementId, ceremony: Ceremony, now: Moment) {
+  claim if succeeds { state.engagements.row(id) == Engagement { ceremony, status: :waiting } }
+
   check_place(state, ceremony.visit.place)
   check_lineages(state, ceremony.lineages)
   if ceremony.visit.starts <= now { fail refusal(:has_begun) }

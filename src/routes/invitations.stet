@@ -31,8 +31,33 @@ data Invitation is Json {
   musicians: Seats = 1,
 }
 
+// The patron's lineages as they're recorded now, and then those that the invitation adds.
+spec fn Invitation.needs(self, state: State) -> [LineageId] {
+  if @patron is some(id) and state.patrons.row(id) is some(patron) {
+    patron.lineages + @lineages
+  } else {
+    @lineages
+  }
+}
+
+// These are the lineages that it needs and no others. The first stays first, since its reciter
+// leads.
+spec fn Invitation.is_met_by(self, state: State, lineages: [LineageId]) -> Bool {
+  needed = @needs(state)
+  lineages.first() == needed.first()
+    and every lineage: LineageId { lineages.has(lineage) == needed.has(lineage) }
+}
+
 // An invitation can add to a patron's lineages, but can't leave one out.
 fn Invitation.required_lineages(self, state: State) -> Lineages {
+  claim if succeeds { @is_met_by(state, result) }
+
+  // It isn't refused if its patron is recorded, and it comes to 1 to 12 lineages.
+  claim if (@patron is not some(id) or state.patrons.row(id) is not none)
+      and 1 <= @needs(state).size <= 12 {
+    succeeds
+  }
+
   var required = List<LineageId>()
   if @patron is some(id) {
     patron = state.patrons.get(id) else fail refusal(:unknown_patron, [id])
@@ -57,6 +82,15 @@ fn Invitation.ceremony(self, state: State) -> Ceremony {
 }
 
 fn enter(caller: SignedIn<Text>, request: Request, invitation: Invitation) -> Response {
+  // What's entered is what the relative asked for.
+  claim before diary.enter(state, _, ceremony, _) {
+    invitation.is_met_by(state, ceremony.lineages)
+      and (ceremony.occasion, ceremony.host) == (invitation.occasion, invitation.host)
+      and (ceremony.patron, ceremony.visit.place) == (invitation.patron, invitation.place)
+      and (ceremony.visit.starts, ceremony.visit.ends) == (invitation.starts, invitation.ends)
+      and (ceremony.singers, ceremony.musicians) == (invitation.singers, invitation.musicians)
+  }
+
   database.write(request, caller, (state, tx) => {
     id = tx.new_id()
     diary.enter(edit state, id, invitation.ceremony(state), tx.now)

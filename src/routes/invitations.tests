@@ -14,6 +14,38 @@ test "a patron's lineages are required, along with any that the invitation adds"
   })
 }
 
+test "a ceremony keeps the lineages that its patron had when it was entered" {
+  with_server(() => {
+    elder = record_family()
+    earlier =
+      scenes.enter(elder, invitation("kita", 6, 10, 14).put("patron", "keita")).text_at("id")
+    patron = `{"name":"The Keïta","rank":1,"lineages":["traore","keita","traore"]}`
+    expect elder.put("/patrons/keita", patron).status() == 200
+
+    later = scenes.enter(elder, invitation("kita", 7, 10, 14).put("patron", "keita"))
+    expect later.json_at("lineages") == `["traore","keita"]`
+    expect later.json_at("party.reciters") == `{"traore":"mamadou","keita":"mamadou"}`
+    expect elder.get("/engagements/{earlier}").json_at("lineages") == `["keita"]`
+  })
+}
+
+test "a thirteenth lineage is refused and not dropped, and a repeated one counts once" {
+  with_server(() => {
+    elder = record_family()
+    added = List.filled_by(12, i => "branch-{i}")
+    for id in added {
+      expect elder.put("/lineages/{id}", `{"family":"Keïta"}`).status() == 200
+    }
+
+    too_many = invitation("kita", 6, 10, 14).put("patron", "keita").put("lineages", added)
+    expect scenes.enter(elder, too_many).text_at("error") == "bad_lineage_count"
+
+    twelve = added[..11] + ["keita", "branch-0"]
+    body = invitation("kita", 6, 10, 14).put("patron", "keita").put("lineages", twelve)
+    expect scenes.enter(elder, body).int_at("lineages.size") == 12
+  })
+}
+
 test "an invitation that makes no sense is refused" {
   with_server(() => {
     elder = record_family()
