@@ -1,4 +1,5 @@
 // Books the invitations that can be served without troubling the elder.
+import ./authority { needs_no_decision }
 import ./diary
 import ./engagements { Ceremony, Engagement, EngagementId, Party, Shortage }
 import ./fairness { holds_up, is_known, is_owed_a_party, rank_of }
@@ -27,6 +28,8 @@ pub fn book_waiting(edit state: State, now: Moment) {
       identical(state.engagements.row(later), (old state).engagements.row(later))
     }
   }
+
+  claim every id: EngagementId { needs_no_decision(old state, state, id, now) }
 
   var planner = Planner(state, now)
   for (id, _) in state.waiting_after(now) {

@@ -35,7 +35,9 @@ pub fn record_road(edit state: State, from: PlaceId, to: PlaceId, minutes: Minut
 }
 
 pub fn enter(edit state: State, id: EngagementId, ceremony: Ceremony, now: Moment) {
-  claim if succeeds { state.engagements.row(id) == Engagement { ceremony, status: :waiting } }
+  claim if succeeds {
+    state.engagements.row(id) == Engagement { ceremony, status: :waiting }
+  }
 
   check_place(state, ceremony.visit.place)
   check_lineages(state, ceremony.lineages)
@@ -68,8 +70,17 @@ pub fn decide(edit state: State, decision: Decision, signature: Signature) {
 
   claim if succeeds and is_sound(old state, signature.at) { is_sound(state, signature.at) }
 
+  // The engagements that it names count as approved, and no others.
+  claim every id: EngagementId {
+    if succeeds {
+      (state.approvals.count(id) > (old state).approvals.count(id))
+        == (decision.give_up.has(id) or decision.parties.has(id))
+    }
+  }
+
   give_up(edit state, decision.give_up, signature)
   send(edit state, decision.parties, signature.at)
+  state.approvals.add(decision.engagements())
 }
 
 fn give_up(edit state: State, ids: [EngagementId], signature: Signature) {

@@ -14,6 +14,12 @@ import ./routes/invitations
 import ./routes/places
 import ./routes/registers
 import ./state { database, elder_role }
+import ./diary
+import ./approvals
+
+// Only `POST /decisions` counts as the elder's decision.
+claim never uses diary.decide except [decisions.decide]
+claim never uses approvals.Approvals.add except [diary.decide]
 
 fn add_routes(edit router: http.Router<Text>) {
   accounts.add_routes(edit router)

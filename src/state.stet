@@ -6,6 +6,8 @@ import ./records { Lineage, LineageId, Patron, PatronId, Performer, PerformerId,
 import ./refusals { refusal }
 import ./soundness { is_sound, leaves_time }
 import ./travel { Atlas, Visit, longest_journey, longest_visit }
+import ./approvals { Approvals }
+import ./authority { needs_no_decision }
 
 pub const elder_role = 1
 
@@ -38,6 +40,7 @@ pub type State {
   pub atlas: Atlas = Atlas {},
   pub engagements: Engagements = store.Table(),
   pub back_home: Returns = store.Table(),
+  pub approvals: Approvals = Approvals(),
 
   // Goes up with each change that could make a proposal out of date.
   pub revision: Int = 0,
@@ -166,6 +169,7 @@ pub State is saved_state.Stored {
       atlas: _,
       engagements,
       back_home: _,
+      approvals: _,
       revision: _,
     } = after
 
@@ -211,6 +215,12 @@ pub State is saved_state.Stored {
 
     if not tx.skips_proof {
       proved require if is_sound(before, tx.now) { is_sound(after, tx.now) }
+
+      // The elder's role isn't enough, since most of the elder's requests book invitations too.
+      proved require every id: EngagementId {
+        needs_no_decision(before, after, id, tx.now)
+          or (is_elder and after.approvals.count(id) > before.approvals.count(id))
+      }
     }
   }
 }

@@ -25,6 +25,14 @@ data DecisionBody is Json {
 }
 
 fn decide(elder: Staff<Text>, request: Request, body: DecisionBody) -> Response {
+  // What's applied is what the elder sent, and a proposal only at the revision that it was made
+  // for.
+  claim before diary.decide(state, decision, _) {
+    identical(decision.parties, body.parties)
+      and decision.give_up == body.give_up
+      and (body.revision is none or body.revision == state.revision)
+  }
+
   database.write(request, elder, (state, tx) => {
     decision = Decision { parties: body.parties, give_up: body.give_up }
     if body.revision is some(revision) {
