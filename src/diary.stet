@@ -2,9 +2,12 @@
 // them inside a change to the store, which then saves nothing.
 import ./checks
 import ./engagements { Ceremony, Decision, Engagement, EngagementId, Party, Signature, Status }
+import ./journeys {
+  allows_way_back, is_away_until, is_in_party, is_too_late_to_leave, keeps_away, way_home,
+}
 import ./records { LineageId, Patron, PatronId, Performer, PerformerId }
 import ./refusals { refusal }
-import ./soundness { is_sound }
+import ./soundness { goes, is_sound }
 import ./state { Returns, State }
 import ./travel { Atlas, Minutes, Place, PlaceId }
 
@@ -78,6 +81,12 @@ pub fn decide(edit state: State, decision: Decision, signature: Signature) {
     }
   }
 
+  claim every id: EngagementId {
+    if succeeds { allows_way_back(old state, state, id, signature.at) }
+  }
+
+  claim keeps_away((old state).back_home, state.back_home)
+
   give_up(edit state, decision.give_up, signature)
   send(edit state, decision.parties, signature.at)
   state.approvals.add(decision.engagements())
@@ -92,6 +101,12 @@ fn give_up(edit state: State, ids: [EngagementId], signature: Signature) {
       state.engagements.row(id)?.status is some(:given_up(signed)) and signed == signature
     }
   }
+
+  claim every id: EngagementId {
+    if succeeds { allows_way_back(old state, state, id, signature.at) }
+  }
+
+  claim keeps_away((old state).back_home, state.back_home)
 
   for id in ids {
     disband(edit state, id, Party {}, signature.at)
@@ -111,6 +126,12 @@ fn send(edit state: State, parties: Map<EngagementId, Party>, now: Moment) {
     }
   }
 
+  claim every id: EngagementId {
+    if succeeds { allows_way_back(old state, state, id, now) }
+  }
+
+  claim keeps_away((old state).back_home, state.back_home)
+
   // Every old party goes before any new one is checked, so that two can swap people.
   for id, party in parties {
     invariant every other: EngagementId {
@@ -118,6 +139,18 @@ fn send(edit state: State, parties: Map<EngagementId, Party>, now: Moment) {
         (old state).engagements.row(other)?.status is not some(:given_up(_))
       } else {
         identical(state.engagements.row(other), (old state).engagements.row(other))
+      }
+    }
+
+    invariant keeps_away((old state).back_home, state.back_home)
+    invariant every other: EngagementId, person: PerformerId {
+      if parties.has(other)
+          and not _rest.has(other)
+          and (old state).engagements.row(other) is some(was)
+          and is_too_late_to_leave(state.atlas, was.ceremony.visit, now)
+          and is_in_party(was, person)
+          and not goes(parties[other], person) {
+        is_away_until(state.back_home, person, now + way_home(state.atlas, was.ceremony.visit))
       }
     }
 
@@ -155,6 +188,16 @@ fn call_back(
   staying: Party,
   now: Moment,
 ) {
+  spec is_away = is_too_late_to_leave(atlas, engagement.ceremony.visit, now)
+  spec arrival = now + way_home(atlas, engagement.ceremony.visit)
+  claim every person: PerformerId {
+    if is_away and is_in_party(engagement, person) and not goes(staying, person) {
+      back_home.row(person) == max(arrival, (old back_home).row(person) else arrival)
+    } else {
+      back_home.row(person) == (old back_home).row(person)
+    }
+  }
+
   party = engagement.party() else return
   visit = engagement.ceremony.visit
   if now <= atlas.departure(visit) { return }

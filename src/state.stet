@@ -2,6 +2,7 @@
 import server/saved_state { Tx }
 import server/store
 import ./engagements { Ceremony, Engagement, EngagementId }
+import ./journeys { allows_way_back }
 import ./records { Lineage, LineageId, Patron, PatronId, Performer, PerformerId, Roster, last_rank }
 import ./refusals { refusal }
 import ./soundness { is_sound, leaves_time }
@@ -168,7 +169,7 @@ pub State is saved_state.Stored {
       patrons: _,
       atlas: _,
       engagements,
-      back_home: _,
+      back_home,
       approvals: _,
       revision: _,
     } = after
@@ -213,6 +214,13 @@ pub State is saved_state.Stored {
       tx.keeps_rule("a confirmed engagement ends only with the elder's signature", is_signed_for)
     proved require kept_signature
 
+    keeps_returns = back_home.all_changes(before.back_home, (_, was, now) => {
+      was is not some(home) or home <= (now else tx.now)
+    })
+
+    kept_returns = tx.keeps_rule("nobody's journey home is cut short", keeps_returns)
+    proved require kept_returns
+
     if not tx.skips_proof {
       proved require if is_sound(before, tx.now) { is_sound(after, tx.now) }
 
@@ -221,6 +229,8 @@ pub State is saved_state.Stored {
         needs_no_decision(before, after, id, tx.now)
           or (is_elder and after.approvals.count(id) > before.approvals.count(id))
       }
+
+      proved require every id: EngagementId { allows_way_back(before, after, id, tx.now) }
     }
   }
 }

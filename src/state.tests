@@ -5,13 +5,15 @@ import ./engagements { Signature, Status }
 
 const relative_role = 0
 
-// Starts from a family in which "booked" is confirmed and "asking" is waiting.
+// Starts from a family in which "booked" is confirmed, "asking" is waiting, and Sira is three hours
+// from home.
 fn is_allowed(role: Int, make_edit: fn(edit State)) -> Bool {
   var before = new_family()
   add_performer(edit before, "mamadou", ["keita"])
   add_performer(edit before, "kandia", ["traore"])
   invite(edit before, "booked", "keita")
   invite(edit before, "asking", "keita")
+  before.back_home.put("sira", today + 3h)
 
   user = if role == elder_role { "elder" } else { "awa" }
   var after = copy before, tx = saved_state.fake_tx(user, today, role)
@@ -71,5 +73,17 @@ test "a new invitation requires all of its patron's lineages" {
   expect is_fair == is_allowed(elder_role, state => {
     state.patrons.put("first", Patron { name: "First", rank: 1, lineages: ["keita", "traore"] })
     state.engagements.put("new", Engagement { ceremony, status: :waiting })
+  })
+}
+
+test "nobody's journey home is cut short" {
+  (home, is_fair): (Moment?, Bool) =
+    each((some(today + 4h), true), (some(today + 3h - 1m), false), (none, false))
+  expect is_fair == is_allowed(elder_role, state => {
+    if home is some(time) {
+      state.back_home.put("sira", time)
+    } else {
+      state.back_home.remove("sira")
+    }
   })
 }

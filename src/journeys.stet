@@ -1,0 +1,45 @@
+// Who can leave home in time, in the words of NOTES.md. Only proofs use this, and it calls none of
+// the code that it judges.
+import ./engagements { Engagement, EngagementId }
+import ./records { PerformerId }
+import ./soundness { goes }
+import ./state { Returns, State }
+import ./travel { Atlas, Visit }
+
+// A place that isn't recorded counts as being as far away as any can be.
+pub spec fn way_home(atlas: Atlas, visit: Visit) -> Duration {
+  1m * (atlas.places.row(visit.place)?.minutes_from_home else 4_320)
+}
+
+pub spec fn is_too_late_to_leave(atlas: Atlas, visit: Visit, now: Moment) -> Bool {
+  visit.starts - way_home(atlas, visit) < now
+}
+
+pub spec fn is_in_party(engagement: Engagement?, person: PerformerId) -> Bool {
+  engagement?.status is some(:confirmed(party)) and goes(party, person)
+}
+
+// They count as away until `time` at least.
+pub spec fn is_away_until(back_home: Returns, person: PerformerId, time: Moment) -> Bool {
+  back_home.row(person) is some(home) and home >= time
+}
+
+// Nobody counts as being home sooner than they did.
+pub spec fn keeps_away(before: Returns, after: Returns) -> Bool {
+  every person: PerformerId {
+    if before.row(person) is some(home) { is_away_until(after, person, home) }
+  }
+}
+
+// Anyone who is taken from this party after it has set out gets the time for the whole way home.
+pub spec fn allows_way_back(before: State, after: State, id: EngagementId, now: Moment) -> Bool {
+  was = before.engagements.row(id) else return true
+  visit = was.ceremony.visit
+  every person: PerformerId {
+    if is_too_late_to_leave(before.atlas, visit, now)
+        and is_in_party(was, person)
+        and not is_in_party(after.engagements.row(id), person) {
+      is_away_until(after.back_home, person, now + way_home(before.atlas, visit))
+    }
+  }
+}
