@@ -2,17 +2,20 @@
 // Only proofs use this, and it calls none of the code that it judges.
 import ./engagements { EngagementId }
 import ./fairness { holds_up }
+import ./journeys { can_leave_home }
 import ./state { State }
 
-// An invitation may be entered, withdrawn, or confirmed in its turn. Once it's no longer waiting,
-// it stays as it is.
+// An invitation may be entered, withdrawn, or confirmed in its turn with people who can leave home
+// in time. Once it's no longer waiting, it stays as it is.
 pub spec fn needs_no_decision(before: State, after: State, id: EngagementId, now: Moment) -> Bool {
   was = before.engagements.row(id)
   if was?.status is not (none | some(:waiting)) { return identical(after.engagements.row(id), was) }
 
-  match after.engagements.row(id)?.status {
-    none | some(:waiting) | some(:withdrawn(_)) => true
-    some(:given_up(_)) => false
-    some(:confirmed(_)) => every first: EngagementId { not holds_up(after, first, id, now) }
+  engagement = after.engagements.row(id) else return was is none
+  match engagement.status {
+    :waiting | :withdrawn(_) => true
+    :given_up(_) => false
+    :confirmed(party) => can_leave_home(after, engagement.ceremony.visit, party, now)
+      and every first: EngagementId { not holds_up(after, first, id, now) }
   }
 }

@@ -4,6 +4,7 @@ import ./diary
 import ./engagements { Ceremony, Engagement, EngagementId, Party, Shortage }
 import ./fairness { holds_up, is_known, is_owed_a_party, rank_of }
 import ./forming { Candidate }
+import ./journeys { can_leave_home, is_home_for }
 import ./records { LineageId, PerformerId, Roster }
 import ./soundness { is_sound }
 import ./state { State }
@@ -34,6 +35,12 @@ pub fn book_waiting(edit state: State, now: Moment) {
   var planner = Planner(state, now)
   for (id, _) in state.waiting_after(now) {
     invariant planner.is_current(state) and planner.now == now
+    invariant every other: EngagementId {
+      if (old state).engagements.row(other) is some(was) and was.status is not :waiting {
+        identical(state.engagements.row(other), some(was))
+      }
+    }
+
     invariant every first: EngagementId, later: EngagementId {
       if holds_up(state, first, later, now) {
         identical(state.engagements.row(later), (old state).engagements.row(later))
@@ -104,6 +111,11 @@ pub fn Planner.prospect(self, state: State, id: EngagementId) -> Prospect {
     }
   }
 
+  claim if succeeds and result is :ready(party) {
+    state.engagements.row(id) is some(row)
+      and can_leave_home(state, row.ceremony.visit, party, @now)
+  }
+
   ceremony = state.engagement(id).ceremony
   if state.atlas.departure(ceremony.visit) < @now { return :too_late }
 
@@ -121,6 +133,8 @@ pub fn Planner.prospect(self, state: State, id: EngagementId) -> Prospect {
 }
 
 fn busy_during(state: State, visit: Visit) -> Set<PerformerId> {
+  claim every person: PerformerId { is_home_for(state, visit, person) or result.has(person) }
+
   var busy = state.away_at(state.atlas.departure(visit))
   for (_, other) in state.confirmed_near(visit) {
     :confirmed(party) = other.status else continue

@@ -1,6 +1,7 @@
 // Forms one party from the people who are free.
 import ./engagements { Ceremony, Party }
 import ./records { LineageId, Performer, PerformerId, Roster }
+import ./soundness { goes }
 
 // What a performer can do at one ceremony. `breadth` is how many lineages they know in all.
 pub data Candidate {
@@ -26,14 +27,24 @@ pub fn Candidate.new(id: PerformerId, performer: Performer, ceremony: Ceremony) 
 }
 
 pub fn candidates(roster: Roster, ceremony: Ceremony, busy: Set<PerformerId>) -> List<Candidate> {
+  claim every candidate in result { not busy.has(candidate.id) }
+
   roster.filter_map((id, performer) => {
     if busy.has(id) { none } else { some(Candidate(id, performer, ceremony)) }
   })
 }
 
+spec fn adds_only(free: [Candidate], before: Party, after: Party) -> Bool {
+  every person: PerformerId {
+    if goes(after, person) { goes(before, person) or free.any(it => it.id == person) }
+  }
+}
+
 // Returns the fullest party that these people can make. The learner's place goes to whoever has had
 // the fewest turns, unless the party can't do without them.
 pub fn form(ceremony: Ceremony, free: [Candidate], turns: fn(PerformerId) -> Int) -> Party {
+  claim adds_only(free, Party {}, result)
+
   var party = Party {}
   fill(edit party, ceremony, free)
   if not party.shortage(ceremony).is_empty() { return party }
@@ -48,6 +59,8 @@ pub fn form(ceremony: Ceremony, free: [Candidate], turns: fn(PerformerId) -> Int
 }
 
 pub fn fill_learner(edit party: Party, free: [Candidate], turns: fn(PerformerId) -> Int) {
+  claim adds_only(free, old party, party)
+
   if party.learner is not none { return }
   going = party.performers()
   party.learner = learners(free, turns).first_where(it => not going.has(it.id))?.id
@@ -60,11 +73,15 @@ fn learners(free: [Candidate], turns: fn(PerformerId) -> Int) -> List<Candidate>
 // Fills as many of the party's empty places as it can. It takes few people, and those who know
 // least, so that the rest can serve other hosts. `free` may include people who are in the party.
 pub fn fill(edit party: Party, ceremony: Ceremony, free: [Candidate]) {
+  claim adds_only(free, old party, party)
+
   fill_reciters(edit party, ceremony, free)
   fill_music(edit party, ceremony, free)
 }
 
 fn fill_reciters(edit party: Party, ceremony: Ceremony, free: [Candidate]) {
+  claim adds_only(free, old party, party)
+
   for lineage in ceremony.lineages {
     if party.reciters.has(lineage) { continue }
     going = party.performers()
@@ -75,6 +92,8 @@ fn fill_reciters(edit party: Party, ceremony: Ceremony, free: [Candidate]) {
 }
 
 fn fill_music(edit party: Party, ceremony: Ceremony, free: [Candidate]) {
+  claim adds_only(free, old party, party)
+
   going = party.performers()
   unseated = free
     .filter(it => not party.singers.has(it.id) and not party.musicians.has(it.id))

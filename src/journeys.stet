@@ -1,6 +1,6 @@
 // Who can leave home in time, in the words of NOTES.md. Only proofs use this, and it calls none of
 // the code that it judges.
-import ./engagements { Engagement, EngagementId }
+import ./engagements { Engagement, EngagementId, Party }
 import ./records { PerformerId }
 import ./soundness { goes }
 import ./state { Returns, State }
@@ -17,6 +17,19 @@ pub spec fn is_too_late_to_leave(atlas: Atlas, visit: Visit, now: Moment) -> Boo
 
 pub spec fn is_in_party(engagement: Engagement?, person: PerformerId) -> Bool {
   engagement?.status is some(:confirmed(party)) and goes(party, person)
+}
+
+// They weren't called back from a journey, or will be home by the time that this party has to
+// leave.
+pub spec fn is_home_for(state: State, visit: Visit, person: PerformerId) -> Bool {
+  state.back_home.row(person) is not some(home)
+    or home <= visit.starts - way_home(state.atlas, visit)
+}
+
+pub spec fn can_leave_home(state: State, visit: Visit, party: Party, now: Moment) -> Bool {
+  not is_too_late_to_leave(state.atlas, visit, now) and every person: PerformerId {
+    if goes(party, person) { is_home_for(state, visit, person) }
+  }
 }
 
 // They count as away until `time` at least.
