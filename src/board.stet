@@ -1,7 +1,9 @@
 // Lays the diary out as a puzzle for the search, and turns its answers back into parties.
 import ./engagements { Ceremony, Decision, EngagementId, Party }
+import ./fairness { rank_of }
 import ./forming { Candidate }
-import ./records { LineageId, PerformerId }
+import ./journeys { is_too_late_to_leave }
+import ./records { LineageId, PerformerId, last_rank }
 import ./search { Arrangement, Duty, Person, Post, PostNumber, Puzzle, Site }
 import ./state { State }
 import ./travel
@@ -24,6 +26,7 @@ pub data Stop {
 
 // `stops` has an item for each site, `jobs` for each post, and `people` for each person.
 pub type Board {
+  pub readonly now: Moment,
   pub readonly stops: List<Stop> = [],
   pub readonly jobs: List<Job> = [],
   pub readonly puzzle: Puzzle,
@@ -31,7 +34,29 @@ pub type Board {
   people: List<PerformerId>,
 }
 
+// The stops are as the diary has them, and all but the newcomer are confirmed.
+pub spec fn Board.shows(self, state: State) -> Bool {
+  @stops.size > 0
+    and @puzzle.clashes.size == @stops.size
+    and @puzzle.clashes[newcomer].size == @stops.size
+    and every site, stop in @stops {
+      stop.shows(state, @now)
+        and (site == newcomer or state.engagements.row(stop.id)?.status is some(:confirmed(_)))
+        and @puzzle.clashes[newcomer][site] == fairness.clashes(state, @stops[newcomer].id, stop.id)
+    }
+}
+
+spec fn Stop.shows(self, state: State, now: Moment) -> Bool {
+  state.engagements.row(@id) is some(engagement)
+    and @precedence == (rank_of(state, @id) else last_rank + 1)
+    and @has_set_out == is_too_late_to_leave(state.atlas, engagement.ceremony.visit, now)
+}
+
 pub fn Board.new(state: State, id: EngagementId, now: Moment) -> Board {
+  claim if succeeds {
+    result.shows(state) and result.stops[newcomer].id == id and result.now == now
+  }
+
   roster = state.roster()
   people = roster.keys()
   numbers = Map.of_pairs(List.filled_by(people.size, i => (people[i], i)))
@@ -41,8 +66,13 @@ pub fn Board.new(state: State, id: EngagementId, now: Moment) -> Board {
     engagements.map(((_, b)) => state.atlas.clash(a.ceremony.visit, b.ceremony.visit))
   })
 
-  var board = Board { puzzle: Puzzle { people: people.size, posts: [], clashes }, people }
-  for (stop_id, engagement) in engagements {
+  var board = Board { now, puzzle: Puzzle { people: people.size, posts: [], clashes }, people }
+  for site, (stop_id, engagement) in engagements {
+    invariant board.now == now and board.stops.size == site
+    invariant every i, stop in board.stops {
+      stop.id == engagements[i].0 and stop.shows(state, now)
+    }
+
     ceremony = engagement.ceremony
     departure = state.atlas.departure(ceremony.visit)
     stop = Stop {
@@ -62,6 +92,8 @@ pub fn Board.new(state: State, id: EngagementId, now: Moment) -> Board {
 }
 
 fn Board.add_stop(edit self, take stop: Stop, numbers: Map<PerformerId, Person>) {
+  claim identical(@stops, old @stops + [stop])
+
   for job in stop.ceremony.lineages.map(lineage => Job.recite(lineage))
       + [Job.sing, Job.play, Job.learn] {
     able = stop.candidates.filter(it => job.suits(it)).map(it => numbers[it.id])
@@ -112,7 +144,10 @@ pub fn Board.decision(
   arrangement: Arrangement,
   dropped: [Site] = [],
 ) -> Decision {
-  var parties = List.filled(@stops.size, Party {}), changed = Set<Site>()
+  claim result.parties.has(@stops[newcomer].id)
+  claim result.give_up == dropped.map(site => @stops[site].id)
+
+  var parties = List.filled(@stops.size, Party {}), changed = Set.of([newcomer])
   for post, holders in arrangement {
     site = @puzzle.posts[post].site
     if holders != @start[post] and not dropped.has(site) { changed.add(site) }

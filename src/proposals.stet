@@ -1,6 +1,7 @@
 // Ways to divide the family so that a waiting invitation is served. Proposing changes nothing.
 import ./board { Board, lead_post, newcomer }
 import ./engagements { Decision, EngagementId }
+import ./offers { is_fair_offer, may_give_up }
 import ./refusals { refusal }
 import ./search { Arrangement, Person, PostNumber, Site, Terms }
 import ./state { State }
@@ -23,6 +24,10 @@ const total_effort = 40_000_000
 pub data Proposals { ways: List<Decision> = [], was_cut_short: Bool = false }
 
 pub fn propose(state: State, id: EngagementId, now: Moment) -> Proposals {
+  claim if succeeds {
+    every way in result.ways { is_fair_offer(state, id, way, now) }
+  }
+
   engagement = state.engagement(id)
   if engagement.status is not :waiting { fail refusal(:not_waiting, [id]) }
   if state.atlas.departure(engagement.ceremony.visit) < now { fail refusal(:too_late, [id]) }
@@ -43,9 +48,25 @@ pub fn propose(state: State, id: EngagementId, now: Moment) -> Proposals {
 
 type Proposer { board: Board, found: Proposals = Proposals {}, effort: Int = total_effort }
 
+spec fn Proposer.is_fair(self, state: State) -> Bool {
+  @board.shows(state) and every way in @found.ways {
+    is_fair_offer(state, @board.stops[newcomer].id, way, @board.now)
+  }
+}
+
+spec fn are_expendable(board: Board, state: State, sites: [Site]) -> Bool {
+  every site in sites {
+    0 <= site < board.stops.size
+      and may_give_up(state, board.stops[newcomer].id, board.stops[site].id, board.now)
+  }
+}
+
 // Adds divisions that keep every engagement, each with a different lead. Returns false if it finds
 // none.
 fn Proposer.divide(edit self, state: State, sacrifice: Sacrifice) -> Bool {
+  claim identical(@board, old @board)
+  claim if (old self).is_fair(state) { @is_fair(state) }
+
   var barred = Set<(PostNumber, Person)>()
   while barred.size < ways_of_each_kind {
     arrangement = @solve(Terms { ..terms_for(@board, sacrifice), barred }) else break
@@ -58,8 +79,16 @@ fn Proposer.divide(edit self, state: State, sacrifice: Sacrifice) -> Bool {
 
 // Adds ways that give up clashing engagements, but only those of lower rank than this one.
 fn Proposer.give_up(edit self, state: State, sacrifice: Sacrifice) {
+  claim identical(@board, old @board)
+  claim if (old self).is_fair(state) { @is_fair(state) }
+
   var expendable = expendable_sites(@board)
   for _ in 0..ways_of_each_kind {
+    invariant identical(@board, old @board)
+    invariant if (old self).is_fair(state) {
+      @is_fair(state) and are_expendable(@board, state, expendable)
+    }
+
     (dropped, arrangement) = @drop_fewest(expendable, sacrifice) else return
     first = dropped.first() else return
     @found.ways.push_unique(@board.decision(state, arrangement, dropped))
@@ -69,6 +98,10 @@ fn Proposer.give_up(edit self, state: State, sacrifice: Sacrifice) {
 
 // In order of precedence, and then in the order that they were entered.
 fn expendable_sites(board: Board) -> List<Site> {
+  claim every state: State {
+    if board.shows(state) { are_expendable(board, state, result) }
+  }
+
   List
     .filled_by(board.stops.size, site => site)
     .filter(site => {
@@ -85,6 +118,11 @@ fn Proposer.drop_fewest(
   expendable: [Site],
   sacrifice: Sacrifice,
 ) -> (List<Site>, Arrangement)? {
+  claim identical(@board, old @board) and identical(@found.ways, old @found.ways)
+  claim if result is some((sites, _)) {
+    every site in sites { expendable.has(site) }
+  }
+
   var dropped = copy expendable
   var arrangement = try @solve(terms_for(@board, sacrifice, dropped))
   for site in expendable {
@@ -101,6 +139,8 @@ fn Proposer.drop_fewest(
 }
 
 fn Proposer.solve(edit self, take terms: Terms) -> Arrangement? {
+  claim identical(@board, old @board) and identical(@found.ways, old @found.ways)
+
   allowed = min(effort_per_search, @effort)
   var left = allowed
   outcome = search.solve(@board.puzzle, terms, edit left)

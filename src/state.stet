@@ -114,6 +114,18 @@ pub fn State.waiting_after(self, now: Moment) -> List<(EngagementId, Engagement)
 }
 
 pub fn State.confirmed_after(self, now: Moment) -> List<(EngagementId, Engagement)> {
+  claim every (id, engagement) in result {
+    @engagements.row(id) is some(row) and identical(row, engagement) and row.status is :confirmed(_)
+  }
+
+  claim every id: EngagementId {
+    if @engagements.row(id) is some(row)
+        and row.status is :confirmed(_)
+        and row.ceremony.visit.ends > now {
+      result.has((id, row))
+    }
+  }
+
   @engagements.all_by(it => it.confirmed_ends).after(now).to_list()
 }
 

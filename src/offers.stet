@@ -1,0 +1,26 @@
+// What a proposal may offer, in the words of NOTES.md. Only proofs use this, and it calls none of
+// the code that it judges.
+import ./engagements { Decision, EngagementId }
+import ./fairness { clashes, rank_of }
+import ./journeys { is_too_late_to_leave }
+import ./state { State }
+
+// It serves the invitation that is `asking`, and gives up only what may be given up for that.
+pub spec fn is_fair_offer(state: State, asking: EngagementId, way: Decision, now: Moment) -> Bool {
+  way.parties.has(asking) and every id in way.give_up { may_give_up(state, asking, id, now) }
+}
+
+pub spec fn may_give_up(state: State, asking: EngagementId, id: EngagementId, now: Moment) -> Bool {
+  outranks(state, asking, id)
+    and clashes(state, asking, id)
+    and state.engagements.row(id) is some(engagement)
+    and engagement.status is :confirmed(_)
+    and not is_too_late_to_leave(state.atlas, engagement.ceremony.visit, now)
+}
+
+// The first is a patron's, and the second's host is a patron of lower rank or no patron at all.
+pub spec fn outranks(state: State, first: EngagementId, second: EngagementId) -> Bool {
+  rank = rank_of(state, first) else return false
+  other_rank = rank_of(state, second) else return true
+  rank < other_rank
+}
