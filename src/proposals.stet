@@ -131,6 +131,7 @@ fn Proposer.drop_fewest(
       dropped = fewer
       arrangement = better
     } else if @effort <= 0 {
+      @found.was_cut_short = true
       return none  // The rest haven't been tried, so this might give up far more than it has to.
     }
   }

@@ -83,6 +83,24 @@ test "it gives up no more than it has to, and the last obligation first" {
   expect offered == [["3-stranger"], ["1-stranger"], ["2-patron"]]
 }
 
+test "however early the effort runs out, it gives up no more than it has to" {
+  var state = new_family()
+  for id in ["a", "b", "c"] { add_performer(edit state, id, ["keita"]) }
+  for i in 0..3 { invite(edit state, "stranger-{i}", "keita") }
+  invite(edit state, "asking", "keita", "first")
+
+  var counts = Set<Int>()
+  for effort in 0..1_000 {
+    var proposer = Proposer { board: Board(state, "asking", today), effort }
+    proposer.give_up(state, :nobody)
+    expect proposer.found.ways.all(way => way.give_up.size == 1)
+    expect proposer.found.ways.size == 3 or proposer.found.was_cut_short
+    counts.add(proposer.found.ways.size)
+  }
+
+  expect counts == Set.of([0, 1, 2, 3])
+}
+
 // Six people, and eight invitations in one crowded morning.
 fn crowded_diary(seed: u64) -> State {
   var rng = random.new(seed), state = new_family()
