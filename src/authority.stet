@@ -1,6 +1,6 @@
-// What the service may do to an engagement without the elder's decision, in the words of NOTES.md.
+// What may happen to an engagement with and without the elder's decision, in the words of NOTES.md.
 // Only proofs use this, and it calls none of the code that it judges.
-import ./engagements { EngagementId }
+import ./engagements { Decision, EngagementId }
 import ./fairness { holds_up }
 import ./journeys { can_leave_home }
 import ./state { State }
@@ -18,4 +18,19 @@ pub spec fn needs_no_decision(before: State, after: State, id: EngagementId, now
     :confirmed(party) => can_leave_home(after, engagement.ceremony.visit, party, now)
       and every first: EngagementId { not holds_up(after, first, id, now) }
   }
+}
+
+// An open engagement got the party that the decision gives it, or else was given up as it says.
+pub spec fn is_carried_out(
+  before: State,
+  after: State,
+  decision: Decision,
+  id: EngagementId,
+) -> Bool {
+  was = before.engagements.row(id)?.status
+  now = after.engagements.row(id)?.status
+  if was is not (some(:waiting) | some(:confirmed(_))) { return false }
+  party =
+    decision.parties.get(id) else return decision.give_up.has(id) and now is some(:given_up(_))
+  not decision.give_up.has(id) and now is some(:confirmed(sent)) and identical(sent, party)
 }

@@ -1,5 +1,6 @@
 // Every change to the family's records and engagements. These may edit before they fail, so call
 // them inside a change to the store, which then saves nothing.
+import ./authority { is_carried_out }
 import ./checks
 import ./engagements { Ceremony, Decision, Engagement, EngagementId, Party, Signature, Status }
 import ./journeys {
@@ -73,6 +74,12 @@ pub fn decide(edit state: State, decision: Decision, signature: Signature) {
 
   claim if succeeds and is_sound(old state, signature.at) { is_sound(state, signature.at) }
 
+  claim every id: EngagementId {
+    if succeeds and (decision.give_up.has(id) or decision.parties.has(id)) {
+      is_carried_out(old state, state, decision, id)
+    }
+  }
+
   // The engagements that it names count as approved, and no others.
   claim every id: EngagementId {
     if succeeds {
@@ -98,7 +105,9 @@ fn give_up(edit state: State, ids: [EngagementId], signature: Signature) {
     if not ids.has(id) {
       identical(state.engagements.row(id), (old state).engagements.row(id))
     } else if succeeds {
-      state.engagements.row(id)?.status is some(:given_up(signed)) and signed == signature
+      (old state).engagements.row(id)?.status is some(:waiting | :confirmed(_))
+        and state.engagements.row(id)?.status is some(:given_up(signed))
+        and signed == signature
     }
   }
 
@@ -120,7 +129,7 @@ fn send(edit state: State, parties: Map<EngagementId, Party>, now: Moment) {
     if not parties.has(id) {
       identical(state.engagements.row(id), (old state).engagements.row(id))
     } else if succeeds {
-      (old state).engagements.row(id)?.status is not some(:given_up(_))
+      (old state).engagements.row(id)?.status is some(:waiting | :confirmed(_))
         and state.engagements.row(id)?.status is some(:confirmed(sent))
         and identical(sent, parties[id])
     }
@@ -136,7 +145,7 @@ fn send(edit state: State, parties: Map<EngagementId, Party>, now: Moment) {
   for id, party in parties {
     invariant every other: EngagementId {
       if parties.has(other) and not _rest.has(other) {
-        (old state).engagements.row(other)?.status is not some(:given_up(_))
+        (old state).engagements.row(other)?.status is some(:waiting | :confirmed(_))
       } else {
         identical(state.engagements.row(other), (old state).engagements.row(other))
       }

@@ -2,9 +2,12 @@
 import json { Json }
 import server/http { Request, Response, SignedIn, Staff }
 import server/verbs { Verbs }
+import ../authority { is_carried_out, needs_no_decision }
 import ../booking
 import ../diary
 import ../engagements { Decision, EngagementId, Party, Shortage, Signature }
+import ../journeys { is_in_party }
+import ../offers { is_fair_offer }
 import ../proposals
 import ../records { PatronId, PerformerId }
 import ../refusals { refusal }
@@ -24,6 +27,8 @@ data DecisionBody is Json {
   revision: Int? = none,
 }
 
+fn DecisionBody.decision(self) -> Decision { Decision { parties: @parties, give_up: @give_up } }
+
 fn decide(elder: Staff<Text>, request: Request, body: DecisionBody) -> Response {
   // What's applied is what the elder sent, and a proposal only at the revision that it was made
   // for.
@@ -34,16 +39,31 @@ fn decide(elder: Staff<Text>, request: Request, body: DecisionBody) -> Response 
   }
 
   database.write(request, elder, (state, tx) => {
-    decision = Decision { parties: body.parties, give_up: body.give_up }
-    if body.revision is some(revision) {
-      is_late = first_departure(state, decision) is some(departure) and departure < tx.now
-      if revision != state.revision or is_late { fail refusal(:out_of_date) }
-    }
-
-    diary.decide(edit state, decision, Signature { by: tx.user_id, at: tx.now })
-    booking.book_waiting(edit state, tx.now)
-    http.json_of(200, decision.engagements().map(id => views.engagement(state, id, tx.now)))
+    apply(edit state, body, Signature { by: tx.user_id, at: tx.now })
+    http.json_of(200, body.decision().engagements().map(id => views.engagement(state, id, tx.now)))
   })
+}
+
+fn apply(edit state: State, body: DecisionBody, signature: Signature) {
+  // Besides what the decision names, it only books waiting invitations, as any change may.
+  claim every id: EngagementId {
+    if succeeds {
+      if body.parties.has(id) or body.give_up.has(id) {
+        is_carried_out(old state, state, body.decision(), id)
+      } else {
+        needs_no_decision(old state, state, id, signature.at)
+      }
+    }
+  }
+
+  decision = body.decision()
+  if body.revision is some(revision) {
+    is_late = first_departure(state, decision) is some(departure) and departure < signature.at
+    if revision != state.revision or is_late { fail refusal(:out_of_date) }
+  }
+
+  diary.decide(edit state, decision, signature)
+  booking.book_waiting(edit state, signature.at)
 }
 
 fn first_departure(state: State, decision: Decision) -> Moment? {
@@ -64,6 +84,11 @@ data Effect {
 }
 
 fn effect_on(state: State, decision: Decision, id: EngagementId) -> Effect {
+  claim if succeeds { result.engagement == id }
+  claim every later: State {
+    if succeeds and is_carried_out(state, later, decision, id) { result.came_true(state, later) }
+  }
+
   engagement = state.engagement(id)
   before = engagement.party()
   after: read Party? = decision.parties.get(id)
@@ -86,18 +111,75 @@ data ProposalsView is Json { proposals: List<Proposal>, was_cut_short: Bool }
 
 fn propose(_: SignedIn<Text>, request: Request, id: EngagementId) -> ProposalsView {
   now = Clock.now()
-  database.read(request, state => {
-    found = proposals.propose(state, id, now)
-    ways = found.ways.map(way => Proposal {
-      effects: way.engagements().map(other => effect_on(state, way, other)),
-      decide_by: first_departure(state, way),
-      decision: DecisionBody {
-        parties: way.parties,
-        give_up: way.give_up,
-        revision: state.revision,
-      },
-    })
+  database.read(request, state => proposals_for(state, id, now))
+}
 
-    ProposalsView { proposals: ways, was_cut_short: found.was_cut_short }
-  })
+fn proposals_for(state: State, id: EngagementId, now: Moment) -> ProposalsView {
+  claim if succeeds {
+    every proposal in result.proposals {
+      is_fair_offer(state, id, proposal.decision.decision(), now)
+        and proposal.decision.revision == state.revision
+        and proposal.foretells(state)
+    }
+  }
+
+  found = proposals.propose(state, id, now)
+  ProposalsView {
+    proposals: found.ways.map(way => Proposal(state, way)),
+    was_cut_short: found.was_cut_short,
+  }
+}
+
+fn Proposal.new(state: State, way: Decision) -> Proposal {
+  claim if succeeds { result.foretells(state) }
+
+  Proposal {
+    effects: way.engagements().map(id => effect_on(state, way, id)),
+    decide_by: first_departure(state, way),
+    decision: DecisionBody { parties: way.parties, give_up: way.give_up, revision: state.revision },
+  }
+}
+
+// The effects name the engagements that the decision does, and whenever it's carried out, each
+// says just what became of its engagement.
+spec fn Proposal.foretells(self, state: State) -> Bool {
+  decision = @decision.decision()
+  @effects.map(effect => effect.engagement) == decision.parties.keys() + decision.give_up
+    and every effect in @effects {
+      every after: State {
+        if is_carried_out(state, after, decision, effect.engagement) {
+          effect.came_true(state, after)
+        }
+      }
+    }
+}
+
+spec fn Effect.came_true(self, before: State, after: State) -> Bool {
+  was = before.engagements.row(@engagement) else return false
+  now = after.engagements.row(@engagement) else return false
+  has_outcome = match @outcome {
+    :booked => was.status is :waiting and now.status is :confirmed(_)
+    :changed => was.status is :confirmed(_) and now.status is :confirmed(_)
+    :given_up => now.status is :given_up(_)
+  }
+
+  has_people = every person: PerformerId {
+    @joining.has(person) == (is_in_party(now, person) and not is_in_party(was, person))
+      and @leaving.has(person) == (is_in_party(was, person) and not is_in_party(now, person))
+  }
+
+  ceremony = was.ceremony
+  has_shortage = if now.status is :confirmed(party) {
+    (@short?.lineages else []) == ceremony.lineages.filter(it => not party.reciters.has(it))
+      and (@short?.singers else 0) == max(ceremony.singers - party.singers.size, 0)
+      and (@short?.musicians else 0) == max(ceremony.musicians - party.musicians.size, 0)
+  } else {
+    @short is none
+  }
+
+  @host == ceremony.host
+    and @patron == ceremony.patron
+    and has_outcome
+    and has_people
+    and has_shortage
 }

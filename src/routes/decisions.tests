@@ -114,6 +114,50 @@ test "a clash changes nothing until the elder approves a proposal" {
   })
 }
 
+test "the effects say who moves and who goes short, and the diary then agrees" {
+  with_server(() => {
+    elder = record_family()
+    (stranger, patron) = enter_clash(elder)
+    expect elder.put("/performers/tata", `{"name":"Tata","knows":["keita"]}`).status() == 200
+    offered = elder.get("/engagements/{patron}/proposals")
+    expect offered.int_at("proposals.0.effects.size") == 2
+    fields: List<(Text, Text)> = [
+      ("0.engagement", json.quote(patron)),
+      ("0.outcome", `"booked"`),
+      ("0.joining", `["tata","kandia","balla"]`),
+      ("1.engagement", json.quote(stranger)),
+      ("1.outcome", `"changed"`),
+      ("1.joining", "[]"),
+      ("1.leaving", `["balla"]`),
+      ("1.short", `{"lineages":[],"singers":0,"musicians":1}`),
+    ]
+
+    for (path, value) in fields {
+      expect offered.json_at("proposals.0.effects.{path}") == value
+    }
+
+    expect elder.post("/decisions", offered.json_at("proposals.0.decision")).status() == 200
+    expect elder.get("/engagements/{patron}").json_at("party")
+      == `{"reciters":{"keita":"tata"},"singers":["kandia"],"musicians":["balla"]}`
+    expect elder.get("/engagements/{stranger}").json_at("party")
+      == `{"reciters":{"keita":"mamadou"},"singers":["ami"],"musicians":[],"learner":"sira"}`
+  })
+}
+
+test "people whom a proposal frees may go to a waiting invitation that it doesn't name" {
+  with_server(() => {
+    elder = record_family()
+    _ = enter(elder, invitation("bamako", 6, 10, 20).put("lineages", ["keita"]))
+    evening = enter(elder, invitation("bamako", 6, 18, 20).put("lineages", ["keita"])).text_at("id")
+    patron = enter(elder, invitation("bamako", 6, 10, 14).put("patron", "keita")).text_at("id")
+    offered = elder.get("/engagements/{patron}/proposals")
+    expect not offered.contains(evening)
+
+    expect elder.post("/decisions", offered.json_at("proposals.0.decision")).status() == 200
+    expect elder.get("/engagements/{evening}").text_at("status") == "confirmed"
+  })
+}
+
 test "a proposal is out of date once the records change, or a party should have left" {
   with_server(() => {
     elder = record_family()
