@@ -1,6 +1,6 @@
 import json
 import tasks
-import server/scenarios { Reply, TestClient, day, move_clock }
+import server/scenarios { Reply, TestClient, day, kill, move_clock, start }
 import ../scenes { enter, give_up, logged_in, invitation, new_relative, record_family, with_server }
 
 with scenarios
@@ -174,6 +174,38 @@ test "a proposal is out of date once the records change, or a party should have 
     move_clock(day * 5)
     expect elder.post("/decisions", fresh).text_at("error") == "out_of_date"
     expect elder.get("/engagements/{patron}/proposals").text_at("error") == "too_late"
+  })
+}
+
+test "any change makes a proposal out of date, so one made at an old rank gives nothing up" {
+  with_server(() => {
+    elder = record_family()
+    (stranger, patron) = enter_clash(elder)
+    changes = [
+      ("/patrons/keita", `{"name":"The Keïta","rank":2,"lineages":["keita"]}`),
+      ("/lineages/sissoko", `{"family":"Sissoko"}`),
+      ("/places/kita", `{"name":"Kita","minutes_from_home":170}`),
+      ("/roads/bamako/kita", `{"minutes":160}`),
+    ]
+
+    for (path, body) in changes {
+      stale = first_proposal(elder, patron)
+      expect elder.put(path, body).status() == 200
+      expect elder.post("/decisions", stale).text_at("error") == "out_of_date"
+    }
+
+    before_entry = first_proposal(elder, patron)
+    expect enter(elder, invitation("kita", 9, 10, 14).put("patron", "keita")).status() == 201
+    expect elder.post("/decisions", before_entry).text_at("error") == "out_of_date"
+    expect elder.get("/engagements/{stranger}").text_at("status") == "confirmed"
+
+    // None of these changes the records or the diary.
+    fresh = first_proposal(elder, patron)
+    expect elder.put(changes[0].0, changes[0].1).status() == 200
+    _ = new_relative(elder, "awa")
+    kill()
+    start([])
+    expect elder.post("/decisions", fresh).status() == 200
   })
 }
 
