@@ -32,8 +32,22 @@ pub data Terms { start: Arrangement, needed: List<Int>, barred: Set<(PostNumber,
 
 pub type Outcome = found(Arrangement) | impossible | out_of_effort
 
+// They held the post at the start, or are able to.
+pub spec fn Puzzle.allows(self, start: Arrangement, post: PostNumber, person: Person) -> Bool {
+  (0 <= post < start.size and start[post].has(person))
+    or (0 <= post < @posts.size and @posts[post].able.has(person))
+}
+
+pub spec fn Puzzle.allows_all(self, start: Arrangement, arrangement: Arrangement) -> Bool {
+  every post, holders in arrangement {
+    every person in holders { @allows(start, post, person) }
+  }
+}
+
 // Takes what it spends from `effort`, which counts the posts and people that it looks at.
 pub fn solve(puzzle: Puzzle, take terms: Terms, edit effort: Int) -> Outcome {
+  claim if result is :found(arrangement) { puzzle.allows_all(terms.start, arrangement) }
+
   var search = Search(puzzle, terms, effort)
   outcome: Outcome = {
     if search.complete(puzzle) { Outcome.found(search.holders) } else { Outcome.impossible }
@@ -55,9 +69,18 @@ type Search {
   pinned: Set<(PostNumber, Person)>,  // the moves so far, which a later move can't undo
   barred: Set<(PostNumber, Person)>,
   effort: Int,
+  start: ProofOnly<Arrangement>,
+}
+
+spec fn Search.is_allowed(self, puzzle: Puzzle) -> Bool {
+  puzzle.allows_all(@start, @holders) and every person, posts in @held_by {
+    every post in posts { puzzle.allows(@start, post, person) }
+  }
 }
 
 fn Search.new(puzzle: Puzzle, take terms: Terms, effort: Int) -> Search {
+  claim result.is_allowed(puzzle) and result.start == terms.start
+
   Terms { start, needed, barred } = take terms
   var held_by = List.filled(puzzle.people, List<PostNumber>()), watched = List<PostNumber>()
   for post, holders in start {
@@ -66,14 +89,32 @@ fn Search.new(puzzle: Puzzle, take terms: Terms, effort: Int) -> Search {
   }
 
   left = effort - start.sum(holders => holders.size + 1)
-  Search { holders: start, held_by, needed, watched, pinned: Set(), barred, effort: left }
+  Search {
+    start: proof_only(start),
+    holders: start,
+    held_by,
+    needed,
+    watched,
+    pinned: Set(),
+    barred,
+    effort: left,
+  }
 }
 
 data Move { post: PostNumber, person: Person, vacates: List<PostNumber> }
 
+// It may be made, and undone.
+spec fn Move.is_allowed(self, puzzle: Puzzle, start: Arrangement) -> Bool {
+  puzzle.allows(start, @post, @person)
+    and every post in @vacates { puzzle.allows(start, post, @person) }
+}
+
 // Returns true once no post is short. If it returns false, it has put everyone back.
 // allow(may-not-terminate): each level spends effort, and more than the one above it.
 fn Search.complete(edit self, puzzle: Puzzle) -> Bool {
+  claim @start == old @start
+  claim if (old self).is_allowed(puzzle) { @is_allowed(puzzle) }
+
   moves = @moves_for_hardest_post(puzzle) else return true
   for move in moves {
     watched_before = @watched.size
@@ -93,6 +134,10 @@ fn Search.complete(edit self, puzzle: Puzzle) -> Bool {
 
 // Returns none if no post is short. Otherwise the moves that disturb least come first.
 fn Search.moves_for_hardest_post(edit self, puzzle: Puzzle) -> List<Move>? {
+  claim if succeeds and @is_allowed(puzzle) and result is some(found) {
+    every move in found { move.is_allowed(puzzle, @start) }
+  }
+
   var fewest: List<Move>? = none
   for post in copy @watched {
     @effort -= 1
@@ -139,6 +184,10 @@ fn Puzzle.excludes(self, a: PostNumber, b: PostNumber) -> Bool {
 
 // Returns where the person stood in each post that they left, so that undoing this keeps the order.
 fn Search.make(edit self, move: Move) -> List<Int> {
+  claim every puzzle: Puzzle {
+    if (old self).is_allowed(puzzle) and move.is_allowed(puzzle, @start) { @is_allowed(puzzle) }
+  }
+
   var places = List<Int>()
   for post in move.vacates {
     place = @holders[post].find(move.person) else panic("held_by matches holders")
@@ -155,6 +204,10 @@ fn Search.make(edit self, move: Move) -> List<Int> {
 }
 
 fn Search.undo(edit self, move: Move, places: [Int]) {
+  claim every puzzle: Puzzle {
+    if (old self).is_allowed(puzzle) and move.is_allowed(puzzle, @start) { @is_allowed(puzzle) }
+  }
+
   _ = @pinned.swap_remove((move.post, move.person))
   _ = @holders[move.post].pop()
   @held_by[move.person].retain(post => post != move.post)
