@@ -3,8 +3,10 @@ import ./engagements { Ceremony, Decision, EngagementId, Party }
 import ./fairness { rank_of }
 import ./forming { Candidate }
 import ./journeys { is_too_late_to_leave }
+import ./offers { may_all_go, may_go }
 import ./records { LineageId, PerformerId, last_rank }
 import ./search { Arrangement, Duty, Person, Post, PostNumber, Puzzle, Site }
+import ./soundness { goes }
 import ./state { State }
 import ./travel
 
@@ -37,6 +39,7 @@ pub type Board {
 // The stops are as the diary has them, and all but the newcomer are confirmed.
 pub spec fn Board.shows(self, state: State) -> Bool {
   @stops.size > 0
+    and @seats_only_those_who_may_go(state)
     and @puzzle.clashes.size == @stops.size
     and @puzzle.clashes[newcomer].size == @stops.size
     and every site, stop in @stops {
@@ -46,10 +49,29 @@ pub spec fn Board.shows(self, state: State) -> Bool {
     }
 }
 
+// That covers whoever holds a post at the start, and whoever the search may move to it.
+spec fn Board.seats_only_those_who_may_go(self, state: State) -> Bool {
+  @start.size == @puzzle.posts.size and every number, post in @puzzle.posts {
+    0 <= post.site < @stops.size
+      and (every person in @start[number] { @may_go(state, post.site, person) })
+      and every person in post.able { @may_go(state, post.site, person) }
+  }
+}
+
+spec fn Board.may_go(self, state: State, site: Site, person: Person) -> Bool {
+  @stops.get(site) is some(stop) and @people.get(person) is some(id) and may_go(state, stop.id, id)
+}
+
 spec fn Stop.shows(self, state: State, now: Moment) -> Bool {
   state.engagements.row(@id) is some(engagement)
     and @precedence == (rank_of(state, @id) else last_rank + 1)
     and @has_set_out == is_too_late_to_leave(state.atlas, engagement.ceremony.visit, now)
+    and may_all_go(state, @id, @party)
+    and every candidate in @candidates { may_go(state, @id, candidate.id) }
+}
+
+spec fn is_numbering(numbers: Map<PerformerId, Person>, people: [PerformerId]) -> Bool {
+  every id, number in numbers { people.get(number) == id }
 }
 
 pub fn Board.new(state: State, id: EngagementId, now: Moment) -> Board {
@@ -69,6 +91,7 @@ pub fn Board.new(state: State, id: EngagementId, now: Moment) -> Board {
   var board = Board { now, puzzle: Puzzle { people: people.size, posts: [], clashes }, people }
   for site, (stop_id, engagement) in engagements {
     invariant board.now == now and board.stops.size == site
+    invariant is_numbering(numbers, board.people) and board.seats_only_those_who_may_go(state)
     invariant every i, stop in board.stops {
       stop.id == engagements[i].0 and stop.shows(state, now)
     }
@@ -93,6 +116,13 @@ pub fn Board.new(state: State, id: EngagementId, now: Moment) -> Board {
 
 fn Board.add_stop(edit self, take stop: Stop, numbers: Map<PerformerId, Person>) {
   claim identical(@stops, old @stops + [stop])
+  claim every state: State {
+    if is_numbering(numbers, @people)
+        and stop.shows(state, @now)
+        and (old self).seats_only_those_who_may_go(state) {
+      @seats_only_those_who_may_go(state)
+    }
+  }
 
   for job in stop.ceremony.lineages.map(lineage => Job.recite(lineage))
       + [Job.sing, Job.play, Job.learn] {
@@ -129,6 +159,8 @@ fn Job.suits(self, candidate: Candidate) -> Bool {
 }
 
 fn Job.holders(self, party: Party) -> List<PerformerId> {
+  claim every id in result { goes(party, id) }
+
   match self {
     :recite(lineage) => if party.reciters.get(lineage) is some(id) { [id] } else { [] }
     :sing => party.singers
@@ -144,23 +176,39 @@ pub fn Board.decision(
   arrangement: Arrangement,
   dropped: [Site] = [],
 ) -> Decision {
-  claim result.parties.has(@stops[newcomer].id)
+  claim if @shows(state) { result.parties.has(@stops[newcomer].id) }
   claim result.give_up == dropped.map(site => @stops[site].id)
+  claim if @shows(state) and @puzzle.allows_all(@start, arrangement) {
+    every id, party in result.parties { may_all_go(state, id, party) }
+  }
+
+  spec is_allowed = @shows(state) and @puzzle.allows_all(@start, arrangement)
 
   var parties = List.filled(@stops.size, Party {}), changed = Set.of([newcomer])
   for post, holders in arrangement {
+    invariant changed.has(newcomer)
+    invariant if is_allowed { @may_all_go(state, parties) }
+
     site = @puzzle.posts[post].site
     if holders != @start[post] and not dropped.has(site) { changed.add(site) }
-    for person in holders { @jobs[post].seat(edit parties[site], @people[person]) }
+    for person in holders {
+      invariant if is_allowed { @may_all_go(state, parties) }
+
+      @jobs[post].seat(edit parties[site], @people[person])
+    }
   }
 
   in_order = changed.keys().sorted_by(site => @stops[site].precedence)
   for site in in_order {
+    invariant if is_allowed { @may_all_go(state, parties) }
+
     free = @free_for(site, parties)
     forming.fill(edit parties[site], @stops[site].ceremony, free)
   }
 
   for site in in_order {
+    invariant if is_allowed { @may_all_go(state, parties) }
+
     free = @free_for(site, parties)
     forming.fill_learner(edit parties[site], free, id => state.turns_as_learner(id))
   }
@@ -171,7 +219,16 @@ pub fn Board.decision(
   }
 }
 
+spec fn Board.may_all_go(self, state: State, parties: [Party]) -> Bool {
+  parties.size == @stops.size
+    and every site, party in parties { may_all_go(state, @stops[site].id, party) }
+}
+
 fn Job.seat(self, edit party: Party, id: PerformerId) {
+  claim every person: PerformerId {
+    if goes(party, person) { person == id or goes(old party, person) }
+  }
+
   match self {
     :recite(lineage) => party.reciters[lineage] = id
     :sing => party.singers.push(id)
@@ -181,6 +238,8 @@ fn Job.seat(self, edit party: Party, id: PerformerId) {
 }
 
 fn Board.free_for(self, site: Site, parties: [Party]) -> List<Candidate> {
+  claim every candidate in result { @stops[site].candidates.has(candidate) }
+
   var busy = Set<PerformerId>()
   for other, party in parties {
     if other != site and @puzzle.clashes[site][other] { busy.add_all(party.people()) }

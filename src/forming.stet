@@ -34,7 +34,7 @@ pub fn candidates(roster: Roster, ceremony: Ceremony, busy: Set<PerformerId>) ->
   })
 }
 
-spec fn adds_only(free: [Candidate], before: Party, after: Party) -> Bool {
+pub spec fn adds_only(free: [Candidate], before: Party, after: Party) -> Bool {
   every person: PerformerId {
     if goes(after, person) { goes(before, person) or free.any(it => it.id == person) }
   }

@@ -123,6 +123,8 @@ fn Proposer.drop_fewest(
     every site in sites { expendable.has(site) }
   }
 
+  claim if result is some((_, found)) { @board.puzzle.allows_all(@board.start, found) }
+
   var dropped = copy expendable
   var arrangement = try @solve(terms_for(@board, sacrifice, dropped))
   for site in expendable {
@@ -141,6 +143,9 @@ fn Proposer.drop_fewest(
 
 fn Proposer.solve(edit self, take terms: Terms) -> Arrangement? {
   claim identical(@board, old @board) and identical(@found.ways, old @found.ways)
+  claim if result is some(found) and starts_within(terms, @board) {
+    @board.puzzle.allows_all(@board.start, found)
+  }
 
   allowed = min(effort_per_search, @effort)
   var left = allowed
@@ -155,7 +160,15 @@ fn Proposer.solve(edit self, take terms: Terms) -> Arrangement? {
   none
 }
 
+// Nobody starts at a post that they don't hold today.
+spec fn starts_within(terms: Terms, board: Board) -> Bool {
+  terms.start.size == board.start.size
+    and every post, holders in terms.start { holders.is_empty() or holders == board.start[post] }
+}
+
 fn terms_for(board: Board, sacrifice: Sacrifice, dropped: [Site] = []) -> Terms {
+  claim starts_within(result, board)
+
   var terms = Terms { start: [], needed: [], barred: Set() }
   gone = Set.of(dropped)
   for post, holders in board.start {

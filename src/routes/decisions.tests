@@ -6,8 +6,8 @@ import ../scenes { enter, give_up, logged_in, invitation, new_relative, record_f
 with scenarios
 
 // It asks for more singers than the family has, so only the elder can confirm it.
-fn enter_grand_wedding(elder: TestClient, place: Str, from: Int, to: Int) -> Text {
-  body = invitation(place, 6, from, to).put("patron", "keita").put("singers", 20)
+fn enter_grand_wedding(elder: TestClient, place: Str, from: Int, to: Int, date: Int = 6) -> Text {
+  body = invitation(place, date, from, to).put("patron", "keita").put("singers", 20)
   elder.post("/engagements", body.finish()).text_at("id")
 }
 
@@ -206,6 +206,31 @@ test "any change makes a proposal out of date, so one made at an old rank gives 
     kill()
     start([])
     expect elder.post("/decisions", fresh).status() == 200
+  })
+}
+
+test "no proposal sends someone who was called back, until they can be home" {
+  with_server(() => {
+    elder = record_family()
+    far = enter(elder, invitation("kita", 1, 13, 20).put("lineages", ["keita"]))
+    move_clock(4h)
+
+    // Mamadou, Ami, Balla and Sira can be home just after 16:00.
+    expect give_up(elder, far.text_at("id")).status() == 200
+    too_soon = enter_grand_wedding(elder, "bamako", 16, 17, date: 1)
+    in_time = enter_grand_wedding(elder, "bamako", 17, 18, date: 1)
+    expect elder.get("/engagements/{too_soon}/proposals").int_at("proposals.size") == 0
+    expect elder.get("/engagements/{in_time}/proposals").json_at("proposals.0.effects.0.joining")
+      == `["mamadou","ami","kandia","balla","sira"]`
+
+    // Nor do they get the places that are left over, once someone else can recite.
+    expect elder.put("/performers/tata", `{"name":"Tata","knows":["keita"]}`).status() == 200
+    offered = elder.get("/engagements/{too_soon}/proposals")
+    expect offered.int_at("proposals.size") == 1
+    expect offered.json_at("proposals.0.effects.0.joining") == `["tata","kandia"]`
+
+    // The elder may know that he's nearby.
+    expect send(elder, too_soon, mamadou_alone).status() == 200
   })
 }
 
