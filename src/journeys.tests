@@ -1,0 +1,152 @@
+// Plays out a busy day against a plain record of who is on the road. Everything happens on the
+// hour, so a return often falls just at a departure.
+import random
+import ./booking
+import ./diaries { add_performer, naming, new_family, today }
+import ./diary
+import ./engagements { Ceremony, Decision, Signature }
+import ./proposals
+import ./records { LineageId, PatronId }
+import ./travel { Place, PlaceId }
+
+const hours_from_home: Map<PlaceId, Int> = Map.of_pairs([("home", 0), ("near", 1), ("far", 3)])
+
+fn journey(visit: Visit) -> Duration { 1h * hours_from_home[visit.place] }
+
+fn leaves_at(visit: Visit) -> Moment { visit.starts - journey(visit) }
+
+fn can_attend_both(a: Visit, b: Visit) -> Bool {
+  between = if a.place == b.place { 0s } else { journey(a) + journey(b) }
+  a.ends + between <= b.starts or b.ends + between <= a.starts
+}
+
+fn people_at(state: State, id: EngagementId) -> List<PerformerId> {
+  party = state.engagement(id).party() else return []
+  var people = party.reciters.values() + party.singers + party.musicians
+  if party.learner is some(learner) { people.push(learner) }
+  people
+}
+
+// `home_at` is the test's own record, and owes nothing to `State.back_home`.
+type Day { state: State, now: Moment = today, home_at: Map<PerformerId, Moment> = Map() }
+
+fn Day.new(edit rng: random.Rng) -> Day {
+  var state = new_family()
+  for id, hours in hours_from_home {
+    state.atlas.places.put(id, Place { name: "A place", minutes_from_home: 60 * hours })
+  }
+
+  lineages: List<LineageId> = ["keita", "traore"]
+  for i in 0..6 {
+    add_performer(edit state, "p{i}", lineages.filter(_ => rng.below(3) == 0), rng.below(2) == 0)
+    _ = state.performers.update("p{i}", it => { it.learning = Set.of([lineages[i % 2]]) })
+  }
+
+  Day { state }
+}
+
+fn Day.is_home_for(self, person: PerformerId, visit: Visit) -> Bool {
+  (@home_at.get(person) else today) <= leaves_at(visit)
+}
+
+fn Day.enter(edit self, id: EngagementId, edit rng: random.Rng) {
+  patrons: List<PatronId?> = [none, none, some("first"), some("second")]
+  patron = patrons[rng.below(4)]
+  lineage: LineageId = if patron is none { "traore" } else { "keita" }
+  starts = @now + 1h * (1 + rng.below(5))
+  place = hours_from_home.keys()[rng.below(3)]
+  visit = Visit { place, starts, ends: starts + 1h * (1 + rng.below(3)) }
+  diary.enter(edit @state, id, Ceremony { ..naming(lineage, patron, rng.below(3)), visit }, @now)
+}
+
+fn Day.decide(edit self, decision: Decision) {
+  before = copy @state
+  diary.decide(edit @state, decision, Signature { by: "elder", at: @now })
+  for id in decision.engagements() {
+    visit = before.engagement(id).ceremony.visit
+    if @now <= leaves_at(visit) { continue }
+    for person in people_at(before, id) {
+      if people_at(@state, id).has(person) { continue }
+      @home_at[person] = max(@now + journey(visit), @home_at.get(person) else today)
+    }
+  }
+}
+
+// The elder gives up an engagement by hand, or leaves it with its reciters alone.
+fn Day.call_back(edit self, edit rng: random.Rng) {
+  confirmed = @state.confirmed_after(@now)
+  if confirmed.is_empty() { return }
+  (id, engagement) = confirmed[rng.below(confirmed.size)]
+  if rng.below(2) == 0 { return @decide(Decision { parties: Map(), give_up: [id] }) }
+
+  party = engagement.party() else panic("it's confirmed")
+  @decide(Decision {
+    parties: Map.of_pairs([(id, Party { reciters: party.reciters })]),
+    give_up: [],
+  })
+}
+
+// Returns every proposal for every waiting invitation, having tried each on a copy.
+fn Day.checked_proposals(self) -> List<Decision> {
+  var all = List<Decision>()
+  for (asking, waiting) in @state.waiting_after(@now) {
+    if leaves_at(waiting.ceremony.visit) < @now { continue }
+    for way in proposals.propose(@state, asking, @now).ways {
+      var after = copy self
+      after.decide(way)
+      expect after.state.engagement(asking).status is :confirmed(_)
+      for id in way.engagements() { @expect_in_time(after.state, id) }
+      all.push(way)
+    }
+  }
+
+  all
+}
+
+// The party hadn't set out, and whoever has joined it in `after` can leave with it.
+fn Day.expect_in_time(self, after: State, id: EngagementId) {
+  visit = @state.engagement(id).ceremony.visit
+  expect @now <= leaves_at(visit)
+  for person in people_at(after, id) {
+    expect people_at(@state, id).has(person) or @is_home_for(person, visit)
+  }
+}
+
+fn Day.has_people_for(self, ceremony: Ceremony) -> Bool {
+  busy = @state.confirmed_after(today).flat_map(((id, other)) => {
+    if can_attend_both(ceremony.visit, other.ceremony.visit) { [] } else { people_at(@state, id) }
+  })
+
+  var free = @state.roster()
+  free.retain((id, _) => not busy.has(id) and @is_home_for(id, ceremony.visit))
+  free.any((_, it) => it.knows.has(ceremony.lineages[0]))
+    and free.count((_, it) => it.sings) >= ceremony.singers
+}
+
+// Books what can be. Whatever is left waiting is too late, short of people, or behind a patron.
+fn Day.book(edit self) {
+  before = copy self
+  booking.book_waiting(edit @state, @now)
+  for (id, was) in before.state.waiting_after(@now) {
+    if @state.engagement(id).status is :confirmed(_) {
+      before.expect_in_time(@state, id)
+    } else if @now <= leaves_at(was.ceremony.visit) and @has_people_for(was.ceremony) {
+      expect booking.Planner(@state, @now).prospect(@state, id) is :behind(_)
+    }
+  }
+}
+
+test "whoever is called back is booked and proposed again just when they can be home" (seed: u64) {
+  var rng = random.new(seed), day = Day(edit rng)
+  for step in 0..40 {
+    offered = day.checked_proposals()
+    match rng.below(8) {
+      0..=2 => day.enter("e{step.zero_pad(2)}", edit rng)
+      3..=4 => day.now += 1h
+      5..=6 => day.call_back(edit rng)
+      else => if not offered.is_empty() { day.decide(offered[rng.below(offered.size)]) }
+    }
+
+    day.book()
+  }
+}
