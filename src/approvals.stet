@@ -1,10 +1,17 @@
-// How many of the elder's decisions have named each engagement. It lets a proof tell what the elder
-// decided from what the service did by itself during one of the elder's requests. Only the start
-// and the end of one change are compared, so it isn't saved.
+// What the elder has said in so many words. It lets a proof tell that from what the service did by
+// itself during one of the elder's requests. It's only needed within a change, so it isn't saved.
 import server/store
 import ./engagements { EngagementId }
+import ./records { LineageId, PerformerId, Repertoire }
 
-pub type Approvals { counts: store.Table<EngagementId, Int, store.Unsaved> = store.Table() }
+pub type Approvals {
+  // How many decisions have named each engagement.
+  counts: store.Table<EngagementId, Int, store.Unsaved> = store.Table(),
+
+  // What the elder last recorded each performer as knowing.
+  recognitions: store.Table<PerformerId, ProofOnly<Repertoire>, store.Unsaved> = store.Table(),
+}
+
 pub Approvals is store.Tables { may edit }
 
 pub fn Approvals.new() -> Approvals { Approvals {} }
@@ -17,4 +24,12 @@ pub fn Approvals.add(edit self, ids: [EngagementId]) {
   }
 
   for id in ids { @counts.put(id, (@counts.get(id) else 0) + 1) }
+}
+
+pub spec fn Approvals.recognizes(self, id: PerformerId, lineage: LineageId) -> Bool {
+  @recognitions.row(id) is some(knows) and knows.has(lineage)
+}
+
+pub fn Approvals.recognize(edit self, id: PerformerId, knows: Repertoire) {
+  @recognitions.put(id, proof_only(knows))
 }

@@ -1,8 +1,9 @@
-// What may happen to an engagement with and without the elder's decision, in the words of NOTES.md.
-// Only proofs use this, and it calls none of the code that it judges.
+// What may happen with and without the elder's word, as NOTES.md has it. Only proofs use this, and
+// it calls none of the code that it judges.
 import ./engagements { Decision, EngagementId }
 import ./fairness { holds_up }
 import ./journeys { can_leave_home }
+import ./records { PerformerId }
 import ./state { State }
 
 // An invitation may be entered, withdrawn, or confirmed in its turn with people who can leave home
@@ -33,4 +34,13 @@ pub spec fn is_carried_out(
   party =
     decision.parties.get(id) else return decision.give_up.has(id) and now is some(:given_up(_))
   not decision.give_up.has(id) and now is some(:confirmed(sent)) and identical(sent, party)
+}
+
+// Nobody comes to know a lineage as a side effect, even of something else that the elder does.
+pub spec fn learns_only_by_recognition(before: State, after: State, id: PerformerId) -> Bool {
+  performer = after.performers.row(id) else return true
+  every lineage in performer.knows {
+    (before.performers.row(id) is some(was) and was.knows.has(lineage))
+      or after.approvals.recognizes(id, lineage)
+  }
 }

@@ -15,8 +15,20 @@ import ./travel { Atlas, Minutes, Place, PlaceId }
 const max_upcoming = 500
 
 pub fn record_performer(edit state: State, id: PerformerId, performer: Performer, now: Moment) {
+  // It recognizes this performer for these lineages, and nobody for anything else.
+  claim every other: PerformerId, lineage: LineageId {
+    if succeeds and state.approvals.recognizes(other, lineage) {
+      if other == id {
+        performer.knows.has(lineage)
+      } else {
+        (old state).approvals.recognizes(other, lineage)
+      }
+    }
+  }
+
   check_lineages(state, performer.knows.keys() + performer.learning.keys())
   state.performers.put(id, performer)
+  state.approvals.recognize(id, performer.knows)
   checks.check_upcoming(state, now)
 }
 

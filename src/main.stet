@@ -21,6 +21,10 @@ import ./approvals
 claim never uses diary.decide except [decisions.decide]
 claim never uses approvals.Approvals.add except [diary.decide]
 
+// Only `PUT /performers/:id` counts as the elder's recognition.
+claim never uses diary.record_performer except [registers.put_performer]
+claim never uses approvals.Approvals.recognize except [diary.record_performer]
+
 fn add_routes(edit router: http.Router<Text>) {
   accounts.add_routes(edit router)
 

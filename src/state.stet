@@ -8,7 +8,7 @@ import ./refusals { refusal }
 import ./soundness { is_sound, leaves_time }
 import ./travel { Atlas, Visit, longest_journey, longest_visit }
 import ./approvals { Approvals }
-import ./authority { needs_no_decision }
+import ./authority { learns_only_by_recognition, needs_no_decision }
 
 pub const elder_role = 1
 
@@ -246,6 +246,7 @@ pub State is saved_state.Stored {
           or (is_elder and after.approvals.count(id) > before.approvals.count(id))
       }
 
+      proved require every id: PerformerId { learns_only_by_recognition(before, after, id) }
       proved require every id: EngagementId { allows_way_back(before, after, id, tx.now) }
     }
   }

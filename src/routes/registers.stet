@@ -62,6 +62,10 @@ fn put_performer(
   id: PerformerId,
   performer: Performer,
 ) -> Response {
+  claim before diary.record_performer(_, whose, record, _) {
+    whose == id and identical(record, performer)
+  }
+
   database.write(request, elder, (state, tx) => {
     diary.record_performer(edit state, id, performer, tx.now)
     booking.book_waiting(edit state, tx.now)
