@@ -47,6 +47,9 @@ pub fn book_waiting(edit state: State, now: Moment) {
       }
     }
 
+    // Without this, the proof that the others are left alone takes a long search.
+    prove (old state).engagements.row(id)?.status is some(:waiting)
+
     :ready(party) = planner.prospect(state, id) else continue
     diary.confirm(edit state, id, party)
     planner.holds.retain(hold => hold.id != id)

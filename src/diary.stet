@@ -235,6 +235,8 @@ pub fn confirm(edit state: State, id: EngagementId, party: Party) {
     if succeeds and is_sound(old state, now) { is_sound(state, now) }
   }
 
+  claim state.engagements.differs_only_at((old state).engagements, id)
+
   checks.check_party(state, id, state.engagement(id).ceremony, party)
   set_status(edit state, id, :confirmed(party))
 }

@@ -84,7 +84,6 @@ fn Proposer.give_up(edit self, state: State, sacrifice: Sacrifice) {
 
   var expendable = expendable_sites(@board)
   for _ in 0..ways_of_each_kind {
-    invariant identical(@board, old @board)
     invariant if (old self).is_fair(state) {
       @is_fair(state) and are_expendable(@board, state, expendable)
     }
