@@ -5,12 +5,13 @@ Each has the answer that the program gives today.
 - **When is an engagement confirmed?** As soon as a full party can be formed from people who are free. Otherwise the invitation waits.
 - **Which obligations come first?** The elder ranks the patrons, and other hosts come after them all. Between equals, the invitation that was entered first comes first.
 - **Does a patron's invitation still hold others up once it's too late to leave home for it?** Yes, since the elder may still send people who are nearby. Withdraw it to free the others. If it's left until its ceremony is over, they're tried again at the next change.
+- **Should a proposal's effects list the waiting invitations that it would let in?** They don't. They cover the engagements that its decision names. The people whom it frees may then be booked for other waiting invitations, as after any change.
 - **Is the learner's place a requirement?** No. Each party has one, and it stays empty if no learner can come.
 - **What if the elder stops recognizing someone on whom a party depends?** The change is refused until the elder has changed that party or given the engagement up.
 - **May a divided party be smaller than the host asked for?** Yes, in singers and musicians, but only by the elder's decision. It never lacks a lineage.
 
 ## Rules that must always hold
-1. Every party has someone whom the elder recognizes as knowing each required lineage.
+1. Every party has someone whom the elder recognizes as knowing each required lineage. A ceremony requires all of its patron's lineages as they stood when it was entered, and any that the invitation adds.
 2. A confirmed engagement is never given up, or its party changed, without the elder's approval.
 3. Attending as a learner never qualifies anyone to lead. Only the elder's recognition does.
 4. Nobody is expected at two ceremonies without the time to travel between them.
@@ -18,10 +19,12 @@ Each has the answer that the program gives today.
 6. An invitation that has been entered is never lost, or changed into another.
 7. While a patron's invitation waits for people, the service by itself books no clashing invitation that comes after it, whether by rank or, at equal rank, by being entered later. That includes the same patron's.
 8. Two waiting invitations never hold each other up.
+9. A proposal's effects are just what its decision does.
+10. Someone whom the elder takes from a party that has set out isn't booked by the service, or added to a party by a proposal, unless they can be home before it has to leave.
 
 ## Other rules
 **Invitations**
-- A patron's ceremony requires all of the patron's lineages as they stood when it was entered, and any that the invitation adds. Every ceremony requires at least one, and whoever recites the first one leads.
+- Every ceremony requires at least one lineage, and whoever recites the first one leads.
 - An invitation asks for one singer and one musician unless it says otherwise.
 - Any relative may withdraw a waiting invitation. To move a ceremony, withdraw it or have the elder give it up, and enter it again.
 - A ceremony that has begun can't be entered, and one that's over can't be decided on.
@@ -40,7 +43,8 @@ Each has the answer that the program gives today.
 - Travel takes no time within a place, the recorded time on a road in either direction, and otherwise the time by way of home.
 - A change to a place or a road is refused if it would leave a confirmed party too little time between two ceremonies.
 - The service only books a party that could still leave home in time. The elder, who may know that people are already nearby, isn't held to that in a decision written by hand.
-- Someone whom the elder takes from a party that has set out isn't booked by the service until they could have come home.
+- Someone who is called back gets the time for the whole way home, however far they had gone. They keep their places in other parties, and the elder may still send them by hand.
+- Whether a party can leave home in time is judged when it's booked, and not again if its place's travel time is changed.
 
 **Proposals**
 - Any waiting invitation can have proposals, though only a patron's can offer to give something up.

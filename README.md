@@ -73,23 +73,38 @@ Bodies are JSON. Every route but `/login` and `/healthz` needs a bearer token.
 
 ## What's proved, and what's tested
 
-These are proved of every change that any route can save. The proofs trust the library's store and sign-in, and that the clock isn't set back.
-- Until its ceremony is over, a confirmed party has a reciter for each of the engagement's lineages, whom the elder's records show as knowing it. Working out those lineages from the patron and the invitation is only tested.
-- Nobody in such a party is in another confirmed one without the recorded travel time between the two.
-- Only the elder changes what a performer is recognized as knowing, so attending as a learner can't qualify anyone.
-- Only the elder changes a confirmed engagement, and it stops being confirmed only by being given up in the elder's name.
+The proofs trust the library's store and sign-in, and that the clock isn't set back. They begin once a request has been read, and end before its reply is written as JSON.
+
+### Proved of every change that any route can save
+- A new invitation requires all the lineages that its patron then has.
 - An invitation is never removed, and its details never change.
+- Until its ceremony is over, a confirmed party has a reciter for each of the engagement's lineages, whom the elder's records show as knowing it.
+- Nobody in such a party is in another confirmed one without the recorded travel time between the two.
+- Only the elder changes the lineages, performers and patrons. A performer comes to know a lineage only if the elder sent it to `PUT /performers/:id`, so attending as a learner can't qualify anyone.
+- An engagement that is no longer waiting changes only if it's named in a decision that the elder sent to `POST /decisions`. A confirmed one ends only by being given up in the elder's name.
+- Unless such a decision names it, an invitation is confirmed only in its turn, even during one of the elder's own requests. That is, it doesn't clash with a patron's invitation that comes before it and is left waiting, unless that one's ceremony is over or nobody knows one of its lineages. Rank decides which comes before, and then the lower id.
+- A party that's confirmed without a decision can still leave home in time, and has nobody who is on the way back from a journey when it has to leave. That goes by the travel times as they are when it's booked.
+- Anyone who is taken from a party that has set out counts as away for the whole way home, and nothing shortens that.
 
-The first two hold because each party is checked before it's saved, and again when a performer, a place or a road changes. The proof shows that those checks are right and that no route gets round them. It's also proved that applying a decision does just what the decision says to the engagements, and that booking the waiting invitations afterward touches no others.
+The third and fourth hold because each party is checked before it's saved, and again when a performer, a place or a road changes. The proof shows that those checks are right and that no route gets round them. The rules that have a name in `State.rules` are also checked at run time, on every change.
 
-These are proved of the step that books waiting invitations, which is how the service confirms one by itself:
-- It books nothing that clashes with a patron's invitation that comes before it and is left waiting, unless that one's ceremony is over or nobody knows one of its lineages. Rank decides which comes before, and then the order of entry. That ids follow the order of entry is only tested.
-- It holds an invitation behind another only for that reason, and two never hold each other up.
+### Proved of entering and booking
+- `POST /engagements` enters the details that it was sent. The lineages are the patron's and those that the invitation adds, with none dropped and none made up, and the first stays first.
+- An invitation is held behind another only if that one comes before it as described above, and two never hold each other up.
 
-These are only tested:
-- A full party is found whenever enough people are free, and learners take turns.
-- An invitation that nothing holds up is booked as soon as a change frees its people. Those go to patrons in order of rank, and then of entry.
-- A party isn't booked by the service unless it can arrive from home in time.
-- The elder can approve every proposal, and none gives up an engagement of equal or higher rank. The search for a division is compared with trying every arrangement, on small cases.
+### Proved of proposals and decisions
+- Every proposal sends a party to the invitation that it's for. It gives up only confirmed engagements that clash with that one, haven't set out, and are for a patron of lower rank or a host who isn't one. Only a patron's proposal gives anything up.
+- Nobody joins a party in a proposal if they're still on the way back from a journey when it has to leave.
+- A proposal's `effects` name just the engagements that its `decision` does. If that's applied to the same diary, each has the `outcome`, the people `joining` and `leaving`, and the `short` that were shown.
+- Applying a decision does what it says to the engagements that it names. The only other thing that can then happen to one is what any change may do without the elder, such as booking a waiting invitation in its turn.
+- A proposal's decision is applied only while the diary has the `revision` that it was made at. That the revision goes up with each change to the records or the diary is only tested.
+
+### Only tested
+A server that refused every request, or proposed nothing, would keep the rules above. So tests cover these:
+- Valid requests are accepted, a full party is found whenever enough people are free, and learners take turns.
+- An invitation that nothing holds up is booked as soon as a change frees its people. Those go to patrons in order of rank, and then of entry. Ids follow the order of entry.
+- Someone who was called back is booked and proposed again once they can be home.
+- The elder can approve every proposal until its `decide_by`, and not afterward. None changes a party that has set out, or gives up more than it has to. The search for a division is compared with trying every arrangement, on small cases.
+- Singers and musicians are recorded as singing and playing, and nobody has two of those places. That's checked at run time for every party.
 - What was acknowledged survives crashes and disk faults, and relatives can act at the same time.
 - The built server copes with 200 performers and 500 ceremonies to come (test/run.stet).
