@@ -177,6 +177,19 @@ test "a proposal is out of date once the records change, or a party should have 
   })
 }
 
+test "a proposal can be approved until its first party has to leave, and no later" {
+  is_late = each(false, true)
+  with_server(() => {
+    elder = record_family()
+    (_, patron) = enter_clash(elder)
+    decision = first_proposal(elder, patron)
+
+    // The patron's party leaves at 07:00 on the 6th, three hours before the other.
+    move_clock(day * 4 + 22h - if is_late { 0s } else { 1m })
+    expect elder.post("/decisions", decision).status() == if is_late { 409 } else { 200 }
+  })
+}
+
 test "any change makes a proposal out of date, so one made at an old rank gives nothing up" {
   with_server(() => {
     elder = record_family()
