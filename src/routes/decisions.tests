@@ -247,6 +247,56 @@ test "no proposal sends someone who was called back, until they can be home" {
   })
 }
 
+// Mamadou recites in Kita until 15:00, and again at 20:00. Home is three hours away, so he stays
+// there in between. Returns the evening's id.
+fn enter_two_in_kita(elder: TestClient) -> Text {
+  entered = [(13, 15), (20, 22)].map(((from, to)) => {
+    enter(elder, invitation("kita", 1, from, to).put("lineages", ["keita"]))
+  })
+
+  expect entered.all(reply => reply.text_at("lead") == "mamadou")
+  entered[1].text_at("id")
+}
+
+fn enter_patron_at_home(elder: TestClient, hour: Int) -> Reply {
+  enter(elder, invitation("bamako", 1, hour, hour + 1).put("patron", "keita"))
+}
+
+test "no proposal counts on someone who stayed away between two ceremonies being at home" {
+  with_server(() => {
+    elder = record_family()
+    _ = enter_two_in_kita(elder)
+    move_clock(7h + 30m)
+    patron = enter_patron_at_home(elder, 18).text_at("id")
+    expect elder.get("/engagements/{patron}/proposals").int_at("proposals.size") == 0
+  })
+}
+
+test "a proposal has to be approved before someone stays away for a ceremony that it gives up" {
+  with_server(() => {
+    elder = record_family()
+    _ = enter_two_in_kita(elder)
+    offered = elder.get("/engagements/{enter_patron_at_home(elder, 18).text_at("id")}/proposals")
+    expect offered.text_at("proposals.0.decide_by") == "2027-03-01T15:00:00.000Z"
+
+    move_clock(7h + 30m)
+    expect elder.post("/decisions", offered.json_at("proposals.0.decision")).status() == 409
+  })
+}
+
+test "someone who stayed away for a ceremony that's given up gets the time to come home" {
+  with_server(() => {
+    elder = record_family()
+    evening = enter_two_in_kita(elder)
+    move_clock(7h + 30m)
+
+    // He can be home just after 19:30.
+    expect give_up(elder, evening).status() == 200
+    expect enter_patron_at_home(elder, 19).text_at("status") == "waiting"
+    expect enter_patron_at_home(elder, 20).text_at("status") == "confirmed"
+  })
+}
+
 test "if a patron withdraws as the elder decides, nothing is given up in vain" {
   with_server(() => {
     elder = record_family()
