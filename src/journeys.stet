@@ -32,6 +32,52 @@ pub spec fn can_leave_home(state: State, visit: Visit, party: Party, now: Moment
   }
 }
 
+// They were at this ceremony, which is over, and can't be home from it by `departure`.
+pub spec fn keeps_out(
+  state: State,
+  earlier: Engagement,
+  person: PerformerId,
+  departure: Moment,
+  now: Moment,
+) -> Bool {
+  visit = earlier.ceremony.visit
+  is_in_party(earlier, person)
+    and visit.ends < now
+    and visit.ends + way_home(state.atlas, visit) > departure
+}
+
+pub spec fn comes_straight_on(
+  state: State,
+  visit: Visit,
+  person: PerformerId,
+  now: Moment,
+) -> Bool {
+  any id: EngagementId {
+    state.engagements.row(id) is some(earlier)
+      and keeps_out(state, earlier, person, visit.starts - way_home(state.atlas, visit), now)
+  }
+}
+
+// They're in its party, and have left home for it or are staying away until it.
+pub spec fn has_set_out(
+  state: State,
+  engagement: Engagement,
+  person: PerformerId,
+  now: Moment,
+) -> Bool {
+  visit = engagement.ceremony.visit
+  is_in_party(engagement, person)
+    and (is_too_late_to_leave(state.atlas, visit, now)
+      or not is_home_for(state, visit, person)
+      or comes_straight_on(state, visit, person, now))
+}
+
+// A party has set out once any of its people has.
+pub spec fn is_under_way(state: State, engagement: Engagement, now: Moment) -> Bool {
+  is_too_late_to_leave(state.atlas, engagement.ceremony.visit, now)
+    or any person: PerformerId { has_set_out(state, engagement, person, now) }
+}
+
 // They count as away until `time` at least.
 pub spec fn is_away_until(back_home: Returns, person: PerformerId, time: Moment) -> Bool {
   back_home.row(person) is some(home) and home >= time
@@ -44,13 +90,12 @@ pub spec fn keeps_away(before: Returns, after: Returns) -> Bool {
   }
 }
 
-// Anyone who is taken from this party after it has set out gets the time for the whole way home.
+// Anyone who is taken from this party after they have set out gets the time for the whole way home.
 pub spec fn allows_way_back(before: State, after: State, id: EngagementId, now: Moment) -> Bool {
   was = before.engagements.row(id) else return true
   visit = was.ceremony.visit
   every person: PerformerId {
-    if is_too_late_to_leave(before.atlas, visit, now)
-        and is_in_party(was, person)
+    if has_set_out(before, was, person, now)
         and not is_in_party(after.engagements.row(id), person) {
       is_away_until(after.back_home, person, now + way_home(before.atlas, visit))
     }

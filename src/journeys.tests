@@ -49,12 +49,13 @@ fn Day.is_home_for(self, person: PerformerId, visit: Visit) -> Bool {
   (@home_at.get(person) else today) <= leaves_at(visit)
 }
 
-fn Day.enter(edit self, id: EngagementId, edit rng: random.Rng) {
+// If it `follows` a visit, it's in the same place a few hours afterward.
+fn Day.enter(edit self, id: EngagementId, edit rng: random.Rng, follows: Visit? = none) {
   patrons: List<PatronId?> = [none, none, some("first"), some("second")]
   patron = patrons[rng.below(4)]
   lineage: LineageId = if patron is none { "traore" } else { "keita" }
-  starts = @now + 1h * (1 + rng.below(5))
-  place = hours_from_home.keys()[rng.below(3)]
+  starts = (follows?.ends else @now) + 1h * (1 + rng.below(5))
+  place = follows?.place else hours_from_home.keys()[rng.below(3)]
   visit = Visit { place, starts, ends: starts + 1h * (1 + rng.below(3)) }
   diary.enter(edit @state, id, Ceremony { ..naming(lineage, patron, rng.below(3)), visit }, @now)
 }
@@ -148,5 +149,73 @@ test "whoever is called back is booked and proposed again just when they can be 
     }
 
     day.book()
+  }
+}
+
+// Someone is this many hours from home, on the road to this place. That owes nothing to the
+// service's idea of when a party sets out.
+data Spot { place: PlaceId = "home", hours: Int = 0 }
+
+fn Spot.time_to(self, place: PlaceId) -> Duration {
+  1h * (hours_from_home[place] + if place == @place { -@hours } else { @hours })
+}
+
+// People go home if there's time to, and otherwise to their next ceremony.
+fn Spot.an_hour_later(self, now: Moment, next: Visit?) -> Spot {
+  homeward = Spot { place: @place, hours: max(@hours - 1, 0) }
+  visit = next else return homeward
+  can_go_home = now + 1h * max(@hours, 1) <= leaves_at(visit)
+  if can_go_home or (@hours > 0 and @place != visit.place) { return homeward }
+  Spot { place: visit.place, hours: min(@hours + 1, hours_from_home[visit.place]) }
+}
+
+fn Day.next_visit(self, person: PerformerId) -> Visit? {
+  @state.confirmed_after(@now)
+    .filter(((id, _)) => people_at(@state, id).has(person))
+    .map(((_, engagement)) => engagement.ceremony.visit)
+    .min_by(visit => visit.starts)
+}
+
+fn Day.book_and_expect_within_reach(edit self, spots: Map<PerformerId, Spot>) {
+  booking.book_waiting(edit @state, @now)
+  for person, spot in spots {
+    visit = @next_visit(person) else continue
+    expect @now + spot.time_to(visit.place) <= max(visit.starts, @now)
+  }
+}
+
+// The host of a confirmed ceremony wants it held at home instead, a few hours from now.
+fn Day.move_home(edit self, id: EngagementId, hours: Int) {
+  @decide(Decision { parties: Map(), give_up: [id] })
+  visit = Visit { place: "home", starts: @now + 1h * hours, ends: @now + 1h * (hours + 1) }
+  diary.enter(edit @state, "{id}-again", Ceremony { ..@state.engagement(id).ceremony, visit }, @now)
+}
+
+test "nobody is expected at a ceremony that they can't reach from where they are" (seed: u64) {
+  var rng = random.new(seed), day = Day(edit rng)
+  var spots = Map.of(day.state.roster().keys(), id => (id, Spot {}))
+  for hour in 0..200 {
+    id = "e{hour.zero_pad(3)}"
+    match rng.below(8) {
+      0..=2 => day.enter(id, edit rng)
+      3..=5 => day.enter(id, edit rng, follows: day.next_visit("p{rng.below(6)}"))
+      6 => day.call_back(edit rng)
+      else => if rng.choice(day.checked_proposals()) is some(way) { day.decide(way) }
+    }
+
+    day.book_and_expect_within_reach(spots)
+
+    // It matters just when plans change, so try a change to each ceremony at every hour.
+    for (confirmed, _) in day.state.confirmed_after(day.now) {
+      var changed = copy day
+      changed.move_home(confirmed, 1 + rng.below(3))
+      changed.book_and_expect_within_reach(spots)
+    }
+
+    for person in spots.keys() {
+      spots[person] = spots[person].an_hour_later(day.now, day.next_visit(person))
+    }
+
+    day.now += 1h
   }
 }

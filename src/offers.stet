@@ -2,7 +2,7 @@
 // the code that it judges.
 import ./engagements { Decision, EngagementId, Party }
 import ./fairness { clashes, rank_of }
-import ./journeys { is_home_for, is_in_party, is_too_late_to_leave }
+import ./journeys { is_home_for, is_in_party, is_under_way }
 import ./records { PerformerId }
 import ./soundness { goes }
 import ./state { State }
@@ -32,7 +32,7 @@ pub spec fn may_give_up(state: State, asking: EngagementId, id: EngagementId, no
     and clashes(state, asking, id)
     and state.engagements.row(id) is some(engagement)
     and engagement.status is :confirmed(_)
-    and not is_too_late_to_leave(state.atlas, engagement.ceremony.visit, now)
+    and not is_under_way(state, engagement, now)
 }
 
 // The first is a patron's, and the second's host is a patron of lower rank or no patron at all.
