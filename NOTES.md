@@ -20,7 +20,7 @@ Each has the answer that the program gives today.
 7. While a patron's invitation waits for people, the service by itself books no clashing invitation that comes after it, whether by rank or, at equal rank, by being entered later. That includes the same patron's.
 8. Two waiting invitations never hold each other up.
 9. A proposal's effects are just what its decision does.
-10. Someone whom the elder takes from a party that has set out isn't booked by the service, or added to a party by a proposal, unless they can be home before it has to leave.
+10. Someone whom the elder takes from a party after they have set out for it isn't booked by the service, or added to a party by a proposal, unless they can be home before it has to leave.
 
 ## Other rules
 **Invitations**
@@ -43,7 +43,8 @@ Each has the answer that the program gives today.
 - Travel takes no time within a place, the recorded time on a road in either direction, and otherwise the time by way of home.
 - A change to a place or a road is refused if it would leave a confirmed party too little time between two ceremonies.
 - The service only books a party that could still leave home in time. The elder, who may know that people are already nearby, isn't held to that in a decision written by hand.
-- Someone who is called back gets the time for the whole way home, however far they had gone. They keep their places in other parties, and the elder may still send them by hand.
+- A party sets out when it has to leave home, or sooner if one of its people can't be home by then. Someone who can't get home between two ceremonies sets out for the second when the first ends. Someone who was called back too late for a party that they're still in has set out for it already.
+- Someone who has set out and is called back gets the time for the whole way home, however far they had gone. If they were between two places, they first get the time to reach the second. They keep their places in other parties, and the elder may still send them by hand.
 - Whether a party can leave home in time is judged when it's booked, and not again if its place's travel time is changed.
 
 **Proposals**
@@ -52,7 +53,7 @@ Each has the answer that the program gives today.
 - Whose party a proposal makes smaller, and who gets the people left over, goes by rank and not by who asked first.
 - Only engagements that clash directly are offered up, and a party that has set out is left alone.
 - The search has a limited effort. `was_cut_short` says that it ran out, so that there may be a better way than those shown.
-- A proposal can't be approved after any change to the records or the diary, or after one of its parties should have left.
+- A proposal can't be approved after any change to the records or the diary, or after one of its parties has set out or should have.
 
 **Accounts and limits**
 - Every relative sees the whole diary. One who forgets their password is removed and added again by the elder.

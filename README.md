@@ -84,7 +84,7 @@ The proofs trust the library's store and sign-in, and that the clock isn't set b
 - An engagement that is no longer waiting changes only if it's named in a decision that the elder sent to `POST /decisions`. A confirmed one ends only by being given up in the elder's name.
 - Unless such a decision names it, an invitation is confirmed only in its turn, even during one of the elder's own requests. That is, it doesn't clash with a patron's invitation that comes before it and is left waiting, unless that one's ceremony is over or nobody knows one of its lineages. Rank decides which comes before, and then the lower id.
 - A party that's confirmed without a decision can still leave home in time, and has nobody who is on the way back from a journey when it has to leave. That goes by the travel times as they are when it's booked.
-- Anyone who is taken from a party that has set out counts as away for the whole way home, and nothing shortens that.
+- Anyone who is taken from a party after setting out for it counts as away for the whole way home from its place, and nothing shortens that. Setting out includes staying away between two ceremonies.
 
 The third and fourth hold because each party is checked before it's saved, and again when a performer, a place or a road changes. The proof shows that those checks are right and that no route gets round them. The rules that have a name in `State.rules` are also checked at run time, on every change.
 
@@ -103,7 +103,8 @@ The third and fourth hold because each party is checked before it's saved, and a
 A server that refused every request, or proposed nothing, would keep the rules above. So tests cover these:
 - Valid requests are accepted, a full party is found whenever enough people are free, and learners take turns.
 - An invitation that nothing holds up is booked as soon as a change frees its people. Those go to patrons in order of rank, and then of entry. Ids follow the order of entry.
-- Someone who was called back is booked and proposed again once they can be home.
+- Someone who was called back is booked and proposed again once they can be home, which is later if they were on a road between two places.
+- People who follow the diary can reach each ceremony from where they are, as plans change. That's tried where every journey is by way of home.
 - The elder can approve every proposal until its `decide_by`, and not afterward. None changes a party that has set out, or gives up more than it has to. The search for a division is compared with trying every arrangement, on small cases.
 - Singers and musicians are recorded as singing and playing, and nobody has two of those places. That's checked at run time for every party.
 - What was acknowledged survives crashes and disk faults, and relatives can act at the same time.

@@ -1,8 +1,9 @@
 // Lays the diary out as a puzzle for the search, and turns its answers back into parties.
+import ./departures
 import ./engagements { Ceremony, Decision, EngagementId, Party }
 import ./fairness { rank_of }
 import ./forming { Candidate }
-import ./journeys { is_too_late_to_leave }
+import ./journeys { is_under_way }
 import ./offers { may_all_go, may_go }
 import ./records { LineageId, PerformerId, last_rank }
 import ./search { Arrangement, Duty, Person, Post, PostNumber, Puzzle, Site }
@@ -65,7 +66,7 @@ spec fn Board.may_go(self, state: State, site: Site, person: Person) -> Bool {
 spec fn Stop.shows(self, state: State, now: Moment) -> Bool {
   state.engagements.row(@id) is some(engagement)
     and @precedence == (rank_of(state, @id) else last_rank + 1)
-    and @has_set_out == is_too_late_to_leave(state.atlas, engagement.ceremony.visit, now)
+    and @has_set_out == is_under_way(state, engagement, now)
     and may_all_go(state, @id, @party)
     and every candidate in @candidates { may_go(state, @id, candidate.id) }
 }
@@ -103,7 +104,7 @@ pub fn Board.new(state: State, id: EngagementId, now: Moment) -> Board {
       ceremony,
       party: engagement.party() else Party {},
       precedence: state.precedence(ceremony),
-      has_set_out: departure < now,
+      has_set_out: departures.has_party_set_out(state, engagement, now),
       candidates: forming.candidates(roster, ceremony, state.away_at(departure))
         .sorted_by(it => it.breadth),
     }

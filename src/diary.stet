@@ -2,10 +2,9 @@
 // them inside a change to the store, which then saves nothing.
 import ./authority { is_carried_out }
 import ./checks
+import ./departures
 import ./engagements { Ceremony, Decision, Engagement, EngagementId, Party, Signature, Status }
-import ./journeys {
-  allows_way_back, is_away_until, is_in_party, is_too_late_to_leave, keeps_away, way_home,
-}
+import ./journeys { allows_way_back, has_set_out, is_away_until, keeps_away, way_home }
 import ./records { LineageId, Patron, PatronId, Performer, PerformerId }
 import ./refusals { refusal }
 import ./soundness { goes, is_sound }
@@ -164,12 +163,15 @@ fn send(edit state: State, parties: Map<EngagementId, Party>, now: Moment) {
     }
 
     invariant keeps_away((old state).back_home, state.back_home)
+    invariant every other: Engagement, person: PerformerId {
+      if has_set_out(old state, other, person, now) { has_set_out(state, other, person, now) }
+    }
+
     invariant every other: EngagementId, person: PerformerId {
       if parties.has(other)
           and not _rest.has(other)
           and (old state).engagements.row(other) is some(was)
-          and is_too_late_to_leave(state.atlas, was.ceremony.visit, now)
-          and is_in_party(was, person)
+          and has_set_out(old state, was, person, now)
           and not goes(parties[other], person) {
         is_away_until(state.back_home, person, now + way_home(state.atlas, was.ceremony.visit))
       }
@@ -194,38 +196,45 @@ fn send(edit state: State, parties: Map<EngagementId, Party>, now: Moment) {
 
 // Leaves an open engagement waiting, with no party.
 fn disband(edit state: State, id: EngagementId, staying: Party, now: Moment) {
+  claim every person: PerformerId {
+    if succeeds
+        and (old state).engagements.row(id) is some(was)
+        and has_set_out(old state, was, person, now)
+        and not goes(staying, person) {
+      is_away_until(state.back_home, person, now + way_home(state.atlas, was.ceremony.visit))
+    }
+  }
+
+  claim keeps_away((old state).back_home, state.back_home)
+
+  // Whoever had set out for another party still has.
+  claim every other: Engagement, person: PerformerId {
+    if has_set_out(old state, other, person, now) { has_set_out(state, other, person, now) }
+  }
+
   engagement = state.engagement(id)
   if engagement.status is :withdrawn(_) | :given_up(_) { fail refusal(:closed, [id]) }
   if engagement.ceremony.visit.ends <= now { fail refusal(:is_over, [id]) }
-  call_back(edit state.back_home, state.atlas, engagement, staying, now)
+  on_the_way = departures.on_the_way(state, engagement, now)
+  call_back(edit state.back_home, on_the_way, staying)
   set_status(edit state, id, :waiting)
 }
 
-// If the party has set out, notes when those who aren't in `staying` can be home.
-fn call_back(
-  edit back_home: Returns,
-  atlas: Atlas,
-  engagement: Engagement,
-  staying: Party,
-  now: Moment,
-) {
-  spec is_away = is_too_late_to_leave(atlas, engagement.ceremony.visit, now)
-  spec arrival = now + way_home(atlas, engagement.ceremony.visit)
+// Notes when each of those who are on the way can be home, unless they're in `staying`.
+fn call_back(edit back_home: Returns, on_the_way: Map<PerformerId, Moment>, staying: Party) {
   claim every person: PerformerId {
-    if is_away and is_in_party(engagement, person) and not goes(staying, person) {
-      back_home.row(person) == max(arrival, (old back_home).row(person) else arrival)
+    if on_the_way.get(person) is some(home) and not goes(staying, person) {
+      back_home.row(person) == max(home, (old back_home).row(person) else home)
     } else {
       back_home.row(person) == (old back_home).row(person)
     }
   }
 
-  party = engagement.party() else return
-  visit = engagement.ceremony.visit
-  if now <= atlas.departure(visit) { return }
-
-  home = now + atlas.time_from_home(visit.place)
-  for person in party.people().difference(staying.people()) {
-    back_home.put(person, max(home, back_home.get(person) else home))
+  staying_people = staying.people()
+  for person, home in on_the_way {
+    if not staying_people.has(person) {
+      back_home.put(person, max(home, back_home.get(person) else home))
+    }
   }
 }
 

@@ -49,6 +49,18 @@ fn Day.is_home_for(self, person: PerformerId, visit: Visit) -> Bool {
   (@home_at.get(person) else today) <= leaves_at(visit)
 }
 
+// They've left home for the visit, or have been away since a call-back or an earlier ceremony.
+fn Day.is_out_for(self, person: PerformerId, visit: Visit) -> Bool {
+  stays_away = @state.confirmed_after(today).any(((id, engagement)) => {
+    earlier = engagement.ceremony.visit
+    earlier.ends < @now
+      and earlier.ends + journey(earlier) > leaves_at(visit)
+      and people_at(@state, id).has(person)
+  })
+
+  leaves_at(visit) < @now or not @is_home_for(person, visit) or stays_away
+}
+
 // If it `follows` a visit, it's in the same place a few hours afterward.
 fn Day.enter(edit self, id: EngagementId, edit rng: random.Rng, follows: Visit? = none) {
   patrons: List<PatronId?> = [none, none, some("first"), some("second")]
@@ -65,9 +77,8 @@ fn Day.decide(edit self, decision: Decision) {
   diary.decide(edit @state, decision, Signature { by: "elder", at: @now })
   for id in decision.engagements() {
     visit = before.engagement(id).ceremony.visit
-    if @now <= leaves_at(visit) { continue }
     for person in people_at(before, id) {
-      if people_at(@state, id).has(person) { continue }
+      if people_at(@state, id).has(person) or not @is_out_for(person, visit) { continue }
       @home_at[person] = max(@now + journey(visit), @home_at.get(person) else today)
     }
   }
@@ -108,6 +119,7 @@ fn Day.checked_proposals(self) -> List<Decision> {
 fn Day.expect_in_time(self, after: State, id: EngagementId) {
   visit = @state.engagement(id).ceremony.visit
   expect @now <= leaves_at(visit)
+  expect not people_at(@state, id).any(person => @is_out_for(person, visit))
   for person in people_at(after, id) {
     expect people_at(@state, id).has(person) or @is_home_for(person, visit)
   }

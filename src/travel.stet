@@ -8,6 +8,8 @@ pub type PlaceId = Id
 
 pub type Minutes = Int where 0 <= it <= 4_320, "must be 0 to 4320, which is three days"
 
+pub const longest_leg: Duration = 72h
+
 // Two of the longest legs, by way of home.
 pub const longest_journey: Duration = 144h
 pub const longest_visit: Duration = 336h
@@ -36,7 +38,7 @@ pub fn Atlas.time_from_home(self, id: PlaceId) -> Duration {
 }
 
 // Without a recorded road, the way between two places is through home.
-fn Atlas.time_between(self, a: PlaceId, b: PlaceId) -> Duration {
+pub fn Atlas.time_between(self, a: PlaceId, b: PlaceId) -> Duration {
   if a == b { return 0s }
   if @roads.get(road_key(a, b)) is some(minutes) { return 1m * minutes }
   @time_from_home(a) + @time_from_home(b)

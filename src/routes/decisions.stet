@@ -4,6 +4,7 @@ import server/http { Request, Response, SignedIn, Staff }
 import server/verbs { Verbs }
 import ../authority { is_carried_out, needs_no_decision }
 import ../booking
+import ../departures
 import ../diary
 import ../engagements { Decision, EngagementId, Party, Shortage, Signature }
 import ../journeys { is_in_party }
@@ -67,7 +68,7 @@ fn apply(edit state: State, body: DecisionBody, signature: Signature) {
 }
 
 fn first_departure(state: State, decision: Decision) -> Moment? {
-  decision.engagements().map(id => state.atlas.departure(state.engagement(id).ceremony.visit)).min()
+  decision.engagements().map(id => departures.last_moment(state, state.engagement(id))).min()
 }
 
 type Outcome = booked | changed | given_up

@@ -297,6 +297,22 @@ test "someone who stayed away for a ceremony that's given up gets the time to co
   })
 }
 
+test "someone who is called back between two places finishes that road before coming home" {
+  with_server(() => {
+    elder = record_family()
+    expect elder.put("/places/kayes", `{"name":"Kayes","minutes_from_home":180}`).status() == 200
+    expect elder.put("/roads/kayes/kita", `{"minutes":240}`).status() == 200
+    _ = enter(elder, invitation("kayes", 1, 13, 14).put("lineages", ["keita"]))
+    evening = enter(elder, invitation("kita", 1, 19, 22).put("lineages", ["keita"]))
+    move_clock(6h)
+
+    // He left Kayes at 14:00, so he's in Kita at 18:00 and home at 21:00.
+    expect give_up(elder, evening.text_at("id")).status() == 200
+    expect enter_patron_at_home(elder, 20).text_at("status") == "waiting"
+    expect enter_patron_at_home(elder, 21).text_at("status") == "confirmed"
+  })
+}
+
 test "if a patron withdraws as the elder decides, nothing is given up in vain" {
   with_server(() => {
     elder = record_family()
