@@ -34,6 +34,35 @@ test "with one singer for two ceremonies, the elder chooses who goes without" {
   expect ways[1].parties == Map.of_pairs([("patron", reciting("keita", "kandia"))])
 }
 
+// Three reciters, and the singers Ami and Tata.
+fn with_two_singers() -> State {
+  var state = new_family()
+  for id in ["a", "b", "c"] { add_performer(edit state, id, ["keita"]) }
+  for id in ["ami", "tata"] { add_performer(edit state, id, sings: true) }
+  state
+}
+
+test "a stranger loses their singer before a patron does, whoever was booked first" {
+  var state = with_two_singers()
+  hosts: List<(Text, PatronId?)> = [("patron", some("second")), ("stranger", none)]
+  for (id, patron) in each(hosts, hosts.reversed()) {
+    invite(edit state, id, "keita", patron, singers: 1)
+  }
+
+  invite(edit state, "asking", "keita", "first", singers: 1)
+  way = propose(state, "asking", today).ways[0]
+  expect way.parties.keys() == ["asking", "stranger"]
+  expect way.parties["asking"].singers.size == 1 and way.parties["stranger"].singers.is_empty()
+}
+
+test "a patron who can't have a full party is still offered a stranger's singers" {
+  var state = with_two_singers()
+  invite(edit state, "stranger", "keita", singers: 2)
+  invite(edit state, "asking", "keita", "first", singers: 3)
+  expect propose(state, "asking", today).ways.map(way => way.parties["asking"].singers.size)
+    == [2, 2, 2, 0, 0, 0]
+}
+
 test "the elder gets a choice of leads" {
   var state = with_mamadou_booked()
   add_performer(edit state, "balla", ["keita", "traore"])
