@@ -1,6 +1,7 @@
 import random
 import ./diary
 import ./diaries { add_performer, by_elder, invite, new_family, reciting, today }
+import ./engagements { Engagement }
 import ./records { LineageId, PatronId }
 
 // Mamadou alone knows the Keïta lineage, and is booked for a stranger's Traoré ceremony.
@@ -185,4 +186,39 @@ test "a search that runs out of effort says so, and smaller parties are still pr
   found = propose(state, "patron", today)
   expect found.was_cut_short
   expect found.ways[0].give_up.is_empty() and found.ways[0].parties["patron"].singers.size == 4
+}
+
+// Returns true if a party that has lost a singer, or is new and lacks one, could have one who would
+// only be missed from the music of hosts who come after it.
+fn is_owed_a_singer(before: State, after: State, id: EngagementId) -> Bool {
+  Engagement { ceremony, status: :confirmed(party) } = after.engagement(id) else return false
+  had = before.engagement(id).party()?.singers.size else ceremony.singers
+  if party.singers.size >= min(had, ceremony.singers) { return false }
+
+  after.roster().any((person, performer) => {
+    is_seated = party.singers.has(person) or party.musicians.has(person)
+    performer.sings and not is_seated and after.confirmed_after(today).all(((other_id, other)) => {
+      there = other.party() else panic("it's confirmed")
+      other_id == id
+        or not after.atlas.clash(ceremony.visit, other.ceremony.visit)
+        or not there.performers().has(person)
+        or (after.precedence(other.ceremony) > after.precedence(ceremony)
+          and not there.reciters.values().has(person))
+    })
+  })
+}
+
+test "no host goes without a singer whom a host of lower rank could spare" (seed: u64) {
+  state = crowded_diary(seed)
+  for (asking, _) in state.waiting_after(today) {
+    for i, way in propose(state, asking, today).ways {
+      var after = copy state
+      diary.decide(edit after, way, by_elder)
+
+      // The ways after the first may let the host who is asking go without instead.
+      for id in way.parties.keys() {
+        if i == 0 or id != asking { expect not is_owed_a_singer(state, after, id) }
+      }
+    }
+  }
 }
