@@ -50,7 +50,7 @@ Each has the answer that the program gives today.
 **Proposals**
 - Any waiting invitation can have proposals, though only a patron's can offer to give something up.
 - If the family can divide with no party left shorter, only such divisions are proposed. Otherwise smaller parties come first, and then giving up. There are at most three of each kind, with different leads or different engagements given up.
-- Whose party a proposal makes smaller, and who gets the people left over, goes by rank and not by who asked first.
+- Whose party a proposal makes smaller, and who gets the people left over, goes by rank and not by who asked first. The lowest rank goes short first, even if that can't make the waiting invitation's party full. The elder is also shown ways in which only that invitation goes short.
 - Only engagements that clash directly are offered up, and a party that has set out is left alone.
 - The search has a limited effort. `was_cut_short` says that it ran out, so that there may be a better way than those shown.
 - A proposal can't be approved after any change to the records or the diary, or after one of its parties has set out or should have.

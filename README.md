@@ -105,7 +105,7 @@ A server that refused every request, or proposed nothing, would keep the rules a
 - An invitation that nothing holds up is booked as soon as a change frees its people. Those go to patrons in order of rank, and then of entry. Ids follow the order of entry.
 - Someone who was called back is booked and proposed again once they can be home, which is later if they were on a road between two places.
 - People who follow the diary can reach each ceremony from where they are, as plans change. That's tried where every journey is by way of home.
-- The elder can approve every proposal until its `decide_by`, and not afterward. None changes a party that has set out, or gives up more than it has to. The search for a division is compared with trying every arrangement, on small cases.
+- The elder can approve every proposal until its `decide_by`, and not afterward. None changes a party that has set out. Unless the search `was_cut_short`, none gives up an engagement that it could keep too, and parties are made smaller in order of rank. The search for a division is compared with trying every arrangement, on small cases.
 - Singers and musicians are recorded as singing and playing, and nobody has two of those places. That's checked at run time for every party.
 - What was acknowledged survives crashes and disk faults, and relatives can act at the same time.
 - The built server copes with 200 performers and 500 ceremonies to come (test/run.stet).

@@ -7,11 +7,12 @@ import ./search { Arrangement, Person, PostNumber, Site, Terms }
 import ./state { State }
 
 // Which parties may go with fewer singers or musicians. Every lineage is recited in any case.
-table Sacrifice | own: Bool | later: Bool | others: Bool {
-  nobody        | false     | false       | false
-  later_hosts   | false     | true        | false
-  this_host     | true      | false       | false
-  any_host      | true      | true        | true
+table Sacrifice  | own: Bool | later: Bool | others: Bool {
+  nobody         | false     | false       | false
+  later_hosts    | false     | true        | false
+  this_and_later | true      | true        | false
+  this_host      | true      | false       | false
+  any_host       | true      | true        | true
 }
 
 const ways_of_each_kind = 3
@@ -19,6 +20,9 @@ const ways_of_each_kind = 3
 // One hard search mustn't use up the effort that the others need.
 const effort_per_search = 1_000_000
 const total_effort = 40_000_000
+
+// Each way gets this much more, to settle whose party is made smaller.
+const effort_for_sharing = 8_000_000
 
 // `was_cut_short` is true if a search ran out of effort, so that there may be better ways.
 pub data Proposals { ways: List<Decision> = [], was_cut_short: Bool = false }
@@ -35,7 +39,7 @@ pub fn propose(state: State, id: EngagementId, now: Moment) -> Proposals {
   var proposer = Proposer { board: Board(state, id, now) }
   if proposer.divide(state, :nobody) { return proposer.found }
 
-  shrinks_later = proposer.divide(state, :later_hosts)
+  shrinks_later = proposer.divide(state, :later_hosts) or proposer.divide(state, :this_and_later)
   shrinks_own = proposer.divide(state, :this_host)
   if not shrinks_later and not shrinks_own { _ = proposer.divide(state, :any_host) }
 
@@ -69,7 +73,9 @@ fn Proposer.divide(edit self, state: State, sacrifice: Sacrifice) -> Bool {
 
   var barred = Set<(PostNumber, Person)>()
   while barred.size < ways_of_each_kind {
-    arrangement = @solve(Terms { ..terms_for(@board, sacrifice), barred }) else break
+    terms = Terms { ..terms_for(@board, sacrifice), barred }
+    first_found = @solve(terms) else break
+    arrangement = @share_by_rank(terms, first_found)
     @found.ways.push_unique(@board.decision(state, arrangement))
     barred.add((lead_post, arrangement[lead_post][0]))
   }
@@ -88,8 +94,9 @@ fn Proposer.give_up(edit self, state: State, sacrifice: Sacrifice) {
       @is_fair(state) and are_expendable(@board, state, expendable)
     }
 
-    (dropped, arrangement) = @drop_fewest(expendable, sacrifice) else return
+    (dropped, first_found) = @drop_fewest(expendable, sacrifice) else return
     first = dropped.first() else return
+    arrangement = @share_by_rank(terms_for(@board, sacrifice, dropped), first_found, dropped)
     @found.ways.push_unique(@board.decision(state, arrangement, dropped))
     expendable.retain(site => site != first)
   }
@@ -140,6 +147,50 @@ fn Proposer.drop_fewest(
   (dropped, arrangement)
 }
 
+// The search takes from any party that `terms` lets go short. This gives each of those back as many
+// as it can have, in order of rank, at the cost of only those that come after it.
+fn Proposer.share_by_rank(
+  edit self,
+  take terms: Terms,
+  take arrangement: Arrangement,
+  dropped: [Site] = [],
+) -> Arrangement {
+  claim identical(@board, old @board) and identical(@found.ways, old @found.ways)
+  claim if starts_within(old terms, @board)
+      and @board.puzzle.allows_all(@board.start, old arrangement) {
+    @board.puzzle.allows_all(@board.start, result)
+  }
+
+  effort_for_others = replace(edit @effort, effort_for_sharing)
+  for post in posts_by_rank(@board, dropped) {
+    wanted = needed_at(@board, post, :nobody)
+    while arrangement[post].size < wanted and @effort > 0 {
+      terms.needed[post] = arrangement[post].size + 1
+      arrangement = @solve(Terms { ..terms, start: copy arrangement }) else break
+    }
+
+    terms.needed[post] = min(arrangement[post].size, wanted)
+  }
+
+  if @effort <= 0 { @found.was_cut_short = true }
+
+  // Now that each party's size is settled, it may take fewer moves to get there.
+  @effort = effort_per_search
+  direct = @solve(terms)
+  @effort = effort_for_others
+  direct else arrangement
+}
+
+// An equal whose party is confirmed comes before the newcomer.
+fn posts_by_rank(board: Board, dropped: [Site]) -> List<PostNumber> {
+  gone = Set.of(dropped)
+  posts = board.puzzle.posts
+  List
+    .filled_by(posts.size, post => post)
+    .filter(post => not gone.has(posts[post].site))
+    .sorted_by(post => (board.stops[posts[post].site].precedence, posts[post].site == newcomer))
+}
+
 fn Proposer.solve(edit self, take terms: Terms) -> Arrangement? {
   claim identical(@board, old @board) and identical(@found.ways, old @found.ways)
   claim if result is some(found) and starts_within(terms, @board) {
@@ -159,10 +210,9 @@ fn Proposer.solve(edit self, take terms: Terms) -> Arrangement? {
   none
 }
 
-// Nobody starts at a post that they don't hold today.
+// Nobody starts at a post that they don't hold today and aren't able to.
 spec fn starts_within(terms: Terms, board: Board) -> Bool {
-  terms.start.size == board.start.size
-    and every post, holders in terms.start { holders.is_empty() or holders == board.start[post] }
+  board.puzzle.allows_all(board.start, terms.start)
 }
 
 fn terms_for(board: Board, sacrifice: Sacrifice, dropped: [Site] = []) -> Terms {
