@@ -1,3 +1,4 @@
+import json
 import server/scenarios { anonymous, send_sigterm, start }
 import ../scenes { new_relative, logged_in, with_server }
 
@@ -35,6 +36,16 @@ test "a relative can choose a new password" {
     expect awa.post("/password", change).status() == 200
     expect anonymous().post("/login", "name=awa&password=awa+password", :form).status() == 401
     expect anonymous().post("/login", "name=awa&password=only-awa-knows", :form).status() == 200
+  })
+}
+
+test "a password that's too short or too long is refused in words that say the limit" {
+  (password, limit) = each(("short", "8"), ("x".repeat(5_000), "4096"))
+  with_server(() => {
+    account = json.object().put("name", "awa").put("password", password).finish()
+    refused = logged_in("elder").post("/relatives", account)
+    expect refused.text_at("error") == "bad_password"
+    expect refused.text_at("message").contains(limit) and not refused.contains("about")
   })
 }
 
