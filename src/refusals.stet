@@ -38,7 +38,9 @@ pub fn refusal(reason: Reason, about: [Text] = []) -> error.Error {
 data Refused is Json { error: Text, message: Text, about: List<Text> }
 
 pub fn error_response(request: http.Request, failure: error.Error) -> http.Response {
-  (message, values) = failure.sentence() else return http.coded_errors(request, failure)
+  // The library's failures can have sentences too, but their values aren't ids.
+  sentence = if Reason.from_name(failure.code) is none { none } else { failure.sentence() }
+  (message, values) = sentence else return http.coded_errors(request, failure)
   body = Refused { error: failure.code, message, about: values.map(((_, id)) => id) }
   http.json(failure.status, json.encode(body))
 }
