@@ -10,20 +10,15 @@ import ./travel { Visit }
 pub fn last_moment(state: State, engagement: Engagement) -> Moment {
   departure = state.atlas.departure(engagement.ceremony.visit)
   people = engagement.party()?.people() else return departure
-  outings(state, departure, ended_before: departure)
-      .filter(outing => outing.people.has_any(people))
-      .map(outing => outing.visit.ends)
-      .min()
-    else departure
+  earlier = outings(state, departure, ended_before: departure)
+  earlier.first_where(outing => outing.people.has_any(people))?.visit.ends else departure
 }
 
 pub fn has_party_set_out(state: State, engagement: Engagement, now: Moment) -> Bool {
   claim result == is_under_way(state, engagement, now)
 
-  if state.atlas.departure(engagement.ceremony.visit) < now { return true }
-  away = on_the_way(state, engagement, now)
-  prove if not away.is_empty() { has_set_out(state, engagement, away.keys()[0], now) }
-  not away.is_empty()
+  state.atlas.departure(engagement.ceremony.visit) < now
+    or not on_the_way(state, engagement, now).is_empty()
 }
 
 // Those of the party who have set out for it, and when each could be home if called back now.
