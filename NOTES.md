@@ -4,8 +4,12 @@
 Each has the answer that the program gives today.
 - **When is an engagement confirmed?** As soon as a full party can be formed from people who are free. Otherwise the invitation waits.
 - **Which obligations come first?** The elder ranks the patrons, and other hosts come after them all. Between equals, the invitation that was entered first comes first.
-- **Does a patron's invitation still hold others up once it's too late to leave home for it?** Yes, since the elder may still send people who are nearby. Withdraw it to free the others. If it's left until its ceremony is over, they're tried again at the next change.
+- **Does a patron's invitation still hold others up once it's too late to leave home for it?** Yes, since the elder may still send people who are nearby. Withdraw it to free the others. If it's left until its ceremony is over, they're only tried again at the next change that could free someone. Until then they wait with no `obstacle`, and may miss their time to leave.
 - **Should a proposal's effects list the waiting invitations that it would let in?** They don't. They cover the engagements that its decision names. The people whom it frees may then be booked for other waiting invitations, as after any change.
+- **Should a proposal warn that it goes ahead of a waiting patron?** It doesn't. An invitation that is `behind_patron` has proposals like any other, and their effects don't name the patron whose people they take.
+- **Should a change to a place be refused if a confirmed party could then no longer leave home in time?** It isn't, and nobody is warned. Any relative may make it, and the party then counts as having set out. A shorter time can likewise make a party that has left count as being at home.
+- **Where is someone after a ceremony?** They're taken to leave as it ends, for home or for a next ceremony that leaves no time for that. A new booking at another place allows the recorded road from the ceremony's end, even if they've since taken the road home or stayed where they were. So at short notice they may be late.
+- **Can a relative who already has an account become the elder?** Not under that name. The server logs a warning and carries on, so the successor needs a name that has never been used.
 - **Is the learner's place a requirement?** No. Each party has one, and it stays empty if no learner can come.
 - **What if the elder stops recognizing someone on whom a party depends?** The change is refused until the elder has changed that party or given the engagement up.
 - **May a divided party be smaller than the host asked for?** Yes, in singers and musicians, but only by the elder's decision. It never lacks a lineage.
@@ -45,14 +49,13 @@ Each has the answer that the program gives today.
 - The service only books a party that could still leave home in time. The elder, who may know that people are already nearby, isn't held to that in a decision written by hand.
 - A party sets out when it has to leave home, or sooner if one of its people can't be home by then. Someone who can't get home between two ceremonies sets out for the second when the first ends. Someone who was called back too late for a party that they're still in has set out for it already.
 - Someone who has set out and is called back gets the time for the whole way home, however far they had gone. If they were between two places, they first get the time to reach the second. They keep their places in other parties, and the elder may still send them by hand.
-- Whether a party can leave home in time is judged when it's booked, and not again if its place's travel time is changed.
 
 **Proposals**
 - Any waiting invitation can have proposals, though only a patron's can offer to give something up.
 - If the family can divide with no party left shorter, only such divisions are proposed. Otherwise smaller parties come first, and then giving up. There are at most three of each kind, with different leads or different engagements given up.
 - Whose party a proposal makes smaller, and who gets the people left over, goes by rank and not by who asked first. The lowest rank goes short first, even if that can't make the waiting invitation's party full. The elder is also shown ways in which only that invitation goes short.
 - Only engagements that clash directly are offered up, and a party that has set out is left alone.
-- The search has a limited effort. `was_cut_short` says that it ran out, so that there may be a better way than those shown.
+- The search has a limited effort. `was_cut_short` says that it ran out, so that there may be a better way than those shown. That's usual when a family of 20 or more has too few singers or musicians.
 - A proposal can't be approved after any change to the records or the diary, or after one of its parties has set out or should have.
 
 **Accounts and limits**

@@ -66,7 +66,7 @@ Bodies are JSON. Every route but `/login` and `/healthz` needs a bearer token.
 | `POST /decisions` | the elder | `parties`?, `give_up`?, `revision`? |
 
 - You choose the id in a `PUT`, from up to 40 lower-case letters, digits and hyphens. Any other id gets 404. A `PUT` replaces the whole record.
-- An engagement is `waiting`, `confirmed`, `withdrawn` or `given_up`. Read on its own, a waiting one has an `obstacle`, whose `reason` is `short_of_people`, `behind_patron` or `too_late`.
+- An engagement is `waiting`, `confirmed`, `withdrawn` or `given_up`. Read on its own, a waiting one has an `obstacle`, whose `reason` is `short_of_people`, `behind_patron` or `too_late`. It has none if what held it up has ended since the last change, and the elder can then book it from its proposals.
 - A proposal has its `effects` on each host, a time to `decide_by`, and a `decision` to send to `/decisions` as it is. The elder can also write one by hand, as in `{"give_up":["ID"]}` or `{"parties":{"ID":{"reciters":{"keita":"mamadou"},"singers":["ami"],"musicians":[],"learner":"sira"}}}`.
 - A refusal has an `error` code and a `message`, and often the ids that it's `about`.
 - Send an `Idempotency-Key` header with an invitation, and a retry won't enter it twice.
@@ -102,6 +102,7 @@ The third and fourth hold because each party is checked before it's saved, and a
 ### Only tested
 A server that refused every request, or proposed nothing, would keep the rules above. So tests cover these:
 - Valid requests are accepted, a full party is found whenever enough people are free, and learners take turns.
+- The service by itself confirms only a full party, and a waiting invitation is withdrawn only when a relative asks.
 - An invitation that nothing holds up is booked as soon as a change frees its people. Those go to patrons in order of rank, and then of entry. Ids follow the order of entry.
 - Someone who was called back is booked and proposed again once they can be home, which is later if they were on a road between two places.
 - People who follow the diary can reach each ceremony from where they are, as plans change. That's tried where every journey is by way of home.
