@@ -83,7 +83,7 @@ The proofs trust the library's store and sign-in, and that the clock isn't set b
 - Only the elder changes the lineages, performers and patrons. A performer comes to know a lineage only if the elder sent it to `PUT /performers/:id`, so attending as a learner can't qualify anyone.
 - An engagement that is no longer waiting changes only if it's named in a decision that the elder sent to `POST /decisions`. A confirmed one ends only by being given up in the elder's name.
 - Unless such a decision names it, an invitation is confirmed only in its turn, even during one of the elder's own requests. That is, it doesn't clash with a patron's invitation that comes before it and is left waiting, unless that one's ceremony is over or nobody knows one of its lineages. Rank decides which comes before, and then the lower id.
-- A party that's confirmed without a decision can still leave home in time, and has nobody who is on the way back from a journey when it has to leave. That goes by the travel times as they are when it's booked.
+- A party that's confirmed without a decision can still leave home in time, and has nobody who was called back from a journey and won't be home when it has to leave. That goes by the travel times as they are when it's booked.
 - Anyone who is taken from a party after setting out for it counts as away for the whole way home from its place, and nothing shortens that. Setting out includes staying away between two ceremonies.
 
 The third and fourth hold because each party is checked before it's saved, and again when a performer, a place or a road changes. The proof shows that those checks are right and that no route gets round them. The rules that have a name in `State.rules` are also checked at run time, on every change.
@@ -94,7 +94,7 @@ The third and fourth hold because each party is checked before it's saved, and a
 
 ### Proved of proposals and decisions
 - Every proposal sends a party to the invitation that it's for. It gives up only confirmed engagements that clash with that one, haven't set out, and are for a patron of lower rank or a host who isn't one. Only a patron's proposal gives anything up.
-- Nobody joins a party in a proposal if they're still on the way back from a journey when it has to leave.
+- Nobody joins a party in a proposal if they were called back from a journey and won't be home when it has to leave.
 - A proposal's `effects` name just the engagements that its `decision` does. If that's applied to the same diary, each has the `outcome`, the people `joining` and `leaving`, and the `short` that were shown.
 - Applying a decision does what it says to the engagements that it names. The only other thing that can then happen to one is what any change may do without the elder, such as booking a waiting invitation in its turn.
 - A proposal's decision is applied only while the diary has the `revision` that it was made at. That the revision goes up with each change to the records or the diary is only tested.
