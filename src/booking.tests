@@ -2,7 +2,10 @@ import json
 import random
 import tasks
 import server/scenarios { Reply, TestClient, day, kill, move_clock, start }
-import ./scenes { enter, give_up, invitation, logged_in, new_relative, record_family, with_server }
+import ./scenes {
+  enter, give_up, invitation, logged_in, new_relative, record_family, with_server, recital,
+  send_mamadou_to_kita, set_clock,
+}
 
 with scenarios
 
@@ -50,6 +53,38 @@ test "people who are called back from a journey aren't booked until they can be 
     expect give_up(elder, far.text_at("id")).status() == 200
     expect enter(elder, keita_wedding("bamako", 1, 16, 17)).text_at("status") == "waiting"
     expect enter(elder, keita_wedding("bamako", 1, 17, 18)).text_at("status") == "confirmed"
+  })
+}
+
+test "until a ceremony ends, its people are booked by the direct road from it" {
+  with_server(() => {
+    elder = send_mamadou_to_kita()
+    set_clock("11:00")
+    next = enter(elder, recital("kangaba", "15:30"))
+    expect next.text_at("lead") == "mamadou"
+
+    // He keeps that place afterward.
+    set_clock("13:00")
+    expect enter(elder, recital("bamako", "20:00")).text_at("lead") == "mamadou"
+    expect reread(elder, next).text_at("lead") == "mamadou"
+  })
+}
+
+test "once a ceremony has ended, its people are booked only if they can be home to leave" {
+  // He can be home at 15:00.
+  (place, starts, is_booked) = each(
+    ("kangaba", "15:30", false),
+    ("kangaba", "16:59", false),
+    ("kangaba", "17:00", true),
+    ("kita", "17:59", false),
+    ("kita", "18:00", true),
+  )
+
+  with_server(() => {
+    elder = send_mamadou_to_kita()
+    set_clock("13:00")
+    entered = enter(elder, recital(place, starts))
+    expect if is_booked { entered.text_at("lead") == "mamadou" } else { is_short(entered) }
   })
 }
 

@@ -1,7 +1,8 @@
 // Helpers for the tests that run the real server on a simulated network, disk and clock. A scene
 // begins on 2027-03-01, just after 09:00.
 import json
-import server/scenarios { Reply, TestClient, anonymous, as_user }
+import time
+import server/scenarios { Reply, TestClient, anonymous, as_user, move_clock }
 import ./main
 
 pub fn with_server(scene: fn()) {
@@ -56,4 +57,49 @@ pub fn enter(client: TestClient, take body: json.Writer) -> Reply {
 
 pub fn give_up(client: TestClient, id: Str) -> Reply {
   client.post("/decisions", json.object().put("give_up", [id]).finish())
+}
+
+// Records Mamadou, who neither sings nor plays, as the only performer, and returns the elder's
+// client. The road from Kita to Kangaba is quicker than going by way of home.
+pub fn record_mamadou_alone() -> TestClient {
+  elder = logged_in("elder")
+  records = [
+    ("/lineages/keita", `{"family":"Keïta"}`),
+    ("/performers/mamadou", `{"name":"Mamadou","knows":["keita"]}`),
+    ("/patrons/keita", `{"name":"The Keïta","rank":1,"lineages":["keita"]}`),
+    ("/places/bamako", `{"name":"Bamako","minutes_from_home":0}`),
+    ("/places/kangaba", `{"name":"Kangaba","minutes_from_home":120}`),
+    ("/places/kita", `{"name":"Kita","minutes_from_home":180}`),
+    ("/roads/kita/kangaba", `{"minutes":200}`),
+  ]
+
+  for (path, body) in records { expect elder.put(path, body).status() == 200 }
+  elder
+}
+
+// A time such as "15:30" on the scene's second day.
+pub fn at(time_of_day: Str) -> Moment {
+  time.parse("2027-03-02T{time_of_day}:00Z") else panic("it isn't a time of day")
+}
+
+pub fn set_clock(time_of_day: Str) { move_clock(at(time_of_day) - Clock.now()) }
+
+// Begins the JSON for a two-hour wedding on the second day, with no musician.
+pub fn recital(place: Str, starts: Str, singers: Int = 0) -> json.Writer {
+  json.object()
+    .put("occasion", "wedding")
+    .put("host", "A host")
+    .put("place", place)
+    .put("starts", at(starts))
+    .put("ends", at(starts) + 2h)
+    .put("lineages", ["keita"])
+    .put("singers", singers)
+    .put("musicians", 0)
+}
+
+// As `record_mamadou_alone`, and he's confirmed in Kita from 10:00 to 12:00.
+pub fn send_mamadou_to_kita() -> TestClient {
+  elder = record_mamadou_alone()
+  expect enter(elder, recital("kita", "10:00")).text_at("lead") == "mamadou"
+  elder
 }

@@ -1,7 +1,10 @@
 import json
 import tasks
 import server/scenarios { Reply, TestClient, day, kill, move_clock, start }
-import ../scenes { enter, give_up, logged_in, invitation, new_relative, record_family, with_server }
+import ../scenes {
+  enter, give_up, logged_in, invitation, new_relative, record_family, with_server, recital,
+  send_mamadou_to_kita, set_clock,
+}
 
 with scenarios
 
@@ -310,6 +313,33 @@ test "someone who is called back between two places finishes that road before co
     expect give_up(elder, evening.text_at("id")).status() == 200
     expect enter_patron_at_home(elder, 20).text_at("status") == "waiting"
     expect enter_patron_at_home(elder, 21).text_at("status") == "confirmed"
+  })
+}
+
+test "no proposal sends someone who is on the road home, but the elder may" {
+  with_server(() => {
+    elder = send_mamadou_to_kita()
+    set_clock("13:00")
+    id = enter(elder, recital("kangaba", "15:30")).text_at("id")
+    expect elder.get("/engagements/{id}/proposals").json_at("proposals") == "[]"
+    expect send(elder, id, mamadou_alone).text_at("0.lead") == "mamadou"
+  })
+}
+
+test "a proposal that relies on the direct road has to be approved by the first ceremony's end" {
+  (approved_at, is_in_time) = each(("12:00", true), ("12:01", false))
+  with_server(() => {
+    elder = send_mamadou_to_kita()
+    set_clock("11:00")
+    id = enter(elder, recital("kangaba", "15:30", singers: 1)).text_at("id")
+    offered = elder.get("/engagements/{id}/proposals")
+    expect offered.json_at("proposals.0.effects.0.joining") == `["mamadou"]`
+    expect offered.text_at("proposals.0.decide_by") == "2027-03-02T12:00:00.000Z"
+
+    set_clock(approved_at)
+    reply = elder.post("/decisions", offered.json_at("proposals.0.decision"))
+    expect reply.status() == if is_in_time { 200 } else { 409 }
+    expect is_in_time or reply.text_at("error") == "out_of_date"
   })
 }
 
