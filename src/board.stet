@@ -60,15 +60,17 @@ spec fn Board.seats_only_those_who_may_go(self, state: State) -> Bool {
 }
 
 spec fn Board.may_go(self, state: State, site: Site, person: Person) -> Bool {
-  @stops.get(site) is some(stop) and @people.get(person) is some(id) and may_go(state, stop.id, id)
+  @stops.get(site) is some(stop)
+    and @people.get(person) is some(id)
+    and may_go(state, stop.id, id, @now)
 }
 
 spec fn Stop.shows(self, state: State, now: Moment) -> Bool {
   state.engagements.row(@id) is some(engagement)
     and @precedence == (rank_of(state, @id) else last_rank + 1)
     and @has_set_out == is_under_way(state, engagement, now)
-    and may_all_go(state, @id, @party)
-    and every candidate in @candidates { may_go(state, @id, candidate.id) }
+    and may_all_go(state, @id, @party, now)
+    and every candidate in @candidates { may_go(state, @id, candidate.id, now) }
 }
 
 spec fn is_numbering(numbers: Map<PerformerId, Person>, people: [PerformerId]) -> Bool {
@@ -180,7 +182,7 @@ pub fn Board.decision(
   claim if @shows(state) { result.parties.has(@stops[newcomer].id) }
   claim result.give_up == dropped.map(site => @stops[site].id)
   claim if @shows(state) and @puzzle.allows_all(@start, arrangement) {
-    every id, party in result.parties { may_all_go(state, id, party) }
+    every id, party in result.parties { may_all_go(state, id, party, @now) }
   }
 
   spec is_allowed = @shows(state) and @puzzle.allows_all(@start, arrangement)
@@ -222,7 +224,7 @@ pub fn Board.decision(
 
 spec fn Board.may_all_go(self, state: State, parties: [Party]) -> Bool {
   parties.size == @stops.size
-    and every site, party in parties { may_all_go(state, @stops[site].id, party) }
+    and every site, party in parties { may_all_go(state, @stops[site].id, party, @now) }
 }
 
 fn Job.seat(self, edit party: Party, id: PerformerId) {

@@ -26,9 +26,15 @@ pub spec fn is_home_for(state: State, visit: Visit, person: PerformerId) -> Bool
     or home <= visit.starts - way_home(state.atlas, visit)
 }
 
+// They can be home when this party has to leave, after any call-back and after every ceremony of
+// theirs that has ended.
+pub spec fn can_join(state: State, visit: Visit, person: PerformerId, now: Moment) -> Bool {
+  is_home_for(state, visit, person) and not comes_straight_on(state, visit, person, now)
+}
+
 pub spec fn can_leave_home(state: State, visit: Visit, party: Party, now: Moment) -> Bool {
   not is_too_late_to_leave(state.atlas, visit, now) and every person: PerformerId {
-    if goes(party, person) { is_home_for(state, visit, person) }
+    if goes(party, person) { can_join(state, visit, person, now) }
   }
 }
 
@@ -67,9 +73,7 @@ pub spec fn has_set_out(
 ) -> Bool {
   visit = engagement.ceremony.visit
   is_in_party(engagement, person)
-    and (is_too_late_to_leave(state.atlas, visit, now)
-      or not is_home_for(state, visit, person)
-      or comes_straight_on(state, visit, person, now))
+    and (is_too_late_to_leave(state.atlas, visit, now) or not can_join(state, visit, person, now))
 }
 
 // A party has set out once any of its people has.

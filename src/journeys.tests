@@ -15,11 +15,6 @@ fn journey(visit: Visit) -> Duration { 1h * hours_from_home[visit.place] }
 
 fn leaves_at(visit: Visit) -> Moment { visit.starts - journey(visit) }
 
-fn can_attend_both(a: Visit, b: Visit) -> Bool {
-  between = if a.place == b.place { 0s } else { journey(a) + journey(b) }
-  a.ends + between <= b.starts or b.ends + between <= a.starts
-}
-
 fn people_at(state: State, id: EngagementId) -> List<PerformerId> {
   party = state.engagement(id).party() else return []
   var people = party.reciters.values() + party.singers + party.musicians
@@ -28,13 +23,20 @@ fn people_at(state: State, id: EngagementId) -> List<PerformerId> {
 }
 
 // `home_at` is the test's own record, and owes nothing to `State.back_home`.
-type Day { state: State, now: Moment = today, home_at: Map<PerformerId, Moment> = Map() }
+type Day {
+  state: State,
+  has_road: Bool,  // It takes two hours from "near" to "far".
+  now: Moment = today,
+  home_at: Map<PerformerId, Moment> = Map(),
+}
 
-fn Day.new(edit rng: random.Rng) -> Day {
+fn Day.new(edit rng: random.Rng, has_road: Bool = false) -> Day {
   var state = new_family()
   for id, hours in hours_from_home {
     state.atlas.places.put(id, Place { name: "A place", minutes_from_home: 60 * hours })
   }
+
+  if has_road { diary.record_road(edit state, "near", "far", 120, today) }
 
   lineages: List<LineageId> = ["keita", "traore"]
   for i in 0..6 {
@@ -42,23 +44,34 @@ fn Day.new(edit rng: random.Rng) -> Day {
     _ = state.performers.update("p{i}", it => { it.learning = Set.of([lineages[i % 2]]) })
   }
 
-  Day { state }
+  Day { state, has_road }
+}
+
+fn Day.time_between(self, a: Visit, b: Visit) -> Duration {
+  if a.place == b.place { return 0s }
+  if @has_road and a.place != "home" and b.place != "home" { 2h } else { journey(a) + journey(b) }
+}
+
+fn Day.can_attend_both(self, a: Visit, b: Visit) -> Bool {
+  a.ends + @time_between(a, b) <= b.starts or b.ends + @time_between(a, b) <= a.starts
+}
+
+// Their last ceremony that has ended too late for them to be home before the visit.
+fn Day.kept_out_by(self, person: PerformerId, visit: Visit) -> Visit? {
+  @state.confirmed_after(today)
+    .filter(((id, _)) => people_at(@state, id).has(person))
+    .map(((_, engagement)) => engagement.ceremony.visit)
+    .filter(earlier => earlier.ends < @now and earlier.ends + journey(earlier) > leaves_at(visit))
+    .max_by(earlier => earlier.ends)
 }
 
 fn Day.is_home_for(self, person: PerformerId, visit: Visit) -> Bool {
-  (@home_at.get(person) else today) <= leaves_at(visit)
+  (@home_at.get(person) else today) <= leaves_at(visit) and @kept_out_by(person, visit) is none
 }
 
 // They've left home for the visit, or have been away since a call-back or an earlier ceremony.
 fn Day.is_out_for(self, person: PerformerId, visit: Visit) -> Bool {
-  stays_away = @state.confirmed_after(today).any(((id, engagement)) => {
-    earlier = engagement.ceremony.visit
-    earlier.ends < @now
-      and earlier.ends + journey(earlier) > leaves_at(visit)
-      and people_at(@state, id).has(person)
-  })
-
-  leaves_at(visit) < @now or not @is_home_for(person, visit) or stays_away
+  leaves_at(visit) < @now or not @is_home_for(person, visit)
 }
 
 // If it `follows` a visit, it's in the same place a few hours afterward.
@@ -79,7 +92,9 @@ fn Day.decide(edit self, decision: Decision) {
     visit = before.engagement(id).ceremony.visit
     for person in people_at(before, id) {
       if people_at(@state, id).has(person) or not @is_out_for(person, visit) { continue }
-      @home_at[person] = max(@now + journey(visit), @home_at.get(person) else today)
+      arrival = @kept_out_by(person, visit).map(last => last.ends + @time_between(last, visit))
+      turns_back = max(@now, arrival else @now)
+      @home_at[person] = max(turns_back + journey(visit), @home_at.get(person) else today)
     }
   }
 }
@@ -127,7 +142,7 @@ fn Day.expect_in_time(self, after: State, id: EngagementId) {
 
 fn Day.has_people_for(self, ceremony: Ceremony) -> Bool {
   busy = @state.confirmed_after(today).flat_map(((id, other)) => {
-    if can_attend_both(ceremony.visit, other.ceremony.visit) { [] } else { people_at(@state, id) }
+    if @can_attend_both(ceremony.visit, other.ceremony.visit) { [] } else { people_at(@state, id) }
   })
 
   var free = @state.roster()
@@ -149,8 +164,11 @@ fn Day.book(edit self) {
   }
 }
 
-test "whoever is called back is booked and proposed again just when they can be home" (seed: u64) {
-  var rng = random.new(seed), day = Day(edit rng)
+test "whoever has been away is booked and proposed again just when they can be home" (
+  seed: u64,
+  has_road: Bool,
+) {
+  var rng = random.new(seed), day = Day(edit rng, has_road)
   for step in 0..40 {
     offered = day.checked_proposals()
     match rng.below(8) {

@@ -2,7 +2,7 @@
 // the code that it judges.
 import ./engagements { Decision, EngagementId, Party }
 import ./fairness { clashes, rank_of }
-import ./journeys { is_home_for, is_in_party, is_under_way }
+import ./journeys { can_join, comes_straight_on, is_in_party, is_under_way }
 import ./records { PerformerId }
 import ./soundness { goes }
 import ./state { State }
@@ -12,19 +12,30 @@ import ./state { State }
 pub spec fn is_fair_offer(state: State, asking: EngagementId, way: Decision, now: Moment) -> Bool {
   way.parties.has(asking)
     and (every id in way.give_up { may_give_up(state, asking, id, now) })
-    and every id, party in way.parties { may_all_go(state, id, party) }
+    and every id, party in way.parties { may_all_go(state, id, party, now) }
 }
 
-pub spec fn may_all_go(state: State, id: EngagementId, party: Party) -> Bool {
+pub spec fn may_all_go(state: State, id: EngagementId, party: Party, now: Moment) -> Bool {
   every person: PerformerId {
-    if goes(party, person) { may_go(state, id, person) }
+    if goes(party, person) { may_go(state, id, person, now) }
   }
 }
 
 // They're in its party already, or they aren't still on the way back when it has to leave.
-pub spec fn may_go(state: State, id: EngagementId, person: PerformerId) -> Bool {
+pub spec fn may_go(state: State, id: EngagementId, person: PerformerId, now: Moment) -> Bool {
   engagement = state.engagements.row(id) else return false
-  is_in_party(engagement, person) or is_home_for(state, engagement.ceremony.visit, person)
+  is_in_party(engagement, person) or can_join(state, engagement.ceremony.visit, person, now)
+}
+
+// At this time, it would send nobody whose ceremony has ended too late for them to leave from home.
+pub spec fn sends_nobody_on_the_road(state: State, way: Decision, time: Moment) -> Bool {
+  every id: EngagementId, person: PerformerId {
+    if way.parties.get(id) is some(party)
+        and goes(party, person)
+        and state.engagements.row(id) is some(engagement) {
+      not comes_straight_on(state, engagement.ceremony.visit, person, time)
+    }
+  }
 }
 
 pub spec fn may_give_up(state: State, asking: EngagementId, id: EngagementId, now: Moment) -> Bool {

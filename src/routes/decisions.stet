@@ -8,7 +8,7 @@ import ../departures
 import ../diary
 import ../engagements { Decision, EngagementId, Party, Shortage, Signature }
 import ../journeys { is_in_party }
-import ../offers { is_fair_offer }
+import ../offers { is_fair_offer, sends_nobody_on_the_road }
 import ../proposals
 import ../records { PatronId, PerformerId }
 import ../refusals { refusal }
@@ -55,6 +55,11 @@ fn apply(edit state: State, body: DecisionBody, signature: Signature) {
         needs_no_decision(old state, state, id, signature.at)
       }
     }
+  }
+
+  // A proposal can't be approved once it's too late for a direct road that it relies on.
+  claim if succeeds and body.revision is not none {
+    sends_nobody_on_the_road(old state, body.decision(), signature.at)
   }
 
   decision = body.decision()
@@ -121,6 +126,8 @@ fn proposals_for(state: State, id: EngagementId, now: Moment) -> ProposalsView {
       is_fair_offer(state, id, proposal.decision.decision(), now)
         and proposal.decision.revision == state.revision
         and proposal.foretells(state)
+        and proposal.decide_by is some(time)
+        and sends_nobody_on_the_road(state, proposal.decision.decision(), time)
     }
   }
 
