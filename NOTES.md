@@ -8,7 +8,6 @@ Each has the answer that the program gives today.
 - **Should a proposal's effects list the waiting invitations that it would let in?** They don't. They cover the engagements that its decision names. The people whom it frees may then be booked for other waiting invitations, as after any change.
 - **Should a proposal warn that it goes ahead of a waiting patron?** It doesn't. An invitation that is `behind_patron` has proposals like any other, and their effects don't name the patron whose people they take.
 - **Should a change to a place be refused if a confirmed party could then no longer leave home in time?** It isn't, and nobody is warned. Any relative may make it, and the party then counts as having set out. A shorter time can likewise make a party that has left count as being at home.
-- **Where is someone after a ceremony?** They're taken to leave as it ends, for home or for a next ceremony that leaves no time for that. A new booking at another place allows the recorded road from the ceremony's end, even if they've since taken the road home or stayed where they were. So at short notice they may be late.
 - **Can a relative who already has an account become the elder?** Not under that name. The server logs a warning and carries on, so the successor needs a name that has never been used.
 - **Is the learner's place a requirement?** No. Each party has one, and it stays empty if no learner can come.
 - **What if the elder stops recognizing someone on whom a party depends?** The change is refused until the elder has changed that party or given the engagement up.
@@ -25,6 +24,7 @@ Each has the answer that the program gives today.
 8. Two waiting invitations never hold each other up.
 9. A proposal's effects are just what its decision does.
 10. Someone whom the elder takes from a party after they have set out for it isn't booked by the service, or added to a party by a proposal, unless they can be home before it has to leave.
+11. After a ceremony has ended, neither the service nor an approved proposal gives one of its people a new place in a party that has to leave before they could be home.
 
 ## Other rules
 **Invitations**
@@ -47,6 +47,7 @@ Each has the answer that the program gives today.
 - Travel takes no time within a place, the recorded time on a road in either direction, and otherwise the time by way of home.
 - A change to a place or a road is refused if it would leave a confirmed party too little time between two ceremonies.
 - The service only books a party that could still leave home in time. The elder, who may know that people are already nearby, isn't held to that in a decision written by hand.
+- A ceremony's last moment is still in time for the direct road from it. People keep the places that they were given by then.
 - A party sets out when it has to leave home, or sooner if one of its people can't be home by then. Someone who can't get home between two ceremonies sets out for the second when the first ends. Someone who was called back too late for a party that they're still in has set out for it already.
 - Someone who has set out and is called back gets the time for the whole way home, however far they had gone. If they were between two places, they first get the time to reach the second. They keep their places in other parties, and the elder may still send them by hand.
 
@@ -56,7 +57,7 @@ Each has the answer that the program gives today.
 - Whose party a proposal makes smaller, and who gets the people left over, goes by rank and not by who asked first. The lowest rank goes short first, even if that can't make the waiting invitation's party full. The elder is also shown ways in which only that invitation goes short.
 - Only engagements that clash directly are offered up, and a party that has set out is left alone.
 - The search has a limited effort. `was_cut_short` says that it ran out, so that there may be a better way than those shown. That's usual when a family of 20 or more has too few singers or musicians.
-- A proposal can't be approved after any change to the records or the diary, or after one of its parties has set out or should have.
+- A proposal can't be approved after any change to the records or the diary, after one of its parties has set out or should have, or after the end of a ceremony whose direct road it relies on.
 
 **Accounts and limits**
 - Every relative sees the whole diary. One who forgets their password is removed and added again by the elder.

@@ -71,6 +71,12 @@ Bodies are JSON. Every route but `/login` and `/healthz` needs a bearer token.
 - A refusal has an `error` code and a `message`, and often the ids that it's `about`.
 - Send an `Idempotency-Key` header with an invitation, and a retry won't enter it twice.
 
+## Where people are
+
+The service can't know where anyone is, so it goes by one rule. Until a ceremony ends, its people can be booked for another by the direct road. Afterward they count as on the way home from its end, and are booked or added by a proposal only if they could be home by the time that the new party has to leave. That holds even for the same place.
+
+So an invitation may wait although someone who stayed nearby could serve it, and the elder can then send them by hand. Someone who lingers, or goes somewhere other than home, may be home later than the service thinks.
+
 ## What's proved, and what's tested
 
 The proofs trust the library's store and sign-in, and that the clock isn't set back. They begin once a request has been read, and end before its reply is written as JSON.
@@ -83,7 +89,7 @@ The proofs trust the library's store and sign-in, and that the clock isn't set b
 - Only the elder changes the lineages, performers and patrons. A performer comes to know a lineage only if the elder sent it to `PUT /performers/:id`, so attending as a learner can't qualify anyone.
 - An engagement that is no longer waiting changes only if it's named in a decision that the elder sent to `POST /decisions`. A confirmed one ends only by being given up in the elder's name.
 - Unless such a decision names it, an invitation is confirmed only in its turn, even during one of the elder's own requests. That is, it doesn't clash with a patron's invitation that comes before it and is left waiting, unless that one's ceremony is over or nobody knows one of its lineages. Rank decides which comes before, and then the lower id.
-- A party that's confirmed without a decision can still leave home in time, and has nobody who was called back from a journey and won't be home when it has to leave. That goes by the travel times as they are when it's booked.
+- A party that's confirmed without a decision can still leave home in time, and has nobody who can't be home when it has to leave, after being called back from a journey or after a ceremony that has ended. That goes by the travel times as they are when it's booked.
 - Anyone who is taken from a party after setting out for it counts as away for the whole way home from its place, and nothing shortens that. Setting out includes staying away between two ceremonies.
 
 The third and fourth hold because each party is checked before it's saved, and again when a performer, a place or a road changes. The proof shows that those checks are right and that no route gets round them. The rules that have a name in `State.rules` are also checked at run time, on every change.
@@ -94,7 +100,8 @@ The third and fourth hold because each party is checked before it's saved, and a
 
 ### Proved of proposals and decisions
 - Every proposal sends a party to the invitation that it's for. It gives up only confirmed engagements that clash with that one, haven't set out, and are for a patron of lower rank or a host who isn't one. Only a patron's proposal gives anything up.
-- Nobody joins a party in a proposal if they were called back from a journey and won't be home when it has to leave.
+- Nobody joins a party in a proposal if they can't be home when it has to leave, after being called back from a journey or after a ceremony that has ended.
+- If a proposal sends someone who can't be home from an earlier ceremony in time, its `decide_by` is no later than that ceremony's end, and it can't be approved after that end.
 - A proposal's `effects` name just the engagements that its `decision` does. If that's applied to the same diary, each has the `outcome`, the people `joining` and `leaving`, and the `short` that were shown.
 - Applying a decision does what it says to the engagements that it names. The only other thing that can then happen to one is what any change may do without the elder, such as booking a waiting invitation in its turn.
 - A proposal's decision is applied only while the diary has the `revision` that it was made at. That the revision goes up with each change to the records or the diary is only tested.
@@ -104,7 +111,7 @@ A server that refused every request, or proposed nothing, would keep the rules a
 - Valid requests are accepted, a full party is found whenever enough people are free, and learners take turns.
 - The service by itself confirms only a full party, and a waiting invitation is withdrawn only when a relative asks.
 - An invitation that nothing holds up is booked as soon as a change frees its people. Those go to patrons in order of rank, and then of entry. Ids follow the order of entry.
-- Someone who was called back is booked and proposed again once they can be home, which is later if they were on a road between two places.
+- Someone who was called back, or whose ceremony has ended, is booked and proposed again once they can be home. That's later if they were called back on a road between two places.
 - People who follow the diary can reach each ceremony from where they are, as plans change. That's tried where every journey is by way of home.
 - The elder can approve every proposal until its `decide_by`, and not afterward. None changes a party that has set out. Unless the search `was_cut_short`, none gives up an engagement that it could keep too, and parties are made smaller in order of rank. The search for a division is compared with trying every arrangement, on small cases.
 - Singers and musicians are recorded as singing and playing, and nobody has two of those places. That's checked at run time for every party.

@@ -36,6 +36,13 @@ pub spec fn is_carried_out(
   not decision.give_up.has(id) and now is some(:confirmed(sent)) and identical(sent, party)
 }
 
+// No invitation was entered, removed or altered.
+pub spec fn has_same_ceremonies(before: State, after: State) -> Bool {
+  every id: EngagementId {
+    after.engagements.row(id)?.ceremony == before.engagements.row(id)?.ceremony
+  }
+}
+
 // Nobody comes to know a lineage as a side effect, even of something else that the elder does.
 pub spec fn learns_only_by_recognition(before: State, after: State, id: PerformerId) -> Bool {
   performer = after.performers.row(id) else return true

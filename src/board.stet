@@ -1,5 +1,5 @@
 // Lays the diary out as a puzzle for the search, and turns its answers back into parties.
-import ./departures
+import ./departures { Absences }
 import ./engagements { Ceremony, Decision, EngagementId, Party }
 import ./fairness { rank_of }
 import ./forming { Candidate }
@@ -83,6 +83,7 @@ pub fn Board.new(state: State, id: EngagementId, now: Moment) -> Board {
   }
 
   roster = state.roster()
+  absences = Absences(state, now)
   people = roster.keys()
   numbers = Map.of_pairs(List.filled_by(people.size, i => (people[i], i)))
   confirmed = state.confirmed_after(now - travel.longest_journey)
@@ -100,15 +101,16 @@ pub fn Board.new(state: State, id: EngagementId, now: Moment) -> Board {
     }
 
     ceremony = engagement.ceremony
-    departure = state.atlas.departure(ceremony.visit)
+    has_set_out = absences.has_party_set_out(state, engagement, now)
+    away = absences.away_at(state.atlas.departure(ceremony.visit))
+    candidates = if has_set_out { [] } else { forming.candidates(roster, ceremony, away) }
     stop = Stop {
       id: stop_id,
       ceremony,
       party: engagement.party() else Party {},
       precedence: state.precedence(ceremony),
-      has_set_out: departures.has_party_set_out(state, engagement, now),
-      candidates: forming.candidates(roster, ceremony, state.away_at(departure))
-        .sorted_by(it => it.breadth),
+      has_set_out,
+      candidates: candidates.sorted_by(it => it.breadth),
     }
 
     board.add_stop(stop, numbers)

@@ -1,10 +1,11 @@
 // Books the invitations that can be served without troubling the elder.
-import ./authority { needs_no_decision }
+import ./authority { has_same_ceremonies, needs_no_decision }
+import ./departures { Absences }
 import ./diary
 import ./engagements { Ceremony, Engagement, EngagementId, Party, Shortage }
 import ./fairness { holds_up, is_known, is_owed_a_party, rank_of }
 import ./forming { Candidate }
-import ./journeys { can_leave_home, is_home_for }
+import ./journeys { can_join, can_leave_home, is_too_late_to_leave }
 import ./records { LineageId, PerformerId, Roster }
 import ./soundness { is_sound }
 import ./state { State }
@@ -31,6 +32,7 @@ pub fn book_waiting(edit state: State, now: Moment) {
   }
 
   claim every id: EngagementId { needs_no_decision(old state, state, id, now) }
+  claim if succeeds { has_same_ceremonies(old state, state) }
 
   var planner = Planner(state, now)
   for (id, _) in state.waiting_after(now) {
@@ -60,7 +62,7 @@ pub fn book_waiting(edit state: State, now: Moment) {
 // that could take the people whom the elder needs in order to divide the family.
 data Hold { id: EngagementId, precedence: Int, visit: Visit }
 
-pub type Planner { now: Moment, roster: Roster, holds: List<Hold> }
+pub type Planner { now: Moment, roster: Roster, absences: Absences, holds: List<Hold> }
 
 // There's a hold for each invitation that is owed a party, and for no other.
 spec fn Planner.is_current(self, state: State) -> Bool {
@@ -74,7 +76,7 @@ spec fn Planner.is_current(self, state: State) -> Bool {
     if is_owed_a_party(state, id, @now) { @holds.any(hold => hold.id == id) }
   }
 
-  are_all_owed and misses_none
+  are_all_owed and misses_none and @absences.are_current(state, @now)
 }
 
 pub fn Planner.new(state: State, now: Moment) -> Planner {
@@ -90,7 +92,7 @@ pub fn Planner.new(state: State, now: Moment) -> Planner {
     Hold { id, precedence: state.precedence(ceremony), visit: ceremony.visit }
   })
 
-  Planner { now, roster, holds }
+  Planner { now, roster, absences: Absences(state, now), holds }
 }
 
 fn known_lineages(roster: Roster) -> Set<LineageId> {
@@ -114,7 +116,7 @@ pub fn Planner.prospect(self, state: State, id: EngagementId) -> Prospect {
     }
   }
 
-  claim if succeeds and result is :ready(party) {
+  claim if succeeds and @is_current(state) and result is :ready(party) {
     state.engagements.row(id) is some(row)
       and can_leave_home(state, row.ceremony.visit, party, @now)
   }
@@ -129,16 +131,20 @@ pub fn Planner.prospect(self, state: State, id: EngagementId) -> Prospect {
     if is_ahead and state.atlas.clash(hold.visit, ceremony.visit) { return :behind(hold.id) }
   }
 
-  free = forming.candidates(@roster, ceremony, busy_during(state, ceremony.visit))
+  free = forming.candidates(@roster, ceremony, @busy_during(state, ceremony.visit))
   party = forming.form(ceremony, free, person => state.turns_as_learner(person))
   shortage = party.shortage(ceremony)
   if shortage.is_empty() { :ready(party) } else { :short(shortage) }
 }
 
-fn busy_during(state: State, visit: Visit) -> Set<PerformerId> {
-  claim every person: PerformerId { is_home_for(state, visit, person) or result.has(person) }
+fn Planner.busy_during(self, state: State, visit: Visit) -> Set<PerformerId> {
+  claim every person: PerformerId {
+    if @is_current(state) and not is_too_late_to_leave(state.atlas, visit, @now) {
+      can_join(state, visit, person, @now) or result.has(person)
+    }
+  }
 
-  var busy = state.away_at(state.atlas.departure(visit))
+  var busy = @absences.away_at(state.atlas.departure(visit))
   for (_, other) in state.confirmed_near(visit) {
     :confirmed(party) = other.status else continue
     if state.atlas.clash(visit, other.ceremony.visit) { busy.add_all(party.people()) }

@@ -1,24 +1,96 @@
-// When a confirmed party sets out. That's when it has to leave home, or sooner if one of its people
-// comes straight from another ceremony, since they can't be home in between.
-import ./engagements { Ceremony, Engagement, EngagementId }
+// Who can join a party, and when a confirmed one sets out. That's when it has to leave home, or
+// sooner if one of its people comes straight from another ceremony, with no time to go home.
+import ./engagements { Ceremony, Engagement, EngagementId, Party }
 import ./journeys { comes_straight_on, has_set_out, is_under_way, keeps_out, way_home }
 import ./records { PerformerId }
+import ./soundness { goes }
 import ./state { State }
 import ./travel { Visit }
 
-// The last moment at which the party's plans can change with nobody already on the way to it.
-pub fn last_moment(state: State, engagement: Engagement) -> Moment {
-  departure = state.atlas.departure(engagement.ceremony.visit)
-  people = engagement.party()?.people() else return departure
-  earlier = outings(state, departure, ended_before: departure)
-  earlier.first_where(outing => outing.people.has_any(people))?.visit.ends else departure
+// When each person can be home, if they were called back or were at a ceremony that has ended.
+// Nobody gets a new place in a party that leaves before then, wherever they may really be.
+pub type Absences { home_at: Map<PerformerId, Moment> }
+
+spec fn is_out(home_at: Map<PerformerId, Moment>, person: PerformerId, time: Moment) -> Bool {
+  home_at.get(person) is some(home) and home > time
 }
 
-pub fn has_party_set_out(state: State, engagement: Engagement, now: Moment) -> Bool {
-  claim result == is_under_way(state, engagement, now)
+pub spec fn Absences.are_current(self, state: State, now: Moment) -> Bool {
+  every person: PerformerId, departure: Moment {
+    if departure >= now {
+      is_out(@home_at, person, departure)
+        == ((state.back_home.row(person) is some(home) and home > departure)
+          or any id: EngagementId {
+            state.engagements.row(id) is some(earlier)
+              and keeps_out(state, earlier, person, departure, now)
+          })
+    }
+  }
+}
 
-  state.atlas.departure(engagement.ceremony.visit) < now
-    or not on_the_way(state, engagement, now).is_empty()
+pub fn Absences.new(state: State, now: Moment) -> Absences {
+  claim result.are_current(state, now)
+
+  var home_at = state.back_home.all().to_map()
+  ended = outings(state, now, ended_before: now)
+  for at, outing in ended {
+    invariant every person: PerformerId, time: Moment {
+      is_out(home_at, person, time)
+        == ((state.back_home.row(person) is some(home) and home > time)
+          or ended[..at].any(it => it.people.has(person) and it.home > time))
+    }
+
+    keep_out(edit home_at, outing)
+  }
+
+  Absences { home_at }
+}
+
+fn keep_out(edit home_at: Map<PerformerId, Moment>, outing: Outing) {
+  claim every person: PerformerId, time: Moment {
+    is_out(home_at, person, time)
+      == (is_out(old home_at, person, time) or (outing.people.has(person) and outing.home > time))
+  }
+
+  for person in outing.people {
+    invariant every other: PerformerId, time: Moment {
+      is_out(home_at, other, time)
+        == (is_out(old home_at, other, time)
+          or (outing.people.has(other) and not _rest.has(other) and outing.home > time))
+    }
+
+    home_at[person] = max(outing.home, home_at.get(person) else outing.home)
+  }
+}
+
+// Who can't be home by the time that a party has to leave.
+pub fn Absences.away_at(self, departure: Moment) -> Set<PerformerId> {
+  claim every person: PerformerId { result.has(person) == is_out(@home_at, person, departure) }
+
+  Set.of(@home_at.filter_map((person, home) => if home > departure { some(person) } else { none }))
+}
+
+pub fn Absences.has_party_set_out(self, state: State, engagement: Engagement, now: Moment) -> Bool {
+  claim if @are_current(state, now) { result == is_under_way(state, engagement, now) }
+
+  departure = state.atlas.departure(engagement.ceremony.visit)
+  departure < now
+    or (engagement.party() is some(party) and party.people().has_any(@away_at(departure)))
+}
+
+// The last moment at which the engagement can go to the `proposed` party, with nobody who is in
+// that or in its present one already on the road.
+pub fn last_moment(state: State, engagement: Engagement, proposed: Party) -> Moment {
+  claim every person: PerformerId, time: Moment {
+    if goes(proposed, person) and time <= result {
+      not comes_straight_on(state, engagement.ceremony.visit, person, time)
+    }
+  }
+
+  departure = state.atlas.departure(engagement.ceremony.visit)
+  people = proposed.people().union(engagement.party()?.people() else Set<PerformerId>())
+  earlier = outings(state, departure, ended_before: departure)
+  earlier.filter(it => it.people.has_any(people)).map(it => it.visit.ends).min() else departure
 }
 
 // Those of the party who have set out for it, and when each could be home if called back now.
@@ -55,15 +127,32 @@ pub fn on_the_way(state: State, engagement: Engagement, now: Moment) -> Map<Perf
   home_at
 }
 
-data Outing { visit: Visit, people: Set<PerformerId> }
+// `home` is when its people can be home, counting from its end.
+data Outing { visit: Visit, home: Moment, people: Set<PerformerId> }
+
+spec fn Outing.is_of(self, state: State, engagement: Engagement, person: PerformerId) -> Bool {
+  @visit == engagement.ceremony.visit
+    and @home == @visit.ends + way_home(state.atlas, @visit)
+    and @people.has(person)
+}
 
 // The confirmed ceremonies from which nobody can be home by `departure`, in the order that they
 // end.
 fn outings(state: State, departure: Moment, ended_before: Moment) -> List<Outing> {
-  claim every person: PerformerId {
-    result.any(outing => outing.people.has(person)) == any id: EngagementId {
-      state.engagements.row(id) is some(earlier)
-        and keeps_out(state, earlier, person, departure, ended_before)
+  claim every outing in result {
+    every person in outing.people {
+      any id: EngagementId {
+        state.engagements.row(id) is some(earlier)
+          and keeps_out(state, earlier, person, departure, ended_before)
+          and outing.is_of(state, earlier, person)
+      }
+    }
+  }
+
+  claim every id: EngagementId, person: PerformerId {
+    if state.engagements.row(id) is some(earlier)
+        and keeps_out(state, earlier, person, departure, ended_before) {
+      result.any(outing => outing.is_of(state, earlier, person))
     }
   }
 
@@ -80,6 +169,7 @@ fn outings(state: State, departure: Moment, ended_before: Moment) -> List<Outing
         any id: EngagementId {
           state.engagements.row(id) is some(earlier)
             and keeps_out(state, earlier, person, departure, ended_before)
+            and outing.is_of(state, earlier, person)
         }
       }
     }
@@ -87,16 +177,17 @@ fn outings(state: State, departure: Moment, ended_before: Moment) -> List<Outing
     invariant every id: EngagementId, person: PerformerId {
       if state.engagements.row(id) is some(earlier)
           and keeps_out(state, earlier, person, departure, ended_before) {
-        _rest.rows_left().has(id) or found.any(outing => outing.people.has(person))
+        _rest.rows_left().has(id) or found.any(outing => outing.is_of(state, earlier, person))
       }
     }
 
     Engagement { ceremony: Ceremony { visit, .. }, status: :confirmed(party) } =
       row.value() else continue
-    if visit.ends + state.atlas.time_from_home(visit.place) > departure {
+    home = visit.ends + state.atlas.time_from_home(visit.place)
+    if home > departure {
       prove state.engagements.row(row.key()) is some(earlier) and identical(earlier, row.value())
       prove visit.ends < ended_before
-      found.push(Outing { visit, people: party.people() })
+      found.push(Outing { visit, home, people: party.people() })
     }
   }
 

@@ -1,6 +1,6 @@
 // Every change to the family's records and engagements. These may edit before they fail, so call
 // them inside a change to the store, which then saves nothing.
-import ./authority { is_carried_out }
+import ./authority { has_same_ceremonies, is_carried_out }
 import ./checks
 import ./departures
 import ./engagements { Ceremony, Decision, Engagement, EngagementId, Party, Signature, Status }
@@ -104,6 +104,7 @@ pub fn decide(edit state: State, decision: Decision, signature: Signature) {
   }
 
   claim keeps_away((old state).back_home, state.back_home)
+  claim if succeeds { has_same_ceremonies(old state, state) }
 
   give_up(edit state, decision.give_up, signature)
   send(edit state, decision.parties, signature.at)

@@ -29,12 +29,15 @@ pub spec fn may_go(state: State, id: EngagementId, person: PerformerId, now: Mom
 
 // At this time, it would send nobody whose ceremony has ended too late for them to leave from home.
 pub spec fn sends_nobody_on_the_road(state: State, way: Decision, time: Moment) -> Bool {
-  every id: EngagementId, person: PerformerId {
-    if way.parties.get(id) is some(party)
-        and goes(party, person)
-        and state.engagements.row(id) is some(engagement) {
-      not comes_straight_on(state, engagement.ceremony.visit, person, time)
-    }
+  every id: EngagementId {
+    if way.parties.get(id) is some(party) { is_off_the_road(state, id, party, time) }
+  }
+}
+
+pub spec fn is_off_the_road(state: State, id: EngagementId, party: Party, time: Moment) -> Bool {
+  visit = state.engagements.row(id)?.ceremony.visit else return false
+  every person: PerformerId {
+    if goes(party, person) { not comes_straight_on(state, visit, person, time) }
   }
 }
 

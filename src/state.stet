@@ -53,20 +53,6 @@ pub const database = saved_state.Database<State>.new()
 
 pub fn State.roster(self) -> Roster { @performers.all().to_map() }
 
-// Who is still on the way back from an engagement that they were taken from.
-pub fn State.away_at(self, time: Moment) -> Set<PerformerId> {
-  claim every person: PerformerId {
-    result.has(person) == (@back_home.row(person) is some(home) and home > time)
-  }
-
-  var away = Set<PerformerId>()
-  for row in @back_home.all() {
-    if row.value() > time { away.add(row.key()) }
-  }
-
-  away
-}
-
 // This counts turns that are still to come too.
 pub fn State.turns_as_learner(self, id: PerformerId) -> Int {
   @engagements.count_by(it => it.learner, id)

@@ -2,13 +2,13 @@
 import json { Json }
 import server/http { Request, Response, SignedIn, Staff }
 import server/verbs { Verbs }
-import ../authority { is_carried_out, needs_no_decision }
+import ../authority { has_same_ceremonies, is_carried_out, needs_no_decision }
 import ../booking
 import ../departures
 import ../diary
 import ../engagements { Decision, EngagementId, Party, Shortage, Signature }
 import ../journeys { is_in_party }
-import ../offers { is_fair_offer, sends_nobody_on_the_road }
+import ../offers { is_fair_offer, is_off_the_road, sends_nobody_on_the_road }
 import ../proposals
 import ../records { PatronId, PerformerId }
 import ../refusals { refusal }
@@ -32,11 +32,12 @@ fn DecisionBody.decision(self) -> Decision { Decision { parties: @parties, give_
 
 fn decide(elder: Staff<Text>, request: Request, body: DecisionBody) -> Response {
   // What's applied is what the elder sent, and a proposal only at the revision that it was made
-  // for.
-  claim before diary.decide(state, decision, _) {
+  // for, and while there's still time for any direct road that it relies on.
+  claim before diary.decide(state, decision, signature) {
     identical(decision.parties, body.parties)
       and decision.give_up == body.give_up
       and (body.revision is none or body.revision == state.revision)
+      and (body.revision is none or sends_nobody_on_the_road(state, decision, signature.at))
   }
 
   database.write(request, elder, (state, tx) => {
@@ -57,23 +58,47 @@ fn apply(edit state: State, body: DecisionBody, signature: Signature) {
     }
   }
 
-  // A proposal can't be approved once it's too late for a direct road that it relies on.
-  claim if succeeds and body.revision is not none {
-    sends_nobody_on_the_road(old state, body.decision(), signature.at)
-  }
+  claim if succeeds { has_same_ceremonies(old state, state) }
 
   decision = body.decision()
-  if body.revision is some(revision) {
-    is_late = first_departure(state, decision) is some(departure) and departure < signature.at
-    if revision != state.revision or is_late { fail refusal(:out_of_date) }
-  }
-
+  if body.revision is some(revision) { check_in_date(state, decision, revision, signature.at) }
   diary.decide(edit state, decision, signature)
   booking.book_waiting(edit state, signature.at)
 }
 
+fn check_in_date(state: State, decision: Decision, revision: Int, now: Moment) {
+  claim if succeeds {
+    revision == state.revision and sends_nobody_on_the_road(state, decision, now)
+  }
+
+  is_late = first_departure(state, decision) is some(departure) and departure < now
+  if revision != state.revision or is_late { fail refusal(:out_of_date) }
+}
+
 fn first_departure(state: State, decision: Decision) -> Moment? {
-  decision.engagements().map(id => departures.last_moment(state, state.engagement(id))).min()
+  claim if succeeds and not decision.parties.is_empty() { result is not none }
+  claim every time: Moment {
+    if succeeds and time <= (result else time) { sends_nobody_on_the_road(state, decision, time) }
+  }
+
+  var first: Moment? = none
+  ids = decision.engagements()
+  for at, id in ids {
+    invariant at == 0 or first is not none
+    invariant every done: EngagementId, time: Moment {
+      if ids[..at].has(done)
+          and time <= (first else time)
+          and decision.parties.get(done) is some(party) {
+        is_off_the_road(state, done, party, time)
+      }
+    }
+
+    last =
+      departures.last_moment(state, state.engagement(id), decision.parties.get(id) else Party {})
+    first = min(last, first else last)
+  }
+
+  first
 }
 
 type Outcome = booked | changed | given_up
