@@ -84,14 +84,14 @@ pub fn at(time_of_day: Str) -> Moment {
 
 pub fn set_clock(time_of_day: Str) { move_clock(at(time_of_day) - Clock.now()) }
 
-// Begins the JSON for a two-hour wedding on the second day, with no musician.
-pub fn recital(place: Str, starts: Str, singers: Int = 0) -> json.Writer {
+// Begins the JSON for a wedding on the second day, with no musician.
+pub fn recital(place: Str, starts: Str, singers: Int = 0, hours: Int = 2) -> json.Writer {
   json.object()
     .put("occasion", "wedding")
     .put("host", "A host")
     .put("place", place)
     .put("starts", at(starts))
-    .put("ends", at(starts) + 2h)
+    .put("ends", at(starts) + 1h * hours)
     .put("lineages", ["keita"])
     .put("singers", singers)
     .put("musicians", 0)

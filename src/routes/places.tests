@@ -1,7 +1,13 @@
-import server/scenarios
-import ../scenes { new_relative, record_family, with_server }
+import json
+import server/scenarios { Reply, TestClient }
+import ../scenes {
+  enter, new_relative, recital, record_family, record_mamadou_alone, send_mamadou_to_kita,
+  set_clock, with_server,
+}
 
-test "a relative records a place, and a road that's the same both ways" with scenarios {
+with scenarios
+
+test "a relative records a place, and a road that's the same both ways" {
   with_server(() => {
     awa = new_relative(record_family(), "awa")
     expect awa.put("/roads/kita/kayes", `{"minutes":420}`).text_at("error") == "unknown_place"
@@ -13,5 +19,91 @@ test "a relative records a place, and a road that's the same both ways" with sce
     expect awa.get("/roads").body == `[{"from":"kayes","to":"kita","minutes":400}]`
     expect awa.put("/roads/kita/kita", `{"minutes":5}`).text_at("error") == "same_place"
     expect awa.put("/roads/kita/kayes", `{"minutes":-1}`).status() == 400
+  })
+}
+
+fn set_kita(client: TestClient, minutes: Int, name: Str = "Kita") -> Reply {
+  client.put(
+    "/places/kita",
+    json.object().put("name", name).put("minutes_from_home", minutes).finish(),
+  )
+}
+
+fn changes_departure(reply: Reply, ids: [Text]) -> Bool {
+  reply.status() == 403
+    and reply.text_at("error") == "changes_departure"
+    and reply.json_at("about") == json.encode(ids)
+}
+
+fn confirmed(client: TestClient, place: Str, starts: Str) -> Text {
+  entered = enter(client, recital(place, starts))
+  expect entered.text_at("status") == "confirmed"
+  entered.text_at("id")
+}
+
+test "only the elder makes a journey so long that a confirmed party should have left" {
+  with_server(() => {
+    elder = record_mamadou_alone()
+    awa = new_relative(elder, "awa")
+    wedding = confirmed(awa, "kita", "14:00")
+    set_clock("09:00")
+    expect changes_departure(set_kita(awa, 360), [wedding])
+    expect awa.get("/places").int_at("kita.minutes_from_home") == 180
+
+    expect set_kita(awa, 299).body == `{"name":"Kita","minutes_from_home":299,"affects":[]}`
+    expect set_kita(elder, 360).json_at("affects") == json.encode([wedding])
+    expect awa.get("/places").json_at("kita") == `{"name":"Kita","minutes_from_home":360}`
+    expect awa.get("/engagements/{wedding}").text_at("status") == "confirmed"
+  })
+}
+
+test "a relative can't make a party that has left count as being at home" {
+  with_server(() => {
+    awa = new_relative(record_mamadou_alone(), "awa")
+    wedding = confirmed(awa, "kita", "14:00")
+    set_clock("11:30")
+    expect changes_departure(set_kita(awa, 120), [wedding])
+    expect set_kita(awa, 170).json_at("affects") == "[]"
+    expect set_kita(awa, 170, name: "Kita town").json_at("affects") == "[]"
+  })
+}
+
+test "the place of a ceremony that's over still counts for the party that comes on from it" {
+  with_server(() => {
+    elder = send_mamadou_to_kita()
+    awa = new_relative(elder, "awa")
+    next = confirmed(awa, "kangaba", "16:00")
+    set_clock("13:00")
+
+    // He's on the direct road, unless Kita is near enough for him to be home by 14:00.
+    expect changes_departure(set_kita(awa, 120), [next])
+    expect set_kita(awa, 121).json_at("affects") == "[]"
+    expect set_kita(elder, 120).json_at("affects") == json.encode([next])
+  })
+}
+
+test "the parties that a place affects are listed by their start, and then in order of entry" {
+  with_server(() => {
+    elder = record_mamadou_alone()
+    awa = new_relative(elder, "awa")
+    expect elder.put("/performers/tata", `{"name":"Tata","knows":["keita"]}`).status() == 200
+    late = confirmed(awa, "kita", "17:00")
+    longer = recital("kita", "14:00", hours: 3)
+    in_order = [enter(awa, longer).text_at("id"), confirmed(awa, "kita", "14:00"), late]
+    set_clock("09:00")
+    expect changes_departure(set_kita(awa, 600), in_order)
+    expect set_kita(elder, 600).json_at("affects") == json.encode(in_order)
+  })
+}
+
+test "too little time between two ceremonies is refused first, even for the elder" {
+  with_server(() => {
+    elder = record_mamadou_alone()
+    _ = confirmed(elder, "kita", "14:00")
+    _ = confirmed(elder, "bamako", "19:00")
+    set_clock("09:00")
+    for client in [new_relative(elder, "awa"), elder] {
+      expect set_kita(client, 360).text_at("error") == "double_booked"
+    }
   })
 }
