@@ -82,6 +82,14 @@ pub spec fn is_under_way(state: State, engagement: Engagement, now: Moment) -> B
     or any person: PerformerId { has_set_out(state, engagement, person, now) }
 }
 
+// A confirmed party whose ceremony isn't over has set out by one diary, and not by the other.
+pub spec fn alters_departure(before: State, after: State, id: EngagementId, now: Moment) -> Bool {
+  before.engagements.row(id) is some(engagement)
+    and engagement.status is :confirmed(_)
+    and engagement.ceremony.visit.ends > now
+    and is_under_way(before, engagement, now) != is_under_way(after, engagement, now)
+}
+
 // They count as away until `time` at least.
 pub spec fn is_away_until(back_home: Returns, person: PerformerId, time: Moment) -> Bool {
   back_home.row(person) is some(home) and home >= time

@@ -2,7 +2,7 @@
 import server/saved_state { Tx }
 import server/store
 import ./engagements { Ceremony, Engagement, EngagementId }
-import ./journeys { allows_way_back }
+import ./journeys { allows_way_back, alters_departure }
 import ./records { Lineage, LineageId, Patron, PatronId, Performer, PerformerId, Roster, last_rank }
 import ./refusals { refusal }
 import ./soundness { is_sound, leaves_time }
@@ -234,6 +234,9 @@ pub State is saved_state.Stored {
 
       proved require every id: PerformerId { learns_only_by_recognition(before, after, id) }
       proved require every id: EngagementId { allows_way_back(before, after, id, tx.now) }
+      proved require every id: EngagementId {
+        is_elder or not alters_departure(before, after, id, tx.now)
+      }
     }
   }
 }
