@@ -7,7 +7,6 @@ Each has the answer that the program gives today.
 - **Does a patron's invitation still hold others up once it's too late to leave home for it?** Yes, since the elder may still send people who are nearby. Withdraw it to free the others. If it's left until its ceremony is over, they're only tried again at the next change that could free someone. Until then they wait with no `obstacle`, and may miss their time to leave.
 - **Should a proposal's effects list the waiting invitations that it would let in?** They don't. They cover the engagements that its decision names. The people whom it frees may then be booked for other waiting invitations, as after any change.
 - **Should a proposal warn that it goes ahead of a waiting patron?** It doesn't. An invitation that is `behind_patron` has proposals like any other, and their effects don't name the patron whose people they take.
-- **Should a change to a place be refused if a confirmed party could then no longer leave home in time?** It isn't, and nobody is warned. Any relative may make it, and the party then counts as having set out. A shorter time can likewise make a party that has left count as being at home.
 - **Can a relative who already has an account become the elder?** Not under that name. The server logs a warning and carries on, so the successor needs a name that has never been used.
 - **Is the learner's place a requirement?** No. Each party has one, and it stays empty if no learner can come.
 - **What if the elder stops recognizing someone on whom a party depends?** The change is refused until the elder has changed that party or given the engagement up.
@@ -25,6 +24,7 @@ Each has the answer that the program gives today.
 9. A proposal's effects are just what its decision does.
 10. Someone whom the elder takes from a party after they have set out for it isn't booked by the service, or added to a party by a proposal, unless they can be home before it has to leave.
 11. After a ceremony has ended, neither the service nor an approved proposal gives one of its people a new place in a party that has to leave before they could be home.
+12. No relative's change to a place alters whether a confirmed party has set out.
 
 ## Other rules
 **Invitations**
@@ -45,7 +45,8 @@ Each has the answer that the program gives today.
 
 **Travel**
 - Travel takes no time within a place, the recorded time on a road in either direction, and otherwise the time by way of home.
-- A change to a place or a road is refused if it would leave a confirmed party too little time between two ceremonies.
+- A change to a place or a road is refused if it would leave a confirmed party too little time between two ceremonies. That binds the elder too, and comes before `changes_departure`.
+- A change to a place can affect a party that is bound elsewhere, if one of its people is coming on from there. An affected engagement stays confirmed.
 - The service only books a party that could still leave home in time. The elder, who may know that people are already nearby, isn't held to that in a decision written by hand.
 - A ceremony's last moment is still in time for the direct road from it. People keep the places that they were given by then.
 - A party sets out when it has to leave home, or sooner if one of its people can't be home by then. Someone who can't get home between two ceremonies sets out for the second when the first ends. Someone who was called back too late for a party that they're still in has set out for it already.

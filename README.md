@@ -66,6 +66,7 @@ Bodies are JSON. Every route but `/login` and `/healthz` needs a bearer token.
 | `POST /decisions` | the elder | `parties`?, `give_up`?, `revision`? |
 
 - You choose the id in a `PUT`, from up to 40 lower-case letters, digits and hyphens. Any other id gets 404. A `PUT` replaces the whole record.
+- The reply to `PUT /places/:id` has `affects`, the confirmed engagements whose party now counts as having set out, or no longer does. They go by start and then by order of entry, and leave out ceremonies that are over. Only the elder may make a change that affects any. A relative gets 403 `changes_departure`, with them in `about`.
 - An engagement is `waiting`, `confirmed`, `withdrawn` or `given_up`. Read on its own, a waiting one has an `obstacle`, whose `reason` is `short_of_people`, `behind_patron` or `too_late`. It has none if what held it up has ended since the last change, and the elder can then book it from its proposals.
 - A proposal has its `effects` on each host, a time to `decide_by`, and a `decision` to send to `/decisions` as it is. The elder can also write one by hand, as in `{"give_up":["ID"]}` or `{"parties":{"ID":{"reciters":{"keita":"mamadou"},"singers":["ami"],"musicians":[],"learner":"sira"}}}`.
 - A refusal has an `error` code and a `message`, and often the ids that it's `about`.
@@ -91,11 +92,13 @@ The proofs trust the library's store and sign-in, and that the clock isn't set b
 - Unless such a decision names it, an invitation is confirmed only in its turn, even during one of the elder's own requests. That is, it doesn't clash with a patron's invitation that comes before it and is left waiting, unless that one's ceremony is over or nobody knows one of its lineages. Rank decides which comes before, and then the lower id.
 - A party that's confirmed without a decision can still leave home in time, and has nobody who can't be home when it has to leave, after being called back from a journey or after a ceremony that has ended. That goes by the travel times as they are when it's booked.
 - Anyone who is taken from a party after setting out for it counts as away for the whole way home from its place, and nothing shortens that. Setting out includes staying away between two ceremonies.
+- Only the elder's changes alter whether a confirmed party has set out, for a ceremony that isn't over.
 
 The third and fourth hold because each party is checked before it's saved, and again when a performer, a place or a road changes. The proof shows that those checks are right and that no route gets round them. The rules that have a name in `State.rules` are also checked at run time, on every change.
 
 ### Proved of entering and booking
 - `POST /engagements` enters the details that it was sent. The lineages are the patron's and those that the invitation adds, with none dropped and none made up, and the first stays first.
+- A change to a place finds just the engagements whose setting out it alters. Their order is only tested.
 - An invitation is held behind another only if that one comes before it as described above, and two never hold each other up.
 
 ### Proved of proposals and decisions

@@ -1,7 +1,9 @@
 // Who can join a party, and when a confirmed one sets out. That's when it has to leave home, or
 // sooner if one of its people comes straight from another ceremony, with no time to go home.
 import ./engagements { Ceremony, Engagement, EngagementId, Party }
-import ./journeys { comes_straight_on, has_set_out, is_under_way, keeps_out, way_home }
+import ./journeys {
+  alters_departure, comes_straight_on, has_set_out, is_under_way, keeps_out, way_home,
+}
 import ./records { PerformerId }
 import ./soundness { goes }
 import ./state { State }
@@ -76,6 +78,27 @@ pub fn Absences.has_party_set_out(self, state: State, engagement: Engagement, no
   departure = state.atlas.departure(engagement.ceremony.visit)
   departure < now
     or (engagement.party() is some(party) and party.people().has_any(@away_at(departure)))
+}
+
+// The confirmed engagements whose party has set out by one diary and not by the other, by their
+// start and then in order of entry. Ceremonies that are over don't count.
+pub fn altered(before: State, after: State, now: Moment) -> List<EngagementId> {
+  claim every id: EngagementId { result.has(id) == alters_departure(before, after, id, now) }
+
+  (were_away, are_away) = (Absences(before, now), Absences(after, now))
+  upcoming = before.confirmed_after(now).sorted_by(((id, it)) => (it.ceremony.visit.starts, id[..]))
+  var found = List<EngagementId>()
+  for at, (id, engagement) in upcoming {
+    invariant every other in found { alters_departure(before, after, other, now) }
+    invariant every (done, _) in upcoming[..at] {
+      found.has(done) or not alters_departure(before, after, done, now)
+    }
+
+    was_under_way = were_away.has_party_set_out(before, engagement, now)
+    if are_away.has_party_set_out(after, engagement, now) != was_under_way { found.push(id) }
+  }
+
+  found
 }
 
 // The last moment at which the engagement can go to the `proposed` party, with nobody who is in

@@ -4,7 +4,9 @@ import ./authority { has_same_ceremonies, is_carried_out }
 import ./checks
 import ./departures
 import ./engagements { Ceremony, Decision, Engagement, EngagementId, Party, Signature, Status }
-import ./journeys { allows_way_back, has_set_out, is_away_until, keeps_away, way_home }
+import ./journeys {
+  allows_way_back, alters_departure, has_set_out, is_away_until, keeps_away, way_home,
+}
 import ./records { LineageId, Patron, PatronId, Performer, PerformerId }
 import ./refusals { refusal }
 import ./soundness { goes, is_sound }
@@ -36,9 +38,23 @@ pub fn record_patron(edit state: State, id: PatronId, patron: Patron) {
   state.patrons.put(id, patron)
 }
 
-pub fn record_place(edit state: State, id: PlaceId, place: Place, now: Moment) {
+// Returns the engagements whose party now counts as having set out, or no longer does.
+pub fn record_place(
+  edit state: State,
+  id: PlaceId,
+  place: Place,
+  now: Moment,
+) -> List<EngagementId> {
+  claim every other: EngagementId {
+    if succeeds {
+      result.has(other) == alters_departure(old state, state, other, now)
+    }
+  }
+
+  before = copy state
   state.atlas.places.put(id, place)
   checks.check_upcoming(state, now)
+  departures.altered(before, state, now)
 }
 
 pub fn record_road(edit state: State, from: PlaceId, to: PlaceId, minutes: Minutes, now: Moment) {

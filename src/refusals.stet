@@ -18,6 +18,7 @@ pub table Reason       | status: u16 | message: Literal {
   out_of_date          | 409         | "Things have changed since this was proposed. Ask for the proposals again."
   is_over              | 409         | "The ceremony is over."
   needs_elder          | 403         | "Only the elder can change or give up a confirmed engagement."
+  changes_departure    | 403         | "Only the elder can change a place in a way that alters whether a confirmed party has set out."
   unknown_performer    | 400         | "The elder hasn't recorded this performer."
   lineage_not_required | 400         | "The ceremony doesn't require this lineage."
   seated_twice         | 400         | "A person has one place as a singer, a musician or the learner, and the learner doesn't recite."

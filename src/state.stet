@@ -101,7 +101,10 @@ pub fn State.waiting_after(self, now: Moment) -> List<(EngagementId, Engagement)
 
 pub fn State.confirmed_after(self, now: Moment) -> List<(EngagementId, Engagement)> {
   claim every (id, engagement) in result {
-    @engagements.row(id) is some(row) and identical(row, engagement) and row.status is :confirmed(_)
+    @engagements.row(id) is some(row)
+      and identical(row, engagement)
+      and row.status is :confirmed(_)
+      and row.ceremony.visit.ends > now
   }
 
   claim every id: EngagementId {

@@ -1,11 +1,13 @@
 // Places and travel times. Any relative may record them, since an invitation to a new village can't
-// wait for the elder.
+// wait for the elder. But only the elder may alter whether a confirmed party has set out.
 import json { Json }
 import server/http { Request, Response, SignedIn }
 import server/verbs { Verbs }
 import ../booking
 import ../diary
-import ../state { database }
+import ../engagements { EngagementId }
+import ../refusals { refusal }
+import ../state { database, elder_role }
 import ../travel { Minutes, Place, PlaceId }
 
 pub fn add_routes(edit router: http.Router<Text>) {
@@ -21,11 +23,18 @@ fn list_places(_: SignedIn<Text>, request: Request) -> Map<PlaceId, Place> {
   database.read(request, state => state.atlas.places.all().to_map())
 }
 
+data SavedPlace is Json { name: Text, minutes_from_home: Minutes, affects: List<EngagementId> }
+
 fn put_place(caller: SignedIn<Text>, request: Request, id: PlaceId, place: Place) -> Response {
   database.write(request, caller, (state, tx) => {
-    diary.record_place(edit state, id, place, tx.now)
+    affects = diary.record_place(edit state, id, place, tx.now)
+    if tx.role < elder_role and not affects.is_empty() { fail refusal(:changes_departure, affects) }
     booking.book_waiting(edit state, tx.now)
-    http.json_of(200, place)
+    http.json_of(200, SavedPlace {
+      name: place.name,
+      minutes_from_home: place.minutes_from_home,
+      affects,
+    })
   })
 }
 
