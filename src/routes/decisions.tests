@@ -3,7 +3,7 @@ import tasks
 import server/scenarios { Reply, TestClient, day, kill, move_clock, start }
 import ../scenes {
   enter, give_up, logged_in, invitation, new_relative, record_family, with_server, recital,
-  send_mamadou_to_kita, set_clock,
+  send_mamadou_to_kita, set_clock, record_mamadou_alone,
 }
 
 with scenarios
@@ -340,6 +340,48 @@ test "a proposal that relies on the direct road has to be approved by the first 
     reply = elder.post("/decisions", offered.json_at("proposals.0.decision"))
     expect reply.status() == if is_in_time { 200 } else { 409 }
     expect is_in_time or reply.text_at("error") == "out_of_date"
+  })
+}
+
+fn expect_ahead_of(client: TestClient, id: Str, ahead_of: [Text]) {
+  offered = client.get("/engagements/{id}/proposals")
+  expect offered.int_at("proposals.size") > 0
+  for i in 0..offered.int_at("proposals.size") {
+    expect offered.json_at("proposals.{i}.ahead_of") == json.encode(ahead_of)
+  }
+}
+
+test "a proposal names the waiting patrons that it goes ahead of, in order of precedence" {
+  with_server(() => {
+    elder = record_mamadou_alone()
+    for id in ["cousin", "uncle"] {
+      expect elder.put("/patrons/{id}", `{"name":"A patron","rank":2,"lineages":["keita"]}`)
+          .status()
+        == 200
+    }
+
+    a = enter(elder, recital("bamako", "15:00", singers: 1).put("patron", "cousin")).text_at("id")
+    b = enter(elder, recital("bamako", "15:00", singers: 1).put("patron", "keita")).text_at("id")
+    c = enter(elder, recital("bamako", "15:00").put("patron", "uncle")).text_at("id")
+    d = enter(elder, recital("bamako", "15:00")).text_at("id")
+    expect_ahead_of(elder, b, [])
+    expect_ahead_of(elder, a, [b])
+    expect_ahead_of(elder, c, [b, a])
+    expect_ahead_of(elder, d, [b, a, c])
+  })
+}
+
+test "a proposal goes ahead of a patron who is too late, until their ceremony is over" {
+  with_server(() => {
+    elder = record_mamadou_alone()
+    set_clock("09:00")
+    late = enter(elder, recital("kita", "10:00").put("patron", "keita"))
+    expect late.text_at("obstacle.reason") == "too_late"
+    id = enter(elder, recital("bamako", "14:00", singers: 1)).text_at("id")
+    expect_ahead_of(elder, id, [late.text_at("id")])
+
+    set_clock("12:00")
+    expect_ahead_of(elder, id, [])
   })
 }
 
