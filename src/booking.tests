@@ -4,7 +4,7 @@ import tasks
 import server/scenarios { Reply, TestClient, day, kill, move_clock, start }
 import ./scenes {
   enter, give_up, invitation, logged_in, new_relative, record_family, with_server, recital,
-  send_mamadou_to_kita, set_clock,
+  send_mamadou_to_kita, set_clock, expect_ahead_of,
 }
 
 with scenarios
@@ -299,20 +299,21 @@ test "a host who isn't a patron holds nothing up" {
 // What a test remembers of a two-hour ceremony that it entered.
 data Asked { reply: Reply, patron: Text?, hour: Int, status: Text = "waiting" }
 
-// Returns the position of the first waiting patron's invitation that has to be served before the
-// one at `later`. It goes by the order of `asked`, and not by the service's ids.
-fn first_ahead_of(later: Int, asked: [Asked], ranks: Map<Text, Int>) -> Int? {
+// Returns the positions of the waiting patrons' invitations that have to be served before the one
+// at `later`, in their turn. It goes by the order of `asked`, and not by the service's ids.
+fn all_ahead_of(later: Int, asked: [Asked], ranks: Map<Text, Int>) -> List<Int> {
   line = List.filled_by(asked.size, i => i).sorted_by(i => {
     if asked[i].patron is some(patron) { ranks[patron] } else { Int.max_value() }
   })
 
+  var ahead = List<Int>()
   for i in line {
     if i == later { break }
     clashes = (asked[i].hour - asked[later].hour).abs() < 2
-    if clashes and asked[i].patron is not none and asked[i].status == "waiting" { return i }
+    if clashes and asked[i].patron is not none and asked[i].status == "waiting" { ahead.push(i) }
   }
 
-  none
+  ahead
 }
 
 test "whatever the family does, an invitation is held up by just those that come before it" (
@@ -357,9 +358,17 @@ test "whatever the family does, an invitation is held up by just those that come
       for i, reply in shown { asked[i].status = reply.text_at("status") }
       for i, reply in shown {
         if not were_waiting[i] or asked[i].status == "withdrawn" { continue }
-        match first_ahead_of(i, asked, ranks) {
+        ahead = all_ahead_of(i, asked, ranks)
+        match ahead.first() {
           some(first) => expect is_behind(reply, asked[first].reply)
           none => expect asked[i].status == "confirmed" or is_short(reply)
+        }
+
+        if asked[i].status == "waiting" {
+          expect_ahead_of(
+            proposals_for(elder, reply),
+            ahead.map(at => asked[at].reply.text_at("id")),
+          )
         }
       }
     }

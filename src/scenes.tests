@@ -103,3 +103,10 @@ pub fn send_mamadou_to_kita() -> TestClient {
   expect enter(elder, recital("kita", "10:00")).text_at("lead") == "mamadou"
   elder
 }
+
+// Every one of the proposals says that it goes ahead of just these invitations.
+pub fn expect_ahead_of(offered: Reply, ids: [Text]) {
+  for i in 0..offered.int_at("proposals.size") {
+    expect offered.json_at("proposals.{i}.ahead_of") == json.encode(ids)
+  }
+}

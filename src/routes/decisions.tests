@@ -343,12 +343,10 @@ test "a proposal that relies on the direct road has to be approved by the first 
   })
 }
 
-fn expect_ahead_of(client: TestClient, id: Str, ahead_of: [Text]) {
+fn expect_proposed_ahead_of(client: TestClient, id: Str, ahead_of: [Text]) {
   offered = client.get("/engagements/{id}/proposals")
   expect offered.int_at("proposals.size") > 0
-  for i in 0..offered.int_at("proposals.size") {
-    expect offered.json_at("proposals.{i}.ahead_of") == json.encode(ahead_of)
-  }
+  scenes.expect_ahead_of(offered, ahead_of)
 }
 
 test "a proposal names the waiting patrons that it goes ahead of, in order of precedence" {
@@ -364,10 +362,10 @@ test "a proposal names the waiting patrons that it goes ahead of, in order of pr
     b = enter(elder, recital("bamako", "15:00", singers: 1).put("patron", "keita")).text_at("id")
     c = enter(elder, recital("bamako", "15:00").put("patron", "uncle")).text_at("id")
     d = enter(elder, recital("bamako", "15:00")).text_at("id")
-    expect_ahead_of(elder, b, [])
-    expect_ahead_of(elder, a, [b])
-    expect_ahead_of(elder, c, [b, a])
-    expect_ahead_of(elder, d, [b, a, c])
+    expect_proposed_ahead_of(elder, b, [])
+    expect_proposed_ahead_of(elder, a, [b])
+    expect_proposed_ahead_of(elder, c, [b, a])
+    expect_proposed_ahead_of(elder, d, [b, a, c])
   })
 }
 
@@ -378,10 +376,10 @@ test "a proposal goes ahead of a patron who is too late, until their ceremony is
     late = enter(elder, recital("kita", "10:00").put("patron", "keita"))
     expect late.text_at("obstacle.reason") == "too_late"
     id = enter(elder, recital("bamako", "14:00", singers: 1)).text_at("id")
-    expect_ahead_of(elder, id, [late.text_at("id")])
+    expect_proposed_ahead_of(elder, id, [late.text_at("id")])
 
     set_clock("12:00")
-    expect_ahead_of(elder, id, [])
+    expect_proposed_ahead_of(elder, id, [])
   })
 }
 
