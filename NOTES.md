@@ -6,7 +6,6 @@ Each has the answer that the program gives today.
 - **Which obligations come first?** The elder ranks the patrons, and other hosts come after them all. Between equals, the invitation that was entered first comes first.
 - **Does a patron's invitation still hold others up once it's too late to leave home for it?** Yes, since the elder may still send people who are nearby. Withdraw it to free the others. If it's left until its ceremony is over, they're only tried again at the next change that could free someone. Until then they wait with no `obstacle`, and may miss their time to leave.
 - **Should a proposal's effects list the waiting invitations that it would let in?** They don't. They cover the engagements that its decision names. The people whom it frees may then be booked for other waiting invitations, as after any change.
-- **Should a proposal warn that it goes ahead of a waiting patron?** It doesn't. An invitation that is `behind_patron` has proposals like any other, and their effects don't name the patron whose people they take.
 - **Can a relative who already has an account become the elder?** Not under that name. The server logs a warning and carries on, so the successor needs a name that has never been used.
 - **Is the learner's place a requirement?** No. Each party has one, and it stays empty if no learner can come.
 - **What if the elder stops recognizing someone on whom a party depends?** The change is refused until the elder has changed that party or given the engagement up.

@@ -68,7 +68,7 @@ Bodies are JSON. Every route but `/login` and `/healthz` needs a bearer token.
 - You choose the id in a `PUT`, from up to 40 lower-case letters, digits and hyphens. Any other id gets 404. A `PUT` replaces the whole record.
 - The reply to `PUT /places/:id` has `affects`, the confirmed engagements whose party now counts as having set out, or no longer does. They go by start and then by order of entry, and leave out ceremonies that are over. Only the elder may make a change that affects any. A relative gets 403 `changes_departure`, with them in `about`.
 - An engagement is `waiting`, `confirmed`, `withdrawn` or `given_up`. Read on its own, a waiting one has an `obstacle`, whose `reason` is `short_of_people`, `behind_patron` or `too_late`. It has none if what held it up has ended since the last change, and the elder can then book it from its proposals.
-- A proposal has its `effects` on each host, a time to `decide_by`, and a `decision` to send to `/decisions` as it is. The elder can also write one by hand, as in `{"give_up":["ID"]}` or `{"parties":{"ID":{"reciters":{"keita":"mamadou"},"singers":["ami"],"musicians":[],"learner":"sira"}}}`.
+- A proposal has its `effects` on each host, a time to `decide_by`, and a `decision` to send to `/decisions` as it is. Its `ahead_of` has the ids of all the waiting invitations that hold its own up, in order of precedence, since approving it may take the people whom they need. The elder can also write one by hand, as in `{"give_up":["ID"]}` or `{"parties":{"ID":{"reciters":{"keita":"mamadou"},"singers":["ami"],"musicians":[],"learner":"sira"}}}`.
 - A refusal has an `error` code and a `message`, and often the ids that it's `about`.
 - Send an `Idempotency-Key` header with an invitation, and a retry won't enter it twice.
 
@@ -106,6 +106,7 @@ The third and fourth hold because each party is checked before it's saved, and a
 - Nobody joins a party in a proposal if they can't be home when it has to leave, after being called back from a journey or after a ceremony that has ended.
 - If a proposal sends someone who can't be home from an earlier ceremony in time, its `decide_by` is no later than that ceremony's end, and it can't be approved after that end.
 - A proposal's `effects` name just the engagements that its `decision` does. If that's applied to the same diary, each has the `outcome`, the people `joining` and `leaving`, and the `short` that were shown.
+- A proposal's `ahead_of` has just the waiting invitations that hold its own up. Their order is only tested.
 - Applying a decision does what it says to the engagements that it names. The only other thing that can then happen to one is what any change may do without the elder, such as booking a waiting invitation in its turn.
 - A proposal's decision is applied only while the diary has the `revision` that it was made at. That the revision goes up with each change to the records or the diary is only tested.
 

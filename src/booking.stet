@@ -123,18 +123,27 @@ pub fn Planner.prospect(self, state: State, id: EngagementId) -> Prospect {
 
   ceremony = state.engagement(id).ceremony
   if state.atlas.departure(ceremony.visit) < @now { return :too_late }
-
-  precedence = state.precedence(ceremony)
-  for hold in @holds {
-    // Ids are in the order of entry, which settles a tie, as in `waiting_after`.
-    is_ahead = (hold.precedence, hold.id[..]) < (precedence, id[..])
-    if is_ahead and state.atlas.clash(hold.visit, ceremony.visit) { return :behind(hold.id) }
-  }
+  if @holding_up(state, id).first() is some(first) { return :behind(first) }
 
   free = forming.candidates(@roster, ceremony, @busy_during(state, ceremony.visit))
   party = forming.form(ceremony, free, person => state.turns_as_learner(person))
   shortage = party.shortage(ceremony)
   if shortage.is_empty() { :ready(party) } else { :short(shortage) }
+}
+
+// The waiting invitations that hold this one up, in order of precedence.
+pub fn Planner.holding_up(self, state: State, id: EngagementId) -> List<EngagementId> {
+  claim every first: EngagementId {
+    if succeeds and @is_current(state) { result.has(first) == holds_up(state, first, id, @now) }
+  }
+
+  ceremony = state.engagement(id).ceremony
+  precedence = state.precedence(ceremony)
+  @holds.filter_map(hold => {
+    // Ids are in the order of entry, which settles a tie, as in `waiting_after`.
+    is_ahead = (hold.precedence, hold.id[..]) < (precedence, id[..])
+    if is_ahead and state.atlas.clash(hold.visit, ceremony.visit) { some(hold.id) } else { none }
+  })
 }
 
 fn Planner.busy_during(self, state: State, visit: Visit) -> Set<PerformerId> {

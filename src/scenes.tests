@@ -82,6 +82,7 @@ pub fn at(time_of_day: Str) -> Moment {
   time.parse("2027-03-02T{time_of_day}:00Z") else panic("it isn't a time of day")
 }
 
+// The clock moves by whole milliseconds, so this stops just short of the time.
 pub fn set_clock(time_of_day: Str) { move_clock(at(time_of_day) - Clock.now()) }
 
 // Begins the JSON for a wedding on the second day, with no musician.

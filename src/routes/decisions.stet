@@ -7,6 +7,7 @@ import ../booking
 import ../departures
 import ../diary
 import ../engagements { Decision, EngagementId, Party, Shortage, Signature }
+import ../fairness { holds_up }
 import ../journeys { is_in_party }
 import ../offers { is_fair_offer, is_off_the_road, sends_nobody_on_the_road }
 import ../proposals
@@ -137,7 +138,14 @@ fn effect_on(state: State, decision: Decision, id: EngagementId) -> Effect {
   }
 }
 
-data Proposal { effects: List<Effect>, decide_by: Moment?, decision: DecisionBody }
+// `ahead_of` has the waiting invitations that hold up the one that it's for.
+data Proposal {
+  effects: List<Effect>,
+  ahead_of: List<EngagementId>,
+  decide_by: Moment?,
+  decision: DecisionBody,
+}
+
 data ProposalsView is Json { proposals: List<Proposal>, was_cut_short: Bool }
 
 fn propose(_: SignedIn<Text>, request: Request, id: EngagementId) -> ProposalsView {
@@ -156,18 +164,28 @@ fn proposals_for(state: State, id: EngagementId, now: Moment) -> ProposalsView {
     }
   }
 
+  claim every first: EngagementId {
+    if succeeds {
+      every proposal in result.proposals {
+        proposal.ahead_of.has(first) == holds_up(state, first, id, now)
+      }
+    }
+  }
+
   found = proposals.propose(state, id, now)
+  ahead_of = booking.Planner(state, now).holding_up(state, id)
   ProposalsView {
-    proposals: found.ways.map(way => Proposal(state, way)),
+    proposals: found.ways.map(way => Proposal(state, way, ahead_of)),
     was_cut_short: found.was_cut_short,
   }
 }
 
-fn Proposal.new(state: State, way: Decision) -> Proposal {
+fn Proposal.new(state: State, way: Decision, ahead_of: [EngagementId]) -> Proposal {
   claim if succeeds { result.foretells(state) }
 
   Proposal {
     effects: way.engagements().map(id => effect_on(state, way, id)),
+    ahead_of,
     decide_by: first_departure(state, way),
     decision: DecisionBody { parties: way.parties, give_up: way.give_up, revision: state.revision },
   }

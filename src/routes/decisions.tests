@@ -378,7 +378,7 @@ test "a proposal goes ahead of a patron who is too late, until their ceremony is
     id = enter(elder, recital("bamako", "14:00", singers: 1)).text_at("id")
     expect_proposed_ahead_of(elder, id, [late.text_at("id")])
 
-    set_clock("12:00")
+    set_clock("12:01")
     expect_proposed_ahead_of(elder, id, [])
   })
 }
