@@ -1,6 +1,8 @@
 import json
 import tasks
 import server/scenarios { Reply, TestClient, day, kill, move_clock, start }
+import ../diaries { today }
+import ../travel { Place }
 import ../scenes {
   enter, give_up, logged_in, invitation, new_relative, record_family, with_server, recital,
   send_mamadou_to_kita, set_clock, record_mamadou_alone,
@@ -341,6 +343,26 @@ test "a proposal that relies on the direct road has to be approved by the first 
     expect reply.status() == if is_in_time { 200 } else { 409 }
     expect is_in_time or reply.text_at("error") == "out_of_date"
   })
+}
+
+test "a proposal can be approved at the very end of the ceremony whose direct road it relies on" {
+  var state = diaries.new_family()
+  state.atlas.places.put("kita", Place { name: "Kita", minutes_from_home: 180 })
+  diaries.add_performer(edit state, "mamadou", ["keita"])
+  for (id, hour, singers) in [("morning", 10, 0), ("evening", 16, 1)] {
+    var ceremony = diaries.naming("keita", singers: singers, hour: hour)
+    ceremony.visit.place = "kita"
+    diary.enter(edit state, id, ceremony, today)
+  }
+
+  booking.book_waiting(edit state, today)
+  ends = today + 12h
+  [offered] = proposals_for(state, "evening", ends).proposals else panic("there's one way")
+  expect offered.decide_by == ends
+  expect proposals_for(state, "evening", ends + 1us).proposals.is_empty()
+  expect apply(edit state, offered.decision, Signature { by: "elder", at: ends + 1us }) fails e
+    and e.code == "out_of_date"
+  apply(edit state, offered.decision, Signature { by: "elder", at: ends })
 }
 
 fn expect_proposed_ahead_of(client: TestClient, id: Str, ahead_of: [Text]) {
