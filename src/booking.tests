@@ -1,10 +1,10 @@
 import json
 import random
 import tasks
-import server/scenarios { Reply, TestClient, day, kill, move_clock, start }
+import server/scenarios { Reply, TestClient, day, kill, move_clock, start, wait }
 import ./scenes {
   enter, give_up, invitation, logged_in, new_relative, record_family, with_server, recital,
-  send_mamadou_to_kita, set_clock, expect_ahead_of,
+  send_mamadou_to_kita, set_clock, expect_ahead_of, record_mamadou_alone,
 }
 
 with scenarios
@@ -293,6 +293,71 @@ test "a host who isn't a patron holds nothing up" {
     elder = record_equal_patrons()
     expect is_short(enter(elder, in_bamako().put("lineages", ["keita"]).put("singers", 2)))
     expect enter(elder, in_bamako().put("lineages", ["traore"])).text_at("status") == "confirmed"
+  })
+}
+
+// The patron's ceremony, in Kita from 10:00 to 12:00, waits for a singer and holds up the other.
+fn enter_patron_then(client: TestClient, take other: json.Writer) -> (Reply, Reply) {
+  set_clock("06:00")
+  patron = enter(client, recital("kita", "10:00", singers: 1).put("patron", "keita"))
+  held = enter(client, other)
+  expect is_short(patron) and is_behind(held, patron)
+  (patron, held)
+}
+
+test "when a patron's ceremony ends unserved, what it held up is booked with no request" {
+  with_server(() => {
+    elder = record_mamadou_alone()
+    (patron, held) = enter_patron_then(elder, recital("bamako", "14:00"))
+    wait(5h + 59m)
+    expect is_behind(reread(elder, held), patron)
+
+    wait(2m)
+    expect reread(elder, held).text_at("lead") == "mamadou"
+    kill()
+    start([])
+    expect status_of(elder, held) == "confirmed" and status_of(elder, patron) == "waiting"
+  })
+}
+
+test "if the server was stopped as that ceremony ended, it tries when it starts" {
+  (started_at, is_in_time) = each(("13:00", true), ("14:30", false))
+  with_server(() => {
+    elder = record_mamadou_alone()
+    (_, held) = enter_patron_then(elder, recital("bamako", "14:00"))
+    set_clock("11:00")
+    kill()
+    set_clock(started_at)
+    start([])
+    wait(1m)
+    shown = reread(elder, held)
+    expect shown.text_at("status") == if is_in_time { "confirmed" } else { "waiting" }
+    expect is_in_time or shown.text_at("obstacle.reason") == "too_late"
+  })
+}
+
+test "a try as time passes puts a proposal out of date only if it books something" {
+  singers = each(0, 1)
+  with_server(() => {
+    elder = record_mamadou_alone()
+    _ = enter_patron_then(elder, recital("bamako", "14:00", singers))
+    evening = enter(elder, recital("bamako", "20:00", singers: 1))
+    decision = proposals_for(elder, evening).json_at("proposals.0.decision")
+    wait(6h + 1m)
+    kill()
+    start([])
+    wait(1m)
+    expect elder.post("/decisions", decision).status() == if singers == 0 { 409 } else { 200 }
+  })
+}
+
+test "a try as time passes books nobody who is on the road home" {
+  with_server(() => {
+    elder = record_mamadou_alone()
+    expect enter(elder, recital("kita", "09:55")).text_at("lead") == "mamadou"
+    (_, held) = enter_patron_then(elder, recital("kangaba", "15:15"))
+    wait(6h + 1m)
+    expect is_short(reread(elder, held))
   })
 }
 
