@@ -439,3 +439,29 @@ test "whatever the family does, an invitation is held up by just those that come
     }
   })
 }
+
+test "as the hours pass, and the server stops and starts, nothing waits without an obstacle" (
+  seed: u64,
+) {
+  with_server(() => {
+    elder = record_mamadou_alone()
+    places = ["bamako", "kangaba", "kita"]
+    var rng = random.new(seed), waiting = List<Reply>()
+    set_clock("00:01")
+    for hour in 0..12 {
+      starts = hour + 1 + rng.below(6)
+      var body = recital(places[rng.below(3)], "{starts.zero_pad(2)}:00", singers: rng.below(2))
+      if rng.below(2) == 0 { body = body.put("patron", "keita") }
+      waiting.push(enter(elder, body))
+
+      is_stopped = rng.below(4) == 0
+      if is_stopped { kill() }
+      set_clock("{(hour + 1).zero_pad(2)}:00")
+      if is_stopped { start([]) }
+      wait(1m)
+
+      waiting = waiting.map(it => reread(elder, it)).filter(it => it.text_at("status") == "waiting")
+      for shown in waiting { expect shown.contains("obstacle") }
+    }
+  })
+}
