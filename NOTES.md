@@ -4,7 +4,7 @@
 Each has the answer that the program gives today.
 - **When is an engagement confirmed?** As soon as a full party can be formed from people who are free. Otherwise the invitation waits.
 - **Which obligations come first?** The elder ranks the patrons, and other hosts come after them all. Between equals, the invitation that was entered first comes first.
-- **Does a patron's invitation still hold others up once it's too late to leave home for it?** Yes, since the elder may still send people who are nearby. Withdraw it to free the others. If it's left until its ceremony is over, they're only tried again at the next change that could free someone. Until then they wait with no `obstacle`, and may miss their time to leave.
+- **Does a patron's invitation still hold others up once it's too late to leave home for it?** Yes, since the elder may still send people who are nearby. Withdraw it to free the others.
 - **Should a proposal's effects list the waiting invitations that it would let in?** They don't. They cover the engagements that its decision names. The people whom it frees may then be booked for other waiting invitations, as after any change.
 - **Can a relative who already has an account become the elder?** Not under that name. The server logs a warning and carries on, so the successor needs a name that has never been used.
 - **Is the learner's place a requirement?** No. Each party has one, and it stays empty if no learner can come.
@@ -24,6 +24,7 @@ Each has the answer that the program gives today.
 10. Someone whom the elder takes from a party after they have set out for it isn't booked by the service, or added to a party by a proposal, unless they can be home before it has to leave.
 11. After a ceremony has ended, neither the service nor an approved proposal gives one of its people a new place in a party that has to leave before they could be home.
 12. No relative's change to a place alters whether a confirmed party has set out.
+13. A booking made as time passes keeps every rule that other bookings keep.
 
 ## Other rules
 **Invitations**
@@ -31,7 +32,7 @@ Each has the answer that the program gives today.
 - An invitation asks for one singer and one musician unless it says otherwise.
 - Any relative may withdraw a waiting invitation. To move a ceremony, withdraw it or have the elder give it up, and enter it again.
 - A ceremony that has begun can't be entered, and one that's over can't be decided on.
-- Waiting invitations are tried again after each change that could help them, in order of precedence. So withdraw one that the family has turned down, or it may yet be confirmed.
+- Waiting invitations are tried again, in order of precedence, after each change that could help them. They're also tried within a minute of the end of a patron's ceremony that was left waiting, or of the server's start if it was stopped then. So withdraw one that the family has turned down, or it may yet be confirmed.
 - A waiting invitation holds nothing up if its host isn't a patron, or if nobody knows one of its lineages. One that is itself held up still holds up others.
 - `behind_patron` names the invitation that comes first, of those that hold this one up. The elder can still book either.
 
@@ -57,7 +58,7 @@ Each has the answer that the program gives today.
 - Whose party a proposal makes smaller, and who gets the people left over, goes by rank and not by who asked first. The lowest rank goes short first, even if that can't make the waiting invitation's party full. The elder is also shown ways in which only that invitation goes short.
 - Only engagements that clash directly are offered up, and a party that has set out is left alone.
 - The search has a limited effort. `was_cut_short` says that it ran out, so that there may be a better way than those shown. That's usual when a family of 20 or more has too few singers or musicians.
-- A proposal can't be approved after any change to the records or the diary, after one of its parties has set out or should have, or after the end of a ceremony whose direct road it relies on.
+- A proposal can't be approved after any change to the records or the diary, after one of its parties has set out or should have, or after the end of a ceremony whose direct road it relies on. A try that books nothing isn't a change.
 
 **Accounts and limits**
 - Every relative sees the whole diary. One who forgets their password is removed and added again by the elder.

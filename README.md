@@ -67,7 +67,7 @@ Bodies are JSON. Every route but `/login` and `/healthz` needs a bearer token.
 
 - You choose the id in a `PUT`, from up to 40 lower-case letters, digits and hyphens. Any other id gets 404. A `PUT` replaces the whole record.
 - The reply to `PUT /places/:id` has `affects`, the confirmed engagements whose party now counts as having set out, or no longer does. They go by start and then by order of entry, and leave out ceremonies that are over. Only the elder may make a change that affects any. A relative gets 403 `changes_departure`, with them in `about`.
-- An engagement is `waiting`, `confirmed`, `withdrawn` or `given_up`. Read on its own, a waiting one has an `obstacle`, whose `reason` is `short_of_people`, `behind_patron` or `too_late`. It has none if what held it up has ended since the last change, and the elder can then book it from its proposals.
+- An engagement is `waiting`, `confirmed`, `withdrawn` or `given_up`. Read on its own, a waiting one has an `obstacle`, whose `reason` is `short_of_people`, `behind_patron` or `too_late`. It may have none for up to a minute after the ceremony that held it up has ended, until the service tries it again.
 - A proposal has its `effects` on each host, a time to `decide_by`, and a `decision` to send to `/decisions` as it is. Its `ahead_of` has the ids of all the waiting invitations that hold its own up, in order of precedence, since approving it may take the people whom they need. The elder can also write one by hand, as in `{"give_up":["ID"]}` or `{"parties":{"ID":{"reciters":{"keita":"mamadou"},"singers":["ami"],"musicians":[],"learner":"sira"}}}`.
 - A refusal has an `error` code and a `message`, and often the ids that it's `about`.
 - Send an `Idempotency-Key` header with an invitation, and a retry won't enter it twice.
@@ -82,7 +82,7 @@ So an invitation may wait although someone who stayed nearby could serve it, and
 
 The proofs trust the library's store and sign-in, and that the clock isn't set back. They begin once a request has been read, and end before its reply is written as JSON.
 
-### Proved of every change that any route can save
+### Proved of every change that's saved, by a route or as time passes
 - A new invitation requires all the lineages that its patron then has.
 - An invitation is never removed, and its details never change.
 - Until its ceremony is over, a confirmed party has a reciter for each of the engagement's lineages, whom the elder's records show as knowing it.
@@ -114,7 +114,7 @@ The third and fourth hold because each party is checked before it's saved, and a
 A server that refused every request, or proposed nothing, would keep the rules above. So tests cover these:
 - Valid requests are accepted, a full party is found whenever enough people are free, and learners take turns.
 - The service by itself confirms only a full party, and a waiting invitation is withdrawn only when a relative asks.
-- An invitation that nothing holds up is booked as soon as a change frees its people. Those go to patrons in order of rank, and then of entry. Ids follow the order of entry.
+- An invitation that nothing holds up is booked as soon as a change frees its people, or within a minute of the end of the ceremony that held it up. A try that books nothing leaves proposals in date. Freed people go to patrons in order of rank, and then of entry. Ids follow the order of entry.
 - Someone who was called back, or whose ceremony has ended, is booked and proposed again once they can be home. That's later if they were called back on a road between two places.
 - People who follow the diary can reach each ceremony from where they are, as plans change. That's tried where every journey is by way of home.
 - The elder can approve every proposal until its `decide_by`, and not afterward. None changes a party that has set out. Unless the search `was_cut_short`, none gives up an engagement that it could keep too, and parties are made smaller in order of rank. The search for a division is compared with trying every arrangement, on small cases.

@@ -361,6 +361,20 @@ test "a try as time passes books nobody who is on the road home" {
   })
 }
 
+test "whatever fails as that ceremony ends, and whoever asks then, the one held up gets its turn" {
+  set_time_limit(5m)
+  with_server(() => {
+    elder = record_mamadou_alone()
+    (_, held) = enter_patron_then(elder, recital("bamako", "14:00"))
+    set_clock("12:00")
+    _ = simulate(() => tasks.all(() => wait(3s), () => enter(elder, recital("bamako", "14:00"))))
+
+    wait(1m)
+    expect status_of(elder, held) == "confirmed"
+    expect elder.get("/engagements?status=confirmed").int_at("engagements.size") == 1
+  })
+}
+
 // What a test remembers of a two-hour ceremony that it entered.
 data Asked { reply: Reply, patron: Text?, hour: Int, status: Text = "waiting" }
 

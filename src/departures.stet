@@ -204,7 +204,7 @@ fn outings(state: State, departure: Moment, ended_before: Moment) -> List<Outing
       }
     }
 
-    Engagement { ceremony: Ceremony { visit, .. }, status: :confirmed(party) } =
+    Engagement { ceremony: Ceremony { visit, .. }, status: :confirmed(party), .. } =
       row.value() else continue
     home = visit.ends + state.atlas.time_from_home(visit.place)
     if home > departure {

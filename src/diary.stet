@@ -85,6 +85,24 @@ pub fn withdraw(edit state: State, id: EngagementId, signature: Signature) {
   }
 }
 
+// Marks the patrons' invitations whose ceremonies have ended while they waited.
+pub fn lapse(edit state: State, now: Moment) {
+  // They go on waiting, and every other engagement is left as it was.
+  claim every id: EngagementId {
+    if (old state).engagements.row(id)?.status is some(:waiting) {
+      state.engagements.row(id)?.status is some(:waiting)
+    } else {
+      identical(state.engagements.row(id), (old state).engagements.row(id))
+    }
+  }
+
+  claim has_same_ceremonies(old state, state)
+
+  for id in state.engagements.all_by(it => it.lapses.index).through(now).keys() {
+    _ = state.engagements.update(id, it => { it.has_lapsed = true })
+  }
+}
+
 pub fn decide(edit state: State, decision: Decision, signature: Signature) {
   // It does just what the elder said, and leaves every other engagement as it was.
   claim every id: EngagementId {

@@ -66,7 +66,9 @@ pub data Signature { by: Text, at: Moment }
 
 pub type Status = waiting | confirmed(Party) | withdrawn(Signature) | given_up(Signature)
 
-pub data Engagement { ceremony: Ceremony, status: Status }
+// A patron's invitation `has_lapsed` once its ceremony has ended unserved, and those that it held
+// up have been tried again. It's still waiting.
+pub data Engagement { ceremony: Ceremony, status: Status, has_lapsed: Bool = false }
 
 pub fn Engagement.party(self) -> Party? {
   if @status is :confirmed(party) { party } else { none }

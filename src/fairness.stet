@@ -11,7 +11,7 @@ pub spec fn holds_up(state: State, id: EngagementId, later: EngagementId, now: M
 }
 
 pub spec fn is_owed_a_party(state: State, id: EngagementId, now: Moment) -> Bool {
-  state.engagements.row(id) is some(Engagement { ceremony, status: :waiting })
+  state.engagements.row(id) is some(Engagement { ceremony, status: :waiting, .. })
     and ceremony.patron is not none
     and ceremony.visit.ends > now
     and every lineage in ceremony.lineages { is_known(state, lineage) }

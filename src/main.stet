@@ -5,15 +5,17 @@ import system
 import server/auth
 import server/config
 import server/http
+import server/jobs
 import server/members
-import server/saved_state
+import server/saved_state { Tx }
 import ./refusals
 import ./routes/accounts
 import ./routes/decisions
 import ./routes/invitations
 import ./routes/places
 import ./routes/registers
-import ./state { database, elder_role }
+import ./state { State, database, elder_role }
+import ./booking
 import ./diary
 import ./approvals
 
@@ -37,6 +39,16 @@ fn add_routes(edit router: http.Router<Text>) {
   })
 
   router.health("/healthz", () => true)
+  router.background(
+    () => jobs.when_due(database, it => it.engagements.times(by => by.lapses), try_again)
+  )
+}
+
+// A patron's invitation holds nothing up once its ceremony is over. One try serves for all that
+// have ended by now.
+fn try_again(edit state: State, edit tx: Tx, _id: Str) {
+  diary.lapse(edit state, tx.now)
+  booking.book_waiting(edit state, tx.now)
 }
 
 fn sign_in(request: http.SignInRequest) -> auth.SignIn<Text> {

@@ -191,7 +191,7 @@ test "a search that runs out of effort says so, and smaller parties are still pr
 // Returns true if a party that has lost a singer, or is new and lacks one, could have one who would
 // only be missed from the music of hosts who come after it.
 fn is_owed_a_singer(before: State, after: State, id: EngagementId) -> Bool {
-  Engagement { ceremony, status: :confirmed(party) } = after.engagement(id) else return false
+  Engagement { ceremony, status: :confirmed(party), .. } = after.engagement(id) else return false
   had = before.engagement(id).party()?.singers.size else ceremony.singers
   if party.singers.size >= min(had, ceremony.singers) { return false }
 

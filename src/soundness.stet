@@ -11,7 +11,7 @@ pub spec fn is_sound(state: State, now: Moment) -> Bool {
 }
 
 pub spec fn is_sound_at(state: State, id: EngagementId, now: Moment) -> Bool {
-  if state.engagements.row(id) is some(Engagement { ceremony, status: :confirmed(party) })
+  if state.engagements.row(id) is some(Engagement { ceremony, status: :confirmed(party), .. })
       and ceremony.visit.ends > now {
     knows_every_lineage(state, ceremony, party) and can_get_there(state, id, ceremony.visit, party)
   } else {

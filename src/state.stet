@@ -17,6 +17,7 @@ pub data EngagementIndexes {
   waiting_ends: store.Index<Moment>,
   confirmed_ends: store.Index<Moment>,
   learner: store.Index<PerformerId>,
+  lapses: store.Due,
 }
 
 pub EngagementIndexes is store.Indexes<EngagementId, Engagement> {
@@ -26,6 +27,11 @@ pub EngagementIndexes is store.Indexes<EngagementId, Engagement> {
     if engagement.status is :waiting { @waiting_ends.add(visit.ends) }
     if engagement.status is :confirmed(_) { @confirmed_ends.add(visit.ends) }
     if engagement.party()?.learner is some(learner) { @learner.add(learner) }
+    if engagement.status is :waiting
+        and engagement.ceremony.patron is not none
+        and not engagement.has_lapsed {
+      @lapses.add(visit.ends)
+    }
   }
 }
 
@@ -159,10 +165,14 @@ pub State is saved_state.Stored {
   keeps_members = true
 
   fn add_to_change(before: State, edit after: State, edit _tx: Tx) {
+    // An invitation's details never change, and its lapsing puts no proposal out of date.
     is_same = after.has_same_records(before)
       and after.atlas.places.all_changes(before.atlas.places, (_, _, _) => false)
       and after.atlas.roads.all_changes(before.atlas.roads, (_, _, _) => false)
-      and after.engagements.all_changes(before.engagements, (_, _, _) => false)
+      and after.engagements.all_changes(
+        before.engagements,
+        (_, was, now) => was?.status == now?.status,
+      )
     if not is_same { after.revision += 1 }
   }
 
