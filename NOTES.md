@@ -2,14 +2,7 @@
 
 ## Open questions about the spec
 Each has the answer that the program gives today.
-- **When is an engagement confirmed?** As soon as a full party can be formed from people who are free. Otherwise the invitation waits.
-- **Which obligations come first?** The elder ranks the patrons, and other hosts come after them all. Between equals, the invitation that was entered first comes first.
-- **Does a patron's invitation still hold others up once it's too late to leave home for it?** Yes, since the elder may still send people who are nearby. Withdraw it to free the others.
-- **Should a proposal's effects list the waiting invitations that it would let in?** They don't. They cover the engagements that its decision names. The people whom it frees may then be booked for other waiting invitations, as after any change.
-- **Can a relative who already has an account become the elder?** Not under that name. The server logs a warning and carries on, so the successor needs a name that has never been used.
-- **Is the learner's place a requirement?** No. Each party has one, and it stays empty if no learner can come.
-- **What if the elder stops recognizing someone on whom a party depends?** The change is refused until the elder has changed that party or given the engagement up.
-- **May a divided party be smaller than the host asked for?** Yes, in singers and musicians, but only by the elder's decision. It never lacks a lineage.
+- **Should a relative be able to change the time to a place while people are on that road?** They can, so long as it doesn't alter whether a confirmed party has set out, and `affects` is then empty. So a longer time gives no warning that a party that has left will be late. A shorter one makes someone whose ceremony there has ended count as home sooner, and they may be booked at once.
 
 ## Rules that must always hold
 1. Every party has someone whom the elder recognizes as knowing each required lineage. A ceremony requires all of its patron's lineages as they stood when it was entered, and any that the invitation adds.
@@ -28,19 +21,25 @@ Each has the answer that the program gives today.
 
 ## Other rules
 **Invitations**
+- An invitation is confirmed as soon as a full party can be formed from people who are free. Otherwise it waits.
+- The elder ranks the patrons, and other hosts come after them all. Between equals, the invitation that was entered first comes first.
 - Every ceremony requires at least one lineage, and whoever recites the first one leads.
 - An invitation asks for one singer and one musician unless it says otherwise.
 - Any relative may withdraw a waiting invitation. To move a ceremony, withdraw it or have the elder give it up, and enter it again.
 - A ceremony that has begun can't be entered, and one that's over can't be decided on.
 - Waiting invitations are tried again, in order of precedence, after each change that could help them. They're also tried within a minute of the end of a patron's ceremony that was left waiting, or of the server's start if it was stopped then. So withdraw one that the family has turned down, or it may yet be confirmed.
 - A waiting invitation holds nothing up if its host isn't a patron, or if nobody knows one of its lineages. One that is itself held up still holds up others.
+- A patron's invitation that's too late to leave home for still holds others up until its ceremony is over, since the elder may send people who are nearby. Withdraw it to free the others.
 - `behind_patron` names the invitation that comes first, of those that hold this one up. The elder can still book either.
 
 **Parties**
 - A reciter may also sing or play, but nobody counts as both a singer and a musician.
 - The service sends few people, and prefers those who know the fewest lineages, so that the rest stay free.
+- Each party has a learner's place, which stays empty if no learner can come.
 - The learner's place goes to someone who is learning one of the ceremony's lineages and has had the fewest turns. The learner is booked like anyone else, and only the elder can take the place away.
+- A party may have fewer singers and musicians than the host asked for, but only by the elder's decision. It never lacks a lineage.
 - The elder may send a party of any size by hand, with anyone as its learner.
+- The elder can't stop recognizing someone on whom a party depends, until that party is changed or the engagement is given up.
 - Someone can't stop being recorded as singing or playing while a party depends on that. To retire a performer, record them with nothing but a name.
 
 **Travel**
@@ -54,15 +53,17 @@ Each has the answer that the program gives today.
 
 **Proposals**
 - Any waiting invitation can have proposals, though only a patron's can offer to give something up.
+- A proposal's effects cover the engagements that its decision names, and don't list the waiting invitations that it lets in. The people whom it frees may be booked for those, as after any change.
 - If the family can divide with no party left shorter, only such divisions are proposed. Otherwise smaller parties come first, and then giving up. There are at most three of each kind, with different leads or different engagements given up.
 - Whose party a proposal makes smaller, and who gets the people left over, goes by rank and not by who asked first. The lowest rank goes short first, even if that can't make the waiting invitation's party full. The elder is also shown ways in which only that invitation goes short.
 - Only engagements that clash directly are offered up, and a party that has set out is left alone.
+- A decision that has a `revision` is held to a proposal's limits on time, even if the elder wrote it by hand.
 - The search has a limited effort. `was_cut_short` says that it ran out, so that there may be a better way than those shown. That's usual when a family of 20 or more has too few singers or musicians.
 - A proposal can't be approved after any change to the records or the diary, after one of its parties has set out or should have, or after the end of a ceremony whose direct road it relies on. A try that books nothing isn't a change.
 
 **Accounts and limits**
 - Every relative sees the whole diary. One who forgets their password is removed and added again by the elder.
-- Starting the server with a new `ELDER_NAME` adds a successor, who can then remove the former elder's account.
+- Starting the server with a new `ELDER_NAME` adds a successor, who can then remove the former elder's account. The successor needs a name that has never been used. With a relative's, the server logs a warning and carries on.
 - Lineages, performers, patrons, places and roads can be changed but not deleted.
 - There may be 200 performers, 5,000 each of lineages, patrons and places, 20,000 roads, and 500 open ceremonies to come. A performer may know 500 lineages and be learning 500.
 - A ceremony lasts at most 14 days, and asks for at most 12 lineages, 20 singers and 20 musicians. A road or the way from home takes at most three days.
