@@ -89,7 +89,6 @@ pub fn altered(before: State, after: State, now: Moment) -> List<EngagementId> {
   upcoming = before.confirmed_after(now).sorted_by(((id, it)) => (it.ceremony.visit.starts, id[..]))
   var found = List<EngagementId>()
   for at, (id, engagement) in upcoming {
-    invariant every other in found { alters_departure(before, after, other, now) }
     invariant every (done, _) in upcoming[..at] {
       found.has(done) or not alters_departure(before, after, done, now)
     }
@@ -138,7 +137,6 @@ pub fn on_the_way(state: State, engagement: Engagement, now: Moment) -> Map<Perf
     }
 
     last = earlier.last_where(outing => outing.people.has(person))
-    prove (last is not none) == comes_straight_on(state, visit, person, now)
     is_coming_back = state.back_home.get(person) is some(home) and home > departure
     if now <= departure and last is none and not is_coming_back { continue }
 

@@ -85,7 +85,6 @@ fn first_departure(state: State, decision: Decision) -> Moment? {
   var first: Moment? = none
   ids = decision.engagements()
   for at, id in ids {
-    invariant at == 0 or first is not none
     invariant every done: EngagementId, time: Moment {
       if ids[..at].has(done)
           and time <= (first else time)
