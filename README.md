@@ -98,7 +98,7 @@ The third and fourth hold because each party is checked before it's saved, and a
 
 ### Proved of entering and booking
 - `POST /engagements` enters the details that it was sent. The lineages are the patron's and those that the invitation adds, with none dropped and none made up, and the first stays first.
-- A change to a place finds just the engagements whose setting out it alters. Their order is only tested.
+- A change to a place finds just the engagements whose setting out it alters. That `affects` and `about` list those, in order, is only tested.
 - An invitation is held behind another only if that one comes before it as described above, and two never hold each other up.
 
 ### Proved of proposals and decisions
@@ -115,7 +115,7 @@ A server that refused every request, or proposed nothing, would keep the rules a
 - Valid requests are accepted, a full party is found whenever enough people are free, and learners take turns.
 - The service by itself confirms only a full party, and a waiting invitation is withdrawn only when a relative asks.
 - An invitation that nothing holds up is booked as soon as a change frees its people, or within a minute of the end of the ceremony that held it up. A try that books nothing leaves proposals in date. Freed people go to patrons in order of rank, and then of entry. Ids follow the order of entry.
-- Someone who was called back, or whose ceremony has ended, is booked and proposed again once they can be home. That's later if they were called back on a road between two places.
+- Someone who was called back, or whose ceremony has ended, is booked and proposed again for a party that leaves once they can be home. That's later if they were called back on a road between two places.
 - People who follow the diary can reach each ceremony from where they are, as plans change. That's tried where every journey is by way of home.
 - The elder can approve every proposal until its `decide_by`, and not afterward. None changes a party that has set out. Unless the search `was_cut_short`, none gives up an engagement that it could keep too, and parties are made smaller in order of rank. The search for a division is compared with trying every arrangement, on small cases.
 - Singers and musicians are recorded as singing and playing, and nobody has two of those places. That's checked at run time for every party.
