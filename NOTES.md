@@ -2,7 +2,7 @@
 
 ## Open questions about the spec
 Each has the answer that the program gives today.
-- **Should a relative be able to change the time to a place while people are on that road?** They can, so long as it doesn't alter whether a confirmed party has set out, and `affects` is then empty. So a longer time gives no warning that a party that has left will be late. A shorter one makes someone whose ceremony there has ended count as home sooner, and they may be booked at once.
+- **Does a singer or musician beyond what the host asked for need cover?** The first proposal replaces them if free people can take over every missing person's duties. Otherwise the party doesn't count as smaller without them, so no other host loses anyone for their sake.
 
 ## Rules that must always hold
 1. Every party has someone whom the elder recognizes as knowing each required lineage. A ceremony requires all of its patron's lineages as they stood when it was entered, and any that the invitation adds.
@@ -11,13 +11,16 @@ Each has the answer that the program gives today.
 4. Nobody is expected at two ceremonies without the time to travel between them.
 5. A proposal only gives up an engagement for a patron of higher rank. It never gives up one of equal rank, whichever was entered first.
 6. An invitation that has been entered is never lost, or changed into another.
-7. While a patron's invitation waits for people, the service by itself books no clashing invitation that comes after it, whether by rank or, at equal rank, by being entered later. That includes the same patron's.
+7. While a patron's invitation waits for people, or their confirmed engagement is missing anyone but its learner, the service by itself books no clashing invitation that comes after it, whether by rank or, at equal rank, by being entered later. That includes the same patron's.
 8. Two waiting invitations never hold each other up.
 9. A proposal's effects are just what its decision does.
 10. Someone whom the elder takes from a party after they have set out for it isn't booked by the service, or added to a party by a proposal, unless they can be home before it has to leave.
 11. After a ceremony has ended, neither the service nor an approved proposal gives one of its people a new place in a party that has to leave before they could be home.
 12. No relative's change to a place alters whether a confirmed party has set out.
 13. A booking made as time passes keeps every rule that other bookings keep.
+14. Nobody is given a place or a duty at a ceremony for which they're absent. A duty is a lineage to recite, singing or playing. They may be left with what they already have.
+15. Recording, changing or removing an absence never changes or gives up a confirmed party.
+16. An approved cover proposal leaves nobody missing from that party.
 
 ## Other rules
 **Invitations**
@@ -27,10 +30,11 @@ Each has the answer that the program gives today.
 - An invitation asks for one singer and one musician unless it says otherwise.
 - Any relative may withdraw a waiting invitation. To move a ceremony, withdraw it or have the elder give it up, and enter it again.
 - A ceremony that has begun can't be entered, and one that's over can't be decided on.
-- Waiting invitations are tried again, in order of precedence, after each change that could help them. They're also tried within a minute of the end of a patron's ceremony that was left waiting, or of the server's start if it was stopped then. So withdraw one that the family has turned down, or it may yet be confirmed.
-- A waiting invitation holds nothing up if its host isn't a patron, or if nobody knows one of its lineages. One that is itself held up still holds up others.
+- Waiting invitations are tried again, in order of precedence, after each change that could help them. They're also tried within a minute of the end of a patron's ceremony that was left waiting or missing someone, or of the server's start if it was stopped then. So withdraw one that the family has turned down, or it may yet be confirmed.
+- A waiting invitation holds nothing up if its host isn't a patron, or if nobody knows one of its lineages. One that is itself held up still holds up others, and so does one whose only reciter is absent.
+- A patron's confirmed engagement that's missing anyone but its learner holds others up just as it would if it were waiting, even once its party has set out.
 - A patron's invitation that's too late to leave home for still holds others up until its ceremony is over, since the elder may send people who are nearby. Withdraw it to free the others.
-- `behind_patron` names the invitation that comes first, of those that hold this one up. The elder can still book either.
+- `behind_patron` names the engagement that comes first, of those that hold this one up. The elder can still book either.
 
 **Parties**
 - A reciter may also sing or play, but nobody counts as both a singer and a musician.
@@ -42,10 +46,17 @@ Each has the answer that the program gives today.
 - The elder can't stop recognizing someone on whom a party depends, until that party is changed or the engagement is given up.
 - Someone can't stop being recorded as singing or playing while a party depends on that. To retire a performer, record them with nothing but a name.
 
+**Absences**
+- Someone is absent for a ceremony if an absence overlaps the time from leaving home for it until being home again, by the current travel times. Merely touching is no overlap. So a change to a place can leave someone missing, and isn't refused for that.
+- An absence may start in the past, and may overlap others. It's never refused because of a party.
+- Someone who is missing stays in the party until the elder takes them out. Every other rule treats them as going, including a learner's turns, except that a learner's attendance leaves that ceremony out.
+- An absent performer can't be moved to the learner's place, nor an absent learner given a duty.
+
 **Travel**
 - Travel takes no time within a place, the recorded time on a road in either direction, and otherwise the time by way of home.
 - A change to a place or a road is refused if it would leave a confirmed party too little time between two ceremonies. That binds the elder too, and comes before `changes_departure`.
 - A change to a place can affect a party that is bound elsewhere, if one of its people is coming on from there. An affected engagement stays confirmed.
+- A relative may change the time to a place while people are on that road, so long as it doesn't alter whether a confirmed party has set out, and `affects` is then empty. So a longer time gives no warning that a party that has left will be late. A shorter one makes someone whose ceremony there has ended count as home sooner, and they may be booked at once.
 - The service only books a party that could still leave home in time. The elder, who may know that people are already nearby, isn't held to that in a decision written by hand.
 - A ceremony's last moment is still in time for the direct road from it. People keep the places that they were given by then.
 - A party sets out when it has to leave home, or sooner if one of its people can't be home by then. Someone who can't get home between two ceremonies sets out for the second when the first ends. Someone who was called back too late for a party that they're still in has set out for it already.
@@ -59,11 +70,17 @@ Each has the answer that the program gives today.
 - Only engagements that clash directly are offered up, and a party that has set out is left alone.
 - A decision that has a `revision` is held to a proposal's limits on time, even if the elder wrote it by hand.
 - The search has a limited effort. `was_cut_short` says that it ran out, so that there may be a better way than those shown. That's usual when a family of 20 or more has too few singers or musicians.
-- A proposal can't be approved after any change to the records or the diary, after one of its parties has set out or should have, or after the end of a ceremony whose direct road it relies on. A try that books nothing isn't a change.
+- A proposal can't be approved after any change to the records, the absences or the diary, after one of its parties has set out or should have, or after the end of a ceremony whose direct road it relies on. A try that books nothing isn't a change.
+
+**Cover**
+- A confirmed engagement with someone missing has proposals until its party sets out, and is then left to the elder's hand. Each takes out everyone who's missing.
+- If free people can take over their duties, the first proposal does only that, and fills the learner's place if it's empty and a learner can come. People who are already in the party don't count as free.
+- Otherwise cover follows the rules for a waiting invitation from that host. The party counts as smaller only against the singers and musicians that it has now, and a missing learner needs no replacement.
+- A lead who isn't missing is never replaced just to give the elder a choice of leads.
 
 **Accounts and limits**
 - Every relative sees the whole diary. One who forgets their password is removed and added again by the elder.
 - Starting the server with a new `ELDER_NAME` adds a successor, who can then remove the former elder's account. The successor needs a name that has never been used. With a relative's, the server logs a warning and carries on.
 - Lineages, performers, patrons, places and roads can be changed but not deleted.
-- There may be 200 performers, 5,000 each of lineages, patrons and places, 20,000 roads, and 500 open ceremonies to come. A performer may know 500 lineages and be learning 500.
-- A ceremony lasts at most 14 days, and asks for at most 12 lineages, 20 singers and 20 musicians. A road or the way from home takes at most three days.
+- There may be 200 performers, 5,000 each of lineages, patrons, places and absences, 20,000 roads, and 500 open ceremonies to come. A performer may know 500 lineages and be learning 500.
+- A ceremony lasts at most 14 days, and asks for at most 12 lineages, 20 singers and 20 musicians. A road or the way from home takes at most three days. An absence lasts at most 366 days, and its note has at most 120 characters.
