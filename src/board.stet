@@ -1,5 +1,5 @@
 // Lays the diary out as a puzzle for the search, and turns its answers back into parties.
-import ./departures { Absences }
+import ./departures { Homecomings }
 import ./engagements { Ceremony, Decision, EngagementId, Party }
 import ./fairness { rank_of }
 import ./forming { Candidate }
@@ -83,7 +83,7 @@ pub fn Board.new(state: State, id: EngagementId, now: Moment) -> Board {
   }
 
   roster = state.roster()
-  absences = Absences(state, now)
+  homecomings = Homecomings(state, now)
   people = roster.keys()
   numbers = Map.of_pairs(List.filled_by(people.size, i => (people[i], i)))
   confirmed = state.confirmed_after(now - travel.longest_journey)
@@ -101,8 +101,8 @@ pub fn Board.new(state: State, id: EngagementId, now: Moment) -> Board {
     }
 
     ceremony = engagement.ceremony
-    has_set_out = absences.has_party_set_out(state, engagement, now)
-    away = absences.away_at(state.atlas.departure(ceremony.visit))
+    has_set_out = homecomings.has_party_set_out(state, engagement, now)
+    away = homecomings.away_at(state.atlas.departure(ceremony.visit))
     candidates = if has_set_out { [] } else { forming.candidates(roster, ceremony, away) }
     stop = Stop {
       id: stop_id,

@@ -1,6 +1,6 @@
 // Books the invitations that can be served without troubling the elder.
 import ./authority { has_same_ceremonies, needs_no_decision }
-import ./departures { Absences }
+import ./departures { Homecomings }
 import ./diary
 import ./engagements { Ceremony, Engagement, EngagementId, Party, Shortage }
 import ./fairness { holds_up, is_known, is_owed_a_party, rank_of }
@@ -62,7 +62,7 @@ pub fn book_waiting(edit state: State, now: Moment) {
 // that could take the people whom the elder needs in order to divide the family.
 data Hold { id: EngagementId, precedence: Int, visit: Visit }
 
-pub type Planner { now: Moment, roster: Roster, absences: Absences, holds: List<Hold> }
+pub type Planner { now: Moment, roster: Roster, homecomings: Homecomings, holds: List<Hold> }
 
 // There's a hold for each invitation that is owed a party, and for no other.
 spec fn Planner.is_current(self, state: State) -> Bool {
@@ -76,7 +76,7 @@ spec fn Planner.is_current(self, state: State) -> Bool {
     if is_owed_a_party(state, id, @now) { @holds.any(hold => hold.id == id) }
   }
 
-  are_all_owed and misses_none and @absences.are_current(state, @now)
+  are_all_owed and misses_none and @homecomings.are_current(state, @now)
 }
 
 pub fn Planner.new(state: State, now: Moment) -> Planner {
@@ -92,7 +92,7 @@ pub fn Planner.new(state: State, now: Moment) -> Planner {
     Hold { id, precedence: state.precedence(ceremony), visit: ceremony.visit }
   })
 
-  Planner { now, roster, absences: Absences(state, now), holds }
+  Planner { now, roster, homecomings: Homecomings(state, now), holds }
 }
 
 fn known_lineages(roster: Roster) -> Set<LineageId> {
@@ -153,7 +153,7 @@ fn Planner.busy_during(self, state: State, visit: Visit) -> Set<PerformerId> {
     }
   }
 
-  var busy = @absences.away_at(state.atlas.departure(visit))
+  var busy = @homecomings.away_at(state.atlas.departure(visit))
   for (_, other) in state.confirmed_near(visit) {
     :confirmed(party) = other.status else continue
     if state.atlas.clash(visit, other.ceremony.visit) { busy.add_all(party.people()) }

@@ -11,13 +11,13 @@ import ./travel { Visit }
 
 // When each person can be home, if they were called back or were at a ceremony that has ended.
 // Nobody gets a new place in a party that leaves before then, wherever they may really be.
-pub type Absences { home_at: Map<PerformerId, Moment> }
+pub type Homecomings { home_at: Map<PerformerId, Moment> }
 
 spec fn is_out(home_at: Map<PerformerId, Moment>, person: PerformerId, time: Moment) -> Bool {
   home_at.get(person) is some(home) and home > time
 }
 
-pub spec fn Absences.are_current(self, state: State, now: Moment) -> Bool {
+pub spec fn Homecomings.are_current(self, state: State, now: Moment) -> Bool {
   every person: PerformerId, departure: Moment {
     if departure >= now {
       is_out(@home_at, person, departure)
@@ -30,7 +30,7 @@ pub spec fn Absences.are_current(self, state: State, now: Moment) -> Bool {
   }
 }
 
-pub fn Absences.new(state: State, now: Moment) -> Absences {
+pub fn Homecomings.new(state: State, now: Moment) -> Homecomings {
   claim result.are_current(state, now)
 
   var home_at = state.back_home.all().to_map()
@@ -45,7 +45,7 @@ pub fn Absences.new(state: State, now: Moment) -> Absences {
     keep_out(edit home_at, outing)
   }
 
-  Absences { home_at }
+  Homecomings { home_at }
 }
 
 fn keep_out(edit home_at: Map<PerformerId, Moment>, outing: Outing) {
@@ -66,13 +66,18 @@ fn keep_out(edit home_at: Map<PerformerId, Moment>, outing: Outing) {
 }
 
 // Who can't be home by the time that a party has to leave.
-pub fn Absences.away_at(self, departure: Moment) -> Set<PerformerId> {
+pub fn Homecomings.away_at(self, departure: Moment) -> Set<PerformerId> {
   claim every person: PerformerId { result.has(person) == is_out(@home_at, person, departure) }
 
   Set.of(@home_at.filter_map((person, home) => if home > departure { some(person) } else { none }))
 }
 
-pub fn Absences.has_party_set_out(self, state: State, engagement: Engagement, now: Moment) -> Bool {
+pub fn Homecomings.has_party_set_out(
+  self,
+  state: State,
+  engagement: Engagement,
+  now: Moment,
+) -> Bool {
   claim if @are_current(state, now) { result == is_under_way(state, engagement, now) }
 
   departure = state.atlas.departure(engagement.ceremony.visit)
@@ -85,7 +90,7 @@ pub fn Absences.has_party_set_out(self, state: State, engagement: Engagement, no
 pub fn altered(before: State, after: State, now: Moment) -> List<EngagementId> {
   claim every id: EngagementId { result.has(id) == alters_departure(before, after, id, now) }
 
-  (were_away, are_away) = (Absences(before, now), Absences(after, now))
+  (were_away, are_away) = (Homecomings(before, now), Homecomings(after, now))
   upcoming = before.confirmed_after(now).sorted_by(((id, it)) => (it.ceremony.visit.starts, id[..]))
   var found = List<EngagementId>()
   for at, (id, engagement) in upcoming {
