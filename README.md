@@ -56,7 +56,9 @@ Bodies are JSON. Every route but `/login` and `/healthz` needs a bearer token.
 | `PUT /patrons/:id` | the elder | `name`, `rank` (1 comes first), `lineages` |
 | `PUT /places/:id` | a relative | `name`, `minutes_from_home` |
 | `PUT /roads/:from/:to` | a relative | `minutes` |
-| `GET /lineages`, `/performers`, `/patrons`, `/places`, `/roads` | a relative | |
+| `PUT /absences/:id` | a relative | `performer`, `starts`, `ends`, `note`? |
+| `DELETE /absences/:id` | a relative | |
+| `GET /lineages`, `/performers`, `/patrons`, `/places`, `/roads`, `/absences` | a relative | |
 | `GET /performers/:id/attendance` | a relative | |
 | `POST /engagements` | a relative | `occasion` (`wedding`, `naming` or `other`), `host`, `patron`?, `place`, `starts`, `ends`, `lineages`?, `singers`?, `musicians`? |
 | `GET /engagements` | a relative | `from`? (a date), `status`?, `performer`?, `cursor`? (the last page's `next`) |

@@ -1,6 +1,8 @@
 // Every change to the family's records and engagements. These may edit before they fail, so call
 // them inside a change to the store, which then saves nothing.
+import error
 import ./authority { has_same_ceremonies, is_carried_out }
+import ./availability { Absence, AbsenceId }
 import ./checks
 import ./departures
 import ./engagements { Ceremony, Decision, Engagement, EngagementId, Party, Signature, Status }
@@ -63,6 +65,17 @@ pub fn record_road(edit state: State, from: PlaceId, to: PlaceId, minutes: Minut
   if from == to { fail refusal(:same_place, [from]) }
   state.atlas.roads.put(travel.road_key(from, to), minutes)
   checks.check_upcoming(state, now)
+}
+
+pub fn record_absence(edit state: State, id: AbsenceId, absence: Absence) {
+  person = absence.performer
+  if not state.performers.has(person) { fail refusal(:unknown_performer, [person]) }
+  state.absences.put(id, absence)
+}
+
+pub fn remove_absence(edit state: State, id: AbsenceId) {
+  if not state.absences.has(id) { fail error.not_found() }
+  state.absences.remove(id)
 }
 
 pub fn enter(edit state: State, id: EngagementId, ceremony: Ceremony, now: Moment) {

@@ -9,6 +9,7 @@ import server/jobs
 import server/members
 import server/saved_state { Tx }
 import ./refusals
+import ./routes/absences
 import ./routes/accounts
 import ./routes/decisions
 import ./routes/invitations
@@ -34,6 +35,7 @@ fn add_routes(edit router: http.Router<Text>) {
   router.with(http.Options { cpu: 2s, max_body: 2_000_000 }, group => {
     registers.add_routes(edit group)
     places.add_routes(edit group)
+    absences.add_routes(edit group)
     invitations.add_routes(edit group)
     decisions.add_routes(edit group)
   })

@@ -3,7 +3,7 @@ import tasks
 import server/access_test { Customer }
 import server/request_search
 import server/scenarios { Reply, TestClient, anonymous, kill, start }
-import ./scenes { enter, invitation, logged_in, new_relative, record_family, with_server }
+import ./scenes { absence, enter, invitation, logged_in, new_relative, record_family, with_server }
 
 test "a lineage outlasts a crash, and strangers can't see or change it" with scenarios {
   with_server(() => {
@@ -54,6 +54,8 @@ fn set_up_family(name: Str) -> Customer {
   offered = relative.get("/engagements/{patron}/proposals")
   expect elder.post("/decisions", offered.json_at("proposals.0.decision")).status() == 200
   _ = enter(relative, invitation("bamako", date, 12, 16).put("lineages", ["traore"]))
+  for id in ["fever", "journey"] { _ = relative.put("/absences/{id}", absence("ami").finish()) }
+  _ = relative.delete("/absences/journey")
 
   Customer {
     people: [relative],

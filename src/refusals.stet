@@ -10,6 +10,7 @@ pub table Reason       | status: u16 | message: Literal {
   unknown_patron       | 400         | "The elder hasn't recorded this patron."
   bad_lineage_count    | 400         | "A ceremony needs 1 to 12 lineages, counting the patron's."
   bad_length           | 400         | "A ceremony ends after it starts, and within 14 days."
+  bad_absence          | 400         | "An absence ends after it starts, and within 366 days."
   has_begun            | 400         | "The ceremony has already begun."
   unknown_engagement   | 404         | "There's no such engagement."
   closed               | 409         | "This engagement was withdrawn or given up."

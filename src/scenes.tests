@@ -98,6 +98,11 @@ pub fn recital(place: Str, starts: Str, singers: Int = 0, hours: Int = 2) -> jso
     .put("musicians", 0)
 }
 
+// Begins the JSON for an absence on the second day.
+pub fn absence(performer: Str, starts: Str = "00:00", ends: Str = "23:59") -> json.Writer {
+  json.object().put("performer", performer).put("starts", at(starts)).put("ends", at(ends))
+}
+
 // As `record_mamadou_alone`, and he's confirmed in Kita from 10:00 to 12:00.
 pub fn send_mamadou_to_kita() -> TestClient {
   elder = record_mamadou_alone()

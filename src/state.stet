@@ -1,6 +1,7 @@
 // The stored data, and the rules that every change to it follows.
 import server/saved_state { Tx }
 import server/store
+import ./availability { Absence, AbsenceId }
 import ./engagements { Ceremony, Engagement, EngagementId }
 import ./journeys { allows_way_back, alters_departure }
 import ./records { Lineage, LineageId, Patron, PatronId, Performer, PerformerId, Roster, last_rank }
@@ -46,6 +47,7 @@ pub type State {
   pub patrons: store.Table<PatronId, Patron> = store.Table(max_rows: 5_000),
   pub atlas: Atlas = Atlas {},
   pub engagements: Engagements = store.Table(),
+  pub absences: store.Table<AbsenceId, Absence> = store.Table(max_rows: 5_000),
   pub back_home: Returns = store.Table(),
   pub approvals: Approvals = Approvals(),
 
@@ -169,6 +171,7 @@ pub State is saved_state.Stored {
     is_same = after.has_same_records(before)
       and after.atlas.places.all_changes(before.atlas.places, (_, _, _) => false)
       and after.atlas.roads.all_changes(before.atlas.roads, (_, _, _) => false)
+      and after.absences.all_changes(before.absences, (_, _, _) => false)
       and after.engagements.all_changes(
         before.engagements,
         (_, was, now) => was?.status == now?.status,
@@ -184,6 +187,7 @@ pub State is saved_state.Stored {
       patrons: _,
       atlas: _,
       engagements,
+      absences: _,
       back_home,
       approvals: _,
       revision: _,
