@@ -1,13 +1,14 @@
 // What may happen with and without the elder's word, as NOTES.md has it. Only proofs use this, and
 // it calls none of the code that it judges.
+import ./duties { are_all_present }
 import ./engagements { Decision, EngagementId }
 import ./fairness { holds_up }
 import ./journeys { can_leave_home }
 import ./records { PerformerId }
 import ./state { State }
 
-// An invitation may be entered, withdrawn, or confirmed in its turn with people who can leave home
-// in time. Once it's no longer waiting, it stays as it is.
+// An invitation may be entered, withdrawn, or confirmed in its turn with people who aren't absent
+// and can leave home in time. Once it's no longer waiting, it stays as it is.
 pub spec fn needs_no_decision(before: State, after: State, id: EngagementId, now: Moment) -> Bool {
   was = before.engagements.row(id)
   if was?.status is not (none | some(:waiting)) { return identical(after.engagements.row(id), was) }
@@ -17,6 +18,7 @@ pub spec fn needs_no_decision(before: State, after: State, id: EngagementId, now
     :waiting | :withdrawn(_) => true
     :given_up(_) => false
     :confirmed(party) => can_leave_home(after, engagement.ceremony.visit, party, now)
+      and are_all_present(after, engagement.ceremony.visit, party)
       and every first: EngagementId { not holds_up(after, first, id, now) }
   }
 }

@@ -1,4 +1,5 @@
 // Lays the diary out as a puzzle for the search, and turns its answers back into parties.
+import ./availability { Absences }
 import ./departures { Homecomings }
 import ./engagements { Ceremony, Decision, EngagementId, Party }
 import ./fairness { rank_of }
@@ -83,6 +84,7 @@ pub fn Board.new(state: State, id: EngagementId, now: Moment) -> Board {
   }
 
   roster = state.roster()
+  absences = Absences(state)
   homecomings = Homecomings(state, now)
   people = roster.keys()
   numbers = Map.of_pairs(List.filled_by(people.size, i => (people[i], i)))
@@ -102,7 +104,8 @@ pub fn Board.new(state: State, id: EngagementId, now: Moment) -> Board {
 
     ceremony = engagement.ceremony
     has_set_out = homecomings.has_party_set_out(state, engagement, now)
-    away = homecomings.away_at(state.atlas.departure(ceremony.visit))
+    absent = absences.absent_for(state, ceremony.visit)
+    away = homecomings.away_at(state.atlas.departure(ceremony.visit)).union(absent)
     candidates = if has_set_out { [] } else { forming.candidates(roster, ceremony, away) }
     stop = Stop {
       id: stop_id,

@@ -1,7 +1,9 @@
 // Books the invitations that can be served without troubling the elder.
 import ./authority { has_same_ceremonies, needs_no_decision }
+import ./availability { Absences }
 import ./departures { Homecomings }
 import ./diary
+import ./duties { are_all_present, is_absent }
 import ./engagements { Ceremony, Engagement, EngagementId, Party, Shortage }
 import ./fairness { holds_up, is_known, is_owed_a_party, rank_of }
 import ./forming { Candidate }
@@ -62,7 +64,13 @@ pub fn book_waiting(edit state: State, now: Moment) {
 // that could take the people whom the elder needs in order to divide the family.
 data Hold { id: EngagementId, precedence: Int, visit: Visit }
 
-pub type Planner { now: Moment, roster: Roster, homecomings: Homecomings, holds: List<Hold> }
+pub type Planner {
+  now: Moment,
+  roster: Roster,
+  absences: Absences,
+  homecomings: Homecomings,
+  holds: List<Hold>,
+}
 
 // There's a hold for each invitation that is owed a party, and for no other.
 spec fn Planner.is_current(self, state: State) -> Bool {
@@ -76,7 +84,10 @@ spec fn Planner.is_current(self, state: State) -> Bool {
     if is_owed_a_party(state, id, @now) { @holds.any(hold => hold.id == id) }
   }
 
-  are_all_owed and misses_none and @homecomings.are_current(state, @now)
+  are_all_owed
+    and misses_none
+    and @absences.are_current(state)
+    and @homecomings.are_current(state, @now)
 }
 
 pub fn Planner.new(state: State, now: Moment) -> Planner {
@@ -92,7 +103,7 @@ pub fn Planner.new(state: State, now: Moment) -> Planner {
     Hold { id, precedence: state.precedence(ceremony), visit: ceremony.visit }
   })
 
-  Planner { now, roster, homecomings: Homecomings(state, now), holds }
+  Planner { now, roster, absences: Absences(state), homecomings: Homecomings(state, now), holds }
 }
 
 fn known_lineages(roster: Roster) -> Set<LineageId> {
@@ -119,6 +130,7 @@ pub fn Planner.prospect(self, state: State, id: EngagementId) -> Prospect {
   claim if succeeds and @is_current(state) and result is :ready(party) {
     state.engagements.row(id) is some(row)
       and can_leave_home(state, row.ceremony.visit, party, @now)
+      and are_all_present(state, row.ceremony.visit, party)
   }
 
   ceremony = state.engagement(id).ceremony
@@ -153,7 +165,12 @@ fn Planner.busy_during(self, state: State, visit: Visit) -> Set<PerformerId> {
     }
   }
 
+  claim every person: PerformerId {
+    if @is_current(state) and is_absent(state, visit, person) { result.has(person) }
+  }
+
   var busy = @homecomings.away_at(state.atlas.departure(visit))
+  busy.add_all(@absences.absent_for(state, visit))
   for (_, other) in state.confirmed_near(visit) {
     :confirmed(party) = other.status else continue
     if state.atlas.clash(visit, other.ceremony.visit) { busy.add_all(party.people()) }

@@ -1,4 +1,6 @@
 // What a party has to satisfy, whoever formed it.
+import ./availability { Absences }
+import ./duties { has_nothing_new, spares_the_absent }
 import ./engagements { Ceremony, EngagementId, Party }
 import ./records { LineageId, PerformerId }
 import ./refusals { refusal }
@@ -78,6 +80,34 @@ fn check_travel(state: State, id: EngagementId, visit: Visit, party: Party) {
       if people.has(person) { fail refusal(:double_booked, [id, other_id, person]) }
     }
   }
+}
+
+// Fails if one of these engagements has given a place or a duty to someone who is absent for it.
+pub fn check_absences(before: State, after: State, ids: [EngagementId]) {
+  claim if succeeds {
+    every id in ids { spares_the_absent(before, after, id) }
+  }
+
+  absences = Absences(after)
+  for id in ids {
+    engagement = after.engagement(id)
+    party = engagement.party() else continue
+    was = before.engagement(id).party() else Party {}
+    for person in absences.absent_for(after, engagement.ceremony.visit) {
+      if gives_more(was, party, person) { fail refusal(:absent, [id, person]) }
+    }
+  }
+}
+
+fn gives_more(was: Party, party: Party, person: PerformerId) -> Bool {
+  claim result == not has_nothing_new(was, party, person)
+
+  party.reciters.any(
+    (lineage, reciter) => reciter == person and was.reciters.get(lineage) != person
+  )
+    or (party.singers.has(person) and not was.singers.has(person))
+    or (party.musicians.has(person) and not was.musicians.has(person))
+    or (party.learner == person and was.learner != person)
 }
 
 // Fails if a change to the records has left a confirmed party unfit. Ceremonies that are over are

@@ -5,6 +5,7 @@ import ./authority { has_same_ceremonies, is_carried_out }
 import ./availability { Absence, AbsenceId }
 import ./checks
 import ./departures
+import ./duties { spares_the_absent }
 import ./engagements { Ceremony, Decision, Engagement, EngagementId, Party, Signature, Status }
 import ./journeys {
   allows_way_back, alters_departure, has_set_out, is_away_until, keeps_away, way_home,
@@ -150,11 +151,17 @@ pub fn decide(edit state: State, decision: Decision, signature: Signature) {
     if succeeds { allows_way_back(old state, state, id, signature.at) }
   }
 
+  claim every id: EngagementId {
+    if succeeds { spares_the_absent(old state, state, id) }
+  }
+
   claim keeps_away((old state).back_home, state.back_home)
   claim if succeeds { has_same_ceremonies(old state, state) }
 
+  before = copy state
   give_up(edit state, decision.give_up, signature)
   send(edit state, decision.parties, signature.at)
+  checks.check_absences(before, state, decision.parties.keys())
   state.approvals.add(decision.engagements())
 }
 

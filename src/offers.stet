@@ -1,5 +1,6 @@
 // What a proposal may offer, in the words of NOTES.md. Only proofs use this, and it calls none of
 // the code that it judges.
+import ./duties { is_absent }
 import ./engagements { Decision, EngagementId, Party }
 import ./fairness { clashes, rank_of }
 import ./journeys { can_join, comes_straight_on, is_in_party, is_under_way }
@@ -8,7 +9,7 @@ import ./soundness { goes }
 import ./state { State }
 
 // It serves the invitation that is `asking`, gives up only what may be given up for that, and moves
-// nobody who can't be home in time.
+// nobody who is absent or can't be home in time.
 pub spec fn is_fair_offer(state: State, asking: EngagementId, way: Decision, now: Moment) -> Bool {
   way.parties.has(asking)
     and (every id in way.give_up { may_give_up(state, asking, id, now) })
@@ -21,10 +22,13 @@ pub spec fn may_all_go(state: State, id: EngagementId, party: Party, now: Moment
   }
 }
 
-// They're in its party already, or they aren't still on the way back when it has to leave.
+// They're in its party already, or else they're neither absent nor still on the way back when it
+// has to leave.
 pub spec fn may_go(state: State, id: EngagementId, person: PerformerId, now: Moment) -> Bool {
   engagement = state.engagements.row(id) else return false
-  is_in_party(engagement, person) or can_join(state, engagement.ceremony.visit, person, now)
+  visit = engagement.ceremony.visit
+  is_in_party(engagement, person)
+    or (can_join(state, visit, person, now) and not is_absent(state, visit, person))
 }
 
 // At this time, it would send nobody whose ceremony has ended too late for them to leave from home.

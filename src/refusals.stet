@@ -28,6 +28,7 @@ pub table Reason       | status: u16 | message: Literal {
   no_reciter           | 400         | "A party needs a reciter for each required lineage."
   not_recognized       | 409         | "A party would have a reciter whom the elder doesn't recognize for that lineage."
   double_booked        | 409         | "Someone would be expected at two ceremonies, without time to travel between them."
+  absent               | 409         | "Someone would be given a place or a duty at a ceremony for which they're absent."
   diary_full           | 409         | "The diary already has 500 ceremonies to come."
 }
 

@@ -2,6 +2,7 @@
 import server/saved_state { Tx }
 import server/store
 import ./availability { Absence, AbsenceId }
+import ./duties { spares_the_absent }
 import ./engagements { Ceremony, Engagement, EngagementId }
 import ./journeys { allows_way_back, alters_departure }
 import ./records { Lineage, LineageId, Patron, PatronId, Performer, PerformerId, Roster, last_rank }
@@ -249,6 +250,7 @@ pub State is saved_state.Stored {
           or (is_elder and after.approvals.count(id) > before.approvals.count(id))
       }
 
+      proved require every id: EngagementId { spares_the_absent(before, after, id) }
       proved require every id: PerformerId { learns_only_by_recognition(before, after, id) }
       proved require every id: EngagementId { allows_way_back(before, after, id, tx.now) }
       proved require every id: EngagementId {

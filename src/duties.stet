@@ -1,0 +1,50 @@
+// Who is absent, and what they may be given, in the words of NOTES.md. Only proofs use this, and it
+// calls none of the code that it judges.
+import ./availability { AbsenceId }
+import ./engagements { EngagementId, Party }
+import ./journeys { way_home }
+import ./records { LineageId, PerformerId }
+import ./soundness { goes }
+import ./state { State }
+import ./travel { Visit }
+
+// An absence of theirs overlaps the time from leaving home for it until being home again.
+pub spec fn is_absent(state: State, visit: Visit, person: PerformerId) -> Bool {
+  any id: AbsenceId {
+    state.absences.row(id) is some(absence)
+      and absence.performer == person
+      and absence.starts < visit.ends + way_home(state.atlas, visit)
+      and absence.ends > visit.starts - way_home(state.atlas, visit)
+  }
+}
+
+pub spec fn are_all_present(state: State, visit: Visit, party: Party) -> Bool {
+  every person: PerformerId {
+    if goes(party, person) { not is_absent(state, visit, person) }
+  }
+}
+
+// They have no place or duty in `party` that they didn't have in `was`.
+pub spec fn has_nothing_new(was: Party, party: Party, person: PerformerId) -> Bool {
+  (was.learner == person or party.learner != person)
+    and (was.singers.has(person) or not party.singers.has(person))
+    and (was.musicians.has(person) or not party.musicians.has(person))
+    and every lineage: LineageId {
+      if party.reciters.get(lineage) == person { was.reciters.get(lineage) == person }
+    }
+}
+
+// Whoever is absent for this engagement afterward has at most what they had in it before.
+pub spec fn spares_the_absent(before: State, after: State, id: EngagementId) -> Bool {
+  engagement = after.engagements.row(id) else return true
+  :confirmed(party) = engagement.status else return true
+  every person: PerformerId {
+    if is_absent(after, engagement.ceremony.visit, person) {
+      if before.engagements.row(id)?.status is some(:confirmed(was)) {
+        has_nothing_new(was, party, person)
+      } else {
+        not goes(party, person)
+      }
+    }
+  }
+}
