@@ -50,6 +50,7 @@ Each has the answer that the program gives today.
 - Someone is absent for a ceremony if an absence overlaps the time from leaving home for it until being home again, by the current travel times. Merely touching is no overlap. So a change to a place can leave someone missing, and isn't refused for that.
 - An absence may start in the past, and may overlap others. It's never refused because of a party.
 - Someone who is missing stays in the party until the elder takes them out. Every other rule treats them as going, including a learner's turns, except that a learner's attendance leaves that ceremony out.
+- `missing=false` filters nothing. A ceremony that is over still shows who was missing.
 - An absent performer can't be moved to the learner's place, nor an absent learner given a duty.
 
 **Travel**

@@ -61,7 +61,7 @@ Bodies are JSON. Every route but `/login` and `/healthz` needs a bearer token.
 | `GET /lineages`, `/performers`, `/patrons`, `/places`, `/roads`, `/absences` | a relative | |
 | `GET /performers/:id/attendance` | a relative | |
 | `POST /engagements` | a relative | `occasion` (`wedding`, `naming` or `other`), `host`, `patron`?, `place`, `starts`, `ends`, `lineages`?, `singers`?, `musicians`? |
-| `GET /engagements` | a relative | `from`? (a date), `status`?, `performer`?, `cursor`? (the last page's `next`) |
+| `GET /engagements` | a relative | `from`? (a date), `status`?, `performer`?, `missing`? (`true`), `cursor`? (the last page's `next`) |
 | `GET /engagements/:id` | a relative | |
 | `POST /engagements/:id/withdraw` | a relative | |
 | `GET /engagements/:id/proposals` | a relative | |
@@ -69,6 +69,8 @@ Bodies are JSON. Every route but `/login` and `/healthz` needs a bearer token.
 
 - You choose the id in a `PUT`, from up to 40 lower-case letters, digits and hyphens. Any other id gets 404. A `PUT` replaces the whole record.
 - The reply to `PUT /places/:id` has `affects`, the confirmed engagements whose party now counts as having set out, or no longer does. They go by start and then by order of entry, and leave out ceremonies that are over. Only the elder may make a change that affects any. A relative gets 403 `changes_departure`, with them in `about`.
+- The reply to `PUT /absences/:id` has the record and `affects`, the confirmed engagements whose party has that person and which the absence overlaps, counting the journeys there and back. They're in the same order, and also leave out ceremonies that are over.
+- A confirmed engagement has `missing`, those of its party who are absent for it, by id. `missing=true` lists only those with someone missing. A decision that gives an absent person a place or a new duty gets 409 `absent`.
 - An engagement is `waiting`, `confirmed`, `withdrawn` or `given_up`. Read on its own, a waiting one has an `obstacle`, whose `reason` is `short_of_people`, `behind_patron` or `too_late`. It may have none for up to a minute after the ceremony that held it up has ended, until the service tries it again.
 - A proposal has its `effects` on each host, a time to `decide_by`, and a `decision` to send to `/decisions` as it is. Its `ahead_of` has the ids of all the waiting invitations that hold its own up, in order of precedence, since approving it may take the people whom they need. The elder can also write one by hand, as in `{"give_up":["ID"]}` or `{"parties":{"ID":{"reciters":{"keita":"mamadou"},"singers":["ami"],"musicians":[],"learner":"sira"}}}`.
 - A refusal has an `error` code and a `message`, and often the ids that it's `about`.

@@ -1,6 +1,7 @@
 // Who is ill or away.
 import json { Json }
-import ./duties { is_absent }
+import ./duties { is_absent, is_missing }
+import ./engagements { Engagement, EngagementId }
 import ./records { Id, PerformerId }
 import ./state { State }
 import ./travel { Visit }
@@ -41,6 +42,31 @@ pub fn Absences.absent_for(self, state: State, visit: Visit) -> Set<PerformerId>
   Set.of(@by_performer.filter_map((person, theirs) => {
     if theirs.any(it => it.overlaps(visit, journey)) { some(person) } else { none }
   }))
+}
+
+// Those of its party who are absent for it, by id.
+pub fn Absences.missing_from(self, state: State, engagement: Engagement) -> List<PerformerId> {
+  claim every person: PerformerId {
+    if @are_current(state) { result.has(person) == is_missing(state, engagement, person) }
+  }
+
+  :confirmed(party) = engagement.status else return []
+  absent = @absent_for(state, engagement.ceremony.visit)
+  if absent.is_empty() { return [] }
+  party.people().intersection(absent).keys().sorted()
+}
+
+// The confirmed engagements that it keeps its performer from, by their start and then in order of
+// entry. Ceremonies that are over don't count.
+pub fn Absence.affects(self, state: State, now: Moment) -> List<EngagementId> {
+  state.confirmed_after(now)
+    .filter(((_, engagement)) => {
+      visit = engagement.ceremony.visit
+      @overlaps(visit, state.atlas.time_from_home(visit.place))
+        and engagement.party()?.people().has(@performer) == true
+    })
+    .sorted_by(((id, engagement)) => (engagement.ceremony.visit.starts, id[..]))
+    .map(((id, _)) => id)
 }
 
 // The journey there and the journey back count too.

@@ -1,7 +1,8 @@
 // The ticket's cases on absences, and the edges of its rules.
 import json
-import server/scenarios { Reply, TestClient }
-import ./scenes { absence, enter, with_server }
+import tasks
+import server/scenarios { kill, start }
+import ./scenes { absence, enter, new_relative, set_clock, with_server }
 import ./cases { naming, record, record_absent, record_only, send, wedding, reread, proposals_for }
 
 with scenarios
@@ -109,5 +110,112 @@ test "the elder may leave someone who is absent with what they have, and with no
 
     reply = send(elder, [(id, "\{\"reciters\":\{{reciters}},{others}}")])
     expect if is_allowed { reply.status() == 200 } else { reply.text_at("error") == "absent" }
+  })
+}
+
+test "an absence affects a confirmed party until its people are home again" {
+  with_server(() => {
+    elder = record_only(["mamadou"])
+    id = enter(elder, wedding("kita")).text_at("id")
+    expect elder.put("/absences/b", absence("mamadou", "17:00").finish()).json_at("affects") == "[]"
+    expect reread(elder, id).json_at("missing") == "[]"
+
+    changed = elder.put("/absences/b", absence("mamadou", "16:59").finish())
+    expect changed.json_at("affects") == json.encode([id])
+    expect changed.text_at("performer") == "mamadou"
+    expect reread(elder, id).json_at("missing") == `["mamadou"]`
+  })
+}
+
+test "who is missing goes by the current travel times, and refuses no change to the records" {
+  with_server(() => {
+    elder = record_only(["mamadou"])
+    id = enter(elder, wedding("kita")).text_at("id")
+    expect elder.put("/absences/a", absence("mamadou", "17:00").finish()).status() == 200
+    for (minutes, missing) in [(181, `["mamadou"]`), (180, "[]")] {
+      place = json.object().put("name", "Kita").put("minutes_from_home", minutes)
+      expect elder.put("/places/kita", place.finish()).status() == 200
+      record(elder, "ami")
+      expect reread(elder, id).json_at("missing") == missing
+    }
+  })
+}
+
+test "`affects` has only this absence's parties that aren't over, by start and then entry" {
+  with_server(() => {
+    elder = record_only(["mamadou", "balla"])
+    ids = [("15:00", "16:00"), ("08:00", "09:00"), ("10:00", "14:00"), ("20:00", "21:00")].map(
+      ((starts, ends)) => enter(elder, wedding("bamako", starts, ends)).text_at("id")
+    )
+    expect enter(elder, naming()).text_at("lead") == "balla"
+    expect enter(elder, wedding()).text_at("status") == "waiting"
+    expect elder.put("/absences/evening", absence("mamadou", "19:00").finish()).status() == 200
+
+    set_clock("11:00")
+    reply = elder.put("/absences/day", absence("mamadou", ends: "18:00").finish())
+    expect reply.json_at("affects") == json.encode([ids[2], ids[0]])
+  })
+}
+
+test "a party stays as it is, and shows who is missing wherever it's shown" {
+  with_server(() => {
+    elder = record_only(["mamadou", "ami", "balla"])
+    awa = new_relative(elder, "awa")
+    booked = enter(awa, wedding(singers: 1))
+    id = booked.text_at("id")
+    expect booked.json_at("missing") == "[]"
+    expect enter(awa, naming()).text_at("lead") == "balla"
+    expect not enter(awa, wedding()).contains("missing")
+
+    for person in ["mamadou", "ami"] { _ = record_absent(awa, person) }
+    kill()
+    start([])
+    expect reread(awa, id).json_at("party") == booked.json_at("party")
+    expect reread(awa, id).json_at("missing") == `["ami","mamadou"]`
+    expect awa.get("/engagements?missing=true").json_at("engagements.0.missing")
+      == `["ami","mamadou"]`
+    expect send(elder, [(id, `{"reciters":{"traore":"mamadou"}}`)]).json_at("0.missing")
+      == `["mamadou"]`
+
+    counts = [
+      ("missing=true", 1),
+      ("missing=false", 3),
+      ("missing=true&performer=mamadou&status=confirmed", 1),
+      ("missing=true&performer=balla", 0),
+      ("missing=true&status=waiting", 0),
+      ("missing=true&from=2027-03-03", 0),
+    ]
+
+    for (query, count) in counts {
+      expect awa.get("/engagements?{query}").int_at("engagements.size") == count
+    }
+  })
+}
+
+test "a learner's attendance leaves out a ceremony for which they were absent" {
+  with_server(() => {
+    elder = record_only(["mamadou", "sira"])
+    for body in [wedding(), wedding("bamako", "15:00", "16:00")] {
+      expect enter(elder, body).text_at("party.learner") == "sira"
+    }
+
+    set_clock("17:00")
+    expect elder.get("/performers/sira/attendance").int_at("traore") == 2
+    expect elder.put("/absences/a", absence("sira", ends: "15:00").finish()).status() == 200
+    expect elder.get("/performers/sira/attendance").int_at("traore") == 1
+  })
+}
+
+test "if an absence is recorded as an invitation is entered, one of the two replies shows it" {
+  with_server(() => {
+    elder = record_only(["mamadou"])
+    awa = new_relative(elder, "awa")
+    (entered, saved) = simulate(only: [], () => {
+      tasks.all(() => enter(elder, wedding()), () => record_absent(awa, "mamadou"))
+    })
+
+    is_booked = entered.text_at("status") == "confirmed"
+    expect saved.int_at("affects.size") == if is_booked { 1 } else { 0 }
+    expect not is_booked or entered.json_at("missing") == "[]"
   })
 }

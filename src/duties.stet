@@ -1,8 +1,8 @@
 // Who is absent, and what they may be given, in the words of NOTES.md. Only proofs use this, and it
 // calls none of the code that it judges.
 import ./availability { AbsenceId }
-import ./engagements { EngagementId, Party }
-import ./journeys { way_home }
+import ./engagements { Engagement, EngagementId, Party }
+import ./journeys { is_in_party, way_home }
 import ./records { LineageId, PerformerId }
 import ./soundness { goes }
 import ./state { State }
@@ -16,6 +16,10 @@ pub spec fn is_absent(state: State, visit: Visit, person: PerformerId) -> Bool {
       and absence.starts < visit.ends + way_home(state.atlas, visit)
       and absence.ends > visit.starts - way_home(state.atlas, visit)
   }
+}
+
+pub spec fn is_missing(state: State, engagement: Engagement, person: PerformerId) -> Bool {
+  is_in_party(engagement, person) and is_absent(state, engagement.ceremony.visit, person)
 }
 
 pub spec fn are_all_present(state: State, visit: Visit, party: Party) -> Bool {

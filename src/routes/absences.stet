@@ -1,10 +1,12 @@
 // Who is ill or away. Any relative may record that, and it never changes a confirmed party.
+import format
 import json { Json }
 import server/http { Request, Response, SignedIn }
 import server/verbs { Verbs }
 import ../availability { Absence, AbsenceId, Note, longest_absence }
 import ../booking
 import ../diary
+import ../engagements { EngagementId }
 import ../records { PerformerId }
 import ../refusals { refusal }
 import ../state { database }
@@ -26,12 +28,17 @@ fn Notice.absence(self) -> Absence {
   Absence { performer: @performer, starts: @starts, ends: @ends, note: @note }
 }
 
+data SavedAbsence is Json { absence: format.Flat<Absence>, affects: List<EngagementId> }
+
 fn put(caller: SignedIn<Text>, request: Request, id: AbsenceId, notice: Notice) -> Response {
   database.write(request, caller, (state, tx) => {
     absence = notice.absence()
     diary.record_absence(edit state, id, absence)
     booking.book_waiting(edit state, tx.now)
-    http.json_of(200, absence)
+    http.json_of(200, SavedAbsence {
+      absence: format.Flat(absence),
+      affects: absence.affects(state, tx.now),
+    })
   })
 }
 

@@ -3,6 +3,7 @@ import json { Json }
 import server/http { Request, Response, SignedIn, Staff }
 import server/verbs { Verbs }
 import ../authority { has_same_ceremonies, is_carried_out, needs_no_decision }
+import ../availability { Absences }
 import ../booking
 import ../departures
 import ../diary
@@ -14,7 +15,7 @@ import ../proposals
 import ../records { PatronId, PerformerId }
 import ../refusals { refusal }
 import ../state { database, State }
-import ./views
+import ./views { EngagementView }
 
 pub fn add_routes(edit router: http.Router<Text>) {
   router.read("GET /engagements/:id/proposals", propose)
@@ -43,7 +44,9 @@ fn decide(elder: Staff<Text>, request: Request, body: DecisionBody) -> Response 
 
   database.write(request, elder, (state, tx) => {
     apply(edit state, body, Signature { by: tx.user_id, at: tx.now })
-    http.json_of(200, body.decision().engagements().map(id => views.engagement(state, id, tx.now)))
+    absences = Absences(state)
+    named = body.decision().engagements()
+    http.json_of(200, named.map(id => EngagementView(state, absences, id, state.engagement(id))))
   })
 }
 

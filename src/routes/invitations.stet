@@ -3,6 +3,7 @@ import json { Json }
 import time
 import server/http { Created, Reply, Request, Response, SignedIn }
 import server/verbs { Verbs }
+import ../availability { Absences }
 import ../booking
 import ../diary
 import ../engagements { Ceremony, EngagementId, Occasion, Seats, Signature }
@@ -116,11 +117,13 @@ data Filter is http.Query {
   from: time.Date? = none,
   status: StatusName? = none,
   performer: PerformerId? = none,
+  missing: Bool = false,
   cursor: Text = "",
 }
 
 fn Filter.admits(self, view: EngagementView) -> Bool {
   if @status is some(status) and status != view.status { return false }
+  if @missing and view.missing is none | some([]) { return false }
   person = @performer else return true
   view.party is some(party) and party.people().has(person)
 }
@@ -134,9 +137,10 @@ const page_size = 100
 fn list(_: SignedIn<Text>, request: Request, filter: Filter) -> Listing {
   from = filter.from?.start_of_day() else Clock.now()
   database.read(request, state => {
+    absences = Absences(state)
     rows = state.engagements.all_by(it => it.starts).after(from - travel.longest_visit)
     page = rows.page(filter.cursor, page_size, (id, engagement) => {
-      view = EngagementView(id, engagement)
+      view = EngagementView(state, absences, id, engagement)
       if view.ends > from and filter.admits(view) { some(view) } else { none }
     })
 

@@ -2,6 +2,7 @@
 import error
 import server/http { Request, Response, SignedIn, Staff }
 import server/verbs { Verbs }
+import ../availability { Absences }
 import ../booking
 import ../diary
 import ../records { Lineage, LineageId, Patron, PatronId, Performer, PerformerId }
@@ -45,10 +46,14 @@ fn show_attendance(_: SignedIn<Text>, request: Request, id: PerformerId) -> Map<
   database.read(request, state => {
     if not state.performers.has(id) { fail error.not_found() }
 
+    absences = Absences(state)
     var heard = Map<LineageId, Int>()
     for row in state.engagements.all_with_key(it => it.learner, id) {
       ceremony = row.value().ceremony
-      if ceremony.visit.ends > now { continue }
+      if ceremony.visit.ends > now or absences.absent_for(state, ceremony.visit).has(id) {
+        continue
+      }
+
       for lineage in ceremony.lineages { heard.increment(lineage) }
     }
 

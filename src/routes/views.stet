@@ -1,5 +1,6 @@
 // How an engagement is shown to the family.
 import json { Json }
+import ../availability { Absences }
 import ../booking
 import ../engagements { Engagement, EngagementId, Occasion, Party, Shortage, Signature }
 import ../records { LineageId, PatronId, PerformerId }
@@ -28,13 +29,19 @@ pub data EngagementView {
   musicians: Int,
   lead: PerformerId?,
   party: Party?,
+  missing: List<PerformerId>?,
   closed: Signature?,
   obstacle: Obstacle? = none,
 }
 
 pub EngagementView is Json
 
-pub fn EngagementView.new(id: EngagementId, engagement: Engagement) -> EngagementView {
+pub fn EngagementView.new(
+  state: State,
+  absences: Absences,
+  id: EngagementId,
+  engagement: Engagement,
+) -> EngagementView {
   ceremony = engagement.ceremony
   (status, closed): (StatusName, Signature?) = match engagement.status {
     :waiting => (:waiting, none)
@@ -57,6 +64,7 @@ pub fn EngagementView.new(id: EngagementId, engagement: Engagement) -> Engagemen
     musicians: ceremony.musicians,
     lead: engagement.party()?.lead(ceremony),
     party: engagement.party(),
+    missing: if status is :confirmed { absences.missing_from(state, engagement) } else { none },
     closed,
   }
 }
@@ -64,7 +72,7 @@ pub fn EngagementView.new(id: EngagementId, engagement: Engagement) -> Engagemen
 // This also says why a waiting invitation has no party, which a list leaves out.
 pub fn engagement(state: State, id: EngagementId, now: Moment) -> EngagementView {
   found = state.engagement(id)
-  var view = EngagementView(id, found)
+  var view = EngagementView(state, Absences(state), id, found)
   if found.status is :waiting {
     view.obstacle = match booking.Planner(state, now).prospect(state, id) {
       :ready(_) => none
