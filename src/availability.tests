@@ -1,7 +1,7 @@
 // The ticket's cases on absences, and the edges of its rules.
 import json
 import tasks
-import server/scenarios { kill, start }
+import server/scenarios { TestClient, kill, start }
 import ./scenes { absence, enter, new_relative, set_clock, with_server }
 import ./cases { naming, record, record_absent, record_only, send, wedding, reread, proposals_for }
 
@@ -217,5 +217,121 @@ test "if an absence is recorded as an invitation is entered, one of the two repl
     is_booked = entered.text_at("status") == "confirmed"
     expect saved.int_at("affects.size") == if is_booked { 1 } else { 0 }
     expect not is_booked or entered.json_at("missing") == "[]"
+  })
+}
+
+// Returns the only proposal, as the JSON at that path within it.
+fn only_proposal(client: TestClient, id: Str, path: Str) -> Text {
+  offered = proposals_for(client, id)
+  expect offered.int_at("proposals.size") == 1 and offered.json_at("was_cut_short") == "false"
+  offered.json_at("proposals.0.{path}")
+}
+
+test "a free singer covers for one who is missing, once the elder approves" {
+  with_server(() => {
+    elder = record_only(["mamadou", "ami"])
+    booked = enter(elder, wedding(singers: 1))
+    id = booked.text_at("id")
+    expect proposals_for(elder, id).text_at("error") == "not_waiting"
+    record(elder, "kandia")
+    _ = record_absent(new_relative(elder, "awa"), "ami")
+    kill()
+    start([])
+    expect reread(elder, id).json_at("party") == booked.json_at("party")
+    expect elder.get("/engagements?missing=true").json_at("engagements.0.missing") == `["ami"]`
+
+    offered = proposals_for(elder, id)
+    expect offered.text_at("proposals.0.decision.parties.{id}.reciters.traore") == "mamadou"
+    expect offered.text_at("proposals.0.effects.0.outcome") == "changed"
+    expect offered.json_at("proposals.0.effects.0.joining") == `["kandia"]`
+    expect offered.json_at("proposals.0.effects.0.leaving") == `["ami"]`
+
+    approved = elder.post("/decisions", offered.json_at("proposals.0.decision"))
+    expect approved.json_at("0.missing") == "[]"
+    refused = proposals_for(elder, id)
+    expect refused.status() == 409 and refused.text_at("error") == "not_waiting"
+  })
+}
+
+test "with no stand-in the party goes short, unless the absence is removed first" {
+  with_server(() => {
+    elder = record_only(["mamadou", "ami"])
+    id = enter(elder, wedding(singers: 1)).text_at("id")
+    _ = record_absent(elder, "ami")
+    expect only_proposal(elder, id, "decision.parties.{id}")
+      == `{"reciters":{"traore":"mamadou"},"singers":[],"musicians":[]}`
+    expect only_proposal(elder, id, "effects.0.short.singers") == "1"
+
+    decision = only_proposal(elder, id, "decision")
+    expect elder.delete("/absences/ami").status() == 204
+    expect reread(elder, id).json_at("missing") == "[]"
+    refused = elder.post("/decisions", decision)
+    expect refused.status() == 409 and refused.text_at("error") == "out_of_date"
+  })
+}
+
+test "a patron's cover gives up a stranger's wedding, unless the family can divide" {
+  with_server(() => {
+    elder = record_only(["mamadou", "balla"])
+    patron = enter(elder, naming()).text_at("id")
+    stranger = enter(elder, wedding()).text_at("id")
+    _ = record_absent(elder, "balla")
+    expect only_proposal(elder, patron, "decision.parties.{patron}.reciters.keita") == `"mamadou"`
+    expect only_proposal(elder, patron, "decision.give_up") == json.encode([stranger])
+
+    record(elder, "kandia")
+    expect only_proposal(elder, patron, "decision.parties.{patron}.reciters.keita") == `"mamadou"`
+    expect only_proposal(elder, patron, "decision.parties.{stranger}.reciters.traore") == `"kandia"`
+    expect only_proposal(elder, patron, "decision.give_up") == "[]"
+  })
+}
+
+test "a stranger's cover gives nothing up, and with no way the party stays confirmed" {
+  with_server(() => {
+    elder = record_only(["mamadou", "kandia"])
+    expect enter(elder, naming()).text_at("lead") == "mamadou"
+    id = enter(elder, wedding()).text_at("id")
+    _ = record_absent(elder, "kandia")
+    expect proposals_for(elder, id).json_at("proposals") == "[]"
+    expect reread(elder, id).text_at("lead") == "kandia"
+  })
+}
+
+test "a party that the elder sent short takes nobody's singer to become full" {
+  with_server(() => {
+    elder = record_only(["mamadou", "balla", "ami", "kandia"])
+    stranger = enter(elder, wedding(singers: 1))
+    expect stranger.json_at("party.singers") == `["kandia"]`
+    id = enter(elder, naming(singers: 2)).text_at("id")
+    expect send(elder, [(id, `{"reciters":{"keita":"balla"},"singers":["ami"]}`)]).status() == 200
+    _ = record_absent(elder, "balla")
+    expect only_proposal(elder, id, "decision.parties")
+      == "\{\"{id}\":" + `{"reciters":{"keita":"mamadou"},"singers":["ami"],"musicians":[]}}`
+  })
+}
+
+test "someone who is missing from a far ceremony can swap with someone at a near one" {
+  with_server(() => {
+    elder = record_only(["mamadou", "kandia"])
+    far = enter(elder, wedding("kita")).text_at("id")
+    near = enter(elder, wedding()).text_at("id")
+    expect elder.put("/absences/a", absence("kandia", ends: "09:00").finish()).status() == 200
+    expect elder.post("/decisions", only_proposal(elder, far, "decision")).status() == 200
+    expect [far, near].map(id => reread(elder, id).text_at("lead")) == ["mamadou", "kandia"]
+  })
+}
+
+test "a party has set out, and gets no cover, once one of its people is coming straight on" {
+  with_server(() => {
+    elder = record_only(["mamadou", "ami"])
+    _ = enter(elder, wedding("kita", "10:00", "12:00"))
+    id = enter(elder, wedding("kita", "17:00", "18:00", singers: 1)).text_at("id")
+    _ = record_absent(elder, "ami")
+    expect only_proposal(elder, id, "decide_by") == `"2027-03-02T12:00:00.000Z"`
+
+    set_clock("12:01")
+    refused = proposals_for(elder, id)
+    expect refused.status() == 409 and refused.text_at("error") == "too_late"
+    expect send(elder, [(id, `{"reciters":{"traore":"mamadou"}}`)]).json_at("0.missing") == "[]"
   })
 }

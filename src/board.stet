@@ -12,17 +12,20 @@ import ./soundness { goes }
 import ./state { State }
 import ./travel
 
-// The invitation to be served is the first site, and its lead is the first post.
+// The engagement to be served or covered is the first site, and its lead is the first post.
 pub const newcomer: Site = 0
 pub const lead_post: PostNumber = 0
 
 pub type Job = recite(LineageId) | sing | play | learn
 
-// An engagement, with its present party. One that has set out is left as it is.
+// An engagement, with its present party, less whoever is missing from the newcomer's. One that has
+// set out is left as it is. With fewer than `singers` or `musicians`, it counts as smaller.
 pub data Stop {
   id: EngagementId,
   ceremony: Ceremony,
   party: Party,
+  singers: Int,
+  musicians: Int,
   precedence: Int,
   has_set_out: Bool,
   candidates: List<Candidate>,
@@ -30,6 +33,7 @@ pub data Stop {
 
 // `stops` has an item for each site, `jobs` for each post, and `people` for each person.
 pub type Board {
+  pub readonly asking: EngagementId,
   pub readonly now: Moment,
   pub readonly stops: List<Stop> = [],
   pub readonly jobs: List<Job> = [],
@@ -41,11 +45,12 @@ pub type Board {
 // The stops are as the diary has them, and all but the newcomer are confirmed.
 pub spec fn Board.shows(self, state: State) -> Bool {
   @stops.size > 0
+    and @stops[newcomer].id == @asking
     and @seats_only_those_who_may_go(state)
     and @puzzle.clashes.size == @stops.size
     and @puzzle.clashes[newcomer].size == @stops.size
     and every site, stop in @stops {
-      stop.shows(state, @now)
+      stop.shows(state, @asking, @now)
         and (site == newcomer or state.engagements.row(stop.id)?.status is some(:confirmed(_)))
         and @puzzle.clashes[newcomer][site] == fairness.clashes(state, @stops[newcomer].id, stop.id)
     }
@@ -63,15 +68,15 @@ spec fn Board.seats_only_those_who_may_go(self, state: State) -> Bool {
 spec fn Board.may_go(self, state: State, site: Site, person: Person) -> Bool {
   @stops.get(site) is some(stop)
     and @people.get(person) is some(id)
-    and may_go(state, stop.id, id, @now)
+    and may_go(state, @asking, stop.id, id, @now)
 }
 
-spec fn Stop.shows(self, state: State, now: Moment) -> Bool {
+spec fn Stop.shows(self, state: State, asking: EngagementId, now: Moment) -> Bool {
   state.engagements.row(@id) is some(engagement)
     and @precedence == (rank_of(state, @id) else last_rank + 1)
     and @has_set_out == is_under_way(state, engagement, now)
-    and may_all_go(state, @id, @party, now)
-    and every candidate in @candidates { may_go(state, @id, candidate.id, now) }
+    and may_all_go(state, asking, @id, @party, now)
+    and every candidate in @candidates { may_go(state, asking, @id, candidate.id, now) }
 }
 
 spec fn is_numbering(numbers: Map<PerformerId, Person>, people: [PerformerId]) -> Bool {
@@ -80,7 +85,7 @@ spec fn is_numbering(numbers: Map<PerformerId, Person>, people: [PerformerId]) -
 
 pub fn Board.new(state: State, id: EngagementId, now: Moment) -> Board {
   claim if succeeds {
-    result.shows(state) and result.stops[newcomer].id == id and result.now == now
+    result.shows(state) and result.asking == id and result.now == now
   }
 
   roster = state.roster()
@@ -88,18 +93,25 @@ pub fn Board.new(state: State, id: EngagementId, now: Moment) -> Board {
   homecomings = Homecomings(state, now)
   people = roster.keys()
   numbers = Map.of_pairs(List.filled_by(people.size, i => (people[i], i)))
-  confirmed = state.confirmed_after(now - travel.longest_journey)
+  var confirmed = state.confirmed_after(now - travel.longest_journey)
+  confirmed.retain(((other, _)) => other != id)
   engagements = [(copy id, state.engagement(id))] + confirmed
   clashes = engagements.map(((_, a)) => {
     engagements.map(((_, b)) => state.atlas.clash(a.ceremony.visit, b.ceremony.visit))
   })
 
-  var board = Board { now, puzzle: Puzzle { people: people.size, posts: [], clashes }, people }
+  var board = Board {
+    asking: id,
+    now,
+    puzzle: Puzzle { people: people.size, posts: [], clashes },
+    people,
+  }
+
   for site, (stop_id, engagement) in engagements {
-    invariant board.now == now and board.stops.size == site
+    invariant board.asking == id and board.now == now and board.stops.size == site
     invariant is_numbering(numbers, board.people) and board.seats_only_those_who_may_go(state)
     invariant every i, stop in board.stops {
-      stop.id == engagements[i].0 and stop.shows(state, now)
+      stop.id == engagements[i].0 and stop.shows(state, id, now)
     }
 
     ceremony = engagement.ceremony
@@ -107,10 +119,14 @@ pub fn Board.new(state: State, id: EngagementId, now: Moment) -> Board {
     absent = absences.absent_for(state, ceremony.visit)
     away = homecomings.away_at(state.atlas.departure(ceremony.visit)).union(absent)
     candidates = if has_set_out { [] } else { forming.candidates(roster, ceremony, away) }
+    party = engagement.party()
+    leaving = if site == newcomer { absent } else { Set<PerformerId>() }
     stop = Stop {
       id: stop_id,
       ceremony,
-      party: engagement.party() else Party {},
+      party: party?.without(leaving) else Party {},
+      singers: min(ceremony.singers, party?.singers.size else ceremony.singers),
+      musicians: min(ceremony.musicians, party?.musicians.size else ceremony.musicians),
       precedence: state.precedence(ceremony),
       has_set_out,
       candidates: candidates.sorted_by(it => it.breadth),
@@ -126,7 +142,7 @@ fn Board.add_stop(edit self, take stop: Stop, numbers: Map<PerformerId, Person>)
   claim identical(@stops, old @stops + [stop])
   claim every state: State {
     if is_numbering(numbers, @people)
-        and stop.shows(state, @now)
+        and stop.shows(state, @asking, @now)
         and (old self).seats_only_those_who_may_go(state) {
       @seats_only_those_who_may_go(state)
     }
@@ -184,10 +200,10 @@ pub fn Board.decision(
   arrangement: Arrangement,
   dropped: [Site] = [],
 ) -> Decision {
-  claim if @shows(state) { result.parties.has(@stops[newcomer].id) }
+  claim if @shows(state) { result.parties.has(@asking) }
   claim result.give_up == dropped.map(site => @stops[site].id)
   claim if @shows(state) and @puzzle.allows_all(@start, arrangement) {
-    every id, party in result.parties { may_all_go(state, id, party, @now) }
+    every id, party in result.parties { may_all_go(state, @asking, id, party, @now) }
   }
 
   spec is_allowed = @shows(state) and @puzzle.allows_all(@start, arrangement)
@@ -229,7 +245,7 @@ pub fn Board.decision(
 
 spec fn Board.may_all_go(self, state: State, parties: [Party]) -> Bool {
   parties.size == @stops.size
-    and every site, party in parties { may_all_go(state, @stops[site].id, party, @now) }
+    and every site, party in parties { may_all_go(state, @asking, @stops[site].id, party, @now) }
 }
 
 fn Job.seat(self, edit party: Party, id: PerformerId) {

@@ -43,6 +43,19 @@ pub fn Party.people(self) -> Set<PerformerId> {
   people
 }
 
+pub fn Party.without(self, leaving: Set<PerformerId>) -> Party {
+  claim every person: PerformerId {
+    if goes(result, person) { goes(self, person) and not leaving.has(person) }
+  }
+
+  var rest = copy self
+  rest.reciters.retain((_, person) => not leaving.has(person))
+  rest.singers.retain(person => not leaving.has(person))
+  rest.musicians.retain(person => not leaving.has(person))
+  if @learner is some(learner) and leaving.has(learner) { rest.learner = none }
+  rest
+}
+
 // Whoever recites the host's own lineage leads.
 pub fn Party.lead(self, ceremony: Ceremony) -> PerformerId? { @reciters.get(ceremony.lineages[0]) }
 

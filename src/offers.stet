@@ -8,27 +8,42 @@ import ./records { PerformerId }
 import ./soundness { goes }
 import ./state { State }
 
-// It serves the invitation that is `asking`, gives up only what may be given up for that, and moves
-// nobody who is absent or can't be home in time.
+// It serves the engagement that is `asking`, with nobody missing. It gives up only what may be
+// given up for that, and moves nobody who is absent or can't be home in time.
 pub spec fn is_fair_offer(state: State, asking: EngagementId, way: Decision, now: Moment) -> Bool {
   way.parties.has(asking)
     and (every id in way.give_up { may_give_up(state, asking, id, now) })
-    and every id, party in way.parties { may_all_go(state, id, party, now) }
+    and every id, party in way.parties { may_all_go(state, asking, id, party, now) }
 }
 
-pub spec fn may_all_go(state: State, id: EngagementId, party: Party, now: Moment) -> Bool {
+pub spec fn may_all_go(
+  state: State,
+  asking: EngagementId,
+  id: EngagementId,
+  party: Party,
+  now: Moment,
+) -> Bool {
   every person: PerformerId {
-    if goes(party, person) { may_go(state, id, person, now) }
+    if goes(party, person) { may_go(state, asking, id, person, now) }
   }
 }
 
-// They're in its party already, or else they're neither absent nor still on the way back when it
-// has to leave.
-pub spec fn may_go(state: State, id: EngagementId, person: PerformerId, now: Moment) -> Bool {
+// Someone who is in its party may stay, unless they're absent and it's the one that is asking.
+// Anyone else is neither absent nor still on the way back when it has to leave.
+pub spec fn may_go(
+  state: State,
+  asking: EngagementId,
+  id: EngagementId,
+  person: PerformerId,
+  now: Moment,
+) -> Bool {
   engagement = state.engagements.row(id) else return false
   visit = engagement.ceremony.visit
-  is_in_party(engagement, person)
-    or (can_join(state, visit, person, now) and not is_absent(state, visit, person))
+  if is_in_party(engagement, person) {
+    id != asking or not is_absent(state, visit, person)
+  } else {
+    can_join(state, visit, person, now) and not is_absent(state, visit, person)
+  }
 }
 
 // At this time, it would send nobody whose ceremony has ended too late for them to leave from home.

@@ -1,5 +1,8 @@
-// Ways to divide the family so that a waiting invitation is served. Proposing changes nothing.
+// Ways to divide the family so that a waiting invitation is served, or a confirmed party gets cover
+// for whoever is missing. Proposing changes nothing.
+import ./availability { Absences }
 import ./board { Board, lead_post, newcomer }
+import ./departures { Homecomings }
 import ./engagements { Decision, EngagementId }
 import ./offers { is_fair_offer, may_give_up }
 import ./refusals { refusal }
@@ -33,8 +36,11 @@ pub fn propose(state: State, id: EngagementId, now: Moment) -> Proposals {
   }
 
   engagement = state.engagement(id)
-  if engagement.status is not :waiting { fail refusal(:not_waiting, [id]) }
-  if state.atlas.departure(engagement.ceremony.visit) < now { fail refusal(:too_late, [id]) }
+  needs_cover = not Absences(state).missing_from(state, engagement).is_empty()
+  if engagement.status is not :waiting and not needs_cover { fail refusal(:not_waiting, [id]) }
+  if Homecomings(state, now).has_party_set_out(state, engagement, now) {
+    fail refusal(:too_late, [id])
+  }
 
   var proposer = Proposer { board: Board(state, id, now) }
   if proposer.divide(state, :nobody) { return proposer.found }
@@ -53,15 +59,14 @@ pub fn propose(state: State, id: EngagementId, now: Moment) -> Proposals {
 type Proposer { board: Board, found: Proposals = Proposals {}, effort: Int = total_effort }
 
 spec fn Proposer.is_fair(self, state: State) -> Bool {
-  @board.shows(state) and every way in @found.ways {
-    is_fair_offer(state, @board.stops[newcomer].id, way, @board.now)
-  }
+  @board.shows(state)
+    and every way in @found.ways { is_fair_offer(state, @board.asking, way, @board.now) }
 }
 
 spec fn are_expendable(board: Board, state: State, sites: [Site]) -> Bool {
   every site in sites {
     0 <= site < board.stops.size
-      and may_give_up(state, board.stops[newcomer].id, board.stops[site].id, board.now)
+      and may_give_up(state, board.asking, board.stops[site].id, board.now)
   }
 }
 
@@ -77,7 +82,11 @@ fn Proposer.divide(edit self, state: State, sacrifice: Sacrifice) -> Bool {
     first_found = @solve(terms) else break
     arrangement = @share_by_rank(terms, first_found)
     @found.ways.push_unique(@board.decision(state, arrangement))
-    barred.add((lead_post, arrangement[lead_post][0]))
+    lead = arrangement[lead_post][0]
+    barred.add((lead_post, lead))
+
+    // A lead who isn't missing isn't replaced just to give a choice.
+    if @board.start[lead_post].has(lead) { break }
   }
 
   not barred.is_empty()
@@ -229,23 +238,21 @@ fn terms_for(board: Board, sacrifice: Sacrifice, dropped: [Site] = []) -> Terms 
   terms
 }
 
-// The newcomer needs what its invitation asks for, and a confirmed party needs what it has.
 fn needed_at(board: Board, post: PostNumber, sacrifice: Sacrifice) -> Int {
   site = board.puzzle.posts[post].site
-  ceremony = board.stops[site].ceremony
-  asked = match board.jobs[post] {
+  wanted = match board.jobs[post] {
     :recite(_) => return 1
     :learn => return 0
-    :sing => ceremony.singers
-    :play => ceremony.musicians
+    :sing => board.stops[site].singers
+    :play => board.stops[site].musicians
   }
 
   if site == newcomer {
-    return if sacrifice.own { 0 } else { asked }
+    return if sacrifice.own { 0 } else { wanted }
   }
 
   may_shrink = if comes_later(board, site) { sacrifice.later } else { sacrifice.others }
-  if may_shrink { 0 } else { min(asked, board.start[post].size) }
+  if may_shrink { 0 } else { wanted }
 }
 
 // Only rank counts here. An equal that was entered later keeps what has been confirmed.
