@@ -2,7 +2,7 @@
 
 ## Open questions about the spec
 Each has the answer that the program gives today.
-- **Does a singer or musician beyond what the host asked for need cover?** The first proposal replaces them if free people can take over every missing person's duties. Otherwise the party doesn't count as smaller without them, so no other host loses anyone for their sake.
+- **Does a singer or musician beyond what the host asked for need cover?** They're replaced if free people can take over every missing person's duties. Otherwise the party doesn't count as smaller without them, so no other host loses anyone for their sake.
 
 ## Rules that must always hold
 1. Every party has someone whom the elder recognizes as knowing each required lineage. A ceremony requires all of its patron's lineages as they stood when it was entered, and any that the invitation adds.
@@ -75,7 +75,7 @@ Each has the answer that the program gives today.
 
 **Cover**
 - A confirmed engagement with someone missing has proposals until its party sets out, and is then left to the elder's hand. Each takes out everyone who's missing.
-- If free people can take over their duties, the first proposal does only that, and fills the learner's place if it's empty and a learner can come. People who are already in the party don't count as free.
+- If free people can take over their duties, only that is proposed, with a choice of up to three leads if the lead is missing. The learner's place is also filled, if it's empty and a learner can come. People who are already in the party don't count as free.
 - Otherwise cover follows the rules for a waiting invitation from that host. The party counts as smaller only against the singers and musicians that it has now, and a missing learner needs no replacement.
 - A lead who isn't missing is never replaced just to give the elder a choice of leads.
 

@@ -335,3 +335,58 @@ test "a party has set out, and gets no cover, once one of its people is coming s
     expect send(elder, [(id, `{"reciters":{"traore":"mamadou"}}`)]).json_at("0.missing") == "[]"
   })
 }
+
+test "free people take over, though someone in the party or another's learner could" {
+  with_server(() => {
+    elder = record_only(["ami"])
+    for (id, body) in [
+      ("djeli", `{"name":"Djeli","sings":true,"knows":["keita"]}`),
+      ("fanta", `{"name":"Fanta","sings":true,"knows":["traore"]}`),
+      ("sira", `{"name":"Sira","sings":true,"learning":["traore"]}`),
+    ] {
+      expect elder.put("/performers/{id}", body).status() == 200
+    }
+
+    expect enter(elder, wedding()).text_at("party.learner") == "sira"
+    id = enter(elder, naming(singers: 2)).text_at("id")
+    expect send(elder, [(id, `{"reciters":{"keita":"djeli"},"singers":["ami"]}`)]).status() == 200
+    record(elder, "kandia")
+    _ = record_absent(elder, "ami")
+    expect only_proposal(elder, id, "decision.parties")
+      == "\{\"{id}\":" + `{"reciters":{"keita":"djeli"},"singers":["kandia"],"musicians":[]}}`
+  })
+}
+
+test "the elder gets a choice of free leads for one who is missing" {
+  with_server(() => {
+    elder = record_only(["balla"])
+    id = enter(elder, naming()).text_at("id")
+    for i in 0..4 {
+      expect elder.put("/performers/p{i}", `{"name":"A reciter","knows":["keita"]}`).status() == 200
+    }
+
+    _ = record_absent(elder, "balla")
+    offered = proposals_for(elder, id)
+    expect offered.int_at("proposals.size") == 3
+    for i in 0..3 {
+      expect offered.text_at("proposals.{i}.effects.0.joining.0") == "p{i}"
+    }
+  })
+}
+
+test "a singer beyond what the host asked for is replaced only by someone who is free" {
+  is_busy = each(false, true)
+  with_server(() => {
+    elder = record_only(["balla", "ami", "kandia"])
+    id = enter(elder, naming()).text_at("id")
+    expect send(elder, [(id, `{"reciters":{"keita":"balla"},"singers":["ami"]}`)]).status() == 200
+    if is_busy {
+      expect enter(elder, wedding(singers: 1)).text_at("lead") == "kandia"
+    }
+
+    _ = record_absent(elder, "ami")
+    expect only_proposal(elder, id, "effects.0.joining")
+      == if is_busy { "[]" } else { `["kandia"]` }
+    expect only_proposal(elder, id, "decision.give_up") == "[]"
+  })
+}

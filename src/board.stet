@@ -243,6 +243,23 @@ pub fn Board.decision(
   }
 }
 
+// The newcomer's party, with free people in place of those who are missing and nobody else moved.
+// Returns none if it has no party, or too few are free besides those who are `passed_over`.
+pub fn Board.with_stand_ins(self, state: State, passed_over: Set<PerformerId>) -> Party? {
+  claim if succeeds and @shows(state) and result is some(found) {
+    may_all_go(state, @asking, @asking, found, @now)
+  }
+
+  was = try state.engagement(@asking).party()
+  unavailable = was.people().union(passed_over)
+  free =
+    @free_for(newcomer, @stops.map(stop => stop.party)).filter(it => not unavailable.has(it.id))
+  var party = copy @stops[newcomer].party
+  if not forming.take_over(edit party, was, @stops[newcomer].ceremony, free) { return none }
+  forming.fill_learner(edit party, free, id => state.turns_as_learner(id))
+  party
+}
+
 spec fn Board.may_all_go(self, state: State, parties: [Party]) -> Bool {
   parties.size == @stops.size
     and every site, party in parties { may_all_go(state, @asking, @stops[site].id, party, @now) }

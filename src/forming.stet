@@ -76,7 +76,18 @@ pub fn fill(edit party: Party, ceremony: Ceremony, free: [Candidate]) {
   claim adds_only(free, old party, party)
 
   fill_reciters(edit party, ceremony, free)
-  fill_music(edit party, ceremony, free)
+  fill_music(edit party, ceremony.singers, ceremony.musicians, free)
+}
+
+// Fills just the places that the party has lost since it `was`. Returns false if it can't fill all.
+pub fn take_over(edit party: Party, was: Party, ceremony: Ceremony, free: [Candidate]) -> Bool {
+  claim adds_only(free, old party, party)
+
+  fill_reciters(edit party, ceremony, free)
+  fill_music(edit party, was.singers.size, was.musicians.size, free)
+  party.reciters.size == was.reciters.size
+    and party.singers.size == was.singers.size
+    and party.musicians.size == was.musicians.size
 }
 
 fn fill_reciters(edit party: Party, ceremony: Ceremony, free: [Candidate]) {
@@ -91,7 +102,7 @@ fn fill_reciters(edit party: Party, ceremony: Ceremony, free: [Candidate]) {
   }
 }
 
-fn fill_music(edit party: Party, ceremony: Ceremony, free: [Candidate]) {
+fn fill_music(edit party: Party, singers: Int, musicians: Int, free: [Candidate]) {
   claim adds_only(free, old party, party)
 
   going = party.performers()
@@ -100,16 +111,16 @@ fn fill_music(edit party: Party, ceremony: Ceremony, free: [Candidate]) {
     .sorted_by(it => (not going.has(it.id), it.breadth, it.sings and it.plays))
 
   // Someone who can also play sings only if that leaves enough musicians.
-  var spare_players = unseated.count(it => it.plays) - party.shortage(ceremony).musicians
+  var spare_players = unseated.count(it => it.plays) - max(musicians - party.musicians.size, 0)
   for candidate in unseated {
-    if party.singers.size >= ceremony.singers { break }
+    if party.singers.size >= singers { break }
     if not candidate.sings or (candidate.plays and spare_players <= 0) { continue }
     if candidate.plays { spare_players -= 1 }
     party.singers.push(candidate.id)
   }
 
   for candidate in unseated {
-    if party.musicians.size >= ceremony.musicians { break }
+    if party.musicians.size >= musicians { break }
     if candidate.plays and not party.singers.has(candidate.id) {
       party.musicians.push(candidate.id)
     }

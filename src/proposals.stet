@@ -5,6 +5,7 @@ import ./board { Board, lead_post, newcomer }
 import ./departures { Homecomings }
 import ./engagements { Decision, EngagementId }
 import ./offers { is_fair_offer, may_give_up }
+import ./records { PerformerId }
 import ./refusals { refusal }
 import ./search { Arrangement, Person, PostNumber, Site, Terms }
 import ./state { State }
@@ -43,7 +44,7 @@ pub fn propose(state: State, id: EngagementId, now: Moment) -> Proposals {
   }
 
   var proposer = Proposer { board: Board(state, id, now) }
-  if proposer.divide(state, :nobody) { return proposer.found }
+  if proposer.send_stand_ins(state) or proposer.divide(state, :nobody) { return proposer.found }
 
   shrinks_later = proposer.divide(state, :later_hosts) or proposer.divide(state, :this_and_later)
   shrinks_own = proposer.divide(state, :this_host)
@@ -68,6 +69,23 @@ spec fn are_expendable(board: Board, state: State, sites: [Site]) -> Bool {
     0 <= site < board.stops.size
       and may_give_up(state, board.asking, board.stops[site].id, board.now)
   }
+}
+
+// Adds ways in which free people take over from those who are missing, each with a different lead.
+// Returns false if it finds none.
+fn Proposer.send_stand_ins(edit self, state: State) -> Bool {
+  claim identical(@board, old @board)
+  claim if succeeds and (old self).is_fair(state) { @is_fair(state) }
+
+  var leads = Set<PerformerId>()
+  while leads.size < ways_of_each_kind {
+    party = @board.with_stand_ins(state, leads) else break
+    lead = party.lead(@board.stops[newcomer].ceremony) else panic("every lineage is recited")
+    if not leads.add(lead) { break }
+    @found.ways.push(Decision { parties: Map.of_pairs([(@board.asking, party)]), give_up: [] })
+  }
+
+  not leads.is_empty()
 }
 
 // Adds divisions that keep every engagement, each with a different lead. Returns false if it finds
