@@ -72,7 +72,7 @@ Bodies are JSON. Every route but `/login` and `/healthz` needs a bearer token.
 - The reply to `PUT /absences/:id` has the record and `affects`, the confirmed engagements whose party has that person and which the absence overlaps, counting the journeys there and back. They're in the same order, and also leave out ceremonies that are over.
 - A confirmed engagement has `missing`, those of its party who are absent for it, by id. `missing=true` lists only those with someone missing. A decision that gives an absent person a place or a new duty gets 409 `absent`.
 - An engagement is `waiting`, `confirmed`, `withdrawn` or `given_up`. Read on its own, a waiting one has an `obstacle`, whose `reason` is `short_of_people`, `behind_patron` or `too_late`. It may have none for up to a minute after the ceremony that held it up has ended, until the service tries it again.
-- A proposal has its `effects` on each host, a time to `decide_by`, and a `decision` to send to `/decisions` as it is. Its `ahead_of` has the ids of all the waiting invitations that hold its own up, in order of precedence, since approving it may take the people whom they need. The elder can also write one by hand, as in `{"give_up":["ID"]}` or `{"parties":{"ID":{"reciters":{"keita":"mamadou"},"singers":["ami"],"musicians":[],"learner":"sira"}}}`.
+- A proposal has its `effects` on each host, a time to `decide_by`, and a `decision` to send to `/decisions` as it is. Its `ahead_of` has the ids of all the engagements that hold its own up, or would if it were waiting, in order of precedence, since approving it may take the people whom they need. The elder can also write one by hand, as in `{"give_up":["ID"]}` or `{"parties":{"ID":{"reciters":{"keita":"mamadou"},"singers":["ami"],"musicians":[],"learner":"sira"}}}`.
 - A confirmed engagement with someone missing has proposals too, each of which takes out everyone who's missing. With nobody missing it gets 409 `not_waiting`, and once its party has set out, 409 `too_late`.
 - A refusal has an `error` code and a `message`, and often the ids that it's `about`.
 - Send an `Idempotency-Key` header with an invitation, and a retry won't enter it twice.

@@ -1,6 +1,6 @@
 // Who is ill or away.
 import json { Json }
-import ./duties { is_absent, is_missing }
+import ./duties { is_absent, is_missing, lacks_a_performer }
 import ./engagements { Engagement, EngagementId }
 import ./records { Id, PerformerId }
 import ./state { State }
@@ -54,6 +54,13 @@ pub fn Absences.missing_from(self, state: State, engagement: Engagement) -> List
   absent = @absent_for(state, engagement.ceremony.visit)
   if absent.is_empty() { return [] }
   party.people().intersection(absent).keys().sorted()
+}
+
+pub fn Absences.leave_short(self, state: State, engagement: Engagement) -> Bool {
+  claim if @are_current(state) { result == lacks_a_performer(state, engagement) }
+
+  :confirmed(party) = engagement.status else return false
+  @missing_from(state, engagement).any(person => party.learner != person)
 }
 
 // The confirmed engagements that it keeps its performer from, by their start and then in order of

@@ -1,7 +1,7 @@
 // The ticket's cases on absences, and the edges of its rules.
 import json
 import tasks
-import server/scenarios { TestClient, kill, start }
+import server/scenarios { Reply, TestClient, kill, start }
 import ./scenes { absence, enter, new_relative, set_clock, with_server }
 import ./cases { naming, record, record_absent, record_only, send, wedding, reread, proposals_for }
 
@@ -388,5 +388,85 @@ test "a singer beyond what the host asked for is replaced only by someone who is
     expect only_proposal(elder, id, "effects.0.joining")
       == if is_busy { "[]" } else { `["kandia"]` }
     expect only_proposal(elder, id, "decision.give_up") == "[]"
+  })
+}
+
+fn is_behind(shown: Reply, first: Str) -> Bool {
+  shown.text_at("status") == "waiting"
+    and shown.text_at("obstacle.reason") == "behind_patron"
+    and shown.text_at("obstacle.engagement") == first
+}
+
+test "a patron's party with someone missing keeps the stand-in free, until the absence is removed" {
+  with_server(() => {
+    elder = record_only(["balla"])
+    patron = enter(elder, naming()).text_at("id")
+    record(elder, "mamadou")
+    _ = record_absent(elder, "balla")
+    held = enter(elder, wedding())
+    expect is_behind(held, patron)
+    expect only_proposal(elder, held.text_at("id"), "ahead_of") == json.encode([patron])
+
+    expect elder.delete("/absences/balla").status() == 204
+    expect reread(elder, held.text_at("id")).text_at("lead") == "mamadou"
+  })
+}
+
+test "a missing learner holds nothing up, needs no replacement and hasn't attended" {
+  with_server(() => {
+    elder = record_only(["mamadou", "sira"])
+    for (id, rank) in [("traore", 1), ("keita", 2)] {
+      patron = json.object().put("name", "A patron").put("rank", rank).put("lineages", [id])
+      expect elder.put("/patrons/{id}", patron.finish()).status() == 200
+    }
+
+    booked = enter(elder, wedding().put("patron", "traore"))
+    expect booked.text_at("party.learner") == "sira"
+    id = booked.text_at("id")
+    record(elder, "balla")
+    _ = record_absent(elder, "sira")
+    expect enter(elder, naming()).text_at("lead") == "balla"
+    expect only_proposal(elder, id, "decision.parties.{id}")
+      == `{"reciters":{"traore":"mamadou"},"singers":[],"musicians":[]}`
+
+    set_clock("14:01")
+    expect elder.get("/performers/sira/attendance").body == "\{}"
+  })
+}
+
+test "a host who isn't a patron holds nothing up by missing someone" {
+  with_server(() => {
+    elder = record_only(["mamadou", "kandia"])
+    expect enter(elder, wedding()).text_at("lead") == "kandia"
+    _ = record_absent(elder, "kandia")
+    expect enter(elder, wedding()).text_at("lead") == "mamadou"
+  })
+}
+
+test "a waiting patron whose only reciter is absent still holds others up" {
+  with_server(() => {
+    elder = record_only(["balla", "kandia"])
+    _ = record_absent(elder, "balla")
+    patron = enter(elder, naming()).text_at("id")
+    expect is_behind(enter(elder, wedding()), patron)
+  })
+}
+
+test "waiting and confirmed patrons hold others up in one order, and cover goes ahead of both" {
+  with_server(() => {
+    elder = record_only(["balla", "mamadou", "kandia"])
+    expect elder.put("/patrons/traore", `{"name":"T","rank":2,"lineages":["traore"]}`).status()
+      == 200
+    lower = enter(elder, wedding().put("patron", "traore")).text_at("id")
+    first = enter(elder, naming()).text_at("id")
+    second = enter(elder, naming(singers: 2)).text_at("id")
+    for person in ["balla", "kandia"] { _ = record_absent(elder, person) }
+
+    last = enter(elder, wedding())
+    expect is_behind(last, first) and is_behind(reread(elder, second), first)
+    expect only_proposal(elder, last.text_at("id"), "ahead_of")
+      == json.encode([first, second, lower])
+    expect only_proposal(elder, lower, "ahead_of") == json.encode([first, second])
+    expect only_proposal(elder, first, "ahead_of") == "[]"
   })
 }

@@ -26,7 +26,7 @@ pub fn book_waiting(edit state: State, now: Moment) {
 
   claim if succeeds and is_sound(old state, now) { is_sound(state, now) }
 
-  // Nothing is booked ahead of a patron who is left waiting.
+  // Nothing is booked ahead of a patron who is left waiting, or missing someone.
   claim every first: EngagementId, later: EngagementId {
     if holds_up(state, first, later, now) {
       identical(state.engagements.row(later), (old state).engagements.row(later))
@@ -60,8 +60,9 @@ pub fn book_waiting(edit state: State, now: Moment) {
   }
 }
 
-// A patron's invitation that is waiting. Nothing that comes after it is booked against it, since
-// that could take the people whom the elder needs in order to divide the family.
+// A patron's engagement that is waiting, or is missing anyone but its learner. Nothing that comes
+// after it is booked against it, since that could take the people whom the elder needs in order to
+// divide the family or send a stand-in.
 data Hold { id: EngagementId, precedence: Int, visit: Visit }
 
 pub type Planner {
@@ -72,7 +73,7 @@ pub type Planner {
   holds: List<Hold>,
 }
 
-// There's a hold for each invitation that is owed a party, and for no other.
+// There's a hold for each engagement that is owed a party, and for no other.
 spec fn Planner.is_current(self, state: State) -> Bool {
   are_all_owed = every hold in @holds {
     is_owed_a_party(state, hold.id, @now)
@@ -97,13 +98,24 @@ pub fn Planner.new(state: State, now: Moment) -> Planner {
   known = known_lineages(roster)
   prove every lineage: LineageId { known.has(lineage) == is_known(state, lineage) }
 
+  absences = Absences(state)
+  uncovered = state.confirmed_after(now).filter(((_, engagement)) => {
+    engagement.ceremony.patron is not none and absences.leave_short(state, engagement)
+  })
+
   // No division can serve an invitation whose lineage nobody knows, so it holds nothing up.
-  holds = state.waiting_after(now).filter_map(((id, Engagement { ceremony, .. })) => {
+  holds = (state.waiting_after(now) + uncovered).filter_map(((id, Engagement { ceremony, .. })) => {
     if ceremony.patron is none or not ceremony.lineages.all(it => known.has(it)) { return none }
     Hold { id, precedence: state.precedence(ceremony), visit: ceremony.visit }
   })
 
-  Planner { now, roster, absences: Absences(state), homecomings: Homecomings(state, now), holds }
+  Planner {
+    now,
+    roster,
+    absences,
+    homecomings: Homecomings(state, now),
+    holds: holds.sorted_by(hold => (hold.precedence, hold.id[..])),
+  }
 }
 
 fn known_lineages(roster: Roster) -> Set<LineageId> {
@@ -143,7 +155,7 @@ pub fn Planner.prospect(self, state: State, id: EngagementId) -> Prospect {
   if shortage.is_empty() { :ready(party) } else { :short(shortage) }
 }
 
-// The waiting invitations that hold this one up, in order of precedence.
+// The engagements that hold this one up, or would if it were waiting, in order of precedence.
 pub fn Planner.holding_up(self, state: State, id: EngagementId) -> List<EngagementId> {
   claim every first: EngagementId {
     if succeeds and @is_current(state) { result.has(first) == holds_up(state, first, id, @now) }

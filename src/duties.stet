@@ -22,6 +22,14 @@ pub spec fn is_missing(state: State, engagement: Engagement, person: PerformerId
   is_in_party(engagement, person) and is_absent(state, engagement.ceremony.visit, person)
 }
 
+// It's confirmed, and missing someone other than its learner.
+pub spec fn lacks_a_performer(state: State, engagement: Engagement) -> Bool {
+  :confirmed(party) = engagement.status else return false
+  any person: PerformerId {
+    is_missing(state, engagement, person) and party.learner != person
+  }
+}
+
 pub spec fn are_all_present(state: State, visit: Visit, party: Party) -> Bool {
   every person: PerformerId {
     if goes(party, person) { not is_absent(state, visit, person) }

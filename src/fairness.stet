@@ -1,17 +1,20 @@
 // Whose turn it is, in the words of NOTES.md. Only proofs use this, and it calls none of the code
 // that it judges.
+import ./duties { lacks_a_performer }
 import ./engagements { Ceremony, Engagement, EngagementId }
 import ./records { LineageId, PerformerId }
 import ./soundness { leaves_time }
 import ./state { State }
 
-// A patron's invitation is waiting, and `later` is a clashing one that comes after it.
+// A patron is owed a party, and `later` is a clashing engagement that comes after theirs.
 pub spec fn holds_up(state: State, id: EngagementId, later: EngagementId, now: Moment) -> Bool {
   is_owed_a_party(state, id, now) and comes_before(state, id, later) and clashes(state, id, later)
 }
 
 pub spec fn is_owed_a_party(state: State, id: EngagementId, now: Moment) -> Bool {
-  state.engagements.row(id) is some(Engagement { ceremony, status: :waiting, .. })
+  engagement = state.engagements.row(id) else return false
+  ceremony = engagement.ceremony
+  (engagement.status is :waiting or lacks_a_performer(state, engagement))
     and ceremony.patron is not none
     and ceremony.visit.ends > now
     and every lineage in ceremony.lineages { is_known(state, lineage) }

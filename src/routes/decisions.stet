@@ -140,7 +140,7 @@ fn effect_on(state: State, decision: Decision, id: EngagementId) -> Effect {
   }
 }
 
-// `ahead_of` has the waiting invitations that hold up the one that it's for.
+// `ahead_of` has the engagements that hold up the one that it's for, or would if that were waiting.
 data Proposal {
   effects: List<Effect>,
   ahead_of: List<EngagementId>,
