@@ -10,7 +10,7 @@ import ./forming { Candidate }
 import ./journeys { can_join, can_leave_home, is_too_late_to_leave }
 import ./records { LineageId, PerformerId, Roster }
 import ./soundness { is_sound }
-import ./state { State }
+import ./state { Retries, State }
 import ./travel { Visit }
 
 pub type Prospect = ready(Party) | too_late | behind(EngagementId) | short(Shortage)
@@ -58,12 +58,21 @@ pub fn book_waiting(edit state: State, now: Moment) {
     diary.confirm(edit state, id, party)
     planner.holds.retain(hold => hold.id != id)
   }
+
+  note_retries(edit state.retries, planner.holds)
+}
+
+// A waiting invitation's end is in an index already.
+fn note_retries(edit retries: Retries, holds: [Hold]) {
+  for hold in holds {
+    if hold.is_confirmed and not retries.has(hold.id) { retries.put(hold.id, hold.visit.ends) }
+  }
 }
 
 // A patron's engagement that is waiting, or is missing anyone but its learner. Nothing that comes
 // after it is booked against it, since that could take the people whom the elder needs in order to
 // divide the family or send a stand-in.
-data Hold { id: EngagementId, precedence: Int, visit: Visit }
+data Hold { id: EngagementId, precedence: Int, visit: Visit, is_confirmed: Bool }
 
 pub type Planner {
   now: Moment,
@@ -104,10 +113,17 @@ pub fn Planner.new(state: State, now: Moment) -> Planner {
   })
 
   // No division can serve an invitation whose lineage nobody knows, so it holds nothing up.
-  holds = (state.waiting_after(now) + uncovered).filter_map(((id, Engagement { ceremony, .. })) => {
-    if ceremony.patron is none or not ceremony.lineages.all(it => known.has(it)) { return none }
-    Hold { id, precedence: state.precedence(ceremony), visit: ceremony.visit }
-  })
+  holds = (state.waiting_after(now) + uncovered).filter_map(
+    ((id, Engagement { ceremony, status, .. })) => {
+      if ceremony.patron is none or not ceremony.lineages.all(it => known.has(it)) { return none }
+      Hold {
+        id,
+        precedence: state.precedence(ceremony),
+        visit: ceremony.visit,
+        is_confirmed: status is :confirmed(_),
+      }
+    }
+  )
 
   Planner {
     now,

@@ -99,7 +99,8 @@ pub fn withdraw(edit state: State, id: EngagementId, signature: Signature) {
   }
 }
 
-// Marks the patrons' invitations whose ceremonies have ended while they waited.
+// Marks the patrons' invitations whose ceremonies have ended while they waited, and clears the
+// retries that are due.
 pub fn lapse(edit state: State, now: Moment) {
   // They go on waiting, and every other engagement is left as it was.
   claim every id: EngagementId {
@@ -114,6 +115,10 @@ pub fn lapse(edit state: State, now: Moment) {
 
   for id in state.engagements.all_by(it => it.lapses.index).through(now).keys() {
     _ = state.engagements.update(id, it => { it.has_lapsed = true })
+  }
+
+  for id in state.retries.all_by(it => it.due.index).through(now).keys() {
+    state.retries.remove(id)
   }
 }
 

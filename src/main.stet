@@ -44,9 +44,11 @@ fn add_routes(edit router: http.Router<Text>) {
   router.background(
     () => jobs.when_due(database, it => it.engagements.times(by => by.lapses), try_again)
   )
+
+  router.background(() => jobs.when_due(database, it => it.retries.times(by => by.due), try_again))
 }
 
-// A patron's invitation holds nothing up once its ceremony is over. One try serves for all that
+// A patron's engagement holds nothing up once its ceremony is over. One try serves for all that
 // have ended by now.
 fn try_again(edit state: State, edit tx: Tx, _id: Str) {
   diary.lapse(edit state, tx.now)

@@ -42,6 +42,16 @@ pub type Engagements = store.Table<EngagementId, Engagement, store.InMemory, Eng
 // When someone can be home, if the elder took them from a party that had already set out.
 pub type Returns = store.Table<PerformerId, Moment>
 
+pub data RetryIndexes { due: store.Due }
+
+pub RetryIndexes is store.Indexes<EngagementId, Moment> {
+  fn add_keys(edit self, _id: EngagementId, ends: Moment) { @due.add(ends) }
+}
+
+// The end of each confirmed engagement that has held others up, until they've been tried again. It
+// isn't marked in the engagement, as a waiting one's is, since only the elder may change that.
+pub type Retries = store.Table<EngagementId, Moment, store.InMemory, RetryIndexes>
+
 pub type State {
   pub lineages: store.Table<LineageId, Lineage> = store.Table(max_rows: 5_000),
   pub performers: store.Table<PerformerId, Performer> = store.Table(max_rows: 200),
@@ -50,6 +60,7 @@ pub type State {
   pub engagements: Engagements = store.Table(),
   pub absences: store.Table<AbsenceId, Absence> = store.Table(max_rows: 5_000),
   pub back_home: Returns = store.Table(),
+  pub retries: Retries = store.Table(),
   pub approvals: Approvals = Approvals(),
 
   // Goes up with each change that could make a proposal out of date.
@@ -190,6 +201,7 @@ pub State is saved_state.Stored {
       engagements,
       absences: _,
       back_home,
+      retries: _,
       approvals: _,
       revision: _,
     } = after
