@@ -1,6 +1,7 @@
 // Plays out a busy day against a plain record of who is on the road. Everything happens on the
 // hour, so a return often falls just at a departure.
 import random
+import ./availability { Absence, AbsenceId }
 import ./booking
 import ./diaries { add_performer, naming, new_family, today }
 import ./diary
@@ -22,12 +23,27 @@ fn people_at(state: State, id: EngagementId) -> List<PerformerId> {
   people
 }
 
-// `home_at` is the test's own record, and owes nothing to `State.back_home`.
+// What they're there for, such as to recite a certain lineage.
+fn duties_at(state: State, id: EngagementId, person: PerformerId) -> Set<Text> {
+  party = state.engagement(id).party() else return Set()
+  var duties = Set<Text>()
+  for lineage, reciter in party.reciters {
+    if reciter == person { duties.add("recite {lineage}") }
+  }
+
+  if party.singers.has(person) { duties.add("sing") }
+  if party.musicians.has(person) { duties.add("play") }
+  if party.learner == person { duties.add("learn") }
+  duties
+}
+
+// `home_at` and `absences` are the test's own records, and owe nothing to the State's.
 type Day {
   state: State,
   has_road: Bool,  // It takes two hours from "near" to "far".
   now: Moment = today,
   home_at: Map<PerformerId, Moment> = Map(),
+  absences: Map<AbsenceId, Absence> = Map(),
 }
 
 fn Day.new(edit rng: random.Rng, has_road: Bool = false) -> Day {
@@ -74,6 +90,32 @@ fn Day.is_out_for(self, person: PerformerId, visit: Visit) -> Bool {
   leaves_at(visit) < @now or not @is_home_for(person, visit)
 }
 
+fn Day.is_absent(self, person: PerformerId, visit: Visit) -> Bool {
+  @absences.any((_, it) => {
+    it.performer == person
+      and max(it.starts, leaves_at(visit)) < min(it.ends, visit.ends + journey(visit))
+  })
+}
+
+fn Day.missing_from(self, id: EngagementId) -> Set<PerformerId> {
+  visit = @state.engagement(id).ceremony.visit
+  Set.of(people_at(@state, id).filter(person => @is_absent(person, visit)))
+}
+
+// Records, changes or removes one of a few absences.
+fn Day.change_absence(edit self, edit rng: random.Rng) {
+  id: AbsenceId = "a{rng.below(4)}"
+  if @absences.has(id) and rng.below(2) == 0 {
+    _ = @absences.swap_remove(id)
+    return diary.remove_absence(edit @state, id)
+  }
+
+  starts = @now + 1h * (rng.below(8) - 2)
+  ends = starts + 1h * (1 + rng.below(8))
+  @absences[id] = Absence { performer: "p{rng.below(6)}", starts, ends, note: none }
+  diary.record_absence(edit @state, id, @absences[id])
+}
+
 // If it `follows` a visit, it's in the same place a few hours afterward.
 fn Day.enter(edit self, id: EngagementId, edit rng: random.Rng, follows: Visit? = none) {
   patrons: List<PatronId?> = [none, none, some("first"), some("second")]
@@ -113,7 +155,7 @@ fn Day.call_back(edit self, edit rng: random.Rng) {
   })
 }
 
-// Returns every proposal for every waiting invitation, having tried each on a copy.
+// Returns every proposal for every waiting invitation and for cover, having tried each on a copy.
 fn Day.checked_proposals(self) -> List<Decision> {
   var all = List<Decision>()
   for (asking, waiting) in @state.waiting_after(@now) {
@@ -127,28 +169,92 @@ fn Day.checked_proposals(self) -> List<Decision> {
     }
   }
 
+  for (asking, _) in @state.confirmed_after(@now) {
+    if not @missing_from(asking).is_empty() { all.append(@checked_cover(asking)) }
+  }
+
   all
 }
 
-// The party hadn't set out, and whoever has joined it in `after` can leave with it.
+fn Day.checked_cover(self, asking: EngagementId) -> List<Decision> {
+  visit = @state.engagement(asking).ceremony.visit
+  if people_at(@state, asking).any(person => @is_out_for(person, visit)) {
+    expect proposals.propose(@state, asking, @now) fails e and e.code == "too_late"
+    return []
+  }
+
+  ways = proposals.propose(@state, asking, @now).ways
+  has_stand_ins = @has_stand_ins(asking)
+  expect not has_stand_ins or ways[0].engagements() == [asking]
+  for i, way in ways {
+    var after = copy self
+    after.decide(way)
+    expect after.state.engagement(asking).status is :confirmed(_)
+    expect after.missing_from(asking).is_empty()
+    for id in way.engagements() { @expect_in_time(after.state, id) }
+    if i > 0 or not has_stand_ins { continue }
+    for person in people_at(@state, asking) {
+      expect @is_absent(person, visit)
+        or duties_at(after.state, asking, person) == duties_at(@state, asking, person)
+    }
+  }
+
+  ways
+}
+
+// Free people could take over every duty of those who are missing.
+fn Day.has_stand_ins(self, id: EngagementId) -> Bool {
+  ceremony = @state.engagement(id).ceremony
+  free = @free_for(ceremony.visit)
+  lineage = ceremony.lineages[0]
+  duties = @missing_from(id).keys().flat_map(person => duties_at(@state, id, person).keys())
+  (not duties.has("recite {lineage}") or free.any((_, it) => it.knows.has(lineage)))
+    and free.count((_, it) => it.sings) >= duties.count(duty => duty == "sing")
+}
+
+// The party hadn't set out, and whoever has joined it in `after` can leave with it. Nobody who is
+// absent has more to do there than they had.
 fn Day.expect_in_time(self, after: State, id: EngagementId) {
   visit = @state.engagement(id).ceremony.visit
   expect @now <= leaves_at(visit)
   expect not people_at(@state, id).any(person => @is_out_for(person, visit))
   for person in people_at(after, id) {
     expect people_at(@state, id).has(person) or @is_home_for(person, visit)
+    expect not @is_absent(person, visit)
+      or duties_at(@state, id, person).has_all(duties_at(after, id, person))
   }
 }
 
-fn Day.has_people_for(self, ceremony: Ceremony) -> Bool {
+fn Day.free_for(self, visit: Visit) -> records.Roster {
   busy = @state.confirmed_after(today).flat_map(((id, other)) => {
-    if @can_attend_both(ceremony.visit, other.ceremony.visit) { [] } else { people_at(@state, id) }
+    if @can_attend_both(visit, other.ceremony.visit) { [] } else { people_at(@state, id) }
   })
 
   var free = @state.roster()
-  free.retain((id, _) => not busy.has(id) and @is_home_for(id, ceremony.visit))
+  free.retain((id, _) => not busy.has(id) and @is_home_for(id, visit) and not @is_absent(id, visit))
+  free
+}
+
+fn Day.has_people_for(self, ceremony: Ceremony) -> Bool {
+  free = @free_for(ceremony.visit)
   free.any((_, it) => it.knows.has(ceremony.lineages[0]))
     and free.count((_, it) => it.sings) >= ceremony.singers
+}
+
+// A patron's clashing engagement comes before it, and is waiting or missing more than a learner.
+fn Day.is_held_up(self, id: EngagementId) -> Bool {
+  ceremony = @state.engagement(id).ceremony
+  (@state.waiting_after(@now) + @state.confirmed_after(@now)).any(((first, other)) => {
+    patron = other.ceremony.patron else return false
+    is_short = other.status is :waiting
+      or @missing_from(first).any(person => not duties_at(@state, first, person).has("learn"))
+
+    // The patrons' names, "first" and "second", sort in order of rank and before a stranger.
+    is_short
+      and (patron[..], first[..]) < (ceremony.patron else "stranger", id[..])
+      and not @can_attend_both(other.ceremony.visit, ceremony.visit)
+      and @state.roster().any((_, it) => it.knows.has(other.ceremony.lineages[0]))
+  })
 }
 
 // Books what can be. Whatever is left waiting is too late, short of people, or behind a patron.
@@ -158,8 +264,10 @@ fn Day.book(edit self) {
   for (id, was) in before.state.waiting_after(@now) {
     if @state.engagement(id).status is :confirmed(_) {
       before.expect_in_time(@state, id)
+      expect not @is_held_up(id)
     } else if @now <= leaves_at(was.ceremony.visit) and @has_people_for(was.ceremony) {
       expect booking.Planner(@state, @now).prospect(@state, id) is :behind(_)
+      expect @is_held_up(id)
     }
   }
 }
@@ -176,6 +284,25 @@ test "whoever has been away is booked and proposed again just when they can be h
       3..=4 => day.now += 1h
       5..=6 => day.call_back(edit rng)
       else => if not offered.is_empty() { day.decide(offered[rng.below(offered.size)]) }
+    }
+
+    day.book()
+  }
+}
+
+test "as people fall ill and recover, nobody absent is given anything, and cover leaves nobody missing" (
+  seed: u64,
+  has_road: Bool,
+) {
+  var rng = random.new(seed), day = Day(edit rng, has_road)
+  for step in 0..60 {
+    offered = day.checked_proposals()
+    match rng.below(12) {
+      0..=3 => day.enter("e{step.zero_pad(2)}", edit rng)
+      4..=5 => day.now += 1h
+      6 => day.call_back(edit rng)
+      7..=9 => day.change_absence(edit rng)
+      else => if rng.choice(offered) is some(way) { day.decide(way) }
     }
 
     day.book()

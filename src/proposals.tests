@@ -1,4 +1,5 @@
 import random
+import ./availability { Absence }
 import ./diary
 import ./diaries { add_performer, by_elder, invite, new_family, reciting, today }
 import ./engagements { Engagement }
@@ -159,9 +160,26 @@ fn crowded_diary(seed: u64) -> State {
   state
 }
 
+// As `crowded_diary`, and then this many of the six are absent all day.
+fn crowded_diary_without(seed: u64, absent: Int) -> State {
+  var state = crowded_diary(seed)
+  for i in 0..absent {
+    absence = Absence { performer: "p{i}", starts: today, ends: today + 24h, note: none }
+    diary.record_absence(edit state, "p{i}", absence)
+  }
+
+  state
+}
+
+fn waiting_or_uncovered(state: State) -> List<(EngagementId, Engagement)> {
+  state.waiting_after(today) + state.confirmed_after(today).filter(((_, engagement)) => {
+    engagement.party()?.people().any(person => state.absences.has(person)) == true
+  })
+}
+
 test "the elder can approve every proposal, and it gives up only what comes later" (seed: u64) {
-  state = crowded_diary(seed)
-  for (id, asking) in state.waiting_after(today) {
+  state = crowded_diary_without(seed, each(0..3))
+  for (id, asking) in waiting_or_uncovered(state) {
     for way in propose(state, id, today).ways {
       var after = copy state
       diary.decide(edit after, way, by_elder)
@@ -197,6 +215,7 @@ fn is_owed_a_singer(before: State, after: State, id: EngagementId) -> Bool {
 
   after.roster().any((person, performer) => {
     is_seated = party.singers.has(person) or party.musicians.has(person)
+    if after.absences.has(person) { return false }
     performer.sings and not is_seated and after.confirmed_after(today).all(((other_id, other)) => {
       there = other.party() else panic("it's confirmed")
       other_id == id
@@ -209,8 +228,8 @@ fn is_owed_a_singer(before: State, after: State, id: EngagementId) -> Bool {
 }
 
 test "no host goes without a singer whom a host of lower rank could spare" (seed: u64) {
-  state = crowded_diary(seed)
-  for (asking, _) in state.waiting_after(today) {
+  state = crowded_diary_without(seed, each(0..3))
+  for (asking, _) in waiting_or_uncovered(state) {
     for i, way in propose(state, asking, today).ways {
       var after = copy state
       diary.decide(edit after, way, by_elder)
