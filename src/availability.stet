@@ -1,10 +1,10 @@
 // Who is ill or away.
 import json { Json }
-import ./duties { is_absent, is_missing, lacks_a_performer }
+import ./duties { is_absent, is_affected, is_away, is_missing, lacks_a_performer }
 import ./engagements { Engagement, EngagementId }
 import ./records { Id, PerformerId }
-import ./state { State }
-import ./travel { Visit }
+import ./state { AbsenceTable, State }
+import ./travel { Atlas, Visit }
 
 pub type AbsenceId = Id
 
@@ -17,37 +17,82 @@ pub data Absence { performer: PerformerId, starts: Moment, ends: Moment, note: N
 
 pub Absence is Json
 
-// The recorded absences, read once for all the ceremonies that a request looks at.
-pub type Absences { by_performer: Map<PerformerId, List<Absence>> }
+data Span { starts: Moment, ends: Moment }
 
-pub spec fn Absences.are_current(self, state: State) -> Bool {
-  every person: PerformerId, absence: Absence {
-    (@by_performer.get(person) is some(theirs) and theirs.has(absence))
-      == (absence.performer == person and any id: AbsenceId { state.absences.row(id) == absence })
+fn Span.overlaps(self, other: Span) -> Bool { @starts < other.ends and @ends > other.starts }
+
+fn Absence.span(self) -> Span { Span { starts: @starts, ends: @ends } }
+
+// From leaving home for it until being home again.
+fn round_trip(atlas: Atlas, visit: Visit) -> Span {
+  journey = atlas.time_from_home(visit.place)
+  Span { starts: visit.starts - journey, ends: visit.ends + journey }
+}
+
+// The recorded absences, read once for all the ceremonies that a request looks at.
+pub type Absences { spans: Map<PerformerId, List<Span>> }
+
+spec fn Absences.keep_from(self, person: PerformerId, trip: Span) -> Bool {
+  @spans.get(person) is some(theirs) and theirs.any(span => span.overlaps(trip))
+}
+
+pub spec fn Absences.are_current(self, recorded: AbsenceTable) -> Bool {
+  opaque
+  every person: PerformerId, trip: Span {
+    @keep_from(person, trip) == is_away(recorded, person, trip.starts, trip.ends)
   }
 }
 
 pub fn Absences.new(state: State) -> Absences {
-  claim result.are_current(state)
+  claim result.are_current(state.absences)
 
-  Absences { by_performer: state.absences.all().values().group_by(it => copy it.performer) }
+  var found = Absences { spans: Map() }
+  for row in state.absences.all() {
+    invariant every person: PerformerId, trip: Span {
+      if found.keep_from(person, trip) { is_away(state.absences, person, trip.starts, trip.ends) }
+    }
+
+    invariant every id: AbsenceId, trip: Span {
+      if state.absences.row(id) is some(done) and done.span().overlaps(trip) {
+        _rest.rows_left().has(id) or found.keep_from(done.performer, trip)
+      }
+    }
+
+    absence = row.value()
+    prove state.absences.row(row.key()) == absence
+    found.add(absence.performer, absence.span())
+  }
+
+  found
+}
+
+fn Absences.add(edit self, person: PerformerId, span: Span) {
+  claim every other: PerformerId, trip: Span {
+    @keep_from(other, trip)
+      == ((old self).keep_from(other, trip) or (other == person and span.overlaps(trip)))
+  }
+
+  @spans.get_or_insert(person, []).push(span)
 }
 
 pub fn Absences.absent_for(self, state: State, visit: Visit) -> Set<PerformerId> {
   claim every person: PerformerId {
-    if @are_current(state) { result.has(person) == is_absent(state, visit, person) }
+    if @are_current(state.absences) { result.has(person) == is_absent(state, visit, person) }
   }
 
-  journey = state.atlas.time_from_home(visit.place)
-  Set.of(@by_performer.filter_map((person, theirs) => {
-    if theirs.any(it => it.overlaps(visit, journey)) { some(person) } else { none }
+  trip = round_trip(state.atlas, visit)
+  absent = Set.of(@spans.filter_map((person, theirs) => {
+    if theirs.any(span => span.overlaps(trip)) { some(person) } else { none }
   }))
+
+  prove every person: PerformerId { absent.has(person) == @keep_from(person, trip) }
+  absent
 }
 
 // Those of its party who are absent for it, by id.
 pub fn Absences.missing_from(self, state: State, engagement: Engagement) -> List<PerformerId> {
   claim every person: PerformerId {
-    if @are_current(state) { result.has(person) == is_missing(state, engagement, person) }
+    if @are_current(state.absences) { result.has(person) == is_missing(state, engagement, person) }
   }
 
   :confirmed(party) = engagement.status else return []
@@ -57,7 +102,7 @@ pub fn Absences.missing_from(self, state: State, engagement: Engagement) -> List
 }
 
 pub fn Absences.leave_short(self, state: State, engagement: Engagement) -> Bool {
-  claim if @are_current(state) { result == lacks_a_performer(state, engagement) }
+  claim if @are_current(state.absences) { result == lacks_a_performer(state, engagement) }
 
   :confirmed(party) = engagement.status else return false
   @missing_from(state, engagement).any(person => party.learner != person)
@@ -66,17 +111,13 @@ pub fn Absences.leave_short(self, state: State, engagement: Engagement) -> Bool 
 // The confirmed engagements that it keeps its performer from, by their start and then in order of
 // entry. Ceremonies that are over don't count.
 pub fn Absence.affects(self, state: State, now: Moment) -> List<EngagementId> {
+  claim every id: EngagementId { result.has(id) == is_affected(state, self, id, now) }
+
   state.confirmed_after(now)
     .filter(((_, engagement)) => {
-      visit = engagement.ceremony.visit
-      @overlaps(visit, state.atlas.time_from_home(visit.place))
+      @span().overlaps(round_trip(state.atlas, engagement.ceremony.visit))
         and engagement.party()?.people().has(@performer) == true
     })
     .sorted_by(((id, engagement)) => (engagement.ceremony.visit.starts, id[..]))
     .map(((id, _)) => id)
-}
-
-// The journey there and the journey back count too.
-fn Absence.overlaps(self, visit: Visit, journey: Duration) -> Bool {
-  @starts < visit.ends + journey and @ends > visit.starts - journey
 }

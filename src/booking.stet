@@ -5,7 +5,7 @@ import ./departures { Homecomings }
 import ./diary
 import ./duties { are_all_present, is_absent }
 import ./engagements { Ceremony, Engagement, EngagementId, Party, Shortage }
-import ./fairness { holds_up, is_known, is_owed_a_party, rank_of }
+import ./fairness { holds_up, is_known, is_owed_a_party, is_unserved, rank_of }
 import ./forming { Candidate }
 import ./journeys { can_join, can_leave_home, is_too_late_to_leave }
 import ./records { LineageId, PerformerId, Roster }
@@ -37,6 +37,7 @@ pub fn book_waiting(edit state: State, now: Moment) {
   claim if succeeds { has_same_ceremonies(old state, state) }
 
   var planner = Planner(state, now)
+  note_retries(edit state.retries, planner.holds)
   for (id, _) in state.waiting_after(now) {
     invariant planner.is_current(state) and planner.now == now
     invariant every other: EngagementId {
@@ -51,15 +52,29 @@ pub fn book_waiting(edit state: State, now: Moment) {
       }
     }
 
+    invariant has_same_ceremonies(old state, state)
+    invariant every other: EngagementId { needs_no_decision(old state, state, other, now) }
+
     // Without this, the proof that the others are left alone takes a long search.
     prove (old state).engagements.row(id)?.status is some(:waiting)
 
     :ready(party) = planner.prospect(state, id) else continue
+    spec before = state
     diary.confirm(edit state, id, party)
+    proof owes_nothing_new(before, state, id, now)
     planner.holds.retain(hold => hold.id != id)
   }
+}
 
-  note_retries(edit state.retries, planner.holds)
+// An engagement whose party is all present isn't owed one, and that changes nothing for the others.
+proof fn owes_nothing_new(before: State, after: State, id: EngagementId, now: Moment) {
+  require identical(after, State { ..before, engagements: after.engagements })
+  require after.engagements.differs_only_at(before.engagements, id)
+  require after.engagements.row(id) is some(Engagement { ceremony, status: :confirmed(party), .. })
+    and are_all_present(before, ceremony.visit, party)
+  claim every other: EngagementId {
+    is_owed_a_party(after, other, now) == (other != id and is_owed_a_party(before, other, now))
+  }
 }
 
 // A waiting invitation's end is in an index already.
@@ -96,7 +111,7 @@ spec fn Planner.is_current(self, state: State) -> Bool {
 
   are_all_owed
     and misses_none
-    and @absences.are_current(state)
+    and @absences.are_current(state.absences)
     and @homecomings.are_current(state, @now)
 }
 
@@ -107,31 +122,41 @@ pub fn Planner.new(state: State, now: Moment) -> Planner {
   known = known_lineages(roster)
   prove every lineage: LineageId { known.has(lineage) == is_known(state, lineage) }
 
+  // No division can serve an invitation whose lineage nobody knows, so it holds nothing up.
   absences = Absences(state)
-  uncovered = state.confirmed_after(now).filter(((_, engagement)) => {
-    engagement.ceremony.patron is not none and absences.leave_short(state, engagement)
+  holds = unserved(state, absences, now).filter_map(((id, Engagement { ceremony, status, .. })) => {
+    if not ceremony.lineages.all(it => known.has(it)) { return none }
+    is_confirmed = status is :confirmed(_)
+    Hold { id, precedence: state.precedence(ceremony), visit: ceremony.visit, is_confirmed }
   })
 
-  // No division can serve an invitation whose lineage nobody knows, so it holds nothing up.
-  holds = (state.waiting_after(now) + uncovered).filter_map(
-    ((id, Engagement { ceremony, status, .. })) => {
-      if ceremony.patron is none or not ceremony.lineages.all(it => known.has(it)) { return none }
-      Hold {
-        id,
-        precedence: state.precedence(ceremony),
-        visit: ceremony.visit,
-        is_confirmed: status is :confirmed(_),
-      }
-    }
-  )
+  Planner { now, roster, absences, homecomings: Homecomings(state, now), holds }
+}
 
-  Planner {
-    now,
-    roster,
-    absences,
-    homecomings: Homecomings(state, now),
-    holds: holds.sorted_by(hold => (hold.precedence, hold.id[..])),
+// The patrons' engagements that are waiting or missing a performer, in order of precedence and then
+// of entry.
+fn unserved(state: State, absences: Absences, now: Moment) -> List<(EngagementId, Engagement)> {
+  claim if absences.are_current(state.absences) {
+    every (id, engagement) in result {
+      state.engagements.row(id) is some(row)
+        and identical(row, engagement)
+        and is_unserved(state, row, now)
+    }
   }
+
+  claim every id: EngagementId {
+    if absences.are_current(state.absences)
+        and state.engagements.row(id) is some(row)
+        and is_unserved(state, row, now) {
+      result.has((id, row))
+    }
+  }
+
+  (state.waiting_after(now) + state.confirmed_after(now))
+    .filter(((_, it)) => {
+      it.ceremony.patron is not none and (it.status is :waiting or absences.leave_short(state, it))
+    })
+    .sorted_by(((id, it)) => (state.precedence(it.ceremony), id[..]))
 }
 
 fn known_lineages(roster: Roster) -> Set<LineageId> {

@@ -89,13 +89,22 @@ pub fn check_absences(before: State, after: State, ids: [EngagementId]) {
   }
 
   absences = Absences(after)
-  for id in ids {
-    engagement = after.engagement(id)
-    party = engagement.party() else continue
-    was = before.engagement(id).party() else Party {}
-    for person in absences.absent_for(after, engagement.ceremony.visit) {
-      if gives_more(was, party, person) { fail refusal(:absent, [id, person]) }
-    }
+  for id in ids { check_duties(before, after, absences, id) }
+}
+
+fn check_duties(before: State, after: State, absences: Absences, id: EngagementId) {
+  claim if succeeds and absences.are_current(after.absences) {
+    spares_the_absent(before, after, id)
+  }
+
+  engagement = after.engagement(id)
+  party = engagement.party() else return
+  was = before.engagement(id).party() else Party {}
+  absent = absences.absent_for(after, engagement.ceremony.visit)
+  for person in absent {
+    invariant every other in absent { _rest.has(other) or has_nothing_new(was, party, other) }
+
+    if gives_more(was, party, person) { fail refusal(:absent, [id, person]) }
   }
 }
 

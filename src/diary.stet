@@ -187,6 +187,7 @@ fn give_up(edit state: State, ids: [EngagementId], signature: Signature) {
   }
 
   claim keeps_away((old state).back_home, state.back_home)
+  claim has_same_ceremonies(old state, state)
 
   for id in ids {
     disband(edit state, id, Party {}, signature.at)
@@ -211,6 +212,7 @@ fn send(edit state: State, parties: Map<EngagementId, Party>, now: Moment) {
   }
 
   claim keeps_away((old state).back_home, state.back_home)
+  claim has_same_ceremonies(old state, state)
 
   // Every old party goes before any new one is checked, so that two can swap people.
   for id, party in parties {

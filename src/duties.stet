@@ -1,25 +1,42 @@
 // Who is absent, and what they may be given, in the words of NOTES.md. Only proofs use this, and it
 // calls none of the code that it judges.
-import ./availability { AbsenceId }
+import ./availability { Absence, AbsenceId }
 import ./engagements { Engagement, EngagementId, Party }
 import ./journeys { is_in_party, way_home }
 import ./records { LineageId, PerformerId }
 import ./soundness { goes }
-import ./state { State }
+import ./state { AbsenceTable, State }
 import ./travel { Visit }
 
-// An absence of theirs overlaps the time from leaving home for it until being home again.
-pub spec fn is_absent(state: State, visit: Visit, person: PerformerId) -> Bool {
+// An absence of theirs overlaps the time between the two moments.
+pub spec fn is_away(absences: AbsenceTable, person: PerformerId, from: Moment, to: Moment) -> Bool {
+  opaque
   any id: AbsenceId {
-    state.absences.row(id) is some(absence)
+    absences.row(id) is some(absence)
       and absence.performer == person
-      and absence.starts < visit.ends + way_home(state.atlas, visit)
-      and absence.ends > visit.starts - way_home(state.atlas, visit)
+      and absence.starts < to
+      and absence.ends > from
   }
+}
+
+// They're away for some of the time from leaving home for it until being home again.
+pub spec fn is_absent(state: State, visit: Visit, person: PerformerId) -> Bool {
+  journey = way_home(state.atlas, visit)
+  is_away(state.absences, person, visit.starts - journey, visit.ends + journey)
 }
 
 pub spec fn is_missing(state: State, engagement: Engagement, person: PerformerId) -> Bool {
   is_in_party(engagement, person) and is_absent(state, engagement.ceremony.visit, person)
+}
+
+// Its ceremony isn't over, its party has this person, and this absence overlaps their trip.
+pub spec fn is_affected(state: State, absence: Absence, id: EngagementId, now: Moment) -> Bool {
+  engagement = state.engagements.row(id) else return false
+  visit = engagement.ceremony.visit
+  visit.ends > now
+    and is_in_party(engagement, absence.performer)
+    and absence.starts < visit.ends + way_home(state.atlas, visit)
+    and absence.ends > visit.starts - way_home(state.atlas, visit)
 }
 
 // It's confirmed, and missing someone other than its learner.

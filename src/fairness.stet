@@ -1,7 +1,7 @@
 // Whose turn it is, in the words of NOTES.md. Only proofs use this, and it calls none of the code
 // that it judges.
 import ./duties { lacks_a_performer }
-import ./engagements { Ceremony, Engagement, EngagementId }
+import ./engagements { Engagement, EngagementId }
 import ./records { LineageId, PerformerId }
 import ./soundness { leaves_time }
 import ./state { State }
@@ -12,12 +12,16 @@ pub spec fn holds_up(state: State, id: EngagementId, later: EngagementId, now: M
 }
 
 pub spec fn is_owed_a_party(state: State, id: EngagementId, now: Moment) -> Bool {
-  engagement = state.engagements.row(id) else return false
-  ceremony = engagement.ceremony
-  (engagement.status is :waiting or lacks_a_performer(state, engagement))
-    and ceremony.patron is not none
-    and ceremony.visit.ends > now
-    and every lineage in ceremony.lineages { is_known(state, lineage) }
+  state.engagements.row(id) is some(engagement)
+    and is_unserved(state, engagement, now)
+    and every lineage in engagement.ceremony.lineages { is_known(state, lineage) }
+}
+
+// A patron's ceremony isn't over, and it's waiting or missing anyone but its learner.
+pub spec fn is_unserved(state: State, engagement: Engagement, now: Moment) -> Bool {
+  engagement.ceremony.patron is not none
+    and engagement.ceremony.visit.ends > now
+    and (engagement.status is :waiting or lacks_a_performer(state, engagement))
 }
 
 pub spec fn is_known(state: State, lineage: LineageId) -> Bool {

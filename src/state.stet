@@ -39,6 +39,8 @@ pub EngagementIndexes is store.Indexes<EngagementId, Engagement> {
 
 pub type Engagements = store.Table<EngagementId, Engagement, store.InMemory, EngagementIndexes>
 
+pub type AbsenceTable = store.Table<AbsenceId, Absence>
+
 // When someone can be home, if the elder took them from a party that had already set out.
 pub type Returns = store.Table<PerformerId, Moment>
 
@@ -58,7 +60,7 @@ pub type State {
   pub patrons: store.Table<PatronId, Patron> = store.Table(max_rows: 5_000),
   pub atlas: Atlas = Atlas {},
   pub engagements: Engagements = store.Table(),
-  pub absences: store.Table<AbsenceId, Absence> = store.Table(max_rows: 5_000),
+  pub absences: AbsenceTable = store.Table(max_rows: 5_000),
   pub back_home: Returns = store.Table(),
   pub retries: Retries = store.Table(),
   pub approvals: Approvals = Approvals(),

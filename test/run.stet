@@ -49,6 +49,26 @@ fn record_family(api: web.Client) {
   put(api, "/places/kita", `{"name":"Kita","minutes_from_home":180}`)
 }
 
+fn put_absence(api: web.Client, id: Str, performer: Str, starts: Moment) {
+  absence = json.object()
+    .put("performer", performer)
+    .put("starts", starts)
+    .put("ends", starts + 24h * 366)
+    .put("note", "ï".repeat(120))
+  put(api, "/absences/{id}", absence.finish())
+}
+
+// This leaves room for one more. It's quicker while the performers have only names.
+fn record_absences(api: web.Client, starts: Moment) {
+  for i in 0..200 {
+    put(api, "/performers/performer-{i}", `{"name":"A performer"}`)
+  }
+
+  for i in 0..4_999 {
+    put_absence(api, "absence-{i}", "performer-{i % 200}", starts)
+  }
+}
+
 fn invitation(number: Int, starts: Moment) -> json.Writer {
   json.object()
     .put("occasion", "wedding")
@@ -61,7 +81,7 @@ fn invitation(number: Int, starts: Moment) -> json.Writer {
     .put("musicians", 20)
 }
 
-data Engagement is Json { id: Text, status: Text }
+data Engagement is Json { id: Text, status: Text, lead: Text? = none, missing: List<Text> = [] }
 data Proposal is Json { decision: json.RawJson }
 data Proposals is Json { proposals: List<Proposal> }
 
@@ -70,10 +90,11 @@ fn main() {
   var api = web.Client { site: web.site(url) }, server = start()
   token = api.post_json<Session>("/login", `{"name":"elder","password":"elder password"}`).token
   api.auth = web.bearer_from_secret(copy token, url)
+  first = Clock.now() + 48h
+  record_absences(api, first + 200h)
   record_family(api)
 
   // Five are asked for in each hour, and the family can serve four.
-  first = Clock.now() + 48h
   for i in 0..499 {
     _ = api.post_json<Engagement>("/engagements", invitation(i, first + 1h * (i / 5)).finish())
   }
@@ -93,8 +114,20 @@ fn main() {
 
   _ = exec.stop(server, :kill, 0s)
   server = start()
-  if api.get_json<Engagement>("/engagements/{patron.id}").status != "confirmed" {
-    panic("the elder's decision is lost")
+  booked = api.get_json<Engagement>("/engagements/{patron.id}")
+  if booked.status != "confirmed" { panic("the elder's decision is lost") }
+
+  lead = booked.lead else panic("a confirmed party has a lead")
+  put_absence(api, "fever", lead, first)
+  if api.get_json<Engagement>("/engagements/{patron.id}").missing != [lead] {
+    panic("the lead should be missing")
+  }
+
+  cover = api.get_json<Proposals>("/engagements/{patron.id}/proposals").proposals
+  approved = cover.first() else panic("no cover was proposed")
+  _ = api.post_json<List<Engagement>>("/decisions", json.encode(approved.decision))
+  if not api.get_json<Engagement>("/engagements/{patron.id}").missing.is_empty() {
+    panic("the cover left someone missing")
   }
 
   if exec.stop(server, :term, 10s) is not :exited(0) { panic("the server didn't stop cleanly") }
