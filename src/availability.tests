@@ -113,6 +113,21 @@ test "the elder may leave someone who is absent with what they have, and with no
   })
 }
 
+test "sending someone who is absent is refused for that, unless the engagement can't be changed" {
+  with_server(() => {
+    elder = record_only(["mamadou"])
+    ids = [0, 1, 2].map(_ => enter(elder, wedding()).text_at("id"))
+    expect elder.post("/engagements/{ids[2]}/withdraw", "").status() == 200
+    _ = record_absent(elder, "mamadou")
+    party: Text = `{"reciters":{"traore":"mamadou"}}`
+    expect send(elder, [(ids[1], party)]).text_at("error") == "absent"
+    expect send(elder, [(ids[2], party)]).text_at("error") == "closed"
+
+    set_clock("14:01")
+    expect send(elder, [(ids[1], party)]).text_at("error") == "is_over"
+  })
+}
+
 test "an absence affects a confirmed party until its people are home again" {
   with_server(() => {
     elder = record_only(["mamadou"])

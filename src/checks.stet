@@ -1,7 +1,7 @@
 // What a party has to satisfy, whoever formed it.
 import ./availability { Absences }
-import ./duties { has_nothing_new, spares_the_absent }
-import ./engagements { Ceremony, EngagementId, Party }
+import ./duties { gives_the_absent_nothing, has_nothing_new }
+import ./engagements { Ceremony, Engagement, EngagementId, Party }
 import ./records { LineageId, PerformerId }
 import ./refusals { refusal }
 import ./soundness { can_both_go, can_get_there, is_sound, knows_every_lineage }
@@ -82,25 +82,20 @@ fn check_travel(state: State, id: EngagementId, visit: Visit, party: Party) {
   }
 }
 
-// Fails if one of these engagements has given a place or a duty to someone who is absent for it.
-pub fn check_absences(before: State, after: State, ids: [EngagementId]) {
-  claim if succeeds {
-    every id in ids { spares_the_absent(before, after, id) }
+// Fails if the party would give a place or a duty to someone who is absent for the engagement.
+pub fn check_absences(
+  state: State,
+  absences: Absences,
+  id: EngagementId,
+  engagement: Engagement,
+  party: Party,
+) {
+  claim if succeeds and absences.are_current(state.absences) {
+    gives_the_absent_nothing(state, engagement.ceremony.visit, engagement.status, party)
   }
 
-  absences = Absences(after)
-  for id in ids { check_duties(before, after, absences, id) }
-}
-
-fn check_duties(before: State, after: State, absences: Absences, id: EngagementId) {
-  claim if succeeds and absences.are_current(after.absences) {
-    spares_the_absent(before, after, id)
-  }
-
-  engagement = after.engagement(id)
-  party = engagement.party() else return
-  was = before.engagement(id).party() else Party {}
-  absent = absences.absent_for(after, engagement.ceremony.visit)
+  was = engagement.party() else Party {}
+  absent = absences.absent_for(state, engagement.ceremony.visit)
   for person in absent {
     invariant every other in absent { _rest.has(other) or has_nothing_new(was, party, other) }
 

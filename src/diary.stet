@@ -2,10 +2,10 @@
 // them inside a change to the store, which then saves nothing.
 import error
 import ./authority { has_same_ceremonies, is_carried_out }
-import ./availability { Absence, AbsenceId }
+import ./availability { Absence, AbsenceId, Absences }
 import ./checks
 import ./departures
-import ./duties { spares_the_absent }
+import ./duties { gives_the_absent_nothing, spares_the_absent }
 import ./engagements { Ceremony, Decision, Engagement, EngagementId, Party, Signature, Status }
 import ./journeys {
   allows_way_back, alters_departure, has_set_out, is_away_until, keeps_away, way_home,
@@ -163,10 +163,9 @@ pub fn decide(edit state: State, decision: Decision, signature: Signature) {
   claim keeps_away((old state).back_home, state.back_home)
   claim if succeeds { has_same_ceremonies(old state, state) }
 
-  before = copy state
   give_up(edit state, decision.give_up, signature)
+  check_absences(state, decision.parties, signature.at)
   send(edit state, decision.parties, signature.at)
-  checks.check_absences(before, state, decision.parties.keys())
   state.approvals.add(decision.engagements())
 }
 
@@ -192,6 +191,19 @@ fn give_up(edit state: State, ids: [EngagementId], signature: Signature) {
   for id in ids {
     disband(edit state, id, Party {}, signature.at)
     set_status(edit state, id, :given_up(signature))
+  }
+}
+
+fn check_absences(state: State, parties: Map<EngagementId, Party>, now: Moment) {
+  claim every id: EngagementId {
+    if succeeds and parties.get(id) is some(party) and state.engagements.row(id) is some(was) {
+      gives_the_absent_nothing(state, was.ceremony.visit, was.status, party)
+    }
+  }
+
+  absences = Absences(state)
+  for id, party in parties {
+    checks.check_absences(state, absences, id, open_engagement(state, id, now), party)
   }
 }
 
@@ -274,12 +286,17 @@ fn disband(edit state: State, id: EngagementId, staying: Party, now: Moment) {
     if has_set_out(old state, other, person, now) { has_set_out(state, other, person, now) }
   }
 
-  engagement = state.engagement(id)
-  if engagement.status is :withdrawn(_) | :given_up(_) { fail refusal(:closed, [id]) }
-  if engagement.ceremony.visit.ends <= now { fail refusal(:is_over, [id]) }
+  engagement = open_engagement(state, id, now)
   on_the_way = departures.on_the_way(state, engagement, now)
   call_back(edit state.back_home, on_the_way, staying)
   set_status(edit state, id, :waiting)
+}
+
+fn open_engagement(state: State, id: EngagementId, now: Moment) -> Engagement {
+  engagement = state.engagement(id)
+  if engagement.status is :withdrawn(_) | :given_up(_) { fail refusal(:closed, [id]) }
+  if engagement.ceremony.visit.ends <= now { fail refusal(:is_over, [id]) }
+  engagement
 }
 
 // Notes when each of those who are on the way can be home, unless they're in `staying`.

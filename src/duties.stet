@@ -1,7 +1,7 @@
 // Who is absent, and what they may be given, in the words of NOTES.md. Only proofs use this, and it
 // calls none of the code that it judges.
 import ./availability { Absence, AbsenceId }
-import ./engagements { Engagement, EngagementId, Party }
+import ./engagements { Engagement, EngagementId, Party, Status }
 import ./journeys { is_in_party, way_home }
 import ./records { LineageId, PerformerId }
 import ./soundness { goes }
@@ -63,17 +63,31 @@ pub spec fn has_nothing_new(was: Party, party: Party, person: PerformerId) -> Bo
     }
 }
 
-// Whoever is absent for this engagement afterward has at most what they had in it before.
-pub spec fn spares_the_absent(before: State, after: State, id: EngagementId) -> Bool {
-  engagement = after.engagements.row(id) else return true
-  :confirmed(party) = engagement.status else return true
+pub spec fn gives_the_absent_nothing(
+  state: State,
+  visit: Visit,
+  was: Status?,
+  party: Party,
+) -> Bool {
   every person: PerformerId {
-    if is_absent(after, engagement.ceremony.visit, person) {
-      if before.engagements.row(id)?.status is some(:confirmed(was)) {
-        has_nothing_new(was, party, person)
+    if is_absent(state, visit, person) {
+      if was is some(:confirmed(had)) {
+        has_nothing_new(had, party, person)
       } else {
         not goes(party, person)
       }
     }
   }
+}
+
+// Whoever is absent for this engagement afterward has at most what they had in it before.
+pub spec fn spares_the_absent(before: State, after: State, id: EngagementId) -> Bool {
+  engagement = after.engagements.row(id) else return true
+  :confirmed(party) = engagement.status else return true
+  gives_the_absent_nothing(
+    after,
+    engagement.ceremony.visit,
+    before.engagements.row(id)?.status,
+    party,
+  )
 }
