@@ -1,6 +1,6 @@
 # A griot family's engagements
 
-An HTTP service that books one family of praise singers and historians for ceremonies. The elder records lineages, performers and patrons. A relative enters an invitation, and the service confirms it with a party, allowing for travel and a learner's place. If the people it needs are booked elsewhere, the invitation waits, and the service proposes ways to divide the family for the elder to choose from. NOTES.md has the finer rules.
+An HTTP service that books one family of praise singers and historians for ceremonies. The elder records lineages, performers and patrons. A relative enters an invitation, and the service confirms it with a party, allowing for travel and a learner's place. If the people it needs are booked elsewhere, the invitation waits, and the service proposes ways to divide the family for the elder to choose from. If someone in a confirmed party is ill or away, it proposes cover in the same way. NOTES.md has the finer rules.
 
 ## Running it
 
@@ -93,8 +93,9 @@ The proofs trust the library's store and sign-in, and that the clock isn't set b
 - Until its ceremony is over, a confirmed party has a reciter for each of the engagement's lineages, whom the elder's records show as knowing it.
 - Nobody in such a party is in another confirmed one without the recorded travel time between the two.
 - Only the elder changes the lineages, performers and patrons. A performer comes to know a lineage only if the elder sent it to `PUT /performers/:id`, so attending as a learner can't qualify anyone.
-- An engagement that is no longer waiting changes only if it's named in a decision that the elder sent to `POST /decisions`. A confirmed one ends only by being given up in the elder's name.
-- Unless such a decision names it, an invitation is confirmed only in its turn, even during one of the elder's own requests. That is, it doesn't clash with a patron's invitation that comes before it and is left waiting, unless that one's ceremony is over or nobody knows one of its lineages. Rank decides which comes before, and then the lower id.
+- An engagement that is no longer waiting changes only if it's named in a decision that the elder sent to `POST /decisions`. A confirmed one ends only by being given up in the elder's name. So recording, changing or removing an absence never changes or gives up a confirmed party.
+- Nobody is given a place or a duty at a ceremony for which they're absent, even by the elder. That goes by the absences and travel times as they are when it's saved.
+- Unless such a decision names it, an invitation is confirmed only in its turn, even during one of the elder's own requests. That is, it doesn't clash with a patron's engagement that comes before it and is left waiting, or missing anyone but its learner, unless that one's ceremony is over or nobody knows one of its lineages. Rank decides which comes before, and then the lower id.
 - A party that's confirmed without a decision can still leave home in time, and has nobody who can't be home when it has to leave, after being called back from a journey or after a ceremony that has ended. That goes by the travel times as they are when it's booked.
 - Anyone who is taken from a party after setting out for it counts as away for the whole way home from its place, and nothing shortens that. Setting out includes staying away between two ceremonies.
 - Only the elder's changes alter whether a confirmed party has set out, for a ceremony that isn't over.
@@ -104,16 +105,17 @@ The third and fourth hold because each party is checked before it's saved, and a
 ### Proved of entering and booking
 - `POST /engagements` enters the details that it was sent. The lineages are the patron's and those that the invitation adds, with none dropped and none made up, and the first stays first.
 - A change to a place finds just the engagements whose setting out it alters. That `affects` and `about` list those, in order, is only tested.
+- An engagement's missing people are found exactly, and so are the engagements that an absence affects. That `missing` and `affects` list those, in order, is only tested.
 - An invitation is held behind another only if that one comes before it as described above, and two never hold each other up.
 
 ### Proved of proposals and decisions
-- Every proposal sends a party to the invitation that it's for. It gives up only confirmed engagements that clash with that one, haven't set out, and are for a patron of lower rank or a host who isn't one. Only a patron's proposal gives anything up.
-- Nobody joins a party in a proposal if they can't be home when it has to leave, after being called back from a journey or after a ceremony that has ended.
+- Every proposal sends a party to the engagement that it's for, with nobody who is absent for it. So cover leaves nobody missing from that party, if it's applied to the same diary. It gives up only confirmed engagements that clash with that one, haven't set out, and are for a patron of lower rank or a host who isn't one. Only a patron's proposal gives anything up.
+- Nobody joins a party in a proposal if they're absent for it, or can't be home when it has to leave, after being called back from a journey or after a ceremony that has ended. That no proposal offers a new duty to an absent person who is already in another party is only tested, though it could never be saved.
 - If a proposal sends someone who can't be home from an earlier ceremony in time, its `decide_by` is no later than that ceremony's end, and it can't be approved after that end.
 - A proposal's `effects` name just the engagements that its `decision` does. If that's applied to the same diary, each has the `outcome`, the people `joining` and `leaving`, and the `short` that were shown.
-- A proposal's `ahead_of` has just the waiting invitations that hold its own up. Their order is only tested.
+- A proposal's `ahead_of` has just the engagements that hold its own up, or would if it were waiting. Their order is only tested.
 - Applying a decision does what it says to the engagements that it names. The only other thing that can then happen to one is what any change may do without the elder, such as booking a waiting invitation in its turn.
-- A proposal's decision is applied only while the diary has the `revision` that it was made at. That the revision goes up with each change to the records or the diary is only tested.
+- A proposal's decision is applied only while the diary has the `revision` that it was made at. That the revision goes up with each change to the records, the absences or the diary is only tested.
 
 ### Only tested
 A server that refused every request, or proposed nothing, would keep the rules above. So tests cover these:
@@ -121,8 +123,10 @@ A server that refused every request, or proposed nothing, would keep the rules a
 - The service by itself confirms only a full party, and a waiting invitation is withdrawn only when a relative asks.
 - An invitation that nothing holds up is booked as soon as a change frees its people, or within a minute of the end of the ceremony that held it up. A try that books nothing leaves proposals in date. Freed people go to patrons in order of rank, and then of entry. Ids follow the order of entry.
 - Someone who was called back, or whose ceremony has ended, is booked and proposed again for a party that leaves once they can be home. That's later if they were called back on a road between two places.
+- An absence is saved as it was sent, and isn't refused because of a party. The elder can leave someone who is absent with what they have. A learner's attendance leaves out what they were absent for.
+- Cover is proposed until a party sets out. If free people can take over, the first proposal leaves everyone else's duties as they are.
 - People who follow the diary can reach each ceremony from where they are, as plans change. That's tried where every journey is by way of home.
 - The elder can approve every proposal until its `decide_by`, and not afterward. None changes a party that has set out. Unless the search `was_cut_short`, none gives up an engagement that it could keep too, and parties are made smaller in order of rank. The search for a division is compared with trying every arrangement, on small cases.
 - Singers and musicians are recorded as singing and playing, and nobody has two of those places. That's checked at run time for every party.
 - What was acknowledged survives crashes and disk faults, and relatives can act at the same time.
-- The built server copes with 200 performers and 500 ceremonies to come (test/run.stet).
+- The built server copes with 200 performers, 5,000 absences and 500 ceremonies to come (test/run.stet).

@@ -16,7 +16,8 @@ import ./travel { Visit }
 pub type Prospect = ready(Party) | too_late | behind(EngagementId) | short(Shortage)
 
 // Confirms each waiting invitation that a full party is free for, in order of precedence. Call it
-// after any change that adds an invitation, changes their order, or may have freed someone.
+// after any change that adds an invitation, changes their order, or may have freed someone or left
+// them missing.
 pub fn book_waiting(edit state: State, now: Moment) {
   claim every id: EngagementId {
     if (old state).engagements.row(id) is some(was) and was.status is not :waiting {
