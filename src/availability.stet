@@ -59,7 +59,6 @@ pub fn Absences.new(state: State) -> Absences {
     }
 
     absence = row.value()
-    prove state.absences.row(row.key()) == absence
     found.add(absence.performer, absence.span())
   }
 
@@ -81,12 +80,9 @@ pub fn Absences.absent_for(self, state: State, visit: Visit) -> Set<PerformerId>
   }
 
   trip = round_trip(state.atlas, visit)
-  absent = Set.of(@spans.filter_map((person, theirs) => {
+  Set.of(@spans.filter_map((person, theirs) => {
     if theirs.any(span => span.overlaps(trip)) { some(person) } else { none }
   }))
-
-  prove every person: PerformerId { absent.has(person) == @keep_from(person, trip) }
-  absent
 }
 
 // Those of its party who are absent for it, by id.

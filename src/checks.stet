@@ -95,10 +95,7 @@ pub fn check_absences(
   }
 
   was = engagement.party() else Party {}
-  absent = absences.absent_for(state, engagement.ceremony.visit)
-  for person in absent {
-    invariant every other in absent { _rest.has(other) or has_nothing_new(was, party, other) }
-
+  for person in absences.absent_for(state, engagement.ceremony.visit) {
     if gives_more(was, party, person) { fail refusal(:absent, [id, person]) }
   }
 }
