@@ -2,7 +2,8 @@
 
 ## Open questions about the spec
 Each has the answer that the program gives today.
-- **Does a singer or musician beyond what the host asked for need cover?** They're replaced if free people can take over every missing person's duties. Otherwise the party doesn't count as smaller without them, so no other host loses anyone for their sake.
+- **May a confirmed ceremony be moved to a time when one of its party is absent?** Yes. They're left with what they already have, as rule 14 allows. The reply shows them as `missing`, and cover is proposed as usual.
+- **May it be moved so early that its party can't leave home in time?** Yes, as the elder may send such a party by hand. The party then counts as having set out, and the reply gives no warning.
 
 ## Rules that must always hold
 1. Every party has someone whom the elder recognizes as knowing each required lineage. A ceremony requires all of its patron's lineages as they stood when it was entered, and any that the invitation adds.
@@ -10,7 +11,7 @@ Each has the answer that the program gives today.
 3. Attending as a learner never qualifies anyone to lead. Only the elder's recognition does.
 4. Nobody is expected at two ceremonies without the time to travel between them.
 5. A proposal only gives up an engagement for a patron of higher rank. It never gives up one of equal rank, whichever was entered first.
-6. An invitation that has been entered is never lost, or changed into another.
+6. An invitation that has been entered is never lost, or changed into another. Its times change only when the elder moves it, and its other details never change.
 7. While a patron's invitation waits for people, or their confirmed engagement is missing anyone but its learner, the service by itself books no clashing invitation that comes after it, whether by rank or, at equal rank, by being entered later. That includes the same patron's.
 8. Two waiting invitations never hold each other up.
 9. A proposal's effects are just what its decision does.
@@ -21,6 +22,8 @@ Each has the answer that the program gives today.
 14. Nobody is given a place or a duty at a ceremony for which they're absent. A duty is a lineage to recite, singing or playing. They may be left with what they already have.
 15. Recording, changing or removing an absence never changes or gives up a confirmed party.
 16. An approved cover proposal leaves nobody missing from that party.
+17. A confirmed engagement that has been moved is still confirmed, with the same party.
+18. Someone who has set out for a ceremony that is then moved either still counts as having set out for it, or is called back as in rule 10.
 
 ## Other rules
 **Invitations**
@@ -28,13 +31,20 @@ Each has the answer that the program gives today.
 - The elder ranks the patrons, and other hosts come after them all. Between equals, the invitation that was entered first comes first.
 - Every ceremony requires at least one lineage, and whoever recites the first one leads.
 - An invitation asks for one singer and one musician unless it says otherwise.
-- Any relative may withdraw a waiting invitation. To move a ceremony, withdraw it or have the elder give it up, and enter it again.
+- Any relative may withdraw a waiting invitation.
 - A ceremony that has begun can't be entered, and one that's over can't be decided on.
 - Waiting invitations are tried again, in order of precedence, after each change that could help them. They're also tried within a minute of the end of a patron's ceremony that was left waiting or missing someone, or of the server's start if it was stopped then. So withdraw one that the family has turned down, or it may yet be confirmed.
 - A waiting invitation holds nothing up if its host isn't a patron, or if nobody knows one of its lineages. One that is itself held up still holds up others, and so does one whose only reciter is absent.
 - A patron's confirmed engagement that's missing anyone but its learner holds others up just as it would if it were waiting, even once its party has set out.
 - A patron's invitation that's too late to leave home for still holds others up until its ceremony is over, since the elder may send people who are nearby. Withdraw it to free the others.
 - `behind_patron` names the engagement that comes first, of those that hold this one up. The elder can still book either.
+
+**Moves**
+- A confirmed engagement can't be moved to a time when one of its party, even the learner, is expected elsewhere or lacks the time to travel. The elder first changes one of the parties, or gives one up. Rank makes no difference.
+- The elder may move a confirmed engagement to the time of a patron's waiting invitation, though that takes people whom the patron needs. A waiting one that is moved is booked only in its turn.
+- A party that has set out carries on if it would have set out by the new times too. Otherwise its people are called back, and keep their places in it.
+- An engagement that was withdrawn or given up gets `closed`, whatever the times. A ceremony that is over gets `has_begun`.
+- A move to the times that a ceremony already has is accepted, and leaves proposals in date.
 
 **Parties**
 - A reciter may also sing or play, but nobody counts as both a singer and a musician.
@@ -77,6 +87,7 @@ Each has the answer that the program gives today.
 - A confirmed engagement with someone missing has proposals until its party sets out, and is then left to the elder's hand. Each takes out everyone who's missing.
 - If free people can take over their duties, only that is proposed, with a choice of up to three leads if the lead is missing. The learner's place is also filled, if it's empty and a learner can come. People who are already in the party don't count as free.
 - Otherwise cover follows the rules for a waiting invitation from that host. The party counts as smaller only against the singers and musicians that it has now, and a missing learner needs no replacement.
+- A singer or musician beyond what the host asked for is replaced if free people can take over every missing person's duties. Otherwise the party doesn't count as smaller without them, so no other host loses anyone for their sake.
 - A lead who isn't missing is never replaced just to give the elder a choice of leads.
 
 **Accounts and limits**
