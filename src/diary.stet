@@ -14,7 +14,7 @@ import ./records { LineageId, Patron, PatronId, Performer, PerformerId }
 import ./refusals { refusal }
 import ./soundness { goes, is_sound }
 import ./state { Returns, State }
-import ./travel { Atlas, Minutes, Place, PlaceId }
+import ./travel { Atlas, Minutes, Place, PlaceId, Visit }
 
 const max_upcoming = 500
 
@@ -89,6 +89,17 @@ pub fn enter(edit state: State, id: EngagementId, ceremony: Ceremony, now: Momen
   if ceremony.visit.starts <= now { fail refusal(:has_begun) }
   if state.count_upcoming(now) >= max_upcoming { fail refusal(:diary_full) }
   state.engagements.insert(id, Engagement { ceremony, status: :waiting })
+}
+
+pub fn move(edit state: State, id: EngagementId, starts: Moment, ends: Moment, now: Moment) {
+  was = state.engagement(id)
+  if was.status is :withdrawn(_) | :given_up(_) { fail refusal(:closed, [id]) }
+  visit = Visit(was.ceremony.visit.place, starts, ends)
+  if was.ceremony.visit.starts <= now or starts <= now { fail refusal(:has_begun) }
+
+  moved = Engagement { ..was, ceremony: Ceremony { ..was.ceremony, visit } }
+  if moved.status is :confirmed(party) { checks.check_party(state, id, moved.ceremony, party) }
+  state.engagements.put(id, moved)
 }
 
 pub fn withdraw(edit state: State, id: EngagementId, signature: Signature) {

@@ -1,9 +1,12 @@
 // Tests of the server as a whole.
 import tasks
+import time
 import server/access_test { Customer }
 import server/request_search
 import server/scenarios { Reply, TestClient, anonymous, kill, start }
-import ./scenes { absence, enter, invitation, logged_in, new_relative, record_family, with_server }
+import ./scenes {
+  absence, enter, invitation, logged_in, move, new_relative, record_family, with_server,
+}
 
 test "a lineage outlasts a crash, and strangers can't see or change it" with scenarios {
   with_server(() => {
@@ -53,7 +56,9 @@ fn set_up_family(name: Str) -> Customer {
   patron = enter(relative, invitation("kita", date, 10, 14).put("patron", "keita")).text_at("id")
   offered = relative.get("/engagements/{patron}/proposals")
   expect elder.post("/decisions", offered.json_at("proposals.0.decision")).status() == 200
-  _ = enter(relative, invitation("bamako", date, 12, 16).put("lineages", ["traore"]))
+  last = enter(relative, invitation("bamako", date, 12, 16).put("lineages", ["traore"]))
+  starts = time.parse(last.text_at("starts")) else panic("it's a time")
+  expect move(elder, last.text_at("id"), starts - 1h, starts + 3h).status() == 200
   for id in ["fever", "journey"] { _ = relative.put("/absences/{id}", absence("ami").finish()) }
   _ = relative.delete("/absences/journey")
 
@@ -64,6 +69,7 @@ fn set_up_family(name: Str) -> Customer {
       "PUT /lineages/:id",
       "PUT /performers/:id",
       "PUT /patrons/:id",
+      "POST /engagements/:id/move",
       "/decisions",
       "/relatives/*",
     ],

@@ -55,6 +55,11 @@ pub fn enter(client: TestClient, take body: json.Writer) -> Reply {
   client.post("/engagements", body.finish())
 }
 
+pub fn move(client: TestClient, id: Str, starts: Moment, ends: Moment) -> Reply {
+  times = json.object().put("starts", starts).put("ends", ends)
+  client.post("/engagements/{id}/move", times.finish())
+}
+
 pub fn give_up(client: TestClient, id: Str) -> Reply {
   client.post("/decisions", json.object().put("give_up", [id]).finish())
 }

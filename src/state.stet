@@ -171,6 +171,12 @@ fn State.has_same_records(self, before: State) -> Bool {
     and @patrons.all_changes(before.patrons, (_, _, _) => false)
 }
 
+// They differ at most in their times and in what became of them.
+fn has_same_details(was: Engagement, now: Engagement) -> Bool {
+  now.ceremony.visit.place == was.ceremony.visit.place
+    and now.ceremony == Ceremony { ..was.ceremony, visit: now.ceremony.visit }
+}
+
 fn State.has_patrons_lineages(self, ceremony: Ceremony) -> Bool {
   id = ceremony.patron else return true
   patron = @patrons.get(id) else return false
@@ -181,14 +187,14 @@ pub State is saved_state.Stored {
   keeps_members = true
 
   fn add_to_change(before: State, edit after: State, edit _tx: Tx) {
-    // An invitation's details never change, and its lapsing puts no proposal out of date.
+    // An invitation's lapsing puts no proposal out of date.
     is_same = after.has_same_records(before)
       and after.atlas.places.all_changes(before.atlas.places, (_, _, _) => false)
       and after.atlas.roads.all_changes(before.atlas.roads, (_, _, _) => false)
       and after.absences.all_changes(before.absences, (_, _, _) => false)
       and after.engagements.all_changes(
         before.engagements,
-        (_, was, now) => was?.status == now?.status,
+        (_, was, now) => was?.status == now?.status and was?.ceremony == now?.ceremony,
       )
     if not is_same { after.revision += 1 }
   }
@@ -214,12 +220,22 @@ pub State is saved_state.Stored {
     kept_records = tx.keeps_rule("only the elder changes the records", is_elder or keeps_records)
     proved require kept_records
 
-    keeps_ceremonies = engagements.all_changes(before.engagements, (_, was, now) => {
-      was is none or was?.ceremony == now?.ceremony
+    keeps_details = engagements.all_changes(before.engagements, (_, was, now) => {
+      was is not some(entered) or (now is some(kept) and has_same_details(entered, kept))
     })
 
-    kept_ceremonies = tx.keeps_rule("an invitation is never removed or altered", keeps_ceremonies)
-    proved require kept_ceremonies
+    kept_details =
+      tx.keeps_rule("an invitation is never removed, and only its times change", keeps_details)
+    proved require kept_details
+
+    moves_fairly = engagements.all_changes(before.engagements, (_, was, now) => {
+      was is none
+        or was?.ceremony.visit == now?.ceremony.visit
+        or (is_elder and (was?.status is some(:waiting) or was?.status == now?.status))
+    })
+
+    kept_moves = tx.keeps_rule("only the elder moves a ceremony, and its party stays", moves_fairly)
+    proved require kept_moves
 
     has_lineages = engagements.all_changes(before.engagements, (_, was, now) => {
       was is not none or (now is some(entered) and after.has_patrons_lineages(entered.ceremony))

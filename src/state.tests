@@ -52,10 +52,30 @@ test "a confirmed engagement ends only with the elder's signature" {
   expect not is_allowed(elder_role, state => set_status(edit state, "booked", status))
 }
 
-test "an invitation is never removed or altered" {
+test "an invitation is never removed, and only its times change" {
   expect not is_allowed(elder_role, state => state.engagements.remove("asking"))
   expect not is_allowed(elder_role, state => {
     _ = state.engagements.update("booked", it => { it.ceremony.lineages = ["traore"] })
+  })
+
+  expect not is_allowed(elder_role, state => {
+    _ = state.engagements.update("asking", it => { it.ceremony.visit.place = "kita" })
+  })
+}
+
+fn postpone(edit state: State, id: Str) {
+  expect state.engagements.update(id, it => { it.ceremony = naming("keita", hour: 20) })
+}
+
+test "only the elder moves a ceremony, and its party stays" {
+  id = each("booked", "asking")
+  expect is_allowed(elder_role, state => postpone(edit state, id))
+  expect not is_allowed(relative_role, state => postpone(edit state, id))
+
+  status = each(Status.given_up(by_elder), :confirmed(reciting("keita", "kandia")))
+  expect not is_allowed(elder_role, state => {
+    postpone(edit state, "booked")
+    set_status(edit state, "booked", status)
   })
 }
 

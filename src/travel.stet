@@ -2,6 +2,7 @@
 import json { Json }
 import server/store
 import ./records { Id, Name }
+import ./refusals { refusal }
 import ./soundness { leaves_time }
 
 pub type PlaceId = Id
@@ -19,6 +20,11 @@ pub Place is Json
 
 pub data Visit { place: PlaceId, starts: Moment, ends: Moment }
   where starts < ends and ends - starts <= longest_visit
+
+pub fn Visit.new(place: PlaceId, starts: Moment, ends: Moment) -> Visit {
+  if ends <= starts or ends - starts > longest_visit { fail refusal(:bad_length) }
+  Visit { place, starts, ends }
+}
 
 pub type Atlas {
   pub places: store.Table<PlaceId, Place> = store.Table(max_rows: 5_000),

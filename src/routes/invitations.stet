@@ -1,7 +1,7 @@
-// Entering and withdrawing invitations, and reading what became of them.
+// Entering, moving and withdrawing invitations, and reading what became of them.
 import json { Json }
 import time
-import server/http { Created, Reply, Request, Response, SignedIn }
+import server/http { Created, Reply, Request, Response, SignedIn, Staff }
 import server/verbs { Verbs }
 import ../availability { Absences }
 import ../booking
@@ -17,6 +17,7 @@ pub fn add_routes(edit router: http.Router<Text>) {
   router.read("GET /engagements", list)
   router.read("GET /engagements/:id", show)
   router.write("POST /engagements", enter)
+  router.write("POST /engagements/:id/move", move)
   router.write("POST /engagements/:id/withdraw", withdraw)
 }
 
@@ -70,12 +71,11 @@ fn Invitation.required_lineages(self, state: State) -> Lineages {
 }
 
 fn Invitation.ceremony(self, state: State) -> Ceremony {
-  if @ends <= @starts or @ends - @starts > travel.longest_visit { fail refusal(:bad_length) }
   Ceremony {
     occasion: @occasion,
     host: @host,
     patron: @patron,
-    visit: Visit { place: @place, starts: @starts, ends: @ends },
+    visit: Visit(@place, @starts, @ends),
     lineages: @required_lineages(state),
     singers: @singers,
     musicians: @musicians,
@@ -97,6 +97,16 @@ fn enter(caller: SignedIn<Text>, request: Request, invitation: Invitation) -> Re
     diary.enter(edit state, id, invitation.ceremony(state), tx.now)
     booking.book_waiting(edit state, tx.now)
     Created(views.engagement(state, id, tx.now)).respond()
+  })
+}
+
+data NewTimes is Json { starts: Moment, ends: Moment }
+
+fn move(elder: Staff<Text>, request: Request, id: EngagementId, times: NewTimes) -> Response {
+  database.write(request, elder, (state, tx) => {
+    diary.move(edit state, id, times.starts, times.ends, tx.now)
+    booking.book_waiting(edit state, tx.now)
+    http.json_of(200, views.engagement(state, id, tx.now))
   })
 }
 

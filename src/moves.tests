@@ -1,0 +1,257 @@
+// Moving a ceremony to another time.
+import json
+import time
+import server/scenarios { Reply, TestClient, kill, move_clock, start }
+import ./cases { proposals_for, record, record_absent, record_only, reread }
+import ./scenes {
+  at, enter, give_up, invitation, move, new_relative, recital, record_mamadou_alone, set_clock,
+  with_server,
+}
+
+with scenarios
+
+// Dates in March 2027.
+const saturday = 6
+const sunday = 7
+const monday = 8
+const wednesday = 10
+const thursday = 11
+
+fn on(date: Int, hour: Int) -> Moment {
+  time.parse("2027-03-{date.zero_pad(2)}T{hour.zero_pad(2)}:00:00Z") else panic("it isn't a time")
+}
+
+// It's in Bamako from 10:00 to 14:00.
+fn wedding_on(date: Int, singers: Int = 0) -> json.Writer {
+  invitation("bamako", date, 10, 14)
+    .put("lineages", ["keita"])
+    .put("singers", singers)
+    .put("musicians", 0)
+}
+
+fn naming_on(date: Int, singers: Int = 0) -> json.Writer {
+  json.object()
+    .put("occasion", "naming")
+    .put("host", "A patron")
+    .put("patron", "keita")
+    .put("place", "bamako")
+    .put("starts", on(date, 10))
+    .put("ends", on(date, 14))
+    .put("singers", singers)
+    .put("musicians", 0)
+}
+
+fn move_to(client: TestClient, id: Str, date: Int, from: Int = 10, to: Int = 14) -> Reply {
+  move(client, id, on(date, from), on(date, to))
+}
+
+fn is_refused(reply: Reply, status: Int, code: Str) -> Bool {
+  reply.status() == status and reply.text_at("error") == code
+}
+
+fn is_short(shown: Reply) -> Bool { shown.text_at("obstacle.reason") == "short_of_people" }
+
+test "a moved wedding keeps its id and its party, though a smaller one could now serve" {
+  with_server(() => {
+    elder = record_mamadou_alone()
+    record(elder, "ami")
+    first = enter(elder, wedding_on(sunday, singers: 1))
+    id = first.text_at("id")
+    second = enter(elder, wedding_on(wednesday)).text_at("id")
+    kandia = `{"name":"Kandia","sings":true,"knows":["keita"]}`
+    expect elder.put("/performers/kandia", kandia).status() == 200
+
+    moved = move_to(elder, id, thursday, 15, 21)
+    expect moved.status() == 200 and moved.text_at("status") == "confirmed"
+    expect moved.json_at("party")
+      == `{"reciters":{"keita":"mamadou"},"singers":["ami"],"musicians":[]}`
+    expect moved.body == first.body.replace("07T10", "11T15").replace("07T14", "11T21")
+
+    for _ in 0..2 {
+      expect reread(elder, id).body == moved.body
+      listed = elder.get("/engagements")
+      expect listed.int_at("engagements.size") == 2
+      expect [0, 1].map(i => listed.text_at("engagements.{i}.id")) == [second, id]
+      kill()
+      start([])
+    }
+  })
+}
+
+test "moving either of two clashing weddings lets both be served" {
+  (which, date) = each((0, saturday), (1, monday))
+  with_server(() => {
+    elder = record_mamadou_alone()
+    ids = [0, 1].map(_ => enter(elder, wedding_on(sunday)).text_at("id"))
+    expect is_short(reread(elder, ids[1]))
+
+    expect move_to(elder, ids[which], date).text_at("lead") == "mamadou"
+    for id in ids { expect reread(elder, id).text_at("lead") == "mamadou" }
+  })
+}
+
+test "a moved invitation keeps its place in the order of entry" {
+  with_server(() => {
+    elder = record_mamadou_alone()
+    ids = [sunday, monday, sunday, monday].map(date => enter(elder, wedding_on(date)).text_at("id"))
+    (b, c, d) = (ids[1], ids[2], ids[3])
+    moved = move_to(elder, c, monday)
+    expect is_short(moved) and reread(elder, c).body == moved.body
+
+    expect give_up(elder, b).status() == 200
+    expect [c, d].map(id => reread(elder, id).text_at("status")) == ["confirmed", "waiting"]
+  })
+}
+
+test "a patron's waiting invitation holds others up only at its new time" {
+  with_server(() => {
+    elder = record_mamadou_alone()
+    patron = enter(elder, naming_on(sunday, singers: 1)).text_at("id")
+    held = enter(elder, wedding_on(sunday))
+    expect held.text_at("obstacle.reason") == "behind_patron"
+
+    expect is_short(move_to(elder, patron, monday))
+    expect reread(elder, held.text_at("id")).text_at("lead") == "mamadou"
+    expect enter(elder, wedding_on(monday)).text_at("obstacle.engagement") == patron
+  })
+}
+
+test "a moved ceremony keeps the lineages that its patron had when it was entered" {
+  with_server(() => {
+    elder = record_mamadou_alone()
+    id = enter(elder, naming_on(sunday)).text_at("id")
+    expect elder.put("/lineages/traore", `{"family":"Traoré"}`).status() == 200
+    patron = `{"name":"The Keïta","rank":1,"lineages":["keita","traore"]}`
+    expect elder.put("/patrons/keita", patron).status() == 200
+
+    moved = move_to(elder, id, sunday, 11, 15)
+    expect moved.text_at("lead") == "mamadou" and moved.json_at("lineages") == `["keita"]`
+  })
+}
+
+test "a move that isn't the elder's, or makes no sense, is refused and changes nothing" {
+  with_server(() => {
+    elder = record_mamadou_alone()
+    booked = enter(elder, wedding_on(sunday))
+    id = booked.text_at("id")
+    expect move_to(new_relative(elder, "awa"), id, monday).status() == 403
+    expect reread(elder, id).body == booked.body
+
+    later = on(monday, 10)
+    for (starts, ends, code) in [
+      (later, later, "bad_length"),
+      (later, later - 1h, "bad_length"),
+      (later, later + 336h + 1s, "bad_length"),
+      (Clock.now() - 1h, Clock.now() + 3h, "has_begun"),
+    ] {
+      expect is_refused(move(elder, id, starts, ends), 400, code)
+      expect reread(elder, id).body == booked.body
+    }
+
+    for field in ["starts", "ends"] {
+      body = json.object().put(field, on(sunday, 12)).finish()
+      expect elder.post("/engagements/{id}/move", body).status() == 400
+    }
+
+    expect move_to(elder, "nothing", monday).status() == 404
+    expect move(elder, id, later, later + 336h).status() == 200
+  })
+}
+
+test "an engagement that was given up or withdrawn can't be moved" {
+  with_server(() => {
+    elder = record_mamadou_alone()
+    ids = [0, 1].map(_ => enter(elder, wedding_on(sunday)).text_at("id"))
+    expect elder.post("/engagements/{ids[1]}/withdraw", "").status() == 200
+    expect give_up(elder, ids[0]).status() == 200
+    for id in ids { expect is_refused(move_to(elder, id, monday), 409, "closed") }
+
+    move_clock(on(sunday, 11) - Clock.now())
+    for id in ids { expect is_refused(move_to(elder, id, monday), 409, "closed") }
+  })
+}
+
+test "a ceremony that has begun can't be moved, whether it's confirmed or waiting" {
+  (now, singers) = (each("10:01", "14:01"), each(0, 1))
+  with_server(() => {
+    elder = record_mamadou_alone()
+    id = enter(elder, recital("bamako", "10:00", singers, hours: 4)).text_at("id")
+    set_clock(now)
+    expect is_refused(move(elder, id, at("10:00") + 24h, at("14:00") + 24h), 400, "has_begun")
+  })
+}
+
+test "a party isn't moved to where one of its people lacks the time to travel" {
+  // He's in Bamako from 10:00 to 14:00, which is three hours from Kita.
+  (from, to, is_allowed) =
+    each((5, 7, true), (6, 8, false), (11, 13, false), (16, 18, false), (17, 19, true))
+  with_server(() => {
+    elder = record_mamadou_alone()
+    other = enter(elder, wedding_on(sunday)).text_at("id")
+    id = enter(elder, recital("kita", "10:00").put("patron", "keita")).text_at("id")
+    before = elder.get("/engagements").body
+    reply = move_to(elder, id, sunday, from, to)
+    if is_allowed {
+      expect reply.text_at("lead") == "mamadou"
+    } else {
+      expect is_refused(reply, 409, "double_booked")
+      expect reply.json_at("about") == json.encode([id, other, "mamadou"])
+      expect elder.get("/engagements").body == before
+    }
+  })
+}
+
+test "a party isn't moved to a time when its learner is expected elsewhere" {
+  with_server(() => {
+    elder = record_only(["mamadou", "kandia", "sira"])
+    first = enter(elder, cases.wedding()).text_at("id")
+    second = enter(elder, cases.wedding("bamako", "15:00", "16:00")).text_at("id")
+    party: Text = `{"reciters":{"traore":"mamadou"},"learner":"sira"}`
+    expect cases.send(elder, [(second, party)]).status() == 200
+    expect move(elder, second, at("13:00"), at("14:00")).json_at("about")
+      == json.encode([second, first, "sira"])
+  })
+}
+
+test "a move can leave someone missing, and another can bring them back" {
+  with_server(() => {
+    elder = record_only(["balla"])
+    id = enter(elder, naming_on(sunday)).text_at("id")
+    record(elder, "mamadou")
+    _ = record_absent(elder, "balla")
+
+    moved = move(elder, id, at("10:00"), at("14:00"))
+    expect moved.text_at("lead") == "balla" and moved.json_at("missing") == `["balla"]`
+    expect proposals_for(elder, id).json_at("proposals.0.effects.0.joining") == `["mamadou"]`
+    held = enter(elder, cases.wedding())
+    expect held.text_at("obstacle.engagement") == id
+
+    expect move_to(elder, id, monday).json_at("missing") == "[]"
+    expect reread(elder, held.text_at("id")).text_at("lead") == "mamadou"
+  })
+}
+
+test "only a confirmed engagement gets past a waiting patron by being moved" {
+  with_server(() => {
+    elder = record_mamadou_alone()
+    patron = enter(elder, naming_on(monday, singers: 1)).text_at("id")
+    ids = [0, 1].map(_ => enter(elder, wedding_on(sunday)).text_at("id"))
+    expect move_to(elder, ids[1], monday).text_at("obstacle.engagement") == patron
+    expect move_to(elder, ids[0], monday).text_at("lead") == "mamadou"
+  })
+}
+
+test "a move puts proposals out of date, unless it leaves the times as they were" {
+  (which, to) = (each(0, 1), each(14, 15))
+  with_server(() => {
+    elder = record_mamadou_alone()
+    ids = [enter(elder, wedding_on(sunday)), enter(elder, naming_on(sunday))].map(
+      entered => entered.text_at("id")
+    )
+    decision = proposals_for(elder, ids[1]).json_at("proposals.0.decision")
+    expect move_to(elder, ids[which], sunday, 10, to).status() == 200
+
+    reply = elder.post("/decisions", decision)
+    expect if to == 14 { reply.status() == 200 } else { is_refused(reply, 409, "out_of_date") }
+  })
+}
