@@ -100,6 +100,9 @@ pub fn move(edit state: State, id: EngagementId, starts: Moment, ends: Moment, n
   moved = Engagement { ..was, ceremony: Ceremony { ..was.ceremony, visit } }
   if moved.status is :confirmed(party) { checks.check_party(state, id, moved.ceremony, party) }
   state.engagements.put(id, moved)
+
+  // `book_waiting` notes the new end, if it still holds others up.
+  state.retries.remove(id)
 }
 
 pub fn withdraw(edit state: State, id: EngagementId, signature: Signature) {

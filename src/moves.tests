@@ -1,7 +1,7 @@
 // Moving a ceremony to another time.
 import json
 import time
-import server/scenarios { Reply, TestClient, kill, move_clock, start }
+import server/scenarios { Reply, TestClient, kill, move_clock, start, wait }
 import ./cases { proposals_for, record, record_absent, record_only, reread }
 import ./scenes {
   at, enter, give_up, invitation, move, new_relative, recital, record_mamadou_alone, set_clock,
@@ -253,5 +253,25 @@ test "a move puts proposals out of date, unless it leaves the times as they were
 
     reply = elder.post("/decisions", decision)
     expect if to == 14 { reply.status() == 200 } else { is_refused(reply, 409, "out_of_date") }
+  })
+}
+
+test "when a patron's moved ceremony ends unserved, what it held up is booked with no request" {
+  // It's either waiting for a singer, or confirmed with Balla missing.
+  (singers, first_at) = (each(0, 1), each("08:00", "18:00"))
+  with_server(() => {
+    elder = record_only(["balla"])
+    body = recital("kita", first_at, singers).put("patron", "keita")
+    patron = enter(elder, body).text_at("id")
+    _ = record_absent(elder, "balla")
+    record(elder, "mamadou")
+    set_clock("06:00")
+    expect move(elder, patron, at("10:00"), at("12:00")).status() == 200
+    held = enter(elder, cases.wedding("bamako", "14:00", "16:00")).text_at("id")
+
+    wait(5h + 59m)
+    expect reread(elder, held).text_at("obstacle.engagement") == patron
+    wait(2m)
+    expect reread(elder, held).text_at("lead") == "mamadou"
   })
 }
