@@ -99,6 +99,12 @@ pub fn move(edit state: State, id: EngagementId, starts: Moment, ends: Moment, n
 
   moved = Engagement { ..was, ceremony: Ceremony { ..was.ceremony, visit } }
   if moved.status is :confirmed(party) { checks.check_party(state, id, moved.ceremony, party) }
+
+  // Those who have set out turn back, unless they would have set out by the new times too.
+  carrying_on = departures.on_the_way(state, moved, now)
+  var turning_back = departures.on_the_way(state, was, now)
+  turning_back.retain((person, _) => not carrying_on.has(person))
+  call_back(edit state.back_home, turning_back, staying: Party {})
   state.engagements.put(id, moved)
 
   // `book_waiting` notes the new end, if it still holds others up.

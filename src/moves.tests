@@ -275,3 +275,64 @@ test "when a patron's moved ceremony ends unserved, what it held up is booked wi
     expect reread(elder, held).text_at("lead") == "mamadou"
   })
 }
+
+test "people who had set out for a postponed ceremony aren't booked until they can be home" {
+  // He leaves for Kita at 07:00.
+  (now, starts, is_booked) =
+    each(("07:00", "07:30", true), ("08:00", "10:59", false), ("08:00", "11:01", true))
+
+  with_server(() => {
+    elder = record_mamadou_alone()
+    far = enter(elder, recital("kita", "10:00")).text_at("id")
+    near = enter(elder, recital("bamako", starts)).text_at("id")
+    set_clock(now)
+    expect move_to(elder, far, sunday).text_at("lead") == "mamadou"
+    expect reread(elder, near).text_at("status") == if is_booked { "confirmed" } else { "waiting" }
+    expect is_booked or proposals_for(elder, near).json_at("proposals") == "[]"
+  })
+}
+
+test "someone who is between two places when the second is postponed first gets there" {
+  // He reaches Kangaba at 15:20, and can be home at 17:20.
+  (starts, is_booked) = each(("17:19", false), ("17:20", true))
+  with_server(() => {
+    elder = scenes.send_mamadou_to_kita()
+    next = enter(elder, recital("kangaba", "15:30")).text_at("id")
+    set_clock("13:00")
+    expect move_to(elder, next, sunday).text_at("lead") == "mamadou"
+    expect enter(elder, recital("bamako", starts)).text_at("status")
+      == if is_booked { "confirmed" } else { "waiting" }
+  })
+}
+
+test "a party that is put off a little carries on, and can stay for the next ceremony there" {
+  with_server(() => {
+    elder = record_mamadou_alone()
+    id = enter(elder, recital("kita", "10:00")).text_at("id")
+    set_clock("09:00")
+    expect move(elder, id, at("11:00"), at("13:00")).text_at("lead") == "mamadou"
+    expect enter(elder, recital("kita", "13:00")).text_at("lead") == "mamadou"
+  })
+}
+
+test "no proposal takes from a party that is still on the road after a move" {
+  starts = each("10:30", "13:00")
+  with_server(() => {
+    elder = record_mamadou_alone()
+    id = enter(elder, recital("kita", "10:00")).text_at("id")
+    set_clock("08:00")
+    expect move(elder, id, at(starts), at("15:00")).text_at("lead") == "mamadou"
+    patron = enter(elder, recital("bamako", "14:00").put("patron", "keita")).text_at("id")
+    expect proposals_for(elder, patron).json_at("proposals") == "[]"
+  })
+}
+
+test "a ceremony may be moved too early to leave home for, and a waiting one is then too late" {
+  with_server(() => {
+    elder = record_mamadou_alone()
+    ids = [0, 1].map(_ => enter(elder, recital("kita", "18:00")).text_at("id"))
+    set_clock("08:00")
+    expect move(elder, ids[1], at("09:00"), at("10:00")).text_at("obstacle.reason") == "too_late"
+    expect move(elder, ids[0], at("09:00"), at("10:00")).text_at("lead") == "mamadou"
+  })
+}
