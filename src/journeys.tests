@@ -134,9 +134,46 @@ fn Day.decide(edit self, decision: Decision) {
     visit = before.engagement(id).ceremony.visit
     for person in people_at(before, id) {
       if people_at(@state, id).has(person) or not @is_out_for(person, visit) { continue }
-      arrival = @kept_out_by(person, visit).map(last => last.ends + @time_between(last, visit))
-      turns_back = max(@now, arrival else @now)
-      @home_at[person] = max(turns_back + journey(visit), @home_at.get(person) else today)
+      @turn_back(person, visit)
+    }
+  }
+}
+
+fn Day.turn_back(edit self, person: PerformerId, visit: Visit) {
+  arrival = @kept_out_by(person, visit).map(last => last.ends + @time_between(last, visit))
+  turns_back = max(@now, arrival else @now)
+  @home_at[person] = max(turns_back + journey(visit), @home_at.get(person) else today)
+}
+
+// The code with which a move to this visit is refused, if it is.
+fn Day.refusal_of_move(self, id: EngagementId, visit: Visit) -> Text? {
+  if min(@state.engagement(id).ceremony.visit.starts, visit.starts) <= @now { return "has_begun" }
+  clashes = @state.confirmed_after(today).any(((other_id, other)) => {
+    other_id != id
+      and not @can_attend_both(visit, other.ceremony.visit)
+      and people_at(@state, id).any(person => people_at(@state, other_id).has(person))
+  })
+
+  if clashes { "double_booked" } else { none }
+}
+
+// The elder asks to move a ceremony by `shift`, and to have it last `length`.
+fn Day.move(edit self, id: EngagementId, shift: Duration, length: Duration) {
+  was = @state.engagement(id)
+  old_visit = was.ceremony.visit
+  starts = old_visit.starts + shift
+  visit = Visit { place: old_visit.place, starts, ends: starts + length }
+  if @refusal_of_move(id, visit) is some(code) {
+    expect diary.move(edit @state, id, visit.starts, visit.ends, @now) fails e and e.code == code
+    return
+  }
+
+  diary.move(edit @state, id, visit.starts, visit.ends, @now)
+  expect @state.engagement(id).status == was.status
+  expect @state.engagement(id).ceremony == Ceremony { ..was.ceremony, visit }
+  for person in people_at(@state, id) {
+    if @is_out_for(person, old_visit) and not @is_out_for(person, visit) {
+      @turn_back(person, old_visit)
     }
   }
 }
@@ -309,6 +346,29 @@ test "as people fall ill and recover, nobody absent is given anything, and cover
   }
 }
 
+test "as ceremonies are moved, parties stay as they are, and the rest is booked just when it can be" (
+  seed: u64,
+  has_road: Bool,
+) {
+  var rng = random.new(seed), day = Day(edit rng, has_road)
+  for step in 0..60 {
+    offered = day.checked_proposals()
+    open = day.state.waiting_after(day.now) + day.state.confirmed_after(day.now)
+    match rng.below(12) {
+      0..=2 => day.enter("e{step.zero_pad(2)}", edit rng)
+      3..=4 => day.now += 1h
+      5 => day.call_back(edit rng)
+      6 => day.change_absence(edit rng)
+      7 => if rng.choice(offered) is some(way) { day.decide(way) }
+      else => if rng.choice(open) is some((id, _)) {
+        day.move(id, 1h * (rng.below(10) - 3), 1h * (1 + rng.below(3)))
+      }
+    }
+
+    day.book()
+  }
+}
+
 // Someone is this many hours from home, on the road to this place. That owes nothing to the
 // service's idea of when a party sets out.
 data Spot { place: PlaceId = "home", hours: Int = 0 }
@@ -363,10 +423,16 @@ test "nobody is expected at a ceremony that they can't reach from where they are
     day.book_and_expect_within_reach(spots)
 
     // It matters just when plans change, so try a change to each ceremony at every hour.
-    for (confirmed, _) in day.state.confirmed_after(day.now) {
+    for at, (confirmed, _) in day.state.confirmed_after(day.now) {
       var changed = copy day
       changed.move_home(confirmed, 1 + rng.below(3))
       changed.book_and_expect_within_reach(spots)
+
+      var postponed = copy day
+      postponed.move(confirmed, 1h * (1 + rng.below(12)), length: 1h)
+      postponed.enter("{id}-{at}", edit rng)
+      postponed.book_and_expect_within_reach(spots)
+      if rng.below(16) == 0 { day = postponed }
     }
 
     for person in spots.keys() {

@@ -1,5 +1,6 @@
 // Moving a ceremony to another time.
 import json
+import tasks
 import time
 import server/scenarios { Reply, TestClient, kill, move_clock, start, wait }
 import ./cases { proposals_for, record, record_absent, record_only, reread }
@@ -334,5 +335,22 @@ test "a ceremony may be moved too early to leave home for, and a waiting one is 
     set_clock("08:00")
     expect move(elder, ids[1], at("09:00"), at("10:00")).text_at("obstacle.reason") == "too_late"
     expect move(elder, ids[0], at("09:00"), at("10:00")).text_at("lead") == "mamadou"
+  })
+}
+
+test "if the elder moves a wedding as a relative enters another then, only one gets Mamadou" {
+  with_server(() => {
+    elder = record_mamadou_alone()
+    awa = new_relative(elder, "awa")
+    id = enter(elder, wedding_on(sunday)).text_at("id")
+    (moved, entered) = simulate(only: [], () => {
+      tasks.all(() => move_to(elder, id, monday), () => enter(awa, wedding_on(monday)))
+    })
+
+    if entered.text_at("status") == "confirmed" {
+      expect is_refused(moved, 409, "double_booked")
+    } else {
+      expect moved.text_at("lead") == "mamadou"
+    }
   })
 }

@@ -130,5 +130,10 @@ fn main() {
     panic("the cover left someone missing")
   }
 
+  // This frees a whole party for those that wait, and lasts as long as a ceremony may.
+  times = json.object().put("starts", first + 9_000h).put("ends", first + 9_336h)
+  moved = api.post_json<Engagement>("/engagements/{patron.id}/move", times.finish())
+  if moved.status != "confirmed" { panic("a moved engagement stays confirmed") }
+
   if exec.stop(server, :term, 10s) is not :exited(0) { panic("the server didn't stop cleanly") }
 }
