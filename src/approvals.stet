@@ -3,6 +3,7 @@
 import server/store
 import ./engagements { EngagementId }
 import ./records { LineageId, PerformerId, Repertoire }
+import ./travel { Visit }
 
 pub type Approvals {
   // How many decisions have named each engagement.
@@ -10,6 +11,9 @@ pub type Approvals {
 
   // What the elder last recorded each performer as knowing.
   recognitions: store.Table<PerformerId, ProofOnly<Repertoire>, store.Unsaved> = store.Table(),
+
+  // When the elder last moved each engagement to.
+  moves: store.Table<EngagementId, ProofOnly<Visit>, store.Unsaved> = store.Table(),
 }
 
 pub Approvals is store.Tables { may edit }
@@ -32,4 +36,12 @@ pub spec fn Approvals.recognizes(self, id: PerformerId, lineage: LineageId) -> B
 
 pub fn Approvals.recognize(edit self, id: PerformerId, knows: Repertoire) {
   @recognitions.put(id, proof_only(knows))
+}
+
+pub spec fn Approvals.has_moved(self, id: EngagementId, visit: Visit) -> Bool {
+  @moves.row(id) is some(to) and to.starts == visit.starts and to.ends == visit.ends
+}
+
+pub fn Approvals.add_move(edit self, id: EngagementId, visit: Visit) {
+  @moves.put(id, proof_only(visit))
 }

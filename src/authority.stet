@@ -45,6 +45,30 @@ pub spec fn has_same_ceremonies(before: State, after: State) -> Bool {
   }
 }
 
+// Both diaries have it, and at different times.
+pub spec fn is_moved(before: State, after: State, id: EngagementId) -> Bool {
+  before.engagements.row(id) is some(was)
+    and after.engagements.row(id) is some(moved)
+    and was.ceremony.visit != moved.ceremony.visit
+}
+
+// The elder asked for just these times, and it hasn't begun by them or by the old ones. It was
+// waiting, or else it's still confirmed with the same party.
+pub spec fn is_fair_move(before: State, after: State, id: EngagementId, now: Moment) -> Bool {
+  was = before.engagements.row(id) else return false
+  moved = after.engagements.row(id) else return false
+  after.approvals.has_moved(id, moved.ceremony.visit)
+    and was.ceremony.visit.starts > now
+    and moved.ceremony.visit.starts > now
+    and (was.status is :waiting or keeps_its_party(before, after, id))
+}
+
+pub spec fn keeps_its_party(before: State, after: State, id: EngagementId) -> Bool {
+  before.engagements.row(id)?.status is some(:confirmed(had))
+    and after.engagements.row(id)?.status is some(:confirmed(party))
+    and identical(party, had)
+}
+
 // Nobody comes to know a lineage as a side effect, even of something else that the elder does.
 pub spec fn learns_only_by_recognition(before: State, after: State, id: PerformerId) -> Bool {
   performer = after.performers.row(id) else return true

@@ -1,14 +1,15 @@
 // Every change to the family's records and engagements. These may edit before they fail, so call
 // them inside a change to the store, which then saves nothing.
 import error
-import ./authority { has_same_ceremonies, is_carried_out }
+import ./authority { has_same_ceremonies, is_carried_out, is_fair_move }
 import ./availability { Absence, AbsenceId, Absences }
 import ./checks
 import ./departures
 import ./duties { gives_the_absent_nothing, spares_the_absent }
 import ./engagements { Ceremony, Decision, Engagement, EngagementId, Party, Signature, Status }
 import ./journeys {
-  allows_way_back, alters_departure, has_set_out, is_away_until, keeps_away, way_home,
+  allows_way_back, alters_departure, carries_on_or_turns_back, has_set_out, is_away_until,
+  keeps_away, way_home,
 }
 import ./records { LineageId, Patron, PatronId, Performer, PerformerId }
 import ./refusals { refusal }
@@ -92,6 +93,17 @@ pub fn enter(edit state: State, id: EngagementId, ceremony: Ceremony, now: Momen
 }
 
 pub fn move(edit state: State, id: EngagementId, starts: Moment, ends: Moment, now: Moment) {
+  // It gets the times that were asked for, and no other engagement moves.
+  claim if succeeds {
+    state.engagements.row(id) is some(Engagement { ceremony: Ceremony { visit: to, .. }, .. })
+      and (to.starts, to.ends) == (starts, ends)
+  }
+
+  claim state.engagements.differs_only_at((old state).engagements, id)
+  claim if succeeds and is_sound(old state, now) { is_sound(state, now) }
+  claim if succeeds { is_fair_move(old state, state, id, now) }
+  claim if succeeds { carries_on_or_turns_back(old state, state, id, now) }
+
   was = state.engagement(id)
   if was.status is :withdrawn(_) | :given_up(_) { fail refusal(:closed, [id]) }
   visit = Visit(was.ceremony.visit.place, starts, ends)
@@ -106,6 +118,7 @@ pub fn move(edit state: State, id: EngagementId, starts: Moment, ends: Moment, n
   turning_back.retain((person, _) => not carrying_on.has(person))
   call_back(edit state.back_home, turning_back, staying: Party {})
   state.engagements.put(id, moved)
+  state.approvals.add_move(id, visit)
 
   // `book_waiting` notes the new end, if it still holds others up.
   state.retries.remove(id)

@@ -113,3 +113,20 @@ pub spec fn allows_way_back(before: State, after: State, id: EngagementId, now: 
     }
   }
 }
+
+// Anyone who had set out for this ceremony still has, or gets the time for the whole way home.
+pub spec fn carries_on_or_turns_back(
+  before: State,
+  after: State,
+  id: EngagementId,
+  now: Moment,
+) -> Bool {
+  was = before.engagements.row(id) else return true
+  moved = after.engagements.row(id) else return false
+  every person: PerformerId {
+    if has_set_out(before, was, person, now) {
+      has_set_out(after, moved, person, now)
+        or is_away_until(after.back_home, person, now + way_home(before.atlas, was.ceremony.visit))
+    }
+  }
+}

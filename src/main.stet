@@ -28,6 +28,10 @@ claim never uses approvals.Approvals.add except [diary.decide]
 claim never uses diary.record_performer except [registers.put_performer]
 claim never uses approvals.Approvals.recognize except [diary.record_performer]
 
+// Only `POST /engagements/:id/move` counts as the elder's move.
+claim never uses diary.move except [invitations.move]
+claim never uses approvals.Approvals.add_move except [diary.move]
+
 fn add_routes(edit router: http.Router<Text>) {
   accounts.add_routes(edit router)
 

@@ -4,13 +4,15 @@ import server/store
 import ./availability { Absence, AbsenceId }
 import ./duties { spares_the_absent }
 import ./engagements { Ceremony, Engagement, EngagementId }
-import ./journeys { allows_way_back, alters_departure }
+import ./journeys { allows_way_back, alters_departure, carries_on_or_turns_back }
 import ./records { Lineage, LineageId, Patron, PatronId, Performer, PerformerId, Roster, last_rank }
 import ./refusals { refusal }
 import ./soundness { is_sound, leaves_time }
 import ./travel { Atlas, Visit, longest_journey, longest_visit }
 import ./approvals { Approvals }
-import ./authority { learns_only_by_recognition, needs_no_decision }
+import ./authority {
+  is_fair_move, is_moved, keeps_its_party, learns_only_by_recognition, needs_no_decision,
+}
 
 pub const elder_role = 1
 
@@ -278,6 +280,14 @@ pub State is saved_state.Stored {
       proved require every id: EngagementId {
         needs_no_decision(before, after, id, tx.now)
           or (is_elder and after.approvals.count(id) > before.approvals.count(id))
+          or (is_moved(before, after, id) and keeps_its_party(before, after, id))
+      }
+
+      proved require every id: EngagementId {
+        if is_moved(before, after, id) {
+          is_fair_move(before, after, id, tx.now)
+            and carries_on_or_turns_back(before, after, id, tx.now)
+        }
       }
 
       proved require every id: EngagementId { spares_the_absent(before, after, id) }

@@ -103,6 +103,10 @@ fn enter(caller: SignedIn<Text>, request: Request, invitation: Invitation) -> Re
 data NewTimes is Json { starts: Moment, ends: Moment }
 
 fn move(elder: Staff<Text>, request: Request, id: EngagementId, times: NewTimes) -> Response {
+  claim before diary.move(_, which, starts, ends, _) {
+    which == id and (starts, ends) == (times.starts, times.ends)
+  }
+
   database.write(request, elder, (state, tx) => {
     diary.move(edit state, id, times.starts, times.ends, tx.now)
     booking.book_waiting(edit state, tx.now)
