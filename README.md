@@ -1,6 +1,6 @@
 # A griot family's engagements
 
-An HTTP service that books one family of praise singers and historians for ceremonies. The elder records lineages, performers and patrons. A relative enters an invitation, and the service confirms it with a party, allowing for travel and a learner's place. If the people it needs are booked elsewhere, the invitation waits, and the service proposes ways to divide the family for the elder to choose from. If someone in a confirmed party is ill or away, it proposes cover in the same way. NOTES.md has the finer rules.
+An HTTP service that books one family of praise singers and historians for ceremonies. The elder records lineages, performers and patrons. A relative enters an invitation, and the service confirms it with a party, allowing for travel and a learner's place. If the people it needs are booked elsewhere, the invitation waits, and the service proposes ways to divide the family for the elder to choose from. If someone in a confirmed party is ill or away, it proposes cover in the same way. If a host changes the day or the hour, the elder moves the ceremony. NOTES.md has the finer rules.
 
 ## Running it
 
@@ -63,6 +63,7 @@ Bodies are JSON. Every route but `/login` and `/healthz` needs a bearer token.
 | `POST /engagements` | a relative | `occasion` (`wedding`, `naming` or `other`), `host`, `patron`?, `place`, `starts`, `ends`, `lineages`?, `singers`?, `musicians`? |
 | `GET /engagements` | a relative | `from`? (a date), `status`?, `performer`?, `missing`? (`true`), `cursor`? (the last page's `next`) |
 | `GET /engagements/:id` | a relative | |
+| `POST /engagements/:id/move` | the elder | `starts`, `ends` |
 | `POST /engagements/:id/withdraw` | a relative | |
 | `GET /engagements/:id/proposals` | a relative | |
 | `POST /decisions` | the elder | `parties`?, `give_up`?, `revision`? |
@@ -74,6 +75,7 @@ Bodies are JSON. Every route but `/login` and `/healthz` needs a bearer token.
 - An engagement is `waiting`, `confirmed`, `withdrawn` or `given_up`. Read on its own, a waiting one has an `obstacle`, whose `reason` is `short_of_people`, `behind_patron` or `too_late`. It may have none for up to a minute after the ceremony that held it up has ended, until the service tries it again.
 - A proposal has its `effects` on each host, a time to `decide_by`, and a `decision` to send to `/decisions` as it is. Its `ahead_of` has the ids of all the engagements that hold its own up, or would if it were waiting, in order of precedence, since approving it may take the people whom they need. The elder can also write one by hand, as in `{"give_up":["ID"]}` or `{"parties":{"ID":{"reciters":{"keita":"mamadou"},"singers":["ami"],"musicians":[],"learner":"sira"}}}`.
 - A confirmed engagement with someone missing has proposals too, each of which takes out everyone who's missing. With nobody missing it gets 409 `not_waiting`, and once its party has set out, 409 `too_late`.
+- A move changes only the times of a waiting or confirmed engagement, and replies with it. It keeps its place in the order of entry, and any party. The new times have a new invitation's limits (400 `bad_length` or `has_begun`). A ceremony that has begun gets `has_begun` too, one that was withdrawn or given up gets 409 `closed`, and a party with someone who is expected elsewhere then gets 409 `double_booked`. Look at the reply's `missing`, since an absence doesn't stop a move.
 - A refusal has an `error` code and a `message`, and often the ids that it's `about`.
 - Send an `Idempotency-Key` header with an invitation, and a retry won't enter it twice.
 
@@ -89,21 +91,24 @@ The proofs trust the library's store and sign-in, and that the clock isn't set b
 
 ### Proved of every change that's saved, by a route or as time passes
 - A new invitation requires all the lineages that its patron then has.
-- An invitation is never removed, and its details never change.
+- An invitation is never removed, and no detail but its times ever changes. Those change only to what the elder sent to `POST /engagements/:id/move`, for a waiting or confirmed engagement that hasn't begun by the old times or the new.
 - Until its ceremony is over, a confirmed party has a reciter for each of the engagement's lineages, whom the elder's records show as knowing it.
 - Nobody in such a party is in another confirmed one without the recorded travel time between the two.
 - Only the elder changes the lineages, performers and patrons. A performer comes to know a lineage only if the elder sent it to `PUT /performers/:id`, so attending as a learner can't qualify anyone.
-- An engagement that is no longer waiting changes only if it's named in a decision that the elder sent to `POST /decisions`. A confirmed one ends only by being given up in the elder's name. So recording, changing or removing an absence never changes or gives up a confirmed party.
-- Nobody is given a place or a duty at a ceremony for which they're absent, even by the elder. That goes by the absences and travel times as they are when it's saved.
+- A confirmed engagement that is moved is still confirmed, with the same people in the same duties.
+- Apart from a move, an engagement that is no longer waiting changes only if it's named in a decision that the elder sent to `POST /decisions`. A confirmed one ends only by being given up in the elder's name. So recording, changing or removing an absence never changes or gives up a confirmed party.
+- Nobody is given a place or a duty at a ceremony for which they're absent, even by the elder. That goes by the absences and travel times as they are when it's saved. They may be left with what they have, as after a move.
 - Unless such a decision names it, an invitation is confirmed only in its turn, even during one of the elder's own requests. That is, it doesn't clash with a patron's engagement that comes before it and is left waiting, or missing anyone but its learner, unless that one's ceremony is over or nobody knows one of its lineages. Rank decides which comes before, and then the lower id.
-- A party that's confirmed without a decision can still leave home in time, and has nobody who can't be home when it has to leave, after being called back from a journey or after a ceremony that has ended. That goes by the travel times as they are when it's booked.
+- A party that's booked without a decision can still leave home in time, and has nobody who can't be home when it has to leave, after being called back from a journey or after a ceremony that has ended. That goes by the travel times as they are when it's booked.
 - Anyone who is taken from a party after setting out for it counts as away for the whole way home from its place, and nothing shortens that. Setting out includes staying away between two ceremonies.
+- Anyone who has set out for a ceremony that is then moved either still counts as having set out for it, or counts as away for the whole way home.
 - Only the elder's changes alter whether a confirmed party has set out, for a ceremony that isn't over.
 
-The third and fourth hold because each party is checked before it's saved, and again when a performer, a place or a road changes. The proof shows that those checks are right and that no route gets round them. The rules that have a name in `State.rules` are also checked at run time, on every change.
+The third and fourth hold because each party is checked before it's saved, and again when its ceremony is moved, or a performer, a place or a road changes. The proof shows that those checks are right and that no route gets round them. The rules that have a name in `State.rules` are also checked at run time, on every change.
 
 ### Proved of entering and booking
 - `POST /engagements` enters the details that it was sent. The lineages are the patron's and those that the invitation adds, with none dropped and none made up, and the first stays first.
+- A move that's accepted gives the engagement the times that were sent.
 - A change to a place finds just the engagements whose setting out it alters. That `affects` and `about` list those, in order, is only tested.
 - An engagement's missing people are found exactly, and so are the engagements that an absence affects. That `missing` and `affects` list those, in order, is only tested.
 - An invitation is held behind another only if that one comes before it as described above, and two never hold each other up.
@@ -123,6 +128,7 @@ A server that refused every request, or proposed nothing, would keep the rules a
 - The service by itself confirms only a full party, and a waiting invitation is withdrawn only when a relative asks.
 - An invitation that nothing holds up is booked as soon as a change frees its people, or within a minute of the end of the ceremony that held it up. A try that books nothing leaves proposals in date. Freed people go to patrons in order of rank, and then of entry. Ids follow the order of entry.
 - Someone who was called back, or whose ceremony has ended, is booked and proposed again for a party that leaves once they can be home. That's later if they were called back on a road between two places.
+- A move is refused only for the reasons above, and then changes nothing. It puts proposals out of date, and the waiting invitations are tried again, then and at its new end. A party that would have set out by the new times too isn't called back.
 - An absence is saved as it was sent, and isn't refused because of a party. The elder can leave someone who is absent with what they have. A learner's attendance leaves out what they were absent for.
 - Cover is proposed until a party sets out. If free people can take over, the first proposal leaves everyone else's duties as they are.
 - People who follow the diary can reach each ceremony from where they are, as plans change. That's tried where every journey is by way of home.
