@@ -89,34 +89,43 @@ So an invitation may wait although someone who stayed nearby could serve it, and
 
 The proofs trust the library's store and sign-in, and that the clock isn't set back. They begin once a request has been read, and end before its reply is written as JSON.
 
+Two ceremonies *clash* if one person hasn't the time to be at both. Someone has *set out* once their party has had to leave home, or if they can't get home before it has to. They're *called back* if the elder then takes them out of the party, gives the engagement up, or puts it off until they needn't have left yet.
+
+The rules on travel share three gaps:
+- When the elder sends a party by hand or moves its ceremony, nothing checks that it can get there in time from home, or after a call-back.
+- The time at which someone who is called back counts as home is fixed at the call-back. Correcting the place's travel time afterward doesn't change it.
+- That time is proved to cover only the way home from the ceremony's place. The extra time for someone who is on a road between two places is only tested, and can be lost if the ceremony was moved while they were on that road (see REVIEWS.md).
+
 ### Proved of every change that's saved, by a route or as time passes
 - A new invitation requires all the lineages that its patron then has.
 - An invitation is never removed, and no detail but its times ever changes. Those change only to what the elder sent to `POST /engagements/:id/move`, for a waiting or confirmed engagement that hasn't begun by the old times or the new.
 - Until its ceremony is over, a confirmed party has a reciter for each of the engagement's lineages, whom the elder's records show as knowing it.
-- Nobody in such a party is in another confirmed one without the recorded travel time between the two.
+- Nobody in such a party is also in the party of a confirmed ceremony that clashes with it.
 - Only the elder changes the lineages, performers and patrons. A performer comes to know a lineage only if the elder sent it to `PUT /performers/:id`, so attending as a learner can't qualify anyone.
 - A confirmed engagement that is moved is still confirmed, with the same people in the same duties.
 - Apart from a move, an engagement that is no longer waiting changes only if it's named in a decision that the elder sent to `POST /decisions`. A confirmed one ends only by being given up in the elder's name. So recording, changing or removing an absence never changes or gives up a confirmed party.
 - Nobody is given a place or a duty at a ceremony for which they're absent, even by the elder. That goes by the absences and travel times as they are when it's saved. They may be left with what they have, as after a move.
-- Unless such a decision names it, an invitation is confirmed only in its turn, even during one of the elder's own requests. That is, it doesn't clash with a patron's engagement that comes before it and is left waiting, or missing anyone but its learner, unless that one's ceremony is over or nobody knows one of its lineages. Rank decides which comes before, and then the lower id.
-- A party that's booked without a decision can still leave home in time, and has nobody who can't be home when it has to leave, after being called back from a journey or after a ceremony that has ended. That goes by the travel times as they are when it's booked.
-- Anyone who is taken from a party after setting out for it counts as away for the whole way home from its place, and nothing shortens that. Setting out includes staying away between two ceremonies.
+- Only the elder's decision confirms an invitation that a patron's engagement holds up. The elder can still move one that's already confirmed to the patron's time.
+  - A patron's engagement holds up those that clash with it and come after it, while it's waiting or missing anyone but its learner. It holds up nothing once it's over, or if nobody knows one of its lineages.
+  - Patrons come in order of rank, and other hosts last. Between equals, the lower id comes first.
+- When the service books a party by itself, the party can still leave home in time. Anyone in it who was called back, or whose last ceremony has ended, counts as home by then.
+- Anyone who is taken from a party after setting out for it counts as away for the whole way home from its place, and nothing shortens that.
 - Anyone who has set out for a ceremony that is then moved either still counts as having set out for it, or counts as away for the whole way home.
 - Only the elder's changes alter whether a confirmed party has set out, for a ceremony that isn't over.
 
-The third and fourth hold because each party is checked before it's saved, and again when its ceremony is moved, or a performer, a place or a road changes. The proof shows that those checks are right and that no route gets round them. The rules that have a name in `State.rules` are also checked at run time, on every change.
+The rules on reciters and on clashing parties hold because each party is checked before it's saved, and again when its ceremony is moved, or a performer, a place or a road changes. The proof shows that those checks are right and that no route gets round them. The rules that have a name in `State.rules` are also checked at run time, on every change.
 
 ### Proved of entering and booking
 - `POST /engagements` enters the details that it was sent. The lineages are the patron's and those that the invitation adds, with none dropped and none made up, and the first stays first.
 - A move that's accepted gives the engagement the times that were sent.
-- A change to a place finds just the engagements whose setting out it alters. That `affects` and `about` list those, in order, is only tested.
+- A change to a place finds exactly the engagements whose party now counts as having set out, or no longer does. That `affects` and `about` list those, in order, is only tested.
 - An engagement's missing people are found exactly, and so are the engagements that an absence affects. That `missing` and `affects` list those, in order, is only tested.
 - An invitation is held behind another only if that one comes before it as described above, and two never hold each other up.
 
 ### Proved of proposals and decisions
 - Every proposal sends a party to the engagement that it's for, with nobody who is absent for it. So cover leaves nobody missing from that party, if it's applied to the same diary. It gives up only confirmed engagements that clash with that one, haven't set out, and are for a patron of lower rank or a host who isn't one. Only a patron's proposal gives anything up.
-- Nobody joins a party in a proposal if they're absent for it, or can't be home when it has to leave, after being called back from a journey or after a ceremony that has ended. That no proposal offers a new duty to an absent person who is already in another party is only tested, though it could never be saved.
-- If a proposal sends someone who can't be home from an earlier ceremony in time, its `decide_by` is no later than that ceremony's end, and it can't be approved after that end.
+- A proposal adds nobody to a party who is absent for it. Anyone it adds who was called back, or whose last ceremony has ended, counts as home by the time that the party has to leave. That it offers no new duty to an absent person who stays in one of the other parties is only tested, though that could never be saved.
+- If a proposal sends someone straight on from an earlier ceremony, with no time to go home first, its `decide_by` is no later than that ceremony's end, and it can't be approved after that end.
 - A proposal's `effects` name just the engagements that its `decision` does. If that's applied to the same diary, each has the `outcome`, the people `joining` and `leaving`, and the `short` that were shown.
 - A proposal's `ahead_of` has just the engagements that hold its own up, or would if it were waiting. Their order is only tested.
 - Applying a decision does what it says to the engagements that it names. The only other thing that can then happen to one is what any change may do without the elder, such as booking a waiting invitation in its turn.
@@ -127,11 +136,11 @@ A server that refused every request, or proposed nothing, would keep the rules a
 - Valid requests are accepted, a full party is found whenever enough people are free, and learners take turns.
 - The service by itself confirms only a full party, and a waiting invitation is withdrawn only when a relative asks.
 - An invitation that nothing holds up is booked as soon as a change frees its people, or within a minute of the end of the ceremony that held it up. A try that books nothing leaves proposals in date. Freed people go to patrons in order of rank, and then of entry. Ids follow the order of entry.
-- Someone who was called back, or whose ceremony has ended, is booked and proposed again for a party that leaves once they can be home. That's later if they were called back on a road between two places.
+- Someone who was called back, or whose ceremony has ended, is booked and proposed again for a party that leaves once they can be home.
 - A move is refused only for the reasons above, and then changes nothing. It puts proposals out of date, and the waiting invitations are tried again, then and at its new end. A party that would have set out by the new times too isn't called back.
 - An absence is saved as it was sent, and isn't refused because of a party. The elder can leave someone who is absent with what they have. A learner's attendance leaves out what they were absent for.
 - Cover is proposed until a party sets out. If free people can take over, the first proposal leaves everyone else's duties as they are.
-- People who follow the diary can reach each ceremony from where they are, as plans change. That's tried where every journey is by way of home.
+- People who follow the diary can reach each ceremony from where they are, as plans change. That's tried only where every journey is by way of home, and can fail where there are direct roads (see REVIEWS.md).
 - The elder can approve every proposal until its `decide_by`, and not afterward. None changes a party that has set out. Unless the search `was_cut_short`, none gives up an engagement that it could keep too, and parties are made smaller in order of rank. The search for a division is compared with trying every arrangement, on small cases.
 - Singers and musicians are recorded as singing and playing, and nobody has two of those places. That's checked at run time for every party.
 - What was acknowledged survives crashes and disk faults, and relatives can act at the same time.
