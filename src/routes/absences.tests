@@ -1,6 +1,10 @@
 import json
+import tasks
 import server/scenarios { kill, start }
-import ../scenes { absence, at, enter, new_relative, recital, record_mamadou_alone, with_server }
+import ../cases { record, reread }
+import ../scenes {
+  absence, at, enter, new_relative, recital, record_mamadou_alone, set_clock, with_server,
+}
 
 with scenarios
 
@@ -74,5 +78,66 @@ test "each change to an absence puts proposals out of date" {
 
       expect elder.post("/decisions", stale).text_at("error") == "out_of_date"
     }
+  })
+}
+
+test "an absence's id can't be used for another performer until it's deleted" {
+  with_server(() => {
+    elder = record_mamadou_alone()
+    awa = new_relative(elder, "awa")
+    record(elder, "ami")
+    expect awa.put("/absences/fever", absence("mamadou").finish()).status() == 200
+    id = enter(awa, recital("bamako", "10:00", hours: 4)).text_at("id")
+    listed = awa.get("/absences").body
+    for client in [awa, elder] {
+      refused = client.put("/absences/fever", absence("ami").finish())
+      expect refused.status() == 409 and refused.text_at("error") == "id_in_use"
+      expect refused.json_at("about") == `["fever","mamadou"]`
+      expect awa.get("/absences").body == listed
+      expect reread(awa, id).text_at("status") == "waiting"
+    }
+
+    next_day = json.object()
+      .put("performer", "mamadou")
+      .put("starts", at("00:00") + 24h)
+      .put("ends", at("00:00") + 48h)
+    expect awa.put("/absences/fever", next_day.finish()).status() == 200
+    expect reread(awa, id).text_at("lead") == "mamadou"
+
+    expect awa.delete("/absences/fever").status() == 204
+    expect awa.put("/absences/fever", absence("ami").finish()).status() == 200
+  })
+}
+
+test "an absence that's over keeps its id, and bad input is refused for that first" {
+  with_server(() => {
+    elder = record_mamadou_alone()
+    record(elder, "ami")
+    expect elder.put("/absences/fever", absence("mamadou", ends: "01:00").finish()).status() == 200
+    set_clock("02:00")
+    for (body, code) in [
+      (absence("ami").finish(), "id_in_use"),
+      (absence("ami", "03:00", "03:00").finish(), "bad_absence"),
+      (absence("tata").finish(), "unknown_performer"),
+    ] {
+      expect elder.put("/absences/fever", body).text_at("error") == code
+    }
+  })
+}
+
+test "if two relatives use one id for two performers at once, only one absence is saved" {
+  with_server(() => {
+    elder = record_mamadou_alone()
+    awa = new_relative(elder, "awa")
+    record(elder, "ami")
+    (his, hers) = simulate(only: [], () => {
+      tasks.all(
+        () => elder.put("/absences/fever", absence("mamadou").finish()),
+        () => awa.put("/absences/fever", absence("ami").finish()),
+      )
+    })
+
+    is_his = awa.get("/absences").text_at("fever.performer") == "mamadou"
+    expect (his.status(), hers.status()) == if is_his { (200, 409) } else { (409, 200) }
   })
 }
