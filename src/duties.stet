@@ -91,3 +91,13 @@ pub spec fn spares_the_absent(before: State, after: State, id: EngagementId) -> 
     party,
   )
 }
+
+// If this absence was recorded or changed, everyone else's are as they were.
+pub spec fn keeps_others_absences(before: State, after: State, id: AbsenceId) -> Bool {
+  recorded = after.absences.row(id) else return true
+  before.absences.row(id) == recorded or every other: AbsenceId {
+    if before.absences.row(other) is some(was) and was.performer != recorded.performer {
+      after.absences.row(other) == was
+    }
+  }
+}

@@ -2,7 +2,7 @@
 import server/saved_state { Tx }
 import server/store
 import ./availability { Absence, AbsenceId }
-import ./duties { spares_the_absent }
+import ./duties { keeps_others_absences, spares_the_absent }
 import ./engagements { Ceremony, Engagement, EngagementId }
 import ./journeys { allows_way_back, alters_departure, carries_on_or_turns_back }
 import ./records { Lineage, LineageId, Patron, PatronId, Performer, PerformerId, Roster, last_rank }
@@ -291,6 +291,7 @@ pub State is saved_state.Stored {
       }
 
       proved require every id: EngagementId { spares_the_absent(before, after, id) }
+      proved require every id: AbsenceId { keeps_others_absences(before, after, id) }
       proved require every id: PerformerId { learns_only_by_recognition(before, after, id) }
       proved require every id: EngagementId { allows_way_back(before, after, id, tx.now) }
       proved require every id: EngagementId {
