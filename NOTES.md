@@ -24,6 +24,7 @@ Each has the answer that the program gives today.
 16. An approved cover proposal leaves nobody missing from that party.
 17. A confirmed engagement that has been moved is still confirmed, with the same party.
 18. Someone who has set out for a ceremony that is then moved either still counts as having set out for it, or is called back as in rule 10.
+19. Recording one person's absence never ends another's.
 
 ## Other rules
 **Invitations**

@@ -71,6 +71,7 @@ Bodies are JSON. Every route but `/login` and `/healthz` needs a bearer token.
 - You choose the id in a `PUT`, from up to 40 lower-case letters, digits and hyphens. Any other id gets 404. A `PUT` replaces the whole record.
 - The reply to `PUT /places/:id` has `affects`, the confirmed engagements whose party now counts as having set out, or no longer does. They go by start and then by order of entry, and leave out ceremonies that are over. Only the elder may make a change that affects any. A relative gets 403 `changes_departure`, with them in `about`.
 - The reply to `PUT /absences/:id` has the record and `affects`, the confirmed engagements whose party has that person and which the absence overlaps, counting the journeys there and back. They're in the same order, and also leave out ceremonies that are over.
+- An absence's id stays with its performer until it's deleted, even once it's over. A `PUT` of it for anyone else gets 409 `id_in_use`, with the id and that performer in `about`. Bad input gets 400 first.
 - A confirmed engagement has `missing`, those of its party who are absent for it, by id. `missing=true` lists only those with someone missing. A decision that gives an absent person a place or a new duty gets 409 `absent`.
 - An engagement is `waiting`, `confirmed`, `withdrawn` or `given_up`. Read on its own, a waiting one has an `obstacle`, whose `reason` is `short_of_people`, `behind_patron` or `too_late`. It may have none for up to a minute after the ceremony that held it up has ended, until the service tries it again.
 - A proposal has its `effects` on each host, a time to `decide_by`, and a `decision` to send to `/decisions` as it is. Its `ahead_of` has the ids of all the engagements that hold its own up, or would if it were waiting, in order of precedence, since approving it may take the people whom they need. The elder can also write one by hand, as in `{"give_up":["ID"]}` or `{"parties":{"ID":{"reciters":{"keita":"mamadou"},"singers":["ami"],"musicians":[],"learner":"sira"}}}`.
@@ -105,6 +106,7 @@ The rules on travel share three gaps:
 - A confirmed engagement that is moved is still confirmed, with the same people in the same duties.
 - Apart from a move, an engagement that is no longer waiting changes only if it's named in a decision that the elder sent to `POST /decisions`. A confirmed one ends only by being given up in the elder's name. So recording, changing or removing an absence never changes or gives up a confirmed party.
 - Nobody is given a place or a duty at a ceremony for which they're absent, even by the elder. That goes by the absences and travel times as they are when it's saved. They may be left with what they have, as after a move.
+- Recording or changing one person's absence leaves everyone else's as they were.
 - Only the elder's decision confirms an invitation that a patron's engagement holds up. The elder can still move one that's already confirmed to the patron's time.
   - A patron's engagement holds up those that clash with it and come after it, while it's waiting or missing anyone but its learner. It holds up nothing once it's over, or if nobody knows one of its lineages.
   - Patrons come in order of rank, and other hosts last. Between equals, the lower id comes first.

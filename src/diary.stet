@@ -72,6 +72,10 @@ pub fn record_road(edit state: State, from: PlaceId, to: PlaceId, minutes: Minut
 pub fn record_absence(edit state: State, id: AbsenceId, absence: Absence) {
   person = absence.performer
   if not state.performers.has(person) { fail refusal(:unknown_performer, [person]) }
+  if state.absences.get(id) is some(was) and was.performer != person {
+    fail refusal(:id_in_use, [id, was.performer])
+  }
+
   state.absences.put(id, absence)
 }
 

@@ -112,7 +112,13 @@ fn Day.change_absence(edit self, edit rng: random.Rng) {
 
   starts = @now + 1h * (rng.below(8) - 2)
   ends = starts + 1h * (1 + rng.below(8))
-  @absences[id] = Absence { performer: "p{rng.below(6)}", starts, ends, note: none }
+  absence = Absence { performer: "p{rng.below(6)}", starts, ends, note: none }
+  owner = @absences.get(id)?.performer else absence.performer
+  if owner != absence.performer {
+    expect diary.record_absence(edit @state, id, absence) fails e and e.code == "id_in_use"
+  }
+
+  @absences[id] = Absence { ..absence, performer: owner }
   diary.record_absence(edit @state, id, @absences[id])
 }
 

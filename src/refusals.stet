@@ -29,6 +29,7 @@ pub table Reason       | status: u16 | message: Literal {
   not_recognized       | 409         | "A party would have a reciter whom the elder doesn't recognize for that lineage."
   double_booked        | 409         | "Someone would be expected at two ceremonies, without time to travel between them."
   absent               | 409         | "Someone would be given a place or a duty at a ceremony for which they're absent."
+  id_in_use            | 409         | "This id belongs to another performer's absence."
   diary_full           | 409         | "The diary already has 500 ceremonies to come."
 }
 
