@@ -5,8 +5,8 @@ import time
 import server/scenarios { Reply, TestClient, kill, move_clock, start, wait }
 import ./cases { proposals_for, record, record_absent, record_only, reread }
 import ./scenes {
-  at, enter, give_up, invitation, move, new_relative, recital, record_mamadou_alone, set_clock,
-  with_server,
+  at, enter, give_up, invitation, move, new_relative, recital, recital_between,
+  record_mamadou_alone, set_clock, with_server,
 }
 
 with scenarios
@@ -303,6 +303,32 @@ test "someone who is between two places when the second is postponed first gets 
     expect move_to(elder, next, sunday).text_at("lead") == "mamadou"
     expect enter(elder, recital("bamako", starts)).text_at("status")
       == if is_booked { "confirmed" } else { "waiting" }
+  })
+}
+
+test "someone who carried on between two places after a move still first gets there" {
+  // He reaches Kangaba at 15:20, and can be home at 17:20.
+  (restarts, is_given_up) = (each(false, true), each(false, true))
+  with_server(() => {
+    elder = scenes.send_mamadou_to_kita()
+    next = enter(elder, recital("kangaba", "15:20")).text_at("id")
+    ids = [("17:10", "17:15"), ("17:20", "19:00")].map(
+      ((starts, ends)) => enter(elder, recital_between("bamako", at(starts), at(ends)))
+        .text_at("id")
+    )
+
+    set_clock("15:05")
+    expect move(elder, next, at("17:00"), at("19:00")).text_at("lead") == "mamadou"
+    expect ids.map(id => reread(elder, id).text_at("status")) == ["waiting", "waiting"]
+    if restarts {
+      kill()
+      start([])
+    }
+
+    set_clock("15:06")
+    reply = if is_given_up { give_up(elder, next) } else { move_to(elder, next, wednesday) }
+    expect reply.status() == 200
+    expect ids.map(id => reread(elder, id).text_at("status")) == ["waiting", "confirmed"]
   })
 }
 

@@ -92,12 +92,16 @@ pub fn set_clock(time_of_day: Str) { move_clock(at(time_of_day) - Clock.now()) }
 
 // Begins the JSON for a wedding on the second day, with no musician.
 pub fn recital(place: Str, starts: Str, singers: Int = 0, hours: Int = 2) -> json.Writer {
+  recital_between(place, at(starts), at(starts) + 1h * hours, singers)
+}
+
+pub fn recital_between(place: Str, starts: Moment, ends: Moment, singers: Int = 0) -> json.Writer {
   json.object()
     .put("occasion", "wedding")
     .put("host", "A host")
     .put("place", place)
-    .put("starts", at(starts))
-    .put("ends", at(starts) + 1h * hours)
+    .put("starts", starts)
+    .put("ends", ends)
     .put("lineages", ["keita"])
     .put("singers", singers)
     .put("musicians", 0)
