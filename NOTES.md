@@ -25,6 +25,7 @@ Each has the answer that the program gives today.
 17. A confirmed engagement that has been moved is still confirmed, with the same party.
 18. Someone who has set out for a ceremony that is then moved either still counts as having set out for it, or is called back as in rule 10.
 19. Recording one person's absence never ends another's.
+20. Nobody who is called back is booked by the service before they can be home.
 
 ## Other rules
 **Invitations**
@@ -72,7 +73,7 @@ Each has the answer that the program gives today.
 - The service only books a party that could still leave home in time. The elder, who may know that people are already nearby, isn't held to that in a decision written by hand.
 - A ceremony's last moment is still in time for the direct road from it. People keep the places that they were given by then.
 - A party sets out when it has to leave home, or sooner if one of its people can't be home by then. Someone who can't get home between two ceremonies sets out for the second when the first ends. Someone who was called back too late for a party that they're still in has set out for it already.
-- Someone who has set out and is called back gets the time for the whole way home, however far they had gone. If they were between two places, they first get the time to reach the second. They keep their places in other parties, and the elder may still send them by hand.
+- Someone who has set out and is called back gets the time for the whole way home, however far they had gone. If they were between two places, they first get the time to reach the second, however often its ceremony was moved meanwhile. That goes by the road's time as it is at the call-back. They keep their places in other parties, and the elder may still send them by hand.
 
 **Proposals**
 - Any waiting invitation can have proposals, though only a patron's can offer to give something up.

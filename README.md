@@ -95,7 +95,7 @@ Two ceremonies *clash* if one person hasn't the time to be at both. Someone has 
 The rules on travel share three gaps:
 - When the elder sends a party by hand or moves its ceremony, nothing checks that it can get there in time from home, or after a call-back.
 - The time at which someone who is called back counts as home is fixed at the call-back. Correcting the place's travel time afterward doesn't change it.
-- That time is proved to cover only the way home from the ceremony's place. The extra time for someone who is on a road between two places is only tested, and can be lost if the ceremony was moved while they were on that road (see REVIEWS.md).
+- That time is proved to cover only the way home from the ceremony's place. The extra time for someone who is on a road between two places is only tested. They lose it if a place's time is corrected first, so that they could have gone by way of home.
 
 ### Proved of every change that's saved, by a route or as time passes
 - A new invitation requires all the lineages that its patron then has.
@@ -138,7 +138,7 @@ A server that refused every request, or proposed nothing, would keep the rules a
 - Valid requests are accepted, a full party is found whenever enough people are free, and learners take turns.
 - The service by itself confirms only a full party, and a waiting invitation is withdrawn only when a relative asks.
 - An invitation that nothing holds up is booked as soon as a change frees its people, or within a minute of the end of the ceremony that held it up. A try that books nothing leaves proposals in date. Freed people go to patrons in order of rank, and then of entry. Ids follow the order of entry.
-- Someone who was called back, or whose ceremony has ended, is booked and proposed again for a party that leaves once they can be home.
+- Someone who was called back, or whose ceremony has ended, is booked and proposed again for a party that leaves once they can be home. Someone who was between two places first gets the time to reach the second, however often its ceremony was moved, and across a restart.
 - A move is refused only for the reasons above, and then changes nothing. It puts proposals out of date, and the waiting invitations are tried again, then and at its new end. A party that would have set out by the new times too isn't called back.
 - An absence is saved as it was sent, and isn't refused because of a party. The elder can leave someone who is absent with what they have. A learner's attendance leaves out what they were absent for.
 - Cover is proposed until a party sets out. If free people can take over, the first proposal leaves everyone else's duties as they are.

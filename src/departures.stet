@@ -121,7 +121,12 @@ pub fn last_moment(state: State, engagement: Engagement, proposed: Party) -> Mom
 }
 
 // Those of the party who have set out for it, and when each could be home if called back now.
-pub fn on_the_way(state: State, engagement: Engagement, now: Moment) -> Map<PerformerId, Moment> {
+pub fn on_the_way(
+  state: State,
+  id: EngagementId,
+  engagement: Engagement,
+  now: Moment,
+) -> Map<PerformerId, Moment> {
   spec earliest = now + way_home(state.atlas, engagement.ceremony.visit)
   claim every person: PerformerId {
     result.has(person) == has_set_out(state, engagement, person, now)
@@ -134,6 +139,7 @@ pub fn on_the_way(state: State, engagement: Engagement, now: Moment) -> Map<Perf
   visit = engagement.ceremony.visit
   departure = state.atlas.departure(visit)
   earlier = outings(state, departure, ended_before: now)
+  came_from = origins(state, id, visit, now)
   people = party.people()
   for person in people {
     invariant every _, home in home_at { home >= earliest }
@@ -141,16 +147,36 @@ pub fn on_the_way(state: State, engagement: Engagement, now: Moment) -> Map<Perf
       home_at.has(other) == (not _rest.has(other) and has_set_out(state, engagement, other, now))
     }
 
-    last = earlier.last_where(outing => outing.people.has(person))
+    is_coming_on = earlier.any(outing => outing.people.has(person))
     is_coming_back = state.back_home.get(person) is some(home) and home > departure
-    if now <= departure and last is none and not is_coming_back { continue }
+    if now <= departure and not is_coming_on and not is_coming_back { continue }
 
     // Someone who is between two places goes on to the second before they turn for home.
-    arrival = last.map(it => it.visit.ends + state.atlas.time_between(it.visit.place, visit.place))
+    arrival =
+      came_from.get(person).map(it => it.ends + state.atlas.time_between(it.place, visit.place))
     home_at[person] = max(now, arrival else now) + state.atlas.time_from_home(visit.place)
   }
 
   home_at
+}
+
+// The last ceremony from which each person has had no time to go home before this engagement,
+// whether by these times or by those that it had when they set out.
+pub fn origins(
+  state: State,
+  id: EngagementId,
+  visit: Visit,
+  now: Moment,
+) -> Map<PerformerId, Visit> {
+  var found = state.came_from.get(id) else Map<PerformerId, Visit>()
+  for outing in outings(state, state.atlas.departure(visit), ended_before: now) {
+    for person in outing.people {
+      if found.get(person) is some(noted) and noted.ends > outing.visit.ends { continue }
+      found[person] = outing.visit
+    }
+  }
+
+  found
 }
 
 // `home` is when its people can be home, counting from its end.

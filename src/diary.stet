@@ -117,10 +117,16 @@ pub fn move(edit state: State, id: EngagementId, starts: Moment, ends: Moment, n
   if moved.status is :confirmed(party) { checks.check_party(state, id, moved.ceremony, party) }
 
   // Those who have set out turn back, unless they would have set out by the new times too.
-  carrying_on = departures.on_the_way(state, moved, now)
-  var turning_back = departures.on_the_way(state, was, now)
+  carrying_on = departures.on_the_way(state, id, moved, now)
+  var turning_back = departures.on_the_way(state, id, was, now)
   turning_back.retain((person, _) => not carrying_on.has(person))
   call_back(edit state.back_home, turning_back, staying: Party {})
+
+  // Those who carry on stay on the road that they took.
+  var came_from = departures.origins(state, id, was.ceremony.visit, now)
+  came_from.retain((person, _) => carrying_on.has(person))
+  if came_from.is_empty() { state.came_from.remove(id) } else { state.came_from.put(id, came_from) }
+
   state.engagements.put(id, moved)
   state.approvals.add_move(id, visit)
 
@@ -324,7 +330,7 @@ fn disband(edit state: State, id: EngagementId, staying: Party, now: Moment) {
   }
 
   engagement = open_engagement(state, id, now)
-  on_the_way = departures.on_the_way(state, engagement, now)
+  on_the_way = departures.on_the_way(state, id, engagement, now)
   call_back(edit state.back_home, on_the_way, staying)
   set_status(edit state, id, :waiting)
 }

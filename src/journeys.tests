@@ -37,12 +37,13 @@ fn duties_at(state: State, id: EngagementId, person: PerformerId) -> Set<Text> {
   duties
 }
 
-// `home_at` and `absences` are the test's own records, and owe nothing to the State's.
+// `home_at`, `came_from` and `absences` are the test's own records, and owe nothing to the State's.
 type Day {
   state: State,
   has_road: Bool,  // It takes two hours from "near" to "far".
   now: Moment = today,
   home_at: Map<PerformerId, Moment> = Map(),
+  came_from: Map<(EngagementId, PerformerId), Visit> = Map(),
   absences: Map<AbsenceId, Absence> = Map(),
 }
 
@@ -140,13 +141,20 @@ fn Day.decide(edit self, decision: Decision) {
     visit = before.engagement(id).ceremony.visit
     for person in people_at(before, id) {
       if people_at(@state, id).has(person) or not @is_out_for(person, visit) { continue }
-      @turn_back(person, visit)
+      @turn_back(id, person, visit)
     }
   }
 }
 
-fn Day.turn_back(edit self, person: PerformerId, visit: Visit) {
-  arrival = @kept_out_by(person, visit).map(last => last.ends + @time_between(last, visit))
+// The ceremony from which they took the road to this one, however often it has been moved since.
+fn Day.origin(self, id: EngagementId, person: PerformerId, visit: Visit) -> Visit? {
+  [@came_from.get((id, person)), @kept_out_by(person, visit)]
+    .filter_map(it => it)
+    .max_by(it => it.ends)
+}
+
+fn Day.turn_back(edit self, id: EngagementId, person: PerformerId, visit: Visit) {
+  arrival = @origin(id, person, visit).map(last => last.ends + @time_between(last, visit))
   turns_back = max(@now, arrival else @now)
   @home_at[person] = max(turns_back + journey(visit), @home_at.get(person) else today)
 }
@@ -178,8 +186,9 @@ fn Day.move(edit self, id: EngagementId, shift: Duration, length: Duration) {
   expect @state.engagement(id).status == was.status
   expect @state.engagement(id).ceremony == Ceremony { ..was.ceremony, visit }
   for person in people_at(@state, id) {
+    if @origin(id, person, old_visit) is some(last) { @came_from[(id, person)] = last }
     if @is_out_for(person, old_visit) and not @is_out_for(person, visit) {
-      @turn_back(person, old_visit)
+      @turn_back(id, person, old_visit)
     }
   }
 }

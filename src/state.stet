@@ -46,6 +46,10 @@ pub type AbsenceTable = store.Table<AbsenceId, Absence>
 // When someone can be home, if the elder took them from a party that had already set out.
 pub type Returns = store.Table<PerformerId, Moment>
 
+// The ceremony from which each of a party was coming straight on when their own was moved, since
+// its new times may no longer show that.
+pub type Origins = store.Table<EngagementId, Map<PerformerId, Visit>>
+
 pub data RetryIndexes { due: store.Due }
 
 pub RetryIndexes is store.Indexes<EngagementId, Moment> {
@@ -64,6 +68,7 @@ pub type State {
   pub engagements: Engagements = store.Table(),
   pub absences: AbsenceTable = store.Table(max_rows: 5_000),
   pub back_home: Returns = store.Table(),
+  pub came_from: Origins = store.Table(),
   pub retries: Retries = store.Table(),
   pub approvals: Approvals = Approvals(),
 
@@ -211,6 +216,7 @@ pub State is saved_state.Stored {
       engagements,
       absences: _,
       back_home,
+      came_from: _,
       retries: _,
       approvals: _,
       revision: _,
