@@ -6,7 +6,7 @@ import server/scenarios { Reply, TestClient, kill, move_clock, start, wait }
 import ./cases { proposals_for, record, record_absent, record_only, reread }
 import ./scenes {
   at, enter, give_up, invitation, move, new_relative, recital, recital_between,
-  record_mamadou_alone, set_clock, with_server,
+  record_mamadou_alone, record_mamadou_and_kayes, set_clock, with_server,
 }
 
 with scenarios
@@ -361,6 +361,50 @@ test "a ceremony may be moved too early to leave home for, and a waiting one is 
     set_clock("08:00")
     expect move(elder, ids[1], at("09:00"), at("10:00")).text_at("obstacle.reason") == "too_late"
     expect move(elder, ids[0], at("09:00"), at("10:00")).text_at("lead") == "mamadou"
+  })
+}
+
+fn next_week_in(place: Str) -> json.Writer {
+  recital_between(place, on(wednesday, 10), on(wednesday, 14))
+}
+
+test "a move that leaves a party too little time to get there is refused, and keeps nobody away" {
+  with_server(() => {
+    elder = record_mamadou_and_kayes()
+    booked = enter(elder, next_week_in("kayes"))
+    id = booked.text_at("id")
+    set_clock("08:00")
+    refused = move(elder, id, at("09:00"), at("11:00"))
+    expect is_refused(refused, 409, "too_late") and refused.json_at("about") == json.encode([id])
+    expect reread(elder, id).body == booked.body
+    expect enter(elder, recital("bamako", "11:00", hours: 1)).text_at("lead") == "mamadou"
+
+    expect is_refused(move(elder, id, at("17:59"), at("20:00")), 409, "too_late")
+  })
+}
+
+test "a move is refused if someone who was called back can't be home for it" {
+  with_server(() => {
+    elder = record_mamadou_and_kayes()
+    far = enter(elder, recital("kayes", "18:00")).text_at("id")
+    near = enter(elder, next_week_in("bamako")).text_at("id")
+    set_clock("08:01")
+    expect give_up(elder, far).status() == 200
+    expect is_refused(move(elder, near, at("17:00"), at("21:00")), 409, "too_late")
+    expect move(elder, near, at("18:30"), at("21:00")).text_at("lead") == "mamadou"
+  })
+}
+
+test "a move is refused for someone who is still at home, though another of the party has set out" {
+  // Mamadou is coming straight on from Kita, and Ami has to leave home two hours before the start.
+  (starts, is_allowed) = each(("15:29", false), ("15:31", true))
+  with_server(() => {
+    elder = scenes.send_mamadou_to_kita()
+    record(elder, "ami")
+    id = enter(elder, recital("kangaba", "16:00", singers: 1)).text_at("id")
+    set_clock("13:30")
+    reply = move(elder, id, at(starts), at("18:00"))
+    expect if is_allowed { reply.status() == 200 } else { is_refused(reply, 409, "too_late") }
   })
 }
 

@@ -82,6 +82,14 @@ pub fn record_mamadou_alone() -> TestClient {
   elder
 }
 
+// As `record_mamadou_alone`. Kayes is ten hours from home, and seven from Kita.
+pub fn record_mamadou_and_kayes() -> TestClient {
+  elder = record_mamadou_alone()
+  expect elder.put("/places/kayes", `{"name":"Kayes","minutes_from_home":600}`).status() == 200
+  expect elder.put("/roads/kita/kayes", `{"minutes":420}`).status() == 200
+  elder
+}
+
 // A time such as "15:30" on the scene's second day.
 pub fn at(time_of_day: Str) -> Moment {
   time.parse("2027-03-02T{time_of_day}:00Z") else panic("it isn't a time of day")
