@@ -9,7 +9,7 @@ import ./duties { gives_the_absent_nothing, spares_the_absent }
 import ./engagements { Ceremony, Decision, Engagement, EngagementId, Party, Signature, Status }
 import ./journeys {
   allows_way_back, alters_departure, carries_on_or_turns_back, has_set_out, is_away_until,
-  keeps_away, way_home,
+  keeps_away, leaves_time_to_set_out, way_home,
 }
 import ./records { LineageId, Patron, PatronId, Performer, PerformerId }
 import ./refusals { refusal }
@@ -96,7 +96,15 @@ pub fn enter(edit state: State, id: EngagementId, ceremony: Ceremony, now: Momen
   state.engagements.insert(id, Engagement { ceremony, status: :waiting })
 }
 
-pub fn move(edit state: State, id: EngagementId, starts: Moment, ends: Moment, now: Moment) {
+// With `anyway`, the elder answers for the party's getting there in time.
+pub fn move(
+  edit state: State,
+  id: EngagementId,
+  starts: Moment,
+  ends: Moment,
+  now: Moment,
+  anyway: Bool = false,
+) {
   // It gets the times that were asked for, and no other engagement moves.
   claim if succeeds {
     state.engagements.row(id) is some(Engagement { ceremony: Ceremony { visit: to, .. }, .. })
@@ -107,6 +115,7 @@ pub fn move(edit state: State, id: EngagementId, starts: Moment, ends: Moment, n
   claim if succeeds and is_sound(old state, now) { is_sound(state, now) }
   claim if succeeds { is_fair_move(old state, state, id, now) }
   claim if succeeds { carries_on_or_turns_back(old state, state, id, now) }
+  claim if succeeds and not anyway { leaves_time_to_set_out(old state, state, id, now) }
 
   was = state.engagement(id)
   if was.status is :withdrawn(_) | :given_up(_) { fail refusal(:closed, [id]) }

@@ -130,3 +130,20 @@ pub spec fn carries_on_or_turns_back(
     }
   }
 }
+
+// Anyone in its party who hadn't set out can still leave home in time for it.
+pub spec fn leaves_time_to_set_out(
+  before: State,
+  after: State,
+  id: EngagementId,
+  now: Moment,
+) -> Bool {
+  was = before.engagements.row(id) else return true
+  moved = after.engagements.row(id) else return false
+  visit = moved.ceremony.visit
+  every person: PerformerId {
+    if is_in_party(moved, person) and not has_set_out(before, was, person, now) {
+      not is_too_late_to_leave(after.atlas, visit, now) and can_join(after, visit, person, now)
+    }
+  }
+}

@@ -100,15 +100,15 @@ fn enter(caller: SignedIn<Text>, request: Request, invitation: Invitation) -> Re
   })
 }
 
-data NewTimes is Json { starts: Moment, ends: Moment }
+data NewTimes is Json { starts: Moment, ends: Moment, anyway: Bool = false }
 
 fn move(elder: Staff<Text>, request: Request, id: EngagementId, times: NewTimes) -> Response {
-  claim before diary.move(_, which, starts, ends, _) {
-    which == id and (starts, ends) == (times.starts, times.ends)
+  claim before diary.move(_, which, starts, ends, _, anyway) {
+    which == id and (starts, ends, anyway) == (times.starts, times.ends, times.anyway)
   }
 
   database.write(request, elder, (state, tx) => {
-    diary.move(edit state, id, times.starts, times.ends, tx.now)
+    diary.move(edit state, id, times.starts, times.ends, tx.now, times.anyway)
     booking.book_waiting(edit state, tx.now)
     http.json_of(200, views.engagement(state, id, tx.now))
   })
