@@ -1,9 +1,7 @@
 # Notes
 
 ## Open questions about the spec
-Each has the answer that the program gives today.
-- **May a confirmed ceremony be moved to a time when one of its party is absent?** Yes. They're left with what they already have, as rule 14 allows. The reply shows them as `missing`, and cover is proposed as usual.
-- **May it be moved so early that its party can't leave home in time?** Yes, as the elder may send such a party by hand. The party then counts as having set out, and the reply gives no warning.
+None.
 
 ## Rules that must always hold
 1. Every party has someone whom the elder recognizes as knowing each required lineage. A ceremony requires all of its patron's lineages as they stood when it was entered, and any that the invitation adds.
@@ -44,6 +42,8 @@ Each has the answer that the program gives today.
 **Moves**
 - A confirmed engagement can't be moved to a time when one of its party, even the learner, is expected elsewhere or lacks the time to travel. The elder first changes one of the parties, or gives one up. Rank makes no difference.
 - The elder may move a confirmed engagement to the time of a patron's waiting invitation, though that takes people whom the patron needs. A waiting one that is moved is booked only in its turn.
+- A confirmed ceremony may be moved to a time when one of its party is absent. They're left with what they already have, as rule 14 allows, and cover is proposed as usual.
+- After a move with `anyway`, people who couldn't leave in time count as having set out. Moving it back calls them back, though they may never have left.
 - A party that has set out carries on if it would have set out by the new times too. Otherwise its people are called back, and keep their places in it.
 - An engagement that was withdrawn or given up gets `closed`, whatever the times. A ceremony that is over gets `has_begun`.
 - A move to the times that a ceremony already has is accepted, and leaves proposals in date.

@@ -63,7 +63,7 @@ Bodies are JSON. Every route but `/login` and `/healthz` needs a bearer token.
 | `POST /engagements` | a relative | `occasion` (`wedding`, `naming` or `other`), `host`, `patron`?, `place`, `starts`, `ends`, `lineages`?, `singers`?, `musicians`? |
 | `GET /engagements` | a relative | `from`? (a date), `status`?, `performer`?, `missing`? (`true`), `cursor`? (the last page's `next`) |
 | `GET /engagements/:id` | a relative | |
-| `POST /engagements/:id/move` | the elder | `starts`, `ends` |
+| `POST /engagements/:id/move` | the elder | `starts`, `ends`, `anyway`? |
 | `POST /engagements/:id/withdraw` | a relative | |
 | `GET /engagements/:id/proposals` | a relative | |
 | `POST /decisions` | the elder | `parties`?, `give_up`?, `revision`? |
@@ -77,6 +77,7 @@ Bodies are JSON. Every route but `/login` and `/healthz` needs a bearer token.
 - A proposal has its `effects` on each host, a time to `decide_by`, and a `decision` to send to `/decisions` as it is. Its `ahead_of` has the ids of all the engagements that hold its own up, or would if it were waiting, in order of precedence, since approving it may take the people whom they need. The elder can also write one by hand, as in `{"give_up":["ID"]}` or `{"parties":{"ID":{"reciters":{"keita":"mamadou"},"singers":["ami"],"musicians":[],"learner":"sira"}}}`.
 - A confirmed engagement with someone missing has proposals too, each of which takes out everyone who's missing. With nobody missing it gets 409 `not_waiting`, and once its party has set out, 409 `too_late`.
 - A move changes only the times of a waiting or confirmed engagement, and replies with it. It keeps its place in the order of entry, and any party. The new times have a new invitation's limits (400 `bad_length` or `has_begun`). A ceremony that has begun gets `has_begun` too, one that was withdrawn or given up gets 409 `closed`, and a party with someone who is expected elsewhere then gets 409 `double_booked`. Look at the reply's `missing`, since an absence doesn't stop a move.
+- After those refusals, a move gets 409 `too_late` if anyone in the confirmed party hasn't set out for it, but would count as having set out by the new times. If people are nearby, send `"anyway": true`, which skips just this refusal. It doesn't apply to a waiting invitation or to people who have already set out, so a party whose people are all on the road can be moved to a time that they can't make.
 - A refusal has an `error` code and a `message`, and often the ids that it's `about`.
 - Send an `Idempotency-Key` header with an invitation, and a retry won't enter it twice.
 
@@ -93,7 +94,7 @@ The proofs trust the library's store and sign-in, and that the clock isn't set b
 Two ceremonies *clash* if one person hasn't the time to be at both. Someone has *set out* once their party has had to leave home, or if they can't get home before it has to. They're *called back* if the elder then takes them out of the party, gives the engagement up, or puts it off until they needn't have left yet.
 
 The rules on travel share three gaps:
-- When the elder sends a party by hand or moves its ceremony, nothing checks that it can get there in time from home, or after a call-back.
+- Nothing checks that people can get there in time from home, or after a call-back, when the elder sends them by hand, moves their ceremony `anyway`, or moves it after they have set out.
 - The time at which someone who is called back counts as home is fixed at the call-back. Correcting the place's travel time afterward doesn't change it.
 - That time is proved to cover only the way home from the ceremony's place. The extra time for someone who is on a road between two places is only tested. They lose it if a place's time is corrected first, so that they could have gone by way of home.
 
@@ -119,7 +120,7 @@ The rules on reciters and on clashing parties hold because each party is checked
 
 ### Proved of entering and booking
 - `POST /engagements` enters the details that it was sent. The lineages are the patron's and those that the invitation adds, with none dropped and none made up, and the first stays first.
-- A move that's accepted gives the engagement the times that were sent.
+- A move that's accepted gives the engagement the times that were sent. Unless it said `anyway`, everyone in the party who hadn't set out can still leave home in time.
 - A change to a place finds exactly the engagements whose party now counts as having set out, or no longer does. That `affects` and `about` list those, in order, is only tested.
 - An engagement's missing people are found exactly, and so are the engagements that an absence affects. That `missing` and `affects` list those, in order, is only tested.
 - An invitation is held behind another only if that one comes before it as described above, and two never hold each other up.

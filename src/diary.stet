@@ -125,15 +125,20 @@ pub fn move(
   moved = Engagement { ..was, ceremony: Ceremony { ..was.ceremony, visit } }
   if moved.status is :confirmed(party) { checks.check_party(state, id, moved.ceremony, party) }
 
+  have_left = departures.on_the_way(state, id, was, now)
+  should_have_left = departures.on_the_way(state, id, moved, now)
+  if not anyway and should_have_left.any((person, _) => not have_left.has(person)) {
+    fail refusal(:too_late, [id])
+  }
+
   // Those who have set out turn back, unless they would have set out by the new times too.
-  carrying_on = departures.on_the_way(state, id, moved, now)
-  var turning_back = departures.on_the_way(state, id, was, now)
-  turning_back.retain((person, _) => not carrying_on.has(person))
+  var turning_back = have_left
+  turning_back.retain((person, _) => not should_have_left.has(person))
   call_back(edit state.back_home, turning_back, staying: Party {})
 
   // Those who carry on stay on the road that they took.
   var came_from = departures.origins(state, id, was.ceremony.visit, now)
-  came_from.retain((person, _) => carrying_on.has(person))
+  came_from.retain((person, _) => should_have_left.has(person))
   if came_from.is_empty() { state.came_from.remove(id) } else { state.came_from.put(id, came_from) }
 
   state.engagements.put(id, moved)

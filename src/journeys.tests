@@ -160,29 +160,36 @@ fn Day.turn_back(edit self, id: EngagementId, person: PerformerId, visit: Visit)
 }
 
 // The code with which a move to this visit is refused, if it is.
-fn Day.refusal_of_move(self, id: EngagementId, visit: Visit) -> Text? {
-  if min(@state.engagement(id).ceremony.visit.starts, visit.starts) <= @now { return "has_begun" }
+fn Day.refusal_of_move(self, id: EngagementId, visit: Visit, anyway: Bool) -> Text? {
+  old_visit = @state.engagement(id).ceremony.visit
+  if min(old_visit.starts, visit.starts) <= @now { return "has_begun" }
   clashes = @state.confirmed_after(today).any(((other_id, other)) => {
     other_id != id
       and not @can_attend_both(visit, other.ceremony.visit)
       and people_at(@state, id).any(person => people_at(@state, other_id).has(person))
   })
 
-  if clashes { "double_booked" } else { none }
+  if clashes { return "double_booked" }
+  is_late = people_at(@state, id).any(person => {
+    not @is_out_for(person, old_visit) and @is_out_for(person, visit)
+  })
+
+  if is_late and not anyway { "too_late" } else { none }
 }
 
 // The elder asks to move a ceremony by `shift`, and to have it last `length`.
-fn Day.move(edit self, id: EngagementId, shift: Duration, length: Duration) {
+fn Day.move(edit self, id: EngagementId, shift: Duration, length: Duration, anyway: Bool = false) {
   was = @state.engagement(id)
   old_visit = was.ceremony.visit
   starts = old_visit.starts + shift
   visit = Visit { place: old_visit.place, starts, ends: starts + length }
-  if @refusal_of_move(id, visit) is some(code) {
-    expect diary.move(edit @state, id, visit.starts, visit.ends, @now) fails e and e.code == code
+  if @refusal_of_move(id, visit, anyway) is some(code) {
+    expect diary.move(edit @state, id, visit.starts, visit.ends, @now, anyway) fails e
+      and e.code == code
     return
   }
 
-  diary.move(edit @state, id, visit.starts, visit.ends, @now)
+  diary.move(edit @state, id, visit.starts, visit.ends, @now, anyway)
   expect @state.engagement(id).status == was.status
   expect @state.engagement(id).ceremony == Ceremony { ..was.ceremony, visit }
   for person in people_at(@state, id) {
@@ -376,7 +383,7 @@ test "as ceremonies are moved, parties stay as they are, and the rest is booked 
       6 => day.change_absence(edit rng)
       7 => if rng.choice(offered) is some(way) { day.decide(way) }
       else => if rng.choice(open) is some((id, _)) {
-        day.move(id, 1h * (rng.below(10) - 3), 1h * (1 + rng.below(3)))
+        day.move(id, 1h * (rng.below(10) - 3), 1h * (1 + rng.below(3)), rng.below(2) == 0)
       }
     }
 

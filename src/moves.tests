@@ -5,7 +5,7 @@ import time
 import server/scenarios { Reply, TestClient, kill, move_clock, start, wait }
 import ./cases { proposals_for, record, record_absent, record_only, reread }
 import ./scenes {
-  at, enter, give_up, invitation, move, new_relative, recital, recital_between,
+  at, enter, give_up, invitation, move, move_anyway, new_relative, recital, recital_between,
   record_mamadou_alone, record_mamadou_and_kayes, set_clock, with_server,
 }
 
@@ -354,13 +354,14 @@ test "no proposal takes from a party that is still on the road after a move" {
   })
 }
 
-test "a ceremony may be moved too early to leave home for, and a waiting one is then too late" {
+test "a waiting invitation may be moved too early to leave home for, and a party only anyway" {
   with_server(() => {
     elder = record_mamadou_alone()
     ids = [0, 1].map(_ => enter(elder, recital("kita", "18:00")).text_at("id"))
     set_clock("08:00")
     expect move(elder, ids[1], at("09:00"), at("10:00")).text_at("obstacle.reason") == "too_late"
-    expect move(elder, ids[0], at("09:00"), at("10:00")).text_at("lead") == "mamadou"
+    expect is_refused(move(elder, ids[0], at("09:00"), at("10:00")), 409, "too_late")
+    expect move_anyway(elder, ids[0], at("09:00"), at("10:00")).text_at("lead") == "mamadou"
   })
 }
 
@@ -378,8 +379,41 @@ test "a move that leaves a party too little time to get there is refused, and ke
     expect is_refused(refused, 409, "too_late") and refused.json_at("about") == json.encode([id])
     expect reread(elder, id).body == booked.body
     expect enter(elder, recital("bamako", "11:00", hours: 1)).text_at("lead") == "mamadou"
+  })
+}
 
+test "a party is moved as early as it can leave home for, and earlier if the elder says anyway" {
+  with_server(() => {
+    elder = record_mamadou_and_kayes()
+    id = enter(elder, next_week_in("kayes")).text_at("id")
+    set_clock("08:00")
     expect is_refused(move(elder, id, at("17:59"), at("20:00")), 409, "too_late")
+    times = json.object().put("starts", at("17:59")).put("ends", at("20:00")).put("anyway", false)
+    expect is_refused(elder.post("/engagements/{id}/move", times.finish()), 409, "too_late")
+    expect move(elder, id, at("18:01"), at("20:00")).status() == 200
+
+    moved = move_anyway(elder, id, at("09:00"), at("11:00"))
+    expect moved.text_at("status") == "confirmed" and moved.text_at("lead") == "mamadou"
+
+    // He now counts as having set out, so nothing checks that he can be there sooner still.
+    expect move(elder, id, at("08:30"), at("11:00")).status() == 200
+  })
+}
+
+test "a move's other refusals come before `too_late`, and `anyway` skips none of them" {
+  (starts, ends, code) = each(
+    ("09:00", "11:00", "double_booked"),
+    ("09:00", "09:00", "bad_length"),
+    ("07:00", "11:00", "has_begun"),
+  )
+
+  with_server(() => {
+    elder = record_mamadou_and_kayes()
+    id = enter(elder, next_week_in("kayes")).text_at("id")
+    _ = enter(elder, recital("bamako", "11:00"))
+    set_clock("08:00")
+    expect move(elder, id, at(starts), at(ends)).text_at("error") == code
+    expect move_anyway(elder, id, at(starts), at(ends)).text_at("error") == code
   })
 }
 

@@ -60,6 +60,11 @@ pub fn move(client: TestClient, id: Str, starts: Moment, ends: Moment) -> Reply 
   client.post("/engagements/{id}/move", times.finish())
 }
 
+pub fn move_anyway(client: TestClient, id: Str, starts: Moment, ends: Moment) -> Reply {
+  times = json.object().put("starts", starts).put("ends", ends).put("anyway", true)
+  client.post("/engagements/{id}/move", times.finish())
+}
+
 pub fn give_up(client: TestClient, id: Str) -> Reply {
   client.post("/decisions", json.object().put("give_up", [id]).finish())
 }
