@@ -1,8 +1,9 @@
 import json
 import tasks
 import server/scenarios { Reply, TestClient, day, kill, move_clock, start }
-import ../diaries { today }
+import ../diaries { reciting, today }
 import ../travel { Place }
+import ../cases
 import ../scenes {
   enter, give_up, logged_in, invitation, new_relative, record_family, with_server, recital,
   send_mamadou_to_kita, set_clock, record_mamadou_alone,
@@ -421,5 +422,38 @@ test "if a patron withdraws as the elder decides, nothing is given up in vain" {
 
     statuses = [stranger, patron].map(id => awa.get("/engagements/{id}").text_at("status"))
     expect statuses == ["confirmed", "withdrawn"] or statuses == ["given_up", "confirmed"]
+  })
+}
+
+test "calling someone back from both stops of a trip frees them as soon, in either order" {
+  (is_reversed, is_replaced) =
+    (each(false, true), each((false, false), (false, true), (true, false), (true, true)))
+  with_server(() => {
+    elder = scenes.record_mamadou_and_kayes()
+    expect elder.put("/lineages/traore", `{"family":"Traoré"}`).status() == 200
+    cases.record(elder, "mamadou")
+    kita = enter(elder, recital("kita", "10:00")).text_at("id")
+    kayes = enter(elder, recital("kayes", "19:00")).text_at("id")
+    near = [("10:00", "11:00"), ("12:00", "14:00")].map(((starts, ends)) => {
+      enter(elder, cases.wedding("bamako", starts, ends)).text_at("id")
+    })
+
+    cases.record(elder, "balla")
+    set_clock("07:01")
+    var stops = [(kita, is_replaced.0), (kayes, is_replaced.1)]
+    if is_reversed { stops.reverse() }
+    var parties = json.object(), given_up = List<Text>()
+    for (id, has_balla) in stops {
+      if has_balla {
+        parties = parties.put(id, reciting("keita", "balla"))
+      } else {
+        given_up.push(id)
+      }
+    }
+
+    decision = "\{\"parties\":{parties.finish()},\"give_up\":{json.encode(given_up)}}"
+    expect elder.post("/decisions", decision).status() == 200
+    expect cases.reread(elder, near[0]).text_at("status") == "waiting"
+    expect cases.reread(elder, near[1]).text_at("lead") == "mamadou"
   })
 }
