@@ -134,16 +134,19 @@ fn Day.enter(edit self, id: EngagementId, edit rng: random.Rng, follows: Visit? 
   diary.enter(edit @state, id, Ceremony { ..naming(lineage, patron, rng.below(3)), visit }, @now)
 }
 
+// Who has set out goes by the day as it stood before the decision.
 fn Day.decide(edit self, decision: Decision) {
-  before = copy @state
+  before = copy self
   diary.decide(edit @state, decision, Signature { by: "elder", at: @now })
   for id in decision.engagements() {
-    visit = before.engagement(id).ceremony.visit
-    for person in people_at(before, id) {
-      if people_at(@state, id).has(person) or not @is_out_for(person, visit) { continue }
+    visit = before.state.engagement(id).ceremony.visit
+    for person in people_at(before.state, id) {
+      if people_at(@state, id).has(person) or not before.is_out_for(person, visit) { continue }
       @turn_back(id, person, visit)
     }
   }
+
+  expect @state.back_home.all().to_map() == @home_at
 }
 
 // The ceremony from which they took the road to this one, however often it has been moved since.

@@ -1,11 +1,11 @@
-// Plays out trips with two stops, against a plain record of where the traveller is. Every time is a
-// number of ticks, so a return often falls just at a departure.
+// Calls people back from trips with several stops, over generated roads. Every time is a number of
+// ticks, so a return often falls just at a departure.
 import random
 import ./booking
 import ./diaries { add_performer, naming, new_family, reciting, today }
 import ./diary
-import ./engagements { Ceremony, Decision, Signature }
-import ./records { LineageId }
+import ./engagements { Ceremony, Decision, EngagementId, Signature }
+import ./records { LineageId, PerformerId }
 import ./state { State }
 import ./travel { Place, PlaceId, Visit }
 
@@ -143,4 +143,80 @@ test "however a ceremony was moved, whoever is called back from it is booked jus
 ) {
   var rng = random.new(seed)
   for _ in 0..20 { play_trip(edit rng) }
+}
+
+// Mamadou and Ami go from stop to stop with little time to spare, and two invitations wait for him
+// at home. Balla could recite at any stop, or at all of them.
+fn four_stops(edit rng: random.Rng) -> State {
+  var state = new_family(), starts = 40
+  add_performer(edit state, "mamadou", ["keita", "traore"])
+  add_performer(edit state, "ami", sings: true)
+  for stop in 0..4 {
+    id: PlaceId = "stop-{stop}"
+    place = Place { name: "A place", minutes_from_home: minutes_per_tick * rng.below(30) }
+    state.atlas.places.put(id, place)
+    for earlier in 0..stop {
+      diary.record_road(edit state, "stop-{earlier}", id, minutes_per_tick * rng.below(4), today)
+    }
+
+    visit = Visit { place: id, starts: time(starts), ends: time(starts + 2) }
+    diary.enter(edit state, id, Ceremony { ..naming("keita", singers: rng.below(2)), visit }, today)
+    starts += 5 + rng.below(4)
+  }
+
+  for id in ["wedding-1", "wedding-2"] {
+    starts = 40 + rng.below(40)
+    visit = Visit { place: "home", starts: time(starts), ends: time(starts + 2) }
+    invite(edit state, id, "traore", visit, today)
+  }
+
+  add_performer(edit state, "balla", ["keita"])
+  state
+}
+
+// Each of these engagements goes to that reciter alone, or else is given up.
+fn after_deciding(before: State, choices: [(EngagementId, PerformerId?)], now: Moment) -> State {
+  var state = copy before, decision = Decision { parties: Map(), give_up: [] }
+  for (id, reciter) in choices {
+    if reciter is some(person) {
+      decision.parties[id] = reciting("keita", person)
+    } else {
+      decision.give_up.push(id)
+    }
+  }
+
+  diary.decide(edit state, decision, Signature { by: "elder", at: now })
+  booking.book_waiting(edit state, now)
+  state
+}
+
+fn expect_same_in_any_order(state: State, now: Moment, edit rng: random.Rng) {
+  reciters: List<PerformerId?> = [none, none, some("balla"), some("mamadou")]
+  var choices = state.confirmed_after(now)
+    .filter(((id, _)) => id.starts_with("stop") and rng.below(4) > 0)
+    .map(((id, _)) => (id, reciters[rng.below(4)]))
+
+  // Each call-back counts just as it would if the decision named nothing else.
+  var home_at = Map<PerformerId, Moment>()
+  for choice in choices {
+    for person, home in after_deciding(state, [choice], now).back_home.all().to_map() {
+      home_at[person] = max(home, home_at.get(person) else home)
+    }
+  }
+
+  diary_after = after_deciding(state, choices, now).engagements.all().to_map()
+  for _ in 0..3 {
+    rng.shuffle(edit choices)
+    after = after_deciding(state, choices, now)
+    expect after.back_home.all().to_map() == home_at
+    expect after.engagements.all().to_map() == diary_after
+  }
+}
+
+test "a decision has the same result in whatever order it lists its engagements" (seed: u64) {
+  var rng = random.new(seed)
+  for _ in 0..5 {
+    state = four_stops(edit rng)
+    for ticks in 10..60 by 5 { expect_same_in_any_order(state, time(ticks), edit rng) }
+  }
 }
