@@ -24,6 +24,7 @@ None.
 18. Someone who has set out for a ceremony that is then moved either still counts as having set out for it, or is called back as in rule 10.
 19. Recording one person's absence never ends another's.
 20. Nobody who is called back is booked by the service before they can be home.
+21. An accepted decision has the same result in whatever order it lists its engagements. Who has set out, and for what, goes by the diary as it stood before it.
 
 ## Other rules
 **Invitations**

@@ -87,6 +87,8 @@ The service can't know where anyone is, so it goes by one rule. Until a ceremony
 
 So an invitation may wait although someone who stayed nearby could serve it, and the elder can then send them by hand. Someone who lingers, or goes somewhere other than home, may be home later than the service thinks.
 
+**To put off or call off a trip with several stops, move or give up its last stop first.** Separate requests count one after another, and someone who is called back from the first stop may then count as having set out for the next, and get the time to come home from there. Within one decision the order doesn't matter.
+
 ## What's proved, and what's tested
 
 The proofs trust the library's store and sign-in, and that the clock isn't set back. They begin once a request has been read, and end before its reply is written as JSON.
@@ -140,6 +142,7 @@ A server that refused every request, or proposed nothing, would keep the rules a
 - The service by itself confirms only a full party, and a waiting invitation is withdrawn only when a relative asks.
 - An invitation that nothing holds up is booked as soon as a change frees its people, or within a minute of the end of the ceremony that held it up. A try that books nothing leaves proposals in date. Freed people go to patrons in order of rank, and then of entry. Ids follow the order of entry.
 - Someone who was called back, or whose ceremony has ended, is booked and proposed again for a party that leaves once they can be home. Someone who was between two places first gets the time to reach the second, however often its ceremony was moved, and across a restart.
+- A decision has the same result in whatever order it lists its engagements.
 - A move is refused only for the reasons above, and then changes nothing. It puts proposals out of date, and the waiting invitations are tried again, then and at its new end. A party that would have set out by the new times too isn't called back.
 - An absence is saved as it was sent, and isn't refused because of a party. The elder can leave someone who is absent with what they have. A learner's attendance leaves out what they were absent for.
 - Cover is proposed until a party sets out. If free people can take over, the first proposal leaves everyone else's duties as they are.

@@ -1,6 +1,6 @@
 // Who can join a party, and when a confirmed one sets out. That's when it has to leave home, or
 // sooner if one of its people comes straight from another ceremony, with no time to go home.
-import ./engagements { Ceremony, Engagement, EngagementId, Party }
+import ./engagements { Ceremony, Decision, Engagement, EngagementId, Party }
 import ./journeys {
   alters_departure, comes_straight_on, has_set_out, is_under_way, keeps_out, way_home,
 }
@@ -158,6 +158,64 @@ pub fn on_the_way(
   }
 
   home_at
+}
+
+// Those whom the decision takes from a party that they have set out for, and when each can be home.
+pub fn called_back_by(state: State, decision: Decision, now: Moment) -> Map<PerformerId, Moment> {
+  claim every id: EngagementId {
+    if decision.give_up.has(id) or decision.parties.has(id) {
+      allows_for(result, state, decision, id, now)
+    }
+  }
+
+  var home_at = Map<PerformerId, Moment>()
+  ids = decision.engagements()
+  for at, id in ids {
+    invariant every done in ids[..at] { allows_for(home_at, state, decision, done, now) }
+
+    engagement = state.engagements.get(id) else continue
+    staying = decision.parties.get(id) else Party {}
+    turn_back(edit home_at, on_the_way(state, id, engagement, now), staying)
+  }
+
+  home_at
+}
+
+fn turn_back(
+  edit home_at: Map<PerformerId, Moment>,
+  on_the_way: Map<PerformerId, Moment>,
+  staying: Party,
+) {
+  claim every person: PerformerId {
+    if on_the_way.get(person) is some(home) and not goes(staying, person) {
+      home_at.get(person) == max(home, (old home_at).get(person) else home)
+    } else {
+      home_at.get(person) == (old home_at).get(person)
+    }
+  }
+
+  staying_people = staying.people()
+  for person, home in on_the_way {
+    if not staying_people.has(person) { home_at[person] = max(home, home_at.get(person) else home) }
+  }
+}
+
+// Whoever has set out for this engagement stays in its party, or gets the time for the way home.
+spec fn allows_for(
+  home_at: Map<PerformerId, Moment>,
+  state: State,
+  decision: Decision,
+  id: EngagementId,
+  now: Moment,
+) -> Bool {
+  engagement = state.engagements.row(id) else return true
+  every person: PerformerId {
+    if has_set_out(state, engagement, person, now)
+        and not goes(decision.parties.get(id) else Party {}, person) {
+      home_at.get(person) is some(home)
+        and home >= now + way_home(state.atlas, engagement.ceremony.visit)
+    }
+  }
 }
 
 // The last ceremony from which each person has had no time to go home before this engagement,

@@ -8,12 +8,11 @@ import ./departures
 import ./duties { gives_the_absent_nothing, spares_the_absent }
 import ./engagements { Ceremony, Decision, Engagement, EngagementId, Party, Signature, Status }
 import ./journeys {
-  allows_way_back, alters_departure, carries_on_or_turns_back, has_set_out, is_away_until,
-  keeps_away, leaves_time_to_set_out, way_home,
+  allows_way_back, alters_departure, carries_on_or_turns_back, keeps_away, leaves_time_to_set_out,
 }
 import ./records { LineageId, Patron, PatronId, Performer, PerformerId }
 import ./refusals { refusal }
-import ./soundness { goes, is_sound }
+import ./soundness { is_sound }
 import ./state { Returns, State }
 import ./travel { Atlas, Minutes, Place, PlaceId, Visit }
 
@@ -134,7 +133,7 @@ pub fn move(
   // Those who have set out turn back, unless they would have set out by the new times too.
   var turning_back = have_left
   turning_back.retain((person, _) => not should_have_left.has(person))
-  call_back(edit state.back_home, turning_back, staying: Party {})
+  call_back(edit state.back_home, turning_back)
 
   // Those who carry on stay on the road that they took.
   var came_from = departures.origins(state, id, was.ceremony.visit, now)
@@ -220,9 +219,12 @@ pub fn decide(edit state: State, decision: Decision, signature: Signature) {
   claim keeps_away((old state).back_home, state.back_home)
   claim if succeeds { has_same_ceremonies(old state, state) }
 
+  // Who has set out, and for what, goes by the diary as it stands before any of the decision.
+  turning_back = departures.called_back_by(state, decision, signature.at)
   give_up(edit state, decision.give_up, signature)
   check_absences(state, decision.parties, signature.at)
   send(edit state, decision.parties, signature.at)
+  call_back(edit state.back_home, turning_back)
   state.approvals.add(decision.engagements())
 }
 
@@ -238,15 +240,10 @@ fn give_up(edit state: State, ids: [EngagementId], signature: Signature) {
     }
   }
 
-  claim every id: EngagementId {
-    if succeeds { allows_way_back(old state, state, id, signature.at) }
-  }
-
-  claim keeps_away((old state).back_home, state.back_home)
   claim has_same_ceremonies(old state, state)
 
   for id in ids {
-    disband(edit state, id, Party {}, signature.at)
+    disband(edit state, id, signature.at)
     set_status(edit state, id, :given_up(signature))
   }
 }
@@ -276,15 +273,10 @@ fn send(edit state: State, parties: Map<EngagementId, Party>, now: Moment) {
     }
   }
 
-  claim every id: EngagementId {
-    if succeeds { allows_way_back(old state, state, id, now) }
-  }
-
-  claim keeps_away((old state).back_home, state.back_home)
   claim has_same_ceremonies(old state, state)
 
   // Every old party goes before any new one is checked, so that two can swap people.
-  for id, party in parties {
+  for id, _ in parties {
     invariant every other: EngagementId {
       if parties.has(other) and not _rest.has(other) {
         (old state).engagements.row(other)?.status is some(:waiting | :confirmed(_))
@@ -293,22 +285,7 @@ fn send(edit state: State, parties: Map<EngagementId, Party>, now: Moment) {
       }
     }
 
-    invariant keeps_away((old state).back_home, state.back_home)
-    invariant every other: Engagement, person: PerformerId {
-      if has_set_out(old state, other, person, now) { has_set_out(state, other, person, now) }
-    }
-
-    invariant every other: EngagementId, person: PerformerId {
-      if parties.has(other)
-          and not _rest.has(other)
-          and (old state).engagements.row(other) is some(was)
-          and has_set_out(old state, was, person, now)
-          and not goes(parties[other], person) {
-        is_away_until(state.back_home, person, now + way_home(state.atlas, was.ceremony.visit))
-      }
-    }
-
-    disband(edit state, id, party, now)
+    disband(edit state, id, now)
   }
 
   for id, party in parties {
@@ -326,26 +303,8 @@ fn send(edit state: State, parties: Map<EngagementId, Party>, now: Moment) {
 }
 
 // Leaves an open engagement waiting, with no party.
-fn disband(edit state: State, id: EngagementId, staying: Party, now: Moment) {
-  claim every person: PerformerId {
-    if succeeds
-        and (old state).engagements.row(id) is some(was)
-        and has_set_out(old state, was, person, now)
-        and not goes(staying, person) {
-      is_away_until(state.back_home, person, now + way_home(state.atlas, was.ceremony.visit))
-    }
-  }
-
-  claim keeps_away((old state).back_home, state.back_home)
-
-  // Whoever had set out for another party still has.
-  claim every other: Engagement, person: PerformerId {
-    if has_set_out(old state, other, person, now) { has_set_out(state, other, person, now) }
-  }
-
-  engagement = open_engagement(state, id, now)
-  on_the_way = departures.on_the_way(state, id, engagement, now)
-  call_back(edit state.back_home, on_the_way, staying)
+fn disband(edit state: State, id: EngagementId, now: Moment) {
+  _ = open_engagement(state, id, now)
   set_status(edit state, id, :waiting)
 }
 
@@ -356,21 +315,18 @@ fn open_engagement(state: State, id: EngagementId, now: Moment) -> Engagement {
   engagement
 }
 
-// Notes when each of those who are on the way can be home, unless they're in `staying`.
-fn call_back(edit back_home: Returns, on_the_way: Map<PerformerId, Moment>, staying: Party) {
+// Notes when each of these people can be home.
+fn call_back(edit back_home: Returns, turning_back: Map<PerformerId, Moment>) {
   claim every person: PerformerId {
-    if on_the_way.get(person) is some(home) and not goes(staying, person) {
+    if turning_back.get(person) is some(home) {
       back_home.row(person) == max(home, (old back_home).row(person) else home)
     } else {
       back_home.row(person) == (old back_home).row(person)
     }
   }
 
-  staying_people = staying.people()
-  for person, home in on_the_way {
-    if not staying_people.has(person) {
-      back_home.put(person, max(home, back_home.get(person) else home))
-    }
+  for person, home in turning_back {
+    back_home.put(person, max(home, back_home.get(person) else home))
   }
 }
 
