@@ -1,6 +1,15 @@
 // Who gets the learner's place in a proposal.
+import random
 import server/scenarios { TestClient }
+import ./availability { Absence }
+import ./booking
 import ./cases { naming, proposals_for, record_absent, record_only, wedding }
+import ./diaries { by_elder, new_family, today }
+import ./diary
+import ./engagements { Decision, Engagement, EngagementId, Party }
+import ./proposals
+import ./records { LineageId, PatronId, Performer, PerformerId }
+import ./state { State }
 import ./scenes { enter, invitation, recital, with_server }
 
 with scenarios
@@ -58,4 +67,149 @@ test "cover gives the learner's place to whoever has had the fewest turns, thoug
     expect first_party(elder, id, id)
       == `{"reciters":{"keita":"mamadou"},"singers":["ami"],"musicians":[],"learner":"sira"}`
   })
+}
+
+fn some_lineages(edit rng: random.Rng, one_in: Int) -> Set<LineageId> {
+  lineages: List<LineageId> = ["keita", "traore"]
+  Set.of(lineages.filter(_ => rng.below(one_in) == 0))
+}
+
+fn add_someone(edit state: State, edit rng: random.Rng) {
+  state.performers.put("p{state.roster().size}", Performer {
+    name: "A performer",
+    sings: rng.below(2) == 0,
+    plays: rng.below(2) == 0,
+    knows: some_lineages(edit rng, one_in: 3),
+    learning: some_lineages(edit rng, one_in: 3),
+  })
+}
+
+fn enter_some_ceremony(edit state: State, id: Str, hour: Int, edit rng: random.Rng) {
+  patrons: List<PatronId?> = [none, none, some("first"), some("second")]
+  patron = patrons[rng.below(4)]
+  first: LineageId = if patron is none and rng.below(2) == 0 { "traore" } else { "keita" }
+  var ceremony = diaries.naming(first, patron, rng.below(3), hour)
+  ceremony.musicians = rng.below(2)
+  if first == "keita" and rng.below(2) == 0 { ceremony.lineages = ["keita", "traore"] }
+  diary.enter(edit state, id, ceremony, today)
+}
+
+// Learners have had different numbers of turns on later days. More people are recorded after
+// today's parties are formed, and then some are absent today, with their own ids for the absences.
+fn growing_family(edit rng: random.Rng) -> State {
+  var state = new_family()
+  for _ in 0..6 { add_someone(edit state, edit rng) }
+  for i in 0..4 {
+    enter_some_ceremony(edit state, "later-{i}", 48 + 24 * i, edit rng)
+  }
+
+  for i in 0..4 {
+    enter_some_ceremony(edit state, "today-{i}", 9 + rng.below(4), edit rng)
+  }
+
+  booking.book_waiting(edit state, today)
+
+  for _ in 0..rng.below(5) { add_someone(edit state, edit rng) }
+  for _ in 0..rng.below(3) {
+    id: PerformerId = "p{rng.below(6)}"
+    absence = Absence { performer: id, starts: today, ends: today + 24h, note: none }
+    diary.record_absence(edit state, id, absence)
+  }
+
+  state
+}
+
+// These people could do all that the party does, apart from the duties of those who are `kept`.
+fn could_serve(people: [Performer], party: Party, kept: Set<PerformerId>) -> Bool {
+  singers = party.singers.count(id => not kept.has(id))
+  musicians = party.musicians.count(id => not kept.has(id))
+  party.reciters.all((lineage, id) => kept.has(id) or people.any(it => it.knows.has(lineage)))
+    and people.count(it => it.sings) >= singers
+    and people.count(it => it.plays) >= musicians
+    and people.count(it => it.sings or it.plays) >= singers + musicians
+}
+
+// The learners who are in no clashing party, and without whom the others who are in none could
+// serve. Those who are `kept` or absent have just the duties that they have.
+fn learners_to_spare(
+  after: State,
+  id: EngagementId,
+  take kept: Set<PerformerId>,
+) -> List<PerformerId> {
+  Engagement { ceremony, status: :confirmed(party), .. } =
+    after.engagement(id) else panic("it's confirmed")
+  kept.extend(after.absences.all().keys())
+  var free = after.roster()
+  for (other_id, other) in after.confirmed_after(today) {
+    if other_id == id or not after.atlas.clash(ceremony.visit, other.ceremony.visit) { continue }
+    free.retain((person, _) => other.party()?.people().has(person) != true)
+  }
+
+  free.retain((person, _) => not kept.has(person))
+  free.keys().filter(person => {
+    others = free.keys().filter(other => other != person).map(other => free[other])
+    ceremony.lineages.any(it => free[person].learning.has(it) and not free[person].knows.has(it))
+      and could_serve(others, party, kept)
+  })
+}
+
+// Those who keep their duties, if the way only has free people take over from the missing.
+fn kept_by_cover(state: State, asking: EngagementId, way: Decision) -> Set<PerformerId> {
+  was = state.engagement(asking).party() else return Set()
+  party = way.parties[asking]
+  present = was.without(Set.of(state.absences.all().keys()))
+  has_stand_ins = way.engagements() == [asking]
+    and party.without(party.people().difference(was.people())) == present
+    and (party.singers.size, party.musicians.size) == (was.singers.size, was.musicians.size)
+  if has_stand_ins { present.people() } else { Set() }
+}
+
+fn expect_fewest_turns(state: State, asking: EngagementId, way: Decision, is_first: Bool) {
+  var after = copy state
+  diary.decide(edit after, way, by_elder)
+  for id, party in way.parties {
+    was = state.engagement(id)
+    if party.learner is not none and party.learner == was.party()?.learner { continue }
+
+    // A later way may be there to offer its lead.
+    var spare = learners_to_spare(after, id, kept_by_cover(state, asking, way))
+    if id == asking and not is_first { spare.retain(person => party.lead(was.ceremony) != person) }
+    expect party.learner is not some(learner) or spare.has(learner)
+    expect party.learner.map(it => state.turns_as_learner(it))
+      == spare.map(it => state.turns_as_learner(it)).min()
+  }
+}
+
+// With nobody learning, the first way would change the same parties, and leave none fuller.
+fn expect_nothing_lost(state: State, asking: EngagementId, way: Decision) {
+  var plain = copy state
+  for id in state.roster().keys() {
+    _ = plain.performers.update(id, it => { it.learning = Set() })
+  }
+
+  without = proposals.propose(plain, asking, today).ways[0]
+  expect way.engagements() == without.engagements()
+  for id, party in without.parties {
+    expect way.parties[id].people().has_all(party.people())
+    expect way.parties[id].singers.size == party.singers.size
+    expect way.parties[id].musicians.size == party.musicians.size
+  }
+}
+
+test "in every proposal, the learner has had the fewest turns of those whom the party can spare" (
+  seed: u64,
+) {
+  var rng = random.new(seed)
+  for _ in 0..10 {
+    state = growing_family(edit rng)
+    for i in 0..4 {
+      asking = "today-{i}"
+      party = state.engagement(asking).party()
+      if party?.people().any(person => state.absences.has(person)) == false { continue }
+      for at, way in proposals.propose(state, asking, today).ways {
+        expect_fewest_turns(state, asking, way, is_first: at == 0)
+        if at == 0 { expect_nothing_lost(state, asking, way) }
+      }
+    }
+  }
 }
