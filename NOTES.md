@@ -1,7 +1,9 @@
 # Notes
 
 ## Open questions about the spec
-None.
+Each has the answer that the program gives today.
+- **When free people cover for someone, may a learner who already sings, plays or recites in that party be moved to the learner's place?** No. That cover leaves everyone else's duties as they are, as the owner asked, so the place may stay empty or go to someone with more turns. Any other proposal may move them.
+- **May a later proposal offer as its lead someone who would otherwise have the learner's place?** Yes, so that the elder keeps a choice of leads. The first proposal of each kind gives them the learner's place.
 
 ## Rules that must always hold
 1. Every party has someone whom the elder recognizes as knowing each required lineage. A ceremony requires all of its patron's lineages as they stood when it was entered, and any that the invitation adds.
@@ -81,6 +83,8 @@ None.
 - A proposal's effects cover the engagements that its decision names, and don't list the waiting invitations that it lets in. The people whom it frees may be booked for those, as after any change.
 - If the family can divide with no party left shorter, only such divisions are proposed. Otherwise smaller parties come first, and then giving up. There are at most three of each kind, with different leads or different engagements given up.
 - Whose party a proposal makes smaller, and who gets the people left over, goes by rank and not by who asked first. The lowest rank goes short first, even if that can't make the waiting invitation's party full. The elder is also shown ways in which only that invitation goes short.
+- In each party that a proposal changes, an empty learner's place goes to the learner with the fewest turns whom the party can spare, counting the people who are free. Between equals, it goes to one who has no duty there. Turns are counted from the diary as it stands.
+- No party is left with fewer singers or musicians for a learner's sake, even if it has more than the host asked for. Nobody is taken from another party for that, even one in which the same proposal has just put them.
 - Only engagements that clash directly are offered up, and a party that has set out is left alone.
 - A decision that has a `revision` is held to a proposal's limits on time, even if the elder wrote it by hand.
 - The search has a limited effort. `was_cut_short` says that it ran out, so that there may be a better way than those shown. That's usual when a family of 20 or more has too few singers or musicians.

@@ -193,12 +193,24 @@ fn Job.holders(self, party: Party) -> List<PerformerId> {
   }
 }
 
-// Returns the parties that differ from today's. Their empty places go to anyone who is left over.
+// Who would lead at the newcomer's ceremony, if this party went.
+pub fn Board.lead_of(self, party: Party) -> PerformerId {
+  party.lead(@stops[newcomer].ceremony) else panic("every lineage is recited")
+}
+
+// What keeps the search from making any of these people the newcomer's lead.
+pub fn Board.barred_from_leading(self, passed_over: Set<PerformerId>) -> Set<(PostNumber, Person)> {
+  Set.of(passed_over.map(id => (lead_post, @people.find(id) else panic("a lead is on the roster"))))
+}
+
+// Returns the parties that differ from today's. Their empty places go to anyone who is left over,
+// though those who are `passed_over` don't take over as the newcomer's lead.
 pub fn Board.decision(
   self,
   state: State,
   arrangement: Arrangement,
   dropped: [Site] = [],
+  passed_over: Set<PerformerId> = Set(),
 ) -> Decision {
   claim if @shows(state) { result.parties.has(@asking) }
   claim result.give_up == dropped.map(site => @stops[site].id)
@@ -233,8 +245,10 @@ pub fn Board.decision(
   for site in in_order {
     invariant if is_allowed { @may_all_go(state, parties) }
 
-    free = @free_for(site, parties)
-    forming.fill_learner(edit parties[site], free, id => state.turns_as_learner(id))
+    ceremony = @stops[site].ceremony
+    var free = @free_for(site, parties)
+    if site == newcomer { free = forming.with_other_leads(free, ceremony, passed_over) }
+    forming.fill_learner(edit parties[site], ceremony, free, id => state.turns_as_learner(id))
   }
 
   Decision {
@@ -244,19 +258,22 @@ pub fn Board.decision(
 }
 
 // The newcomer's party, with free people in place of those who are missing and nobody else moved.
-// Returns none if it has no party, or too few are free besides those who are `passed_over`.
+// Returns none if it has no party, or too few are free besides those who are `passed_over`. One of
+// those may still be the learner, or help to spare one.
 pub fn Board.with_stand_ins(self, state: State, passed_over: Set<PerformerId>) -> Party? {
   claim if succeeds and @shows(state) and result is some(found) {
     may_all_go(state, @asking, @asking, found, @now)
   }
 
   was = try state.engagement(@asking).party()
-  unavailable = was.people().union(passed_over)
-  free =
-    @free_for(newcomer, @stops.map(stop => stop.party)).filter(it => not unavailable.has(it.id))
+  ceremony = @stops[newcomer].ceremony
+  going = was.people()
+  free = @free_for(newcomer, @stops.map(stop => stop.party)).filter(it => not going.has(it.id))
+  stand_ins = free.filter(it => not passed_over.has(it.id))
   var party = copy @stops[newcomer].party
-  if not forming.take_over(edit party, was, @stops[newcomer].ceremony, free) { return none }
-  forming.fill_learner(edit party, free, id => state.turns_as_learner(id))
+  if not forming.take_over(edit party, was, ceremony, stand_ins) { return none }
+  helpers = forming.with_other_leads(free, ceremony, passed_over)
+  forming.fill_learner(edit party, ceremony, helpers, id => state.turns_as_learner(id))
   party
 }
 

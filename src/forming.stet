@@ -58,12 +58,57 @@ pub fn form(ceremony: Ceremony, free: [Candidate], turns: fn(PerformerId) -> Int
   party
 }
 
-pub fn fill_learner(edit party: Party, free: [Candidate], turns: fn(PerformerId) -> Int) {
+// Gives an empty learner's place to whoever has had the fewest turns, of those whom the party can
+// spare. `free` may include people who are in the party, and only their duties may change.
+pub fn fill_learner(
+  edit party: Party,
+  ceremony: Ceremony,
+  free: [Candidate],
+  turns: fn(PerformerId) -> Int,
+) {
   claim adds_only(free, old party, party)
 
   if party.learner is not none { return }
+
+  // Between equals, it goes to one who needn't be replaced.
   going = party.performers()
-  party.learner = learners(free, turns).first_where(it => not going.has(it.id))?.id
+  for learner in learners(free.sorted_by(it => going.has(it.id)), turns) {
+    rest = sparing(party, learner.id, ceremony, free) else continue
+    party = Party { ..rest, learner: learner.id }
+    return
+  }
+}
+
+// The party with others in this person's duties, or none if it would be smaller without them.
+fn sparing(party: Party, person: PerformerId, ceremony: Ceremony, free: [Candidate]) -> Party? {
+  claim if result is some(found) { adds_only(free, party, found) }
+
+  others = free.filter(it => it.id != person)
+  var rest = party.without(Set.of([person]))
+  if take_over(edit rest, party, ceremony, others) { return rest }
+
+  // A musician may be able to sing instead, and leave the playing to someone else, or the reverse.
+  other_seats = if party.singers.has(person) { party.musicians } else { party.singers }
+  versatile = try others.first_where(it => it.sings and it.plays and other_seats.has(it.id))
+  rest.singers.retain(id => id != versatile.id)
+  rest.musicians.retain(id => id != versatile.id)
+  if take_over(edit rest, party, ceremony, others) { rest } else { none }
+}
+
+// Those who are `passed_over` may then do anything but lead.
+pub fn with_other_leads(
+  free: [Candidate],
+  ceremony: Ceremony,
+  passed_over: Set<PerformerId>,
+) -> List<Candidate> {
+  claim every candidate in result { free.any(it => it.id == candidate.id) }
+
+  free.map(it => Candidate {
+    ..it,
+    recites: it.recites.filter(
+      lineage => lineage != ceremony.lineages[0] or not passed_over.has(it.id)
+    ),
+  })
 }
 
 fn learners(free: [Candidate], turns: fn(PerformerId) -> Int) -> List<Candidate> {

@@ -38,6 +38,25 @@ test "a learner who sings gets the learner's place, unless nobody else can sing"
   expect party_from(wedding(1, 0), people[..2]) is Party { learner: none, singers: ["p0"], .. }
 }
 
+test "a musician sings in a learner's place, if someone else is free to play" {
+  ceremony = wedding(1, 1)
+  people = [
+    Performer { name: "A", sings: true, learning: Set.of(["keita"]) },
+    Performer { name: "B", sings: true, plays: true, knows: Set.of(["keita", "traore"]) },
+    Performer { name: "C", plays: true },
+  ]
+
+  var party = party_from(ceremony, people[..2])
+  expect party is Party { learner: none, singers: ["p0"], musicians: ["p1"], .. }
+  fill_learner(
+    edit party,
+    ceremony,
+    List.filled_by(3, i => Candidate("p{i}", people[i], ceremony)),
+    _ => 0,
+  )
+  expect party is Party { learner: some("p0"), singers: ["p1"], musicians: ["p2"], .. }
+}
+
 data Talents { sings: Bool, plays: Bool, knows_keita: Bool, knows_traore: Bool, learns: Bool }
 type Few = Int where 0 <= it <= 4
 

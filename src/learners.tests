@@ -69,6 +69,37 @@ test "cover gives the learner's place to whoever has had the fewest turns, thoug
   })
 }
 
+test "stand-ins leave everyone else's duties as they are, though the singer is a learner" {
+  with_server(() => {
+    elder = record_only(["balla"])
+    put_performer(elder, "sira", sira)
+    id = enter(elder, naming(singers: 1)).text_at("id")
+    cases.record(elder, "mamadou")
+    put_performer(elder, "ami", ami)
+    _ = record_absent(elder, "balla")
+    expect first_party(elder, id, id)
+      == `{"reciters":{"keita":"mamadou"},"singers":["sira"],"musicians":[]}`
+  })
+}
+
+test "a learner who could lead gets the learner's place first, and is still offered as a lead" {
+  is_cover = each(false, true)
+  with_server(() => {
+    elder = record_only(["mamadou"])
+    body = naming(singers: if is_cover { 0 } else { 1 }).put("lineages", ["traore"])
+    id = enter(elder, body).text_at("id")
+    put_performer(elder, "awa", `{"name":"Awa","knows":["keita"],"learning":["traore"]}`)
+    put_performer(elder, "balla", `{"name":"Balla","knows":["keita"]}`)
+    put_performer(elder, "kandia", `{"name":"Kandia","knows":["traore"]}`)
+    _ = record_absent(elder, "mamadou")
+
+    offered = proposals_for(elder, id)
+    leads = [0, 1].map(i => offered.text_at("proposals.{i}.decision.parties.{id}.reciters.keita"))
+    expect offered.int_at("proposals.size") == 2 and leads == ["balla", "awa"]
+    expect offered.text_at("proposals.0.decision.parties.{id}.learner") == "awa"
+  })
+}
+
 fn some_lineages(edit rng: random.Rng, one_in: Int) -> Set<LineageId> {
   lineages: List<LineageId> = ["keita", "traore"]
   Set.of(lineages.filter(_ => rng.below(one_in) == 0))

@@ -7,7 +7,7 @@ import ./engagements { Decision, EngagementId }
 import ./offers { is_fair_offer, may_give_up }
 import ./records { PerformerId }
 import ./refusals { refusal }
-import ./search { Arrangement, Person, PostNumber, Site, Terms }
+import ./search { Arrangement, PostNumber, Site, Terms }
 import ./state { State }
 
 // Which parties may go with fewer singers or musicians. Every lineage is recited in any case.
@@ -80,8 +80,7 @@ fn Proposer.send_stand_ins(edit self, state: State) -> Bool {
   var leads = Set<PerformerId>()
   while leads.size < ways_of_each_kind {
     party = @board.with_stand_ins(state, leads) else break
-    lead = party.lead(@board.stops[newcomer].ceremony) else panic("every lineage is recited")
-    if not leads.add(lead) { break }
+    if not leads.add(@board.lead_of(party)) { break }
     @found.ways.push(Decision { parties: Map.of_pairs([(@board.asking, party)]), give_up: [] })
   }
 
@@ -94,20 +93,22 @@ fn Proposer.divide(edit self, state: State, sacrifice: Sacrifice) -> Bool {
   claim identical(@board, old @board)
   claim if (old self).is_fair(state) { @is_fair(state) }
 
-  var barred = Set<(PostNumber, Person)>()
-  while barred.size < ways_of_each_kind {
-    terms = Terms { ..terms_for(@board, sacrifice), barred }
+  var leads = Set<PerformerId>()
+  while leads.size < ways_of_each_kind {
+    terms = Terms { ..terms_for(@board, sacrifice), barred: @board.barred_from_leading(leads) }
     first_found = @solve(terms) else break
     arrangement = @share_by_rank(terms, first_found)
-    @found.ways.push_unique(@board.decision(state, arrangement))
-    lead = arrangement[lead_post][0]
-    barred.add((lead_post, lead))
+    way = @board.decision(state, arrangement, passed_over: leads)
+
+    // The lead whom the search found may have become the learner.
+    leads.add(@board.lead_of(way.parties[@board.asking]))
+    @found.ways.push_unique(way)
 
     // A lead who isn't missing isn't replaced just to give a choice.
-    if @board.start[lead_post].has(lead) { break }
+    if @board.start[lead_post].has(arrangement[lead_post][0]) { break }
   }
 
-  not barred.is_empty()
+  not leads.is_empty()
 }
 
 // Adds ways that give up clashing engagements, but only those of lower rank than this one.
