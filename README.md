@@ -77,7 +77,7 @@ Bodies are JSON. Every route but `/login` and `/healthz` needs a bearer token.
 - A proposal has its `effects` on each host, a time to `decide_by`, and a `decision` to send to `/decisions` as it is. Its `ahead_of` has the ids of all the engagements that hold its own up, or would if it were waiting, in order of precedence, since approving it may take the people whom they need. The elder can also write one by hand, as in `{"give_up":["ID"]}` or `{"parties":{"ID":{"reciters":{"keita":"mamadou"},"singers":["ami"],"musicians":[],"learner":"sira"}}}`.
 - A confirmed engagement with someone missing has proposals too, each of which takes out everyone who's missing. With nobody missing it gets 409 `not_waiting`, and once its party has set out, 409 `too_late`.
 - A move changes only the times of a waiting or confirmed engagement, and replies with it. It keeps its place in the order of entry, and any party. The new times have a new invitation's limits (400 `bad_length` or `has_begun`). A ceremony that has begun gets `has_begun` too, one that was withdrawn or given up gets 409 `closed`, and a party with someone who is expected elsewhere then gets 409 `double_booked`. Look at the reply's `missing`, since an absence doesn't stop a move.
-- After those refusals, a move gets 409 `too_late` if anyone in the confirmed party hasn't set out for it, but would count as having set out by the new times. If people are nearby, send `"anyway": true`, which skips just this refusal. It doesn't apply to a waiting invitation or to people who have already set out, so a party whose people are all on the road can be moved to a time that they can't make.
+- After those refusals, a move gets 409 `too_late` if anyone in the confirmed party hasn't set out for it, but would count as having set out by the new times. If people are nearby, send `"anyway": true`, which skips just this refusal. The refusal doesn't cover a waiting invitation or people who have already set out, so a party whose people are all on the road can be moved to a time that they can't make.
 - A refusal has an `error` code and a `message`, and often the ids that it's `about`.
 - Send an `Idempotency-Key` header with an invitation, and a retry won't enter it twice.
 
@@ -98,7 +98,7 @@ Two ceremonies *clash* if one person hasn't the time to be at both. Someone has 
 The rules on travel share three gaps:
 - Nothing checks that people can get there in time from home, or after a call-back, when the elder sends them by hand, moves their ceremony `anyway`, or moves it after they have set out.
 - The time at which someone who is called back counts as home is fixed at the call-back. Correcting the place's travel time afterward doesn't change it.
-- That time is proved to cover only the way home from the ceremony's place. The extra time for someone who is on a road between two places is only tested. They lose it if a place's time is corrected first, so that they could have gone by way of home.
+- That time is proved to cover only the way home from the ceremony's place. The extra time for someone who is on a road between two places is only tested. They can lose it if a place's time is first corrected so that they had time to go by way of home.
 
 ### Proved of every change that's saved, by a route or as time passes
 - A new invitation requires all the lineages that its patron then has.
