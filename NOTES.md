@@ -1,32 +1,22 @@
 # Notes
 
-## Open questions about the spec
-Each has the answer that the program gives today.
-- **When free people cover for someone, may a learner who already sings, plays or recites in that party be moved to the learner's place?** No. That cover leaves everyone else's duties as they are, as the owner asked, so the place may stay empty or go to someone with more turns. Any other proposal may move them.
-- **May a later proposal offer as its lead someone who would otherwise have the learner's place?** Yes, so that the elder keeps a choice of leads. The first proposal of each kind gives them the learner's place.
-
 ## Rules that must always hold
+They hold for what the service books as time passes, as well as for every request.
+
 1. Every party has someone whom the elder recognizes as knowing each required lineage. A ceremony requires all of its patron's lineages as they stood when it was entered, and any that the invitation adds.
-2. A confirmed engagement is never given up, or its party changed, without the elder's approval.
-3. Attending as a learner never qualifies anyone to lead. Only the elder's recognition does.
-4. Nobody is expected at two ceremonies without the time to travel between them.
-5. A proposal only gives up an engagement for a patron of higher rank. It never gives up one of equal rank, whichever was entered first.
-6. An invitation that has been entered is never lost, or changed into another. Its times change only when the elder moves it, and its other details never change.
-7. While a patron's invitation waits for people, or their confirmed engagement is missing anyone but its learner, the service by itself books no clashing invitation that comes after it, whether by rank or, at equal rank, by being entered later. That includes the same patron's.
-8. Two waiting invitations never hold each other up.
-9. A proposal's effects are just what its decision does.
-10. Someone whom the elder takes from a party after they have set out for it isn't booked by the service, or added to a party by a proposal, unless they can be home before it has to leave.
-11. After a ceremony has ended, neither the service nor an approved proposal gives one of its people a new place in a party that has to leave before they could be home.
-12. No relative's change to a place alters whether a confirmed party has set out.
-13. A booking made as time passes keeps every rule that other bookings keep.
-14. Nobody is given a place or a duty at a ceremony for which they're absent. A duty is a lineage to recite, singing or playing. They may be left with what they already have.
-15. Recording, changing or removing an absence never changes or gives up a confirmed party.
-16. An approved cover proposal leaves nobody missing from that party.
-17. A confirmed engagement that has been moved is still confirmed, with the same party.
-18. Someone who has set out for a ceremony that is then moved either still counts as having set out for it, or is called back as in rule 10.
-19. Recording one person's absence never ends another's.
-20. Nobody who is called back is booked by the service before they can be home.
-21. An accepted decision has the same result in whatever order it lists its engagements. Who has set out, and for what, goes by the diary as it stood before it.
+2. Attending as a learner never qualifies anyone to lead. Only the elder's recognition does.
+3. A confirmed engagement is never given up, or its party changed, without the elder's decision. Neither a move nor an absence does that.
+4. An invitation that has been entered is never lost, or changed into another. Its times change only when the elder moves it, and its other details never change.
+5. While a patron's invitation waits for people, or their confirmed engagement is missing anyone but its learner, the service by itself books no clashing invitation that comes after it, whether by rank or, at equal rank, by being entered later. That includes the same patron's. Two invitations never hold each other up.
+6. Nobody is expected at two ceremonies without the time to travel between them.
+7. Someone who has set out for a ceremony, and is then taken from its party, is called back. If it's moved, they either still count as having set out for it, or are called back.
+8. Neither the service nor an approved proposal gives a new place to someone who was called back, or whose ceremony has ended, in a party that has to leave before they can be home.
+9. No relative's change to a place alters whether a confirmed party has set out.
+10. Nobody is given a place or a duty at a ceremony for which they're absent. A duty is a lineage to recite, singing or playing. They may be left with what they already have.
+11. Recording one person's absence never ends another's.
+12. A proposal only gives up an engagement for a patron of higher rank. It never gives up one of equal rank, whichever was entered first.
+13. A proposal's effects are just what its decision does, and approved cover leaves nobody missing from that party.
+14. An accepted decision has the same result in whatever order it lists its engagements. Who has set out, and for what, goes by the diary as it stood before it.
 
 ## Other rules
 **Invitations**
@@ -45,7 +35,6 @@ Each has the answer that the program gives today.
 **Moves**
 - A confirmed engagement can't be moved to a time when one of its party, even the learner, is expected elsewhere or lacks the time to travel. The elder first changes one of the parties, or gives one up. Rank makes no difference.
 - The elder may move a confirmed engagement to the time of a patron's waiting invitation, though that takes people whom the patron needs. A waiting one that is moved is booked only in its turn.
-- A confirmed ceremony may be moved to a time when one of its party is absent. They're left with what they already have, as rule 14 allows, and cover is proposed as usual.
 - After a move with `anyway`, people who couldn't leave in time count as having set out. Moving it back calls them back, though they may never have left.
 - A party that has set out carries on if it would have set out by the new times too. Otherwise its people are called back, and keep their places in it.
 - An engagement that was withdrawn or given up gets `closed`, whatever the times. A ceremony that is over gets `has_begun`.
@@ -84,6 +73,7 @@ Each has the answer that the program gives today.
 - If the family can divide with no party left shorter, only such divisions are proposed. Otherwise smaller parties come first, and then giving up. There are at most three of each kind, with different leads or different engagements given up.
 - Whose party a proposal makes smaller, and who gets the people left over, goes by rank and not by who asked first. The lowest rank goes short first, even if that can't make the waiting invitation's party full. The elder is also shown ways in which only that invitation goes short.
 - In each party that a proposal changes, an empty learner's place goes to the learner with the fewest turns whom the party can spare, counting the people who are free. Between equals, it goes to one who has no duty there. Turns are counted from the diary as it stands.
+- A learner who could lead gets the learner's place in the first proposal of each kind. A later one may offer them as its lead, so that the elder keeps a choice of leads.
 - No party is left with fewer singers or musicians for a learner's sake, even if it has more than the host asked for. Nobody is taken from another party for that, even one in which the same proposal has just put them.
 - Only engagements that clash directly are offered up, and a party that has set out is left alone.
 - A decision that has a `revision` is held to a proposal's limits on time, even if the elder wrote it by hand.
@@ -92,7 +82,8 @@ Each has the answer that the program gives today.
 
 **Cover**
 - A confirmed engagement with someone missing has proposals until its party sets out, and is then left to the elder's hand. Each takes out everyone who's missing.
-- If free people can take over their duties, only that is proposed, with a choice of up to three leads if the lead is missing. The learner's place is also filled, if it's empty and a learner can come. People who are already in the party don't count as free.
+- If free people can take over their duties, only that is proposed, with a choice of up to three leads if the lead is missing. People who are already in the party don't count as free.
+- That cover also fills an empty learner's place, but leaves everyone else's duties as they are. So a learner who already sings, plays or recites in the party isn't moved to it, and it may stay empty or go to someone with more turns.
 - Otherwise cover follows the rules for a waiting invitation from that host. The party counts as smaller only against the singers and musicians that it has now, and a missing learner needs no replacement.
 - A singer or musician beyond what the host asked for is replaced if free people can take over every missing person's duties. Otherwise the party doesn't count as smaller without them, so no other host loses anyone for their sake.
 - A lead who isn't missing is never replaced just to give the elder a choice of leads.

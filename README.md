@@ -148,7 +148,7 @@ A server that refused every request, or proposed nothing, would keep the rules a
 - Cover is proposed until a party sets out. If free people can take over, the first proposal leaves everyone else's duties as they are.
 - People who follow the diary can reach each ceremony from where they are, as plans change. That's tried only where every journey is by way of home, and can fail where there are direct roads (see REVIEWS.md).
 - The elder can approve every proposal until its `decide_by`, and not afterward. None changes a party that has set out. Unless the search `was_cut_short`, none gives up an engagement that it could keep too, and parties are made smaller in order of rank. The search for a division is compared with trying every arrangement, on small cases.
-- Where a proposal fills a learner's place, it goes to the learner with the fewest turns whom the party can spare, and no party loses anyone for that. NOTES.md has two open questions on who can be spared.
+- Where a proposal fills a learner's place, it goes to the learner with the fewest turns whom the party can spare, and no party loses anyone for that. NOTES.md says who can be spared.
 - Singers and musicians are recorded as singing and playing, and nobody has two of those places. That's checked at run time for every party.
 - What was acknowledged survives crashes and disk faults, and relatives can act at the same time.
 - The built server copes with 200 performers, 5,000 absences and 500 ceremonies to come (test/run.stet).
