@@ -2,8 +2,9 @@
 import json
 import tasks
 import server/scenarios { Reply, TestClient, kill, start, wait }
+import ./cases { naming, proposals_for, reread, send, wedding }
+import ./helpers/family { record_absent, record_family, record_patron, record_performer }
 import ./scenes { absence, enter, new_relative, set_clock, with_server }
-import ./cases { naming, record, record_absent, record_only, send, wedding, reread, proposals_for }
 
 with scenarios
 
@@ -18,7 +19,7 @@ test "someone is absent from leaving home until being home again, and touching d
   )
 
   with_server(() => {
-    elder = record_only(["mamadou"])
+    elder = record_family(["mamadou"])
     expect elder.put("/absences/a", absence("mamadou", starts, ends).finish()).status() == 200
     expect enter(elder, wedding("kita")).text_at("status")
       == if is_booked { "confirmed" } else { "waiting" }
@@ -28,7 +29,7 @@ test "someone is absent from leaving home until being home again, and touching d
 test "nobody can send someone who is absent, and they're booked once the absence allows" {
   is_removed = each(false, true)
   with_server(() => {
-    elder = record_only(["mamadou"])
+    elder = record_family(["mamadou"])
     expect elder.put("/absences/a", absence("mamadou", ends: "07:01").finish()).status() == 200
     entered = enter(elder, wedding("kita"))
     id = entered.text_at("id")
@@ -51,7 +52,7 @@ test "nobody can send someone who is absent, and they're booked once the absence
 
 test "an absent learner gets no place, from the service or in a proposal" {
   with_server(() => {
-    elder = record_only(["mamadou", "kandia", "sira"])
+    elder = record_family(["mamadou", "kandia", "sira"])
     _ = record_absent(elder, "sira")
     expect enter(elder, wedding()).json_at("party")
       == `{"reciters":{"traore":"kandia"},"singers":[],"musicians":[]}`
@@ -63,7 +64,7 @@ test "an absent learner gets no place, from the service or in a proposal" {
 
 test "someone who is absent gets no new duty in the party that they're in" {
   with_server(() => {
-    elder = record_only(["mamadou", "kandia"])
+    elder = record_family(["mamadou", "kandia"])
     booked = enter(elder, wedding(singers: 1)).text_at("id")
     party = `{"reciters":{"traore":"mamadou"},"singers":["kandia"],"musicians":[]}`
     expect send(elder, [(booked, party)]).status() == 200
@@ -99,10 +100,10 @@ test "the elder may leave someone who is absent with what they have, and with no
   )
 
   with_server(() => {
-    elder = record_only(["mamadou", "kandia"])
+    elder = record_family(["mamadou", "kandia"])
     tata = `{"name":"Tata","sings":true,"plays":true,"knows":["keita","traore"]}`
-    expect elder.put("/performers/tata", tata).status() == 200
-    expect elder.put("/performers/sira", `{"name":"Sira","sings":true}`).status() == 200
+    record_performer(elder, "tata", tata)
+    record_performer(elder, "sira", `{"name":"Sira","sings":true}`)
     id = enter(elder, naming().put("lineages", ["traore"])).text_at("id")
     party = `{"reciters":{"keita":"tata","traore":"mamadou"},"singers":["tata"],"learner":"sira"}`
     expect send(elder, [(id, party)]).status() == 200
@@ -115,7 +116,7 @@ test "the elder may leave someone who is absent with what they have, and with no
 
 test "sending someone who is absent is refused for that, unless the engagement can't be changed" {
   with_server(() => {
-    elder = record_only(["mamadou"])
+    elder = record_family(["mamadou"])
     ids = [0, 1, 2].map(_ => enter(elder, wedding()).text_at("id"))
     expect elder.post("/engagements/{ids[2]}/withdraw", "").status() == 200
     _ = record_absent(elder, "mamadou")
@@ -130,7 +131,7 @@ test "sending someone who is absent is refused for that, unless the engagement c
 
 test "an absence affects a confirmed party until its people are home again" {
   with_server(() => {
-    elder = record_only(["mamadou"])
+    elder = record_family(["mamadou"])
     id = enter(elder, wedding("kita")).text_at("id")
     expect elder.put("/absences/b", absence("mamadou", "17:00").finish()).json_at("affects") == "[]"
     expect reread(elder, id).json_at("missing") == "[]"
@@ -144,13 +145,13 @@ test "an absence affects a confirmed party until its people are home again" {
 
 test "who is missing goes by the current travel times, and refuses no change to the records" {
   with_server(() => {
-    elder = record_only(["mamadou"])
+    elder = record_family(["mamadou"])
     id = enter(elder, wedding("kita")).text_at("id")
     expect elder.put("/absences/a", absence("mamadou", "17:00").finish()).status() == 200
     for (minutes, missing) in [(181, `["mamadou"]`), (180, "[]")] {
       place = json.object().put("name", "Kita").put("minutes_from_home", minutes)
       expect elder.put("/places/kita", place.finish()).status() == 200
-      record(elder, "ami")
+      record_performer(elder, "ami")
       expect reread(elder, id).json_at("missing") == missing
     }
   })
@@ -158,7 +159,7 @@ test "who is missing goes by the current travel times, and refuses no change to 
 
 test "`affects` has only this absence's parties that aren't over, by start and then entry" {
   with_server(() => {
-    elder = record_only(["mamadou", "balla"])
+    elder = record_family(["mamadou", "balla"])
     ids = [("15:00", "16:00"), ("08:00", "09:00"), ("10:00", "14:00"), ("20:00", "21:00")].map(
       ((starts, ends)) => enter(elder, wedding("bamako", starts, ends)).text_at("id")
     )
@@ -174,7 +175,7 @@ test "`affects` has only this absence's parties that aren't over, by start and t
 
 test "a party stays as it is, and shows who is missing wherever it's shown" {
   with_server(() => {
-    elder = record_only(["mamadou", "ami", "balla"])
+    elder = record_family(["mamadou", "ami", "balla"])
     awa = new_relative(elder, "awa")
     booked = enter(awa, wedding(singers: 1))
     id = booked.text_at("id")
@@ -209,7 +210,7 @@ test "a party stays as it is, and shows who is missing wherever it's shown" {
 
 test "a learner's attendance leaves out a ceremony for which they were absent" {
   with_server(() => {
-    elder = record_only(["mamadou", "sira"])
+    elder = record_family(["mamadou", "sira"])
     for body in [wedding(), wedding("bamako", "15:00", "16:00")] {
       expect enter(elder, body).text_at("party.learner") == "sira"
     }
@@ -223,7 +224,7 @@ test "a learner's attendance leaves out a ceremony for which they were absent" {
 
 test "if an absence is recorded as an invitation is entered, one of the two replies shows it" {
   with_server(() => {
-    elder = record_only(["mamadou"])
+    elder = record_family(["mamadou"])
     awa = new_relative(elder, "awa")
     (entered, saved) = simulate(only: [], () => {
       tasks.all(() => enter(elder, wedding()), () => record_absent(awa, "mamadou"))
@@ -244,11 +245,11 @@ fn only_proposal(client: TestClient, id: Str, path: Str) -> Text {
 
 test "a free singer covers for one who is missing, once the elder approves" {
   with_server(() => {
-    elder = record_only(["mamadou", "ami"])
+    elder = record_family(["mamadou", "ami"])
     booked = enter(elder, wedding(singers: 1))
     id = booked.text_at("id")
     expect proposals_for(elder, id).text_at("error") == "not_waiting"
-    record(elder, "kandia")
+    record_performer(elder, "kandia")
     _ = record_absent(new_relative(elder, "awa"), "ami")
     kill()
     start([])
@@ -270,7 +271,7 @@ test "a free singer covers for one who is missing, once the elder approves" {
 
 test "with no stand-in the party goes short, unless the absence is removed first" {
   with_server(() => {
-    elder = record_only(["mamadou", "ami"])
+    elder = record_family(["mamadou", "ami"])
     id = enter(elder, wedding(singers: 1)).text_at("id")
     _ = record_absent(elder, "ami")
     expect only_proposal(elder, id, "decision.parties.{id}")
@@ -287,14 +288,14 @@ test "with no stand-in the party goes short, unless the absence is removed first
 
 test "a patron's cover gives up a stranger's wedding, unless the family can divide" {
   with_server(() => {
-    elder = record_only(["mamadou", "balla"])
+    elder = record_family(["mamadou", "balla"])
     patron = enter(elder, naming()).text_at("id")
     stranger = enter(elder, wedding()).text_at("id")
     _ = record_absent(elder, "balla")
     expect only_proposal(elder, patron, "decision.parties.{patron}.reciters.keita") == `"mamadou"`
     expect only_proposal(elder, patron, "decision.give_up") == json.encode([stranger])
 
-    record(elder, "kandia")
+    record_performer(elder, "kandia")
     expect only_proposal(elder, patron, "decision.parties.{patron}.reciters.keita") == `"mamadou"`
     expect only_proposal(elder, patron, "decision.parties.{stranger}.reciters.traore") == `"kandia"`
     expect only_proposal(elder, patron, "decision.give_up") == "[]"
@@ -303,7 +304,7 @@ test "a patron's cover gives up a stranger's wedding, unless the family can divi
 
 test "a stranger's cover gives nothing up, and with no way the party stays confirmed" {
   with_server(() => {
-    elder = record_only(["mamadou", "kandia"])
+    elder = record_family(["mamadou", "kandia"])
     expect enter(elder, naming()).text_at("lead") == "mamadou"
     id = enter(elder, wedding()).text_at("id")
     _ = record_absent(elder, "kandia")
@@ -314,7 +315,7 @@ test "a stranger's cover gives nothing up, and with no way the party stays confi
 
 test "a party that the elder sent short takes nobody's singer to become full" {
   with_server(() => {
-    elder = record_only(["mamadou", "balla", "ami", "kandia"])
+    elder = record_family(["mamadou", "balla", "ami", "kandia"])
     stranger = enter(elder, wedding(singers: 1))
     expect stranger.json_at("party.singers") == `["kandia"]`
     id = enter(elder, naming(singers: 2)).text_at("id")
@@ -327,7 +328,7 @@ test "a party that the elder sent short takes nobody's singer to become full" {
 
 test "someone who is missing from a far ceremony can swap with someone at a near one" {
   with_server(() => {
-    elder = record_only(["mamadou", "kandia"])
+    elder = record_family(["mamadou", "kandia"])
     far = enter(elder, wedding("kita")).text_at("id")
     near = enter(elder, wedding()).text_at("id")
     expect elder.put("/absences/a", absence("kandia", ends: "09:00").finish()).status() == 200
@@ -338,7 +339,7 @@ test "someone who is missing from a far ceremony can swap with someone at a near
 
 test "a party has set out, and gets no cover, once one of its people is coming straight on" {
   with_server(() => {
-    elder = record_only(["mamadou", "ami"])
+    elder = record_family(["mamadou", "ami"])
     _ = enter(elder, wedding("kita", "10:00", "12:00"))
     id = enter(elder, wedding("kita", "17:00", "18:00", singers: 1)).text_at("id")
     _ = record_absent(elder, "ami")
@@ -353,19 +354,19 @@ test "a party has set out, and gets no cover, once one of its people is coming s
 
 test "free people take over, though someone in the party or another's learner could" {
   with_server(() => {
-    elder = record_only(["ami"])
+    elder = record_family(["ami"])
     for (id, body) in [
       ("djeli", `{"name":"Djeli","sings":true,"knows":["keita"]}`),
       ("fanta", `{"name":"Fanta","sings":true,"knows":["traore"]}`),
       ("sira", `{"name":"Sira","sings":true,"learning":["traore"]}`),
     ] {
-      expect elder.put("/performers/{id}", body).status() == 200
+      record_performer(elder, id, body)
     }
 
     expect enter(elder, wedding()).text_at("party.learner") == "sira"
     id = enter(elder, naming(singers: 2)).text_at("id")
     expect send(elder, [(id, `{"reciters":{"keita":"djeli"},"singers":["ami"]}`)]).status() == 200
-    record(elder, "kandia")
+    record_performer(elder, "kandia")
     _ = record_absent(elder, "ami")
     expect only_proposal(elder, id, "decision.parties")
       == "\{\"{id}\":" + `{"reciters":{"keita":"djeli"},"singers":["kandia"],"musicians":[]}}`
@@ -374,10 +375,10 @@ test "free people take over, though someone in the party or another's learner co
 
 test "the elder gets a choice of free leads for one who is missing" {
   with_server(() => {
-    elder = record_only(["balla"])
+    elder = record_family(["balla"])
     id = enter(elder, naming()).text_at("id")
     for i in 0..4 {
-      expect elder.put("/performers/p{i}", `{"name":"A reciter","knows":["keita"]}`).status() == 200
+      record_performer(elder, "p{i}", `{"name":"A reciter","knows":["keita"]}`)
     }
 
     _ = record_absent(elder, "balla")
@@ -392,7 +393,7 @@ test "the elder gets a choice of free leads for one who is missing" {
 test "a singer beyond what the host asked for is replaced only by someone who is free" {
   is_busy = each(false, true)
   with_server(() => {
-    elder = record_only(["balla", "ami", "kandia"])
+    elder = record_family(["balla", "ami", "kandia"])
     id = enter(elder, naming()).text_at("id")
     expect send(elder, [(id, `{"reciters":{"keita":"balla"},"singers":["ami"]}`)]).status() == 200
     if is_busy {
@@ -414,9 +415,9 @@ fn is_behind(shown: Reply, first: Str) -> Bool {
 
 test "a patron's party with someone missing keeps the stand-in free, until the absence is removed" {
   with_server(() => {
-    elder = record_only(["balla"])
+    elder = record_family(["balla"])
     patron = enter(elder, naming()).text_at("id")
-    record(elder, "mamadou")
+    record_performer(elder, "mamadou")
     _ = record_absent(elder, "balla")
     held = enter(elder, wedding())
     expect is_behind(held, patron)
@@ -429,16 +430,13 @@ test "a patron's party with someone missing keeps the stand-in free, until the a
 
 test "a missing learner holds nothing up, needs no replacement and hasn't attended" {
   with_server(() => {
-    elder = record_only(["mamadou", "sira"])
-    for (id, rank) in [("traore", 1), ("keita", 2)] {
-      patron = json.object().put("name", "A patron").put("rank", rank).put("lineages", [id])
-      expect elder.put("/patrons/{id}", patron.finish()).status() == 200
-    }
-
+    elder = record_family(["mamadou", "sira"])
+    record_patron(elder, "traore", rank: 1, lineages: ["traore"])
+    record_patron(elder, "keita", rank: 2)
     booked = enter(elder, wedding().put("patron", "traore"))
     expect booked.text_at("party.learner") == "sira"
     id = booked.text_at("id")
-    record(elder, "balla")
+    record_performer(elder, "balla")
     _ = record_absent(elder, "sira")
     expect enter(elder, naming()).text_at("lead") == "balla"
     expect only_proposal(elder, id, "decision.parties.{id}")
@@ -451,7 +449,7 @@ test "a missing learner holds nothing up, needs no replacement and hasn't attend
 
 test "a host who isn't a patron holds nothing up by missing someone" {
   with_server(() => {
-    elder = record_only(["mamadou", "kandia"])
+    elder = record_family(["mamadou", "kandia"])
     expect enter(elder, wedding()).text_at("lead") == "kandia"
     _ = record_absent(elder, "kandia")
     expect enter(elder, wedding()).text_at("lead") == "mamadou"
@@ -460,7 +458,7 @@ test "a host who isn't a patron holds nothing up by missing someone" {
 
 test "a waiting patron whose only reciter is absent still holds others up" {
   with_server(() => {
-    elder = record_only(["balla", "kandia"])
+    elder = record_family(["balla", "kandia"])
     _ = record_absent(elder, "balla")
     patron = enter(elder, naming()).text_at("id")
     expect is_behind(enter(elder, wedding()), patron)
@@ -469,9 +467,8 @@ test "a waiting patron whose only reciter is absent still holds others up" {
 
 test "waiting and confirmed patrons hold others up in one order, and cover goes ahead of both" {
   with_server(() => {
-    elder = record_only(["balla", "mamadou", "kandia"])
-    expect elder.put("/patrons/traore", `{"name":"T","rank":2,"lineages":["traore"]}`).status()
-      == 200
+    elder = record_family(["balla", "mamadou", "kandia"])
+    record_patron(elder, "traore", rank: 2, lineages: ["traore"])
     lower = enter(elder, wedding().put("patron", "traore")).text_at("id")
     first = enter(elder, naming()).text_at("id")
     second = enter(elder, naming(singers: 2)).text_at("id")
@@ -491,7 +488,7 @@ test "waiting and confirmed patrons hold others up in one order, and cover goes 
 fn hold_up_the_afternoon(elder: TestClient) -> (Text, Text) {
   patron = enter(elder, naming("kita", "10:00", "12:00")).text_at("id")
   set_clock("06:00")
-  record(elder, "mamadou")
+  record_performer(elder, "mamadou")
   _ = record_absent(elder, "balla")
   held = enter(elder, wedding("bamako", "14:00", "16:00"))
   expect is_behind(held, patron)
@@ -500,7 +497,7 @@ fn hold_up_the_afternoon(elder: TestClient) -> (Text, Text) {
 
 test "when a patron's ceremony ends with no cover, what it held up is booked with no request" {
   with_server(() => {
-    elder = record_only(["balla"])
+    elder = record_family(["balla"])
     (patron, held) = hold_up_the_afternoon(elder)
     expect only_proposal(elder, patron, "effects.0.joining") == `["mamadou"]`
     expect only_proposal(elder, patron, "decide_by") == `"2027-03-02T07:00:00.000Z"`
@@ -519,12 +516,12 @@ test "when a patron's ceremony ends with no cover, what it held up is booked wit
 
 test "a hold that began with a change to a place is tried again too, even after a stop" {
   with_server(() => {
-    elder = record_only(["balla"])
+    elder = record_family(["balla"])
     patron = enter(elder, naming("kita", "10:00", "12:00")).text_at("id")
     expect elder.put("/absences/a", absence("balla", ends: "07:00").finish()).status() == 200
     held = enter(elder, wedding("bamako", "14:00", "16:00")).text_at("id")
     expect elder.put("/places/kita", `{"name":"Kita","minutes_from_home":181}`).status() == 200
-    record(elder, "mamadou")
+    record_performer(elder, "mamadou")
     expect is_behind(reread(elder, held), patron)
 
     kill()
@@ -537,10 +534,10 @@ test "a hold that began with a change to a place is tried again too, even after 
 
 test "a try at the end of an uncovered ceremony that books nothing leaves proposals in date" {
   with_server(() => {
-    elder = record_only(["balla"])
+    elder = record_family(["balla"])
     _ = enter(elder, naming("kita", "10:00", "12:00"))
     _ = record_absent(elder, "balla")
-    record(elder, "mamadou")
+    record_performer(elder, "mamadou")
     evening = enter(elder, wedding("bamako", "20:00", "22:00", singers: 1)).text_at("id")
     decision = only_proposal(elder, evening, "decision")
     set_clock("12:00")
@@ -552,7 +549,7 @@ test "a try at the end of an uncovered ceremony that books nothing leaves propos
 test "whatever fails as an uncovered ceremony ends, and whoever asks then, the next gets its turn" {
   set_time_limit(5m)
   with_server(() => {
-    elder = record_only(["balla"])
+    elder = record_family(["balla"])
     (_, held) = hold_up_the_afternoon(elder)
     set_clock("12:00")
     _ = simulate(() => {

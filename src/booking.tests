@@ -2,9 +2,9 @@ import json
 import random
 import tasks
 import server/scenarios { Reply, TestClient, day, kill, move_clock, start, wait }
+import ./helpers/family { record_family, record_patron, record_performer, send_mamadou_to_kita }
 import ./scenes {
-  enter, give_up, invitation, logged_in, new_relative, record_family, with_server, recital,
-  send_mamadou_to_kita, set_clock, expect_ahead_of, record_mamadou_alone,
+  enter, expect_ahead_of, give_up, invitation, new_relative, recital, set_clock, with_server,
 }
 
 with scenarios
@@ -23,7 +23,7 @@ test "an invitation gets a party at once, if there's time to travel" {
     first = enter(awa, keita_wedding("bamako", 6, 8, 10))
     expect first.text_at("lead") == "mamadou"
     expect first.json_at("party.singers") == `["ami"]`
-      and first.json_at("party.musicians") == `["balla"]`
+      and first.json_at("party.musicians") == `["fode"]`
 
     too_soon = enter(awa, keita_wedding("kita", 6, 12, 14))
     expect too_soon.json_at("obstacle.short") == `{"lineages":["keita"],"singers":0,"musicians":1}`
@@ -40,7 +40,7 @@ test "a waiting invitation is booked when people are freed or recognized" {
     expect status_of(elder, entered[1]) == "confirmed" and status_of(elder, entered[2]) == "waiting"
 
     kandia = `{"name":"Kandia","sings":true,"knows":["keita"]}`
-    expect elder.put("/performers/kandia", kandia).status() == 200
+    record_performer(elder, "kandia", kandia)
     expect status_of(elder, entered[2]) == "confirmed"
   })
 }
@@ -103,7 +103,7 @@ test "when relatives enter clashing invitations at once, only one gets the recit
 test "learners take turns, and attending never qualifies one to lead" {
   with_server(() => {
     elder = record_family()
-    expect elder.put("/performers/tata", `{"name":"Tata","learning":["keita"]}`).status() == 200
+    record_performer(elder, "tata", `{"name":"Tata","learning":["keita"]}`)
     for date in 2..=13 {
       learner = enter(elder, keita_wedding("kita", date, 10, 14)).text_at("party.learner")
       expect learner == if date % 2 == 0 { "sira" } else { "tata" }
@@ -113,11 +113,11 @@ test "learners take turns, and attending never qualifies one to lead" {
     move_clock(day * 14)
     expect elder.get("/performers/sira/attendance").int_at("keita") == 6
 
-    expect elder.put("/performers/mamadou", `{"name":"Mamadou"}`).status() == 200
+    record_performer(elder, "mamadou", `{"name":"Mamadou"}`)
     entered = enter(elder, keita_wedding("kita", 20, 10, 14))
     expect entered.json_at("obstacle.short.lineages") == `["keita"]`
 
-    expect elder.put("/performers/sira", `{"name":"Sira","knows":["keita"]}`).status() == 200
+    record_performer(elder, "sira", `{"name":"Sira","knows":["keita"]}`)
     expect elder.get("/engagements/{entered.text_at("id")}").text_at("lead") == "sira"
   })
 }
@@ -125,8 +125,7 @@ test "learners take turns, and attending never qualifies one to lead" {
 test "freed people go to the patron of highest rank, whoever asked first" {
   with_server(() => {
     elder = record_family()
-    expect elder.put("/patrons/cousin", `{"name":"C","rank":2,"lineages":["keita"]}`).status()
-      == 200
+    record_patron(elder, "cousin", rank: 2)
     booked = enter(elder, keita_wedding("kita", 6, 10, 14))
     stranger = enter(elder, keita_wedding("kita", 6, 10, 14))
     second = enter(elder, invitation("kita", 6, 10, 14).put("patron", "cousin"))
@@ -162,28 +161,13 @@ test "a patron whose lineage nobody knows holds nothing up" {
   })
 }
 
-// Mamadou recites for two patrons of rank 1, and Ami is the only singer. Returns the elder's
-// client.
-fn record_equal_patrons() -> TestClient {
-  elder = logged_in("elder")
-  records = [
-    ("/lineages/keita", `{"family":"Keïta"}`),
-    ("/lineages/traore", `{"family":"Traoré"}`),
-    ("/performers/mamadou", `{"name":"Mamadou","plays":true,"knows":["keita","traore"]}`),
-    ("/performers/ami", `{"name":"Ami","sings":true}`),
-    ("/patrons/keita", `{"name":"The Keïta","rank":1,"lineages":["keita"]}`),
-    ("/patrons/traore", `{"name":"The Traoré","rank":1,"lineages":["traore"]}`),
-    ("/places/bamako", `{"name":"Bamako","minutes_from_home":0}`),
-  ]
-
-  for (path, body) in records { expect elder.put(path, body).status() == 200 }
-  elder
-}
-
 fn in_bamako(from: Int = 9, to: Int = 14) -> json.Writer { invitation("bamako", 4, from, to) }
 
-// The Keïta ask first, for more singers than there are. The Traoré then ask for the same hours.
-fn enter_keita_then_traore(client: TestClient) -> (Reply, Reply) {
+// Both are patrons of rank 1. The Keïta ask first, for more singers than there are. The Traoré then
+// ask for the same hours.
+fn enter_keita_then_traore(elder: TestClient, relative: TestClient? = none) -> (Reply, Reply) {
+  record_patron(elder, "traore", rank: 1, lineages: ["traore"])
+  client = relative else elder
   keita = enter(client, in_bamako().put("patron", "keita").put("singers", 2))
   (keita, enter(client, in_bamako().put("patron", "traore")))
 }
@@ -208,8 +192,9 @@ fn is_behind(shown: Reply, first: Reply) -> Bool {
 
 test "between patrons of equal rank, the later waits for the elder to decide on the earlier" {
   with_server(() => {
-    elder = record_equal_patrons()
-    (keita, traore) = enter_keita_then_traore(new_relative(elder, "awa"))
+    elder = record_family(["ami"])
+    record_performer(elder, "mamadou", `{"name":"Mamadou","plays":true,"knows":["keita","traore"]}`)
+    (keita, traore) = enter_keita_then_traore(elder, new_relative(elder, "awa"))
     expect is_behind(traore, keita)
     expect is_short(reread(elder, keita))
 
@@ -226,7 +211,7 @@ test "between patrons of equal rank, the later waits for the elder to decide on 
 
 test "the order of equals outlasts a restart, and a withdrawal frees the later" {
   with_server(() => {
-    elder = record_equal_patrons()
+    elder = record_family(["mamadou", "ami", "fode"])
     (keita, traore) = enter_keita_then_traore(elder)
     kill()
     start([])
@@ -240,7 +225,7 @@ test "the order of equals outlasts a restart, and a withdrawal frees the later" 
 
 test "a patron's second invitation waits behind their first" {
   with_server(() => {
-    elder = record_equal_patrons()
+    elder = record_family(["mamadou", "ami", "fode"])
     first = enter(elder, in_bamako().put("patron", "keita").put("singers", 2))
     expect is_behind(enter(elder, in_bamako().put("patron", "keita")), first)
   })
@@ -248,9 +233,9 @@ test "a patron's second invitation waits behind their first" {
 
 test "a new singer goes to the earlier of two equals" {
   with_server(() => {
-    elder = record_equal_patrons()
+    elder = record_family(["mamadou", "ami", "fode"])
     (keita, traore) = enter_keita_then_traore(elder)
-    expect elder.put("/performers/kandia", `{"name":"Kandia","sings":true}`).status() == 200
+    record_performer(elder, "kandia", `{"name":"Kandia","sings":true}`)
     expect status_of(elder, keita) == "confirmed"
     expect reread(elder, keita).json_at("party.singers") == `["ami","kandia"]`
     expect is_short(reread(elder, traore))
@@ -259,7 +244,7 @@ test "a new singer goes to the earlier of two equals" {
 
 test "an equal's invitation that doesn't clash isn't held up" {
   with_server(() => {
-    elder = record_equal_patrons()
+    elder = record_family(["mamadou", "ami", "fode"])
     (keita, traore) = enter_keita_then_traore(elder)
     expect enter(elder, in_bamako(14, 16).put("patron", "traore")).text_at("status") == "confirmed"
     expect is_behind(reread(elder, traore), keita)
@@ -268,7 +253,7 @@ test "an equal's invitation that doesn't clash isn't held up" {
 
 test "the elder can book the later of two equals, and no proposal then gives it up" {
   with_server(() => {
-    elder = record_equal_patrons()
+    elder = record_family(["mamadou", "ami", "fode"])
     (keita, traore) = enter_keita_then_traore(elder)
     party = json.object().object("reciters", json.object().put("traore", "mamadou"))
     decision = json.object().object("parties", json.object().object(traore.text_at("id"), party))
@@ -280,17 +265,16 @@ test "the elder can book the later of two equals, and no proposal then gives it 
 
 test "lowering the earlier patron's rank frees the later" {
   with_server(() => {
-    elder = record_equal_patrons()
+    elder = record_family(["mamadou", "ami", "fode"])
     (keita, traore) = enter_keita_then_traore(elder)
-    lowered = `{"name":"The Keïta","rank":2,"lineages":["keita"]}`
-    expect elder.put("/patrons/keita", lowered).status() == 200
+    record_patron(elder, "keita", rank: 2)
     expect status_of(elder, traore) == "confirmed" and status_of(elder, keita) == "waiting"
   })
 }
 
 test "a host who isn't a patron holds nothing up" {
   with_server(() => {
-    elder = record_equal_patrons()
+    elder = record_family(["mamadou", "ami", "fode"])
     expect is_short(enter(elder, in_bamako().put("lineages", ["keita"]).put("singers", 2)))
     expect enter(elder, in_bamako().put("lineages", ["traore"])).text_at("status") == "confirmed"
   })
@@ -307,7 +291,7 @@ fn enter_patron_then(client: TestClient, take other: json.Writer) -> (Reply, Rep
 
 test "when a patron's ceremony ends unserved, what it held up is booked with no request" {
   with_server(() => {
-    elder = record_mamadou_alone()
+    elder = record_family(["mamadou"])
     (patron, held) = enter_patron_then(elder, recital("bamako", "14:00"))
     wait(5h + 59m)
     expect is_behind(reread(elder, held), patron)
@@ -323,7 +307,7 @@ test "when a patron's ceremony ends unserved, what it held up is booked with no 
 test "if the server was stopped as that ceremony ended, it tries when it starts" {
   (started_at, is_in_time) = each(("13:00", true), ("14:30", false))
   with_server(() => {
-    elder = record_mamadou_alone()
+    elder = record_family(["mamadou"])
     (_, held) = enter_patron_then(elder, recital("bamako", "14:00"))
     set_clock("11:00")
     kill()
@@ -339,7 +323,7 @@ test "if the server was stopped as that ceremony ended, it tries when it starts"
 test "a try as time passes puts a proposal out of date only if it books something" {
   singers = each(0, 1)
   with_server(() => {
-    elder = record_mamadou_alone()
+    elder = record_family(["mamadou"])
     _ = enter_patron_then(elder, recital("bamako", "14:00", singers))
     evening = enter(elder, recital("bamako", "20:00", singers: 1))
     decision = proposals_for(elder, evening).json_at("proposals.0.decision")
@@ -353,7 +337,7 @@ test "a try as time passes puts a proposal out of date only if it books somethin
 
 test "a try as time passes books nobody who is on the road home" {
   with_server(() => {
-    elder = record_mamadou_alone()
+    elder = record_family(["mamadou"])
     expect enter(elder, recital("kita", "09:55")).text_at("lead") == "mamadou"
     (_, held) = enter_patron_then(elder, recital("kangaba", "15:15"))
     wait(6h + 1m)
@@ -364,7 +348,7 @@ test "a try as time passes books nobody who is on the road home" {
 test "whatever fails as that ceremony ends, and whoever asks then, the one held up gets its turn" {
   set_time_limit(5m)
   with_server(() => {
-    elder = record_mamadou_alone()
+    elder = record_family(["mamadou"])
     (_, held) = enter_patron_then(elder, recital("bamako", "14:00"))
     set_clock("12:00")
     _ = simulate(() => tasks.all(() => wait(3s), () => enter(elder, recital("bamako", "14:00"))))
@@ -399,7 +383,8 @@ test "whatever the family does, an invitation is held up by just those that come
   seed: u64,
 ) {
   with_server(() => {
-    elder = record_equal_patrons()
+    elder = record_family(["mamadou", "ami", "fode"])
+    record_patron(elder, "traore", rank: 1, lineages: ["traore"])
     patrons: List<Text> = ["keita", "traore"]
     var rng = random.new(seed), asked = List<Asked>(), ranks = Map.of(patrons, id => (id, 1))
     for step in 0..12 {
@@ -423,12 +408,10 @@ test "whatever the family does, an invitation is held up by just those that come
         6 => {
           id = patrons[rng.below(2)]
           ranks[id] = 1 + rng.below(2)
-          patron = json.object().put("name", id).put("rank", ranks[id]).put("lineages", [id])
-          expect elder.put("/patrons/{id}", patron.finish()).status() == 200
+          record_patron(elder, id, ranks[id], [id])
         }
         else => {
-          expect elder.put("/performers/singer-{step}", `{"name":"A singer","sings":true}`).status()
-            == 200
+          record_performer(elder, "singer-{step}", `{"name":"A singer","sings":true}`)
         }
       }
 
@@ -458,7 +441,7 @@ test "as the hours pass, and the server stops and starts, nothing waits without 
   seed: u64,
 ) {
   with_server(() => {
-    elder = record_mamadou_alone()
+    elder = record_family(["mamadou"])
     places = ["bamako", "kangaba", "kita"]
     var rng = random.new(seed), waiting = List<Reply>()
     set_clock("00:01")

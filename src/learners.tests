@@ -3,24 +3,20 @@ import random
 import server/scenarios { TestClient }
 import ./availability { Absence }
 import ./booking
-import ./cases { naming, proposals_for, record_absent, record_only, wedding }
+import ./cases { naming, proposals_for, wedding }
 import ./diaries { by_elder, new_family, today }
 import ./diary
 import ./engagements { Decision, Engagement, EngagementId, Party }
+import ./helpers/family { record_absent, record_family, record_performer }
 import ./proposals
 import ./records { LineageId, PatronId, Performer, PerformerId }
-import ./state { State }
 import ./scenes { enter, invitation, recital, with_server }
+import ./state { State }
 
 with scenarios
 
 const sira = `{"name":"Sira","sings":true,"learning":["keita"]}`
 const ami = `{"name":"Ami","sings":true,"knows":["diabate"]}`
-
-fn put_performer(elder: TestClient, id: Str, body: Str) {
-  expect elder.put("/lineages/diabate", `{"family":"Diabaté"}`).status() == 200
-  expect elder.put("/performers/{id}", body).status() == 200
-}
 
 fn first_party(elder: TestClient, asking: Str, id: Str) -> Text {
   proposals_for(elder, asking).json_at("proposals.0.decision.parties.{id}")
@@ -29,11 +25,11 @@ fn first_party(elder: TestClient, asking: Str, id: Str) -> Text {
 test "a proposal makes a learner the singer only if nobody else is free to sing" {
   has_ami = each(true, false)
   with_server(() => {
-    elder = record_only(["mamadou"])
+    elder = record_family(["mamadou"])
     booked = enter(elder, wedding()).text_at("id")
-    put_performer(elder, "kandia", `{"name":"Kandia","knows":["traore"]}`)
-    put_performer(elder, "sira", sira)
-    if has_ami { put_performer(elder, "ami", ami) }
+    record_performer(elder, "kandia", `{"name":"Kandia","knows":["traore"]}`)
+    record_performer(elder, "sira", sira)
+    if has_ami { record_performer(elder, "ami", ami) }
 
     id = enter(elder, naming(singers: 1)).text_at("id")
     expect first_party(elder, id, booked)
@@ -49,10 +45,10 @@ test "a proposal makes a learner the singer only if nobody else is free to sing"
 
 test "cover gives the learner's place to whoever has had the fewest turns, though she could sing" {
   with_server(() => {
-    elder = record_only(["mamadou"])
-    put_performer(elder, "oumou", `{"name":"Oumou","sings":true}`)
+    elder = record_family(["mamadou"])
+    record_performer(elder, "oumou", `{"name":"Oumou","sings":true}`)
     id = enter(elder, recital("bamako", "10:00", singers: 1, hours: 4)).text_at("id")
-    put_performer(elder, "fanta", `{"name":"Fanta","learning":["keita"]}`)
+    record_performer(elder, "fanta", `{"name":"Fanta","learning":["keita"]}`)
     for date in 3..6 {
       body = invitation("bamako", date, 10, 14)
         .put("lineages", ["keita"])
@@ -61,8 +57,8 @@ test "cover gives the learner's place to whoever has had the fewest turns, thoug
       expect enter(elder, body).text_at("party.learner") == "fanta"
     }
 
-    put_performer(elder, "sira", sira)
-    put_performer(elder, "ami", ami)
+    record_performer(elder, "sira", sira)
+    record_performer(elder, "ami", ami)
     _ = record_absent(elder, "oumou")
     expect first_party(elder, id, id)
       == `{"reciters":{"keita":"mamadou"},"singers":["ami"],"musicians":[],"learner":"sira"}`
@@ -71,11 +67,11 @@ test "cover gives the learner's place to whoever has had the fewest turns, thoug
 
 test "stand-ins leave everyone else's duties as they are, though the singer is a learner" {
   with_server(() => {
-    elder = record_only(["balla"])
-    put_performer(elder, "sira", sira)
+    elder = record_family(["balla"])
+    record_performer(elder, "sira", sira)
     id = enter(elder, naming(singers: 1)).text_at("id")
-    cases.record(elder, "mamadou")
-    put_performer(elder, "ami", ami)
+    record_performer(elder, "mamadou")
+    record_performer(elder, "ami", ami)
     _ = record_absent(elder, "balla")
     expect first_party(elder, id, id)
       == `{"reciters":{"keita":"mamadou"},"singers":["sira"],"musicians":[]}`
@@ -85,12 +81,12 @@ test "stand-ins leave everyone else's duties as they are, though the singer is a
 test "a learner who could lead gets the learner's place first, and is still offered as a lead" {
   is_cover = each(false, true)
   with_server(() => {
-    elder = record_only(["mamadou"])
+    elder = record_family(["mamadou"])
     body = naming(singers: if is_cover { 0 } else { 1 }).put("lineages", ["traore"])
     id = enter(elder, body).text_at("id")
-    put_performer(elder, "awa", `{"name":"Awa","knows":["keita"],"learning":["traore"]}`)
-    put_performer(elder, "balla", `{"name":"Balla","knows":["keita"]}`)
-    put_performer(elder, "kandia", `{"name":"Kandia","knows":["traore"]}`)
+    record_performer(elder, "awa", `{"name":"Awa","knows":["keita"],"learning":["traore"]}`)
+    record_performer(elder, "balla", `{"name":"Balla","knows":["keita"]}`)
+    record_performer(elder, "kandia", `{"name":"Kandia","knows":["traore"]}`)
     _ = record_absent(elder, "mamadou")
 
     offered = proposals_for(elder, id)

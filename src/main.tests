@@ -4,9 +4,8 @@ import time
 import server/access_test { Customer }
 import server/request_search
 import server/scenarios { Reply, TestClient, anonymous, kill, start }
-import ./scenes {
-  absence, enter, invitation, logged_in, move, new_relative, record_family, with_server,
-}
+import ./helpers/family { record_family }
+import ./scenes { absence, enter, invitation, logged_in, move, new_relative, with_server }
 
 test "a lineage outlasts a crash, and strangers can't see or change it" with scenarios {
   with_server(() => {

@@ -3,10 +3,13 @@ import json
 import tasks
 import time
 import server/scenarios { Reply, TestClient, kill, move_clock, start, wait }
-import ./cases { proposals_for, record, record_absent, record_only, reread }
+import ./cases { proposals_for, reread, send, wedding }
+import ./helpers/family {
+  record_absent, record_family, record_patron, record_performer, send_mamadou_to_kita,
+}
 import ./scenes {
   at, enter, give_up, invitation, move, move_anyway, new_relative, recital, recital_between,
-  record_mamadou_alone, record_mamadou_and_kayes, set_clock, with_server,
+  set_clock, with_server,
 }
 
 with scenarios
@@ -54,13 +57,13 @@ fn is_short(shown: Reply) -> Bool { shown.text_at("obstacle.reason") == "short_o
 
 test "a moved wedding keeps its id and its party, though a smaller one could now serve" {
   with_server(() => {
-    elder = record_mamadou_alone()
-    record(elder, "ami")
+    elder = record_family(["mamadou"])
+    record_performer(elder, "ami")
     first = enter(elder, wedding_on(sunday, singers: 1))
     id = first.text_at("id")
     second = enter(elder, wedding_on(wednesday)).text_at("id")
     kandia = `{"name":"Kandia","sings":true,"knows":["keita"]}`
-    expect elder.put("/performers/kandia", kandia).status() == 200
+    record_performer(elder, "kandia", kandia)
 
     moved = move_to(elder, id, thursday, 15, 21)
     expect moved.status() == 200 and moved.text_at("status") == "confirmed"
@@ -82,7 +85,7 @@ test "a moved wedding keeps its id and its party, though a smaller one could now
 test "moving either of two clashing weddings lets both be served" {
   (which, date) = each((0, saturday), (1, monday))
   with_server(() => {
-    elder = record_mamadou_alone()
+    elder = record_family(["mamadou"])
     ids = [0, 1].map(_ => enter(elder, wedding_on(sunday)).text_at("id"))
     expect is_short(reread(elder, ids[1]))
 
@@ -93,7 +96,7 @@ test "moving either of two clashing weddings lets both be served" {
 
 test "a moved invitation keeps its place in the order of entry" {
   with_server(() => {
-    elder = record_mamadou_alone()
+    elder = record_family(["mamadou"])
     ids = [sunday, monday, sunday, monday].map(date => enter(elder, wedding_on(date)).text_at("id"))
     (b, c, d) = (ids[1], ids[2], ids[3])
     moved = move_to(elder, c, monday)
@@ -106,7 +109,7 @@ test "a moved invitation keeps its place in the order of entry" {
 
 test "a patron's waiting invitation holds others up only at its new time" {
   with_server(() => {
-    elder = record_mamadou_alone()
+    elder = record_family(["mamadou"])
     patron = enter(elder, naming_on(sunday, singers: 1)).text_at("id")
     held = enter(elder, wedding_on(sunday))
     expect held.text_at("obstacle.reason") == "behind_patron"
@@ -119,20 +122,18 @@ test "a patron's waiting invitation holds others up only at its new time" {
 
 test "a moved ceremony keeps the lineages that its patron had when it was entered" {
   with_server(() => {
-    elder = record_mamadou_alone()
+    elder = record_family(["balla"])
     id = enter(elder, naming_on(sunday)).text_at("id")
-    expect elder.put("/lineages/traore", `{"family":"Traoré"}`).status() == 200
-    patron = `{"name":"The Keïta","rank":1,"lineages":["keita","traore"]}`
-    expect elder.put("/patrons/keita", patron).status() == 200
+    record_patron(elder, "keita", rank: 1, lineages: ["keita", "traore"])
 
     moved = move_to(elder, id, sunday, 11, 15)
-    expect moved.text_at("lead") == "mamadou" and moved.json_at("lineages") == `["keita"]`
+    expect moved.text_at("lead") == "balla" and moved.json_at("lineages") == `["keita"]`
   })
 }
 
 test "a move that isn't the elder's, or makes no sense, is refused and changes nothing" {
   with_server(() => {
-    elder = record_mamadou_alone()
+    elder = record_family(["mamadou"])
     booked = enter(elder, wedding_on(sunday))
     id = booked.text_at("id")
     expect move_to(new_relative(elder, "awa"), id, monday).status() == 403
@@ -161,7 +162,7 @@ test "a move that isn't the elder's, or makes no sense, is refused and changes n
 
 test "an engagement that was given up or withdrawn can't be moved" {
   with_server(() => {
-    elder = record_mamadou_alone()
+    elder = record_family(["mamadou"])
     ids = [0, 1].map(_ => enter(elder, wedding_on(sunday)).text_at("id"))
     expect elder.post("/engagements/{ids[1]}/withdraw", "").status() == 200
     expect give_up(elder, ids[0]).status() == 200
@@ -175,7 +176,7 @@ test "an engagement that was given up or withdrawn can't be moved" {
 test "a ceremony that has begun can't be moved, whether it's confirmed or waiting" {
   (now, singers) = (each("10:01", "14:01"), each(0, 1))
   with_server(() => {
-    elder = record_mamadou_alone()
+    elder = record_family(["mamadou"])
     id = enter(elder, recital("bamako", "10:00", singers, hours: 4)).text_at("id")
     set_clock(now)
     expect is_refused(move(elder, id, at("10:00") + 24h, at("14:00") + 24h), 400, "has_begun")
@@ -187,7 +188,7 @@ test "a party isn't moved to where one of its people lacks the time to travel" {
   (from, to, is_allowed) =
     each((5, 7, true), (6, 8, false), (11, 13, false), (16, 18, false), (17, 19, true))
   with_server(() => {
-    elder = record_mamadou_alone()
+    elder = record_family(["mamadou"])
     other = enter(elder, wedding_on(sunday)).text_at("id")
     id = enter(elder, recital("kita", "10:00").put("patron", "keita")).text_at("id")
     before = elder.get("/engagements").body
@@ -204,11 +205,11 @@ test "a party isn't moved to where one of its people lacks the time to travel" {
 
 test "a party isn't moved to a time when its learner is expected elsewhere" {
   with_server(() => {
-    elder = record_only(["mamadou", "kandia", "sira"])
-    first = enter(elder, cases.wedding()).text_at("id")
-    second = enter(elder, cases.wedding("bamako", "15:00", "16:00")).text_at("id")
+    elder = record_family(["mamadou", "kandia", "sira"])
+    first = enter(elder, wedding()).text_at("id")
+    second = enter(elder, wedding("bamako", "15:00", "16:00")).text_at("id")
     party: Text = `{"reciters":{"traore":"mamadou"},"learner":"sira"}`
-    expect cases.send(elder, [(second, party)]).status() == 200
+    expect send(elder, [(second, party)]).status() == 200
     expect move(elder, second, at("13:00"), at("14:00")).json_at("about")
       == json.encode([second, first, "sira"])
   })
@@ -216,15 +217,15 @@ test "a party isn't moved to a time when its learner is expected elsewhere" {
 
 test "a move can leave someone missing, and another can bring them back" {
   with_server(() => {
-    elder = record_only(["balla"])
+    elder = record_family(["balla"])
     id = enter(elder, naming_on(sunday)).text_at("id")
-    record(elder, "mamadou")
+    record_performer(elder, "mamadou")
     _ = record_absent(elder, "balla")
 
     moved = move(elder, id, at("10:00"), at("14:00"))
     expect moved.text_at("lead") == "balla" and moved.json_at("missing") == `["balla"]`
     expect proposals_for(elder, id).json_at("proposals.0.effects.0.joining") == `["mamadou"]`
-    held = enter(elder, cases.wedding())
+    held = enter(elder, wedding())
     expect held.text_at("obstacle.engagement") == id
 
     expect move_to(elder, id, monday).json_at("missing") == "[]"
@@ -234,7 +235,7 @@ test "a move can leave someone missing, and another can bring them back" {
 
 test "only a confirmed engagement gets past a waiting patron by being moved" {
   with_server(() => {
-    elder = record_mamadou_alone()
+    elder = record_family(["mamadou"])
     patron = enter(elder, naming_on(monday, singers: 1)).text_at("id")
     ids = [0, 1].map(_ => enter(elder, wedding_on(sunday)).text_at("id"))
     expect move_to(elder, ids[1], monday).text_at("obstacle.engagement") == patron
@@ -245,7 +246,7 @@ test "only a confirmed engagement gets past a waiting patron by being moved" {
 test "a move puts proposals out of date, unless it leaves the times as they were" {
   (which, to) = (each(0, 1), each(14, 15))
   with_server(() => {
-    elder = record_mamadou_alone()
+    elder = record_family(["mamadou"])
     ids = [enter(elder, wedding_on(sunday)), enter(elder, naming_on(sunday))].map(
       entered => entered.text_at("id")
     )
@@ -261,14 +262,14 @@ test "when a patron's moved ceremony ends unserved, what it held up is booked wi
   // It's either waiting for a singer, or confirmed with Balla missing.
   (singers, first_at) = (each(0, 1), each("08:00", "18:00"))
   with_server(() => {
-    elder = record_only(["balla"])
+    elder = record_family(["balla"])
     body = recital("kita", first_at, singers).put("patron", "keita")
     patron = enter(elder, body).text_at("id")
     _ = record_absent(elder, "balla")
-    record(elder, "mamadou")
+    record_performer(elder, "mamadou")
     set_clock("06:00")
     expect move(elder, patron, at("10:00"), at("12:00")).status() == 200
-    held = enter(elder, cases.wedding("bamako", "14:00", "16:00")).text_at("id")
+    held = enter(elder, wedding("bamako", "14:00", "16:00")).text_at("id")
 
     wait(5h + 59m)
     expect reread(elder, held).text_at("obstacle.engagement") == patron
@@ -283,7 +284,7 @@ test "people who had set out for a postponed ceremony aren't booked until they c
     each(("07:00", "07:30", true), ("08:00", "10:59", false), ("08:00", "11:01", true))
 
   with_server(() => {
-    elder = record_mamadou_alone()
+    elder = record_family(["mamadou"])
     far = enter(elder, recital("kita", "10:00")).text_at("id")
     near = enter(elder, recital("bamako", starts)).text_at("id")
     set_clock(now)
@@ -297,7 +298,7 @@ test "someone who is between two places when the second is postponed first gets 
   // He reaches Kangaba at 15:20, and can be home at 17:20.
   (starts, is_booked) = each(("17:19", false), ("17:20", true))
   with_server(() => {
-    elder = scenes.send_mamadou_to_kita()
+    elder = send_mamadou_to_kita()
     next = enter(elder, recital("kangaba", "15:30")).text_at("id")
     set_clock("13:00")
     expect move_to(elder, next, sunday).text_at("lead") == "mamadou"
@@ -310,7 +311,7 @@ test "someone who carried on between two places after a move still first gets th
   // He reaches Kangaba at 15:20, and can be home at 17:20.
   (restarts, is_given_up) = (each(false, true), each(false, true))
   with_server(() => {
-    elder = scenes.send_mamadou_to_kita()
+    elder = send_mamadou_to_kita()
     next = enter(elder, recital("kangaba", "15:20")).text_at("id")
     ids = [("17:10", "17:15"), ("17:20", "19:00")].map(
       ((starts, ends)) => enter(elder, recital_between("bamako", at(starts), at(ends)))
@@ -334,7 +335,7 @@ test "someone who carried on between two places after a move still first gets th
 
 test "a party that is put off a little carries on, and can stay for the next ceremony there" {
   with_server(() => {
-    elder = record_mamadou_alone()
+    elder = record_family(["mamadou"])
     id = enter(elder, recital("kita", "10:00")).text_at("id")
     set_clock("09:00")
     expect move(elder, id, at("11:00"), at("13:00")).text_at("lead") == "mamadou"
@@ -345,7 +346,7 @@ test "a party that is put off a little carries on, and can stay for the next cer
 test "no proposal takes from a party that is still on the road after a move" {
   starts = each("10:30", "13:00")
   with_server(() => {
-    elder = record_mamadou_alone()
+    elder = record_family(["mamadou"])
     id = enter(elder, recital("kita", "10:00")).text_at("id")
     set_clock("08:00")
     expect move(elder, id, at(starts), at("15:00")).text_at("lead") == "mamadou"
@@ -356,7 +357,7 @@ test "no proposal takes from a party that is still on the road after a move" {
 
 test "a waiting invitation may be moved too early to leave home for, and a party only anyway" {
   with_server(() => {
-    elder = record_mamadou_alone()
+    elder = record_family(["mamadou"])
     ids = [0, 1].map(_ => enter(elder, recital("kita", "18:00")).text_at("id"))
     set_clock("08:00")
     expect move(elder, ids[1], at("09:00"), at("10:00")).text_at("obstacle.reason") == "too_late"
@@ -371,7 +372,7 @@ fn next_week_in(place: Str) -> json.Writer {
 
 test "a move that leaves a party too little time to get there is refused, and keeps nobody away" {
   with_server(() => {
-    elder = record_mamadou_and_kayes()
+    elder = record_family(["mamadou"])
     booked = enter(elder, next_week_in("kayes"))
     id = booked.text_at("id")
     set_clock("08:00")
@@ -384,7 +385,7 @@ test "a move that leaves a party too little time to get there is refused, and ke
 
 test "a party is moved as early as it can leave home for, and earlier if the elder says anyway" {
   with_server(() => {
-    elder = record_mamadou_and_kayes()
+    elder = record_family(["mamadou"])
     id = enter(elder, next_week_in("kayes")).text_at("id")
     set_clock("08:00")
     expect is_refused(move(elder, id, at("17:59"), at("20:00")), 409, "too_late")
@@ -408,7 +409,7 @@ test "a move's other refusals come before `too_late`, and `anyway` skips none of
   )
 
   with_server(() => {
-    elder = record_mamadou_and_kayes()
+    elder = record_family(["mamadou"])
     id = enter(elder, next_week_in("kayes")).text_at("id")
     _ = enter(elder, recital("bamako", "11:00"))
     set_clock("08:00")
@@ -419,7 +420,7 @@ test "a move's other refusals come before `too_late`, and `anyway` skips none of
 
 test "a move is refused if someone who was called back can't be home for it" {
   with_server(() => {
-    elder = record_mamadou_and_kayes()
+    elder = record_family(["mamadou"])
     far = enter(elder, recital("kayes", "18:00")).text_at("id")
     near = enter(elder, next_week_in("bamako")).text_at("id")
     set_clock("08:01")
@@ -433,8 +434,8 @@ test "a move is refused for someone who is still at home, though another of the 
   // Mamadou is coming straight on from Kita, and Ami has to leave home two hours before the start.
   (starts, is_allowed) = each(("15:29", false), ("15:31", true))
   with_server(() => {
-    elder = scenes.send_mamadou_to_kita()
-    record(elder, "ami")
+    elder = send_mamadou_to_kita()
+    record_performer(elder, "ami")
     id = enter(elder, recital("kangaba", "16:00", singers: 1)).text_at("id")
     set_clock("13:30")
     reply = move(elder, id, at(starts), at("18:00"))
@@ -444,7 +445,7 @@ test "a move is refused for someone who is still at home, though another of the 
 
 test "if the elder moves a wedding as a relative enters another then, only one gets Mamadou" {
   with_server(() => {
-    elder = record_mamadou_alone()
+    elder = record_family(["mamadou"])
     awa = new_relative(elder, "awa")
     id = enter(elder, wedding_on(sunday)).text_at("id")
     (moved, entered) = simulate(only: [], () => {

@@ -1,7 +1,7 @@
 import random
 import ./availability { Absence }
-import ./diary
 import ./diaries { add_performer, by_elder, invite, new_family, reciting, today }
+import ./diary
 import ./engagements { Engagement }
 import ./records { LineageId, PatronId }
 

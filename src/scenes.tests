@@ -20,27 +20,6 @@ pub fn new_relative(elder: TestClient, name: Str) -> TestClient {
   logged_in(name)
 }
 
-// Records a small family, and returns the elder's client. Only Mamadou knows the Keïta lineage, and
-// Sira is learning it. He and Kandia both know the Traoré lineage.
-pub fn record_family() -> TestClient {
-  elder = logged_in("elder")
-  records = [
-    ("/lineages/keita", `{"family":"Keïta","branch":"Kangaba"}`),
-    ("/lineages/traore", `{"family":"Traoré"}`),
-    ("/performers/mamadou", `{"name":"Mamadou","knows":["keita","traore"]}`),
-    ("/performers/kandia", `{"name":"Kandia","sings":true,"knows":["traore"]}`),
-    ("/performers/ami", `{"name":"Ami","sings":true}`),
-    ("/performers/balla", `{"name":"Balla","plays":true}`),
-    ("/performers/sira", `{"name":"Sira","learning":["keita"]}`),
-    ("/patrons/keita", `{"name":"The Keïta of Kangaba","rank":1,"lineages":["keita"]}`),
-    ("/places/bamako", `{"name":"Bamako","minutes_from_home":0}`),
-    ("/places/kita", `{"name":"Kita","minutes_from_home":180}`),
-  ]
-
-  for (path, body) in records { expect elder.put(path, body).status() == 200 }
-  elder
-}
-
 // Begins the JSON for a wedding on that date in March 2027, between two hours of the day.
 pub fn invitation(place: Str, date: Int, from: Int, to: Int) -> json.Writer {
   json.object()
@@ -67,32 +46,6 @@ pub fn move_anyway(client: TestClient, id: Str, starts: Moment, ends: Moment) ->
 
 pub fn give_up(client: TestClient, id: Str) -> Reply {
   client.post("/decisions", json.object().put("give_up", [id]).finish())
-}
-
-// Records Mamadou, who neither sings nor plays, as the only performer, and returns the elder's
-// client. The road from Kita to Kangaba is quicker than going by way of home.
-pub fn record_mamadou_alone() -> TestClient {
-  elder = logged_in("elder")
-  records = [
-    ("/lineages/keita", `{"family":"Keïta"}`),
-    ("/performers/mamadou", `{"name":"Mamadou","knows":["keita"]}`),
-    ("/patrons/keita", `{"name":"The Keïta","rank":1,"lineages":["keita"]}`),
-    ("/places/bamako", `{"name":"Bamako","minutes_from_home":0}`),
-    ("/places/kangaba", `{"name":"Kangaba","minutes_from_home":120}`),
-    ("/places/kita", `{"name":"Kita","minutes_from_home":180}`),
-    ("/roads/kita/kangaba", `{"minutes":200}`),
-  ]
-
-  for (path, body) in records { expect elder.put(path, body).status() == 200 }
-  elder
-}
-
-// As `record_mamadou_alone`. Kayes is ten hours from home, and seven from Kita.
-pub fn record_mamadou_and_kayes() -> TestClient {
-  elder = record_mamadou_alone()
-  expect elder.put("/places/kayes", `{"name":"Kayes","minutes_from_home":600}`).status() == 200
-  expect elder.put("/roads/kita/kayes", `{"minutes":420}`).status() == 200
-  elder
 }
 
 // A time such as "15:30" on the scene's second day.
@@ -123,13 +76,6 @@ pub fn recital_between(place: Str, starts: Moment, ends: Moment, singers: Int = 
 // Begins the JSON for an absence on the second day.
 pub fn absence(performer: Str, starts: Str = "00:00", ends: Str = "23:59") -> json.Writer {
   json.object().put("performer", performer).put("starts", at(starts)).put("ends", at(ends))
-}
-
-// As `record_mamadou_alone`, and he's confirmed in Kita from 10:00 to 12:00.
-pub fn send_mamadou_to_kita() -> TestClient {
-  elder = record_mamadou_alone()
-  expect enter(elder, recital("kita", "10:00")).text_at("lead") == "mamadou"
-  elder
 }
 
 // Every one of the proposals says that it goes ahead of just these invitations.

@@ -1,16 +1,15 @@
 import json
 import tasks
 import server/scenarios { kill, start }
-import ../cases { record, reread }
-import ../scenes {
-  absence, at, enter, new_relative, recital, record_mamadou_alone, set_clock, with_server,
-}
+import ../cases { reread }
+import ../helpers/family { record_family, record_performer }
+import ../scenes { absence, at, enter, new_relative, recital, set_clock, with_server }
 
 with scenarios
 
 test "a relative records, changes and removes absences, and they outlast a crash" {
   with_server(() => {
-    awa = new_relative(record_mamadou_alone(), "awa")
+    awa = new_relative(record_family(["mamadou"]), "awa")
     saved = awa.put("/absences/fever", absence("mamadou").put("note", "A fever").finish())
     expect saved.status() == 200 and saved.text_at("note") == "A fever"
     expect awa.put("/absences/abroad", absence("mamadou", "08:00", "09:00").finish()).status()
@@ -31,7 +30,7 @@ test "a relative records, changes and removes absences, and they outlast a crash
 
 test "an absence may start in the past, and ends after it starts and within 366 days" {
   with_server(() => {
-    elder = record_mamadou_alone()
+    elder = record_family(["mamadou"])
     starts = at("00:00") - 24h * 30
     year = 24h * 366
     for (length, is_fair) in [
@@ -52,7 +51,7 @@ test "an absence may start in the past, and ends after it starts and within 366 
 
 test "an absence needs a recorded performer, a fit id and a short note" {
   with_server(() => {
-    elder = record_mamadou_alone()
+    elder = record_family(["mamadou"])
     unknown = elder.put("/absences/a", absence("tata").finish())
     expect unknown.status() == 400 and unknown.text_at("error") == "unknown_performer"
     expect unknown.json_at("about") == `["tata"]`
@@ -66,7 +65,7 @@ test "an absence needs a recorded performer, a fit id and a short note" {
 
 test "each change to an absence puts proposals out of date" {
   with_server(() => {
-    elder = record_mamadou_alone()
+    elder = record_family(["mamadou"])
     id = enter(elder, recital("bamako", "10:00", singers: 1)).text_at("id")
     for until in [some("02:00"), some("03:00"), none] {
       stale = elder.get("/engagements/{id}/proposals").json_at("proposals.0.decision")
@@ -83,9 +82,9 @@ test "each change to an absence puts proposals out of date" {
 
 test "an absence's id can't be used for another performer until it's deleted" {
   with_server(() => {
-    elder = record_mamadou_alone()
+    elder = record_family(["mamadou"])
     awa = new_relative(elder, "awa")
-    record(elder, "ami")
+    record_performer(elder, "ami")
     expect awa.put("/absences/fever", absence("mamadou").finish()).status() == 200
     id = enter(awa, recital("bamako", "10:00", hours: 4)).text_at("id")
     listed = awa.get("/absences").body
@@ -111,8 +110,8 @@ test "an absence's id can't be used for another performer until it's deleted" {
 
 test "an absence that's over keeps its id, and bad input is refused for that first" {
   with_server(() => {
-    elder = record_mamadou_alone()
-    record(elder, "ami")
+    elder = record_family(["mamadou"])
+    record_performer(elder, "ami")
     expect elder.put("/absences/fever", absence("mamadou", ends: "01:00").finish()).status() == 200
     set_clock("02:00")
     for (body, code) in [
@@ -127,9 +126,9 @@ test "an absence that's over keeps its id, and bad input is refused for that fir
 
 test "if two relatives use one id for two performers at once, only one absence is saved" {
   with_server(() => {
-    elder = record_mamadou_alone()
+    elder = record_family(["mamadou"])
     awa = new_relative(elder, "awa")
-    record(elder, "ami")
+    record_performer(elder, "ami")
     (his, hers) = simulate(only: [], () => {
       tasks.all(
         () => elder.put("/absences/fever", absence("mamadou").finish()),

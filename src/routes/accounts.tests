@@ -1,6 +1,6 @@
 import json
 import server/scenarios { anonymous, send_sigterm, start }
-import ../scenes { new_relative, logged_in, with_server }
+import ../scenes { logged_in, new_relative, with_server }
 
 with scenarios
 

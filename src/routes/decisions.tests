@@ -1,13 +1,13 @@
 import json
 import tasks
 import server/scenarios { Reply, TestClient, day, kill, move_clock, start }
+import ../cases { reread, wedding }
 import ../diaries { reciting, today }
-import ../travel { Place }
-import ../cases
+import ../helpers/family { record_family, record_patron, record_performer, send_mamadou_to_kita }
 import ../scenes {
-  enter, give_up, logged_in, invitation, new_relative, record_family, with_server, recital,
-  send_mamadou_to_kita, set_clock, record_mamadou_alone,
+  enter, give_up, invitation, logged_in, new_relative, recital, set_clock, with_server,
 }
+import ../travel { Place }
 
 with scenarios
 
@@ -50,7 +50,7 @@ test "not even the elder can send an unfit party" {
       (`{"reciters":{"keita":"sira"}}`, "not_recognized"),
       (`{"reciters":{"keita":"nobody"}}`, "unknown_performer"),
       (`{"reciters":{"keita":"mamadou","traore":"kandia"}}`, "lineage_not_required"),
-      (`{"reciters":{"keita":"mamadou"},"singers":["balla"]}`, "does_not_sing"),
+      (`{"reciters":{"keita":"mamadou"},"singers":["fode"]}`, "does_not_sing"),
       (`{"reciters":{"keita":"mamadou"},"musicians":["ami"]}`, "does_not_play"),
       (`{"reciters":{"keita":"mamadou"},"singers":["ami","ami"]}`, "seated_twice"),
       (`{"reciters":{"keita":"mamadou"},"learner":"mamadou"}`, "seated_twice"),
@@ -69,9 +69,10 @@ test "nobody is sent where they can't arrive in time, even by a change to the ro
     expect send(elder, too_soon, mamadou_alone).text_at("error") == "double_booked"
     expect send(elder, enter_grand_wedding(elder, "kita", 13, 14), mamadou_alone).status() == 200
 
+    roads = elder.get("/roads").body
     expect elder.put("/roads/bamako/kita", `{"minutes":181}`).text_at("error") == "double_booked"
     expect elder.put("/places/kita", `{"name":"Kita","minutes_from_home":181}`).status() == 409
-    expect elder.get("/roads").body == "[]"
+    expect elder.get("/roads").body == roads
   })
 }
 
@@ -84,12 +85,12 @@ test "a recognition stays while a party depends on it, and what's over can't be 
     expect refused.json_at("about") == json.encode([id, "mamadou", "keita"])
 
     move_clock(day * 6)
-    expect elder.put("/performers/mamadou", `{"name":"Mamadou"}`).status() == 200
+    record_performer(elder, "mamadou", `{"name":"Mamadou"}`)
     expect give_up(elder, id).text_at("error") == "is_over"
   })
 }
 
-// Books Mamadou and Balla for a stranger, and then enters a patron's wedding at the same time.
+// Books Mamadou and Fodé for a stranger, and then enters a patron's wedding at the same time.
 fn enter_clash(client: TestClient) -> (Text, Text) {
   stranger = enter(client, invitation("bamako", 6, 10, 14).put("lineages", ["keita"]))
   patron = enter(client, invitation("kita", 6, 10, 14).put("patron", "keita"))
@@ -124,17 +125,17 @@ test "the effects say who moves and who goes short, and the diary then agrees" {
   with_server(() => {
     elder = record_family()
     (stranger, patron) = enter_clash(elder)
-    expect elder.put("/performers/tata", `{"name":"Tata","knows":["keita"]}`).status() == 200
+    record_performer(elder, "tata", `{"name":"Tata","knows":["keita"]}`)
     offered = elder.get("/engagements/{patron}/proposals")
     expect offered.int_at("proposals.0.effects.size") == 2
     fields: List<(Text, Text)> = [
       ("0.engagement", json.quote(patron)),
       ("0.outcome", `"booked"`),
-      ("0.joining", `["tata","kandia","balla"]`),
+      ("0.joining", `["tata","kandia","fode"]`),
       ("1.engagement", json.quote(stranger)),
       ("1.outcome", `"changed"`),
       ("1.joining", "[]"),
-      ("1.leaving", `["balla"]`),
+      ("1.leaving", `["fode"]`),
       ("1.short", `{"lineages":[],"singers":0,"musicians":1}`),
     ]
 
@@ -144,7 +145,7 @@ test "the effects say who moves and who goes short, and the diary then agrees" {
 
     expect elder.post("/decisions", offered.json_at("proposals.0.decision")).status() == 200
     expect elder.get("/engagements/{patron}").json_at("party")
-      == `{"reciters":{"keita":"tata"},"singers":["kandia"],"musicians":["balla"]}`
+      == `{"reciters":{"keita":"tata"},"singers":["kandia"],"musicians":["fode"]}`
     expect elder.get("/engagements/{stranger}").json_at("party")
       == `{"reciters":{"keita":"mamadou"},"singers":["ami"],"musicians":[],"learner":"sira"}`
   })
@@ -169,7 +170,7 @@ test "a proposal is out of date once the records change, or a party should have 
     elder = record_family()
     (_, patron) = enter_clash(elder)
     stale = first_proposal(elder, patron)
-    expect elder.put("/performers/tata", `{"name":"Tata","knows":["keita"]}`).status() == 200
+    record_performer(elder, "tata", `{"name":"Tata","knows":["keita"]}`)
     expect elder.post("/decisions", stale).text_at("error") == "out_of_date"
 
     // With a second reciter the family can divide, though it has only one musician.
@@ -234,16 +235,16 @@ test "no proposal sends someone who was called back, until they can be home" {
     far = enter(elder, invitation("kita", 1, 13, 20).put("lineages", ["keita"]))
     move_clock(4h)
 
-    // Mamadou, Ami, Balla and Sira can be home just after 16:00.
+    // Mamadou, Ami, Fodé and Sira can be home just after 16:00.
     expect give_up(elder, far.text_at("id")).status() == 200
     too_soon = enter_grand_wedding(elder, "bamako", 16, 17, date: 1)
     in_time = enter_grand_wedding(elder, "bamako", 17, 18, date: 1)
     expect elder.get("/engagements/{too_soon}/proposals").int_at("proposals.size") == 0
     expect elder.get("/engagements/{in_time}/proposals").json_at("proposals.0.effects.0.joining")
-      == `["mamadou","ami","kandia","balla","sira"]`
+      == `["mamadou","ami","kandia","fode","sira"]`
 
     // Nor do they get the places that are left over, once someone else can recite.
-    expect elder.put("/performers/tata", `{"name":"Tata","knows":["keita"]}`).status() == 200
+    record_performer(elder, "tata", `{"name":"Tata","knows":["keita"]}`)
     offered = elder.get("/engagements/{too_soon}/proposals")
     expect offered.int_at("proposals.size") == 1
     expect offered.json_at("proposals.0.effects.0.joining") == `["tata","kandia"]`
@@ -374,12 +375,8 @@ fn expect_proposed_ahead_of(client: TestClient, id: Str, ahead_of: [Text]) {
 
 test "a proposal names the waiting patrons that it goes ahead of, in order of precedence" {
   with_server(() => {
-    elder = record_mamadou_alone()
-    for id in ["cousin", "uncle"] {
-      expect elder.put("/patrons/{id}", `{"name":"A patron","rank":2,"lineages":["keita"]}`)
-          .status()
-        == 200
-    }
+    elder = record_family(["mamadou"])
+    for id in ["cousin", "uncle"] { record_patron(elder, id, rank: 2) }
 
     a = enter(elder, recital("bamako", "15:00", singers: 1).put("patron", "cousin")).text_at("id")
     b = enter(elder, recital("bamako", "15:00", singers: 1).put("patron", "keita")).text_at("id")
@@ -394,7 +391,7 @@ test "a proposal names the waiting patrons that it goes ahead of, in order of pr
 
 test "a proposal goes ahead of a patron who is too late, until their ceremony is over" {
   with_server(() => {
-    elder = record_mamadou_alone()
+    elder = record_family(["mamadou"])
     set_clock("09:00")
     late = enter(elder, recital("kita", "10:00").put("patron", "keita"))
     expect late.text_at("obstacle.reason") == "too_late"
@@ -429,16 +426,14 @@ test "calling someone back from both stops of a trip frees them as soon, in eith
   (is_reversed, is_replaced) =
     (each(false, true), each((false, false), (false, true), (true, false), (true, true)))
   with_server(() => {
-    elder = scenes.record_mamadou_and_kayes()
-    expect elder.put("/lineages/traore", `{"family":"Traoré"}`).status() == 200
-    cases.record(elder, "mamadou")
+    elder = record_family(["mamadou"])
     kita = enter(elder, recital("kita", "10:00")).text_at("id")
     kayes = enter(elder, recital("kayes", "19:00")).text_at("id")
     near = [("10:00", "11:00"), ("12:00", "14:00")].map(((starts, ends)) => {
-      enter(elder, cases.wedding("bamako", starts, ends)).text_at("id")
+      enter(elder, wedding("bamako", starts, ends)).text_at("id")
     })
 
-    cases.record(elder, "balla")
+    record_performer(elder, "balla")
     set_clock("07:01")
     var stops = [(kita, is_replaced.0), (kayes, is_replaced.1)]
     if is_reversed { stops.reverse() }
@@ -453,7 +448,7 @@ test "calling someone back from both stops of a trip frees them as soon, in eith
 
     decision = "\{\"parties\":{parties.finish()},\"give_up\":{json.encode(given_up)}}"
     expect elder.post("/decisions", decision).status() == 200
-    expect cases.reread(elder, near[0]).text_at("status") == "waiting"
-    expect cases.reread(elder, near[1]).text_at("lead") == "mamadou"
+    expect reread(elder, near[0]).text_at("status") == "waiting"
+    expect reread(elder, near[1]).text_at("lead") == "mamadou"
   })
 }

@@ -1,5 +1,6 @@
 import server/scenarios { day, move_clock }
-import ../scenes { invitation, new_relative, record_family, with_server }
+import ../helpers/family { record_family, record_patron }
+import ../scenes { invitation, new_relative, with_server }
 
 with scenarios
 
@@ -19,8 +20,7 @@ test "a ceremony keeps the lineages that its patron had when it was entered" {
     elder = record_family()
     earlier =
       scenes.enter(elder, invitation("kita", 6, 10, 14).put("patron", "keita")).text_at("id")
-    patron = `{"name":"The Keïta","rank":1,"lineages":["traore","keita","traore"]}`
-    expect elder.put("/patrons/keita", patron).status() == 200
+    record_patron(elder, "keita", rank: 1, lineages: ["traore", "keita", "traore"])
 
     later = scenes.enter(elder, invitation("kita", 7, 10, 14).put("patron", "keita"))
     expect later.json_at("lineages") == `["traore","keita"]`

@@ -1,15 +1,14 @@
 import json
 import server/scenarios { Reply, TestClient }
-import ../scenes {
-  enter, new_relative, recital, record_family, record_mamadou_alone, send_mamadou_to_kita,
-  set_clock, with_server,
-}
+import ../helpers/family { record_family, record_performer, send_mamadou_to_kita }
+import ../scenes { enter, logged_in, new_relative, recital, set_clock, with_server }
 
 with scenarios
 
 test "a relative records a place, and a road that's the same both ways" {
   with_server(() => {
-    awa = new_relative(record_family(), "awa")
+    awa = new_relative(logged_in("elder"), "awa")
+    expect set_kita(awa, 180).status() == 200
     expect awa.put("/roads/kita/kayes", `{"minutes":420}`).text_at("error") == "unknown_place"
     expect awa.put("/places/kayes", `{"name":"Kayes","minutes_from_home":600}`).status() == 200
     expect awa.get("/places").int_at("kayes.minutes_from_home") == 600
@@ -43,7 +42,7 @@ fn confirmed(client: TestClient, place: Str, starts: Str) -> Text {
 
 test "only the elder makes a journey so long that a confirmed party should have left" {
   with_server(() => {
-    elder = record_mamadou_alone()
+    elder = record_family(["mamadou"])
     awa = new_relative(elder, "awa")
     wedding = confirmed(awa, "kita", "14:00")
     set_clock("09:00")
@@ -59,7 +58,7 @@ test "only the elder makes a journey so long that a confirmed party should have 
 
 test "a relative can't make a party that has left count as being at home" {
   with_server(() => {
-    awa = new_relative(record_mamadou_alone(), "awa")
+    awa = new_relative(record_family(["mamadou"]), "awa")
     wedding = confirmed(awa, "kita", "14:00")
     set_clock("11:30")
     expect changes_departure(set_kita(awa, 120), [wedding])
@@ -84,9 +83,9 @@ test "the place of a ceremony that's over still counts for the party that comes 
 
 test "the parties that a place affects are listed by their start, and then in order of entry" {
   with_server(() => {
-    elder = record_mamadou_alone()
+    elder = record_family(["mamadou"])
     awa = new_relative(elder, "awa")
-    expect elder.put("/performers/tata", `{"name":"Tata","knows":["keita"]}`).status() == 200
+    record_performer(elder, "tata", `{"name":"Tata","knows":["keita"]}`)
     late = confirmed(awa, "kita", "17:00")
     longer = recital("kita", "14:00", hours: 3)
     in_order = [enter(awa, longer).text_at("id"), confirmed(awa, "kita", "14:00"), late]
@@ -98,7 +97,7 @@ test "the parties that a place affects are listed by their start, and then in or
 
 test "too little time between two ceremonies is refused first, even for the elder" {
   with_server(() => {
-    elder = record_mamadou_alone()
+    elder = record_family(["mamadou"])
     _ = confirmed(elder, "kita", "14:00")
     _ = confirmed(elder, "bamako", "19:00")
     set_clock("09:00")

@@ -1,5 +1,6 @@
 import server/scenarios
-import ../scenes { new_relative, record_family, with_server }
+import ../helpers/family { record_family }
+import ../scenes { new_relative, with_server }
 
 with scenarios
 
