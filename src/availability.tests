@@ -2,9 +2,9 @@
 import json
 import tasks
 import server/scenarios { Reply, TestClient, kill, start, wait }
-import ./cases { naming, proposals_for, reread, send, wedding }
+import ./cases { proposals_for, reread, send }
 import ./helpers/family { record_absent, record_family, record_patron, record_performer }
-import ./scenes { absence, enter, new_relative, set_clock, with_server }
+import ./scenes { absence, enter, invitation, new_relative, set_clock, with_server }
 
 with scenarios
 
@@ -21,7 +21,7 @@ test "someone is absent from leaving home until being home again, and touching d
   with_server(() => {
     elder = record_family(["mamadou"])
     expect elder.put("/absences/a", absence("mamadou", starts, ends).finish()).status() == 200
-    expect enter(elder, wedding("kita")).text_at("status")
+    expect enter(elder, invitation("kita", lineages: ["traore"])).text_at("status")
       == if is_booked { "confirmed" } else { "waiting" }
   })
 }
@@ -31,7 +31,7 @@ test "nobody can send someone who is absent, and they're booked once the absence
   with_server(() => {
     elder = record_family(["mamadou"])
     expect elder.put("/absences/a", absence("mamadou", ends: "07:01").finish()).status() == 200
-    entered = enter(elder, wedding("kita"))
+    entered = enter(elder, invitation("kita", lineages: ["traore"]))
     id = entered.text_at("id")
     expect entered.text_at("obstacle.reason") == "short_of_people"
     expect proposals_for(elder, id).json_at("proposals") == "[]"
@@ -54,9 +54,9 @@ test "an absent learner gets no place, from the service or in a proposal" {
   with_server(() => {
     elder = record_family(["mamadou", "kandia", "sira"])
     _ = record_absent(elder, "sira")
-    expect enter(elder, wedding()).json_at("party")
+    expect enter(elder, invitation(lineages: ["traore"])).json_at("party")
       == `{"reciters":{"traore":"kandia"},"singers":[],"musicians":[]}`
-    id = enter(elder, wedding(singers: 2)).text_at("id")
+    id = enter(elder, invitation(lineages: ["traore"], singers: 2)).text_at("id")
     offered = proposals_for(elder, id)
     expect offered.int_at("proposals.size") > 0 and not offered.contains("sira")
   })
@@ -65,12 +65,12 @@ test "an absent learner gets no place, from the service or in a proposal" {
 test "someone who is absent gets no new duty in the party that they're in" {
   with_server(() => {
     elder = record_family(["mamadou", "kandia"])
-    booked = enter(elder, wedding(singers: 1)).text_at("id")
+    booked = enter(elder, invitation(lineages: ["traore"], singers: 1)).text_at("id")
     party = `{"reciters":{"traore":"mamadou"},"singers":["kandia"],"musicians":[]}`
     expect send(elder, [(booked, party)]).status() == 200
     _ = record_absent(elder, "kandia")
 
-    patron = enter(elder, naming()).text_at("id")
+    patron = enter(elder, invitation(patron: "keita")).text_at("id")
     offered = proposals_for(elder, patron)
     expect offered.int_at("proposals.size") == 1
     expect offered.json_at("proposals.0.decision.give_up") == json.encode([booked])
@@ -104,7 +104,7 @@ test "the elder may leave someone who is absent with what they have, and with no
     tata = `{"name":"Tata","sings":true,"plays":true,"knows":["keita","traore"]}`
     record_performer(elder, "tata", tata)
     record_performer(elder, "sira", `{"name":"Sira","sings":true}`)
-    id = enter(elder, naming().put("lineages", ["traore"])).text_at("id")
+    id = enter(elder, invitation(patron: "keita", lineages: ["traore"])).text_at("id")
     party = `{"reciters":{"keita":"tata","traore":"mamadou"},"singers":["tata"],"learner":"sira"}`
     expect send(elder, [(id, party)]).status() == 200
     for person in ["tata", "sira"] { _ = record_absent(elder, person) }
@@ -117,7 +117,7 @@ test "the elder may leave someone who is absent with what they have, and with no
 test "sending someone who is absent is refused for that, unless the engagement can't be changed" {
   with_server(() => {
     elder = record_family(["mamadou"])
-    ids = [0, 1, 2].map(_ => enter(elder, wedding()).text_at("id"))
+    ids = [0, 1, 2].map(_ => enter(elder, invitation(lineages: ["traore"])).text_at("id"))
     expect elder.post("/engagements/{ids[2]}/withdraw", "").status() == 200
     _ = record_absent(elder, "mamadou")
     party: Text = `{"reciters":{"traore":"mamadou"}}`
@@ -132,7 +132,7 @@ test "sending someone who is absent is refused for that, unless the engagement c
 test "an absence affects a confirmed party until its people are home again" {
   with_server(() => {
     elder = record_family(["mamadou"])
-    id = enter(elder, wedding("kita")).text_at("id")
+    id = enter(elder, invitation("kita", lineages: ["traore"])).text_at("id")
     expect elder.put("/absences/b", absence("mamadou", "17:00").finish()).json_at("affects") == "[]"
     expect reread(elder, id).json_at("missing") == "[]"
 
@@ -146,7 +146,7 @@ test "an absence affects a confirmed party until its people are home again" {
 test "who is missing goes by the current travel times, and refuses no change to the records" {
   with_server(() => {
     elder = record_family(["mamadou"])
-    id = enter(elder, wedding("kita")).text_at("id")
+    id = enter(elder, invitation("kita", lineages: ["traore"])).text_at("id")
     expect elder.put("/absences/a", absence("mamadou", "17:00").finish()).status() == 200
     for (minutes, missing) in [(181, `["mamadou"]`), (180, "[]")] {
       place = json.object().put("name", "Kita").put("minutes_from_home", minutes)
@@ -161,10 +161,11 @@ test "`affects` has only this absence's parties that aren't over, by start and t
   with_server(() => {
     elder = record_family(["mamadou", "balla"])
     ids = [("15:00", "16:00"), ("08:00", "09:00"), ("10:00", "14:00"), ("20:00", "21:00")].map(
-      ((starts, ends)) => enter(elder, wedding("bamako", starts, ends)).text_at("id")
+      ((starts, ends)) => enter(elder, invitation("bamako", starts, ends, lineages: ["traore"]))
+        .text_at("id")
     )
-    expect enter(elder, naming()).text_at("lead") == "balla"
-    expect enter(elder, wedding()).text_at("status") == "waiting"
+    expect enter(elder, invitation(patron: "keita")).text_at("lead") == "balla"
+    expect enter(elder, invitation(lineages: ["traore"])).text_at("status") == "waiting"
     expect elder.put("/absences/evening", absence("mamadou", "19:00").finish()).status() == 200
 
     set_clock("11:00")
@@ -177,11 +178,11 @@ test "a party stays as it is, and shows who is missing wherever it's shown" {
   with_server(() => {
     elder = record_family(["mamadou", "ami", "balla"])
     awa = new_relative(elder, "awa")
-    booked = enter(awa, wedding(singers: 1))
+    booked = enter(awa, invitation(lineages: ["traore"], singers: 1))
     id = booked.text_at("id")
     expect booked.json_at("missing") == "[]"
-    expect enter(awa, naming()).text_at("lead") == "balla"
-    expect not enter(awa, wedding()).contains("missing")
+    expect enter(awa, invitation(patron: "keita")).text_at("lead") == "balla"
+    expect not enter(awa, invitation(lineages: ["traore"])).contains("missing")
 
     for person in ["mamadou", "ami"] { _ = record_absent(awa, person) }
     kill()
@@ -211,7 +212,10 @@ test "a party stays as it is, and shows who is missing wherever it's shown" {
 test "a learner's attendance leaves out a ceremony for which they were absent" {
   with_server(() => {
     elder = record_family(["mamadou", "sira"])
-    for body in [wedding(), wedding("bamako", "15:00", "16:00")] {
+    for body in [
+      invitation(lineages: ["traore"]),
+      invitation("bamako", "15:00", "16:00", lineages: ["traore"]),
+    ] {
       expect enter(elder, body).text_at("party.learner") == "sira"
     }
 
@@ -227,7 +231,10 @@ test "if an absence is recorded as an invitation is entered, one of the two repl
     elder = record_family(["mamadou"])
     awa = new_relative(elder, "awa")
     (entered, saved) = simulate(only: [], () => {
-      tasks.all(() => enter(elder, wedding()), () => record_absent(awa, "mamadou"))
+      tasks.all(
+        () => enter(elder, invitation(lineages: ["traore"])),
+        () => record_absent(awa, "mamadou"),
+      )
     })
 
     is_booked = entered.text_at("status") == "confirmed"
@@ -246,7 +253,7 @@ fn only_proposal(client: TestClient, id: Str, path: Str) -> Text {
 test "a free singer covers for one who is missing, once the elder approves" {
   with_server(() => {
     elder = record_family(["mamadou", "ami"])
-    booked = enter(elder, wedding(singers: 1))
+    booked = enter(elder, invitation(lineages: ["traore"], singers: 1))
     id = booked.text_at("id")
     expect proposals_for(elder, id).text_at("error") == "not_waiting"
     record_performer(elder, "kandia")
@@ -272,7 +279,7 @@ test "a free singer covers for one who is missing, once the elder approves" {
 test "with no stand-in the party goes short, unless the absence is removed first" {
   with_server(() => {
     elder = record_family(["mamadou", "ami"])
-    id = enter(elder, wedding(singers: 1)).text_at("id")
+    id = enter(elder, invitation(lineages: ["traore"], singers: 1)).text_at("id")
     _ = record_absent(elder, "ami")
     expect only_proposal(elder, id, "decision.parties.{id}")
       == `{"reciters":{"traore":"mamadou"},"singers":[],"musicians":[]}`
@@ -289,8 +296,8 @@ test "with no stand-in the party goes short, unless the absence is removed first
 test "a patron's cover gives up a stranger's wedding, unless the family can divide" {
   with_server(() => {
     elder = record_family(["mamadou", "balla"])
-    patron = enter(elder, naming()).text_at("id")
-    stranger = enter(elder, wedding()).text_at("id")
+    patron = enter(elder, invitation(patron: "keita")).text_at("id")
+    stranger = enter(elder, invitation(lineages: ["traore"])).text_at("id")
     _ = record_absent(elder, "balla")
     expect only_proposal(elder, patron, "decision.parties.{patron}.reciters.keita") == `"mamadou"`
     expect only_proposal(elder, patron, "decision.give_up") == json.encode([stranger])
@@ -305,8 +312,8 @@ test "a patron's cover gives up a stranger's wedding, unless the family can divi
 test "a stranger's cover gives nothing up, and with no way the party stays confirmed" {
   with_server(() => {
     elder = record_family(["mamadou", "kandia"])
-    expect enter(elder, naming()).text_at("lead") == "mamadou"
-    id = enter(elder, wedding()).text_at("id")
+    expect enter(elder, invitation(patron: "keita")).text_at("lead") == "mamadou"
+    id = enter(elder, invitation(lineages: ["traore"])).text_at("id")
     _ = record_absent(elder, "kandia")
     expect proposals_for(elder, id).json_at("proposals") == "[]"
     expect reread(elder, id).text_at("lead") == "kandia"
@@ -316,9 +323,9 @@ test "a stranger's cover gives nothing up, and with no way the party stays confi
 test "a party that the elder sent short takes nobody's singer to become full" {
   with_server(() => {
     elder = record_family(["mamadou", "balla", "ami", "kandia"])
-    stranger = enter(elder, wedding(singers: 1))
+    stranger = enter(elder, invitation(lineages: ["traore"], singers: 1))
     expect stranger.json_at("party.singers") == `["kandia"]`
-    id = enter(elder, naming(singers: 2)).text_at("id")
+    id = enter(elder, invitation(patron: "keita", singers: 2)).text_at("id")
     expect send(elder, [(id, `{"reciters":{"keita":"balla"},"singers":["ami"]}`)]).status() == 200
     _ = record_absent(elder, "balla")
     expect only_proposal(elder, id, "decision.parties")
@@ -329,8 +336,8 @@ test "a party that the elder sent short takes nobody's singer to become full" {
 test "someone who is missing from a far ceremony can swap with someone at a near one" {
   with_server(() => {
     elder = record_family(["mamadou", "kandia"])
-    far = enter(elder, wedding("kita")).text_at("id")
-    near = enter(elder, wedding()).text_at("id")
+    far = enter(elder, invitation("kita", lineages: ["traore"])).text_at("id")
+    near = enter(elder, invitation(lineages: ["traore"])).text_at("id")
     expect elder.put("/absences/a", absence("kandia", ends: "09:00").finish()).status() == 200
     expect elder.post("/decisions", only_proposal(elder, far, "decision")).status() == 200
     expect [far, near].map(id => reread(elder, id).text_at("lead")) == ["mamadou", "kandia"]
@@ -340,8 +347,9 @@ test "someone who is missing from a far ceremony can swap with someone at a near
 test "a party has set out, and gets no cover, once one of its people is coming straight on" {
   with_server(() => {
     elder = record_family(["mamadou", "ami"])
-    _ = enter(elder, wedding("kita", "10:00", "12:00"))
-    id = enter(elder, wedding("kita", "17:00", "18:00", singers: 1)).text_at("id")
+    _ = enter(elder, invitation("kita", "10:00", "12:00", lineages: ["traore"]))
+    id = enter(elder, invitation("kita", "17:00", "18:00", lineages: ["traore"], singers: 1))
+      .text_at("id")
     _ = record_absent(elder, "ami")
     expect only_proposal(elder, id, "decide_by") == `"2027-03-02T12:00:00.000Z"`
 
@@ -363,8 +371,8 @@ test "free people take over, though someone in the party or another's learner co
       record_performer(elder, id, body)
     }
 
-    expect enter(elder, wedding()).text_at("party.learner") == "sira"
-    id = enter(elder, naming(singers: 2)).text_at("id")
+    expect enter(elder, invitation(lineages: ["traore"])).text_at("party.learner") == "sira"
+    id = enter(elder, invitation(patron: "keita", singers: 2)).text_at("id")
     expect send(elder, [(id, `{"reciters":{"keita":"djeli"},"singers":["ami"]}`)]).status() == 200
     record_performer(elder, "kandia")
     _ = record_absent(elder, "ami")
@@ -376,7 +384,7 @@ test "free people take over, though someone in the party or another's learner co
 test "the elder gets a choice of free leads for one who is missing" {
   with_server(() => {
     elder = record_family(["balla"])
-    id = enter(elder, naming()).text_at("id")
+    id = enter(elder, invitation(patron: "keita")).text_at("id")
     for i in 0..4 {
       record_performer(elder, "p{i}", `{"name":"A reciter","knows":["keita"]}`)
     }
@@ -394,10 +402,10 @@ test "a singer beyond what the host asked for is replaced only by someone who is
   is_busy = each(false, true)
   with_server(() => {
     elder = record_family(["balla", "ami", "kandia"])
-    id = enter(elder, naming()).text_at("id")
+    id = enter(elder, invitation(patron: "keita")).text_at("id")
     expect send(elder, [(id, `{"reciters":{"keita":"balla"},"singers":["ami"]}`)]).status() == 200
     if is_busy {
-      expect enter(elder, wedding(singers: 1)).text_at("lead") == "kandia"
+      expect enter(elder, invitation(lineages: ["traore"], singers: 1)).text_at("lead") == "kandia"
     }
 
     _ = record_absent(elder, "ami")
@@ -416,10 +424,10 @@ fn is_behind(shown: Reply, first: Str) -> Bool {
 test "a patron's party with someone missing keeps the stand-in free, until the absence is removed" {
   with_server(() => {
     elder = record_family(["balla"])
-    patron = enter(elder, naming()).text_at("id")
+    patron = enter(elder, invitation(patron: "keita")).text_at("id")
     record_performer(elder, "mamadou")
     _ = record_absent(elder, "balla")
-    held = enter(elder, wedding())
+    held = enter(elder, invitation(lineages: ["traore"]))
     expect is_behind(held, patron)
     expect only_proposal(elder, held.text_at("id"), "ahead_of") == json.encode([patron])
 
@@ -433,12 +441,12 @@ test "a missing learner holds nothing up, needs no replacement and hasn't attend
     elder = record_family(["mamadou", "sira"])
     record_patron(elder, "traore", rank: 1, lineages: ["traore"])
     record_patron(elder, "keita", rank: 2)
-    booked = enter(elder, wedding().put("patron", "traore"))
+    booked = enter(elder, invitation(patron: "traore"))
     expect booked.text_at("party.learner") == "sira"
     id = booked.text_at("id")
     record_performer(elder, "balla")
     _ = record_absent(elder, "sira")
-    expect enter(elder, naming()).text_at("lead") == "balla"
+    expect enter(elder, invitation(patron: "keita")).text_at("lead") == "balla"
     expect only_proposal(elder, id, "decision.parties.{id}")
       == `{"reciters":{"traore":"mamadou"},"singers":[],"musicians":[]}`
 
@@ -450,9 +458,9 @@ test "a missing learner holds nothing up, needs no replacement and hasn't attend
 test "a host who isn't a patron holds nothing up by missing someone" {
   with_server(() => {
     elder = record_family(["mamadou", "kandia"])
-    expect enter(elder, wedding()).text_at("lead") == "kandia"
+    expect enter(elder, invitation(lineages: ["traore"])).text_at("lead") == "kandia"
     _ = record_absent(elder, "kandia")
-    expect enter(elder, wedding()).text_at("lead") == "mamadou"
+    expect enter(elder, invitation(lineages: ["traore"])).text_at("lead") == "mamadou"
   })
 }
 
@@ -460,8 +468,8 @@ test "a waiting patron whose only reciter is absent still holds others up" {
   with_server(() => {
     elder = record_family(["balla", "kandia"])
     _ = record_absent(elder, "balla")
-    patron = enter(elder, naming()).text_at("id")
-    expect is_behind(enter(elder, wedding()), patron)
+    patron = enter(elder, invitation(patron: "keita")).text_at("id")
+    expect is_behind(enter(elder, invitation(lineages: ["traore"])), patron)
   })
 }
 
@@ -469,12 +477,12 @@ test "waiting and confirmed patrons hold others up in one order, and cover goes 
   with_server(() => {
     elder = record_family(["balla", "mamadou", "kandia"])
     record_patron(elder, "traore", rank: 2, lineages: ["traore"])
-    lower = enter(elder, wedding().put("patron", "traore")).text_at("id")
-    first = enter(elder, naming()).text_at("id")
-    second = enter(elder, naming(singers: 2)).text_at("id")
+    lower = enter(elder, invitation(patron: "traore")).text_at("id")
+    first = enter(elder, invitation(patron: "keita")).text_at("id")
+    second = enter(elder, invitation(patron: "keita", singers: 2)).text_at("id")
     for person in ["balla", "kandia"] { _ = record_absent(elder, person) }
 
-    last = enter(elder, wedding())
+    last = enter(elder, invitation(lineages: ["traore"]))
     expect is_behind(last, first) and is_behind(reread(elder, second), first)
     expect only_proposal(elder, last.text_at("id"), "ahead_of")
       == json.encode([first, second, lower])
@@ -486,11 +494,11 @@ test "waiting and confirmed patrons hold others up in one order, and cover goes 
 // Balla is missing from the naming in Kita, which ends at 12:00. Returns its id, and that of a
 // wedding that it holds up.
 fn hold_up_the_afternoon(elder: TestClient) -> (Text, Text) {
-  patron = enter(elder, naming("kita", "10:00", "12:00")).text_at("id")
+  patron = enter(elder, invitation("kita", "10:00", "12:00", patron: "keita")).text_at("id")
   set_clock("06:00")
   record_performer(elder, "mamadou")
   _ = record_absent(elder, "balla")
-  held = enter(elder, wedding("bamako", "14:00", "16:00"))
+  held = enter(elder, invitation("bamako", "14:00", "16:00", lineages: ["traore"]))
   expect is_behind(held, patron)
   (patron, held.text_at("id"))
 }
@@ -517,9 +525,9 @@ test "when a patron's ceremony ends with no cover, what it held up is booked wit
 test "a hold that began with a change to a place is tried again too, even after a stop" {
   with_server(() => {
     elder = record_family(["balla"])
-    patron = enter(elder, naming("kita", "10:00", "12:00")).text_at("id")
+    patron = enter(elder, invitation("kita", "10:00", "12:00", patron: "keita")).text_at("id")
     expect elder.put("/absences/a", absence("balla", ends: "07:00").finish()).status() == 200
-    held = enter(elder, wedding("bamako", "14:00", "16:00")).text_at("id")
+    held = enter(elder, invitation("bamako", "14:00", "16:00", lineages: ["traore"])).text_at("id")
     expect elder.put("/places/kita", `{"name":"Kita","minutes_from_home":181}`).status() == 200
     record_performer(elder, "mamadou")
     expect is_behind(reread(elder, held), patron)
@@ -535,10 +543,11 @@ test "a hold that began with a change to a place is tried again too, even after 
 test "a try at the end of an uncovered ceremony that books nothing leaves proposals in date" {
   with_server(() => {
     elder = record_family(["balla"])
-    _ = enter(elder, naming("kita", "10:00", "12:00"))
+    _ = enter(elder, invitation("kita", "10:00", "12:00", patron: "keita"))
     _ = record_absent(elder, "balla")
     record_performer(elder, "mamadou")
-    evening = enter(elder, wedding("bamako", "20:00", "22:00", singers: 1)).text_at("id")
+    evening = enter(elder, invitation("bamako", "20:00", "22:00", lineages: ["traore"], singers: 1))
+      .text_at("id")
     decision = only_proposal(elder, evening, "decision")
     set_clock("12:00")
     wait(1m)
@@ -553,7 +562,10 @@ test "whatever fails as an uncovered ceremony ends, and whoever asks then, the n
     (_, held) = hold_up_the_afternoon(elder)
     set_clock("12:00")
     _ = simulate(() => {
-      tasks.all(() => wait(3s), () => enter(elder, wedding("bamako", "14:00", "16:00")))
+      tasks.all(
+        () => wait(3s),
+        () => enter(elder, invitation("bamako", "14:00", "16:00", lineages: ["traore"])),
+      )
     })
 
     wait(1m)

@@ -4,14 +4,10 @@ import tasks
 import server/scenarios { Reply, TestClient, day, kill, move_clock, start, wait }
 import ./helpers/family { record_family, record_patron, record_performer, send_mamadou_to_kita }
 import ./scenes {
-  enter, expect_ahead_of, give_up, invitation, new_relative, recital, set_clock, with_server,
+  enter, expect_ahead_of, give_up, invitation, new_relative, set_clock, with_server,
 }
 
 with scenarios
-
-fn keita_wedding(place: Str, date: Int, from: Int, to: Int) -> json.Writer {
-  invitation(place, date, from, to).put("lineages", ["keita"])
-}
 
 fn status_of(client: TestClient, entered: Reply) -> Text {
   client.get("/engagements/{entered.text_at("id")}").text_at("status")
@@ -20,22 +16,26 @@ fn status_of(client: TestClient, entered: Reply) -> Text {
 test "an invitation gets a party at once, if there's time to travel" {
   with_server(() => {
     awa = new_relative(record_family(), "awa")
-    first = enter(awa, keita_wedding("bamako", 6, 8, 10))
+    first = enter(awa, invitation("bamako", "08:00", "10:00", date: 6, singers: 1, musicians: 1))
     expect first.text_at("lead") == "mamadou"
     expect first.json_at("party.singers") == `["ami"]`
       and first.json_at("party.musicians") == `["fode"]`
 
-    too_soon = enter(awa, keita_wedding("kita", 6, 12, 14))
+    too_soon = enter(awa, invitation("kita", "12:00", "14:00", date: 6, singers: 1, musicians: 1))
     expect too_soon.json_at("obstacle.short") == `{"lineages":["keita"],"singers":0,"musicians":1}`
-    expect enter(awa, keita_wedding("kita", 6, 13, 14)).text_at("status") == "confirmed"
-    expect enter(awa, keita_wedding("kita", 1, 12, 14)).text_at("obstacle.reason") == "too_late"
+    expect enter(awa, invitation("kita", "13:00", "14:00", date: 6, singers: 1, musicians: 1))
+        .text_at("status")
+      == "confirmed"
+    expect enter(awa, invitation("kita", "12:00", "14:00", date: 1, singers: 1, musicians: 1))
+        .text_at("obstacle.reason")
+      == "too_late"
   })
 }
 
 test "a waiting invitation is booked when people are freed or recognized" {
   with_server(() => {
     elder = record_family()
-    entered = [0, 1, 2].map(_ => enter(elder, keita_wedding("kita", 6, 10, 14).put("musicians", 0)))
+    entered = [0, 1, 2].map(_ => enter(elder, invitation("kita", date: 6, singers: 1)))
     expect give_up(elder, entered[0].text_at("id")).status() == 200
     expect status_of(elder, entered[1]) == "confirmed" and status_of(elder, entered[2]) == "waiting"
 
@@ -48,11 +48,13 @@ test "a waiting invitation is booked when people are freed or recognized" {
 test "people who are called back from a journey aren't booked until they can be home" {
   with_server(() => {
     elder = record_family()
-    far = enter(elder, keita_wedding("kita", 1, 13, 20))
+    far = enter(elder, invitation("kita", "13:00", "20:00", date: 1))
     move_clock(4h)
     expect give_up(elder, far.text_at("id")).status() == 200
-    expect enter(elder, keita_wedding("bamako", 1, 16, 17)).text_at("status") == "waiting"
-    expect enter(elder, keita_wedding("bamako", 1, 17, 18)).text_at("status") == "confirmed"
+    expect enter(elder, invitation("bamako", "16:00", "17:00", date: 1)).text_at("status")
+      == "waiting"
+    expect enter(elder, invitation("bamako", "17:00", "18:00", date: 1)).text_at("status")
+      == "confirmed"
   })
 }
 
@@ -60,12 +62,12 @@ test "until a ceremony ends, its people are booked by the direct road from it" {
   with_server(() => {
     elder = send_mamadou_to_kita()
     set_clock("11:00")
-    next = enter(elder, recital("kangaba", "15:30"))
+    next = enter(elder, invitation("kangaba", "15:30", "17:30"))
     expect next.text_at("lead") == "mamadou"
 
     // He keeps that place afterward.
     set_clock("13:00")
-    expect enter(elder, recital("bamako", "20:00")).text_at("lead") == "mamadou"
+    expect enter(elder, invitation("bamako", "20:00", "22:00")).text_at("lead") == "mamadou"
     expect reread(elder, next).text_at("lead") == "mamadou"
   })
 }
@@ -83,7 +85,7 @@ test "once a ceremony has ended, its people are booked only if they can be home 
   with_server(() => {
     elder = send_mamadou_to_kita()
     set_clock("13:00")
-    entered = enter(elder, recital(place, starts))
+    entered = enter(elder, invitation(place, starts, "20:00"))
     expect if is_booked { entered.text_at("lead") == "mamadou" } else { is_short(entered) }
   })
 }
@@ -93,7 +95,7 @@ test "when relatives enter clashing invitations at once, only one gets the recit
     elder = record_family()
     relatives = [elder, new_relative(elder, "awa"), new_relative(elder, "ali")]
     replies = simulate(only: [], () => {
-      tasks.map_index(3, i => enter(relatives[i], keita_wedding("kita", 6, 10, 14)))
+      tasks.map_index(3, i => enter(relatives[i], invitation("kita", date: 6)))
     })
 
     expect replies.count(reply => reply.text_at("status") == "confirmed") == 1
@@ -105,7 +107,7 @@ test "learners take turns, and attending never qualifies one to lead" {
     elder = record_family()
     record_performer(elder, "tata", `{"name":"Tata","learning":["keita"]}`)
     for date in 2..=13 {
-      learner = enter(elder, keita_wedding("kita", date, 10, 14)).text_at("party.learner")
+      learner = enter(elder, invitation("kita", date: date)).text_at("party.learner")
       expect learner == if date % 2 == 0 { "sira" } else { "tata" }
     }
 
@@ -114,7 +116,7 @@ test "learners take turns, and attending never qualifies one to lead" {
     expect elder.get("/performers/sira/attendance").int_at("keita") == 6
 
     record_performer(elder, "mamadou", `{"name":"Mamadou"}`)
-    entered = enter(elder, keita_wedding("kita", 20, 10, 14))
+    entered = enter(elder, invitation("kita", date: 20))
     expect entered.json_at("obstacle.short.lineages") == `["keita"]`
 
     record_performer(elder, "sira", `{"name":"Sira","knows":["keita"]}`)
@@ -126,10 +128,10 @@ test "freed people go to the patron of highest rank, whoever asked first" {
   with_server(() => {
     elder = record_family()
     record_patron(elder, "cousin", rank: 2)
-    booked = enter(elder, keita_wedding("kita", 6, 10, 14))
-    stranger = enter(elder, keita_wedding("kita", 6, 10, 14))
-    second = enter(elder, invitation("kita", 6, 10, 14).put("patron", "cousin"))
-    first = enter(elder, invitation("kita", 6, 10, 14).put("patron", "keita"))
+    booked = enter(elder, invitation("kita", date: 6))
+    stranger = enter(elder, invitation("kita", date: 6))
+    second = enter(elder, invitation("kita", date: 6, patron: "cousin"))
+    first = enter(elder, invitation("kita", date: 6, patron: "keita"))
     expect status_of(elder, booked) == "confirmed"
 
     expect give_up(elder, booked.text_at("id")).status() == 200
@@ -141,10 +143,11 @@ test "freed people go to the patron of highest rank, whoever asked first" {
 test "a patron's waiting invitation holds up a clashing one, until it's settled" {
   with_server(() => {
     elder = record_family()
-    patron = enter(elder, invitation("kita", 6, 10, 14).put("patron", "keita").put("singers", 3))
-    stranger = enter(elder, keita_wedding("bamako", 6, 16, 18))
+    patron = enter(elder, invitation("kita", date: 6, patron: "keita", singers: 3))
+    stranger = enter(elder, invitation("bamako", "16:00", "18:00", date: 6))
     expect stranger.text_at("obstacle.engagement") == patron.text_at("id")
-    expect enter(elder, keita_wedding("bamako", 7, 16, 18)).text_at("status") == "confirmed"
+    expect enter(elder, invitation("bamako", "16:00", "18:00", date: 7)).text_at("status")
+      == "confirmed"
 
     expect elder.post("/engagements/{patron.text_at("id")}/withdraw", "").status() == 200
     expect status_of(elder, stranger) == "confirmed"
@@ -155,21 +158,19 @@ test "a patron whose lineage nobody knows holds nothing up" {
   with_server(() => {
     elder = record_family()
     expect elder.put("/lineages/sissoko", `{"family":"Sissoko"}`).status() == 200
-    body = invitation("kita", 6, 10, 14).put("patron", "keita").put("lineages", ["sissoko"])
+    body = invitation("kita", date: 6, patron: "keita", lineages: ["sissoko"])
     expect enter(elder, body).text_at("status") == "waiting"
-    expect enter(elder, keita_wedding("kita", 6, 10, 14)).text_at("status") == "confirmed"
+    expect enter(elder, invitation("kita", date: 6)).text_at("status") == "confirmed"
   })
 }
-
-fn in_bamako(from: Int = 9, to: Int = 14) -> json.Writer { invitation("bamako", 4, from, to) }
 
 // Both are patrons of rank 1. The Keïta ask first, for more singers than there are. The Traoré then
 // ask for the same hours.
 fn enter_keita_then_traore(elder: TestClient, relative: TestClient? = none) -> (Reply, Reply) {
   record_patron(elder, "traore", rank: 1, lineages: ["traore"])
   client = relative else elder
-  keita = enter(client, in_bamako().put("patron", "keita").put("singers", 2))
-  (keita, enter(client, in_bamako().put("patron", "traore")))
+  keita = enter(client, invitation(patron: "keita", singers: 2, musicians: 1))
+  (keita, enter(client, invitation(patron: "traore", singers: 1, musicians: 1)))
 }
 
 fn reread(client: TestClient, entered: Reply) -> Reply {
@@ -226,8 +227,8 @@ test "the order of equals outlasts a restart, and a withdrawal frees the later" 
 test "a patron's second invitation waits behind their first" {
   with_server(() => {
     elder = record_family(["mamadou", "ami", "fode"])
-    first = enter(elder, in_bamako().put("patron", "keita").put("singers", 2))
-    expect is_behind(enter(elder, in_bamako().put("patron", "keita")), first)
+    first = enter(elder, invitation(patron: "keita", singers: 2))
+    expect is_behind(enter(elder, invitation(patron: "keita")), first)
   })
 }
 
@@ -246,7 +247,8 @@ test "an equal's invitation that doesn't clash isn't held up" {
   with_server(() => {
     elder = record_family(["mamadou", "ami", "fode"])
     (keita, traore) = enter_keita_then_traore(elder)
-    expect enter(elder, in_bamako(14, 16).put("patron", "traore")).text_at("status") == "confirmed"
+    expect enter(elder, invitation("bamako", "14:00", "16:00", patron: "traore")).text_at("status")
+      == "confirmed"
     expect is_behind(reread(elder, traore), keita)
   })
 }
@@ -275,15 +277,15 @@ test "lowering the earlier patron's rank frees the later" {
 test "a host who isn't a patron holds nothing up" {
   with_server(() => {
     elder = record_family(["mamadou", "ami", "fode"])
-    expect is_short(enter(elder, in_bamako().put("lineages", ["keita"]).put("singers", 2)))
-    expect enter(elder, in_bamako().put("lineages", ["traore"])).text_at("status") == "confirmed"
+    expect is_short(enter(elder, invitation(singers: 2)))
+    expect enter(elder, invitation(lineages: ["traore"])).text_at("status") == "confirmed"
   })
 }
 
 // The patron's ceremony, in Kita from 10:00 to 12:00, waits for a singer and holds up the other.
-fn enter_patron_then(client: TestClient, take other: json.Writer) -> (Reply, Reply) {
+fn enter_patron_then(client: TestClient, other: Str) -> (Reply, Reply) {
   set_clock("06:00")
-  patron = enter(client, recital("kita", "10:00", singers: 1).put("patron", "keita"))
+  patron = enter(client, invitation("kita", "10:00", "12:00", patron: "keita", singers: 1))
   held = enter(client, other)
   expect is_short(patron) and is_behind(held, patron)
   (patron, held)
@@ -292,7 +294,7 @@ fn enter_patron_then(client: TestClient, take other: json.Writer) -> (Reply, Rep
 test "when a patron's ceremony ends unserved, what it held up is booked with no request" {
   with_server(() => {
     elder = record_family(["mamadou"])
-    (patron, held) = enter_patron_then(elder, recital("bamako", "14:00"))
+    (patron, held) = enter_patron_then(elder, invitation("bamako", "14:00", "16:00"))
     wait(5h + 59m)
     expect is_behind(reread(elder, held), patron)
 
@@ -308,7 +310,7 @@ test "if the server was stopped as that ceremony ended, it tries when it starts"
   (started_at, is_in_time) = each(("13:00", true), ("14:30", false))
   with_server(() => {
     elder = record_family(["mamadou"])
-    (_, held) = enter_patron_then(elder, recital("bamako", "14:00"))
+    (_, held) = enter_patron_then(elder, invitation("bamako", "14:00", "16:00"))
     set_clock("11:00")
     kill()
     set_clock(started_at)
@@ -324,8 +326,8 @@ test "a try as time passes puts a proposal out of date only if it books somethin
   singers = each(0, 1)
   with_server(() => {
     elder = record_family(["mamadou"])
-    _ = enter_patron_then(elder, recital("bamako", "14:00", singers))
-    evening = enter(elder, recital("bamako", "20:00", singers: 1))
+    _ = enter_patron_then(elder, invitation("bamako", "14:00", "16:00", singers: singers))
+    evening = enter(elder, invitation("bamako", "20:00", "22:00", singers: 1))
     decision = proposals_for(elder, evening).json_at("proposals.0.decision")
     wait(6h + 1m)
     kill()
@@ -338,8 +340,8 @@ test "a try as time passes puts a proposal out of date only if it books somethin
 test "a try as time passes books nobody who is on the road home" {
   with_server(() => {
     elder = record_family(["mamadou"])
-    expect enter(elder, recital("kita", "09:55")).text_at("lead") == "mamadou"
-    (_, held) = enter_patron_then(elder, recital("kangaba", "15:15"))
+    expect enter(elder, invitation("kita", "09:55", "11:55")).text_at("lead") == "mamadou"
+    (_, held) = enter_patron_then(elder, invitation("kangaba", "15:15", "17:15"))
     wait(6h + 1m)
     expect is_short(reread(elder, held))
   })
@@ -349,9 +351,11 @@ test "whatever fails as that ceremony ends, and whoever asks then, the one held 
   set_time_limit(5m)
   with_server(() => {
     elder = record_family(["mamadou"])
-    (_, held) = enter_patron_then(elder, recital("bamako", "14:00"))
+    (_, held) = enter_patron_then(elder, invitation("bamako", "14:00", "16:00"))
     set_clock("12:00")
-    _ = simulate(() => tasks.all(() => wait(3s), () => enter(elder, recital("bamako", "14:00"))))
+    _ = simulate(
+      () => tasks.all(() => wait(3s), () => enter(elder, invitation("bamako", "14:00", "16:00")))
+    )
 
     wait(1m)
     expect status_of(elder, held) == "confirmed"
@@ -391,9 +395,15 @@ test "whatever the family does, an invitation is held up by just those that come
       match if asked.is_empty() { 0 } else { rng.below(8) } {
         0..=4 => {
           (patron, hour) = (patrons.get(rng.below(3)), 9 + rng.below(4))
-          var body =
-            in_bamako(hour, hour + 2).put("lineages", ["keita"]).put("singers", 1 + rng.below(3))
-          if patron is some(id) { body = body.put("patron", id) }
+          body = invitation(
+            "bamako",
+            "{hour}:00",
+            "{hour + 2}:00",
+            patron: patron,
+            lineages: ["keita"],
+            singers: 1 + rng.below(3),
+            musicians: 1,
+          )
           asked.push(Asked { reply: enter(elder, body), patron, hour })
         }
         5 => {
@@ -447,13 +457,14 @@ test "as the hours pass, and the server stops and starts, nothing waits without 
     set_clock("00:01")
     for hour in 0..12 {
       starts = hour + 1 + rng.below(6)
-      var body = recital(places[rng.below(3)], "{starts.zero_pad(2)}:00", singers: rng.below(2))
-      if rng.below(2) == 0 { body = body.put("patron", "keita") }
+      (place, singers) = (places[rng.below(3)], rng.below(2))
+      patron: Text? = if rng.below(2) == 0 { "keita" } else { none }
+      body = invitation(place, "{starts}:00", "{starts + 2}:00", patron: patron, singers: singers)
       waiting.push(enter(elder, body))
 
       is_stopped = rng.below(4) == 0
       if is_stopped { kill() }
-      set_clock("{(hour + 1).zero_pad(2)}:00")
+      set_clock("{hour + 1}:00")
       if is_stopped { start([]) }
       wait(1m)
 

@@ -3,14 +3,14 @@ import random
 import server/scenarios { TestClient }
 import ./availability { Absence }
 import ./booking
-import ./cases { naming, proposals_for, wedding }
+import ./cases { proposals_for }
 import ./diaries { by_elder, new_family, today }
 import ./diary
 import ./engagements { Decision, Engagement, EngagementId, Party }
 import ./helpers/family { record_absent, record_family, record_performer }
 import ./proposals
 import ./records { LineageId, PatronId, Performer, PerformerId }
-import ./scenes { enter, invitation, recital, with_server }
+import ./scenes { enter, invitation, with_server }
 import ./state { State }
 
 with scenarios
@@ -26,12 +26,12 @@ test "a proposal makes a learner the singer only if nobody else is free to sing"
   has_ami = each(true, false)
   with_server(() => {
     elder = record_family(["mamadou"])
-    booked = enter(elder, wedding()).text_at("id")
+    booked = enter(elder, invitation(lineages: ["traore"])).text_at("id")
     record_performer(elder, "kandia", `{"name":"Kandia","knows":["traore"]}`)
     record_performer(elder, "sira", sira)
     if has_ami { record_performer(elder, "ami", ami) }
 
-    id = enter(elder, naming(singers: 1)).text_at("id")
+    id = enter(elder, invitation(patron: "keita", singers: 1)).text_at("id")
     expect first_party(elder, id, booked)
       == `{"reciters":{"traore":"kandia"},"singers":[],"musicians":[]}`
     expect first_party(elder, id, id)
@@ -47,13 +47,10 @@ test "cover gives the learner's place to whoever has had the fewest turns, thoug
   with_server(() => {
     elder = record_family(["mamadou"])
     record_performer(elder, "oumou", `{"name":"Oumou","sings":true}`)
-    id = enter(elder, recital("bamako", "10:00", singers: 1, hours: 4)).text_at("id")
+    id = enter(elder, invitation(singers: 1)).text_at("id")
     record_performer(elder, "fanta", `{"name":"Fanta","learning":["keita"]}`)
     for date in 3..6 {
-      body = invitation("bamako", date, 10, 14)
-        .put("lineages", ["keita"])
-        .put("singers", 0)
-        .put("musicians", 0)
+      body = invitation(date: date)
       expect enter(elder, body).text_at("party.learner") == "fanta"
     }
 
@@ -69,7 +66,7 @@ test "stand-ins leave everyone else's duties as they are, though the singer is a
   with_server(() => {
     elder = record_family(["balla"])
     record_performer(elder, "sira", sira)
-    id = enter(elder, naming(singers: 1)).text_at("id")
+    id = enter(elder, invitation(patron: "keita", singers: 1)).text_at("id")
     record_performer(elder, "mamadou")
     record_performer(elder, "ami", ami)
     _ = record_absent(elder, "balla")
@@ -82,7 +79,7 @@ test "a learner who could lead gets the learner's place first, and is still offe
   is_cover = each(false, true)
   with_server(() => {
     elder = record_family(["mamadou"])
-    body = naming(singers: if is_cover { 0 } else { 1 }).put("lineages", ["traore"])
+    body = invitation(patron: "keita", lineages: ["traore"], singers: if is_cover { 0 } else { 1 })
     id = enter(elder, body).text_at("id")
     record_performer(elder, "awa", `{"name":"Awa","knows":["keita"],"learning":["traore"]}`)
     record_performer(elder, "balla", `{"name":"Balla","knows":["keita"]}`)

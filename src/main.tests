@@ -22,7 +22,7 @@ test "a lineage outlasts a crash, and strangers can't see or change it" with sce
 fn enter_once(client: TestClient, i: Int) -> Reply {
   enter(
     client.with_header("idempotency-key", "key-{i}"),
-    invitation("kita", 6, 10, 14).put("patron", "keita"),
+    invitation("kita", date: 6, patron: "keita", singers: 1, musicians: 1),
   )
 }
 
@@ -51,11 +51,25 @@ fn set_up_family(name: Str) -> Customer {
   _ = relative.put("/roads/bamako/kita", `{"minutes":170}`)
   _ = elder.put("/performers/tata", `{"name":"Tata","sings":false,"plays":false}`)
   date = 6 + elder.get("/relatives").int_at("size")
-  _ = enter(relative, invitation("bamako", date, 10, 14).put("lineages", ["keita"]))
-  patron = enter(relative, invitation("kita", date, 10, 14).put("patron", "keita")).text_at("id")
+  _ = enter(relative, invitation(date: date, singers: 1, musicians: 1))
+  patron = enter(
+    relative,
+    invitation("kita", date: date, patron: "keita", singers: 1, musicians: 1),
+  ).text_at("id")
   offered = relative.get("/engagements/{patron}/proposals")
   expect elder.post("/decisions", offered.json_at("proposals.0.decision")).status() == 200
-  last = enter(relative, invitation("bamako", date, 12, 16).put("lineages", ["traore"]))
+  last = enter(
+    relative,
+    invitation(
+      "bamako",
+      "12:00",
+      "16:00",
+      date: date,
+      lineages: ["traore"],
+      singers: 1,
+      musicians: 1,
+    ),
+  )
   starts = time.parse(last.text_at("starts")) else panic("it's a time")
   expect move(elder, last.text_at("id"), starts - 1h, starts + 3h).status() == 200
   for id in ["fever", "journey"] { _ = relative.put("/absences/{id}", absence("ami").finish()) }

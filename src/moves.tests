@@ -1,15 +1,13 @@
 // Moving a ceremony to another time.
 import json
 import tasks
-import time
 import server/scenarios { Reply, TestClient, kill, move_clock, start, wait }
-import ./cases { proposals_for, reread, send, wedding }
+import ./cases { proposals_for, reread, send }
 import ./helpers/family {
   record_absent, record_family, record_patron, record_performer, send_mamadou_to_kita,
 }
 import ./scenes {
-  at, enter, give_up, invitation, move, move_anyway, new_relative, recital, recital_between,
-  set_clock, with_server,
+  at, enter, give_up, invitation, move, move_anyway, new_relative, set_clock, with_server,
 }
 
 with scenarios
@@ -21,32 +19,8 @@ const monday = 8
 const wednesday = 10
 const thursday = 11
 
-fn on(date: Int, hour: Int) -> Moment {
-  time.parse("2027-03-{date.zero_pad(2)}T{hour.zero_pad(2)}:00:00Z") else panic("it isn't a time")
-}
-
-// It's in Bamako from 10:00 to 14:00.
-fn wedding_on(date: Int, singers: Int = 0) -> json.Writer {
-  invitation("bamako", date, 10, 14)
-    .put("lineages", ["keita"])
-    .put("singers", singers)
-    .put("musicians", 0)
-}
-
-fn naming_on(date: Int, singers: Int = 0) -> json.Writer {
-  json.object()
-    .put("occasion", "naming")
-    .put("host", "A patron")
-    .put("patron", "keita")
-    .put("place", "bamako")
-    .put("starts", on(date, 10))
-    .put("ends", on(date, 14))
-    .put("singers", singers)
-    .put("musicians", 0)
-}
-
 fn move_to(client: TestClient, id: Str, date: Int, from: Int = 10, to: Int = 14) -> Reply {
-  move(client, id, on(date, from), on(date, to))
+  move(client, id, at("{from}:00", date), at("{to}:00", date))
 }
 
 fn is_refused(reply: Reply, status: Int, code: Str) -> Bool {
@@ -59,9 +33,9 @@ test "a moved wedding keeps its id and its party, though a smaller one could now
   with_server(() => {
     elder = record_family(["mamadou"])
     record_performer(elder, "ami")
-    first = enter(elder, wedding_on(sunday, singers: 1))
+    first = enter(elder, invitation(date: sunday, singers: 1))
     id = first.text_at("id")
-    second = enter(elder, wedding_on(wednesday)).text_at("id")
+    second = enter(elder, invitation(date: wednesday)).text_at("id")
     kandia = `{"name":"Kandia","sings":true,"knows":["keita"]}`
     record_performer(elder, "kandia", kandia)
 
@@ -86,7 +60,7 @@ test "moving either of two clashing weddings lets both be served" {
   (which, date) = each((0, saturday), (1, monday))
   with_server(() => {
     elder = record_family(["mamadou"])
-    ids = [0, 1].map(_ => enter(elder, wedding_on(sunday)).text_at("id"))
+    ids = [0, 1].map(_ => enter(elder, invitation(date: sunday)).text_at("id"))
     expect is_short(reread(elder, ids[1]))
 
     expect move_to(elder, ids[which], date).text_at("lead") == "mamadou"
@@ -97,7 +71,9 @@ test "moving either of two clashing weddings lets both be served" {
 test "a moved invitation keeps its place in the order of entry" {
   with_server(() => {
     elder = record_family(["mamadou"])
-    ids = [sunday, monday, sunday, monday].map(date => enter(elder, wedding_on(date)).text_at("id"))
+    ids = [sunday, monday, sunday, monday].map(
+      date => enter(elder, invitation(date: date)).text_at("id")
+    )
     (b, c, d) = (ids[1], ids[2], ids[3])
     moved = move_to(elder, c, monday)
     expect is_short(moved) and reread(elder, c).body == moved.body
@@ -110,20 +86,20 @@ test "a moved invitation keeps its place in the order of entry" {
 test "a patron's waiting invitation holds others up only at its new time" {
   with_server(() => {
     elder = record_family(["mamadou"])
-    patron = enter(elder, naming_on(sunday, singers: 1)).text_at("id")
-    held = enter(elder, wedding_on(sunday))
+    patron = enter(elder, invitation(date: sunday, patron: "keita", singers: 1)).text_at("id")
+    held = enter(elder, invitation(date: sunday))
     expect held.text_at("obstacle.reason") == "behind_patron"
 
     expect is_short(move_to(elder, patron, monday))
     expect reread(elder, held.text_at("id")).text_at("lead") == "mamadou"
-    expect enter(elder, wedding_on(monday)).text_at("obstacle.engagement") == patron
+    expect enter(elder, invitation(date: monday)).text_at("obstacle.engagement") == patron
   })
 }
 
 test "a moved ceremony keeps the lineages that its patron had when it was entered" {
   with_server(() => {
     elder = record_family(["balla"])
-    id = enter(elder, naming_on(sunday)).text_at("id")
+    id = enter(elder, invitation(date: sunday, patron: "keita")).text_at("id")
     record_patron(elder, "keita", rank: 1, lineages: ["keita", "traore"])
 
     moved = move_to(elder, id, sunday, 11, 15)
@@ -134,12 +110,12 @@ test "a moved ceremony keeps the lineages that its patron had when it was entere
 test "a move that isn't the elder's, or makes no sense, is refused and changes nothing" {
   with_server(() => {
     elder = record_family(["mamadou"])
-    booked = enter(elder, wedding_on(sunday))
+    booked = enter(elder, invitation(date: sunday))
     id = booked.text_at("id")
     expect move_to(new_relative(elder, "awa"), id, monday).status() == 403
     expect reread(elder, id).body == booked.body
 
-    later = on(monday, 10)
+    later = at("10:00", monday)
     for (starts, ends, code) in [
       (later, later, "bad_length"),
       (later, later - 1h, "bad_length"),
@@ -151,7 +127,7 @@ test "a move that isn't the elder's, or makes no sense, is refused and changes n
     }
 
     for field in ["starts", "ends"] {
-      body = json.object().put(field, on(sunday, 12)).finish()
+      body = json.object().put(field, at("12:00", sunday)).finish()
       expect elder.post("/engagements/{id}/move", body).status() == 400
     }
 
@@ -163,12 +139,12 @@ test "a move that isn't the elder's, or makes no sense, is refused and changes n
 test "an engagement that was given up or withdrawn can't be moved" {
   with_server(() => {
     elder = record_family(["mamadou"])
-    ids = [0, 1].map(_ => enter(elder, wedding_on(sunday)).text_at("id"))
+    ids = [0, 1].map(_ => enter(elder, invitation(date: sunday)).text_at("id"))
     expect elder.post("/engagements/{ids[1]}/withdraw", "").status() == 200
     expect give_up(elder, ids[0]).status() == 200
     for id in ids { expect is_refused(move_to(elder, id, monday), 409, "closed") }
 
-    move_clock(on(sunday, 11) - Clock.now())
+    move_clock(at("11:00", sunday) - Clock.now())
     for id in ids { expect is_refused(move_to(elder, id, monday), 409, "closed") }
   })
 }
@@ -177,7 +153,7 @@ test "a ceremony that has begun can't be moved, whether it's confirmed or waitin
   (now, singers) = (each("10:01", "14:01"), each(0, 1))
   with_server(() => {
     elder = record_family(["mamadou"])
-    id = enter(elder, recital("bamako", "10:00", singers, hours: 4)).text_at("id")
+    id = enter(elder, invitation(singers: singers)).text_at("id")
     set_clock(now)
     expect is_refused(move(elder, id, at("10:00") + 24h, at("14:00") + 24h), 400, "has_begun")
   })
@@ -189,8 +165,8 @@ test "a party isn't moved to where one of its people lacks the time to travel" {
     each((5, 7, true), (6, 8, false), (11, 13, false), (16, 18, false), (17, 19, true))
   with_server(() => {
     elder = record_family(["mamadou"])
-    other = enter(elder, wedding_on(sunday)).text_at("id")
-    id = enter(elder, recital("kita", "10:00").put("patron", "keita")).text_at("id")
+    other = enter(elder, invitation(date: sunday)).text_at("id")
+    id = enter(elder, invitation("kita", "10:00", "12:00", patron: "keita")).text_at("id")
     before = elder.get("/engagements").body
     reply = move_to(elder, id, sunday, from, to)
     if is_allowed {
@@ -206,8 +182,9 @@ test "a party isn't moved to where one of its people lacks the time to travel" {
 test "a party isn't moved to a time when its learner is expected elsewhere" {
   with_server(() => {
     elder = record_family(["mamadou", "kandia", "sira"])
-    first = enter(elder, wedding()).text_at("id")
-    second = enter(elder, wedding("bamako", "15:00", "16:00")).text_at("id")
+    first = enter(elder, invitation(lineages: ["traore"])).text_at("id")
+    second =
+      enter(elder, invitation("bamako", "15:00", "16:00", lineages: ["traore"])).text_at("id")
     party: Text = `{"reciters":{"traore":"mamadou"},"learner":"sira"}`
     expect send(elder, [(second, party)]).status() == 200
     expect move(elder, second, at("13:00"), at("14:00")).json_at("about")
@@ -218,14 +195,14 @@ test "a party isn't moved to a time when its learner is expected elsewhere" {
 test "a move can leave someone missing, and another can bring them back" {
   with_server(() => {
     elder = record_family(["balla"])
-    id = enter(elder, naming_on(sunday)).text_at("id")
+    id = enter(elder, invitation(date: sunday, patron: "keita")).text_at("id")
     record_performer(elder, "mamadou")
     _ = record_absent(elder, "balla")
 
     moved = move(elder, id, at("10:00"), at("14:00"))
     expect moved.text_at("lead") == "balla" and moved.json_at("missing") == `["balla"]`
     expect proposals_for(elder, id).json_at("proposals.0.effects.0.joining") == `["mamadou"]`
-    held = enter(elder, wedding())
+    held = enter(elder, invitation(lineages: ["traore"]))
     expect held.text_at("obstacle.engagement") == id
 
     expect move_to(elder, id, monday).json_at("missing") == "[]"
@@ -236,8 +213,8 @@ test "a move can leave someone missing, and another can bring them back" {
 test "only a confirmed engagement gets past a waiting patron by being moved" {
   with_server(() => {
     elder = record_family(["mamadou"])
-    patron = enter(elder, naming_on(monday, singers: 1)).text_at("id")
-    ids = [0, 1].map(_ => enter(elder, wedding_on(sunday)).text_at("id"))
+    patron = enter(elder, invitation(date: monday, patron: "keita", singers: 1)).text_at("id")
+    ids = [0, 1].map(_ => enter(elder, invitation(date: sunday)).text_at("id"))
     expect move_to(elder, ids[1], monday).text_at("obstacle.engagement") == patron
     expect move_to(elder, ids[0], monday).text_at("lead") == "mamadou"
   })
@@ -247,9 +224,10 @@ test "a move puts proposals out of date, unless it leaves the times as they were
   (which, to) = (each(0, 1), each(14, 15))
   with_server(() => {
     elder = record_family(["mamadou"])
-    ids = [enter(elder, wedding_on(sunday)), enter(elder, naming_on(sunday))].map(
-      entered => entered.text_at("id")
-    )
+    ids = [
+      enter(elder, invitation(date: sunday)),
+      enter(elder, invitation(date: sunday, patron: "keita")),
+    ].map(entered => entered.text_at("id"))
     decision = proposals_for(elder, ids[1]).json_at("proposals.0.decision")
     expect move_to(elder, ids[which], sunday, 10, to).status() == 200
 
@@ -260,16 +238,22 @@ test "a move puts proposals out of date, unless it leaves the times as they were
 
 test "when a patron's moved ceremony ends unserved, what it held up is booked with no request" {
   // It's either waiting for a singer, or confirmed with Balla missing.
-  (singers, first_at) = (each(0, 1), each("08:00", "18:00"))
+  (singers, first_hour) = (each(0, 1), each(8, 18))
   with_server(() => {
     elder = record_family(["balla"])
-    body = recital("kita", first_at, singers).put("patron", "keita")
+    body = invitation(
+      "kita",
+      "{first_hour}:00",
+      "{first_hour + 2}:00",
+      patron: "keita",
+      singers: singers,
+    )
     patron = enter(elder, body).text_at("id")
     _ = record_absent(elder, "balla")
     record_performer(elder, "mamadou")
     set_clock("06:00")
     expect move(elder, patron, at("10:00"), at("12:00")).status() == 200
-    held = enter(elder, wedding("bamako", "14:00", "16:00")).text_at("id")
+    held = enter(elder, invitation("bamako", "14:00", "16:00", lineages: ["traore"])).text_at("id")
 
     wait(5h + 59m)
     expect reread(elder, held).text_at("obstacle.engagement") == patron
@@ -285,8 +269,8 @@ test "people who had set out for a postponed ceremony aren't booked until they c
 
   with_server(() => {
     elder = record_family(["mamadou"])
-    far = enter(elder, recital("kita", "10:00")).text_at("id")
-    near = enter(elder, recital("bamako", starts)).text_at("id")
+    far = enter(elder, invitation("kita", "10:00", "12:00")).text_at("id")
+    near = enter(elder, invitation("bamako", starts, "13:00")).text_at("id")
     set_clock(now)
     expect move_to(elder, far, sunday).text_at("lead") == "mamadou"
     expect reread(elder, near).text_at("status") == if is_booked { "confirmed" } else { "waiting" }
@@ -299,10 +283,10 @@ test "someone who is between two places when the second is postponed first gets 
   (starts, is_booked) = each(("17:19", false), ("17:20", true))
   with_server(() => {
     elder = send_mamadou_to_kita()
-    next = enter(elder, recital("kangaba", "15:30")).text_at("id")
+    next = enter(elder, invitation("kangaba", "15:30", "17:30")).text_at("id")
     set_clock("13:00")
     expect move_to(elder, next, sunday).text_at("lead") == "mamadou"
-    expect enter(elder, recital("bamako", starts)).text_at("status")
+    expect enter(elder, invitation("bamako", starts, "19:20")).text_at("status")
       == if is_booked { "confirmed" } else { "waiting" }
   })
 }
@@ -312,10 +296,9 @@ test "someone who carried on between two places after a move still first gets th
   (restarts, is_given_up) = (each(false, true), each(false, true))
   with_server(() => {
     elder = send_mamadou_to_kita()
-    next = enter(elder, recital("kangaba", "15:20")).text_at("id")
+    next = enter(elder, invitation("kangaba", "15:20", "17:20")).text_at("id")
     ids = [("17:10", "17:15"), ("17:20", "19:00")].map(
-      ((starts, ends)) => enter(elder, recital_between("bamako", at(starts), at(ends)))
-        .text_at("id")
+      ((starts, ends)) => enter(elder, invitation("bamako", starts, ends)).text_at("id")
     )
 
     set_clock("15:05")
@@ -336,10 +319,10 @@ test "someone who carried on between two places after a move still first gets th
 test "a party that is put off a little carries on, and can stay for the next ceremony there" {
   with_server(() => {
     elder = record_family(["mamadou"])
-    id = enter(elder, recital("kita", "10:00")).text_at("id")
+    id = enter(elder, invitation("kita", "10:00", "12:00")).text_at("id")
     set_clock("09:00")
     expect move(elder, id, at("11:00"), at("13:00")).text_at("lead") == "mamadou"
-    expect enter(elder, recital("kita", "13:00")).text_at("lead") == "mamadou"
+    expect enter(elder, invitation("kita", "13:00", "15:00")).text_at("lead") == "mamadou"
   })
 }
 
@@ -347,10 +330,10 @@ test "no proposal takes from a party that is still on the road after a move" {
   starts = each("10:30", "13:00")
   with_server(() => {
     elder = record_family(["mamadou"])
-    id = enter(elder, recital("kita", "10:00")).text_at("id")
+    id = enter(elder, invitation("kita", "10:00", "12:00")).text_at("id")
     set_clock("08:00")
     expect move(elder, id, at(starts), at("15:00")).text_at("lead") == "mamadou"
-    patron = enter(elder, recital("bamako", "14:00").put("patron", "keita")).text_at("id")
+    patron = enter(elder, invitation("bamako", "14:00", "16:00", patron: "keita")).text_at("id")
     expect proposals_for(elder, patron).json_at("proposals") == "[]"
   })
 }
@@ -358,7 +341,7 @@ test "no proposal takes from a party that is still on the road after a move" {
 test "a waiting invitation may be moved too early to leave home for, and a party only anyway" {
   with_server(() => {
     elder = record_family(["mamadou"])
-    ids = [0, 1].map(_ => enter(elder, recital("kita", "18:00")).text_at("id"))
+    ids = [0, 1].map(_ => enter(elder, invitation("kita", "18:00", "20:00")).text_at("id"))
     set_clock("08:00")
     expect move(elder, ids[1], at("09:00"), at("10:00")).text_at("obstacle.reason") == "too_late"
     expect is_refused(move(elder, ids[0], at("09:00"), at("10:00")), 409, "too_late")
@@ -366,27 +349,23 @@ test "a waiting invitation may be moved too early to leave home for, and a party
   })
 }
 
-fn next_week_in(place: Str) -> json.Writer {
-  recital_between(place, on(wednesday, 10), on(wednesday, 14))
-}
-
 test "a move that leaves a party too little time to get there is refused, and keeps nobody away" {
   with_server(() => {
     elder = record_family(["mamadou"])
-    booked = enter(elder, next_week_in("kayes"))
+    booked = enter(elder, invitation("kayes", date: wednesday))
     id = booked.text_at("id")
     set_clock("08:00")
     refused = move(elder, id, at("09:00"), at("11:00"))
     expect is_refused(refused, 409, "too_late") and refused.json_at("about") == json.encode([id])
     expect reread(elder, id).body == booked.body
-    expect enter(elder, recital("bamako", "11:00", hours: 1)).text_at("lead") == "mamadou"
+    expect enter(elder, invitation("bamako", "11:00", "12:00")).text_at("lead") == "mamadou"
   })
 }
 
 test "a party is moved as early as it can leave home for, and earlier if the elder says anyway" {
   with_server(() => {
     elder = record_family(["mamadou"])
-    id = enter(elder, next_week_in("kayes")).text_at("id")
+    id = enter(elder, invitation("kayes", date: wednesday)).text_at("id")
     set_clock("08:00")
     expect is_refused(move(elder, id, at("17:59"), at("20:00")), 409, "too_late")
     times = json.object().put("starts", at("17:59")).put("ends", at("20:00")).put("anyway", false)
@@ -410,8 +389,8 @@ test "a move's other refusals come before `too_late`, and `anyway` skips none of
 
   with_server(() => {
     elder = record_family(["mamadou"])
-    id = enter(elder, next_week_in("kayes")).text_at("id")
-    _ = enter(elder, recital("bamako", "11:00"))
+    id = enter(elder, invitation("kayes", date: wednesday)).text_at("id")
+    _ = enter(elder, invitation("bamako", "11:00", "13:00"))
     set_clock("08:00")
     expect move(elder, id, at(starts), at(ends)).text_at("error") == code
     expect move_anyway(elder, id, at(starts), at(ends)).text_at("error") == code
@@ -421,8 +400,8 @@ test "a move's other refusals come before `too_late`, and `anyway` skips none of
 test "a move is refused if someone who was called back can't be home for it" {
   with_server(() => {
     elder = record_family(["mamadou"])
-    far = enter(elder, recital("kayes", "18:00")).text_at("id")
-    near = enter(elder, next_week_in("bamako")).text_at("id")
+    far = enter(elder, invitation("kayes", "18:00", "20:00")).text_at("id")
+    near = enter(elder, invitation(date: wednesday)).text_at("id")
     set_clock("08:01")
     expect give_up(elder, far).status() == 200
     expect is_refused(move(elder, near, at("17:00"), at("21:00")), 409, "too_late")
@@ -436,7 +415,7 @@ test "a move is refused for someone who is still at home, though another of the 
   with_server(() => {
     elder = send_mamadou_to_kita()
     record_performer(elder, "ami")
-    id = enter(elder, recital("kangaba", "16:00", singers: 1)).text_at("id")
+    id = enter(elder, invitation("kangaba", "16:00", "18:00", singers: 1)).text_at("id")
     set_clock("13:30")
     reply = move(elder, id, at(starts), at("18:00"))
     expect if is_allowed { reply.status() == 200 } else { is_refused(reply, 409, "too_late") }
@@ -447,9 +426,9 @@ test "if the elder moves a wedding as a relative enters another then, only one g
   with_server(() => {
     elder = record_family(["mamadou"])
     awa = new_relative(elder, "awa")
-    id = enter(elder, wedding_on(sunday)).text_at("id")
+    id = enter(elder, invitation(date: sunday)).text_at("id")
     (moved, entered) = simulate(only: [], () => {
-      tasks.all(() => move_to(elder, id, monday), () => enter(awa, wedding_on(monday)))
+      tasks.all(() => move_to(elder, id, monday), () => enter(awa, invitation(date: monday)))
     })
 
     if entered.text_at("status") == "confirmed" {

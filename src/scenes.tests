@@ -20,20 +20,6 @@ pub fn new_relative(elder: TestClient, name: Str) -> TestClient {
   logged_in(name)
 }
 
-// Begins the JSON for a wedding on that date in March 2027, between two hours of the day.
-pub fn invitation(place: Str, date: Int, from: Int, to: Int) -> json.Writer {
-  json.object()
-    .put("occasion", "wedding")
-    .put("host", "A host")
-    .put("place", place)
-    .put("starts", "2027-03-{date.zero_pad(2)}T{from.zero_pad(2)}:00:00Z")
-    .put("ends", "2027-03-{date.zero_pad(2)}T{to.zero_pad(2)}:00:00Z")
-}
-
-pub fn enter(client: TestClient, take body: json.Writer) -> Reply {
-  client.post("/engagements", body.finish())
-}
-
 pub fn move(client: TestClient, id: Str, starts: Moment, ends: Moment) -> Reply {
   times = json.object().put("starts", starts).put("ends", ends)
   client.post("/engagements/{id}/move", times.finish())
@@ -48,30 +34,8 @@ pub fn give_up(client: TestClient, id: Str) -> Reply {
   client.post("/decisions", json.object().put("give_up", [id]).finish())
 }
 
-// A time such as "15:30" on the scene's second day.
-pub fn at(time_of_day: Str) -> Moment {
-  time.parse("2027-03-02T{time_of_day}:00Z") else panic("it isn't a time of day")
-}
-
 // The clock moves by whole milliseconds, so this stops just short of the time.
 pub fn set_clock(time_of_day: Str) { move_clock(at(time_of_day) - Clock.now()) }
-
-// Begins the JSON for a wedding on the second day, with no musician.
-pub fn recital(place: Str, starts: Str, singers: Int = 0, hours: Int = 2) -> json.Writer {
-  recital_between(place, at(starts), at(starts) + 1h * hours, singers)
-}
-
-pub fn recital_between(place: Str, starts: Moment, ends: Moment, singers: Int = 0) -> json.Writer {
-  json.object()
-    .put("occasion", "wedding")
-    .put("host", "A host")
-    .put("place", place)
-    .put("starts", starts)
-    .put("ends", ends)
-    .put("lineages", ["keita"])
-    .put("singers", singers)
-    .put("musicians", 0)
-}
 
 // Begins the JSON for an absence on the second day.
 pub fn absence(performer: Str, starts: Str = "00:00", ends: Str = "23:59") -> json.Writer {
@@ -84,3 +48,36 @@ pub fn expect_ahead_of(offered: Reply, ids: [Text]) {
     expect offered.json_at("proposals.{i}.ahead_of") == json.encode(ids)
   }
 }
+
+// A time such as "15:30", on that date in March 2027.
+pub fn at(time_of_day: Str, date: Int = 2) -> Moment {
+  time.parse("2027-03-{date.zero_pad(2)}T{time_of_day.pad_start(5, '0')}:00Z")
+    else panic("it isn't a time of day")
+}
+
+// The JSON for a patron's naming, or else for a wedding. A wedding requires the Keïta lineage
+// unless it's given others.
+pub fn invitation(
+  place: Str = "bamako",
+  starts: Str = "10:00",
+  ends: Str = "14:00",
+  date: Int = 2,
+  patron: Text? = none,
+  lineages: List<Text>? = none,
+  singers: Int = 0,
+  musicians: Int = 0,
+) -> Text {
+  var body = json.object()
+    .put("occasion", if patron is none { "wedding" } else { "naming" })
+    .put("host", "A host")
+    .put("place", place)
+    .put("starts", at(starts, date))
+    .put("ends", at(ends, date))
+    .put("singers", singers)
+    .put("musicians", musicians)
+  if patron is some(id) { body = body.put("patron", id) }
+  if patron is none or lineages is not none { body = body.put("lineages", lineages else ["keita"]) }
+  body.finish()
+}
+
+pub fn enter(client: TestClient, body: Str) -> Reply { client.post("/engagements", body) }

@@ -1,7 +1,7 @@
 // Records the family that a scene begins with, and changes to its records.
 import json
 import server/scenarios { Reply, TestClient }
-import ../scenes { absence, enter, logged_in, recital }
+import ../scenes { absence, enter, invitation, logged_in }
 
 // A name means the same person in every scene, unless that scene records them anew.
 const performers: Map<Text, Text> = Map.of_pairs([
@@ -55,6 +55,6 @@ pub fn record_absent(client: TestClient, person: Str) -> Reply {
 // Returns the elder's client. Mamadou is the only performer, and is in Kita from 10:00 to 12:00.
 pub fn send_mamadou_to_kita() -> TestClient {
   elder = record_family(["mamadou"])
-  expect enter(elder, recital("kita", "10:00")).text_at("lead") == "mamadou"
+  expect enter(elder, invitation("kita", "10:00", "12:00")).text_at("lead") == "mamadou"
   elder
 }

@@ -3,7 +3,7 @@ import tasks
 import server/scenarios { kill, start }
 import ../cases { reread }
 import ../helpers/family { record_family, record_performer }
-import ../scenes { absence, at, enter, new_relative, recital, set_clock, with_server }
+import ../scenes { absence, at, enter, invitation, new_relative, set_clock, with_server }
 
 with scenarios
 
@@ -66,7 +66,7 @@ test "an absence needs a recorded performer, a fit id and a short note" {
 test "each change to an absence puts proposals out of date" {
   with_server(() => {
     elder = record_family(["mamadou"])
-    id = enter(elder, recital("bamako", "10:00", singers: 1)).text_at("id")
+    id = enter(elder, invitation("bamako", "10:00", "12:00", singers: 1)).text_at("id")
     for until in [some("02:00"), some("03:00"), none] {
       stale = elder.get("/engagements/{id}/proposals").json_at("proposals.0.decision")
       if until is some(ends) {
@@ -86,7 +86,7 @@ test "an absence's id can't be used for another performer until it's deleted" {
     awa = new_relative(elder, "awa")
     record_performer(elder, "ami")
     expect awa.put("/absences/fever", absence("mamadou").finish()).status() == 200
-    id = enter(awa, recital("bamako", "10:00", hours: 4)).text_at("id")
+    id = enter(awa, invitation()).text_at("id")
     listed = awa.get("/absences").body
     for client in [awa, elder] {
       refused = client.put("/absences/fever", absence("ami").finish())

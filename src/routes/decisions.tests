@@ -1,20 +1,24 @@
 import json
 import tasks
 import server/scenarios { Reply, TestClient, day, kill, move_clock, start }
-import ../cases { reread, wedding }
+import ../cases { reread }
 import ../diaries { reciting, today }
 import ../helpers/family { record_family, record_patron, record_performer, send_mamadou_to_kita }
-import ../scenes {
-  enter, give_up, invitation, logged_in, new_relative, recital, set_clock, with_server,
-}
+import ../scenes { enter, give_up, invitation, logged_in, new_relative, set_clock, with_server }
 import ../travel { Place }
 
 with scenarios
 
 // It asks for more singers than the family has, so only the elder can confirm it.
-fn enter_grand_wedding(elder: TestClient, place: Str, from: Int, to: Int, date: Int = 6) -> Text {
-  body = invitation(place, date, from, to).put("patron", "keita").put("singers", 20)
-  elder.post("/engagements", body.finish()).text_at("id")
+fn enter_grand_wedding(
+  elder: TestClient,
+  place: Str,
+  starts: Str,
+  ends: Str,
+  date: Int = 6,
+) -> Text {
+  body = invitation(place, starts, ends, date, patron: "keita", singers: 20, musicians: 1)
+  enter(elder, body).text_at("id")
 }
 
 fn send(client: TestClient, id: Str, party: Str) -> Reply {
@@ -27,7 +31,7 @@ test "the elder can send a small party, and nobody else can change or give it up
   with_server(() => {
     elder = record_family()
     awa = new_relative(elder, "awa")
-    id = enter_grand_wedding(elder, "kita", 10, 14)
+    id = enter_grand_wedding(elder, "kita", "10:00", "14:00")
     expect send(awa, id, mamadou_alone).status() == 403
     expect send(elder, id, mamadou_alone).text_at("0.lead") == "mamadou"
     expect awa.get("/engagements?performer=mamadou").text_at("engagements.0.id") == id
@@ -44,7 +48,7 @@ test "the elder can send a small party, and nobody else can change or give it up
 test "not even the elder can send an unfit party" {
   with_server(() => {
     elder = record_family()
-    id = enter_grand_wedding(elder, "kita", 10, 14)
+    id = enter_grand_wedding(elder, "kita", "10:00", "14:00")
     cases = [
       (`{"reciters":{}}`, "no_reciter"),
       (`{"reciters":{"keita":"sira"}}`, "not_recognized"),
@@ -64,10 +68,13 @@ test "not even the elder can send an unfit party" {
 test "nobody is sent where they can't arrive in time, even by a change to the roads" {
   with_server(() => {
     elder = record_family()
-    expect send(elder, enter_grand_wedding(elder, "bamako", 8, 10), mamadou_alone).status() == 200
-    too_soon = enter_grand_wedding(elder, "kita", 12, 14)
+    expect send(elder, enter_grand_wedding(elder, "bamako", "08:00", "10:00"), mamadou_alone)
+        .status()
+      == 200
+    too_soon = enter_grand_wedding(elder, "kita", "12:00", "14:00")
     expect send(elder, too_soon, mamadou_alone).text_at("error") == "double_booked"
-    expect send(elder, enter_grand_wedding(elder, "kita", 13, 14), mamadou_alone).status() == 200
+    expect send(elder, enter_grand_wedding(elder, "kita", "13:00", "14:00"), mamadou_alone).status()
+      == 200
 
     roads = elder.get("/roads").body
     expect elder.put("/roads/bamako/kita", `{"minutes":181}`).text_at("error") == "double_booked"
@@ -79,7 +86,7 @@ test "nobody is sent where they can't arrive in time, even by a change to the ro
 test "a recognition stays while a party depends on it, and what's over can't be changed" {
   with_server(() => {
     elder = record_family()
-    id = enter_grand_wedding(elder, "kita", 10, 14)
+    id = enter_grand_wedding(elder, "kita", "10:00", "14:00")
     expect send(elder, id, mamadou_alone).status() == 200
     refused = elder.put("/performers/mamadou", `{"name":"Mamadou"}`)
     expect refused.json_at("about") == json.encode([id, "mamadou", "keita"])
@@ -92,8 +99,8 @@ test "a recognition stays while a party depends on it, and what's over can't be 
 
 // Books Mamadou and Fodé for a stranger, and then enters a patron's wedding at the same time.
 fn enter_clash(client: TestClient) -> (Text, Text) {
-  stranger = enter(client, invitation("bamako", 6, 10, 14).put("lineages", ["keita"]))
-  patron = enter(client, invitation("kita", 6, 10, 14).put("patron", "keita"))
+  stranger = enter(client, invitation(date: 6, singers: 1, musicians: 1))
+  patron = enter(client, invitation("kita", date: 6, patron: "keita", singers: 1, musicians: 1))
   (stranger.text_at("id"), patron.text_at("id"))
 }
 
@@ -154,9 +161,13 @@ test "the effects say who moves and who goes short, and the diary then agrees" {
 test "people whom a proposal frees may go to a waiting invitation that it doesn't name" {
   with_server(() => {
     elder = record_family()
-    _ = enter(elder, invitation("bamako", 6, 10, 20).put("lineages", ["keita"]))
-    evening = enter(elder, invitation("bamako", 6, 18, 20).put("lineages", ["keita"])).text_at("id")
-    patron = enter(elder, invitation("bamako", 6, 10, 14).put("patron", "keita")).text_at("id")
+    _ = enter(elder, invitation("bamako", "10:00", "20:00", date: 6, singers: 1, musicians: 1))
+    evening = enter(
+      elder,
+      invitation("bamako", "18:00", "20:00", date: 6, singers: 1, musicians: 1),
+    ).text_at("id")
+    patron =
+      enter(elder, invitation(date: 6, patron: "keita", singers: 1, musicians: 1)).text_at("id")
     offered = elder.get("/engagements/{patron}/proposals")
     expect not offered.contains(evening)
 
@@ -215,7 +226,9 @@ test "any change makes a proposal out of date, so one made at an old rank gives 
     }
 
     before_entry = first_proposal(elder, patron)
-    expect enter(elder, invitation("kita", 9, 10, 14).put("patron", "keita")).status() == 201
+    expect enter(elder, invitation("kita", date: 9, patron: "keita", singers: 1, musicians: 1))
+        .status()
+      == 201
     expect elder.post("/decisions", before_entry).text_at("error") == "out_of_date"
     expect elder.get("/engagements/{stranger}").text_at("status") == "confirmed"
 
@@ -232,13 +245,13 @@ test "any change makes a proposal out of date, so one made at an old rank gives 
 test "no proposal sends someone who was called back, until they can be home" {
   with_server(() => {
     elder = record_family()
-    far = enter(elder, invitation("kita", 1, 13, 20).put("lineages", ["keita"]))
+    far = enter(elder, invitation("kita", "13:00", "20:00", date: 1, singers: 1, musicians: 1))
     move_clock(4h)
 
     // Mamadou, Ami, Fodé and Sira can be home just after 16:00.
     expect give_up(elder, far.text_at("id")).status() == 200
-    too_soon = enter_grand_wedding(elder, "bamako", 16, 17, date: 1)
-    in_time = enter_grand_wedding(elder, "bamako", 17, 18, date: 1)
+    too_soon = enter_grand_wedding(elder, "bamako", "16:00", "17:00", date: 1)
+    in_time = enter_grand_wedding(elder, "bamako", "17:00", "18:00", date: 1)
     expect elder.get("/engagements/{too_soon}/proposals").int_at("proposals.size") == 0
     expect elder.get("/engagements/{in_time}/proposals").json_at("proposals.0.effects.0.joining")
       == `["mamadou","ami","kandia","fode","sira"]`
@@ -257,8 +270,8 @@ test "no proposal sends someone who was called back, until they can be home" {
 // Mamadou recites in Kita until 15:00, and again at 20:00. Home is three hours away, so he stays
 // there in between. Returns the evening's id.
 fn enter_two_in_kita(elder: TestClient) -> Text {
-  entered = [(13, 15), (20, 22)].map(((from, to)) => {
-    enter(elder, invitation("kita", 1, from, to).put("lineages", ["keita"]))
+  entered = [("13:00", "15:00"), ("20:00", "22:00")].map(((starts, ends)) => {
+    enter(elder, invitation("kita", starts, ends, date: 1, singers: 1, musicians: 1))
   })
 
   expect entered.all(reply => reply.text_at("lead") == "mamadou")
@@ -266,7 +279,18 @@ fn enter_two_in_kita(elder: TestClient) -> Text {
 }
 
 fn enter_patron_at_home(elder: TestClient, hour: Int) -> Reply {
-  enter(elder, invitation("bamako", 1, hour, hour + 1).put("patron", "keita"))
+  enter(
+    elder,
+    invitation(
+      "bamako",
+      "{hour}:00",
+      "{hour + 1}:00",
+      date: 1,
+      patron: "keita",
+      singers: 1,
+      musicians: 1,
+    ),
+  )
 }
 
 test "no proposal counts on someone who stayed away between two ceremonies being at home" {
@@ -309,8 +333,8 @@ test "someone who is called back between two places finishes that road before co
     elder = record_family()
     expect elder.put("/places/kayes", `{"name":"Kayes","minutes_from_home":180}`).status() == 200
     expect elder.put("/roads/kayes/kita", `{"minutes":240}`).status() == 200
-    _ = enter(elder, invitation("kayes", 1, 13, 14).put("lineages", ["keita"]))
-    evening = enter(elder, invitation("kita", 1, 19, 22).put("lineages", ["keita"]))
+    _ = enter(elder, invitation("kayes", "13:00", "14:00", date: 1, singers: 1, musicians: 1))
+    evening = enter(elder, invitation("kita", "19:00", "22:00", date: 1, singers: 1, musicians: 1))
     move_clock(6h)
 
     // He left Kayes at 14:00, so he's in Kita at 18:00 and home at 21:00.
@@ -324,7 +348,7 @@ test "no proposal sends someone who is on the road home, but the elder may" {
   with_server(() => {
     elder = send_mamadou_to_kita()
     set_clock("13:00")
-    id = enter(elder, recital("kangaba", "15:30")).text_at("id")
+    id = enter(elder, invitation("kangaba", "15:30", "17:30")).text_at("id")
     expect elder.get("/engagements/{id}/proposals").json_at("proposals") == "[]"
     expect send(elder, id, mamadou_alone).text_at("0.lead") == "mamadou"
   })
@@ -335,7 +359,7 @@ test "a proposal that relies on the direct road has to be approved by the first 
   with_server(() => {
     elder = send_mamadou_to_kita()
     set_clock("11:00")
-    id = enter(elder, recital("kangaba", "15:30", singers: 1)).text_at("id")
+    id = enter(elder, invitation("kangaba", "15:30", "17:30", singers: 1)).text_at("id")
     offered = elder.get("/engagements/{id}/proposals")
     expect offered.json_at("proposals.0.effects.0.joining") == `["mamadou"]`
     expect offered.text_at("proposals.0.decide_by") == "2027-03-02T12:00:00.000Z"
@@ -378,10 +402,15 @@ test "a proposal names the waiting patrons that it goes ahead of, in order of pr
     elder = record_family(["mamadou"])
     for id in ["cousin", "uncle"] { record_patron(elder, id, rank: 2) }
 
-    a = enter(elder, recital("bamako", "15:00", singers: 1).put("patron", "cousin")).text_at("id")
-    b = enter(elder, recital("bamako", "15:00", singers: 1).put("patron", "keita")).text_at("id")
-    c = enter(elder, recital("bamako", "15:00").put("patron", "uncle")).text_at("id")
-    d = enter(elder, recital("bamako", "15:00")).text_at("id")
+    a = enter(
+      elder,
+      invitation("bamako", "15:00", "17:00", patron: "cousin", lineages: ["keita"], singers: 1),
+    ).text_at("id")
+    b = enter(elder, invitation("bamako", "15:00", "17:00", patron: "keita", singers: 1))
+      .text_at("id")
+    c = enter(elder, invitation("bamako", "15:00", "17:00", patron: "uncle", lineages: ["keita"]))
+      .text_at("id")
+    d = enter(elder, invitation("bamako", "15:00", "17:00")).text_at("id")
     expect_proposed_ahead_of(elder, b, [])
     expect_proposed_ahead_of(elder, a, [b])
     expect_proposed_ahead_of(elder, c, [b, a])
@@ -393,9 +422,9 @@ test "a proposal goes ahead of a patron who is too late, until their ceremony is
   with_server(() => {
     elder = record_family(["mamadou"])
     set_clock("09:00")
-    late = enter(elder, recital("kita", "10:00").put("patron", "keita"))
+    late = enter(elder, invitation("kita", "10:00", "12:00", patron: "keita"))
     expect late.text_at("obstacle.reason") == "too_late"
-    id = enter(elder, recital("bamako", "14:00", singers: 1)).text_at("id")
+    id = enter(elder, invitation("bamako", "14:00", "16:00", singers: 1)).text_at("id")
     expect_proposed_ahead_of(elder, id, [late.text_at("id")])
 
     set_clock("12:01")
@@ -427,10 +456,10 @@ test "calling someone back from both stops of a trip frees them as soon, in eith
     (each(false, true), each((false, false), (false, true), (true, false), (true, true)))
   with_server(() => {
     elder = record_family(["mamadou"])
-    kita = enter(elder, recital("kita", "10:00")).text_at("id")
-    kayes = enter(elder, recital("kayes", "19:00")).text_at("id")
+    kita = enter(elder, invitation("kita", "10:00", "12:00")).text_at("id")
+    kayes = enter(elder, invitation("kayes", "19:00", "21:00")).text_at("id")
     near = [("10:00", "11:00"), ("12:00", "14:00")].map(((starts, ends)) => {
-      enter(elder, wedding("bamako", starts, ends)).text_at("id")
+      enter(elder, invitation("bamako", starts, ends, lineages: ["traore"])).text_at("id")
     })
 
     record_performer(elder, "balla")

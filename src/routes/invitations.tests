@@ -1,14 +1,15 @@
+import json
 import server/scenarios { day, move_clock }
 import ../helpers/family { record_family, record_patron }
-import ../scenes { invitation, new_relative, with_server }
+import ../scenes { at, invitation, new_relative, with_server }
 
 with scenarios
 
 test "a patron's lineages are required, along with any that the invitation adds" {
   with_server(() => {
     awa = new_relative(record_family(), "awa")
-    body = invitation("kita", 6, 10, 14).put("patron", "keita").put("lineages", ["traore", "keita"])
-    entered = awa.post("/engagements", body.finish())
+    body = invitation("kita", date: 6, patron: "keita", lineages: ["traore", "keita"])
+    entered = scenes.enter(awa, body)
     expect entered.status() == 201 and entered.json_at("lineages") == `["keita","traore"]`
     expect awa.get("/engagements/{entered.text_at("id")}").body == entered.body
     expect awa.get("/engagements/nothing").status() == 404
@@ -18,11 +19,10 @@ test "a patron's lineages are required, along with any that the invitation adds"
 test "a ceremony keeps the lineages that its patron had when it was entered" {
   with_server(() => {
     elder = record_family()
-    earlier =
-      scenes.enter(elder, invitation("kita", 6, 10, 14).put("patron", "keita")).text_at("id")
+    earlier = scenes.enter(elder, invitation("kita", date: 6, patron: "keita")).text_at("id")
     record_patron(elder, "keita", rank: 1, lineages: ["traore", "keita", "traore"])
 
-    later = scenes.enter(elder, invitation("kita", 7, 10, 14).put("patron", "keita"))
+    later = scenes.enter(elder, invitation("kita", date: 7, patron: "keita"))
     expect later.json_at("lineages") == `["traore","keita"]`
     expect later.json_at("party.reciters") == `{"traore":"mamadou","keita":"mamadou"}`
     expect elder.get("/engagements/{earlier}").json_at("lineages") == `["keita"]`
@@ -37,11 +37,11 @@ test "a thirteenth lineage is refused and not dropped, and a repeated one counts
       expect elder.put("/lineages/{id}", `{"family":"Keïta"}`).status() == 200
     }
 
-    too_many = invitation("kita", 6, 10, 14).put("patron", "keita").put("lineages", added)
+    too_many = invitation("kita", date: 6, patron: "keita", lineages: added)
     expect scenes.enter(elder, too_many).text_at("error") == "bad_lineage_count"
 
     twelve = added[..11] + ["keita", "branch-0"]
-    body = invitation("kita", 6, 10, 14).put("patron", "keita").put("lineages", twelve)
+    body = invitation("kita", date: 6, patron: "keita", lineages: twelve)
     expect scenes.enter(elder, body).int_at("lineages.size") == 12
   })
 }
@@ -50,17 +50,15 @@ test "an invitation that makes no sense is refused" {
   with_server(() => {
     elder = record_family()
     cases = [
-      (invitation("kita", 6, 10, 14), "bad_lineage_count"),
-      (invitation("kita", 6, 10, 14).put("lineages", ["sissoko"]), "unknown_lineage"),
-      (invitation("kita", 6, 10, 14).put("patron", "sissoko"), "unknown_patron"),
-      (invitation("mopti", 6, 10, 14).put("patron", "keita"), "unknown_place"),
-      (invitation("kita", 6, 14, 14).put("patron", "keita"), "bad_length"),
-      (invitation("kita", 1, 8, 14).put("patron", "keita"), "has_begun"),
+      (invitation("kita", date: 6, lineages: []), "bad_lineage_count"),
+      (invitation("kita", date: 6, lineages: ["sissoko"]), "unknown_lineage"),
+      (invitation("kita", date: 6, patron: "sissoko"), "unknown_patron"),
+      (invitation("mopti", date: 6, patron: "keita"), "unknown_place"),
+      (invitation("kita", "14:00", "14:00", date: 6, patron: "keita"), "bad_length"),
+      (invitation("kita", "08:00", "14:00", date: 1, patron: "keita"), "has_begun"),
     ]
 
-    for (body, code) in take cases {
-      expect elder.post("/engagements", body.finish()).text_at("error") == code
-    }
+    for (body, code) in cases { expect scenes.enter(elder, body).text_at("error") == code }
 
     expect elder.get("/engagements").int_at("engagements.size") == 0
   })
@@ -70,8 +68,8 @@ test "the list is in order of time, and keeps what's over or withdrawn" {
   with_server(() => {
     elder = record_family()
     ids = [9, 2, 5].map(date => {
-      body = invitation("kita", date, 10, 14).put("patron", "keita").put("singers", 20)
-      elder.post("/engagements", body.finish()).text_at("id")
+      body = invitation("kita", date: date, patron: "keita", singers: 20)
+      scenes.enter(elder, body).text_at("id")
     })
 
     expect elder.post("/engagements/{ids[0]}/withdraw", "").text_at("status") == "withdrawn"
@@ -81,5 +79,23 @@ test "the list is in order of time, and keeps what's over or withdrawn" {
     move_clock(day * 2)
     expect elder.get("/engagements").text_at("engagements.0.id") == ids[2]
     expect elder.get("/engagements?from=2027-03-02").text_at("engagements.0.id") == ids[1]
+  })
+}
+
+test "unless it says otherwise, an invitation asks for a singer and a musician, and adds no lineage" {
+  with_server(() => {
+    elder = record_family()
+    body = json.object()
+      .put("occasion", "other")
+      .put("host", "A host")
+      .put("place", "bamako")
+      .put("starts", at("10:00"))
+      .put("ends", at("14:00"))
+    expect scenes.enter(elder, body.finish()).text_at("error") == "bad_lineage_count"
+
+    entered = scenes.enter(elder, body.put("patron", "keita").finish())
+    expect entered.int_at("singers") == 1 and entered.int_at("musicians") == 1
+    expect entered.json_at("party")
+      == `{"reciters":{"keita":"mamadou"},"singers":["ami"],"musicians":["fode"],"learner":"sira"}`
   })
 }

@@ -1,7 +1,7 @@
 import json
 import server/scenarios { Reply, TestClient }
 import ../helpers/family { record_family, record_performer, send_mamadou_to_kita }
-import ../scenes { enter, logged_in, new_relative, recital, set_clock, with_server }
+import ../scenes { enter, invitation, logged_in, new_relative, set_clock, with_server }
 
 with scenarios
 
@@ -34,8 +34,8 @@ fn changes_departure(reply: Reply, ids: [Text]) -> Bool {
     and reply.json_at("about") == json.encode(ids)
 }
 
-fn confirmed(client: TestClient, place: Str, starts: Str) -> Text {
-  entered = enter(client, recital(place, starts))
+fn confirmed(client: TestClient, place: Str, starts: Str, ends: Str) -> Text {
+  entered = enter(client, invitation(place, starts, ends))
   expect entered.text_at("status") == "confirmed"
   entered.text_at("id")
 }
@@ -44,7 +44,7 @@ test "only the elder makes a journey so long that a confirmed party should have 
   with_server(() => {
     elder = record_family(["mamadou"])
     awa = new_relative(elder, "awa")
-    wedding = confirmed(awa, "kita", "14:00")
+    wedding = confirmed(awa, "kita", "14:00", "16:00")
     set_clock("09:00")
     expect changes_departure(set_kita(awa, 360), [wedding])
     expect awa.get("/places").int_at("kita.minutes_from_home") == 180
@@ -59,7 +59,7 @@ test "only the elder makes a journey so long that a confirmed party should have 
 test "a relative can't make a party that has left count as being at home" {
   with_server(() => {
     awa = new_relative(record_family(["mamadou"]), "awa")
-    wedding = confirmed(awa, "kita", "14:00")
+    wedding = confirmed(awa, "kita", "14:00", "16:00")
     set_clock("11:30")
     expect changes_departure(set_kita(awa, 120), [wedding])
     expect set_kita(awa, 170).json_at("affects") == "[]"
@@ -71,7 +71,7 @@ test "the place of a ceremony that's over still counts for the party that comes 
   with_server(() => {
     elder = send_mamadou_to_kita()
     awa = new_relative(elder, "awa")
-    next = confirmed(awa, "kangaba", "16:00")
+    next = confirmed(awa, "kangaba", "16:00", "18:00")
     set_clock("13:00")
 
     // He's on the direct road, unless Kita is near enough for him to be home by 14:00.
@@ -86,9 +86,9 @@ test "the parties that a place affects are listed by their start, and then in or
     elder = record_family(["mamadou"])
     awa = new_relative(elder, "awa")
     record_performer(elder, "tata", `{"name":"Tata","knows":["keita"]}`)
-    late = confirmed(awa, "kita", "17:00")
-    longer = recital("kita", "14:00", hours: 3)
-    in_order = [enter(awa, longer).text_at("id"), confirmed(awa, "kita", "14:00"), late]
+    late = confirmed(awa, "kita", "17:00", "19:00")
+    longer = invitation("kita", "14:00", "17:00")
+    in_order = [enter(awa, longer).text_at("id"), confirmed(awa, "kita", "14:00", "16:00"), late]
     set_clock("09:00")
     expect changes_departure(set_kita(awa, 600), in_order)
     expect set_kita(elder, 600).json_at("affects") == json.encode(in_order)
@@ -98,8 +98,8 @@ test "the parties that a place affects are listed by their start, and then in or
 test "too little time between two ceremonies is refused first, even for the elder" {
   with_server(() => {
     elder = record_family(["mamadou"])
-    _ = confirmed(elder, "kita", "14:00")
-    _ = confirmed(elder, "bamako", "19:00")
+    _ = confirmed(elder, "kita", "14:00", "16:00")
+    _ = confirmed(elder, "bamako", "19:00", "21:00")
     set_clock("09:00")
     for client in [new_relative(elder, "awa"), elder] {
       expect set_kita(client, 360).text_at("error") == "double_booked"
