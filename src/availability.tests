@@ -1,10 +1,13 @@
 // The ticket's cases on absences, and the edges of its rules.
 import json
 import tasks
-import server/scenarios { Reply, TestClient, kill, start, wait }
-import ./cases { proposals_for, reread, send }
-import ./helpers/family { record_absent, record_family, record_patron, record_performer }
-import ./scenes { absence, enter, invitation, new_relative, set_clock, with_server }
+import server/scenarios { TestClient, kill, start, wait }
+import ./helpers/family { record_family, record_patron, record_performer }
+import ./helpers/replies { is_behind, is_refused, only_proposal }
+import ./helpers/requests {
+  absence, decide, enter, invitation, proposals_for, record_absent, reread, withdraw,
+}
+import ./helpers/scenes { new_relative, set_clock, with_server }
 
 with scenarios
 
@@ -36,8 +39,8 @@ test "nobody can send someone who is absent, and they're booked once the absence
     expect entered.text_at("obstacle.reason") == "short_of_people"
     expect proposals_for(elder, id).json_at("proposals") == "[]"
 
-    refused = send(elder, [(id, `{"reciters":{"traore":"mamadou"}}`)])
-    expect refused.status() == 409 and refused.text_at("error") == "absent"
+    refused = decide(elder, [(id, `{"reciters":{"traore":"mamadou"}}`)])
+    expect is_refused(refused, 409, "absent")
     expect refused.json_at("about") == json.encode([id, "mamadou"])
 
     if is_removed {
@@ -67,7 +70,7 @@ test "someone who is absent gets no new duty in the party that they're in" {
     elder = record_family(["mamadou", "kandia"])
     booked = enter(elder, invitation(lineages: ["traore"], singers: 1)).text_at("id")
     party = `{"reciters":{"traore":"mamadou"},"singers":["kandia"],"musicians":[]}`
-    expect send(elder, [(booked, party)]).status() == 200
+    expect decide(elder, [(booked, party)]).status() == 200
     _ = record_absent(elder, "kandia")
 
     patron = enter(elder, invitation(patron: "keita")).text_at("id")
@@ -75,12 +78,12 @@ test "someone who is absent gets no new duty in the party that they're in" {
     expect offered.int_at("proposals.size") == 1
     expect offered.json_at("proposals.0.decision.give_up") == json.encode([booked])
 
-    refused = send(elder, [
+    refused = decide(elder, [
       (patron, `{"reciters":{"keita":"mamadou"}}`),
       (booked, `{"reciters":{"traore":"kandia"},"singers":["kandia"]}`),
     ])
 
-    expect refused.status() == 409 and refused.text_at("error") == "absent"
+    expect is_refused(refused, 409, "absent")
     expect refused.json_at("about") == json.encode([booked, "kandia"])
     expect reread(elder, booked).json_at("party") == party
     expect reread(elder, patron).text_at("status") == "waiting"
@@ -106,10 +109,10 @@ test "the elder may leave someone who is absent with what they have, and with no
     record_performer(elder, "sira", `{"name":"Sira","sings":true}`)
     id = enter(elder, invitation(patron: "keita", lineages: ["traore"])).text_at("id")
     party = `{"reciters":{"keita":"tata","traore":"mamadou"},"singers":["tata"],"learner":"sira"}`
-    expect send(elder, [(id, party)]).status() == 200
+    expect decide(elder, [(id, party)]).status() == 200
     for person in ["tata", "sira"] { _ = record_absent(elder, person) }
 
-    reply = send(elder, [(id, "\{\"reciters\":\{{reciters}},{others}}")])
+    reply = decide(elder, [(id, "\{\"reciters\":\{{reciters}},{others}}")])
     expect if is_allowed { reply.status() == 200 } else { reply.text_at("error") == "absent" }
   })
 }
@@ -118,14 +121,14 @@ test "sending someone who is absent is refused for that, unless the engagement c
   with_server(() => {
     elder = record_family(["mamadou"])
     ids = [0, 1, 2].map(_ => enter(elder, invitation(lineages: ["traore"])).text_at("id"))
-    expect elder.post("/engagements/{ids[2]}/withdraw", "").status() == 200
+    expect withdraw(elder, ids[2]).status() == 200
     _ = record_absent(elder, "mamadou")
     party: Text = `{"reciters":{"traore":"mamadou"}}`
-    expect send(elder, [(ids[1], party)]).text_at("error") == "absent"
-    expect send(elder, [(ids[2], party)]).text_at("error") == "closed"
+    expect decide(elder, [(ids[1], party)]).text_at("error") == "absent"
+    expect decide(elder, [(ids[2], party)]).text_at("error") == "closed"
 
     set_clock("14:01")
-    expect send(elder, [(ids[1], party)]).text_at("error") == "is_over"
+    expect decide(elder, [(ids[1], party)]).text_at("error") == "is_over"
   })
 }
 
@@ -191,7 +194,7 @@ test "a party stays as it is, and shows who is missing wherever it's shown" {
     expect reread(awa, id).json_at("missing") == `["ami","mamadou"]`
     expect awa.get("/engagements?missing=true").json_at("engagements.0.missing")
       == `["ami","mamadou"]`
-    expect send(elder, [(id, `{"reciters":{"traore":"mamadou"}}`)]).json_at("0.missing")
+    expect decide(elder, [(id, `{"reciters":{"traore":"mamadou"}}`)]).json_at("0.missing")
       == `["mamadou"]`
 
     counts = [
@@ -243,13 +246,6 @@ test "if an absence is recorded as an invitation is entered, one of the two repl
   })
 }
 
-// Returns the only proposal, as the JSON at that path within it.
-fn only_proposal(client: TestClient, id: Str, path: Str) -> Text {
-  offered = proposals_for(client, id)
-  expect offered.int_at("proposals.size") == 1 and offered.json_at("was_cut_short") == "false"
-  offered.json_at("proposals.0.{path}")
-}
-
 test "a free singer covers for one who is missing, once the elder approves" {
   with_server(() => {
     elder = record_family(["mamadou", "ami"])
@@ -272,7 +268,7 @@ test "a free singer covers for one who is missing, once the elder approves" {
     approved = elder.post("/decisions", offered.json_at("proposals.0.decision"))
     expect approved.json_at("0.missing") == "[]"
     refused = proposals_for(elder, id)
-    expect refused.status() == 409 and refused.text_at("error") == "not_waiting"
+    expect is_refused(refused, 409, "not_waiting")
   })
 }
 
@@ -289,7 +285,7 @@ test "with no stand-in the party goes short, unless the absence is removed first
     expect elder.delete("/absences/ami").status() == 204
     expect reread(elder, id).json_at("missing") == "[]"
     refused = elder.post("/decisions", decision)
-    expect refused.status() == 409 and refused.text_at("error") == "out_of_date"
+    expect is_refused(refused, 409, "out_of_date")
   })
 }
 
@@ -326,7 +322,7 @@ test "a party that the elder sent short takes nobody's singer to become full" {
     stranger = enter(elder, invitation(lineages: ["traore"], singers: 1))
     expect stranger.json_at("party.singers") == `["kandia"]`
     id = enter(elder, invitation(patron: "keita", singers: 2)).text_at("id")
-    expect send(elder, [(id, `{"reciters":{"keita":"balla"},"singers":["ami"]}`)]).status() == 200
+    expect decide(elder, [(id, `{"reciters":{"keita":"balla"},"singers":["ami"]}`)]).status() == 200
     _ = record_absent(elder, "balla")
     expect only_proposal(elder, id, "decision.parties")
       == "\{\"{id}\":" + `{"reciters":{"keita":"mamadou"},"singers":["ami"],"musicians":[]}}`
@@ -355,8 +351,8 @@ test "a party has set out, and gets no cover, once one of its people is coming s
 
     set_clock("12:01")
     refused = proposals_for(elder, id)
-    expect refused.status() == 409 and refused.text_at("error") == "too_late"
-    expect send(elder, [(id, `{"reciters":{"traore":"mamadou"}}`)]).json_at("0.missing") == "[]"
+    expect is_refused(refused, 409, "too_late")
+    expect decide(elder, [(id, `{"reciters":{"traore":"mamadou"}}`)]).json_at("0.missing") == "[]"
   })
 }
 
@@ -373,7 +369,7 @@ test "free people take over, though someone in the party or another's learner co
 
     expect enter(elder, invitation(lineages: ["traore"])).text_at("party.learner") == "sira"
     id = enter(elder, invitation(patron: "keita", singers: 2)).text_at("id")
-    expect send(elder, [(id, `{"reciters":{"keita":"djeli"},"singers":["ami"]}`)]).status() == 200
+    expect decide(elder, [(id, `{"reciters":{"keita":"djeli"},"singers":["ami"]}`)]).status() == 200
     record_performer(elder, "kandia")
     _ = record_absent(elder, "ami")
     expect only_proposal(elder, id, "decision.parties")
@@ -403,7 +399,7 @@ test "a singer beyond what the host asked for is replaced only by someone who is
   with_server(() => {
     elder = record_family(["balla", "ami", "kandia"])
     id = enter(elder, invitation(patron: "keita")).text_at("id")
-    expect send(elder, [(id, `{"reciters":{"keita":"balla"},"singers":["ami"]}`)]).status() == 200
+    expect decide(elder, [(id, `{"reciters":{"keita":"balla"},"singers":["ami"]}`)]).status() == 200
     if is_busy {
       expect enter(elder, invitation(lineages: ["traore"], singers: 1)).text_at("lead") == "kandia"
     }
@@ -413,12 +409,6 @@ test "a singer beyond what the host asked for is replaced only by someone who is
       == if is_busy { "[]" } else { `["kandia"]` }
     expect only_proposal(elder, id, "decision.give_up") == "[]"
   })
-}
-
-fn is_behind(shown: Reply, first: Str) -> Bool {
-  shown.text_at("status") == "waiting"
-    and shown.text_at("obstacle.reason") == "behind_patron"
-    and shown.text_at("obstacle.engagement") == first
 }
 
 test "a patron's party with someone missing keeps the stand-in free, until the absence is removed" {
@@ -512,7 +502,7 @@ test "when a patron's ceremony ends with no cover, what it held up is booked wit
 
     set_clock("07:01")
     refused = proposals_for(elder, patron)
-    expect refused.status() == 409 and refused.text_at("error") == "too_late"
+    expect is_refused(refused, 409, "too_late")
     wait(4h + 58m)
     expect is_behind(reread(elder, held), patron)
 

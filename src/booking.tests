@@ -1,17 +1,12 @@
-import json
 import random
 import tasks
 import server/scenarios { Reply, TestClient, day, kill, move_clock, start, wait }
 import ./helpers/family { record_family, record_patron, record_performer, send_mamadou_to_kita }
-import ./scenes {
-  enter, expect_ahead_of, give_up, invitation, new_relative, set_clock, with_server,
-}
+import ./helpers/replies { expect_ahead_of, is_behind, is_short }
+import ./helpers/requests { decide, enter, invitation, proposals_for, reread, withdraw }
+import ./helpers/scenes { new_relative, set_clock, with_server }
 
 with scenarios
-
-fn status_of(client: TestClient, entered: Reply) -> Text {
-  client.get("/engagements/{entered.text_at("id")}").text_at("status")
-}
 
 test "an invitation gets a party at once, if there's time to travel" {
   with_server(() => {
@@ -35,22 +30,23 @@ test "an invitation gets a party at once, if there's time to travel" {
 test "a waiting invitation is booked when people are freed or recognized" {
   with_server(() => {
     elder = record_family()
-    entered = [0, 1, 2].map(_ => enter(elder, invitation("kita", date: 6, singers: 1)))
-    expect give_up(elder, entered[0].text_at("id")).status() == 200
-    expect status_of(elder, entered[1]) == "confirmed" and status_of(elder, entered[2]) == "waiting"
+    ids = [0, 1, 2].map(_ => enter(elder, invitation("kita", date: 6, singers: 1)).text_at("id"))
+    expect decide(elder, give_up: [ids[0]]).status() == 200
+    expect reread(elder, ids[1]).text_at("status") == "confirmed"
+    expect reread(elder, ids[2]).text_at("status") == "waiting"
 
     kandia = `{"name":"Kandia","sings":true,"knows":["keita"]}`
     record_performer(elder, "kandia", kandia)
-    expect status_of(elder, entered[2]) == "confirmed"
+    expect reread(elder, ids[2]).text_at("status") == "confirmed"
   })
 }
 
 test "people who are called back from a journey aren't booked until they can be home" {
   with_server(() => {
     elder = record_family()
-    far = enter(elder, invitation("kita", "13:00", "20:00", date: 1))
+    far = enter(elder, invitation("kita", "13:00", "20:00", date: 1)).text_at("id")
     move_clock(4h)
-    expect give_up(elder, far.text_at("id")).status() == 200
+    expect decide(elder, give_up: [far]).status() == 200
     expect enter(elder, invitation("bamako", "16:00", "17:00", date: 1)).text_at("status")
       == "waiting"
     expect enter(elder, invitation("bamako", "17:00", "18:00", date: 1)).text_at("status")
@@ -68,7 +64,7 @@ test "until a ceremony ends, its people are booked by the direct road from it" {
     // He keeps that place afterward.
     set_clock("13:00")
     expect enter(elder, invitation("bamako", "20:00", "22:00")).text_at("lead") == "mamadou"
-    expect reread(elder, next).text_at("lead") == "mamadou"
+    expect reread(elder, next.text_at("id")).text_at("lead") == "mamadou"
   })
 }
 
@@ -120,7 +116,7 @@ test "learners take turns, and attending never qualifies one to lead" {
     expect entered.json_at("obstacle.short.lineages") == `["keita"]`
 
     record_performer(elder, "sira", `{"name":"Sira","knows":["keita"]}`)
-    expect elder.get("/engagements/{entered.text_at("id")}").text_at("lead") == "sira"
+    expect reread(elder, entered.text_at("id")).text_at("lead") == "sira"
   })
 }
 
@@ -128,14 +124,14 @@ test "freed people go to the patron of highest rank, whoever asked first" {
   with_server(() => {
     elder = record_family()
     record_patron(elder, "cousin", rank: 2)
-    booked = enter(elder, invitation("kita", date: 6))
-    stranger = enter(elder, invitation("kita", date: 6))
-    second = enter(elder, invitation("kita", date: 6, patron: "cousin"))
-    first = enter(elder, invitation("kita", date: 6, patron: "keita"))
-    expect status_of(elder, booked) == "confirmed"
+    booked = enter(elder, invitation("kita", date: 6)).text_at("id")
+    stranger = enter(elder, invitation("kita", date: 6)).text_at("id")
+    second = enter(elder, invitation("kita", date: 6, patron: "cousin")).text_at("id")
+    first = enter(elder, invitation("kita", date: 6, patron: "keita")).text_at("id")
+    expect reread(elder, booked).text_at("status") == "confirmed"
 
-    expect give_up(elder, booked.text_at("id")).status() == 200
-    expect [stranger, second, first].map(it => status_of(elder, it))
+    expect decide(elder, give_up: [booked]).status() == 200
+    expect [stranger, second, first].map(it => reread(elder, it).text_at("status"))
       == ["waiting", "waiting", "confirmed"]
   })
 }
@@ -143,14 +139,14 @@ test "freed people go to the patron of highest rank, whoever asked first" {
 test "a patron's waiting invitation holds up a clashing one, until it's settled" {
   with_server(() => {
     elder = record_family()
-    patron = enter(elder, invitation("kita", date: 6, patron: "keita", singers: 3))
+    patron = enter(elder, invitation("kita", date: 6, patron: "keita", singers: 3)).text_at("id")
     stranger = enter(elder, invitation("bamako", "16:00", "18:00", date: 6))
-    expect stranger.text_at("obstacle.engagement") == patron.text_at("id")
+    expect stranger.text_at("obstacle.engagement") == patron
     expect enter(elder, invitation("bamako", "16:00", "18:00", date: 7)).text_at("status")
       == "confirmed"
 
-    expect elder.post("/engagements/{patron.text_at("id")}/withdraw", "").status() == 200
-    expect status_of(elder, stranger) == "confirmed"
+    expect withdraw(elder, patron).status() == 200
+    expect reread(elder, stranger.text_at("id")).text_at("status") == "confirmed"
   })
 }
 
@@ -166,29 +162,13 @@ test "a patron whose lineage nobody knows holds nothing up" {
 
 // Both are patrons of rank 1. The Keïta ask first, for more singers than there are. The Traoré then
 // ask for the same hours.
-fn enter_keita_then_traore(elder: TestClient, relative: TestClient? = none) -> (Reply, Reply) {
+fn enter_keita_then_traore(elder: TestClient, relative: TestClient? = none) -> (Text, Text) {
   record_patron(elder, "traore", rank: 1, lineages: ["traore"])
   client = relative else elder
-  keita = enter(client, invitation(patron: "keita", singers: 2, musicians: 1))
-  (keita, enter(client, invitation(patron: "traore", singers: 1, musicians: 1)))
-}
-
-fn reread(client: TestClient, entered: Reply) -> Reply {
-  client.get("/engagements/{entered.text_at("id")}")
-}
-
-fn proposals_for(client: TestClient, entered: Reply) -> Reply {
-  client.get("/engagements/{entered.text_at("id")}/proposals")
-}
-
-fn is_short(shown: Reply) -> Bool {
-  shown.text_at("status") == "waiting" and shown.text_at("obstacle.reason") == "short_of_people"
-}
-
-fn is_behind(shown: Reply, first: Reply) -> Bool {
-  shown.text_at("status") == "waiting"
-    and shown.text_at("obstacle.reason") == "behind_patron"
-    and shown.text_at("obstacle.engagement") == first.text_at("id")
+  keita = enter(client, invitation(patron: "keita", singers: 2, musicians: 1)).text_at("id")
+  traore = enter(client, invitation(patron: "traore", singers: 1, musicians: 1))
+  expect is_behind(traore, keita)
+  (keita, traore.text_at("id"))
 }
 
 test "between patrons of equal rank, the later waits for the elder to decide on the earlier" {
@@ -196,16 +176,15 @@ test "between patrons of equal rank, the later waits for the elder to decide on 
     elder = record_family(["ami"])
     record_performer(elder, "mamadou", `{"name":"Mamadou","plays":true,"knows":["keita","traore"]}`)
     (keita, traore) = enter_keita_then_traore(elder, new_relative(elder, "awa"))
-    expect is_behind(traore, keita)
     expect is_short(reread(elder, keita))
 
     offered = proposals_for(elder, keita)
     expect offered.int_at("proposals.size") == 1
-    expect offered.json_at("proposals.0.decision.parties.{keita.text_at("id")}")
+    expect offered.json_at("proposals.0.decision.parties.{keita}")
       == `{"reciters":{"keita":"mamadou"},"singers":["ami"],"musicians":["mamadou"]}`
 
     expect elder.post("/decisions", offered.json_at("proposals.0.decision")).status() == 200
-    expect status_of(elder, keita) == "confirmed"
+    expect reread(elder, keita).text_at("status") == "confirmed"
     expect is_short(reread(elder, traore))
   })
 }
@@ -218,8 +197,8 @@ test "the order of equals outlasts a restart, and a withdrawal frees the later" 
     start([])
     expect is_behind(reread(elder, traore), keita)
 
-    expect elder.post("/engagements/{keita.text_at("id")}/withdraw", "").status() == 200
-    expect status_of(elder, traore) == "confirmed"
+    expect withdraw(elder, keita).status() == 200
+    expect reread(elder, traore).text_at("status") == "confirmed"
     expect reread(elder, traore).text_at("lead") == "mamadou"
   })
 }
@@ -227,7 +206,7 @@ test "the order of equals outlasts a restart, and a withdrawal frees the later" 
 test "a patron's second invitation waits behind their first" {
   with_server(() => {
     elder = record_family(["mamadou", "ami", "fode"])
-    first = enter(elder, invitation(patron: "keita", singers: 2))
+    first = enter(elder, invitation(patron: "keita", singers: 2)).text_at("id")
     expect is_behind(enter(elder, invitation(patron: "keita")), first)
   })
 }
@@ -237,7 +216,7 @@ test "a new singer goes to the earlier of two equals" {
     elder = record_family(["mamadou", "ami", "fode"])
     (keita, traore) = enter_keita_then_traore(elder)
     record_performer(elder, "kandia", `{"name":"Kandia","sings":true}`)
-    expect status_of(elder, keita) == "confirmed"
+    expect reread(elder, keita).text_at("status") == "confirmed"
     expect reread(elder, keita).json_at("party.singers") == `["ami","kandia"]`
     expect is_short(reread(elder, traore))
   })
@@ -257,10 +236,9 @@ test "the elder can book the later of two equals, and no proposal then gives it 
   with_server(() => {
     elder = record_family(["mamadou", "ami", "fode"])
     (keita, traore) = enter_keita_then_traore(elder)
-    party = json.object().object("reciters", json.object().put("traore", "mamadou"))
-    decision = json.object().object("parties", json.object().object(traore.text_at("id"), party))
-    expect elder.post("/decisions", decision.finish()).status() == 200
-    expect status_of(elder, traore) == "confirmed" and status_of(elder, keita) == "waiting"
+    expect decide(elder, [(traore, `{"reciters":{"traore":"mamadou"}}`)]).status() == 200
+    expect reread(elder, traore).text_at("status") == "confirmed"
+    expect reread(elder, keita).text_at("status") == "waiting"
     expect proposals_for(elder, keita).int_at("proposals.size") == 0
   })
 }
@@ -270,7 +248,8 @@ test "lowering the earlier patron's rank frees the later" {
     elder = record_family(["mamadou", "ami", "fode"])
     (keita, traore) = enter_keita_then_traore(elder)
     record_patron(elder, "keita", rank: 2)
-    expect status_of(elder, traore) == "confirmed" and status_of(elder, keita) == "waiting"
+    expect reread(elder, traore).text_at("status") == "confirmed"
+    expect reread(elder, keita).text_at("status") == "waiting"
   })
 }
 
@@ -283,12 +262,12 @@ test "a host who isn't a patron holds nothing up" {
 }
 
 // The patron's ceremony, in Kita from 10:00 to 12:00, waits for a singer and holds up the other.
-fn enter_patron_then(client: TestClient, other: Str) -> (Reply, Reply) {
+fn enter_patron_then(client: TestClient, other: Str) -> (Text, Text) {
   set_clock("06:00")
   patron = enter(client, invitation("kita", "10:00", "12:00", patron: "keita", singers: 1))
   held = enter(client, other)
-  expect is_short(patron) and is_behind(held, patron)
-  (patron, held)
+  expect is_short(patron) and is_behind(held, patron.text_at("id"))
+  (patron.text_at("id"), held.text_at("id"))
 }
 
 test "when a patron's ceremony ends unserved, what it held up is booked with no request" {
@@ -302,7 +281,8 @@ test "when a patron's ceremony ends unserved, what it held up is booked with no 
     expect reread(elder, held).text_at("lead") == "mamadou"
     kill()
     start([])
-    expect status_of(elder, held) == "confirmed" and status_of(elder, patron) == "waiting"
+    expect reread(elder, held).text_at("status") == "confirmed"
+    expect reread(elder, patron).text_at("status") == "waiting"
   })
 }
 
@@ -327,7 +307,7 @@ test "a try as time passes puts a proposal out of date only if it books somethin
   with_server(() => {
     elder = record_family(["mamadou"])
     _ = enter_patron_then(elder, invitation("bamako", "14:00", "16:00", singers: singers))
-    evening = enter(elder, invitation("bamako", "20:00", "22:00", singers: 1))
+    evening = enter(elder, invitation("bamako", "20:00", "22:00", singers: 1)).text_at("id")
     decision = proposals_for(elder, evening).json_at("proposals.0.decision")
     wait(6h + 1m)
     kill()
@@ -358,13 +338,13 @@ test "whatever fails as that ceremony ends, and whoever asks then, the one held 
     )
 
     wait(1m)
-    expect status_of(elder, held) == "confirmed"
+    expect reread(elder, held).text_at("status") == "confirmed"
     expect elder.get("/engagements?status=confirmed").int_at("engagements.size") == 1
   })
 }
 
 // What a test remembers of a two-hour ceremony that it entered.
-data Asked { reply: Reply, patron: Text?, hour: Int, status: Text = "waiting" }
+data Asked { id: Text, patron: Text?, hour: Int, status: Text = "waiting" }
 
 // Returns the positions of the waiting patrons' invitations that have to be served before the one
 // at `later`, in their turn. It goes by the order of `asked`, and not by the service's ids.
@@ -404,16 +384,14 @@ test "whatever the family does, an invitation is held up by just those that come
             singers: 1 + rng.below(3),
             musicians: 1,
           )
-          asked.push(Asked { reply: enter(elder, body), patron, hour })
+          asked.push(Asked { id: enter(elder, body).text_at("id"), patron, hour })
         }
         5 => {
           chosen = asked[rng.below(asked.size)]
-          id = chosen.reply.text_at("id")
-          if chosen.status == "waiting" {
-            expect elder.post("/engagements/{id}/withdraw", "").status() == 200
-          }
+          id = chosen.id
+          if chosen.status == "waiting" { expect withdraw(elder, id).status() == 200 }
 
-          if chosen.status == "confirmed" { expect give_up(elder, id).status() == 200 }
+          if chosen.status == "confirmed" { expect decide(elder, give_up: [id]).status() == 200 }
         }
         6 => {
           id = patrons[rng.below(2)]
@@ -426,21 +404,18 @@ test "whatever the family does, an invitation is held up by just those that come
       }
 
       were_waiting = asked.map(it => it.status == "waiting")
-      shown = asked.map(it => reread(elder, it.reply))
+      shown = asked.map(it => reread(elder, it.id))
       for i, reply in shown { asked[i].status = reply.text_at("status") }
       for i, reply in shown {
         if not were_waiting[i] or asked[i].status == "withdrawn" { continue }
         ahead = all_ahead_of(i, asked, ranks)
         match ahead.first() {
-          some(first) => expect is_behind(reply, asked[first].reply)
+          some(first) => expect is_behind(reply, asked[first].id)
           none => expect asked[i].status == "confirmed" or is_short(reply)
         }
 
         if asked[i].status == "waiting" {
-          expect_ahead_of(
-            proposals_for(elder, reply),
-            ahead.map(at => asked[at].reply.text_at("id")),
-          )
+          expect_ahead_of(proposals_for(elder, asked[i].id), ahead.map(at => asked[at].id))
         }
       }
     }
@@ -468,7 +443,9 @@ test "as the hours pass, and the server stops and starts, nothing waits without 
       if is_stopped { start([]) }
       wait(1m)
 
-      waiting = waiting.map(it => reread(elder, it)).filter(it => it.text_at("status") == "waiting")
+      waiting = waiting
+        .map(it => reread(elder, it.text_at("id")))
+        .filter(it => it.text_at("status") == "waiting")
       for shown in waiting { expect shown.contains("obstacle") }
     }
   })

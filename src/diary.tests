@@ -1,15 +1,12 @@
-import ./diaries { invite, new_family }
+import ./helpers/states { by_elder, invite, naming, new_family }
 
 test "the diary takes 500 ceremonies to come, and a withdrawal makes room" {
   var state = new_family()
   for i in 0..500 {
-    state.engagements.put("e{i}", Engagement {
-      ceremony: diaries.naming("keita"),
-      status: :waiting,
-    })
+    state.engagements.put("e{i}", Engagement { ceremony: naming("keita"), status: :waiting })
   }
 
-  expect invite(edit state, "extra", "keita") fails e and e.code == "diary_full"
-  withdraw(edit state, "e0", diaries.by_elder)
-  invite(edit state, "extra", "keita")
+  expect invite(edit state, "extra", naming("keita")) fails e and e.code == "diary_full"
+  withdraw(edit state, "e0", by_elder)
+  invite(edit state, "extra", naming("keita"))
 }

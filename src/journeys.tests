@@ -3,9 +3,9 @@
 import random
 import ./availability { Absence, AbsenceId }
 import ./booking
-import ./diaries { add_performer, naming, new_family, today }
 import ./diary
 import ./engagements { Ceremony, Decision, Signature }
+import ./helpers/states { add_performer, naming, new_family, today }
 import ./proposals
 import ./records { LineageId, PatronId }
 import ./travel { Place, PlaceId }

@@ -3,14 +3,14 @@ import random
 import server/scenarios { TestClient }
 import ./availability { Absence }
 import ./booking
-import ./cases { proposals_for }
-import ./diaries { by_elder, new_family, today }
 import ./diary
 import ./engagements { Decision, Engagement, EngagementId, Party }
-import ./helpers/family { record_absent, record_family, record_performer }
+import ./helpers/family { record_family, record_performer }
+import ./helpers/requests { enter, invitation, proposals_for, record_absent }
+import ./helpers/scenes { with_server }
+import ./helpers/states { by_elder, naming, new_family, today }
 import ./proposals
 import ./records { LineageId, PatronId, Performer, PerformerId }
-import ./scenes { enter, invitation, with_server }
 import ./state { State }
 
 with scenarios
@@ -112,7 +112,7 @@ fn enter_some_ceremony(edit state: State, id: Str, hour: Int, edit rng: random.R
   patrons: List<PatronId?> = [none, none, some("first"), some("second")]
   patron = patrons[rng.below(4)]
   first: LineageId = if patron is none and rng.below(2) == 0 { "traore" } else { "keita" }
-  var ceremony = diaries.naming(first, patron, rng.below(3), hour)
+  var ceremony = naming(first, patron, rng.below(3), hour)
   ceremony.musicians = rng.below(2)
   if first == "keita" and rng.below(2) == 0 { ceremony.lineages = ["keita", "traore"] }
   diary.enter(edit state, id, ceremony, today)

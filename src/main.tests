@@ -1,11 +1,11 @@
 // Tests of the server as a whole.
 import tasks
-import time
 import server/access_test { Customer }
 import server/request_search
 import server/scenarios { Reply, TestClient, anonymous, kill, start }
 import ./helpers/family { record_family }
-import ./scenes { absence, enter, invitation, logged_in, move, new_relative, with_server }
+import ./helpers/requests { absence, enter, invitation, move, proposals_for }
+import ./helpers/scenes { logged_in, new_relative, with_server }
 
 test "a lineage outlasts a crash, and strangers can't see or change it" with scenarios {
   with_server(() => {
@@ -56,7 +56,7 @@ fn set_up_family(name: Str) -> Customer {
     relative,
     invitation("kita", date: date, patron: "keita", singers: 1, musicians: 1),
   ).text_at("id")
-  offered = relative.get("/engagements/{patron}/proposals")
+  offered = proposals_for(relative, patron)
   expect elder.post("/decisions", offered.json_at("proposals.0.decision")).status() == 200
   last = enter(
     relative,
@@ -70,8 +70,7 @@ fn set_up_family(name: Str) -> Customer {
       musicians: 1,
     ),
   )
-  starts = time.parse(last.text_at("starts")) else panic("it's a time")
-  expect move(elder, last.text_at("id"), starts - 1h, starts + 3h).status() == 200
+  expect move(elder, last.text_at("id"), "11:00", "15:00", date).status() == 200
   for id in ["fever", "journey"] { _ = relative.put("/absences/{id}", absence("ami").finish()) }
   _ = relative.delete("/absences/journey")
 

@@ -1,14 +1,13 @@
 // Moving a ceremony to another time.
 import json
 import tasks
-import server/scenarios { Reply, TestClient, kill, move_clock, start, wait }
-import ./cases { proposals_for, reread, send }
-import ./helpers/family {
-  record_absent, record_family, record_patron, record_performer, send_mamadou_to_kita,
+import server/scenarios { kill, move_clock, start, wait }
+import ./helpers/family { record_family, record_patron, record_performer, send_mamadou_to_kita }
+import ./helpers/replies { is_refused, is_short }
+import ./helpers/requests {
+  decide, enter, invitation, move, proposals_for, record_absent, reread, withdraw,
 }
-import ./scenes {
-  at, enter, give_up, invitation, move, move_anyway, new_relative, set_clock, with_server,
-}
+import ./helpers/scenes { at, new_relative, set_clock, with_server }
 
 with scenarios
 
@@ -18,16 +17,6 @@ const sunday = 7
 const monday = 8
 const wednesday = 10
 const thursday = 11
-
-fn move_to(client: TestClient, id: Str, date: Int, from: Int = 10, to: Int = 14) -> Reply {
-  move(client, id, at("{from}:00", date), at("{to}:00", date))
-}
-
-fn is_refused(reply: Reply, status: Int, code: Str) -> Bool {
-  reply.status() == status and reply.text_at("error") == code
-}
-
-fn is_short(shown: Reply) -> Bool { shown.text_at("obstacle.reason") == "short_of_people" }
 
 test "a moved wedding keeps its id and its party, though a smaller one could now serve" {
   with_server(() => {
@@ -39,7 +28,7 @@ test "a moved wedding keeps its id and its party, though a smaller one could now
     kandia = `{"name":"Kandia","sings":true,"knows":["keita"]}`
     record_performer(elder, "kandia", kandia)
 
-    moved = move_to(elder, id, thursday, 15, 21)
+    moved = move(elder, id, "15:00", "21:00", date: thursday)
     expect moved.status() == 200 and moved.text_at("status") == "confirmed"
     expect moved.json_at("party")
       == `{"reciters":{"keita":"mamadou"},"singers":["ami"],"musicians":[]}`
@@ -63,7 +52,7 @@ test "moving either of two clashing weddings lets both be served" {
     ids = [0, 1].map(_ => enter(elder, invitation(date: sunday)).text_at("id"))
     expect is_short(reread(elder, ids[1]))
 
-    expect move_to(elder, ids[which], date).text_at("lead") == "mamadou"
+    expect move(elder, ids[which], date: date).text_at("lead") == "mamadou"
     for id in ids { expect reread(elder, id).text_at("lead") == "mamadou" }
   })
 }
@@ -75,10 +64,10 @@ test "a moved invitation keeps its place in the order of entry" {
       date => enter(elder, invitation(date: date)).text_at("id")
     )
     (b, c, d) = (ids[1], ids[2], ids[3])
-    moved = move_to(elder, c, monday)
+    moved = move(elder, c, date: monday)
     expect is_short(moved) and reread(elder, c).body == moved.body
 
-    expect give_up(elder, b).status() == 200
+    expect decide(elder, give_up: [b]).status() == 200
     expect [c, d].map(id => reread(elder, id).text_at("status")) == ["confirmed", "waiting"]
   })
 }
@@ -90,7 +79,7 @@ test "a patron's waiting invitation holds others up only at its new time" {
     held = enter(elder, invitation(date: sunday))
     expect held.text_at("obstacle.reason") == "behind_patron"
 
-    expect is_short(move_to(elder, patron, monday))
+    expect is_short(move(elder, patron, date: monday))
     expect reread(elder, held.text_at("id")).text_at("lead") == "mamadou"
     expect enter(elder, invitation(date: monday)).text_at("obstacle.engagement") == patron
   })
@@ -102,7 +91,7 @@ test "a moved ceremony keeps the lineages that its patron had when it was entere
     id = enter(elder, invitation(date: sunday, patron: "keita")).text_at("id")
     record_patron(elder, "keita", rank: 1, lineages: ["keita", "traore"])
 
-    moved = move_to(elder, id, sunday, 11, 15)
+    moved = move(elder, id, "11:00", "15:00", date: sunday)
     expect moved.text_at("lead") == "balla" and moved.json_at("lineages") == `["keita"]`
   })
 }
@@ -112,7 +101,7 @@ test "a move that isn't the elder's, or makes no sense, is refused and changes n
     elder = record_family(["mamadou"])
     booked = enter(elder, invitation(date: sunday))
     id = booked.text_at("id")
-    expect move_to(new_relative(elder, "awa"), id, monday).status() == 403
+    expect move(new_relative(elder, "awa"), id, date: monday).status() == 403
     expect reread(elder, id).body == booked.body
 
     later = at("10:00", monday)
@@ -122,7 +111,8 @@ test "a move that isn't the elder's, or makes no sense, is refused and changes n
       (later, later + 336h + 1s, "bad_length"),
       (Clock.now() - 1h, Clock.now() + 3h, "has_begun"),
     ] {
-      expect is_refused(move(elder, id, starts, ends), 400, code)
+      times = json.object().put("starts", starts).put("ends", ends)
+      expect is_refused(elder.post("/engagements/{id}/move", times.finish()), 400, code)
       expect reread(elder, id).body == booked.body
     }
 
@@ -131,8 +121,9 @@ test "a move that isn't the elder's, or makes no sense, is refused and changes n
       expect elder.post("/engagements/{id}/move", body).status() == 400
     }
 
-    expect move_to(elder, "nothing", monday).status() == 404
-    expect move(elder, id, later, later + 336h).status() == 200
+    expect move(elder, "nothing", date: monday).status() == 404
+    longest = json.object().put("starts", later).put("ends", later + 336h)
+    expect elder.post("/engagements/{id}/move", longest.finish()).status() == 200
   })
 }
 
@@ -140,12 +131,16 @@ test "an engagement that was given up or withdrawn can't be moved" {
   with_server(() => {
     elder = record_family(["mamadou"])
     ids = [0, 1].map(_ => enter(elder, invitation(date: sunday)).text_at("id"))
-    expect elder.post("/engagements/{ids[1]}/withdraw", "").status() == 200
-    expect give_up(elder, ids[0]).status() == 200
-    for id in ids { expect is_refused(move_to(elder, id, monday), 409, "closed") }
+    expect withdraw(elder, ids[1]).status() == 200
+    expect decide(elder, give_up: [ids[0]]).status() == 200
+    for id in ids {
+      expect is_refused(move(elder, id, date: monday), 409, "closed")
+    }
 
     move_clock(at("11:00", sunday) - Clock.now())
-    for id in ids { expect is_refused(move_to(elder, id, monday), 409, "closed") }
+    for id in ids {
+      expect is_refused(move(elder, id, date: monday), 409, "closed")
+    }
   })
 }
 
@@ -155,7 +150,7 @@ test "a ceremony that has begun can't be moved, whether it's confirmed or waitin
     elder = record_family(["mamadou"])
     id = enter(elder, invitation(singers: singers)).text_at("id")
     set_clock(now)
-    expect is_refused(move(elder, id, at("10:00") + 24h, at("14:00") + 24h), 400, "has_begun")
+    expect is_refused(move(elder, id, date: 3), 400, "has_begun")
   })
 }
 
@@ -168,7 +163,7 @@ test "a party isn't moved to where one of its people lacks the time to travel" {
     other = enter(elder, invitation(date: sunday)).text_at("id")
     id = enter(elder, invitation("kita", "10:00", "12:00", patron: "keita")).text_at("id")
     before = elder.get("/engagements").body
-    reply = move_to(elder, id, sunday, from, to)
+    reply = move(elder, id, "{from}:00", "{to}:00", date: sunday)
     if is_allowed {
       expect reply.text_at("lead") == "mamadou"
     } else {
@@ -186,8 +181,8 @@ test "a party isn't moved to a time when its learner is expected elsewhere" {
     second =
       enter(elder, invitation("bamako", "15:00", "16:00", lineages: ["traore"])).text_at("id")
     party: Text = `{"reciters":{"traore":"mamadou"},"learner":"sira"}`
-    expect send(elder, [(second, party)]).status() == 200
-    expect move(elder, second, at("13:00"), at("14:00")).json_at("about")
+    expect decide(elder, [(second, party)]).status() == 200
+    expect move(elder, second, "13:00", "14:00").json_at("about")
       == json.encode([second, first, "sira"])
   })
 }
@@ -199,13 +194,13 @@ test "a move can leave someone missing, and another can bring them back" {
     record_performer(elder, "mamadou")
     _ = record_absent(elder, "balla")
 
-    moved = move(elder, id, at("10:00"), at("14:00"))
+    moved = move(elder, id, "10:00", "14:00")
     expect moved.text_at("lead") == "balla" and moved.json_at("missing") == `["balla"]`
     expect proposals_for(elder, id).json_at("proposals.0.effects.0.joining") == `["mamadou"]`
     held = enter(elder, invitation(lineages: ["traore"]))
     expect held.text_at("obstacle.engagement") == id
 
-    expect move_to(elder, id, monday).json_at("missing") == "[]"
+    expect move(elder, id, date: monday).json_at("missing") == "[]"
     expect reread(elder, held.text_at("id")).text_at("lead") == "mamadou"
   })
 }
@@ -215,8 +210,8 @@ test "only a confirmed engagement gets past a waiting patron by being moved" {
     elder = record_family(["mamadou"])
     patron = enter(elder, invitation(date: monday, patron: "keita", singers: 1)).text_at("id")
     ids = [0, 1].map(_ => enter(elder, invitation(date: sunday)).text_at("id"))
-    expect move_to(elder, ids[1], monday).text_at("obstacle.engagement") == patron
-    expect move_to(elder, ids[0], monday).text_at("lead") == "mamadou"
+    expect move(elder, ids[1], date: monday).text_at("obstacle.engagement") == patron
+    expect move(elder, ids[0], date: monday).text_at("lead") == "mamadou"
   })
 }
 
@@ -229,7 +224,7 @@ test "a move puts proposals out of date, unless it leaves the times as they were
       enter(elder, invitation(date: sunday, patron: "keita")),
     ].map(entered => entered.text_at("id"))
     decision = proposals_for(elder, ids[1]).json_at("proposals.0.decision")
-    expect move_to(elder, ids[which], sunday, 10, to).status() == 200
+    expect move(elder, ids[which], "10:00", "{to}:00", date: sunday).status() == 200
 
     reply = elder.post("/decisions", decision)
     expect if to == 14 { reply.status() == 200 } else { is_refused(reply, 409, "out_of_date") }
@@ -252,7 +247,7 @@ test "when a patron's moved ceremony ends unserved, what it held up is booked wi
     _ = record_absent(elder, "balla")
     record_performer(elder, "mamadou")
     set_clock("06:00")
-    expect move(elder, patron, at("10:00"), at("12:00")).status() == 200
+    expect move(elder, patron, "10:00", "12:00").status() == 200
     held = enter(elder, invitation("bamako", "14:00", "16:00", lineages: ["traore"])).text_at("id")
 
     wait(5h + 59m)
@@ -272,7 +267,7 @@ test "people who had set out for a postponed ceremony aren't booked until they c
     far = enter(elder, invitation("kita", "10:00", "12:00")).text_at("id")
     near = enter(elder, invitation("bamako", starts, "13:00")).text_at("id")
     set_clock(now)
-    expect move_to(elder, far, sunday).text_at("lead") == "mamadou"
+    expect move(elder, far, date: sunday).text_at("lead") == "mamadou"
     expect reread(elder, near).text_at("status") == if is_booked { "confirmed" } else { "waiting" }
     expect is_booked or proposals_for(elder, near).json_at("proposals") == "[]"
   })
@@ -285,7 +280,7 @@ test "someone who is between two places when the second is postponed first gets 
     elder = send_mamadou_to_kita()
     next = enter(elder, invitation("kangaba", "15:30", "17:30")).text_at("id")
     set_clock("13:00")
-    expect move_to(elder, next, sunday).text_at("lead") == "mamadou"
+    expect move(elder, next, date: sunday).text_at("lead") == "mamadou"
     expect enter(elder, invitation("bamako", starts, "19:20")).text_at("status")
       == if is_booked { "confirmed" } else { "waiting" }
   })
@@ -302,7 +297,7 @@ test "someone who carried on between two places after a move still first gets th
     )
 
     set_clock("15:05")
-    expect move(elder, next, at("17:00"), at("19:00")).text_at("lead") == "mamadou"
+    expect move(elder, next, "17:00", "19:00").text_at("lead") == "mamadou"
     expect ids.map(id => reread(elder, id).text_at("status")) == ["waiting", "waiting"]
     if restarts {
       kill()
@@ -310,7 +305,12 @@ test "someone who carried on between two places after a move still first gets th
     }
 
     set_clock("15:06")
-    reply = if is_given_up { give_up(elder, next) } else { move_to(elder, next, wednesday) }
+    reply = if is_given_up {
+      decide(elder, give_up: [next])
+    } else {
+      move(elder, next, date: wednesday)
+    }
+
     expect reply.status() == 200
     expect ids.map(id => reread(elder, id).text_at("status")) == ["waiting", "confirmed"]
   })
@@ -321,7 +321,7 @@ test "a party that is put off a little carries on, and can stay for the next cer
     elder = record_family(["mamadou"])
     id = enter(elder, invitation("kita", "10:00", "12:00")).text_at("id")
     set_clock("09:00")
-    expect move(elder, id, at("11:00"), at("13:00")).text_at("lead") == "mamadou"
+    expect move(elder, id, "11:00", "13:00").text_at("lead") == "mamadou"
     expect enter(elder, invitation("kita", "13:00", "15:00")).text_at("lead") == "mamadou"
   })
 }
@@ -332,7 +332,7 @@ test "no proposal takes from a party that is still on the road after a move" {
     elder = record_family(["mamadou"])
     id = enter(elder, invitation("kita", "10:00", "12:00")).text_at("id")
     set_clock("08:00")
-    expect move(elder, id, at(starts), at("15:00")).text_at("lead") == "mamadou"
+    expect move(elder, id, starts, "15:00").text_at("lead") == "mamadou"
     patron = enter(elder, invitation("bamako", "14:00", "16:00", patron: "keita")).text_at("id")
     expect proposals_for(elder, patron).json_at("proposals") == "[]"
   })
@@ -343,9 +343,9 @@ test "a waiting invitation may be moved too early to leave home for, and a party
     elder = record_family(["mamadou"])
     ids = [0, 1].map(_ => enter(elder, invitation("kita", "18:00", "20:00")).text_at("id"))
     set_clock("08:00")
-    expect move(elder, ids[1], at("09:00"), at("10:00")).text_at("obstacle.reason") == "too_late"
-    expect is_refused(move(elder, ids[0], at("09:00"), at("10:00")), 409, "too_late")
-    expect move_anyway(elder, ids[0], at("09:00"), at("10:00")).text_at("lead") == "mamadou"
+    expect move(elder, ids[1], "09:00", "10:00").text_at("obstacle.reason") == "too_late"
+    expect is_refused(move(elder, ids[0], "09:00", "10:00"), 409, "too_late")
+    expect move(elder, ids[0], "09:00", "10:00", anyway: true).text_at("lead") == "mamadou"
   })
 }
 
@@ -355,7 +355,7 @@ test "a move that leaves a party too little time to get there is refused, and ke
     booked = enter(elder, invitation("kayes", date: wednesday))
     id = booked.text_at("id")
     set_clock("08:00")
-    refused = move(elder, id, at("09:00"), at("11:00"))
+    refused = move(elder, id, "09:00", "11:00")
     expect is_refused(refused, 409, "too_late") and refused.json_at("about") == json.encode([id])
     expect reread(elder, id).body == booked.body
     expect enter(elder, invitation("bamako", "11:00", "12:00")).text_at("lead") == "mamadou"
@@ -367,16 +367,15 @@ test "a party is moved as early as it can leave home for, and earlier if the eld
     elder = record_family(["mamadou"])
     id = enter(elder, invitation("kayes", date: wednesday)).text_at("id")
     set_clock("08:00")
-    expect is_refused(move(elder, id, at("17:59"), at("20:00")), 409, "too_late")
-    times = json.object().put("starts", at("17:59")).put("ends", at("20:00")).put("anyway", false)
-    expect is_refused(elder.post("/engagements/{id}/move", times.finish()), 409, "too_late")
-    expect move(elder, id, at("18:01"), at("20:00")).status() == 200
+    expect is_refused(move(elder, id, "17:59", "20:00"), 409, "too_late")
+    expect is_refused(move(elder, id, "17:59", "20:00", anyway: false), 409, "too_late")
+    expect move(elder, id, "18:01", "20:00").status() == 200
 
-    moved = move_anyway(elder, id, at("09:00"), at("11:00"))
+    moved = move(elder, id, "09:00", "11:00", anyway: true)
     expect moved.text_at("status") == "confirmed" and moved.text_at("lead") == "mamadou"
 
     // He now counts as having set out, so nothing checks that he can be there sooner still.
-    expect move(elder, id, at("08:30"), at("11:00")).status() == 200
+    expect move(elder, id, "08:30", "11:00").status() == 200
   })
 }
 
@@ -392,8 +391,8 @@ test "a move's other refusals come before `too_late`, and `anyway` skips none of
     id = enter(elder, invitation("kayes", date: wednesday)).text_at("id")
     _ = enter(elder, invitation("bamako", "11:00", "13:00"))
     set_clock("08:00")
-    expect move(elder, id, at(starts), at(ends)).text_at("error") == code
-    expect move_anyway(elder, id, at(starts), at(ends)).text_at("error") == code
+    expect move(elder, id, starts, ends).text_at("error") == code
+    expect move(elder, id, starts, ends, anyway: true).text_at("error") == code
   })
 }
 
@@ -403,9 +402,9 @@ test "a move is refused if someone who was called back can't be home for it" {
     far = enter(elder, invitation("kayes", "18:00", "20:00")).text_at("id")
     near = enter(elder, invitation(date: wednesday)).text_at("id")
     set_clock("08:01")
-    expect give_up(elder, far).status() == 200
-    expect is_refused(move(elder, near, at("17:00"), at("21:00")), 409, "too_late")
-    expect move(elder, near, at("18:30"), at("21:00")).text_at("lead") == "mamadou"
+    expect decide(elder, give_up: [far]).status() == 200
+    expect is_refused(move(elder, near, "17:00", "21:00"), 409, "too_late")
+    expect move(elder, near, "18:30", "21:00").text_at("lead") == "mamadou"
   })
 }
 
@@ -417,7 +416,7 @@ test "a move is refused for someone who is still at home, though another of the 
     record_performer(elder, "ami")
     id = enter(elder, invitation("kangaba", "16:00", "18:00", singers: 1)).text_at("id")
     set_clock("13:30")
-    reply = move(elder, id, at(starts), at("18:00"))
+    reply = move(elder, id, starts, "18:00")
     expect if is_allowed { reply.status() == 200 } else { is_refused(reply, 409, "too_late") }
   })
 }
@@ -428,7 +427,7 @@ test "if the elder moves a wedding as a relative enters another then, only one g
     awa = new_relative(elder, "awa")
     id = enter(elder, invitation(date: sunday)).text_at("id")
     (moved, entered) = simulate(only: [], () => {
-      tasks.all(() => move_to(elder, id, monday), () => enter(awa, invitation(date: monday)))
+      tasks.all(() => move(elder, id, date: monday), () => enter(awa, invitation(date: monday)))
     })
 
     if entered.text_at("status") == "confirmed" {

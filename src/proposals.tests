@@ -1,8 +1,8 @@
 import random
 import ./availability { Absence }
-import ./diaries { add_performer, by_elder, invite, new_family, reciting, today }
 import ./diary
 import ./engagements { Engagement }
+import ./helpers/states { add_performer, by_elder, invite, naming, new_family, reciting, today }
 import ./records { LineageId, PatronId }
 
 // Mamadou alone knows the Keïta lineage, and is booked for a stranger's Traoré ceremony.
@@ -10,14 +10,14 @@ fn with_mamadou_booked() -> State {
   var state = new_family()
   add_performer(edit state, "mamadou", ["keita", "traore"])
   add_performer(edit state, "ami", sings: true)
-  invite(edit state, "stranger", "traore", singers: 1)
+  invite(edit state, "stranger", naming("traore", singers: 1))
   state
 }
 
 test "another reciter frees the only one who knows the patron's lineage" {
   var state = with_mamadou_booked()
   add_performer(edit state, "kandia", ["traore"])
-  invite(edit state, "patron", "keita", "first")
+  invite(edit state, "patron", naming("keita", "first"))
 
   [way] = propose(state, "patron", today).ways else panic("there's one way")
   expect way.give_up.is_empty() and way.parties.size == 2
@@ -28,7 +28,7 @@ test "another reciter frees the only one who knows the patron's lineage" {
 test "with one singer for two ceremonies, the elder chooses who goes without" {
   var state = with_mamadou_booked()
   add_performer(edit state, "kandia", ["keita"])
-  invite(edit state, "patron", "keita", "first", singers: 1)
+  invite(edit state, "patron", naming("keita", "first", singers: 1))
 
   ways = propose(state, "patron", today).ways
   expect ways[0].parties["patron"] == reciting("keita", "kandia", ["ami"])
@@ -48,10 +48,10 @@ test "a stranger loses their singer before a patron does, whoever was booked fir
   var state = with_two_singers()
   hosts: List<(Text, PatronId?)> = [("patron", some("second")), ("stranger", none)]
   for (id, patron) in each(hosts, hosts.reversed()) {
-    invite(edit state, id, "keita", patron, singers: 1)
+    invite(edit state, id, naming("keita", patron, singers: 1))
   }
 
-  invite(edit state, "asking", "keita", "first", singers: 1)
+  invite(edit state, "asking", naming("keita", "first", singers: 1))
   way = propose(state, "asking", today).ways[0]
   expect way.parties.keys() == ["asking", "stranger"]
   expect way.parties["asking"].singers.size == 1 and way.parties["stranger"].singers.is_empty()
@@ -59,8 +59,8 @@ test "a stranger loses their singer before a patron does, whoever was booked fir
 
 test "a patron who can't have a full party is still offered a stranger's singers" {
   var state = with_two_singers()
-  invite(edit state, "stranger", "keita", singers: 2)
-  invite(edit state, "asking", "keita", "first", singers: 3)
+  invite(edit state, "stranger", naming("keita", singers: 2))
+  invite(edit state, "asking", naming("keita", "first", singers: 3))
   expect propose(state, "asking", today).ways.map(way => way.parties["asking"].singers.size)
     == [2, 2, 2, 0, 0, 0]
 }
@@ -68,9 +68,9 @@ test "a patron who can't have a full party is still offered a stranger's singers
 test "the elder gets a choice of leads" {
   var state = with_mamadou_booked()
   add_performer(edit state, "balla", ["keita", "traore"])
-  invite(edit state, "other", "traore")
+  invite(edit state, "other", naming("traore"))
   add_performer(edit state, "kandia", ["traore"])
-  invite(edit state, "patron", "keita", "first")
+  invite(edit state, "patron", naming("keita", "first"))
 
   leads = propose(state, "patron", today).ways.map(way => way.parties["patron"].reciters["keita"])
   expect leads == ["balla", "mamadou"]
@@ -79,7 +79,7 @@ test "the elder gets a choice of leads" {
 test "a party that has set out is left alone" {
   var state = with_mamadou_booked()
   add_performer(edit state, "kandia", ["traore"])
-  invite(edit state, "patron", "keita", "first", hour: 11)
+  invite(edit state, "patron", naming("keita", "first", hour: 11))
 
   expect propose(state, "patron", today + 10h).ways.size == 1
   expect propose(state, "patron", today + 10h + 1m) == Proposals {}
@@ -96,8 +96,8 @@ test "only an engagement that comes later is offered up" {
 
   var state = new_family()
   add_performer(edit state, "mamadou", ["keita"])
-  invite(edit state, "booked", "keita", booked)
-  invite(edit state, "asking", "keita", asking)
+  invite(edit state, "booked", naming("keita", booked))
+  invite(edit state, "asking", naming("keita", asking))
   offered = propose(state, "asking", today).ways.flat_map(way => way.give_up)
   expect offered == if is_offered { ["booked"] } else { [] }
 }
@@ -105,10 +105,10 @@ test "only an engagement that comes later is offered up" {
 test "it gives up no more than it has to, and the last obligation first" {
   var state = new_family()
   for id in ["a", "b", "c"] { add_performer(edit state, id, ["keita"]) }
-  invite(edit state, "1-stranger", "keita")
-  invite(edit state, "2-patron", "keita", "second")
-  invite(edit state, "3-stranger", "keita")
-  invite(edit state, "4-asking", "keita", "first")
+  invite(edit state, "1-stranger", naming("keita"))
+  invite(edit state, "2-patron", naming("keita", "second"))
+  invite(edit state, "3-stranger", naming("keita"))
+  invite(edit state, "4-asking", naming("keita", "first"))
 
   offered = propose(state, "4-asking", today).ways.map(way => way.give_up)
   expect offered == [["3-stranger"], ["1-stranger"], ["2-patron"]]
@@ -117,8 +117,8 @@ test "it gives up no more than it has to, and the last obligation first" {
 test "however early the effort runs out, it gives up no more than it has to" {
   var state = new_family()
   for id in ["a", "b", "c"] { add_performer(edit state, id, ["keita"]) }
-  for i in 0..3 { invite(edit state, "stranger-{i}", "keita") }
-  invite(edit state, "asking", "keita", "first")
+  for i in 0..3 { invite(edit state, "stranger-{i}", naming("keita")) }
+  invite(edit state, "asking", naming("keita", "first"))
 
   var counts = Set<Int>()
   for effort in 0..1_000 {
@@ -150,10 +150,7 @@ fn crowded_diary(seed: u64) -> State {
     invite(
       edit state,
       "e{i}",
-      lineages[rng.below(2)],
-      patrons[rng.below(3)],
-      rng.below(3),
-      8 + rng.below(5),
+      naming(lineages[rng.below(2)], patrons[rng.below(3)], rng.below(3), 8 + rng.below(5)),
     )
   }
 
@@ -198,8 +195,11 @@ test "a search that runs out of effort says so, and smaller parties are still pr
   var state = new_family()
   for i in 0..7 { add_performer(edit state, "reciter-{i}", ["keita"]) }
   for i in 0..24 { add_performer(edit state, "singer-{i}", sings: true) }
-  for i in 0..6 { invite(edit state, "stranger-{i}", "keita", singers: 4) }
-  invite(edit state, "patron", "keita", "first", singers: 4)
+  for i in 0..6 {
+    invite(edit state, "stranger-{i}", naming("keita", singers: 4))
+  }
+
+  invite(edit state, "patron", naming("keita", "first", singers: 4))
 
   found = propose(state, "patron", today)
   expect found.was_cut_short

@@ -1,7 +1,7 @@
 // These break each rule in `State.rules` on purpose. The routes never do, so nothing else would
 // notice if a rule were weakened.
-import ./diaries { add_performer, by_elder, invite, naming, new_family, reciting, today }
 import ./engagements { Signature, Status }
+import ./helpers/states { add_performer, by_elder, invite, naming, new_family, reciting, today }
 
 const relative_role = 0
 
@@ -11,8 +11,8 @@ fn is_allowed(role: Int, make_edit: fn(edit State)) -> Bool {
   var before = new_family()
   add_performer(edit before, "mamadou", ["keita"])
   add_performer(edit before, "kandia", ["traore"])
-  invite(edit before, "booked", "keita")
-  invite(edit before, "asking", "keita")
+  invite(edit before, "booked", naming("keita"))
+  invite(edit before, "asking", naming("keita"))
   before.back_home.put("sira", today + 3h)
 
   user = if role == elder_role { "elder" } else { "awa" }

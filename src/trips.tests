@@ -2,9 +2,9 @@
 // ticks, so a return often falls just at a departure.
 import random
 import ./booking
-import ./diaries { add_performer, naming, new_family, reciting, today }
 import ./diary
 import ./engagements { Ceremony, Decision, EngagementId, Signature }
+import ./helpers/states { add_performer, invite, naming, new_family, reciting, today }
 import ./records { LineageId, PerformerId }
 import ./state { State }
 import ./travel { Place, PlaceId, Visit }
@@ -16,11 +16,6 @@ const tick: Duration = 1m * minutes_per_tick
 const first_ends = 100
 
 fn time(ticks: Int) -> Moment { today + tick * ticks }
-
-fn invite(edit state: State, id: Str, lineage: LineageId, visit: Visit, now: Moment) {
-  diary.enter(edit state, id, Ceremony { ..naming(lineage), visit }, now)
-  booking.book_waiting(edit state, now)
-}
 
 // Mamadou is confirmed for "first" and then "second". Balla could take over, but nobody else knows
 // the Traoré lineage.
@@ -57,7 +52,7 @@ fn Trip.new(edit rng: random.Rng) -> Trip {
   add_performer(edit trip.state, "mamadou", ["keita", "traore"])
   for (id, _, starts, ends) in stops {
     visit = Visit { place: id, starts: time(starts), ends: time(ends) }
-    invite(edit trip.state, id, "keita", visit, today)
+    invite(edit trip.state, id, Ceremony { ..naming("keita"), visit })
     expect trip.state.engagement(id).status is :confirmed(_)
   }
 
@@ -88,8 +83,7 @@ fn Trip.books_him_at_home(self, starts: Moment) -> Bool {
   invite(
     edit state,
     "home",
-    "traore",
-    Visit { place: "home", starts, ends: starts + 1h },
+    Ceremony { ..naming("traore"), visit: Visit { place: "home", starts, ends: starts + 1h } },
     time(@now),
   )
   state.engagement("home").status is :confirmed(_)
@@ -167,7 +161,7 @@ fn four_stops(edit rng: random.Rng) -> State {
   for id in ["wedding-1", "wedding-2"] {
     starts = 40 + rng.below(40)
     visit = Visit { place: "home", starts: time(starts), ends: time(starts + 2) }
-    invite(edit state, id, "traore", visit, today)
+    invite(edit state, id, Ceremony { ..naming("traore"), visit })
   }
 
   add_performer(edit state, "balla", ["keita"])

@@ -1,7 +1,8 @@
 // Records the family that a scene begins with, and changes to its records.
 import json
-import server/scenarios { Reply, TestClient }
-import ../scenes { absence, enter, invitation, logged_in }
+import server/scenarios { TestClient }
+import ./requests { enter, invitation }
+import ./scenes { logged_in }
 
 // A name means the same person in every scene, unless that scene records them anew.
 const performers: Map<Text, Text> = Map.of_pairs([
@@ -43,13 +44,6 @@ pub fn record_performer(elder: TestClient, id: Str, details: Str? = none) {
 pub fn record_patron(elder: TestClient, id: Str, rank: Int, lineages: [Text] = ["keita"]) {
   patron = json.object().put("name", "A patron").put("rank", rank).put("lineages", lineages)
   expect elder.put("/patrons/{id}", patron.finish()).status() == 200
-}
-
-// The absence lasts all day, and has the same id as the person.
-pub fn record_absent(client: TestClient, person: Str) -> Reply {
-  reply = client.put("/absences/{person}", absence(person).finish())
-  expect reply.status() == 200
-  reply
 }
 
 // Returns the elder's client. Mamadou is the only performer, and is in Kita from 10:00 to 12:00.

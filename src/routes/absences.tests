@@ -1,9 +1,10 @@
 import json
 import tasks
 import server/scenarios { kill, start }
-import ../cases { reread }
 import ../helpers/family { record_family, record_performer }
-import ../scenes { absence, at, enter, invitation, new_relative, set_clock, with_server }
+import ../helpers/replies { is_refused }
+import ../helpers/requests { absence, enter, invitation, proposals_for, reread }
+import ../helpers/scenes { at, new_relative, set_clock, with_server }
 
 with scenarios
 
@@ -53,7 +54,7 @@ test "an absence needs a recorded performer, a fit id and a short note" {
   with_server(() => {
     elder = record_family(["mamadou"])
     unknown = elder.put("/absences/a", absence("tata").finish())
-    expect unknown.status() == 400 and unknown.text_at("error") == "unknown_performer"
+    expect is_refused(unknown, 400, "unknown_performer")
     expect unknown.json_at("about") == `["tata"]`
     expect elder.put("/absences/Fever", absence("mamadou").finish()).status() == 404
     for (size, status) in [(0, 200), (120, 200), (121, 400)] {
@@ -68,7 +69,7 @@ test "each change to an absence puts proposals out of date" {
     elder = record_family(["mamadou"])
     id = enter(elder, invitation("bamako", "10:00", "12:00", singers: 1)).text_at("id")
     for until in [some("02:00"), some("03:00"), none] {
-      stale = elder.get("/engagements/{id}/proposals").json_at("proposals.0.decision")
+      stale = proposals_for(elder, id).json_at("proposals.0.decision")
       if until is some(ends) {
         expect elder.put("/absences/a", absence("mamadou", "01:00", ends).finish()).status() == 200
       } else {
@@ -90,7 +91,7 @@ test "an absence's id can't be used for another performer until it's deleted" {
     listed = awa.get("/absences").body
     for client in [awa, elder] {
       refused = client.put("/absences/fever", absence("ami").finish())
-      expect refused.status() == 409 and refused.text_at("error") == "id_in_use"
+      expect is_refused(refused, 409, "id_in_use")
       expect refused.json_at("about") == `["fever","mamadou"]`
       expect awa.get("/absences").body == listed
       expect reread(awa, id).text_at("status") == "waiting"

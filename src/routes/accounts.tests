@@ -1,6 +1,6 @@
 import json
 import server/scenarios { anonymous, send_sigterm, start }
-import ../scenes { logged_in, new_relative, with_server }
+import ../helpers/scenes { logged_in, new_relative, with_server }
 
 with scenarios
 

@@ -1,10 +1,11 @@
 import json
 import tasks
 import server/scenarios { Reply, TestClient, day, kill, move_clock, start }
-import ../cases { reread }
-import ../diaries { reciting, today }
 import ../helpers/family { record_family, record_patron, record_performer, send_mamadou_to_kita }
-import ../scenes { enter, give_up, invitation, logged_in, new_relative, set_clock, with_server }
+import ../helpers/replies { expect_ahead_of }
+import ../helpers/requests { enter, invitation, reread, withdraw }
+import ../helpers/scenes { logged_in, new_relative, set_clock, with_server }
+import ../helpers/states { add_performer, naming, new_family, today }
 import ../travel { Place }
 
 with scenarios
@@ -21,10 +22,6 @@ fn enter_grand_wedding(
   enter(elder, body).text_at("id")
 }
 
-fn send(client: TestClient, id: Str, party: Str) -> Reply {
-  client.post("/decisions", "\{\"parties\":\{{json.quote(id)}:{party}}}")
-}
-
 const mamadou_alone = `{"reciters":{"keita":"mamadou"}}`
 
 test "the elder can send a small party, and nobody else can change or give it up" {
@@ -32,16 +29,16 @@ test "the elder can send a small party, and nobody else can change or give it up
     elder = record_family()
     awa = new_relative(elder, "awa")
     id = enter_grand_wedding(elder, "kita", "10:00", "14:00")
-    expect send(awa, id, mamadou_alone).status() == 403
-    expect send(elder, id, mamadou_alone).text_at("0.lead") == "mamadou"
+    expect requests.decide(awa, [(id, mamadou_alone)]).status() == 403
+    expect requests.decide(elder, [(id, mamadou_alone)]).text_at("0.lead") == "mamadou"
     expect awa.get("/engagements?performer=mamadou").text_at("engagements.0.id") == id
     expect awa.get("/engagements?performer=ami").int_at("engagements.size") == 0
 
-    expect awa.post("/engagements/{id}/withdraw", "").text_at("error") == "needs_elder"
-    expect give_up(awa, id).status() == 403
-    expect awa.get("/engagements/{id}").text_at("status") == "confirmed"
-    expect give_up(elder, id).text_at("0.status") == "given_up"
-    expect send(elder, id, mamadou_alone).text_at("error") == "closed"
+    expect withdraw(awa, id).text_at("error") == "needs_elder"
+    expect requests.decide(awa, give_up: [id]).status() == 403
+    expect reread(awa, id).text_at("status") == "confirmed"
+    expect requests.decide(elder, give_up: [id]).text_at("0.status") == "given_up"
+    expect requests.decide(elder, [(id, mamadou_alone)]).text_at("error") == "closed"
   })
 }
 
@@ -60,21 +57,25 @@ test "not even the elder can send an unfit party" {
       (`{"reciters":{"keita":"mamadou"},"learner":"mamadou"}`, "seated_twice"),
     ]
 
-    for (party, code) in cases { expect send(elder, id, party).text_at("error") == code }
-    expect elder.get("/engagements/{id}").text_at("status") == "waiting"
+    for (party, code) in cases {
+      expect requests.decide(elder, [(id, party)]).text_at("error") == code
+    }
+
+    expect reread(elder, id).text_at("status") == "waiting"
   })
 }
 
 test "nobody is sent where they can't arrive in time, even by a change to the roads" {
   with_server(() => {
     elder = record_family()
-    expect send(elder, enter_grand_wedding(elder, "bamako", "08:00", "10:00"), mamadou_alone)
-        .status()
-      == 200
+    expect requests.decide(elder, [
+      (enter_grand_wedding(elder, "bamako", "08:00", "10:00"), mamadou_alone),
+    ]).status() == 200
     too_soon = enter_grand_wedding(elder, "kita", "12:00", "14:00")
-    expect send(elder, too_soon, mamadou_alone).text_at("error") == "double_booked"
-    expect send(elder, enter_grand_wedding(elder, "kita", "13:00", "14:00"), mamadou_alone).status()
-      == 200
+    expect requests.decide(elder, [(too_soon, mamadou_alone)]).text_at("error") == "double_booked"
+    expect requests.decide(elder, [
+      (enter_grand_wedding(elder, "kita", "13:00", "14:00"), mamadou_alone),
+    ]).status() == 200
 
     roads = elder.get("/roads").body
     expect elder.put("/roads/bamako/kita", `{"minutes":181}`).text_at("error") == "double_booked"
@@ -87,13 +88,13 @@ test "a recognition stays while a party depends on it, and what's over can't be 
   with_server(() => {
     elder = record_family()
     id = enter_grand_wedding(elder, "kita", "10:00", "14:00")
-    expect send(elder, id, mamadou_alone).status() == 200
+    expect requests.decide(elder, [(id, mamadou_alone)]).status() == 200
     refused = elder.put("/performers/mamadou", `{"name":"Mamadou"}`)
     expect refused.json_at("about") == json.encode([id, "mamadou", "keita"])
 
     move_clock(day * 6)
     record_performer(elder, "mamadou", `{"name":"Mamadou"}`)
-    expect give_up(elder, id).text_at("error") == "is_over"
+    expect requests.decide(elder, give_up: [id]).text_at("error") == "is_over"
   })
 }
 
@@ -105,7 +106,7 @@ fn enter_clash(client: TestClient) -> (Text, Text) {
 }
 
 fn first_proposal(client: TestClient, id: Str) -> Text {
-  client.get("/engagements/{id}/proposals").json_at("proposals.0.decision")
+  requests.proposals_for(client, id).json_at("proposals.0.decision")
 }
 
 test "a clash changes nothing until the elder approves a proposal" {
@@ -113,18 +114,18 @@ test "a clash changes nothing until the elder approves a proposal" {
     elder = record_family()
     awa = new_relative(elder, "awa")
     (stranger, patron) = enter_clash(awa)
-    offered = awa.get("/engagements/{patron}/proposals")
+    offered = requests.proposals_for(awa, patron)
     expect offered.text_at("proposals.0.effects.1.outcome") == "given_up"
     expect offered.text_at("proposals.0.decide_by") == "2027-03-06T07:00:00.000Z"
 
     decision = offered.json_at("proposals.0.decision")
     expect awa.post("/decisions", decision).status() == 403
-    expect awa.get("/engagements/{stranger}").text_at("status") == "confirmed"
+    expect reread(awa, stranger).text_at("status") == "confirmed"
 
     expect logged_in("elder").post("/decisions", decision).status() == 200
-    expect awa.get("/engagements/{stranger}").text_at("status") == "given_up"
-    expect awa.get("/engagements/{patron}").text_at("party.learner") == "sira"
-    expect awa.get("/engagements/{patron}/proposals").text_at("error") == "not_waiting"
+    expect reread(awa, stranger).text_at("status") == "given_up"
+    expect reread(awa, patron).text_at("party.learner") == "sira"
+    expect requests.proposals_for(awa, patron).text_at("error") == "not_waiting"
   })
 }
 
@@ -133,7 +134,7 @@ test "the effects say who moves and who goes short, and the diary then agrees" {
     elder = record_family()
     (stranger, patron) = enter_clash(elder)
     record_performer(elder, "tata", `{"name":"Tata","knows":["keita"]}`)
-    offered = elder.get("/engagements/{patron}/proposals")
+    offered = requests.proposals_for(elder, patron)
     expect offered.int_at("proposals.0.effects.size") == 2
     fields: List<(Text, Text)> = [
       ("0.engagement", json.quote(patron)),
@@ -151,9 +152,9 @@ test "the effects say who moves and who goes short, and the diary then agrees" {
     }
 
     expect elder.post("/decisions", offered.json_at("proposals.0.decision")).status() == 200
-    expect elder.get("/engagements/{patron}").json_at("party")
+    expect reread(elder, patron).json_at("party")
       == `{"reciters":{"keita":"tata"},"singers":["kandia"],"musicians":["fode"]}`
-    expect elder.get("/engagements/{stranger}").json_at("party")
+    expect reread(elder, stranger).json_at("party")
       == `{"reciters":{"keita":"mamadou"},"singers":["ami"],"musicians":[],"learner":"sira"}`
   })
 }
@@ -168,11 +169,11 @@ test "people whom a proposal frees may go to a waiting invitation that it doesn'
     ).text_at("id")
     patron =
       enter(elder, invitation(date: 6, patron: "keita", singers: 1, musicians: 1)).text_at("id")
-    offered = elder.get("/engagements/{patron}/proposals")
+    offered = requests.proposals_for(elder, patron)
     expect not offered.contains(evening)
 
     expect elder.post("/decisions", offered.json_at("proposals.0.decision")).status() == 200
-    expect elder.get("/engagements/{evening}").text_at("status") == "confirmed"
+    expect reread(elder, evening).text_at("status") == "confirmed"
   })
 }
 
@@ -185,13 +186,12 @@ test "a proposal is out of date once the records change, or a party should have 
     expect elder.post("/decisions", stale).text_at("error") == "out_of_date"
 
     // With a second reciter the family can divide, though it has only one musician.
-    expect elder.get("/engagements/{patron}/proposals")
-        .int_at("proposals.0.effects.1.short.musicians")
+    expect requests.proposals_for(elder, patron).int_at("proposals.0.effects.1.short.musicians")
       == 1
     fresh = first_proposal(elder, patron)
     move_clock(day * 5)
     expect elder.post("/decisions", fresh).text_at("error") == "out_of_date"
-    expect elder.get("/engagements/{patron}/proposals").text_at("error") == "too_late"
+    expect requests.proposals_for(elder, patron).text_at("error") == "too_late"
   })
 }
 
@@ -230,7 +230,7 @@ test "any change makes a proposal out of date, so one made at an old rank gives 
         .status()
       == 201
     expect elder.post("/decisions", before_entry).text_at("error") == "out_of_date"
-    expect elder.get("/engagements/{stranger}").text_at("status") == "confirmed"
+    expect reread(elder, stranger).text_at("status") == "confirmed"
 
     // None of these changes the records or the diary.
     fresh = first_proposal(elder, patron)
@@ -249,21 +249,21 @@ test "no proposal sends someone who was called back, until they can be home" {
     move_clock(4h)
 
     // Mamadou, Ami, Fodé and Sira can be home just after 16:00.
-    expect give_up(elder, far.text_at("id")).status() == 200
+    expect requests.decide(elder, give_up: [far.text_at("id")]).status() == 200
     too_soon = enter_grand_wedding(elder, "bamako", "16:00", "17:00", date: 1)
     in_time = enter_grand_wedding(elder, "bamako", "17:00", "18:00", date: 1)
-    expect elder.get("/engagements/{too_soon}/proposals").int_at("proposals.size") == 0
-    expect elder.get("/engagements/{in_time}/proposals").json_at("proposals.0.effects.0.joining")
+    expect requests.proposals_for(elder, too_soon).int_at("proposals.size") == 0
+    expect requests.proposals_for(elder, in_time).json_at("proposals.0.effects.0.joining")
       == `["mamadou","ami","kandia","fode","sira"]`
 
     // Nor do they get the places that are left over, once someone else can recite.
     record_performer(elder, "tata", `{"name":"Tata","knows":["keita"]}`)
-    offered = elder.get("/engagements/{too_soon}/proposals")
+    offered = requests.proposals_for(elder, too_soon)
     expect offered.int_at("proposals.size") == 1
     expect offered.json_at("proposals.0.effects.0.joining") == `["tata","kandia"]`
 
     // The elder may know that he's nearby.
-    expect send(elder, too_soon, mamadou_alone).status() == 200
+    expect requests.decide(elder, [(too_soon, mamadou_alone)]).status() == 200
   })
 }
 
@@ -299,7 +299,7 @@ test "no proposal counts on someone who stayed away between two ceremonies being
     _ = enter_two_in_kita(elder)
     move_clock(7h + 30m)
     patron = enter_patron_at_home(elder, 18).text_at("id")
-    expect elder.get("/engagements/{patron}/proposals").int_at("proposals.size") == 0
+    expect requests.proposals_for(elder, patron).int_at("proposals.size") == 0
   })
 }
 
@@ -307,7 +307,7 @@ test "a proposal has to be approved before someone stays away for a ceremony tha
   with_server(() => {
     elder = record_family()
     _ = enter_two_in_kita(elder)
-    offered = elder.get("/engagements/{enter_patron_at_home(elder, 18).text_at("id")}/proposals")
+    offered = requests.proposals_for(elder, enter_patron_at_home(elder, 18).text_at("id"))
     expect offered.text_at("proposals.0.decide_by") == "2027-03-01T15:00:00.000Z"
 
     move_clock(7h + 30m)
@@ -322,7 +322,7 @@ test "someone who stayed away for a ceremony that's given up gets the time to co
     move_clock(7h + 30m)
 
     // He can be home just after 19:30.
-    expect give_up(elder, evening).status() == 200
+    expect requests.decide(elder, give_up: [evening]).status() == 200
     expect enter_patron_at_home(elder, 19).text_at("status") == "waiting"
     expect enter_patron_at_home(elder, 20).text_at("status") == "confirmed"
   })
@@ -338,7 +338,7 @@ test "someone who is called back between two places finishes that road before co
     move_clock(6h)
 
     // He left Kayes at 14:00, so he's in Kita at 18:00 and home at 21:00.
-    expect give_up(elder, evening.text_at("id")).status() == 200
+    expect requests.decide(elder, give_up: [evening.text_at("id")]).status() == 200
     expect enter_patron_at_home(elder, 20).text_at("status") == "waiting"
     expect enter_patron_at_home(elder, 21).text_at("status") == "confirmed"
   })
@@ -349,8 +349,8 @@ test "no proposal sends someone who is on the road home, but the elder may" {
     elder = send_mamadou_to_kita()
     set_clock("13:00")
     id = enter(elder, invitation("kangaba", "15:30", "17:30")).text_at("id")
-    expect elder.get("/engagements/{id}/proposals").json_at("proposals") == "[]"
-    expect send(elder, id, mamadou_alone).text_at("0.lead") == "mamadou"
+    expect requests.proposals_for(elder, id).json_at("proposals") == "[]"
+    expect requests.decide(elder, [(id, mamadou_alone)]).text_at("0.lead") == "mamadou"
   })
 }
 
@@ -360,7 +360,7 @@ test "a proposal that relies on the direct road has to be approved by the first 
     elder = send_mamadou_to_kita()
     set_clock("11:00")
     id = enter(elder, invitation("kangaba", "15:30", "17:30", singers: 1)).text_at("id")
-    offered = elder.get("/engagements/{id}/proposals")
+    offered = requests.proposals_for(elder, id)
     expect offered.json_at("proposals.0.effects.0.joining") == `["mamadou"]`
     expect offered.text_at("proposals.0.decide_by") == "2027-03-02T12:00:00.000Z"
 
@@ -372,11 +372,11 @@ test "a proposal that relies on the direct road has to be approved by the first 
 }
 
 test "a proposal can be approved at the very end of the ceremony whose direct road it relies on" {
-  var state = diaries.new_family()
+  var state = new_family()
   state.atlas.places.put("kita", Place { name: "Kita", minutes_from_home: 180 })
-  diaries.add_performer(edit state, "mamadou", ["keita"])
+  add_performer(edit state, "mamadou", ["keita"])
   for (id, hour, singers) in [("morning", 10, 0), ("evening", 16, 1)] {
-    var ceremony = diaries.naming("keita", singers: singers, hour: hour)
+    var ceremony = naming("keita", singers: singers, hour: hour)
     ceremony.visit.place = "kita"
     diary.enter(edit state, id, ceremony, today)
   }
@@ -392,9 +392,9 @@ test "a proposal can be approved at the very end of the ceremony whose direct ro
 }
 
 fn expect_proposed_ahead_of(client: TestClient, id: Str, ahead_of: [Text]) {
-  offered = client.get("/engagements/{id}/proposals")
+  offered = requests.proposals_for(client, id)
   expect offered.int_at("proposals.size") > 0
-  scenes.expect_ahead_of(offered, ahead_of)
+  expect_ahead_of(offered, ahead_of)
 }
 
 test "a proposal names the waiting patrons that it goes ahead of, in order of precedence" {
@@ -440,13 +440,10 @@ test "if a patron withdraws as the elder decides, nothing is given up in vain" {
     decision = first_proposal(elder, patron)
     _ = simulate(
       only: [],
-      () => tasks.all(
-        () => elder.post("/decisions", decision),
-        () => awa.post("/engagements/{patron}/withdraw", ""),
-      ),
+      () => tasks.all(() => elder.post("/decisions", decision), () => withdraw(awa, patron)),
     )
 
-    statuses = [stranger, patron].map(id => awa.get("/engagements/{id}").text_at("status"))
+    statuses = [stranger, patron].map(id => reread(awa, id).text_at("status"))
     expect statuses == ["confirmed", "withdrawn"] or statuses == ["given_up", "confirmed"]
   })
 }
@@ -466,17 +463,16 @@ test "calling someone back from both stops of a trip frees them as soon, in eith
     set_clock("07:01")
     var stops = [(kita, is_replaced.0), (kayes, is_replaced.1)]
     if is_reversed { stops.reverse() }
-    var parties = json.object(), given_up = List<Text>()
+    var parties = List<(Text, Text)>(), given_up = List<Text>()
     for (id, has_balla) in stops {
       if has_balla {
-        parties = parties.put(id, reciting("keita", "balla"))
+        parties.push((id, `{"reciters":{"keita":"balla"}}`))
       } else {
         given_up.push(id)
       }
     }
 
-    decision = "\{\"parties\":{parties.finish()},\"give_up\":{json.encode(given_up)}}"
-    expect elder.post("/decisions", decision).status() == 200
+    expect requests.decide(elder, parties, given_up).status() == 200
     expect reread(elder, near[0]).text_at("status") == "waiting"
     expect reread(elder, near[1]).text_at("lead") == "mamadou"
   })

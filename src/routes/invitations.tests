@@ -1,7 +1,8 @@
 import json
 import server/scenarios { day, move_clock }
 import ../helpers/family { record_family, record_patron }
-import ../scenes { at, invitation, new_relative, with_server }
+import ../helpers/requests { invitation, reread }
+import ../helpers/scenes { at, new_relative, with_server }
 
 with scenarios
 
@@ -9,9 +10,9 @@ test "a patron's lineages are required, along with any that the invitation adds"
   with_server(() => {
     awa = new_relative(record_family(), "awa")
     body = invitation("kita", date: 6, patron: "keita", lineages: ["traore", "keita"])
-    entered = scenes.enter(awa, body)
+    entered = requests.enter(awa, body)
     expect entered.status() == 201 and entered.json_at("lineages") == `["keita","traore"]`
-    expect awa.get("/engagements/{entered.text_at("id")}").body == entered.body
+    expect reread(awa, entered.text_at("id")).body == entered.body
     expect awa.get("/engagements/nothing").status() == 404
   })
 }
@@ -19,13 +20,13 @@ test "a patron's lineages are required, along with any that the invitation adds"
 test "a ceremony keeps the lineages that its patron had when it was entered" {
   with_server(() => {
     elder = record_family()
-    earlier = scenes.enter(elder, invitation("kita", date: 6, patron: "keita")).text_at("id")
+    earlier = requests.enter(elder, invitation("kita", date: 6, patron: "keita")).text_at("id")
     record_patron(elder, "keita", rank: 1, lineages: ["traore", "keita", "traore"])
 
-    later = scenes.enter(elder, invitation("kita", date: 7, patron: "keita"))
+    later = requests.enter(elder, invitation("kita", date: 7, patron: "keita"))
     expect later.json_at("lineages") == `["traore","keita"]`
     expect later.json_at("party.reciters") == `{"traore":"mamadou","keita":"mamadou"}`
-    expect elder.get("/engagements/{earlier}").json_at("lineages") == `["keita"]`
+    expect reread(elder, earlier).json_at("lineages") == `["keita"]`
   })
 }
 
@@ -38,11 +39,11 @@ test "a thirteenth lineage is refused and not dropped, and a repeated one counts
     }
 
     too_many = invitation("kita", date: 6, patron: "keita", lineages: added)
-    expect scenes.enter(elder, too_many).text_at("error") == "bad_lineage_count"
+    expect requests.enter(elder, too_many).text_at("error") == "bad_lineage_count"
 
     twelve = added[..11] + ["keita", "branch-0"]
     body = invitation("kita", date: 6, patron: "keita", lineages: twelve)
-    expect scenes.enter(elder, body).int_at("lineages.size") == 12
+    expect requests.enter(elder, body).int_at("lineages.size") == 12
   })
 }
 
@@ -58,7 +59,7 @@ test "an invitation that makes no sense is refused" {
       (invitation("kita", "08:00", "14:00", date: 1, patron: "keita"), "has_begun"),
     ]
 
-    for (body, code) in cases { expect scenes.enter(elder, body).text_at("error") == code }
+    for (body, code) in cases { expect requests.enter(elder, body).text_at("error") == code }
 
     expect elder.get("/engagements").int_at("engagements.size") == 0
   })
@@ -69,11 +70,11 @@ test "the list is in order of time, and keeps what's over or withdrawn" {
     elder = record_family()
     ids = [9, 2, 5].map(date => {
       body = invitation("kita", date: date, patron: "keita", singers: 20)
-      scenes.enter(elder, body).text_at("id")
+      requests.enter(elder, body).text_at("id")
     })
 
-    expect elder.post("/engagements/{ids[0]}/withdraw", "").text_at("status") == "withdrawn"
-    expect elder.post("/engagements/{ids[0]}/withdraw", "").text_at("error") == "closed"
+    expect requests.withdraw(elder, ids[0]).text_at("status") == "withdrawn"
+    expect requests.withdraw(elder, ids[0]).text_at("error") == "closed"
     expect elder.get("/engagements?status=withdrawn").text_at("engagements.0.id") == ids[0]
 
     move_clock(day * 2)
@@ -91,9 +92,9 @@ test "unless it says otherwise, an invitation asks for a singer and a musician, 
       .put("place", "bamako")
       .put("starts", at("10:00"))
       .put("ends", at("14:00"))
-    expect scenes.enter(elder, body.finish()).text_at("error") == "bad_lineage_count"
+    expect requests.enter(elder, body.finish()).text_at("error") == "bad_lineage_count"
 
-    entered = scenes.enter(elder, body.put("patron", "keita").finish())
+    entered = requests.enter(elder, body.put("patron", "keita").finish())
     expect entered.int_at("singers") == 1 and entered.int_at("musicians") == 1
     expect entered.json_at("party")
       == `{"reciters":{"keita":"mamadou"},"singers":["ami"],"musicians":["fode"],"learner":"sira"}`

@@ -1,7 +1,8 @@
 import json
 import server/scenarios { Reply, TestClient }
 import ../helpers/family { record_family, record_performer, send_mamadou_to_kita }
-import ../scenes { enter, invitation, logged_in, new_relative, set_clock, with_server }
+import ../helpers/requests { enter, invitation, reread }
+import ../helpers/scenes { logged_in, new_relative, set_clock, with_server }
 
 with scenarios
 
@@ -52,7 +53,7 @@ test "only the elder makes a journey so long that a confirmed party should have 
     expect set_kita(awa, 299).body == `{"name":"Kita","minutes_from_home":299,"affects":[]}`
     expect set_kita(elder, 360).json_at("affects") == json.encode([wedding])
     expect awa.get("/places").json_at("kita") == `{"name":"Kita","minutes_from_home":360}`
-    expect awa.get("/engagements/{wedding}").text_at("status") == "confirmed"
+    expect reread(awa, wedding).text_at("status") == "confirmed"
   })
 }
 

@@ -1,6 +1,7 @@
 import server/scenarios
 import ../helpers/family { record_family }
-import ../scenes { new_relative, with_server }
+import ../helpers/replies { is_refused }
+import ../helpers/scenes { new_relative, with_server }
 
 with scenarios
 
@@ -18,7 +19,7 @@ test "a record can't name a lineage that the elder hasn't recorded" {
   with_server(() => {
     elder = record_family()
     refused = elder.put("/performers/sira", `{"name":"Sira","learning":["sissoko"]}`)
-    expect refused.status() == 400 and refused.text_at("error") == "unknown_lineage"
+    expect is_refused(refused, 400, "unknown_lineage")
     expect refused.json_at("about") == `["sissoko"]`
     expect elder.put("/performers/sira", `{"name":"Sira","knows":["sissoko"]}`).status() == 400
     expect elder.put("/patrons/x", `{"name":"X","rank":1,"lineages":["sissoko"]}`).status() == 400

@@ -1,10 +1,10 @@
-// Helpers for the tests that work on a State directly. Every ceremony is at home.
-import ./booking
-import ./diary
-import ./engagements { Ceremony, Party, Seats, Signature }
-import ./records { Lineage, LineageId, Patron, PatronId, Performer, PerformerId }
-import ./state { State }
-import ./travel { Place, Visit }
+// Builds a State, for the tests that work on one directly and run no server.
+import ../booking
+import ../diary
+import ../engagements { Ceremony, Party, Seats, Signature }
+import ../records { Lineage, LineageId, Patron, PatronId, Performer, PerformerId }
+import ../state { State }
+import ../travel { Place, Visit }
 
 pub const today = Moment.epoch()
 pub const by_elder = Signature { by: "elder", at: today }
@@ -28,7 +28,7 @@ pub fn add_performer(
   state.performers.put(id, Performer { name: "A performer", sings, knows: Set.of(knows) })
 }
 
-// A two-hour ceremony.
+// A two-hour ceremony at home.
 pub fn naming(
   lineage: LineageId,
   patron: PatronId? = none,
@@ -47,17 +47,10 @@ pub fn naming(
   }
 }
 
-// Enters a naming ceremony, and books whatever can be.
-pub fn invite(
-  edit state: State,
-  id: Str,
-  lineage: LineageId,
-  patron: PatronId? = none,
-  singers: Seats = 0,
-  hour: Int = 10,
-) {
-  diary.enter(edit state, id, naming(lineage, patron, singers, hour), today)
-  booking.book_waiting(edit state, today)
+// Enters the ceremony, and books whatever can be.
+pub fn invite(edit state: State, id: Str, ceremony: Ceremony, now: Moment = today) {
+  diary.enter(edit state, id, ceremony, now)
+  booking.book_waiting(edit state, now)
 }
 
 pub fn reciting(
