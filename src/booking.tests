@@ -1,7 +1,7 @@
 import random
 import tasks
 import server/scenarios { Reply, TestClient, day, kill, move_clock, start, wait }
-import ./helpers/family { record_family, record_patron, record_performer, send_mamadou_to_kita }
+import ./helpers/family { record_family, record_patron, record_performer }
 import ./helpers/replies { expect_ahead_of, is_behind, is_short }
 import ./helpers/requests { decide, enter, invitation, proposals_for, reread, withdraw }
 import ./helpers/scenes { new_relative, set_clock, with_server }
@@ -38,51 +38,6 @@ test "a waiting invitation is booked when people are freed or recognized" {
     kandia = `{"name":"Kandia","sings":true,"knows":["keita"]}`
     record_performer(elder, "kandia", kandia)
     expect reread(elder, ids[2]).text_at("status") == "confirmed"
-  })
-}
-
-test "people who are called back from a journey aren't booked until they can be home" {
-  with_server(() => {
-    elder = record_family()
-    far = enter(elder, invitation("kita", "13:00", "20:00", date: 1)).text_at("id")
-    move_clock(4h)
-    expect decide(elder, give_up: [far]).status() == 200
-    expect enter(elder, invitation("bamako", "16:00", "17:00", date: 1)).text_at("status")
-      == "waiting"
-    expect enter(elder, invitation("bamako", "17:00", "18:00", date: 1)).text_at("status")
-      == "confirmed"
-  })
-}
-
-test "until a ceremony ends, its people are booked by the direct road from it" {
-  with_server(() => {
-    elder = send_mamadou_to_kita()
-    set_clock("11:00")
-    next = enter(elder, invitation("kangaba", "15:30", "17:30"))
-    expect next.text_at("lead") == "mamadou"
-
-    // He keeps that place afterward.
-    set_clock("13:00")
-    expect enter(elder, invitation("bamako", "20:00", "22:00")).text_at("lead") == "mamadou"
-    expect reread(elder, next.text_at("id")).text_at("lead") == "mamadou"
-  })
-}
-
-test "once a ceremony has ended, its people are booked only if they can be home to leave" {
-  // He can be home at 15:00.
-  (place, starts, is_booked) = each(
-    ("kangaba", "15:30", false),
-    ("kangaba", "16:59", false),
-    ("kangaba", "17:00", true),
-    ("kita", "17:59", false),
-    ("kita", "18:00", true),
-  )
-
-  with_server(() => {
-    elder = send_mamadou_to_kita()
-    set_clock("13:00")
-    entered = enter(elder, invitation(place, starts, "20:00"))
-    expect if is_booked { entered.text_at("lead") == "mamadou" } else { is_short(entered) }
   })
 }
 

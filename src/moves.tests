@@ -2,21 +2,17 @@
 import json
 import tasks
 import server/scenarios { kill, move_clock, start, wait }
-import ./helpers/family { record_family, record_patron, record_performer, send_mamadou_to_kita }
+import ./helpers/family { record_family, record_patron, record_performer }
 import ./helpers/replies { is_refused, is_short }
 import ./helpers/requests {
   decide, enter, invitation, move, proposals_for, record_absent, reread, withdraw,
 }
-import ./helpers/scenes { at, new_relative, set_clock, with_server }
+import ./helpers/scenes {
+  at, monday, new_relative, saturday, set_clock, sunday, thursday, wednesday, with_server,
+}
+import ./helpers/setups { send_mamadou_to_kita }
 
 with scenarios
-
-// Dates in March 2027.
-const saturday = 6
-const sunday = 7
-const monday = 8
-const wednesday = 10
-const thursday = 11
 
 test "a moved wedding keeps its id and its party, though a smaller one could now serve" {
   with_server(() => {
@@ -254,87 +250,6 @@ test "when a patron's moved ceremony ends unserved, what it held up is booked wi
     expect reread(elder, held).text_at("obstacle.engagement") == patron
     wait(2m)
     expect reread(elder, held).text_at("lead") == "mamadou"
-  })
-}
-
-test "people who had set out for a postponed ceremony aren't booked until they can be home" {
-  // He leaves for Kita at 07:00.
-  (now, starts, is_booked) =
-    each(("07:00", "07:30", true), ("08:00", "10:59", false), ("08:00", "11:01", true))
-
-  with_server(() => {
-    elder = record_family(["mamadou"])
-    far = enter(elder, invitation("kita", "10:00", "12:00")).text_at("id")
-    near = enter(elder, invitation("bamako", starts, "13:00")).text_at("id")
-    set_clock(now)
-    expect move(elder, far, date: sunday).text_at("lead") == "mamadou"
-    expect reread(elder, near).text_at("status") == if is_booked { "confirmed" } else { "waiting" }
-    expect is_booked or proposals_for(elder, near).json_at("proposals") == "[]"
-  })
-}
-
-test "someone who is between two places when the second is postponed first gets there" {
-  // He reaches Kangaba at 15:20, and can be home at 17:20.
-  (starts, is_booked) = each(("17:19", false), ("17:20", true))
-  with_server(() => {
-    elder = send_mamadou_to_kita()
-    next = enter(elder, invitation("kangaba", "15:30", "17:30")).text_at("id")
-    set_clock("13:00")
-    expect move(elder, next, date: sunday).text_at("lead") == "mamadou"
-    expect enter(elder, invitation("bamako", starts, "19:20")).text_at("status")
-      == if is_booked { "confirmed" } else { "waiting" }
-  })
-}
-
-test "someone who carried on between two places after a move still first gets there" {
-  // He reaches Kangaba at 15:20, and can be home at 17:20.
-  (restarts, is_given_up) = (each(false, true), each(false, true))
-  with_server(() => {
-    elder = send_mamadou_to_kita()
-    next = enter(elder, invitation("kangaba", "15:20", "17:20")).text_at("id")
-    ids = [("17:10", "17:15"), ("17:20", "19:00")].map(
-      ((starts, ends)) => enter(elder, invitation("bamako", starts, ends)).text_at("id")
-    )
-
-    set_clock("15:05")
-    expect move(elder, next, "17:00", "19:00").text_at("lead") == "mamadou"
-    expect ids.map(id => reread(elder, id).text_at("status")) == ["waiting", "waiting"]
-    if restarts {
-      kill()
-      start([])
-    }
-
-    set_clock("15:06")
-    reply = if is_given_up {
-      decide(elder, give_up: [next])
-    } else {
-      move(elder, next, date: wednesday)
-    }
-
-    expect reply.status() == 200
-    expect ids.map(id => reread(elder, id).text_at("status")) == ["waiting", "confirmed"]
-  })
-}
-
-test "a party that is put off a little carries on, and can stay for the next ceremony there" {
-  with_server(() => {
-    elder = record_family(["mamadou"])
-    id = enter(elder, invitation("kita", "10:00", "12:00")).text_at("id")
-    set_clock("09:00")
-    expect move(elder, id, "11:00", "13:00").text_at("lead") == "mamadou"
-    expect enter(elder, invitation("kita", "13:00", "15:00")).text_at("lead") == "mamadou"
-  })
-}
-
-test "no proposal takes from a party that is still on the road after a move" {
-  starts = each("10:30", "13:00")
-  with_server(() => {
-    elder = record_family(["mamadou"])
-    id = enter(elder, invitation("kita", "10:00", "12:00")).text_at("id")
-    set_clock("08:00")
-    expect move(elder, id, starts, "15:00").text_at("lead") == "mamadou"
-    patron = enter(elder, invitation("bamako", "14:00", "16:00", patron: "keita")).text_at("id")
-    expect proposals_for(elder, patron).json_at("proposals") == "[]"
   })
 }
 

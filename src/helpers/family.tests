@@ -1,7 +1,6 @@
 // Records the family that a scene begins with, and changes to its records.
 import json
 import server/scenarios { TestClient }
-import ./requests { enter, invitation }
 import ./scenes { logged_in }
 
 // A name means the same person in every scene, unless that scene records them anew.
@@ -44,11 +43,4 @@ pub fn record_performer(elder: TestClient, id: Str, details: Str? = none) {
 pub fn record_patron(elder: TestClient, id: Str, rank: Int, lineages: [Text] = ["keita"]) {
   patron = json.object().put("name", "A patron").put("rank", rank).put("lineages", lineages)
   expect elder.put("/patrons/{id}", patron.finish()).status() == 200
-}
-
-// Returns the elder's client. Mamadou is the only performer, and is in Kita from 10:00 to 12:00.
-pub fn send_mamadou_to_kita() -> TestClient {
-  elder = record_family(["mamadou"])
-  expect enter(elder, invitation("kita", "10:00", "12:00")).text_at("lead") == "mamadou"
-  elder
 }

@@ -28,3 +28,10 @@ pub fn at(time_of_day: Str, date: Int = 2) -> Moment {
 
 // The clock moves by whole milliseconds, so this stops just short of the time.
 pub fn set_clock(time_of_day: Str) { move_clock(at(time_of_day) - Clock.now()) }
+
+// Dates in March 2027.
+pub const saturday = 6
+pub const sunday = 7
+pub const monday = 8
+pub const wednesday = 10
+pub const thursday = 11

@@ -1,28 +1,17 @@
 import json
 import tasks
-import server/scenarios { Reply, TestClient, day, kill, move_clock, start }
-import ../helpers/family { record_family, record_patron, record_performer, send_mamadou_to_kita }
+import server/scenarios { TestClient, day, kill, move_clock, start }
+import ../helpers/family { record_family, record_patron, record_performer }
 import ../helpers/replies { expect_ahead_of }
 import ../helpers/requests { enter, invitation, reread, withdraw }
 import ../helpers/scenes { logged_in, new_relative, set_clock, with_server }
+import ../helpers/setups {
+  enter_grand_wedding, enter_patron_at_home, enter_two_in_kita, mamadou_alone, send_mamadou_to_kita,
+}
 import ../helpers/states { add_performer, naming, new_family, today }
 import ../travel { Place }
 
 with scenarios
-
-// It asks for more singers than the family has, so only the elder can confirm it.
-fn enter_grand_wedding(
-  elder: TestClient,
-  place: Str,
-  starts: Str,
-  ends: Str,
-  date: Int = 6,
-) -> Text {
-  body = invitation(place, starts, ends, date, patron: "keita", singers: 20, musicians: 1)
-  enter(elder, body).text_at("id")
-}
-
-const mamadou_alone = `{"reciters":{"keita":"mamadou"}}`
 
 test "the elder can send a small party, and nobody else can change or give it up" {
   with_server(() => {
@@ -242,67 +231,6 @@ test "any change makes a proposal out of date, so one made at an old rank gives 
   })
 }
 
-test "no proposal sends someone who was called back, until they can be home" {
-  with_server(() => {
-    elder = record_family()
-    far = enter(elder, invitation("kita", "13:00", "20:00", date: 1, singers: 1, musicians: 1))
-    move_clock(4h)
-
-    // Mamadou, Ami, Fodé and Sira can be home just after 16:00.
-    expect requests.decide(elder, give_up: [far.text_at("id")]).status() == 200
-    too_soon = enter_grand_wedding(elder, "bamako", "16:00", "17:00", date: 1)
-    in_time = enter_grand_wedding(elder, "bamako", "17:00", "18:00", date: 1)
-    expect requests.proposals_for(elder, too_soon).int_at("proposals.size") == 0
-    expect requests.proposals_for(elder, in_time).json_at("proposals.0.effects.0.joining")
-      == `["mamadou","ami","kandia","fode","sira"]`
-
-    // Nor do they get the places that are left over, once someone else can recite.
-    record_performer(elder, "tata", `{"name":"Tata","knows":["keita"]}`)
-    offered = requests.proposals_for(elder, too_soon)
-    expect offered.int_at("proposals.size") == 1
-    expect offered.json_at("proposals.0.effects.0.joining") == `["tata","kandia"]`
-
-    // The elder may know that he's nearby.
-    expect requests.decide(elder, [(too_soon, mamadou_alone)]).status() == 200
-  })
-}
-
-// Mamadou recites in Kita until 15:00, and again at 20:00. Home is three hours away, so he stays
-// there in between. Returns the evening's id.
-fn enter_two_in_kita(elder: TestClient) -> Text {
-  entered = [("13:00", "15:00"), ("20:00", "22:00")].map(((starts, ends)) => {
-    enter(elder, invitation("kita", starts, ends, date: 1, singers: 1, musicians: 1))
-  })
-
-  expect entered.all(reply => reply.text_at("lead") == "mamadou")
-  entered[1].text_at("id")
-}
-
-fn enter_patron_at_home(elder: TestClient, hour: Int) -> Reply {
-  enter(
-    elder,
-    invitation(
-      "bamako",
-      "{hour}:00",
-      "{hour + 1}:00",
-      date: 1,
-      patron: "keita",
-      singers: 1,
-      musicians: 1,
-    ),
-  )
-}
-
-test "no proposal counts on someone who stayed away between two ceremonies being at home" {
-  with_server(() => {
-    elder = record_family()
-    _ = enter_two_in_kita(elder)
-    move_clock(7h + 30m)
-    patron = enter_patron_at_home(elder, 18).text_at("id")
-    expect requests.proposals_for(elder, patron).int_at("proposals.size") == 0
-  })
-}
-
 test "a proposal has to be approved before someone stays away for a ceremony that it gives up" {
   with_server(() => {
     elder = record_family()
@@ -312,45 +240,6 @@ test "a proposal has to be approved before someone stays away for a ceremony tha
 
     move_clock(7h + 30m)
     expect elder.post("/decisions", offered.json_at("proposals.0.decision")).status() == 409
-  })
-}
-
-test "someone who stayed away for a ceremony that's given up gets the time to come home" {
-  with_server(() => {
-    elder = record_family()
-    evening = enter_two_in_kita(elder)
-    move_clock(7h + 30m)
-
-    // He can be home just after 19:30.
-    expect requests.decide(elder, give_up: [evening]).status() == 200
-    expect enter_patron_at_home(elder, 19).text_at("status") == "waiting"
-    expect enter_patron_at_home(elder, 20).text_at("status") == "confirmed"
-  })
-}
-
-test "someone who is called back between two places finishes that road before coming home" {
-  with_server(() => {
-    elder = record_family()
-    expect elder.put("/places/kayes", `{"name":"Kayes","minutes_from_home":180}`).status() == 200
-    expect elder.put("/roads/kayes/kita", `{"minutes":240}`).status() == 200
-    _ = enter(elder, invitation("kayes", "13:00", "14:00", date: 1, singers: 1, musicians: 1))
-    evening = enter(elder, invitation("kita", "19:00", "22:00", date: 1, singers: 1, musicians: 1))
-    move_clock(6h)
-
-    // He left Kayes at 14:00, so he's in Kita at 18:00 and home at 21:00.
-    expect requests.decide(elder, give_up: [evening.text_at("id")]).status() == 200
-    expect enter_patron_at_home(elder, 20).text_at("status") == "waiting"
-    expect enter_patron_at_home(elder, 21).text_at("status") == "confirmed"
-  })
-}
-
-test "no proposal sends someone who is on the road home, but the elder may" {
-  with_server(() => {
-    elder = send_mamadou_to_kita()
-    set_clock("13:00")
-    id = enter(elder, invitation("kangaba", "15:30", "17:30")).text_at("id")
-    expect requests.proposals_for(elder, id).json_at("proposals") == "[]"
-    expect requests.decide(elder, [(id, mamadou_alone)]).text_at("0.lead") == "mamadou"
   })
 }
 
@@ -445,35 +334,5 @@ test "if a patron withdraws as the elder decides, nothing is given up in vain" {
 
     statuses = [stranger, patron].map(id => reread(awa, id).text_at("status"))
     expect statuses == ["confirmed", "withdrawn"] or statuses == ["given_up", "confirmed"]
-  })
-}
-
-test "calling someone back from both stops of a trip frees them as soon, in either order" {
-  (is_reversed, is_replaced) =
-    (each(false, true), each((false, false), (false, true), (true, false), (true, true)))
-  with_server(() => {
-    elder = record_family(["mamadou"])
-    kita = enter(elder, invitation("kita", "10:00", "12:00")).text_at("id")
-    kayes = enter(elder, invitation("kayes", "19:00", "21:00")).text_at("id")
-    near = [("10:00", "11:00"), ("12:00", "14:00")].map(((starts, ends)) => {
-      enter(elder, invitation("bamako", starts, ends, lineages: ["traore"])).text_at("id")
-    })
-
-    record_performer(elder, "balla")
-    set_clock("07:01")
-    var stops = [(kita, is_replaced.0), (kayes, is_replaced.1)]
-    if is_reversed { stops.reverse() }
-    var parties = List<(Text, Text)>(), given_up = List<Text>()
-    for (id, has_balla) in stops {
-      if has_balla {
-        parties.push((id, `{"reciters":{"keita":"balla"}}`))
-      } else {
-        given_up.push(id)
-      }
-    }
-
-    expect requests.decide(elder, parties, given_up).status() == 200
-    expect reread(elder, near[0]).text_at("status") == "waiting"
-    expect reread(elder, near[1]).text_at("lead") == "mamadou"
   })
 }

@@ -1,8 +1,9 @@
 import json
 import server/scenarios { Reply, TestClient }
-import ../helpers/family { record_family, record_performer, send_mamadou_to_kita }
+import ../helpers/family { record_family, record_performer }
 import ../helpers/requests { enter, invitation, reread }
 import ../helpers/scenes { logged_in, new_relative, set_clock, with_server }
+import ../helpers/setups { send_mamadou_to_kita }
 
 with scenarios
 

@@ -1,14 +1,15 @@
-// Plays out a busy day against a plain record of who is on the road. Everything happens on the
-// hour, so a return often falls just at a departure.
+// Plays out generated days against `Day`, a plain model of all the rules together. Everything
+// happens on the hour, so a return often falls just at a departure.
 import random
 import ./availability { Absence, AbsenceId }
 import ./booking
 import ./diary
-import ./engagements { Ceremony, Decision, Signature }
+import ./engagements { Ceremony, Decision, EngagementId, Party, Signature }
 import ./helpers/states { add_performer, naming, new_family, today }
 import ./proposals
-import ./records { LineageId, PatronId }
-import ./travel { Place, PlaceId }
+import ./records { LineageId, PatronId, PerformerId }
+import ./travel { Place, PlaceId, Visit }
+import ./state { State }
 
 const hours_from_home: Map<PlaceId, Int> = Map.of_pairs([("home", 0), ("near", 1), ("far", 3)])
 
