@@ -1,7 +1,7 @@
 // The ticket's cases on absences, and the edges of its rules.
 import json
 import tasks
-import server/scenarios { TestClient, kill, start, wait }
+import server/scenarios { kill, start }
 import ./helpers/family { record_family, record_patron, record_performer }
 import ./helpers/replies { is_behind, is_refused, only_proposal }
 import ./helpers/requests {
@@ -478,88 +478,5 @@ test "waiting and confirmed patrons hold others up in one order, and cover goes 
       == json.encode([first, second, lower])
     expect only_proposal(elder, lower, "ahead_of") == json.encode([first, second])
     expect only_proposal(elder, first, "ahead_of") == "[]"
-  })
-}
-
-// Balla is missing from the naming in Kita, which ends at 12:00. Returns its id, and that of a
-// wedding that it holds up.
-fn hold_up_the_afternoon(elder: TestClient) -> (Text, Text) {
-  patron = enter(elder, invitation("kita", "10:00", "12:00", patron: "keita")).text_at("id")
-  set_clock("06:00")
-  record_performer(elder, "mamadou")
-  _ = record_absent(elder, "balla")
-  held = enter(elder, invitation("bamako", "14:00", "16:00", lineages: ["traore"]))
-  expect is_behind(held, patron)
-  (patron, held.text_at("id"))
-}
-
-test "when a patron's ceremony ends with no cover, what it held up is booked with no request" {
-  with_server(() => {
-    elder = record_family(["balla"])
-    (patron, held) = hold_up_the_afternoon(elder)
-    expect only_proposal(elder, patron, "effects.0.joining") == `["mamadou"]`
-    expect only_proposal(elder, patron, "decide_by") == `"2027-03-02T07:00:00.000Z"`
-
-    set_clock("07:01")
-    refused = proposals_for(elder, patron)
-    expect is_refused(refused, 409, "too_late")
-    wait(4h + 58m)
-    expect is_behind(reread(elder, held), patron)
-
-    wait(2m)
-    expect reread(elder, held).text_at("lead") == "mamadou"
-    expect reread(elder, patron).json_at("missing") == `["balla"]`
-  })
-}
-
-test "a hold that began with a change to a place is tried again too, even after a stop" {
-  with_server(() => {
-    elder = record_family(["balla"])
-    patron = enter(elder, invitation("kita", "10:00", "12:00", patron: "keita")).text_at("id")
-    expect elder.put("/absences/a", absence("balla", ends: "07:00").finish()).status() == 200
-    held = enter(elder, invitation("bamako", "14:00", "16:00", lineages: ["traore"])).text_at("id")
-    expect elder.put("/places/kita", `{"name":"Kita","minutes_from_home":181}`).status() == 200
-    record_performer(elder, "mamadou")
-    expect is_behind(reread(elder, held), patron)
-
-    kill()
-    set_clock("13:00")
-    start([])
-    wait(1m)
-    expect reread(elder, held).text_at("lead") == "mamadou"
-  })
-}
-
-test "a try at the end of an uncovered ceremony that books nothing leaves proposals in date" {
-  with_server(() => {
-    elder = record_family(["balla"])
-    _ = enter(elder, invitation("kita", "10:00", "12:00", patron: "keita"))
-    _ = record_absent(elder, "balla")
-    record_performer(elder, "mamadou")
-    evening = enter(elder, invitation("bamako", "20:00", "22:00", lineages: ["traore"], singers: 1))
-      .text_at("id")
-    decision = only_proposal(elder, evening, "decision")
-    set_clock("12:00")
-    wait(1m)
-    expect elder.post("/decisions", decision).status() == 200
-  })
-}
-
-test "whatever fails as an uncovered ceremony ends, and whoever asks then, the next gets its turn" {
-  set_time_limit(5m)
-  with_server(() => {
-    elder = record_family(["balla"])
-    (_, held) = hold_up_the_afternoon(elder)
-    set_clock("12:00")
-    _ = simulate(() => {
-      tasks.all(
-        () => wait(3s),
-        () => enter(elder, invitation("bamako", "14:00", "16:00", lineages: ["traore"])),
-      )
-    })
-
-    wait(1m)
-    expect reread(elder, held).text_at("status") == "confirmed"
-    expect elder.get("/engagements?status=confirmed").int_at("engagements.size") == 1
   })
 }

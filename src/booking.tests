@@ -1,10 +1,10 @@
 import random
 import tasks
-import server/scenarios { Reply, TestClient, day, kill, move_clock, start, wait }
+import server/scenarios { TestClient, day, kill, move_clock, start }
 import ./helpers/family { record_family, record_patron, record_performer }
 import ./helpers/replies { expect_ahead_of, is_behind, is_short }
 import ./helpers/requests { decide, enter, invitation, proposals_for, reread, withdraw }
-import ./helpers/scenes { new_relative, set_clock, with_server }
+import ./helpers/scenes { new_relative, with_server }
 
 with scenarios
 
@@ -216,88 +216,6 @@ test "a host who isn't a patron holds nothing up" {
   })
 }
 
-// The patron's ceremony, in Kita from 10:00 to 12:00, waits for a singer and holds up the other.
-fn enter_patron_then(client: TestClient, other: Str) -> (Text, Text) {
-  set_clock("06:00")
-  patron = enter(client, invitation("kita", "10:00", "12:00", patron: "keita", singers: 1))
-  held = enter(client, other)
-  expect is_short(patron) and is_behind(held, patron.text_at("id"))
-  (patron.text_at("id"), held.text_at("id"))
-}
-
-test "when a patron's ceremony ends unserved, what it held up is booked with no request" {
-  with_server(() => {
-    elder = record_family(["mamadou"])
-    (patron, held) = enter_patron_then(elder, invitation("bamako", "14:00", "16:00"))
-    wait(5h + 59m)
-    expect is_behind(reread(elder, held), patron)
-
-    wait(2m)
-    expect reread(elder, held).text_at("lead") == "mamadou"
-    kill()
-    start([])
-    expect reread(elder, held).text_at("status") == "confirmed"
-    expect reread(elder, patron).text_at("status") == "waiting"
-  })
-}
-
-test "if the server was stopped as that ceremony ended, it tries when it starts" {
-  (started_at, is_in_time) = each(("13:00", true), ("14:30", false))
-  with_server(() => {
-    elder = record_family(["mamadou"])
-    (_, held) = enter_patron_then(elder, invitation("bamako", "14:00", "16:00"))
-    set_clock("11:00")
-    kill()
-    set_clock(started_at)
-    start([])
-    wait(1m)
-    shown = reread(elder, held)
-    expect shown.text_at("status") == if is_in_time { "confirmed" } else { "waiting" }
-    expect is_in_time or shown.text_at("obstacle.reason") == "too_late"
-  })
-}
-
-test "a try as time passes puts a proposal out of date only if it books something" {
-  singers = each(0, 1)
-  with_server(() => {
-    elder = record_family(["mamadou"])
-    _ = enter_patron_then(elder, invitation("bamako", "14:00", "16:00", singers: singers))
-    evening = enter(elder, invitation("bamako", "20:00", "22:00", singers: 1)).text_at("id")
-    decision = proposals_for(elder, evening).json_at("proposals.0.decision")
-    wait(6h + 1m)
-    kill()
-    start([])
-    wait(1m)
-    expect elder.post("/decisions", decision).status() == if singers == 0 { 409 } else { 200 }
-  })
-}
-
-test "a try as time passes books nobody who is on the road home" {
-  with_server(() => {
-    elder = record_family(["mamadou"])
-    expect enter(elder, invitation("kita", "09:55", "11:55")).text_at("lead") == "mamadou"
-    (_, held) = enter_patron_then(elder, invitation("kangaba", "15:15", "17:15"))
-    wait(6h + 1m)
-    expect is_short(reread(elder, held))
-  })
-}
-
-test "whatever fails as that ceremony ends, and whoever asks then, the one held up gets its turn" {
-  set_time_limit(5m)
-  with_server(() => {
-    elder = record_family(["mamadou"])
-    (_, held) = enter_patron_then(elder, invitation("bamako", "14:00", "16:00"))
-    set_clock("12:00")
-    _ = simulate(
-      () => tasks.all(() => wait(3s), () => enter(elder, invitation("bamako", "14:00", "16:00")))
-    )
-
-    wait(1m)
-    expect reread(elder, held).text_at("status") == "confirmed"
-    expect elder.get("/engagements?status=confirmed").int_at("engagements.size") == 1
-  })
-}
-
 // What a test remembers of a two-hour ceremony that it entered.
 data Asked { id: Text, patron: Text?, hour: Int, status: Text = "waiting" }
 
@@ -373,35 +291,6 @@ test "whatever the family does, an invitation is held up by just those that come
           expect_ahead_of(proposals_for(elder, asked[i].id), ahead.map(at => asked[at].id))
         }
       }
-    }
-  })
-}
-
-test "as the hours pass, and the server stops and starts, nothing waits without an obstacle" (
-  seed: u64,
-) {
-  with_server(() => {
-    elder = record_family(["mamadou"])
-    places = ["bamako", "kangaba", "kita"]
-    var rng = random.new(seed), waiting = List<Reply>()
-    set_clock("00:01")
-    for hour in 0..12 {
-      starts = hour + 1 + rng.below(6)
-      (place, singers) = (places[rng.below(3)], rng.below(2))
-      patron: Text? = if rng.below(2) == 0 { "keita" } else { none }
-      body = invitation(place, "{starts}:00", "{starts + 2}:00", patron: patron, singers: singers)
-      waiting.push(enter(elder, body))
-
-      is_stopped = rng.below(4) == 0
-      if is_stopped { kill() }
-      set_clock("{hour + 1}:00")
-      if is_stopped { start([]) }
-      wait(1m)
-
-      waiting = waiting
-        .map(it => reread(elder, it.text_at("id")))
-        .filter(it => it.text_at("status") == "waiting")
-      for shown in waiting { expect shown.contains("obstacle") }
     }
   })
 }

@@ -8,8 +8,8 @@ import ./engagements { Ceremony, Decision, EngagementId, Party, Signature }
 import ./helpers/states { add_performer, naming, new_family, today }
 import ./proposals
 import ./records { LineageId, PatronId, PerformerId }
-import ./travel { Place, PlaceId, Visit }
 import ./state { State }
+import ./travel { Place, PlaceId, Visit }
 
 const hours_from_home: Map<PlaceId, Int> = Map.of_pairs([("home", 0), ("near", 1), ("far", 3)])
 

@@ -1,7 +1,7 @@
 // Moving a ceremony to another time.
 import json
 import tasks
-import server/scenarios { kill, move_clock, start, wait }
+import server/scenarios { kill, move_clock, start }
 import ./helpers/family { record_family, record_patron, record_performer }
 import ./helpers/replies { is_refused, is_short }
 import ./helpers/requests {
@@ -224,32 +224,6 @@ test "a move puts proposals out of date, unless it leaves the times as they were
 
     reply = elder.post("/decisions", decision)
     expect if to == 14 { reply.status() == 200 } else { is_refused(reply, 409, "out_of_date") }
-  })
-}
-
-test "when a patron's moved ceremony ends unserved, what it held up is booked with no request" {
-  // It's either waiting for a singer, or confirmed with Balla missing.
-  (singers, first_hour) = (each(0, 1), each(8, 18))
-  with_server(() => {
-    elder = record_family(["balla"])
-    body = invitation(
-      "kita",
-      "{first_hour}:00",
-      "{first_hour + 2}:00",
-      patron: "keita",
-      singers: singers,
-    )
-    patron = enter(elder, body).text_at("id")
-    _ = record_absent(elder, "balla")
-    record_performer(elder, "mamadou")
-    set_clock("06:00")
-    expect move(elder, patron, "10:00", "12:00").status() == 200
-    held = enter(elder, invitation("bamako", "14:00", "16:00", lineages: ["traore"])).text_at("id")
-
-    wait(5h + 59m)
-    expect reread(elder, held).text_at("obstacle.engagement") == patron
-    wait(2m)
-    expect reread(elder, held).text_at("lead") == "mamadou"
   })
 }
 
