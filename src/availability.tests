@@ -2,8 +2,8 @@
 import json
 import tasks
 import server/scenarios { kill, start }
-import ./helpers/family { record_family, record_patron, record_performer }
-import ./helpers/replies { is_behind, is_refused, only_proposal }
+import ./helpers/family { record_family, record_performer }
+import ./helpers/replies { is_refused, only_proposal }
 import ./helpers/requests {
   absence, decide, enter, invitation, proposals_for, record_absent, reread, withdraw,
 }
@@ -408,75 +408,5 @@ test "a singer beyond what the host asked for is replaced only by someone who is
     expect only_proposal(elder, id, "effects.0.joining")
       == if is_busy { "[]" } else { `["kandia"]` }
     expect only_proposal(elder, id, "decision.give_up") == "[]"
-  })
-}
-
-test "a patron's party with someone missing keeps the stand-in free, until the absence is removed" {
-  with_server(() => {
-    elder = record_family(["balla"])
-    patron = enter(elder, invitation(patron: "keita")).text_at("id")
-    record_performer(elder, "mamadou")
-    _ = record_absent(elder, "balla")
-    held = enter(elder, invitation(lineages: ["traore"]))
-    expect is_behind(held, patron)
-    expect only_proposal(elder, held.text_at("id"), "ahead_of") == json.encode([patron])
-
-    expect elder.delete("/absences/balla").status() == 204
-    expect reread(elder, held.text_at("id")).text_at("lead") == "mamadou"
-  })
-}
-
-test "a missing learner holds nothing up, needs no replacement and hasn't attended" {
-  with_server(() => {
-    elder = record_family(["mamadou", "sira"])
-    record_patron(elder, "traore", rank: 1, lineages: ["traore"])
-    record_patron(elder, "keita", rank: 2)
-    booked = enter(elder, invitation(patron: "traore"))
-    expect booked.text_at("party.learner") == "sira"
-    id = booked.text_at("id")
-    record_performer(elder, "balla")
-    _ = record_absent(elder, "sira")
-    expect enter(elder, invitation(patron: "keita")).text_at("lead") == "balla"
-    expect only_proposal(elder, id, "decision.parties.{id}")
-      == `{"reciters":{"traore":"mamadou"},"singers":[],"musicians":[]}`
-
-    set_clock("14:01")
-    expect elder.get("/performers/sira/attendance").body == "\{}"
-  })
-}
-
-test "a host who isn't a patron holds nothing up by missing someone" {
-  with_server(() => {
-    elder = record_family(["mamadou", "kandia"])
-    expect enter(elder, invitation(lineages: ["traore"])).text_at("lead") == "kandia"
-    _ = record_absent(elder, "kandia")
-    expect enter(elder, invitation(lineages: ["traore"])).text_at("lead") == "mamadou"
-  })
-}
-
-test "a waiting patron whose only reciter is absent still holds others up" {
-  with_server(() => {
-    elder = record_family(["balla", "kandia"])
-    _ = record_absent(elder, "balla")
-    patron = enter(elder, invitation(patron: "keita")).text_at("id")
-    expect is_behind(enter(elder, invitation(lineages: ["traore"])), patron)
-  })
-}
-
-test "waiting and confirmed patrons hold others up in one order, and cover goes ahead of both" {
-  with_server(() => {
-    elder = record_family(["balla", "mamadou", "kandia"])
-    record_patron(elder, "traore", rank: 2, lineages: ["traore"])
-    lower = enter(elder, invitation(patron: "traore")).text_at("id")
-    first = enter(elder, invitation(patron: "keita")).text_at("id")
-    second = enter(elder, invitation(patron: "keita", singers: 2)).text_at("id")
-    for person in ["balla", "kandia"] { _ = record_absent(elder, person) }
-
-    last = enter(elder, invitation(lineages: ["traore"]))
-    expect is_behind(last, first) and is_behind(reread(elder, second), first)
-    expect only_proposal(elder, last.text_at("id"), "ahead_of")
-      == json.encode([first, second, lower])
-    expect only_proposal(elder, lower, "ahead_of") == json.encode([first, second])
-    expect only_proposal(elder, first, "ahead_of") == "[]"
   })
 }

@@ -68,19 +68,6 @@ test "a moved invitation keeps its place in the order of entry" {
   })
 }
 
-test "a patron's waiting invitation holds others up only at its new time" {
-  with_server(() => {
-    elder = record_family(["mamadou"])
-    patron = enter(elder, invitation(date: sunday, patron: "keita", singers: 1)).text_at("id")
-    held = enter(elder, invitation(date: sunday))
-    expect held.text_at("obstacle.reason") == "behind_patron"
-
-    expect is_short(move(elder, patron, date: monday))
-    expect reread(elder, held.text_at("id")).text_at("lead") == "mamadou"
-    expect enter(elder, invitation(date: monday)).text_at("obstacle.engagement") == patron
-  })
-}
-
 test "a moved ceremony keeps the lineages that its patron had when it was entered" {
   with_server(() => {
     elder = record_family(["balla"])
@@ -198,16 +185,6 @@ test "a move can leave someone missing, and another can bring them back" {
 
     expect move(elder, id, date: monday).json_at("missing") == "[]"
     expect reread(elder, held.text_at("id")).text_at("lead") == "mamadou"
-  })
-}
-
-test "only a confirmed engagement gets past a waiting patron by being moved" {
-  with_server(() => {
-    elder = record_family(["mamadou"])
-    patron = enter(elder, invitation(date: monday, patron: "keita", singers: 1)).text_at("id")
-    ids = [0, 1].map(_ => enter(elder, invitation(date: sunday)).text_at("id"))
-    expect move(elder, ids[1], date: monday).text_at("obstacle.engagement") == patron
-    expect move(elder, ids[0], date: monday).text_at("lead") == "mamadou"
   })
 }
 

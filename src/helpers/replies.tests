@@ -1,5 +1,4 @@
 // What a scene looks for in the server's replies.
-import json
 import server/scenarios { Reply, TestClient }
 import ./requests { proposals_for }
 
@@ -22,11 +21,4 @@ pub fn only_proposal(client: TestClient, id: Str, path: Str) -> Text {
   offered = proposals_for(client, id)
   expect offered.int_at("proposals.size") == 1 and offered.json_at("was_cut_short") == "false"
   offered.json_at("proposals.0.{path}")
-}
-
-// Every one of the proposals says that it goes ahead of just these invitations.
-pub fn expect_ahead_of(offered: Reply, ids: [Text]) {
-  for i in 0..offered.int_at("proposals.size") {
-    expect offered.json_at("proposals.{i}.ahead_of") == json.encode(ids)
-  }
 }

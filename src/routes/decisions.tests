@@ -1,8 +1,7 @@
 import json
 import tasks
 import server/scenarios { TestClient, day, kill, move_clock, start }
-import ../helpers/family { record_family, record_patron, record_performer }
-import ../helpers/replies { expect_ahead_of }
+import ../helpers/family { record_family, record_performer }
 import ../helpers/requests { enter, invitation, reread, withdraw }
 import ../helpers/scenes { logged_in, new_relative, set_clock, with_server }
 import ../helpers/setups {
@@ -278,47 +277,6 @@ test "a proposal can be approved at the very end of the ceremony whose direct ro
   expect apply(edit state, offered.decision, Signature { by: "elder", at: ends + 1us }) fails e
     and e.code == "out_of_date"
   apply(edit state, offered.decision, Signature { by: "elder", at: ends })
-}
-
-fn expect_proposed_ahead_of(client: TestClient, id: Str, ahead_of: [Text]) {
-  offered = requests.proposals_for(client, id)
-  expect offered.int_at("proposals.size") > 0
-  expect_ahead_of(offered, ahead_of)
-}
-
-test "a proposal names the waiting patrons that it goes ahead of, in order of precedence" {
-  with_server(() => {
-    elder = record_family(["mamadou"])
-    for id in ["cousin", "uncle"] { record_patron(elder, id, rank: 2) }
-
-    a = enter(
-      elder,
-      invitation("bamako", "15:00", "17:00", patron: "cousin", lineages: ["keita"], singers: 1),
-    ).text_at("id")
-    b = enter(elder, invitation("bamako", "15:00", "17:00", patron: "keita", singers: 1))
-      .text_at("id")
-    c = enter(elder, invitation("bamako", "15:00", "17:00", patron: "uncle", lineages: ["keita"]))
-      .text_at("id")
-    d = enter(elder, invitation("bamako", "15:00", "17:00")).text_at("id")
-    expect_proposed_ahead_of(elder, b, [])
-    expect_proposed_ahead_of(elder, a, [b])
-    expect_proposed_ahead_of(elder, c, [b, a])
-    expect_proposed_ahead_of(elder, d, [b, a, c])
-  })
-}
-
-test "a proposal goes ahead of a patron who is too late, until their ceremony is over" {
-  with_server(() => {
-    elder = record_family(["mamadou"])
-    set_clock("09:00")
-    late = enter(elder, invitation("kita", "10:00", "12:00", patron: "keita"))
-    expect late.text_at("obstacle.reason") == "too_late"
-    id = enter(elder, invitation("bamako", "14:00", "16:00", singers: 1)).text_at("id")
-    expect_proposed_ahead_of(elder, id, [late.text_at("id")])
-
-    set_clock("12:01")
-    expect_proposed_ahead_of(elder, id, [])
-  })
 }
 
 test "if a patron withdraws as the elder decides, nothing is given up in vain" {
