@@ -1,5 +1,6 @@
+// What the service books by itself.
 import tasks
-import server/scenarios { day, move_clock }
+import server/scenarios
 import ./helpers/family { record_family, record_patron, record_performer }
 import ./helpers/requests { decide, enter, invitation, reread }
 import ./helpers/scenes { new_relative, with_server }
@@ -48,28 +49,6 @@ test "when relatives enter clashing invitations at once, only one gets the recit
     })
 
     expect replies.count(reply => reply.text_at("status") == "confirmed") == 1
-  })
-}
-
-test "learners take turns, and attending never qualifies one to lead" {
-  with_server(() => {
-    elder = record_family()
-    record_performer(elder, "tata", `{"name":"Tata","learning":["keita"]}`)
-    for date in 2..=13 {
-      learner = enter(elder, invitation("kita", date: date)).text_at("party.learner")
-      expect learner == if date % 2 == 0 { "sira" } else { "tata" }
-    }
-
-    expect elder.get("/performers/sira/attendance").body == "\{}"
-    move_clock(day * 14)
-    expect elder.get("/performers/sira/attendance").int_at("keita") == 6
-
-    record_performer(elder, "mamadou", `{"name":"Mamadou"}`)
-    entered = enter(elder, invitation("kita", date: 20))
-    expect entered.json_at("obstacle.short.lineages") == `["keita"]`
-
-    record_performer(elder, "sira", `{"name":"Sira","knows":["keita"]}`)
-    expect reread(elder, entered.text_at("id")).text_at("lead") == "sira"
   })
 }
 

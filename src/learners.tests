@@ -1,19 +1,58 @@
-// Who gets the learner's place in a proposal.
+// Who gets the learner's place, from the service and in a proposal, and what they have attended.
 import random
-import server/scenarios { TestClient }
+import server/scenarios { TestClient, day, move_clock }
 import ./availability { Absence }
 import ./booking
 import ./diary
 import ./engagements { Decision, Engagement, EngagementId, Party }
 import ./helpers/family { record_family, record_performer }
-import ./helpers/requests { enter, invitation, proposals_for, record_absent }
-import ./helpers/scenes { with_server }
+import ./helpers/requests { absence, enter, invitation, proposals_for, record_absent, reread }
+import ./helpers/scenes { set_clock, with_server }
 import ./helpers/states { by_elder, naming, new_family, today }
 import ./proposals
 import ./records { LineageId, PatronId, Performer, PerformerId }
 import ./state { State }
 
 with scenarios
+
+test "learners take turns, and attending never qualifies one to lead" {
+  with_server(() => {
+    elder = record_family()
+    record_performer(elder, "tata", `{"name":"Tata","learning":["keita"]}`)
+    for date in 2..=13 {
+      learner = enter(elder, invitation("kita", date: date)).text_at("party.learner")
+      expect learner == if date % 2 == 0 { "sira" } else { "tata" }
+    }
+
+    expect elder.get("/performers/sira/attendance").body == "\{}"
+    move_clock(day * 14)
+    expect elder.get("/performers/sira/attendance").int_at("keita") == 6
+
+    record_performer(elder, "mamadou", `{"name":"Mamadou"}`)
+    entered = enter(elder, invitation("kita", date: 20))
+    expect entered.json_at("obstacle.short.lineages") == `["keita"]`
+
+    record_performer(elder, "sira", `{"name":"Sira","knows":["keita"]}`)
+    expect reread(elder, entered.text_at("id")).text_at("lead") == "sira"
+  })
+}
+
+test "a learner's attendance leaves out a ceremony for which they were absent" {
+  with_server(() => {
+    elder = record_family(["mamadou", "sira"])
+    for body in [
+      invitation(lineages: ["traore"]),
+      invitation("bamako", "15:00", "16:00", lineages: ["traore"]),
+    ] {
+      expect enter(elder, body).text_at("party.learner") == "sira"
+    }
+
+    set_clock("17:00")
+    expect elder.get("/performers/sira/attendance").int_at("traore") == 2
+    expect elder.put("/absences/a", absence("sira", ends: "15:00").finish()).status() == 200
+    expect elder.get("/performers/sira/attendance").int_at("traore") == 1
+  })
+}
 
 const sira = `{"name":"Sira","sings":true,"learning":["keita"]}`
 const ami = `{"name":"Ami","sings":true,"knows":["diabate"]}`
