@@ -5,6 +5,7 @@ import ./booking
 import ./diary
 import ./engagements { Ceremony, Decision, EngagementId, Signature }
 import ./helpers/family { record_family, record_performer }
+import ./helpers/replies { is_short }
 import ./helpers/requests { decide, enter, invitation, move, proposals_for, reread }
 import ./helpers/scenes { set_clock, sunday, wednesday, with_server }
 import ./helpers/setups {
@@ -180,6 +181,22 @@ test "a party that is put off a little carries on, and can stay for the next cer
     set_clock("09:00")
     expect move(elder, id, "11:00", "13:00").text_at("lead") == "mamadou"
     expect enter(elder, invitation("kita", "13:00", "15:00")).text_at("lead") == "mamadou"
+  })
+}
+
+test "a second call-back from a nearer place doesn't bring someone home sooner" {
+  with_server(() => {
+    elder = record_family(["mamadou"])
+    far = enter(elder, invitation("kayes", "18:00", "20:00")).text_at("id")
+    set_clock("08:01")
+    expect decide(elder, give_up: [far]).status() == 200
+    near = enter(elder, invitation("kangaba", "11:00", "12:00")).text_at("id")
+    expect decide(elder, [(near, mamadou_alone)]).status() == 200
+    set_clock("08:02")
+    expect decide(elder, give_up: [near]).status() == 200
+
+    expect is_short(enter(elder, invitation("bamako", "17:00", "17:30")))
+    expect enter(elder, invitation("bamako", "18:30", "20:00")).text_at("lead") == "mamadou"
   })
 }
 

@@ -6,6 +6,7 @@ import ./booking
 import ./diary
 import ./engagements { Decision, Engagement, EngagementId, Party }
 import ./helpers/family { record_family, record_performer }
+import ./helpers/replies { is_short }
 import ./helpers/requests { absence, enter, invitation, proposals_for, record_absent, reread }
 import ./helpers/scenes { set_clock, with_server }
 import ./helpers/states { by_elder, naming, new_family, today }
@@ -79,6 +80,29 @@ test "a proposal makes a learner the singer only if nobody else is free to sing"
       } else {
         `{"reciters":{"keita":"mamadou"},"singers":["sira"],"musicians":[]}`
       }
+  })
+}
+
+test "between equals, the service picks the first learner, and a proposal the one with no duty" {
+  is_mamadou_booked = each(false, true)
+  with_server(() => {
+    elder = record_family(["mamadou"])
+    if is_mamadou_booked { _ = enter(elder, invitation(lineages: ["traore"])) }
+    record_performer(elder, "kandia", `{"name":"Kandia","knows":["traore"]}`)
+    record_performer(elder, "sira", sira)
+    record_performer(elder, "tata", `{"name":"Tata","learning":["keita"]}`)
+    record_performer(elder, "ami", ami)
+
+    entered = enter(elder, invitation(patron: "keita", singers: 1))
+    id = entered.text_at("id")
+    if is_mamadou_booked {
+      expect is_short(entered)
+      expect first_party(elder, id, id)
+        == `{"reciters":{"keita":"mamadou"},"singers":["sira"],"musicians":[],"learner":"tata"}`
+    } else {
+      expect entered.json_at("party")
+        == `{"reciters":{"keita":"mamadou"},"singers":["ami"],"musicians":[],"learner":"sira"}`
+    }
   })
 }
 

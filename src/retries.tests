@@ -1,8 +1,9 @@
 // Trying the waiting invitations again when a patron's ceremony that held them up has ended.
+import json
 import random
 import tasks
 import server/scenarios { Reply, TestClient, kill, start, wait }
-import ./helpers/family { record_family, record_performer }
+import ./helpers/family { record_family, record_patron, record_performer }
 import ./helpers/replies { is_behind, is_refused, is_short, only_proposal }
 import ./helpers/requests { absence, enter, invitation, move, proposals_for, record_absent, reread }
 import ./helpers/scenes { set_clock, with_server }
@@ -196,6 +197,34 @@ test "when a patron's moved ceremony ends unserved, what it held up is booked wi
     wait(5h + 59m)
     expect reread(elder, held).text_at("obstacle.engagement") == patron
     wait(2m)
+    expect reread(elder, held).text_at("lead") == "mamadou"
+  })
+}
+
+test "an invitation behind a waiting patron and a confirmed one is booked when both have ended" {
+  restarts = each(false, true)
+  with_server(() => {
+    elder = record_family(["balla"])
+    record_patron(elder, "cousin", rank: 2)
+    second = enter(elder, invitation("kita", "10:00", "13:00", patron: "cousin")).text_at("id")
+    record_performer(elder, "mamadou")
+    expect record_absent(elder, "balla").json_at("affects") == json.encode([second])
+    first =
+      enter(elder, invitation("kita", "10:00", "12:00", patron: "keita", singers: 1)).text_at("id")
+    held = enter(elder, invitation("bamako", "14:00", "16:00")).text_at("id")
+    expect is_behind(reread(elder, held), first)
+
+    set_clock("12:00")
+    wait(1m)
+    expect is_behind(reread(elder, held), second)
+    if restarts {
+      set_clock("12:30")
+      kill()
+      start([])
+    }
+
+    set_clock("13:00")
+    wait(1m)
     expect reread(elder, held).text_at("lead") == "mamadou"
   })
 }

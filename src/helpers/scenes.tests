@@ -2,17 +2,20 @@
 // on 2027-03-01, just after 09:00. Times are on the next day unless they're given a date.
 import json
 import time
-import server/scenarios { TestClient, anonymous, as_user, move_clock }
+import server/scenarios { Reply, TestClient, anonymous, as_user, move_clock }
 import ../main
 
 pub fn with_server(scene: fn()) {
   scenarios.run(main.main, settings: ["ELDER_NAME=elder", "ELDER_PASSWORD=elder password"], scene)
 }
 
-pub fn logged_in(name: Str) -> TestClient {
-  as_user(name)
-    .with_login(anonymous().post("/login", "name={name}&password={name}+password", :form))
+fn log_in(name: Str) -> Reply {
+  anonymous().post("/login", "name={name}&password={name}+password", :form)
 }
+
+pub fn logged_in(name: Str) -> TestClient { as_user(name).with_login(log_in(name)) }
+
+pub fn account_id(name: Str) -> Text { log_in(name).text_at("id") }
 
 pub fn new_relative(elder: TestClient, name: Str) -> TestClient {
   account = json.object().put("name", name).put("password", "{name} password").finish()
@@ -20,10 +23,10 @@ pub fn new_relative(elder: TestClient, name: Str) -> TestClient {
   logged_in(name)
 }
 
-// A time such as "15:30", on that date in March 2027.
+// A time such as "15:30", on that date in March 2027. Dates after the 31st run on into April.
 pub fn at(time_of_day: Str, date: Int = 2) -> Moment {
-  time.parse("2027-03-{date.zero_pad(2)}T{time_of_day.pad_start(5, '0')}:00Z")
-    else panic("it isn't a time of day")
+  on_the_first = time.parse("2027-03-01T{time_of_day.pad_start(5, '0')}:00Z")
+  (on_the_first else panic("it isn't a time of day")) + 24h * (date - 1)
 }
 
 // The clock moves by whole milliseconds, so this stops just short of the time.

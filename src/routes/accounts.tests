@@ -1,12 +1,8 @@
 import json
 import server/scenarios { anonymous, send_sigterm, start }
-import ../helpers/scenes { logged_in, new_relative, with_server }
+import ../helpers/scenes { account_id, logged_in, new_relative, with_server }
 
 with scenarios
-
-fn account_id(name: Str) -> Text {
-  anonymous().post("/login", "name={name}&password={name}+password", :form).text_at("id")
-}
 
 test "a relative reads the records, but can't change them or manage accounts" {
   with_server(() => {

@@ -2,8 +2,9 @@ import json
 import tasks
 import server/scenarios { TestClient, day, kill, move_clock, start }
 import ../helpers/family { record_family, record_performer }
+import ../helpers/replies { is_refused }
 import ../helpers/requests { enter, invitation, reread, withdraw }
-import ../helpers/scenes { logged_in, new_relative, set_clock, with_server }
+import ../helpers/scenes { logged_in, new_relative, set_clock, sunday, with_server }
 import ../helpers/setups {
   enter_grand_wedding, enter_patron_at_home, enter_two_in_kita, mamadou_alone, send_mamadou_to_kita,
 }
@@ -27,6 +28,17 @@ test "the elder can send a small party, and nobody else can change or give it up
     expect reread(awa, id).text_at("status") == "confirmed"
     expect requests.decide(elder, give_up: [id]).text_at("0.status") == "given_up"
     expect requests.decide(elder, [(id, mamadou_alone)]).text_at("error") == "closed"
+  })
+}
+
+test "a decision can't give an engagement up twice, or both give it up and send it a party" {
+  with_server(() => {
+    elder = record_family(["mamadou"])
+    booked = enter(elder, invitation())
+    id = booked.text_at("id")
+    expect is_refused(requests.decide(elder, give_up: [id, id]), 409, "closed")
+    expect is_refused(requests.decide(elder, [(id, mamadou_alone)], give_up: [id]), 409, "closed")
+    expect reread(elder, id).body == booked.body and booked.text_at("lead") == "mamadou"
   })
 }
 
@@ -277,6 +289,21 @@ test "a proposal can be approved at the very end of the ceremony whose direct ro
   expect apply(edit state, offered.decision, Signature { by: "elder", at: ends + 1us }) fails e
     and e.code == "out_of_date"
   apply(edit state, offered.decision, Signature { by: "elder", at: ends })
+}
+
+test "a decision by hand is held to a proposal's limits on time only if it has a revision" {
+  with_server(() => {
+    elder = record_family(["mamadou"])
+    set_clock("08:00")
+    late = enter(elder, invitation("kita", "10:00", "12:00"))
+    expect late.text_at("obstacle.reason") == "too_late"
+    other = enter(elder, invitation(date: sunday, singers: 1)).text_at("id")
+    revision = requests.proposals_for(elder, other).int_at("proposals.0.decision.revision")
+
+    parties: List<(Text, Text)> = [(late.text_at("id"), mamadou_alone)]
+    expect is_refused(requests.decide(elder, parties, revision: revision), 409, "out_of_date")
+    expect requests.decide(elder, parties).text_at("0.status") == "confirmed"
+  })
 }
 
 test "if a patron withdraws as the elder decides, nothing is given up in vain" {

@@ -1,8 +1,11 @@
 import json
+import time
 import server/scenarios { day, move_clock }
 import ../helpers/family { record_family, record_patron }
-import ../helpers/requests { invitation, reread }
-import ../helpers/scenes { at, new_relative, with_server }
+import ../helpers/replies { is_behind, is_refused }
+import ../helpers/requests { decide, invitation, reread }
+import ../helpers/scenes { account_id, at, new_relative, set_clock, with_server }
+import ../helpers/setups { mamadou_alone }
 
 with scenarios
 
@@ -98,5 +101,41 @@ test "unless it says otherwise, an invitation asks for a singer and a musician, 
     expect entered.int_at("singers") == 1 and entered.int_at("musicians") == 1
     expect entered.json_at("party")
       == `{"reciters":{"keita":"mamadou"},"singers":["ami"],"musicians":["fode"],"learner":"sira"}`
+  })
+}
+
+test "the list has 100 to a page" {
+  with_server(() => {
+    elder = record_family(["mamadou"])
+    var ids = List<Text>()
+    for date in reverse 2..103 {
+      ids.insert(0, requests.enter(elder, invitation(date: date)).text_at("id"))
+    }
+
+    first = elder.get("/engagements")
+    expect first.int_at("engagements.size") == 100
+    for i in 0..100 { expect first.text_at("engagements.{i}.id") == ids[i] }
+
+    last = elder.get("/engagements?cursor={first.text_at("next").percent_encode()}")
+    expect last.int_at("engagements.size") == 1 and last.text_at("engagements.0.id") == ids[100]
+    expect last.json_at("next") == "null"
+  })
+}
+
+test "a relative's withdrawal is signed, frees what was behind it, and can't be undone" {
+  with_server(() => {
+    elder = record_family(["mamadou"])
+    awa = new_relative(elder, "awa")
+    patron = requests.enter(awa, invitation(patron: "keita", singers: 1)).text_at("id")
+    held = requests.enter(awa, invitation())
+    expect is_behind(held, patron)
+
+    set_clock("08:00")
+    withdrawn = requests.withdraw(awa, patron)
+    expect withdrawn.text_at("closed.by") == account_id("awa")
+    closed_at = time.parse(withdrawn.text_at("closed.at")) else panic("it's a time")
+    expect (closed_at - at("08:00")).ms().abs() < 1_000
+    expect reread(awa, held.text_at("id")).text_at("lead") == "mamadou"
+    expect is_refused(decide(elder, [(patron, mamadou_alone)]), 409, "closed")
   })
 }
