@@ -2,11 +2,12 @@
 import json
 import random
 import tasks
-import server/scenarios { Reply, TestClient, kill, start, wait }
+import server/scenarios { Reply, TestClient, kill, move_clock, start, wait }
 import ./helpers/family { record_family, record_patron, record_performer }
 import ./helpers/replies { is_behind, is_refused, is_short, only_proposal }
 import ./helpers/requests { absence, enter, invitation, move, proposals_for, record_absent, reread }
-import ./helpers/scenes { set_clock, with_server }
+import ./helpers/scenes { at, logged_in, set_clock, with_server }
+import ./main
 
 with scenarios
 
@@ -254,6 +255,35 @@ test "as the hours pass, and the server stops and starts, nothing waits without 
         .map(it => reread(elder, it.text_at("id")))
         .filter(it => it.text_at("status") == "waiting")
       for shown in waiting { expect shown.contains("obstacle") }
+    }
+  })
+}
+
+// A release that noted no retry for a waiting invitation saved these. Each day has a patron's
+// naming in Kita that ends at 12:00, and a wedding at 14:00 that it holds up. On the 2nd the naming
+// waits for a singer, and on the 3rd it's confirmed with Balla missing.
+const old_data = embed "old_data/"
+
+test "the tries that were still to come in an older release's data are made" {
+  started_at = each("11:00", "13:00")
+  paths = old_data.map(((name, _)) => "data/{name}")
+  files = List.filled_by(paths.size, i => (paths[i][..], old_data[i].1[..]))
+  scenarios.run(main.main, autostart: false, files: files, () => {
+    set_clock(started_at)
+
+    // No password that was saved outside a scene works in one, so a successor signs in.
+    start(["ELDER_NAME=heir", "ELDER_PASSWORD=heir password"])
+    heir = logged_in("heir")
+    weddings =
+      [1, 3].map(i => heir.get("/engagements?from=2027-03-02").text_at("engagements.{i}.id"))
+    for i, wedding in weddings {
+      if Clock.now() < at("12:00", date: 2 + i) {
+        expect reread(heir, wedding).text_at("obstacle.reason") == "behind_patron"
+        move_clock(at("12:00", date: 2 + i) - Clock.now())
+      }
+
+      wait(1m)
+      expect reread(heir, wedding).text_at("lead") == "mamadou"
     }
   })
 }
