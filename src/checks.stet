@@ -1,5 +1,6 @@
 // What a party has to satisfy, whoever formed it.
 import ./availability { Absences }
+import ./departures { Homecomings }
 import ./duties { gives_the_absent_nothing, has_nothing_new }
 import ./engagements { Ceremony, Engagement, EngagementId, Party }
 import ./records { LineageId, PerformerId }
@@ -80,6 +81,30 @@ fn check_travel(state: State, id: EngagementId, visit: Visit, party: Party) {
       if people.has(person) { fail refusal(:double_booked, [id, other_id, person]) }
     }
   }
+}
+
+// Fails unless the engagement may get these new times. With `anyway`, it doesn't matter whether its
+// party can get there in time from home.
+pub fn check_move(
+  state: State,
+  id: EngagementId,
+  was: Engagement,
+  moved: Engagement,
+  now: Moment,
+  anyway: Bool,
+) {
+  if was.ceremony.visit.starts <= now or moved.ceremony.visit.starts <= now {
+    fail refusal(:has_begun)
+  }
+
+  :confirmed(party) = moved.status else return
+  check_party(state, id, moved.ceremony, party)
+  if anyway { return }
+
+  homecomings = Homecomings(state, now)
+  have_left = homecomings.who_has_set_out(state, was, now)
+  should_have_left = homecomings.who_has_set_out(state, moved, now)
+  if not have_left.has_all(should_have_left) { fail refusal(:too_late, [id]) }
 }
 
 // Fails if the party would give a place or a duty to someone who is absent for the engagement.

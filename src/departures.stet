@@ -1,6 +1,6 @@
 // Who can join a party, and when a confirmed one sets out. That's when it has to leave home, or
 // sooner if one of its people comes straight from another ceremony, with no time to go home.
-import ./engagements { Ceremony, Decision, Engagement, EngagementId, Party }
+import ./engagements { Ceremony, Engagement, EngagementId, Party }
 import ./journeys {
   alters_departure, comes_straight_on, has_set_out, is_under_way, keeps_out, way_home,
 }
@@ -34,7 +34,7 @@ pub fn Homecomings.new(state: State, now: Moment) -> Homecomings {
   claim result.are_current(state, now)
 
   var home_at = state.back_home.all().to_map()
-  ended = outings(state, now, ended_before: now)
+  ended = on_the_road_home(state, now)
   for at, outing in ended {
     invariant every person: PerformerId, time: Moment {
       is_out(home_at, person, time)
@@ -61,8 +61,13 @@ fn keep_out(edit home_at: Map<PerformerId, Moment>, outing: Outing) {
           or (outing.people.has(other) and not _rest.has(other) and outing.home > time))
     }
 
-    home_at[person] = max(outing.home, home_at.get(person) else outing.home)
+    home_at[person] = home_from_both(outing.home, home_at.get(person))
   }
+}
+
+// Someone who is already on one journey home isn't there any sooner for having a second.
+pub fn home_from_both(home: Moment, earlier_journey: Moment?) -> Moment {
+  max(home, earlier_journey else home)
 }
 
 // Who can't be home by the time that a party has to leave.
@@ -72,6 +77,25 @@ pub fn Homecomings.away_at(self, departure: Moment) -> Set<PerformerId> {
   Set.of(@home_at.filter_map((person, home) => if home > departure { some(person) } else { none }))
 }
 
+// Those of its party who have had to leave home for it, or can't be home before they have to.
+pub fn Homecomings.who_has_set_out(
+  self,
+  state: State,
+  engagement: Engagement,
+  now: Moment,
+) -> Set<PerformerId> {
+  claim every person: PerformerId {
+    if @are_current(state, now) {
+      result.has(person) == has_set_out(state, engagement, person, now)
+    }
+  }
+
+  :confirmed(party) = engagement.status else return Set()
+  departure = state.atlas.departure(engagement.ceremony.visit)
+  if departure < now { party.people() } else { party.people().intersection(@away_at(departure)) }
+}
+
+// A waiting invitation counts too, once it's too late to leave home for.
 pub fn Homecomings.has_party_set_out(
   self,
   state: State,
@@ -80,9 +104,8 @@ pub fn Homecomings.has_party_set_out(
 ) -> Bool {
   claim if @are_current(state, now) { result == is_under_way(state, engagement, now) }
 
-  departure = state.atlas.departure(engagement.ceremony.visit)
-  departure < now
-    or (engagement.party() is some(party) and party.people().has_any(@away_at(departure)))
+  state.atlas.departure(engagement.ceremony.visit) < now
+    or not @who_has_set_out(state, engagement, now).is_empty()
 }
 
 // The confirmed engagements whose party has set out by one diary and not by the other, by their
@@ -116,122 +139,19 @@ pub fn last_moment(state: State, engagement: Engagement, proposed: Party) -> Mom
 
   departure = state.atlas.departure(engagement.ceremony.visit)
   people = proposed.people().union(engagement.party()?.people() else Set<PerformerId>())
-  earlier = outings(state, departure, ended_before: departure)
+
+  // Whoever would be on the road home as the party leaves comes straight on instead, so they set
+  // out when their earlier ceremony ends. That may be at any time from now until the departure.
+  earlier = on_the_road_home(state, departure)
   earlier.filter(it => it.people.has_any(people)).map(it => it.visit.ends).min() else departure
 }
 
-// Those of the party who have set out for it, and when each could be home if called back now.
-pub fn on_the_way(
-  state: State,
-  id: EngagementId,
-  engagement: Engagement,
-  now: Moment,
-) -> Map<PerformerId, Moment> {
-  spec earliest = now + way_home(state.atlas, engagement.ceremony.visit)
-  claim every person: PerformerId {
-    result.has(person) == has_set_out(state, engagement, person, now)
-  }
-
-  claim every _, home in result { home >= earliest }
-
-  var home_at = Map<PerformerId, Moment>()
-  party = engagement.party() else return home_at
-  visit = engagement.ceremony.visit
-  departure = state.atlas.departure(visit)
-  earlier = outings(state, departure, ended_before: now)
-  came_from = origins(state, id, visit, now)
-  people = party.people()
-  for person in people {
-    invariant every _, home in home_at { home >= earliest }
-    invariant every other: PerformerId {
-      home_at.has(other) == (not _rest.has(other) and has_set_out(state, engagement, other, now))
-    }
-
-    is_coming_on = earlier.any(outing => outing.people.has(person))
-    is_coming_back = state.back_home.get(person) is some(home) and home > departure
-    if now <= departure and not is_coming_on and not is_coming_back { continue }
-
-    // Someone who is between two places goes on to the second before they turn for home.
-    arrival =
-      came_from.get(person).map(it => it.ends + state.atlas.time_between(it.place, visit.place))
-    home_at[person] = max(now, arrival else now) + state.atlas.time_from_home(visit.place)
-  }
-
-  home_at
-}
-
-// Those whom the decision takes from a party that they have set out for, and when each can be home.
-pub fn called_back_by(state: State, decision: Decision, now: Moment) -> Map<PerformerId, Moment> {
-  claim every id: EngagementId {
-    if decision.give_up.has(id) or decision.parties.has(id) {
-      allows_for(result, state, decision, id, now)
-    }
-  }
-
-  var home_at = Map<PerformerId, Moment>()
-  ids = decision.engagements()
-  for at, id in ids {
-    invariant every done in ids[..at] { allows_for(home_at, state, decision, done, now) }
-
-    engagement = state.engagements.get(id) else continue
-    staying = decision.parties.get(id) else Party {}
-    turn_back(edit home_at, on_the_way(state, id, engagement, now), staying)
-  }
-
-  home_at
-}
-
-fn turn_back(
-  edit home_at: Map<PerformerId, Moment>,
-  on_the_way: Map<PerformerId, Moment>,
-  staying: Party,
-) {
-  claim every person: PerformerId {
-    if on_the_way.get(person) is some(home) and not goes(staying, person) {
-      home_at.get(person) == max(home, (old home_at).get(person) else home)
-    } else {
-      home_at.get(person) == (old home_at).get(person)
-    }
-  }
-
-  staying_people = staying.people()
-  for person, home in on_the_way {
-    if not staying_people.has(person) { home_at[person] = max(home, home_at.get(person) else home) }
-  }
-}
-
-// Whoever has set out for this engagement stays in its party, or gets the time for the way home.
-spec fn allows_for(
-  home_at: Map<PerformerId, Moment>,
-  state: State,
-  decision: Decision,
-  id: EngagementId,
-  now: Moment,
-) -> Bool {
-  engagement = state.engagements.row(id) else return true
-  every person: PerformerId {
-    if has_set_out(state, engagement, person, now)
-        and not goes(decision.parties.get(id) else Party {}, person) {
-      home_at.get(person) is some(home)
-        and home >= now + way_home(state.atlas, engagement.ceremony.visit)
-    }
-  }
-}
-
-// The last ceremony from which each person has had no time to go home before this engagement,
-// whether by these times or by those that it had when they set out.
-pub fn origins(
-  state: State,
-  id: EngagementId,
-  visit: Visit,
-  now: Moment,
-) -> Map<PerformerId, Visit> {
-  var found = state.came_from.get(id) else Map<PerformerId, Visit>()
+// The ceremony from which each person has had no time to go home before this visit. If there are
+// several, it's the last.
+pub fn coming_straight_from(state: State, visit: Visit, now: Moment) -> Map<PerformerId, Visit> {
+  var found = Map<PerformerId, Visit>()
   for outing in outings(state, state.atlas.departure(visit), ended_before: now) {
-    for person in outing.people {
-      if found.get(person) is some(noted) and noted.ends > outing.visit.ends { continue }
-      found[person] = outing.visit
-    }
+    for person in outing.people { found[person] = outing.visit }
   }
 
   found
@@ -244,6 +164,11 @@ spec fn Outing.is_of(self, state: State, engagement: Engagement, person: Perform
   @visit == engagement.ceremony.visit
     and @home == @visit.ends + way_home(state.atlas, @visit)
     and @people.has(person)
+}
+
+// The confirmed ceremonies that will have ended by that time, and whose people can't be home yet.
+inline fn on_the_road_home(state: State, time: Moment) -> List<Outing> {
+  outings(state, time, ended_before: time)
 }
 
 // The confirmed ceremonies from which nobody can be home by `departure`, in the order that they

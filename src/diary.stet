@@ -3,6 +3,7 @@
 import error
 import ./authority { has_same_ceremonies, is_carried_out, is_fair_move }
 import ./availability { Absence, AbsenceId, Absences }
+import ./call_backs
 import ./checks
 import ./departures
 import ./duties { gives_the_absent_nothing, spares_the_absent }
@@ -13,7 +14,7 @@ import ./journeys {
 import ./records { LineageId, Patron, PatronId, Performer, PerformerId }
 import ./refusals { refusal }
 import ./soundness { is_sound }
-import ./state { Returns, State }
+import ./state { State }
 import ./travel { Atlas, Minutes, Place, PlaceId, Visit }
 
 const max_upcoming = 500
@@ -119,27 +120,10 @@ pub fn move(
   was = state.engagement(id)
   if was.status is :withdrawn(_) | :given_up(_) { fail refusal(:closed, [id]) }
   visit = Visit(was.ceremony.visit.place, starts, ends)
-  if was.ceremony.visit.starts <= now or starts <= now { fail refusal(:has_begun) }
-
   moved = Engagement { ..was, ceremony: Ceremony { ..was.ceremony, visit } }
-  if moved.status is :confirmed(party) { checks.check_party(state, id, moved.ceremony, party) }
+  checks.check_move(state, id, was, moved, now, anyway)
 
-  have_left = departures.on_the_way(state, id, was, now)
-  should_have_left = departures.on_the_way(state, id, moved, now)
-  if not anyway and should_have_left.any((person, _) => not have_left.has(person)) {
-    fail refusal(:too_late, [id])
-  }
-
-  // Those who have set out turn back, unless they would have set out by the new times too.
-  var turning_back = have_left
-  turning_back.retain((person, _) => not should_have_left.has(person))
-  call_back(edit state.back_home, turning_back)
-
-  // Those who carry on stay on the road that they took.
-  var came_from = departures.origins(state, id, was.ceremony.visit, now)
-  came_from.retain((person, _) => should_have_left.has(person))
-  if came_from.is_empty() { state.came_from.remove(id) } else { state.came_from.put(id, came_from) }
-
+  call_backs.for_move(edit state, id, was, moved, now)
   state.engagements.put(id, moved)
   state.approvals.add_move(id, visit)
 
@@ -219,12 +203,10 @@ pub fn decide(edit state: State, decision: Decision, signature: Signature) {
   claim keeps_away((old state).back_home, state.back_home)
   claim if succeeds { has_same_ceremonies(old state, state) }
 
-  // Who has set out, and for what, goes by the diary as it stands before any of the decision.
-  turning_back = departures.called_back_by(state, decision, signature.at)
+  call_backs.for_decision(edit state, decision, signature.at)
   give_up(edit state, decision.give_up, signature)
   check_absences(state, decision.parties, signature.at)
   send(edit state, decision.parties, signature.at)
-  call_back(edit state.back_home, turning_back)
   state.approvals.add(decision.engagements())
 }
 
@@ -313,21 +295,6 @@ fn open_engagement(state: State, id: EngagementId, now: Moment) -> Engagement {
   if engagement.status is :withdrawn(_) | :given_up(_) { fail refusal(:closed, [id]) }
   if engagement.ceremony.visit.ends <= now { fail refusal(:is_over, [id]) }
   engagement
-}
-
-// Notes when each of these people can be home.
-fn call_back(edit back_home: Returns, turning_back: Map<PerformerId, Moment>) {
-  claim every person: PerformerId {
-    if turning_back.get(person) is some(home) {
-      back_home.row(person) == max(home, (old back_home).row(person) else home)
-    } else {
-      back_home.row(person) == (old back_home).row(person)
-    }
-  }
-
-  for person, home in turning_back {
-    back_home.put(person, max(home, back_home.get(person) else home))
-  }
 }
 
 // The only way that an engagement gets a party.
