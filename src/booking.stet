@@ -9,15 +9,16 @@ import ./fairness { holds_up, is_known, is_owed_a_party, is_unserved, rank_of }
 import ./forming { Candidate }
 import ./journeys { can_join, can_leave_home, is_too_late_to_leave }
 import ./records { LineageId, PerformerId, Roster }
+import ./retries
 import ./soundness { is_sound }
-import ./state { Retries, State }
+import ./state { State }
 import ./travel { Visit }
 
 pub type Prospect = ready(Party) | too_late | behind(EngagementId) | short(Shortage)
 
 // Confirms each waiting invitation that a full party is free for, in order of precedence. Call it
-// after any change that adds an invitation, changes their order, or may have freed someone or left
-// them missing.
+// after any change that adds or moves an invitation, changes their order, or may have freed someone
+// or left them missing. It also schedules its own next try.
 pub fn book_waiting(edit state: State, now: Moment) {
   claim every id: EngagementId {
     if (old state).engagements.row(id) is some(was) and was.status is not :waiting {
@@ -38,7 +39,6 @@ pub fn book_waiting(edit state: State, now: Moment) {
   claim if succeeds { has_same_ceremonies(old state, state) }
 
   var planner = Planner(state, now)
-  note_retries(edit state.retries, planner.holds)
   for (id, _) in state.waiting_after(now) {
     invariant planner.is_current(state) and planner.now == now
     invariant every other: EngagementId {
@@ -65,6 +65,8 @@ pub fn book_waiting(edit state: State, now: Moment) {
     proof owes_nothing_new(before, state, id, now)
     planner.holds.retain(hold => hold.id != id)
   }
+
+  retries.schedule(edit state.retries, Map.of(planner.holds, hold => (hold.id, hold.visit.ends)))
 }
 
 // An engagement whose party is all present isn't owed one, and that changes nothing for the others.
@@ -78,17 +80,10 @@ proof fn owes_nothing_new(before: State, after: State, id: EngagementId, now: Mo
   }
 }
 
-// A waiting invitation's end is in an index already.
-fn note_retries(edit retries: Retries, holds: [Hold]) {
-  for hold in holds {
-    if hold.is_confirmed and not retries.has(hold.id) { retries.put(hold.id, hold.visit.ends) }
-  }
-}
-
 // A patron's engagement that is waiting, or is missing anyone but its learner. Nothing that comes
 // after it is booked against it, since that could take the people whom the elder needs in order to
 // divide the family or send a stand-in.
-data Hold { id: EngagementId, precedence: Int, visit: Visit, is_confirmed: Bool }
+data Hold { id: EngagementId, precedence: Int, visit: Visit }
 
 pub type Planner {
   now: Moment,
@@ -125,10 +120,9 @@ pub fn Planner.new(state: State, now: Moment) -> Planner {
 
   // No division can serve an invitation whose lineage nobody knows, so it holds nothing up.
   absences = Absences(state)
-  holds = unserved(state, absences, now).filter_map(((id, Engagement { ceremony, status, .. })) => {
+  holds = unserved(state, absences, now).filter_map(((id, Engagement { ceremony, .. })) => {
     if not ceremony.lineages.all(it => known.has(it)) { return none }
-    is_confirmed = status is :confirmed(_)
-    Hold { id, precedence: state.precedence(ceremony), visit: ceremony.visit, is_confirmed }
+    Hold { id, precedence: state.precedence(ceremony), visit: ceremony.visit }
   })
 
   Planner { now, roster, absences, homecomings: Homecomings(state, now), holds }

@@ -126,9 +126,6 @@ pub fn move(
   call_backs.for_move(edit state, id, was, moved, now)
   state.engagements.put(id, moved)
   state.approvals.add_move(id, visit)
-
-  // `book_waiting` notes the new end, if it still holds others up.
-  state.retries.remove(id)
 }
 
 pub fn withdraw(edit state: State, id: EngagementId, signature: Signature) {
@@ -136,29 +133,6 @@ pub fn withdraw(edit state: State, id: EngagementId, signature: Signature) {
     :waiting => set_status(edit state, id, :withdrawn(signature))
     :confirmed(_) => fail refusal(:needs_elder, [id])
     :withdrawn(_) | :given_up(_) => fail refusal(:closed, [id])
-  }
-}
-
-// Marks the patrons' invitations whose ceremonies have ended while they waited, and clears the
-// retries that are due.
-pub fn lapse(edit state: State, now: Moment) {
-  // They go on waiting, and every other engagement is left as it was.
-  claim every id: EngagementId {
-    if (old state).engagements.row(id)?.status is some(:waiting) {
-      state.engagements.row(id)?.status is some(:waiting)
-    } else {
-      identical(state.engagements.row(id), (old state).engagements.row(id))
-    }
-  }
-
-  claim has_same_ceremonies(old state, state)
-
-  for id in state.engagements.all_by(it => it.lapses.index).through(now).keys() {
-    _ = state.engagements.update(id, it => { it.has_lapsed = true })
-  }
-
-  for id in state.retries.all_by(it => it.due.index).through(now).keys() {
-    state.retries.remove(id)
   }
 }
 

@@ -1,5 +1,6 @@
 // An engagement is a ceremony that the family is invited to, and what became of the invitation.
 import json { Json }
+import server/store
 import ./records { LineageId, Lineages, Name, PatronId, PerformerId }
 import ./soundness { goes }
 import ./travel { Visit }
@@ -79,9 +80,8 @@ pub data Signature { by: Text, at: Moment }
 
 pub type Status = waiting | confirmed(Party) | withdrawn(Signature) | given_up(Signature)
 
-// A patron's invitation `has_lapsed` once its ceremony has ended unserved, and those that it held
-// up have been tried again. It's still waiting.
-pub data Engagement { ceremony: Ceremony, status: Status, has_lapsed: Bool = false }
+pub data Engagement { ceremony: Ceremony, status: Status }
+pub Engagement is store.Row { removed = ["has_lapsed"] }
 
 pub fn Engagement.party(self) -> Party? {
   if @status is :confirmed(party) { party } else { none }

@@ -5,18 +5,17 @@ import system
 import server/auth
 import server/config
 import server/http
-import server/jobs
 import server/members
-import server/saved_state { Tx }
+import server/saved_state
 import ./refusals
+import ./retries
 import ./routes/absences
 import ./routes/accounts
 import ./routes/decisions
 import ./routes/invitations
 import ./routes/places
 import ./routes/registers
-import ./state { State, database, elder_role }
-import ./booking
+import ./state { database, elder_role }
 import ./diary
 import ./approvals
 
@@ -45,18 +44,7 @@ fn add_routes(edit router: http.Router<Text>) {
   })
 
   router.health("/healthz", () => true)
-  router.background(
-    () => jobs.when_due(database, it => it.engagements.times(by => by.lapses), try_again)
-  )
-
-  router.background(() => jobs.when_due(database, it => it.retries.times(by => by.due), try_again))
-}
-
-// A patron's engagement holds nothing up once its ceremony is over. One try serves for all that
-// have ended by now.
-fn try_again(edit state: State, edit tx: Tx, _id: Str) {
-  diary.lapse(edit state, tx.now)
-  booking.book_waiting(edit state, tx.now)
+  router.background(() => retries.run())
 }
 
 fn sign_in(request: http.SignInRequest) -> auth.SignIn<Text> {

@@ -7,6 +7,7 @@ import ./engagements { Ceremony, Engagement, EngagementId }
 import ./journeys { allows_way_back, alters_departure, carries_on_or_turns_back }
 import ./records { Lineage, LineageId, Patron, PatronId, Performer, PerformerId, Roster, last_rank }
 import ./refusals { refusal }
+import ./retries { Retries }
 import ./soundness { is_sound, leaves_time }
 import ./travel { Atlas, Visit, longest_journey, longest_visit }
 import ./approvals { Approvals }
@@ -21,7 +22,6 @@ pub data EngagementIndexes {
   waiting_ends: store.Index<Moment>,
   confirmed_ends: store.Index<Moment>,
   learner: store.Index<PerformerId>,
-  lapses: store.Due,
 }
 
 pub EngagementIndexes is store.Indexes<EngagementId, Engagement> {
@@ -31,11 +31,6 @@ pub EngagementIndexes is store.Indexes<EngagementId, Engagement> {
     if engagement.status is :waiting { @waiting_ends.add(visit.ends) }
     if engagement.status is :confirmed(_) { @confirmed_ends.add(visit.ends) }
     if engagement.party()?.learner is some(learner) { @learner.add(learner) }
-    if engagement.status is :waiting
-        and engagement.ceremony.patron is not none
-        and not engagement.has_lapsed {
-      @lapses.add(visit.ends)
-    }
   }
 }
 
@@ -49,16 +44,6 @@ pub type Returns = store.Table<PerformerId, Moment>
 // The ceremony from which each of a party was coming straight on when their own was moved, since
 // its new times may no longer show that.
 pub type Origins = store.Table<EngagementId, Map<PerformerId, Visit>>
-
-pub data RetryIndexes { due: store.Due }
-
-pub RetryIndexes is store.Indexes<EngagementId, Moment> {
-  fn add_keys(edit self, _id: EngagementId, ends: Moment) { @due.add(ends) }
-}
-
-// The end of each confirmed engagement that has held others up, until they've been tried again. It
-// isn't marked in the engagement, as a waiting one's is, since only the elder may change that.
-pub type Retries = store.Table<EngagementId, Moment, store.InMemory, RetryIndexes>
 
 pub type State {
   pub lineages: store.Table<LineageId, Lineage> = store.Table(max_rows: 5_000),
@@ -74,6 +59,9 @@ pub type State {
 
   // Goes up with each change that could make a proposal out of date.
   pub revision: Int = 0,
+
+  // False until `retries.run` has added those that an earlier release didn't save.
+  pub has_every_retry: Bool = false,
 }
 
 pub State is store.Tables
@@ -194,15 +182,12 @@ pub State is saved_state.Stored {
   keeps_members = true
 
   fn add_to_change(before: State, edit after: State, edit _tx: Tx) {
-    // An invitation's lapsing puts no proposal out of date.
+    // A party is the same in whatever order it lists its reciters.
     is_same = after.has_same_records(before)
       and after.atlas.places.all_changes(before.atlas.places, (_, _, _) => false)
       and after.atlas.roads.all_changes(before.atlas.roads, (_, _, _) => false)
       and after.absences.all_changes(before.absences, (_, _, _) => false)
-      and after.engagements.all_changes(
-        before.engagements,
-        (_, was, now) => was?.status == now?.status and was?.ceremony == now?.ceremony,
-      )
+      and after.engagements.all_changes(before.engagements, (_, was, now) => was == now)
     if not is_same { after.revision += 1 }
   }
 
@@ -220,6 +205,7 @@ pub State is saved_state.Stored {
       retries: _,
       approvals: _,
       revision: _,
+      has_every_retry: _,
     } = after
 
     is_elder = tx.role >= elder_role
