@@ -44,7 +44,7 @@ They hold for what the service books as time passes, as well as for every reques
 - A reciter may also sing or play, but nobody counts as both a singer and a musician.
 - The service sends few people, and prefers those who know the fewest lineages, so that the rest stay free.
 - Each party has a learner's place, which stays empty if no learner can come.
-- The learner's place goes to someone who is learning one of the ceremony's lineages and has had the fewest turns. The learner is booked like anyone else, and only the elder can take the place away.
+- The learner's place goes to someone who is learning one of the ceremony's lineages and has had the fewest turns. Between equals, the service picks the first by id. The learner is booked like anyone else, and only the elder can take the place away.
 - A party may have fewer singers and musicians than the host asked for, but only by the elder's decision. It never lacks a lineage.
 - The elder may send a party of any size by hand, with anyone as its learner.
 - The elder can't stop recognizing someone on whom a party depends, until that party is changed or the engagement is given up.

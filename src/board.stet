@@ -1,7 +1,7 @@
 // Lays the diary out as a puzzle for the search, and turns its answers back into parties.
 import ./availability { Absences }
 import ./departures { Homecomings }
-import ./engagements { Ceremony, Decision, EngagementId, Party }
+import ./engagements { Ceremony, EngagementId, Party }
 import ./fairness { rank_of }
 import ./forming { Candidate }
 import ./journeys { is_under_way }
@@ -12,14 +12,16 @@ import ./soundness { goes }
 import ./state { State }
 import ./travel
 
-// The engagement to be served or covered is the first site, and its lead is the first post.
-pub const newcomer: Site = 0
+// The engagement that is asking, for a party or for cover, is the first site. Its lead is the first
+// post.
+pub const asking_site: Site = 0
 pub const lead_post: PostNumber = 0
 
 pub type Job = recite(LineageId) | sing | play | learn
 
-// An engagement, with its present party, less whoever is missing from the newcomer's. One that has
-// set out is left as it is. With fewer than `singers` or `musicians`, it counts as smaller.
+// An engagement and its present party, less whoever is missing if it's the one that is asking. One
+// that has set out is left as it is. With fewer than `singers` or `musicians`, it counts as
+// smaller.
 pub data Stop {
   id: EngagementId,
   ceremony: Ceremony,
@@ -39,20 +41,21 @@ pub type Board {
   pub readonly jobs: List<Job> = [],
   pub readonly puzzle: Puzzle,
   pub readonly start: Arrangement = [],
-  people: List<PerformerId>,
+  pub readonly people: List<PerformerId>,
 }
 
-// The stops are as the diary has them, and all but the newcomer are confirmed.
+// The stops are as the diary has them, and all but the one that is asking are confirmed.
 pub spec fn Board.shows(self, state: State) -> Bool {
   @stops.size > 0
-    and @stops[newcomer].id == @asking
+    and @stops[asking_site].id == @asking
     and @seats_only_those_who_may_go(state)
     and @puzzle.clashes.size == @stops.size
-    and @puzzle.clashes[newcomer].size == @stops.size
+    and @puzzle.clashes[asking_site].size == @stops.size
     and every site, stop in @stops {
       stop.shows(state, @asking, @now)
-        and (site == newcomer or state.engagements.row(stop.id)?.status is some(:confirmed(_)))
-        and @puzzle.clashes[newcomer][site] == fairness.clashes(state, @stops[newcomer].id, stop.id)
+        and (site == asking_site or state.engagements.row(stop.id)?.status is some(:confirmed(_)))
+        and @puzzle.clashes[asking_site][site]
+          == fairness.clashes(state, @stops[asking_site].id, stop.id)
     }
 }
 
@@ -120,7 +123,7 @@ pub fn Board.new(state: State, id: EngagementId, now: Moment) -> Board {
     away = homecomings.away_at(state.atlas.departure(ceremony.visit)).union(absent)
     candidates = if has_set_out { [] } else { forming.candidates(roster, ceremony, away) }
     party = engagement.party()
-    leaving = if site == newcomer { absent } else { Set<PerformerId>() }
+    leaving = if site == asking_site { absent } else { Set<PerformerId>() }
     stop = Stop {
       id: stop_id,
       ceremony,
@@ -193,91 +196,47 @@ fn Job.holders(self, party: Party) -> List<PerformerId> {
   }
 }
 
-// Who would lead at the newcomer's ceremony, if this party went.
-pub fn Board.lead_of(self, party: Party) -> PerformerId {
-  party.lead(@stops[newcomer].ceremony) else panic("every lineage is recited")
-}
-
-// What keeps the search from making any of these people the newcomer's lead.
-pub fn Board.barred_from_leading(self, passed_over: Set<PerformerId>) -> Set<(PostNumber, Person)> {
-  Set.of(passed_over.map(id => (lead_post, @people.find(id) else panic("a lead is on the roster"))))
-}
-
-// Returns the parties that differ from today's. Their empty places go to anyone who is left over,
-// though those who are `passed_over` don't take over as the newcomer's lead.
-pub fn Board.decision(
-  self,
-  state: State,
-  arrangement: Arrangement,
-  dropped: [Site] = [],
-  passed_over: Set<PerformerId> = Set(),
-) -> Decision {
-  claim if @shows(state) { result.parties.has(@asking) }
-  claim result.give_up == dropped.map(site => @stops[site].id)
-  claim if @shows(state) and @puzzle.allows_all(@start, arrangement) {
-    every id, party in result.parties { may_all_go(state, @asking, id, party, @now) }
+// The party that the arrangement gives each site.
+pub fn Board.parties_in(self, arrangement: Arrangement) -> List<Party> {
+  claim every state: State {
+    if @shows(state) and @puzzle.allows_all(@start, arrangement) { @may_all_go(state, result) }
   }
 
-  spec is_allowed = @shows(state) and @puzzle.allows_all(@start, arrangement)
-
-  var parties = List.filled(@stops.size, Party {}), changed = Set.of([newcomer])
+  var parties = List.filled(@stops.size, Party {})
   for post, holders in arrangement {
-    invariant changed.has(newcomer)
-    invariant if is_allowed { @may_all_go(state, parties) }
+    invariant every state: State {
+      if @shows(state) and @puzzle.allows_all(@start, arrangement) { @may_all_go(state, parties) }
+    }
 
-    site = @puzzle.posts[post].site
-    if holders != @start[post] and not dropped.has(site) { changed.add(site) }
     for person in holders {
-      invariant if is_allowed { @may_all_go(state, parties) }
+      invariant every state: State {
+        if @shows(state) and @puzzle.allows_all(@start, arrangement) { @may_all_go(state, parties) }
+      }
 
-      @jobs[post].seat(edit parties[site], @people[person])
+      @jobs[post].seat(edit parties[@puzzle.posts[post].site], @people[person])
     }
   }
 
-  in_order = changed.keys().sorted_by(site => @stops[site].precedence)
-  for site in in_order {
-    invariant if is_allowed { @may_all_go(state, parties) }
-
-    free = @free_for(site, parties)
-    forming.fill(edit parties[site], @stops[site].ceremony, free)
-  }
-
-  for site in in_order {
-    invariant if is_allowed { @may_all_go(state, parties) }
-
-    ceremony = @stops[site].ceremony
-    var free = @free_for(site, parties)
-    if site == newcomer { free = forming.with_other_leads(free, ceremony, passed_over) }
-    forming.fill_learner(edit parties[site], ceremony, free, id => state.turns_as_learner(id))
-  }
-
-  Decision {
-    parties: Map.of(in_order, site => (@stops[site].id, parties[site])),
-    give_up: dropped.map(site => @stops[site].id),
-  }
+  parties
 }
 
-// The newcomer's party, with free people in place of those who are missing and nobody else moved.
-// Returns none if it has no party, or too few are free besides those who are `passed_over`. One of
-// those may still be the learner, or help to spare one.
-pub fn Board.with_stand_ins(self, state: State, passed_over: Set<PerformerId>) -> Party? {
-  claim if succeeds and @shows(state) and result is some(found) {
-    may_all_go(state, @asking, @asking, found, @now)
+// The site that is asking, and the others whose party the arrangement changes, in order of
+// precedence. It leaves out those that are `dropped`.
+pub fn Board.sites_changed_by(self, arrangement: Arrangement, dropped: [Site]) -> List<Site> {
+  claim result.has(asking_site)
+
+  var changed = Set.of([asking_site])
+  for post, holders in arrangement {
+    invariant changed.has(asking_site)
+
+    site = @puzzle.posts[post].site
+    if holders != @start[post] and not dropped.has(site) { changed.add(site) }
   }
 
-  was = try state.engagement(@asking).party()
-  ceremony = @stops[newcomer].ceremony
-  going = was.people()
-  free = @free_for(newcomer, @stops.map(stop => stop.party)).filter(it => not going.has(it.id))
-  stand_ins = free.filter(it => not passed_over.has(it.id))
-  var party = copy @stops[newcomer].party
-  if not forming.take_over(edit party, was, ceremony, stand_ins) { return none }
-  helpers = forming.with_other_leads(free, ceremony, passed_over)
-  forming.fill_learner(edit party, ceremony, helpers, id => state.turns_as_learner(id))
-  party
+  changed.keys().sorted_by(site => @stops[site].precedence)
 }
 
-spec fn Board.may_all_go(self, state: State, parties: [Party]) -> Bool {
+pub spec fn Board.may_all_go(self, state: State, parties: [Party]) -> Bool {
   parties.size == @stops.size
     and every site, party in parties { may_all_go(state, @asking, @stops[site].id, party, @now) }
 }
@@ -295,7 +254,8 @@ fn Job.seat(self, edit party: Party, id: PerformerId) {
   }
 }
 
-fn Board.free_for(self, site: Site, parties: [Party]) -> List<Candidate> {
+// Who could take a place or a duty at the site, if the family went in these parties.
+pub fn Board.free_for(self, site: Site, parties: [Party]) -> List<Candidate> {
   claim every candidate in result { @stops[site].candidates.has(candidate) }
 
   var busy = Set<PerformerId>()

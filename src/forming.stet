@@ -42,6 +42,10 @@ pub spec fn adds_only(free: [Candidate], before: Party, after: Party) -> Bool {
 
 // Returns the fullest party that these people can make. The learner's place goes to whoever has had
 // the fewest turns, unless the party can't do without them.
+//
+// Nobody has a duty yet, so it picks the learner first and forms the rest around them. Between
+// equals, that's the first in `free`. `fill_learner` would pick the one who was left without a
+// duty.
 pub fn form(ceremony: Ceremony, free: [Candidate], turns: fn(PerformerId) -> Int) -> Party {
   claim adds_only(free, Party {}, result)
 
@@ -60,6 +64,9 @@ pub fn form(ceremony: Ceremony, free: [Candidate], turns: fn(PerformerId) -> Int
 
 // Gives an empty learner's place to whoever has had the fewest turns, of those whom the party can
 // spare. `free` may include people who are in the party, and only their duties may change.
+//
+// This is for proposals, where the party can't be formed afresh as in `form`. The search or the
+// elder has chosen its people, so it changes as few of their duties as it can.
 pub fn fill_learner(
   edit party: Party,
   ceremony: Ceremony,
@@ -93,22 +100,6 @@ fn sparing(party: Party, person: PerformerId, ceremony: Ceremony, free: [Candida
   rest.singers.retain(id => id != versatile.id)
   rest.musicians.retain(id => id != versatile.id)
   if take_over(edit rest, party, ceremony, others) { rest } else { none }
-}
-
-// Those who are `passed_over` may then do anything but lead.
-pub fn with_other_leads(
-  free: [Candidate],
-  ceremony: Ceremony,
-  passed_over: Set<PerformerId>,
-) -> List<Candidate> {
-  claim every candidate in result { free.any(it => it.id == candidate.id) }
-
-  free.map(it => Candidate {
-    ..it,
-    recites: it.recites.filter(
-      lineage => lineage != ceremony.lineages[0] or not passed_over.has(it.id)
-    ),
-  })
 }
 
 fn learners(free: [Candidate], turns: fn(PerformerId) -> Int) -> List<Candidate> {

@@ -1,11 +1,12 @@
 // Ways to divide the family so that a waiting invitation is served, or a confirmed party gets cover
 // for whoever is missing. Proposing changes nothing.
 import ./availability { Absences }
-import ./board { Board, lead_post, newcomer }
+import ./board { Board, asking_site }
 import ./departures { Homecomings }
+import ./drafts { Draft }
 import ./engagements { Decision, EngagementId }
+import ./leads { Leads }
 import ./offers { is_fair_offer, may_give_up }
-import ./records { PerformerId }
 import ./refusals { refusal }
 import ./search { Arrangement, PostNumber, Site, Terms }
 import ./state { State }
@@ -18,6 +19,9 @@ table Sacrifice  | own: Bool | later: Bool | others: Bool {
   this_host      | true      | false       | false
   any_host       | true      | true        | true
 }
+
+// The ways that give nothing up. Free people stand in for the missing, or the family divides.
+type Kind = stand_ins | division(Sacrifice)
 
 const ways_of_each_kind = 3
 
@@ -44,11 +48,14 @@ pub fn propose(state: State, id: EngagementId, now: Moment) -> Proposals {
   }
 
   var proposer = Proposer { board: Board(state, id, now) }
-  if proposer.send_stand_ins(state) or proposer.divide(state, :nobody) { return proposer.found }
+  if proposer.offer(state, :stand_ins) or proposer.offer(state, :division(:nobody)) {
+    return proposer.found
+  }
 
-  shrinks_later = proposer.divide(state, :later_hosts) or proposer.divide(state, :this_and_later)
-  shrinks_own = proposer.divide(state, :this_host)
-  if not shrinks_later and not shrinks_own { _ = proposer.divide(state, :any_host) }
+  shrinks_later = proposer.offer(state, :division(:later_hosts))
+    or proposer.offer(state, :division(:this_and_later))
+  shrinks_own = proposer.offer(state, :division(:this_host))
+  if not shrinks_later and not shrinks_own { _ = proposer.offer(state, :division(:any_host)) }
 
   // If there's no other way, give up as little as will let the lineages be recited. In any case,
   // show what it would take for every remaining party to be full.
@@ -71,44 +78,40 @@ spec fn are_expendable(board: Board, state: State, sites: [Site]) -> Bool {
   }
 }
 
-// Adds ways in which free people take over from those who are missing, each with a different lead.
-// Returns false if it finds none.
-fn Proposer.send_stand_ins(edit self, state: State) -> Bool {
+// Adds ways of this kind, each with a different lead. Returns false if it finds none.
+fn Proposer.offer(edit self, state: State, kind: Kind) -> Bool {
   claim identical(@board, old @board)
   claim if succeeds and (old self).is_fair(state) { @is_fair(state) }
 
-  var leads = Set<PerformerId>()
-  while leads.size < ways_of_each_kind {
-    party = @board.with_stand_ins(state, leads) else break
-    if not leads.add(@board.lead_of(party)) { break }
-    @found.ways.push(Decision { parties: Map.of_pairs([(@board.asking, party)]), give_up: [] })
-  }
+  var leads = Leads(@board)
+  while leads.offered.size < ways_of_each_kind {
+    found = match kind {
+      :stand_ins => drafts.with_stand_ins(@board, state, leads)
+      :division(sacrifice) => @divide(state, sacrifice, leads)
+    }
 
-  not leads.is_empty()
-}
-
-// Adds divisions that keep every engagement, each with a different lead. Returns false if it finds
-// none.
-fn Proposer.divide(edit self, state: State, sacrifice: Sacrifice) -> Bool {
-  claim identical(@board, old @board)
-  claim if (old self).is_fair(state) { @is_fair(state) }
-
-  var leads = Set<PerformerId>()
-  while leads.size < ways_of_each_kind {
-    terms = Terms { ..terms_for(@board, sacrifice), barred: @board.barred_from_leading(leads) }
-    first_found = @solve(terms) else break
-    arrangement = @share_by_rank(terms, first_found)
-    way = @board.decision(state, arrangement, passed_over: leads)
-
-    // The lead whom the search found may have become the learner.
-    leads.add(@board.lead_of(way.parties[@board.asking]))
-    @found.ways.push_unique(way)
+    draft = found else break
+    leads.add_from(@board, draft.way)
+    @found.ways.push_unique(draft.way)
 
     // A lead who isn't missing isn't replaced just to give a choice.
-    if @board.start[lead_post].has(arrangement[lead_post][0]) { break }
+    if draft.keeps_lead { break }
   }
 
-  not leads.is_empty()
+  not leads.offered.is_empty()
+}
+
+// Looks for a division that keeps every engagement.
+fn Proposer.divide(edit self, state: State, sacrifice: Sacrifice, leads: Leads) -> Draft? {
+  claim identical(@board, old @board) and identical(@found.ways, old @found.ways)
+  claim if @board.shows(state) and result is some(draft) {
+    is_fair_offer(state, @board.asking, draft.way, @board.now)
+  }
+
+  terms = Terms { ..terms_for(@board, sacrifice), barred: leads.barred_moves(@board) }
+  first_found = try @solve(terms)
+  arrangement = @share_by_rank(terms, first_found)
+  drafts.from_search(@board, state, leads, arrangement)
 }
 
 // Adds ways that give up clashing engagements, but only those of lower rank than this one.
@@ -125,7 +128,9 @@ fn Proposer.give_up(edit self, state: State, sacrifice: Sacrifice) {
     (dropped, first_found) = @drop_fewest(expendable, sacrifice) else return
     first = dropped.first() else return
     arrangement = @share_by_rank(terms_for(@board, sacrifice, dropped), first_found, dropped)
-    @found.ways.push_unique(@board.decision(state, arrangement, dropped))
+    @found.ways.push_unique(
+      drafts.from_search(@board, state, Leads(@board), arrangement, dropped).way
+    )
     expendable.retain(site => site != first)
   }
 }
@@ -140,7 +145,7 @@ fn expendable_sites(board: Board) -> List<Site> {
     .filled_by(board.stops.size, site => site)
     .filter(site => {
       comes_later(board, site)
-        and board.puzzle.clashes[newcomer][site]
+        and board.puzzle.clashes[asking_site][site]
         and not board.stops[site].has_set_out
     })
     .sorted_by(site => (board.stops[site].precedence, board.stops[site].id[..]))
@@ -209,14 +214,14 @@ fn Proposer.share_by_rank(
   direct else arrangement
 }
 
-// An equal whose party is confirmed comes before the newcomer.
+// An equal whose party is confirmed comes before the one that is asking.
 fn posts_by_rank(board: Board, dropped: [Site]) -> List<PostNumber> {
   gone = Set.of(dropped)
   posts = board.puzzle.posts
   List
     .filled_by(posts.size, post => post)
     .filter(post => not gone.has(posts[post].site))
-    .sorted_by(post => (board.stops[posts[post].site].precedence, posts[post].site == newcomer))
+    .sorted_by(post => (board.stops[posts[post].site].precedence, posts[post].site == asking_site))
 }
 
 fn Proposer.solve(edit self, take terms: Terms) -> Arrangement? {
@@ -266,7 +271,7 @@ fn needed_at(board: Board, post: PostNumber, sacrifice: Sacrifice) -> Int {
     :play => board.stops[site].musicians
   }
 
-  if site == newcomer {
+  if site == asking_site {
     return if sacrifice.own { 0 } else { wanted }
   }
 
@@ -276,5 +281,5 @@ fn needed_at(board: Board, post: PostNumber, sacrifice: Sacrifice) -> Int {
 
 // Only rank counts here. An equal that was entered later keeps what has been confirmed.
 fn comes_later(board: Board, site: Site) -> Bool {
-  board.stops[site].precedence > board.stops[newcomer].precedence
+  board.stops[site].precedence > board.stops[asking_site].precedence
 }
