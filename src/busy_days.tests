@@ -223,7 +223,7 @@ fn Day.checked_proposals(self) -> List<Decision> {
   var all = List<Decision>()
   for (asking, waiting) in @state.waiting_after(@now) {
     if leaves_at(waiting.ceremony.visit) < @now { continue }
-    for way in proposals.propose(@state, asking, @now).ways {
+    for way in proposals.find_ways(@state, asking, @now).ways {
       var after = copy self
       after.decide(way)
       expect after.state.engagement(asking).status is :confirmed(_)
@@ -242,11 +242,11 @@ fn Day.checked_proposals(self) -> List<Decision> {
 fn Day.checked_cover(self, asking: EngagementId) -> List<Decision> {
   visit = @state.engagement(asking).ceremony.visit
   if people_at(@state, asking).any(person => @is_out_for(person, visit)) {
-    expect proposals.propose(@state, asking, @now) fails e and e.code == "too_late"
+    expect proposals.find_ways(@state, asking, @now) fails e and e.code == "too_late"
     return []
   }
 
-  ways = proposals.propose(@state, asking, @now).ways
+  ways = proposals.find_ways(@state, asking, @now).ways
   has_stand_ins = @has_stand_ins(asking)
   expect not has_stand_ins or ways[0].engagements() == [asking]
   for i, way in ways {

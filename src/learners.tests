@@ -274,7 +274,7 @@ fn expect_nothing_lost(state: State, asking: EngagementId, way: Decision) {
     _ = plain.performers.update(id, it => { it.learning = Set() })
   }
 
-  without = proposals.propose(plain, asking, today).ways[0]
+  without = proposals.find_ways(plain, asking, today).ways[0]
   expect way.engagements() == without.engagements()
   for id, party in without.parties {
     expect way.parties[id].people().has_all(party.people())
@@ -293,7 +293,7 @@ test "in every proposal, the learner has had the fewest turns of those whom the 
       asking = "today-{i}"
       party = state.engagement(asking).party()
       if party?.people().any(person => state.absences.has(person)) == false { continue }
-      for at, way in proposals.propose(state, asking, today).ways {
+      for at, way in proposals.find_ways(state, asking, today).ways {
         expect_fewest_turns(state, asking, way, is_first: at == 0)
         if at == 0 { expect_nothing_lost(state, asking, way) }
       }

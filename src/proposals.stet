@@ -35,7 +35,7 @@ const effort_for_sharing = 8_000_000
 // `was_cut_short` is true if a search ran out of effort, so that there may be better ways.
 pub data Proposals { ways: List<Decision> = [], was_cut_short: Bool = false }
 
-pub fn propose(state: State, id: EngagementId, now: Moment) -> Proposals {
+pub fn find_ways(state: State, id: EngagementId, now: Moment) -> Proposals {
   claim if succeeds {
     every way in result.ways { is_fair_offer(state, id, way, now) }
   }

@@ -19,7 +19,7 @@ test "another reciter frees the only one who knows the patron's lineage" {
   add_performer(edit state, "kandia", ["traore"])
   invite(edit state, "patron", naming("keita", "first"))
 
-  [way] = propose(state, "patron", today).ways else panic("there's one way")
+  [way] = find_ways(state, "patron", today).ways else panic("there's one way")
   expect way.give_up.is_empty() and way.parties.size == 2
   expect way.parties["patron"] == reciting("keita", "mamadou")
   expect way.parties["stranger"] == reciting("traore", "kandia", ["ami"])
@@ -30,7 +30,7 @@ test "with one singer for two ceremonies, the elder chooses who goes without" {
   add_performer(edit state, "kandia", ["keita"])
   invite(edit state, "patron", naming("keita", "first", singers: 1))
 
-  ways = propose(state, "patron", today).ways
+  ways = find_ways(state, "patron", today).ways
   expect ways[0].parties["patron"] == reciting("keita", "kandia", ["ami"])
   expect ways[0].parties["stranger"] == reciting("traore", "mamadou")
   expect ways[1].parties == Map.of_pairs([("patron", reciting("keita", "kandia"))])
@@ -52,7 +52,7 @@ test "a stranger loses their singer before a patron does, whoever was booked fir
   }
 
   invite(edit state, "asking", naming("keita", "first", singers: 1))
-  way = propose(state, "asking", today).ways[0]
+  way = find_ways(state, "asking", today).ways[0]
   expect way.parties.keys() == ["asking", "stranger"]
   expect way.parties["asking"].singers.size == 1 and way.parties["stranger"].singers.is_empty()
 }
@@ -61,7 +61,7 @@ test "a patron who can't have a full party is still offered a stranger's singers
   var state = with_two_singers()
   invite(edit state, "stranger", naming("keita", singers: 2))
   invite(edit state, "asking", naming("keita", "first", singers: 3))
-  expect propose(state, "asking", today).ways.map(way => way.parties["asking"].singers.size)
+  expect find_ways(state, "asking", today).ways.map(way => way.parties["asking"].singers.size)
     == [2, 2, 2, 0, 0, 0]
 }
 
@@ -72,7 +72,7 @@ test "the elder gets a choice of leads" {
   add_performer(edit state, "kandia", ["traore"])
   invite(edit state, "patron", naming("keita", "first"))
 
-  leads = propose(state, "patron", today).ways.map(way => way.parties["patron"].reciters["keita"])
+  leads = find_ways(state, "patron", today).ways.map(way => way.parties["patron"].reciters["keita"])
   expect leads == ["balla", "mamadou"]
 }
 
@@ -81,8 +81,8 @@ test "a party that has set out is left alone" {
   add_performer(edit state, "kandia", ["traore"])
   invite(edit state, "patron", naming("keita", "first", hour: 11))
 
-  expect propose(state, "patron", today + 10h).ways.size == 1
-  expect propose(state, "patron", today + 10h + 1m) == Proposals {}
+  expect find_ways(state, "patron", today + 10h).ways.size == 1
+  expect find_ways(state, "patron", today + 10h + 1m) == Proposals {}
 }
 
 test "only an engagement that comes later is offered up" {
@@ -98,7 +98,7 @@ test "only an engagement that comes later is offered up" {
   add_performer(edit state, "mamadou", ["keita"])
   invite(edit state, "booked", naming("keita", booked))
   invite(edit state, "asking", naming("keita", asking))
-  offered = propose(state, "asking", today).ways.flat_map(way => way.give_up)
+  offered = find_ways(state, "asking", today).ways.flat_map(way => way.give_up)
   expect offered == if is_offered { ["booked"] } else { [] }
 }
 
@@ -110,7 +110,7 @@ test "it gives up no more than it has to, and the last obligation first" {
   invite(edit state, "3-stranger", naming("keita"))
   invite(edit state, "4-asking", naming("keita", "first"))
 
-  offered = propose(state, "4-asking", today).ways.map(way => way.give_up)
+  offered = find_ways(state, "4-asking", today).ways.map(way => way.give_up)
   expect offered == [["3-stranger"], ["1-stranger"], ["2-patron"]]
 }
 
@@ -177,7 +177,7 @@ fn waiting_or_uncovered(state: State) -> List<(EngagementId, Engagement)> {
 test "the elder can approve every proposal, and it gives up only what comes later" (seed: u64) {
   state = crowded_diary_without(seed, each(0..3))
   for (id, asking) in waiting_or_uncovered(state) {
-    for way in propose(state, id, today).ways {
+    for way in find_ways(state, id, today).ways {
       var after = copy state
       diary.decide(edit after, way, by_elder)
       expect after.engagement(id).status is :confirmed(_)
@@ -201,7 +201,7 @@ test "a search that runs out of effort says so, and smaller parties are still pr
 
   invite(edit state, "patron", naming("keita", "first", singers: 4))
 
-  found = propose(state, "patron", today)
+  found = find_ways(state, "patron", today)
   expect found.was_cut_short
   expect found.ways[0].give_up.is_empty() and found.ways[0].parties["patron"].singers.size == 4
 }
@@ -230,7 +230,7 @@ fn is_owed_a_singer(before: State, after: State, id: EngagementId) -> Bool {
 test "no host goes without a singer whom a host of lower rank could spare" (seed: u64) {
   state = crowded_diary_without(seed, each(0..3))
   for (asking, _) in waiting_or_uncovered(state) {
-    for i, way in propose(state, asking, today).ways {
+    for i, way in find_ways(state, asking, today).ways {
       var after = copy state
       diary.decide(edit after, way, by_elder)
 

@@ -3,7 +3,7 @@ import tasks
 import server/scenarios { TestClient, day, kill, move_clock, start }
 import ../helpers/family { record_family, record_performer }
 import ../helpers/replies { is_refused }
-import ../helpers/requests { enter, invitation, reread, withdraw }
+import ../helpers/requests { enter, invitation, proposals_for, reread, withdraw }
 import ../helpers/scenes { logged_in, new_relative, set_clock, sunday, with_server }
 import ../helpers/setups {
   enter_grand_wedding, enter_patron_at_home, enter_two_in_kita, mamadou_alone, send_mamadou_to_kita,
@@ -106,7 +106,7 @@ fn enter_clash(client: TestClient) -> (Text, Text) {
 }
 
 fn first_proposal(client: TestClient, id: Str) -> Text {
-  requests.proposals_for(client, id).json_at("proposals.0.decision")
+  proposals_for(client, id).json_at("proposals.0.decision")
 }
 
 test "a clash changes nothing until the elder approves a proposal" {
@@ -114,7 +114,7 @@ test "a clash changes nothing until the elder approves a proposal" {
     elder = record_family()
     awa = new_relative(elder, "awa")
     (stranger, patron) = enter_clash(awa)
-    offered = requests.proposals_for(awa, patron)
+    offered = proposals_for(awa, patron)
     expect offered.text_at("proposals.0.effects.1.outcome") == "given_up"
     expect offered.text_at("proposals.0.decide_by") == "2027-03-06T07:00:00.000Z"
 
@@ -125,7 +125,7 @@ test "a clash changes nothing until the elder approves a proposal" {
     expect logged_in("elder").post("/decisions", decision).status() == 200
     expect reread(awa, stranger).text_at("status") == "given_up"
     expect reread(awa, patron).text_at("party.learner") == "sira"
-    expect requests.proposals_for(awa, patron).text_at("error") == "not_waiting"
+    expect proposals_for(awa, patron).text_at("error") == "not_waiting"
   })
 }
 
@@ -134,7 +134,7 @@ test "the effects say who moves and who goes short, and the diary then agrees" {
     elder = record_family()
     (stranger, patron) = enter_clash(elder)
     record_performer(elder, "tata", `{"name":"Tata","knows":["keita"]}`)
-    offered = requests.proposals_for(elder, patron)
+    offered = proposals_for(elder, patron)
     expect offered.int_at("proposals.0.effects.size") == 2
     fields: List<(Text, Text)> = [
       ("0.engagement", json.quote(patron)),
@@ -169,7 +169,7 @@ test "people whom a proposal frees may go to a waiting invitation that it doesn'
     ).text_at("id")
     patron =
       enter(elder, invitation(date: 6, patron: "keita", singers: 1, musicians: 1)).text_at("id")
-    offered = requests.proposals_for(elder, patron)
+    offered = proposals_for(elder, patron)
     expect not offered.contains(evening)
 
     expect elder.post("/decisions", offered.json_at("proposals.0.decision")).status() == 200
@@ -186,12 +186,11 @@ test "a proposal is out of date once the records change, or a party should have 
     expect elder.post("/decisions", stale).text_at("error") == "out_of_date"
 
     // With a second reciter the family can divide, though it has only one musician.
-    expect requests.proposals_for(elder, patron).int_at("proposals.0.effects.1.short.musicians")
-      == 1
+    expect proposals_for(elder, patron).int_at("proposals.0.effects.1.short.musicians") == 1
     fresh = first_proposal(elder, patron)
     move_clock(day * 5)
     expect elder.post("/decisions", fresh).text_at("error") == "out_of_date"
-    expect requests.proposals_for(elder, patron).text_at("error") == "too_late"
+    expect proposals_for(elder, patron).text_at("error") == "too_late"
   })
 }
 
@@ -246,7 +245,7 @@ test "a proposal has to be approved before someone stays away for a ceremony tha
   with_server(() => {
     elder = record_family()
     _ = enter_two_in_kita(elder)
-    offered = requests.proposals_for(elder, enter_patron_at_home(elder, 18).text_at("id"))
+    offered = proposals_for(elder, enter_patron_at_home(elder, 18).text_at("id"))
     expect offered.text_at("proposals.0.decide_by") == "2027-03-01T15:00:00.000Z"
 
     move_clock(7h + 30m)
@@ -260,7 +259,7 @@ test "a proposal that relies on the direct road has to be approved by the first 
     elder = send_mamadou_to_kita()
     set_clock("11:00")
     id = enter(elder, invitation("kangaba", "15:30", "17:30", singers: 1)).text_at("id")
-    offered = requests.proposals_for(elder, id)
+    offered = proposals_for(elder, id)
     expect offered.json_at("proposals.0.effects.0.joining") == `["mamadou"]`
     expect offered.text_at("proposals.0.decide_by") == "2027-03-02T12:00:00.000Z"
 
@@ -283,9 +282,9 @@ test "a proposal can be approved at the very end of the ceremony whose direct ro
 
   booking.book_waiting(edit state, today)
   ends = today + 12h
-  [offered] = proposals_for(state, "evening", ends).proposals else panic("there's one way")
+  [offered] = ProposalsView(state, "evening", ends).proposals else panic("there's one way")
   expect offered.decide_by == ends
-  expect proposals_for(state, "evening", ends + 1us).proposals.is_empty()
+  expect ProposalsView(state, "evening", ends + 1us).proposals.is_empty()
   expect apply(edit state, offered.decision, Signature { by: "elder", at: ends + 1us }) fails e
     and e.code == "out_of_date"
   apply(edit state, offered.decision, Signature { by: "elder", at: ends })
@@ -298,7 +297,7 @@ test "a decision by hand is held to a proposal's limits on time only if it has a
     late = enter(elder, invitation("kita", "10:00", "12:00"))
     expect late.text_at("obstacle.reason") == "too_late"
     other = enter(elder, invitation(date: sunday, singers: 1)).text_at("id")
-    revision = requests.proposals_for(elder, other).int_at("proposals.0.decision.revision")
+    revision = proposals_for(elder, other).int_at("proposals.0.decision.revision")
 
     parties: List<(Text, Text)> = [(late.text_at("id"), mamadou_alone)]
     expect is_refused(requests.decide(elder, parties, revision: revision), 409, "out_of_date")
