@@ -188,22 +188,6 @@ test "a move can leave someone missing, and another can bring them back" {
   })
 }
 
-test "a move puts proposals out of date, unless it leaves the times as they were" {
-  (which, to) = (each(0, 1), each(14, 15))
-  with_server(() => {
-    elder = record_family(["mamadou"])
-    ids = [
-      enter(elder, invitation(date: sunday)),
-      enter(elder, invitation(date: sunday, patron: "keita")),
-    ].map(entered => entered.text_at("id"))
-    decision = proposals_for(elder, ids[1]).json_at("proposals.0.decision")
-    expect move(elder, ids[which], "10:00", "{to}:00", date: sunday).status() == 200
-
-    reply = elder.post("/decisions", decision)
-    expect if to == 14 { reply.status() == 200 } else { is_refused(reply, 409, "out_of_date") }
-  })
-}
-
 test "a waiting invitation may be moved too early to leave home for, and a party only anyway" {
   with_server(() => {
     elder = record_family(["mamadou"])

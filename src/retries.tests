@@ -4,7 +4,7 @@ import random
 import tasks
 import server/scenarios { Reply, TestClient, kill, move_clock, start, wait }
 import ./helpers/family { record_family, record_patron, record_performer }
-import ./helpers/replies { is_behind, is_refused, is_short, only_proposal }
+import ./helpers/replies { first_proposal, is_behind, is_refused, is_short, only_proposal }
 import ./helpers/requests { absence, enter, invitation, move, proposals_for, record_absent, reread }
 import ./helpers/scenes { at, logged_in, set_clock, with_server }
 import ./main
@@ -58,7 +58,7 @@ test "a try as time passes puts a proposal out of date only if it books somethin
     elder = record_family(["mamadou"])
     _ = enter_patron_then(elder, invitation("bamako", "14:00", "16:00", singers: singers))
     evening = enter(elder, invitation("bamako", "20:00", "22:00", singers: 1)).text_at("id")
-    decision = proposals_for(elder, evening).json_at("proposals.0.decision")
+    decision = first_proposal(elder, evening)
     wait(6h + 1m)
     kill()
     start([])

@@ -22,3 +22,8 @@ pub fn only_proposal(client: TestClient, id: Str, path: Str) -> Text {
   expect offered.int_at("proposals.size") == 1 and offered.json_at("was_cut_short") == "false"
   offered.json_at("proposals.0.{path}")
 }
+
+// Returns its decision, as JSON.
+pub fn first_proposal(client: TestClient, id: Str) -> Text {
+  proposals_for(client, id).json_at("proposals.0.decision")
+}

@@ -49,3 +49,10 @@ pub fn enter_patron_at_home(elder: TestClient, hour: Int) -> Reply {
     ),
   )
 }
+
+// Books Mamadou and Fodé for a stranger, and then enters a patron's wedding at the same time.
+pub fn enter_clash(client: TestClient) -> (Text, Text) {
+  stranger = enter(client, invitation(date: 6, singers: 1, musicians: 1))
+  patron = enter(client, invitation("kita", date: 6, patron: "keita", singers: 1, musicians: 1))
+  (stranger.text_at("id"), patron.text_at("id"))
+}

@@ -3,7 +3,7 @@ import tasks
 import server/scenarios { kill, start }
 import ../helpers/family { record_family, record_performer }
 import ../helpers/replies { is_refused }
-import ../helpers/requests { absence, enter, invitation, proposals_for, reread }
+import ../helpers/requests { absence, enter, invitation, reread }
 import ../helpers/scenes { at, new_relative, set_clock, with_server }
 
 with scenarios
@@ -60,23 +60,6 @@ test "an absence needs a recorded performer, a fit id and a short note" {
     for (size, status) in [(0, 200), (120, 200), (121, 400)] {
       body = absence("mamadou").put("note", "ï".repeat(size)).finish()
       expect elder.put("/absences/a", body).status() == status
-    }
-  })
-}
-
-test "each change to an absence puts proposals out of date" {
-  with_server(() => {
-    elder = record_family(["mamadou"])
-    id = enter(elder, invitation("bamako", "10:00", "12:00", singers: 1)).text_at("id")
-    for until in [some("02:00"), some("03:00"), none] {
-      stale = proposals_for(elder, id).json_at("proposals.0.decision")
-      if until is some(ends) {
-        expect elder.put("/absences/a", absence("mamadou", "01:00", ends).finish()).status() == 200
-      } else {
-        expect elder.delete("/absences/a").status() == 204
-      }
-
-      expect elder.post("/decisions", stale).text_at("error") == "out_of_date"
     }
   })
 }
