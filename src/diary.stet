@@ -117,8 +117,7 @@ pub fn move(
   claim if succeeds { carries_on_or_turns_back(old state, state, id, now) }
   claim if succeeds and not anyway { leaves_time_to_set_out(old state, state, id, now) }
 
-  was = state.engagement(id)
-  if was.status is :withdrawn(_) | :given_up(_) { fail refusal(:closed, [id]) }
+  was = open_engagement(state, id)
   visit = Visit(was.ceremony.visit.place, starts, ends)
   moved = Engagement { ..was, ceremony: Ceremony { ..was.ceremony, visit } }
   checks.check_move(state, id, was, moved, now, anyway)
@@ -129,11 +128,8 @@ pub fn move(
 }
 
 pub fn withdraw(edit state: State, id: EngagementId, signature: Signature) {
-  match state.engagement(id).status {
-    :waiting => set_status(edit state, id, :withdrawn(signature))
-    :confirmed(_) => fail refusal(:needs_elder, [id])
-    :withdrawn(_) | :given_up(_) => fail refusal(:closed, [id])
-  }
+  if open_engagement(state, id).status is :confirmed(_) { fail refusal(:needs_elder, [id]) }
+  set_status(edit state, id, :withdrawn(signature))
 }
 
 pub fn decide(edit state: State, decision: Decision, signature: Signature) {
@@ -179,8 +175,8 @@ pub fn decide(edit state: State, decision: Decision, signature: Signature) {
 
   call_backs.for_decision(edit state, decision, signature.at)
   give_up(edit state, decision.give_up, signature)
-  check_absences(state, decision.parties, signature.at)
-  send(edit state, decision.parties, signature.at)
+  check_sendable(state, decision.parties, signature.at)
+  send(edit state, decision.parties)
   state.approvals.add(decision.engagements())
 }
 
@@ -199,12 +195,19 @@ fn give_up(edit state: State, ids: [EngagementId], signature: Signature) {
   claim has_same_ceremonies(old state, state)
 
   for id in ids {
-    disband(edit state, id, signature.at)
+    _ = engagement_to_decide(state, id, signature.at)
     set_status(edit state, id, :given_up(signature))
   }
 }
 
-fn check_absences(state: State, parties: Map<EngagementId, Party>, now: Moment) {
+// The checks that go by each engagement as it is, and so have to come before its old party goes.
+fn check_sendable(state: State, parties: Map<EngagementId, Party>, now: Moment) {
+  claim every id: EngagementId {
+    if succeeds and parties.has(id) {
+      state.engagements.row(id)?.status is some(:waiting | :confirmed(_))
+    }
+  }
+
   claim every id: EngagementId {
     if succeeds and parties.get(id) is some(party) and state.engagements.row(id) is some(was) {
       gives_the_absent_nothing(state, was.ceremony.visit, was.status, party)
@@ -213,36 +216,35 @@ fn check_absences(state: State, parties: Map<EngagementId, Party>, now: Moment) 
 
   absences = Absences(state)
   for id, party in parties {
-    checks.check_absences(state, absences, id, open_engagement(state, id, now), party)
+    invariant every done: EngagementId {
+      if parties.get(done) is some(sent) and not _rest.has(done) {
+        state.engagements.row(done) is some(was)
+          and was.status is :waiting | :confirmed(_)
+          and gives_the_absent_nothing(state, was.ceremony.visit, was.status, sent)
+      }
+    }
+
+    checks.check_absences(state, absences, id, engagement_to_decide(state, id, now), party)
   }
 }
 
-fn send(edit state: State, parties: Map<EngagementId, Party>, now: Moment) {
-  claim if succeeds and is_sound(old state, now) { is_sound(state, now) }
+fn send(edit state: State, parties: Map<EngagementId, Party>) {
+  claim every now: Moment {
+    if succeeds and is_sound(old state, now) { is_sound(state, now) }
+  }
+
   claim every id: EngagementId {
     if not parties.has(id) {
       identical(state.engagements.row(id), (old state).engagements.row(id))
     } else if succeeds {
-      (old state).engagements.row(id)?.status is some(:waiting | :confirmed(_))
-        and state.engagements.row(id)?.status is some(:confirmed(sent))
-        and identical(sent, parties[id])
+      state.engagements.row(id)?.status is some(:confirmed(sent)) and identical(sent, parties[id])
     }
   }
 
   claim has_same_ceremonies(old state, state)
 
   // Every old party goes before any new one is checked, so that two can swap people.
-  for id, _ in parties {
-    invariant every other: EngagementId {
-      if parties.has(other) and not _rest.has(other) {
-        (old state).engagements.row(other)?.status is some(:waiting | :confirmed(_))
-      } else {
-        identical(state.engagements.row(other), (old state).engagements.row(other))
-      }
-    }
-
-    disband(edit state, id, now)
-  }
+  for id, _ in parties { set_status(edit state, id, :waiting) }
 
   for id, party in parties {
     invariant every other: EngagementId {
@@ -258,15 +260,22 @@ fn send(edit state: State, parties: Map<EngagementId, Party>, now: Moment) {
   }
 }
 
-// Leaves an open engagement waiting, with no party.
-fn disband(edit state: State, id: EngagementId, now: Moment) {
-  _ = open_engagement(state, id, now)
-  set_status(edit state, id, :waiting)
-}
-
-fn open_engagement(state: State, id: EngagementId, now: Moment) -> Engagement {
+// Fails unless it's waiting or confirmed.
+fn open_engagement(state: State, id: EngagementId) -> Engagement {
   engagement = state.engagement(id)
   if engagement.status is :withdrawn(_) | :given_up(_) { fail refusal(:closed, [id]) }
+  engagement
+}
+
+// Fails unless it's open, and its ceremony isn't over.
+fn engagement_to_decide(state: State, id: EngagementId, now: Moment) -> Engagement {
+  claim if succeeds {
+    state.engagements.row(id) is some(row)
+      and identical(row, result)
+      and row.status is :waiting | :confirmed(_)
+  }
+
+  engagement = open_engagement(state, id)
   if engagement.ceremony.visit.ends <= now { fail refusal(:is_over, [id]) }
   engagement
 }
