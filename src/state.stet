@@ -1,7 +1,12 @@
 // The stored data, and the rules that every change to it follows.
 import server/saved_state { Tx }
 import server/store
+import ./approvals { Approvals }
+import ./authority {
+  is_fair_move, is_moved, keeps_its_party, learns_only_by_recognition, needs_no_decision,
+}
 import ./availability { Absence, AbsenceId }
+import ./changes { Change }
 import ./duties { keeps_others_absences, spares_the_absent }
 import ./engagements { Ceremony, Engagement, EngagementId }
 import ./journeys { allows_way_back, alters_departure, carries_on_or_turns_back }
@@ -10,10 +15,6 @@ import ./refusals { refusal }
 import ./retries { Retries }
 import ./soundness { is_sound, leaves_time }
 import ./travel { Atlas, Visit, longest_journey, longest_visit }
-import ./approvals { Approvals }
-import ./authority {
-  is_fair_move, is_moved, keeps_its_party, learns_only_by_recognition, needs_no_decision,
-}
 
 pub const elder_role = 1
 
@@ -160,30 +161,12 @@ pub fn State.confirmed_near(self, visit: Visit) -> List<(EngagementId, Engagemen
   @engagements.all_by(it => it.confirmed_ends).from(earliest).through(latest).to_list()
 }
 
-fn State.has_same_records(self, before: State) -> Bool {
-  @lineages.all_changes(before.lineages, (_, _, _) => false)
-    and @performers.all_changes(before.performers, (_, _, _) => false)
-    and @patrons.all_changes(before.patrons, (_, _, _) => false)
-}
-
-// They differ at most in their times and in what became of them.
-fn has_same_details(was: Engagement, now: Engagement) -> Bool {
-  now.ceremony.visit.place == was.ceremony.visit.place
-    and now.ceremony == Ceremony { ..was.ceremony, visit: now.ceremony.visit }
-}
-
-fn State.has_patrons_lineages(self, ceremony: Ceremony) -> Bool {
-  id = ceremony.patron else return true
-  patron = @patrons.get(id) else return false
-  patron.lineages.all(lineage => ceremony.lineages.has(lineage))
-}
-
 pub State is saved_state.Stored {
   keeps_members = true
 
   fn add_to_change(before: State, edit after: State, edit _tx: Tx) {
     // A party is the same in whatever order it lists its reciters.
-    is_same = after.has_same_records(before)
+    is_same = changes.has_same_records(before, after)
       and after.atlas.places.all_changes(before.atlas.places, (_, _, _) => false)
       and after.atlas.roads.all_changes(before.atlas.roads, (_, _, _) => false)
       and after.absences.all_changes(before.absences, (_, _, _) => false)
@@ -198,9 +181,9 @@ pub State is saved_state.Stored {
       performers: _,
       patrons: _,
       atlas: _,
-      engagements,
+      engagements: _,
       absences: _,
-      back_home,
+      back_home: _,
       came_from: _,
       retries: _,
       approvals: _,
@@ -209,62 +192,41 @@ pub State is saved_state.Stored {
     } = after
 
     is_elder = tx.role >= elder_role
+    change = Change { before, after, user_id: tx.user_id, is_by_elder: is_elder, time: tx.now }
 
-    keeps_records = after.has_same_records(before)
-    kept_records = tx.keeps_rule("only the elder changes the records", is_elder or keeps_records)
-    proved require kept_records
+    records_rule = tx.keeps_rule("only the elder changes the records", change.respects_records())
+    proved require records_rule
 
-    keeps_details = engagements.all_changes(before.engagements, (_, was, now) => {
-      was is not some(entered) or (now is some(kept) and has_same_details(entered, kept))
-    })
+    details_rule = tx.keeps_rule(
+      "an invitation is never removed, and only its times change",
+      change.keeps_details(),
+    )
+    proved require details_rule
 
-    kept_details =
-      tx.keeps_rule("an invitation is never removed, and only its times change", keeps_details)
-    proved require kept_details
+    moves_rule =
+      tx.keeps_rule("only the elder moves a ceremony, and its party stays", change.moves_fairly())
+    proved require moves_rule
 
-    moves_fairly = engagements.all_changes(before.engagements, (_, was, now) => {
-      was is none
-        or was?.ceremony.visit == now?.ceremony.visit
-        or (is_elder and (was?.status is some(:waiting) or was?.status == now?.status))
-    })
+    lineages_rule = tx.keeps_rule(
+      "a new invitation requires all of its patron's lineages",
+      change.has_all_lineages(),
+    )
+    proved require lineages_rule
 
-    kept_moves = tx.keeps_rule("only the elder moves a ceremony, and its party stays", moves_fairly)
-    proved require kept_moves
+    parties_rule =
+      tx.keeps_rule("only the elder changes a confirmed engagement", change.respects_parties())
+    proved require parties_rule
 
-    has_lineages = engagements.all_changes(before.engagements, (_, was, now) => {
-      was is not none or (now is some(entered) and after.has_patrons_lineages(entered.ceremony))
-    })
+    signature_rule = tx.keeps_rule(
+      "a confirmed engagement ends only with the elder's signature",
+      change.is_signed(),
+    )
+    proved require signature_rule
 
-    kept_lineages =
-      tx.keeps_rule("a new invitation requires all of its patron's lineages", has_lineages)
-    proved require kept_lineages
+    returns_rule = tx.keeps_rule("nobody's journey home is cut short", change.keeps_returns())
+    proved require returns_rule
 
-    keeps_confirmed =
-      engagements.all_old_rows(before.engagements, was => was.status is not :confirmed(_))
-    kept_confirmed =
-      tx.keeps_rule("only the elder changes a confirmed engagement", is_elder or keeps_confirmed)
-    proved require kept_confirmed
-
-    is_signed_for = engagements.all_changes(before.engagements, (_, was, now) => {
-      match (was?.status, now?.status) {
-        (some(:confirmed(_)), some(:confirmed(_))) => true
-        (some(:confirmed(_)), some(:given_up(signature))) => signature.by == tx.user_id
-        (some(:confirmed(_)), _) => false
-        else => true
-      }
-    })
-
-    kept_signature =
-      tx.keeps_rule("a confirmed engagement ends only with the elder's signature", is_signed_for)
-    proved require kept_signature
-
-    keeps_returns = back_home.all_changes(before.back_home, (_, was, now) => {
-      was is not some(home) or home <= (now else tx.now)
-    })
-
-    kept_returns = tx.keeps_rule("nobody's journey home is cut short", keeps_returns)
-    proved require kept_returns
-
+    // These are about the whole diary, so they're proved and never run.
     if not tx.skips_proof {
       proved require if is_sound(before, tx.now) { is_sound(after, tx.now) }
 
