@@ -28,11 +28,15 @@ pub fn for_decision(edit state: State, decision: Decision, now: Moment) {
   claim identical(state, State { ..old state, back_home: state.back_home })
   claim keeps_away((old state).back_home, state.back_home)
   claim every id: EngagementId, person: PerformerId {
-    if (decision.give_up.has(id) or decision.parties.has(id))
-        and (old state).engagements.row(id) is some(was)
+    if (old state).engagements.row(id) is some(was)
         and is_called_back(old state, decision, id, person, now) {
       is_away_until(state.back_home, person, now + way_home(state.atlas, was.ceremony.visit))
     }
+  }
+
+  claim every person: PerformerId {
+    state.back_home.row(person) == (old state).back_home.row(person)
+      or any id: EngagementId { is_called_back(old state, decision, id, person, now) }
   }
 
   // One call-back can make someone count as having set out for their next ceremony. So all are
@@ -50,6 +54,10 @@ pub fn for_decision(edit state: State, decision: Decision, now: Moment) {
       }
     }
 
+    invariant every it in found {
+      any done: EngagementId { is_called_back(state, decision, done, it.person, now) }
+    }
+
     engagement = state.engagements.get(id) else continue
     staying = (decision.parties.get(id) else Party {}).people()
     leaving = homecomings.who_has_set_out(state, engagement, now).difference(staying)
@@ -59,7 +67,7 @@ pub fn for_decision(edit state: State, decision: Decision, now: Moment) {
   save(edit state.back_home, found)
 }
 
-// They have set out for this engagement, and the decision sends it no party that has them.
+// They have set out for this engagement, and the decision gives it up or leaves them out of it.
 spec fn is_called_back(
   state: State,
   decision: Decision,
@@ -67,7 +75,8 @@ spec fn is_called_back(
   person: PerformerId,
   now: Moment,
 ) -> Bool {
-  state.engagements.row(id) is some(engagement)
+  (decision.give_up.has(id) or decision.parties.has(id))
+    and state.engagements.row(id) is some(engagement)
     and has_set_out(state, engagement, person, now)
     and not goes(decision.parties.get(id) else Party {}, person)
 }
@@ -154,8 +163,8 @@ fn save(edit back_home: Returns, call_backs: [CallBack]) {
   claim keeps_away(old back_home, back_home)
   claim every it in call_backs { is_away_until(back_home, it.person, it.home) }
   claim every person: PerformerId {
-    call_backs.any(it => it.person == person)
-      or back_home.row(person) == (old back_home).row(person)
+    back_home.row(person) == (old back_home).row(person)
+      or call_backs.any(it => it.person == person and back_home.row(person) == it.home)
   }
 
   for it in call_backs {
