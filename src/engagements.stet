@@ -81,6 +81,8 @@ pub data Signature { by: Text, at: Moment }
 pub type Status = waiting | confirmed(Party) | withdrawn(Signature) | given_up(Signature)
 
 pub data Engagement { ceremony: Ceremony, status: Status }
+
+// Earlier releases kept a mark here for what retries.stet now does.
 pub Engagement is store.Row { removed = ["has_lapsed"] }
 
 pub fn Engagement.party(self) -> Party? {
