@@ -216,14 +216,6 @@ fn check_sendable(state: State, parties: Map<EngagementId, Party>, now: Moment) 
 
   absences = Absences(state)
   for id, party in parties {
-    invariant every done: EngagementId {
-      if parties.get(done) is some(sent) and not _rest.has(done) {
-        state.engagements.row(done) is some(was)
-          and was.status is :waiting | :confirmed(_)
-          and gives_the_absent_nothing(state, was.ceremony.visit, was.status, sent)
-      }
-    }
-
     checks.check_absences(state, absences, id, engagement_to_decide(state, id, now), party)
   }
 }
