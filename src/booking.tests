@@ -42,7 +42,7 @@ test "a waiting invitation is booked when people are freed or recognized" {
 
 test "when relatives enter clashing invitations at once, only one gets the reciter" {
   with_server(() => {
-    elder = record_family()
+    elder = record_family(["mamadou"])
     relatives = [elder, new_relative(elder, "awa"), new_relative(elder, "ali")]
     replies = simulate(only: [], () => {
       tasks.map_index(3, i => enter(relatives[i], invitation("kita", date: 6)))

@@ -56,7 +56,12 @@ test "a learner's attendance leaves out a ceremony for which they were absent" {
 }
 
 const sira = `{"name":"Sira","sings":true,"learning":["keita"]}`
-const ami = `{"name":"Ami","sings":true,"knows":["diabate"]}`
+
+// She knows a lineage that no host requires, so Sira would be asked to sing before her.
+fn record_ami(elder: TestClient) {
+  expect elder.put("/lineages/diabate", `{"family":"Diabaté"}`).status() == 200
+  record_performer(elder, "ami", `{"name":"Ami","sings":true,"knows":["diabate"]}`)
+}
 
 fn first_party(elder: TestClient, asking: Str, id: Str) -> Text {
   proposals_for(elder, asking).json_at("proposals.0.decision.parties.{id}")
@@ -69,7 +74,7 @@ test "a proposal makes a learner the singer only if nobody else is free to sing"
     booked = enter(elder, invitation(lineages: ["traore"])).text_at("id")
     record_performer(elder, "kandia", `{"name":"Kandia","knows":["traore"]}`)
     record_performer(elder, "sira", sira)
-    if has_ami { record_performer(elder, "ami", ami) }
+    if has_ami { record_ami(elder) }
 
     id = enter(elder, invitation(patron: "keita", singers: 1)).text_at("id")
     expect first_party(elder, id, booked)
@@ -91,7 +96,7 @@ test "between equals, the service picks the first learner, and a proposal the on
     record_performer(elder, "kandia", `{"name":"Kandia","knows":["traore"]}`)
     record_performer(elder, "sira", sira)
     record_performer(elder, "tata", `{"name":"Tata","learning":["keita"]}`)
-    record_performer(elder, "ami", ami)
+    record_ami(elder)
 
     entered = enter(elder, invitation(patron: "keita", singers: 1))
     id = entered.text_at("id")
@@ -118,7 +123,7 @@ test "cover gives the learner's place to whoever has had the fewest turns, thoug
     }
 
     record_performer(elder, "sira", sira)
-    record_performer(elder, "ami", ami)
+    record_ami(elder)
     _ = record_absent(elder, "oumou")
     expect first_party(elder, id, id)
       == `{"reciters":{"keita":"mamadou"},"singers":["ami"],"musicians":[],"learner":"sira"}`
@@ -131,7 +136,7 @@ test "stand-ins leave everyone else's duties as they are, though the singer is a
     record_performer(elder, "sira", sira)
     id = enter(elder, invitation(patron: "keita", singers: 1)).text_at("id")
     record_performer(elder, "mamadou")
-    record_performer(elder, "ami", ami)
+    record_ami(elder)
     _ = record_absent(elder, "balla")
     expect first_party(elder, id, id)
       == `{"reciters":{"keita":"mamadou"},"singers":["sira"],"musicians":[]}`

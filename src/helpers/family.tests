@@ -20,7 +20,6 @@ pub fn record_family(people: [Str] = ["mamadou", "kandia", "ami", "fode", "sira"
   records = [
     ("/lineages/keita", `{"family":"Keïta"}`),
     ("/lineages/traore", `{"family":"Traoré"}`),
-    ("/lineages/diabate", `{"family":"Diabaté"}`),
     ("/places/bamako", `{"name":"Bamako","minutes_from_home":0}`),
     ("/places/kangaba", `{"name":"Kangaba","minutes_from_home":120}`),
     ("/places/kita", `{"name":"Kita","minutes_from_home":180}`),

@@ -138,9 +138,10 @@ test "a proposal can be approved at the very end of the ceremony whose direct ro
 
 test "if a patron withdraws as the elder decides, nothing is given up in vain" {
   with_server(() => {
-    elder = record_family()
+    elder = record_family(["mamadou"])
     awa = new_relative(elder, "awa")
-    (stranger, patron) = enter_clash(awa)
+    stranger = enter(awa, invitation()).text_at("id")
+    patron = enter(awa, invitation(patron: "keita")).text_at("id")
     decision = first_proposal(elder, patron)
     _ = simulate(
       only: [],
